@@ -1,0 +1,3 @@
+# Learner Progress, New Syllabus
+
+Carries driving lesson assessments from paper cards onto a differently divided syllabus.

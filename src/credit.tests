@@ -1,0 +1,61 @@
+import time { Date }
+import ./history { Mark, OldGrade }
+
+const weighing = Weighing {
+  today: Date { year: 2027, month: 1, day: 7 },
+  stale_after_days: 100,
+  expired_after_days: 200,
+  top: 3,
+}
+
+const junctions = Need { skills: ["junctions"], conditions: [] }
+const night_junctions = Need { skills: ["junctions"], conditions: ["dark"] }
+
+fn lesson(days_ago: Int, marks: [(Str, Level)], conditions: [Text] = []) -> Lesson {
+  Lesson {
+    label: "{days_ago}",
+    date: weighing.today.plus_days(-days_ago) else panic("that's a recent date"),
+    conditions,
+    marks: marks.map(((skill, level)) => Mark {
+      skill,
+      grade: OldGrade { name: "{level}", rank: level, level },
+    }),
+  }
+}
+
+test "a mark loses a grade when it's stale, and all when it has expired" {
+  (days_ago, level) = each((0, 3), (100, 3), (101, 2), (200, 2), (201, 0))
+  expect support([lesson(days_ago, [("junctions", 3)])], junctions, weighing)?.level == level
+}
+
+test "skills and conditions from different lessons aren't pieced together" {
+  lessons = [lesson(5, [("junctions", 3)], ["rain"]), lesson(5, [("mirrors", 3)], ["dark"])]
+  need = each(
+    night_junctions,
+    Need { skills: ["junctions", "mirrors"], conditions: [] },
+    Need { skills: [], conditions: ["dark", "rain"] },
+  )
+  expect support(lessons, need, weighing) is none
+}
+
+test "a setback lowers what came before it, in whichever order the lessons are listed" {
+  night = lesson(9, [("junctions", 3)], ["dark"])
+  setback = lesson(each(5, 9), [("junctions", 1)])
+  expect support([night, setback], night_junctions, weighing) == Support { lesson: 0, level: 1 }
+  expect support([setback, night], night_junctions, weighing) == Support { lesson: 1, level: 1 }
+}
+
+test "a recovery counts only in the conditions that it was made in" {
+  lessons = [
+    lesson(9, [("junctions", 3)], ["dark"]),
+    lesson(6, [("junctions", 1)]),
+    lesson(3, [("junctions", 3)]),
+  ]
+  expect support(lessons, junctions, weighing) == Support { lesson: 2, level: 3 }
+  expect support(lessons, night_junctions, weighing) == Support { lesson: 0, level: 1 }
+}
+
+test "a stale lesson and a fresh setback don't add up" {
+  lessons = [lesson(150, [("junctions", 3)], ["dark"]), lesson(3, [("junctions", 2)])]
+  expect support(lessons, night_junctions, weighing) == Support { lesson: 0, level: 2 }
+}

@@ -1,0 +1,20 @@
+// What the paper cards say about one learner.
+import time { Date }
+
+// A position on the new syllabus's scale. The lowest grade is 1, and 0 is no credit.
+pub type Level = Size
+
+// A grade on the paper cards. `rank` is its position among those, and `level` is what it converts
+// to.
+pub data OldGrade { name: Text, rank: Size, level: Level }
+
+pub data Mark { skill: Text, grade: OldGrade }
+
+// `label` is the lesson's number or name on the card.
+pub data Lesson { label: Text, date: Date, conditions: List<Text>, marks: List<Mark> }
+
+pub fn Lesson.assesses(self, skill: Str) -> Bool { @marks.any(mark => mark.skill == skill) }
+
+pub fn Lesson.is_before(self, other: Lesson) -> Bool {
+  @date.day_number() < other.date.day_number()
+}

@@ -1,0 +1,41 @@
+// What the instructors ask of the old records before a new skill is credited.
+import time { Date }
+import ./history { Lesson, Level }
+
+// Old skills and conditions that all have to be found in one lesson.
+pub data Need { skills: List<Text>, conditions: List<Text> }
+
+pub fn Need.is_met_by(self, lesson: Lesson) -> Bool {
+  @skills.all(skill => lesson.assesses(skill))
+    and @conditions.all(condition => lesson.conditions.has(condition))
+}
+
+// How marks are weighed on the day of the move. `top` is the highest new grade.
+pub data Weighing { today: Date, stale_after_days: Size, expired_after_days: Size, top: Level }
+
+pub type Age = fresh | stale | expired
+
+pub fn Weighing.age(self, date: Date) -> Age {
+  days = time.days_between(date, @today)
+  if days > @expired_after_days {
+    :expired
+  } else if days > @stale_after_days {
+    :stale
+  } else {
+    :fresh
+  }
+}
+
+// Returns what a level that was reached on `date` is worth today.
+pub fn Weighing.worth(self, level: Level, date: Date) -> Level {
+  spec days = @today.day_number() - date.day_number()
+  claim if days > @expired_after_days { result == 0 }
+  claim if @stale_after_days < days <= @expired_after_days { result == max(level - 1, 0) }
+  claim if days <= @stale_after_days and days <= @expired_after_days { result == level }
+
+  match @age(date) {
+    :fresh => level
+    :stale => max(level - 1, 0)
+    :expired => 0
+  }
+}
