@@ -1,9 +1,13 @@
 // Decides which grade a learner's lessons support.
-import ./history { Lesson, Level }
-import ./syllabus { Need, Weighing }
+import time
+import ./history { Lesson, Level, Mark }
+import ./syllabus { Need, NewSkill, Weighing }
 
 // `lesson` is a position in the learner's lessons.
 pub data Support { lesson: Size, level: Level }
+
+// `supports` has one item for each of the skill's needs, in their order.
+pub data Credit { level: Level, supports: List<Support> }
 
 // This one lesson has a mark for each of the need's skills, and each of its conditions.
 spec fn shows_together(lesson: Lesson, need: Need) -> Bool {
@@ -30,6 +34,76 @@ spec fn still_stands(
   }
 }
 
+spec fn justifies(
+  lessons: [Lesson],
+  lesson: Lesson,
+  need: Need,
+  weighing: Weighing,
+  level: Int,
+) -> Bool {
+  shows_together(lesson, need) and still_stands(lessons, lesson, need, weighing, level)
+}
+
+// Returns the highest grade that the lessons support, or none if they support no grade.
+pub fn credit(lessons: [Lesson], skill: NewSkill, weighing: Weighing) -> Credit? {
+  // Each need is given a lesson that justifies the whole grade.
+  claim if result is some(given) {
+    given.level >= 1
+      and given.supports.size == skill.needs.size > 0
+      and every at, found in given.supports {
+        found.lesson < lessons.size
+          and justifies(lessons, lessons[found.lesson], skill.needs[at], weighing, given.level)
+      }
+  }
+
+  // For some need, no lesson would justify the next grade up.
+  claim skill.needs.is_empty() or any need in skill.needs {
+    every lesson in lessons {
+      not justifies(lessons, lesson, need, weighing, (result?.level else 0) + 1)
+    }
+  }
+
+  var supports = List<Support>()
+  for done, need in skill.needs {
+    invariant supports.size == done
+    invariant every at, found in supports { support(lessons, skill.needs[at], weighing) == found }
+
+    supports.push(try support(lessons, need, weighing))
+  }
+
+  level = (try supports.min_by(found => found.level)).level
+  if level == 0 { return none }
+  Credit { level, supports }
+}
+
+// Nobody is sent out with a grade that their latest mark in one of its old skills contradicts,
+// whatever the conditions of that lesson were.
+pub proof fn latest_mark_is_never_overruled(
+  lessons: [Lesson],
+  skill: NewSkill,
+  weighing: Weighing,
+  need: Need,
+  latest: Lesson,
+  mark: Mark,
+) {
+  require skill.needs.has(need), need.skills.has(mark.skill)
+  require lessons.has(latest), latest.marks.has(mark)
+  require every lesson in lessons {
+    not (latest.is_before(lesson) and lesson.assesses(mark.skill))
+  }
+
+  claim if credit(lessons, skill, weighing) is some(given) { given.level <= mark.grade.level }
+}
+
+// Nobody is credited on the strength of a lesson that has expired.
+pub proof fn expired_lesson_earns_nothing(lessons: [Lesson], skill: NewSkill, weighing: Weighing) {
+  claim if credit(lessons, skill, weighing) is some(given) {
+    every found in given.supports {
+      time.days_between(lessons[found.lesson].date, weighing.today) <= weighing.expired_after_days
+    }
+  }
+}
+
 // Returns the lesson that best supports a need, or none if no lesson meets it.
 //
 // That's the latest one which meets it: any setback that follows it also follows the earlier ones,
@@ -38,15 +112,13 @@ pub fn support(lessons: [Lesson], need: Need, weighing: Weighing) -> Support? {
   claim (result is none) == every lesson in lessons { not shows_together(lesson, need) }
   claim if result is some(found) {
     found.lesson < lessons.size
-      and shows_together(lessons[found.lesson], need)
-      and still_stands(lessons, lessons[found.lesson], need, weighing, found.level)
+      and justifies(lessons, lessons[found.lesson], need, weighing, found.level)
   }
 
   // No lesson supports a higher level.
   claim if result is some(found) {
     every lesson in lessons {
-      not (shows_together(lesson, need)
-        and still_stands(lessons, lesson, need, weighing, found.level + 1))
+      not justifies(lessons, lesson, need, weighing, found.level + 1)
     }
   }
 

@@ -1,5 +1,5 @@
 import time { Date }
-import ./history { Mark, OldGrade }
+import ./history { OldGrade }
 
 const weighing = Weighing {
   today: Date { year: 2027, month: 1, day: 7 },
@@ -58,4 +58,28 @@ test "a recovery counts only in the conditions that it was made in" {
 test "a stale lesson and a fresh setback don't add up" {
   lessons = [lesson(150, [("junctions", 3)], ["dark"]), lesson(3, [("junctions", 2)])]
   expect support(lessons, night_junctions, weighing) == Support { lesson: 0, level: 2 }
+}
+
+const night_driving = NewSkill {
+  name: "Night driving",
+  needs: [night_junctions, Need { skills: ["mirrors"], conditions: [] }],
+}
+
+test "a skill gets the grade of its weakest need, and names a lesson for each" {
+  lessons = [lesson(9, [("mirrors", 2)]), lesson(5, [("junctions", 3)], ["dark"])]
+  expect credit(lessons, night_driving, weighing) == Credit {
+    level: 2,
+    supports: [Support { lesson: 1, level: 3 }, Support { lesson: 0, level: 2 }],
+  }
+}
+
+test "one need that's missing, expired or marked too low leaves a skill without credit" {
+  mirrors = each(lesson(9, []), lesson(201, [("mirrors", 3)]), lesson(9, [("mirrors", 0)]))
+  lessons = [mirrors, lesson(5, [("junctions", 3)], ["dark"])]
+  expect credit(lessons, night_driving, weighing) is none
+}
+
+test "a skill with no equivalent is never credited" {
+  sat_nav = NewSkill { name: "Sat nav", needs: [] }
+  expect credit([lesson(1, [("junctions", 3)])], sat_nav, weighing) is none
 }

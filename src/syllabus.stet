@@ -10,6 +10,9 @@ pub fn Need.is_met_by(self, lesson: Lesson) -> Bool {
     and @conditions.all(condition => lesson.conditions.has(condition))
 }
 
+// A skill with no needs has no equivalent on the paper cards, and is never credited.
+pub data NewSkill { name: Text, needs: List<Need> }
+
 // How marks are weighed on the day of the move. `top` is the highest new grade.
 pub data Weighing { today: Date, stale_after_days: Size, expired_after_days: Size, top: Level }
 
