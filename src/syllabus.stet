@@ -1,6 +1,29 @@
 // What the instructors ask of the old records before a new skill is credited.
 import time { Date }
-import ./history { Lesson, Level }
+import ./history { Lesson, Level, OldGrade }
+
+// The keys of both Maps come from `names.key`. Everything else holds a name as it was declared.
+pub data Syllabus {
+  new_grades: List<Text>,  // Lowest first.
+  old_grades: Map<Text, OldGrade>,
+  terms: Map<Text, Term>,
+  stale_after_days: Size,
+  expired_after_days: Size,
+  skills: List<NewSkill>,
+}
+
+// Old skills and conditions are listed together in a need, so no name can be both.
+pub type Term = old_skill(Text) | condition(Text)
+
+// The columns of the cards that aren't old skills.
+pub table Heading | is_required: Bool {
+  learner         | true
+  lesson          | true
+  date            | true
+  conditions      | true
+  instructor      | false
+  notes           | false
+}
 
 // Old skills and conditions that all have to be found in one lesson.
 pub data Need { skills: List<Text>, conditions: List<Text> }

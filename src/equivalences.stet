@@ -1,0 +1,164 @@
+// Reads the instructors' equivalences, in which each line is a setting, a colon and a value.
+import ./history { Level, OldGrade }
+import ./names
+import ./syllabus { Heading, Need, NewSkill, Syllabus, Term }
+
+// `line` is none if something is missing from the file as a whole.
+pub data Mistake { line: Int?, message: Text }
+
+// A mistake in the line that's being read.
+data Refusal { message: Text }
+
+// Stands in place of a new grade, for an old one that earns no credit.
+const no_grade = "nothing"
+
+// The syllabus as far as it has been read.
+type Draft {
+  new_grades: List<Text> = [],
+  old_grades: Map<Text, OldGrade> = Map(),
+  terms: Map<Text, Term> = Map(),
+  stale_after_days: Size? = none,
+  expired_after_days: Size? = none,
+  skills: List<NewSkill> = [],
+}
+
+// Stops at the first mistake, since later lines depend on the names that earlier ones declare.
+pub fn parse(text: Str) -> Syllabus {
+  var draft = Draft {}
+  for index, line in text.trim_prefix("\u{feff}").lines() {
+    draft.read_line(names.tidy(line)) catch refusal {
+      fail Mistake { line: index + 1, message: refusal.message }
+    }
+  }
+
+  finish(draft) catch refusal { fail Mistake { line: none, message: refusal.message } }
+}
+
+fn Draft.read_line(edit self, line: Str) {
+  if line.is_empty() or line.starts_with("#") { return }
+  (setting, some(rest)) = line.cut(':')
+    else fail Refusal { message: "expected a setting, a colon and a value" }
+
+  value = rest.trim()
+  match names.key(setting)[..] {
+    "new grades" => @set_new_grades(value)
+    "old grade" => @add_old_grade(value)
+    "old skills" => for name in names_in(value) { @declare(name, :old_skill(name)) }
+    "conditions" => for name in names_in(value) { @declare(name, :condition(name)) }
+    "stale after" => set_days(edit @stale_after_days, value)
+    "expired after" => set_days(edit @expired_after_days, value)
+    "new skill" => @add_skill(value)
+    "one lesson with" => @add_need(value)
+    else => fail Refusal { message: "there's no setting called '{setting}'" }
+  }
+}
+
+fn names_in(value: Str) -> List<Text> {
+  listed = names.split(value)
+  if listed.is_empty() { fail Refusal { message: "expected at least one name" } }
+  listed
+}
+
+fn Draft.set_new_grades(edit self, value: Str) {
+  if not @new_grades.is_empty() { fail Refusal { message: "this was already set" } }
+  for name in names_in(value) {
+    if @level_called(name) is not none { fail taken(name) }
+    @new_grades.push(name)
+  }
+}
+
+fn Draft.level_called(self, name: Str) -> Level? {
+  key = names.key(name)
+  if key == no_grade { return 0 }
+  (try @new_grades.find_where(grade => names.key(grade) == key)) + 1
+}
+
+fn Draft.add_old_grade(edit self, value: Str) {
+  (before, after) = value.cut_last('=')
+  name = before.trim()
+  new_name = (after else "").trim()
+  if name.is_empty() or new_name.is_empty() {
+    fail Refusal { message: "expected an old grade, '=' and a new grade or '{no_grade}'" }
+  }
+
+  if @old_grades.has(names.key(name)) { fail taken(name) }
+  level = @level_called(new_name)
+    else fail Refusal { message: "'{new_name}' isn't one of the new grades above" }
+
+  if @old_grades.any((_, lower) => lower.level > level) {
+    fail Refusal { message: "old grades go lowest first, but '{name}' is worth less than the last" }
+  }
+
+  @old_grades[names.key(name)] = OldGrade { name, rank: @old_grades.size, level }
+}
+
+fn Draft.declare(edit self, name: Str, take term: Term) {
+  key = names.key(name)
+  if @terms.has(key) or Heading.from_name(key) is not none { fail taken(name) }
+  @terms[key] = term
+}
+
+fn set_days(edit days: Size?, value: Str) {
+  if days is not none { fail Refusal { message: "this was already set" } }
+  days = parse_days(value) else fail Refusal { message: "expected a time such as '180 days'" }
+}
+
+fn parse_days(value: Str) -> Size? {
+  (number, unit) = value.cut(' ')
+  if names.key(try unit) is not "day" | "days" { return none }
+  Size.of(try number.to_int())
+}
+
+fn Draft.add_skill(edit self, name: Str) {
+  if name.is_empty() { fail Refusal { message: "expected the skill's name" } }
+  key = names.key(name)
+  if @skills.any(skill => names.key(skill.name) == key) { fail taken(name) }
+  @skills.push(NewSkill { name, needs: [] })
+}
+
+fn Draft.add_need(edit self, value: Str) {
+  var need = Need { skills: [], conditions: [] }
+  for name in names_in(value) {
+    match @terms.get(names.key(name)) {
+      some(:old_skill(skill)) => need.skills.push_unique(skill)
+      some(:condition(condition)) => need.conditions.push_unique(condition)
+      none => fail Refusal { message: "'{name}' isn't one of the old skills or conditions above" }
+    }
+  }
+
+  edit skill = @skills.last() else fail Refusal { message: "this has to follow a 'new skill' line" }
+  skill.needs.push(need)
+}
+
+fn finish(take draft: Draft) -> Syllabus {
+  Draft { new_grades, old_grades, terms, stale_after_days, expired_after_days, skills } = take draft
+  if new_grades.is_empty() { fail missing("new grades") }
+  if old_grades.is_empty() { fail missing("old grade") }
+  if skills.is_empty() { fail missing("new skill") }
+
+  stale = stale_after_days else fail missing("stale after")
+  expired = expired_after_days else fail missing("expired after")
+  if stale > expired {
+    fail Refusal { message: "'stale after' is longer than 'expired after'" }
+  }
+
+  // Conditions have no grade, so such a skill would get the top one without ever being marked.
+  for skill in skills {
+    if not skill.needs.is_empty() and skill.needs.all(need => need.skills.is_empty()) {
+      fail Refusal { message: "'{skill.name}' needs an old skill to take its grade from" }
+    }
+  }
+
+  Syllabus {
+    new_grades,
+    old_grades,
+    terms,
+    stale_after_days: stale,
+    expired_after_days: expired,
+    skills,
+  }
+}
+
+fn taken(name: Str) -> Refusal { Refusal { message: "the name '{name}' is already in use" } }
+
+fn missing(setting: Str) -> Refusal { Refusal { message: "there's no '{setting}' line" } }

@@ -1,0 +1,75 @@
+import ./fixtures { rules }
+
+test "every setting is read" {
+  read = parse(rules)
+  expect read.new_grades == ["Learning", "Practising", "Ready"]
+  expect read.old_grades.values().map(grade => grade.level) == [0, 1, 2, 2, 3]
+  expect read.old_grades.get("4") == OldGrade { name: "4", rank: 3, level: 2 }
+  expect read.stale_after_days == 100 and read.expired_after_days == 200
+  expect read.skills == [
+    NewSkill {
+      name: "Night junctions",
+      needs: [
+        Need { skills: ["junctions"], conditions: ["dark"] },
+        Need { skills: ["mirrors"], conditions: [] },
+      ],
+    },
+  ]
+}
+
+test "capitals, spacing, comments and a Windows editor change nothing" {
+  retyped = rules.replace("one lesson with: junctions, dark", "One  lesson with :DARK;Junctions")
+  expect parse("\u{feff}# A comment\n\n{retyped}".replace("\n", "\r\n")) == parse(rules)
+}
+
+test "a mistaken line is refused with its number" {
+  (line, message) = each(
+    ("junctions", "expected a setting, a colon and a value"),
+    ("needs: junctions", "there's no setting called 'needs'"),
+    ("new grades: Expert", "this was already set"),
+    ("stale after: 5 days", "this was already set"),
+    ("old grade: 6", "expected an old grade, '=' and a new grade or 'nothing'"),
+    ("old grade: 5 = Ready", "the name '5' is already in use"),
+    ("old grade: 6 = Expert", "'Expert' isn't one of the new grades above"),
+    ("old grade: 6 = Learning", "old grades go lowest first, but '6' is worth less than the last"),
+    ("old skills: Dark", "the name 'Dark' is already in use"),
+    ("old skills: Date", "the name 'Date' is already in use"),
+    ("new skill: night Junctions", "the name 'night Junctions' is already in use"),
+    ("new skill:", "expected the skill's name"),
+    ("one lesson with: ,", "expected at least one name"),
+    ("one lesson with: mirrors, fog", "'fog' isn't one of the old skills or conditions above"),
+  )
+  expect parse("{rules}\n{line}") fails Mistake { line: 14, message }
+}
+
+test "a mistaken first line is refused" {
+  (line, message) = each(
+    ("new grades: A, a", "the name 'a' is already in use"),
+    ("new grades: Nothing", "the name 'Nothing' is already in use"),
+    ("stale after: 6 months", "expected a time such as '180 days'"),
+    ("stale after: -1 days", "expected a time such as '180 days'"),
+    ("stale after: 99999999999999999999 days", "expected a time such as '180 days'"),
+  )
+  expect parse(line) fails Mistake { line: 1, message }
+}
+
+test "a file that's incomplete or contradicts itself is refused" {
+  (text, message) = each(
+    ("", "there's no 'new grades' line"),
+    (rules.replace("old grade:", "#"), "there's no 'old grade' line"),
+    (rules.replace("stale after:", "#"), "there's no 'stale after' line"),
+    (rules.replace("expired after:", "#"), "there's no 'expired after' line"),
+    (rules.cut_text("new skill").0, "there's no 'new skill' line"),
+    (rules.replace("100", "201"), "'stale after' is longer than 'expired after'"),
+    (
+      "{rules}\nnew skill: Night\none lesson with: dark",
+      "'Night' needs an old skill to take its grade from",
+    ),
+  )
+  expect parse(text) fails Mistake { line: none, message }
+}
+
+expect parse(rules.replace("new skill:", "#")) fails Mistake {
+  line: 12,
+  message: "this has to follow a 'new skill' line",
+}
