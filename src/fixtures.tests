@@ -1,4 +1,9 @@
 // A small school that several modules' tests share.
+import time { Date }
+
+pub const today = Date { year: 2027, month: 1, day: 7 }
+
+pub const headings = "learner,lesson,date,conditions,junctions,mirrors,reversing\n"
 
 pub const rules = """
   new grades: Learning, Practising, Ready

@@ -13,6 +13,8 @@ pub data Mark { skill: Text, grade: OldGrade }
 // `label` is the lesson's number or name on the card.
 pub data Lesson { label: Text, date: Date, conditions: List<Text>, marks: List<Mark> }
 
+pub data Learner { name: Text, lessons: List<Lesson> }
+
 pub fn Lesson.assesses(self, skill: Str) -> Bool { @marks.any(mark => mark.skill == skill) }
 
 pub fn Lesson.is_before(self, other: Lesson) -> Bool {

@@ -1,0 +1,169 @@
+// Reads the paper cards, typed up as CSV with a row for each lesson and a column for each old
+// skill.
+import csv
+import time { Date }
+import ./history { Learner, Lesson, Mark }
+import ./names
+import ./syllabus { Heading, Syllabus }
+
+// `name` is only used in messages.
+pub data Sheet { name: Text, text: Text }
+
+// `row` is the number that a spreadsheet shows.
+pub data Place { sheet: Text, row: Int }
+pub data Mistake { place: Place, message: Text }
+pub data Mistakes { all: List<Mistake> }
+
+// A mistake in the row that's being read.
+data Refusal { message: Text }
+
+// Spreadsheets often save some empty columns, which are `unnamed`.
+type Column = heading(Heading) | old_skill(Text) | unnamed
+
+data Row { learner: Text, lesson: Lesson }
+
+// The keys come from `names.key`. Those of `places` are a learner's and a lesson's.
+type Register {
+  learners: Map<Text, Learner> = Map(),
+  places: Map<(Text, Text), Place> = Map(),
+  mistakes: List<Mistake> = [],
+}
+
+// Returns the learners by name, and each one's lessons by date. A row that's left out could be a
+// setback, so any mistake fails the whole call, which lists every row that has one.
+pub fn parse(sheets: [Sheet], syllabus: Syllabus, today: Date) -> List<Learner> {
+  var register = Register {}
+  for sheet in sheets { register.read_sheet(sheet, syllabus, today) }
+
+  Register { learners, mistakes, .. } = take register
+  if not mistakes.is_empty() { fail Mistakes { all: mistakes } }
+
+  var sorted = List<Learner>()
+  for _, learner in take learners { sorted.push(learner) }
+  sorted.sort_by(learner => names.key(learner.name))
+  for edit learner in sorted {
+    learner.lessons.sort_by(lesson => (lesson.date, lesson.label[..]))
+  }
+
+  sorted
+}
+
+fn Register.read_sheet(edit self, sheet: Sheet, syllabus: Syllabus, today: Date) {
+  var reader = csv.reader(sheet.text, csv.guess_separator(sheet.text))
+  {
+    if not reader.next() { fail Refusal { message: "there are no headings" } }
+    columns = read_columns(reader.row, syllabus)
+    while reader.next() {
+      if reader.row.all(cell => cell.is_blank()) { continue }
+      place = Place { sheet: sheet.name, row: reader.row_number }
+      @add(read_row(reader.row, columns, syllabus, today), place) catch refusal {
+        @mistakes.push(Mistake { place, message: refusal.message })
+      }
+    }
+  } catch e {
+    message = match e {
+      Refusal(refusal) => refusal.message
+      csv.ParseError(error) => "{error.kind.message()}"
+    }
+
+    @mistakes.push(Mistake { place: Place { sheet: sheet.name, row: reader.row_number }, message })
+  }
+}
+
+fn Register.add(edit self, take row: Row, place: Place) {
+  Row { learner, lesson } = take row
+  learner_key = names.key(learner)
+  lesson_key = (learner_key, names.key(lesson.label))
+  if @places.get(lesson_key) is some(first) {
+    fail Refusal {
+      message: "{learner} already has a lesson {lesson.label}, in row {first.row} of {first.sheet}",
+    }
+  }
+
+  @places[lesson_key] = place
+  @learners.get_or_insert(learner_key, Learner { name: learner, lessons: [] }).lessons.push(lesson)
+}
+
+fn read_columns(headings: [Text], syllabus: Syllabus) -> List<Column> {
+  var columns = List<Column>()
+  for heading in headings {
+    column = column_called(names.key(heading), syllabus)
+      else fail Refusal { message: "the column '{heading}' isn't one of the old skills" }
+
+    if column is not :unnamed and columns.has(column) {
+      fail Refusal { message: "there are two columns called '{heading}'" }
+    }
+
+    columns.push(column)
+  }
+
+  for heading in Heading.all {
+    if heading.is_required and not columns.has(:heading(heading)) {
+      fail Refusal { message: "there's no column called '{heading.name}'" }
+    }
+  }
+
+  columns
+}
+
+fn column_called(key: Str, syllabus: Syllabus) -> Column? {
+  if key.is_empty() { return :unnamed }
+  if Heading.from_name(key) is some(heading) { return :heading(heading) }
+  some(:old_skill(skill)) = syllabus.terms.get(key) else return none
+  :old_skill(skill)
+}
+
+fn read_row(cells: [Text], columns: [Column], syllabus: Syllabus, today: Date) -> Row {
+  if cells.size != columns.size {
+    fail Refusal { message: "expected {columns.size} cells, but there are {cells.size}" }
+  }
+
+  var learner = "", label = "", date = "", conditions = List<Text>(), marks = List<Mark>()
+  for at, column in columns {
+    cell = names.tidy(cells[at])
+    if cell.is_empty() { continue }
+    match column {
+      :heading(:learner) => learner = cell
+      :heading(:lesson) => label = cell
+      :heading(:date) => date = cell
+      :heading(:conditions) => conditions = read_conditions(cell, syllabus)
+      :heading(:instructor) | :heading(:notes) => {}
+      :old_skill(skill) => marks.push(read_mark(skill, cell, syllabus))
+      :unnamed => fail Refusal { message: "'{cell}' is in a column with no heading" }
+    }
+  }
+
+  if learner.is_empty() { fail Refusal { message: "the learner is blank" } }
+  if label.is_empty() { fail Refusal { message: "the lesson is blank" } }
+  Row { learner, lesson: Lesson { label, date: read_date(date, today), conditions, marks } }
+}
+
+fn read_date(cell: Str, today: Date) -> Date {
+  date = Date.read(cell)
+    else fail Refusal { message: "expected a date such as 2026-11-30, but found '{cell}'" }
+
+  if date > today {
+    fail Refusal { message: "{date} is after the day of the move, {today}" }
+  }
+
+  date
+}
+
+fn read_conditions(cell: Str, syllabus: Syllabus) -> List<Text> {
+  var conditions = List<Text>()
+  for name in names.split(cell) {
+    some(:condition(condition)) = syllabus.terms.get(names.key(name))
+      else fail Refusal { message: "'{name}' isn't one of the conditions" }
+
+    conditions.push_unique(condition)
+  }
+
+  conditions
+}
+
+fn read_mark(skill: Str, cell: Str, syllabus: Syllabus) -> Mark {
+  grade = syllabus.old_grades.get(names.key(cell))
+    else fail Refusal { message: "'{cell}' for {skill} isn't one of the old grades" }
+
+  Mark { skill, grade }
+}

@@ -1,0 +1,77 @@
+import ./equivalences
+import ./fixtures { headings, rules, today }
+import ./history { OldGrade }
+
+fn read(texts: [Text]) -> List<Learner> {
+  sheets = List.filled_by(texts.size, at => Sheet { name: "sheet {at + 1}", text: texts[at] })
+  parse(sheets, equivalences.parse(rules), today)
+}
+
+fn mistakes_in(texts: [Text]) -> List<Text> {
+  _ = read(texts) catch Mistakes(mistakes) {
+    return mistakes.all.map(found => "{found.place.sheet}, {found.place.row}: {found.message}")
+  }
+
+  []
+}
+
+test "a row is a lesson, with a mark for each cell that's filled in" {
+  lesson = Lesson {
+    label: "7",
+    date: today,
+    conditions: ["dark", "rain"],
+    marks: [Mark { skill: "mirrors", grade: OldGrade { name: "4", rank: 3, level: 2 } }],
+  }
+
+  sheet = each(
+    "{headings}Ann,7,2027-01-07,dark;rain,,4,",
+    "\u{feff}Date;Notes;Mirrors;Conditions;Lesson;Learner;\r\n;;;;;;\r\n"
+      + "2027-01-07;Good, calm; 4;Dark, Rain;7; Ann ;\r\n",
+  )
+  expect read([sheet]) == [Learner { name: "Ann", lessons: [lesson] }]
+}
+
+test "a learner's lessons are gathered from every sheet, however the name is typed" {
+  learners = read([
+    "{headings}Bo,1,2026-12-01,,,,\nAnn Lee,2,2026-12-09,,,,",
+    "{headings}ann  LEE,1,2026-12-02,,,,",
+  ])
+  expect learners.map(learner => learner.name) == ["Ann Lee", "Bo"]
+  expect learners[0].lessons.map(lesson => lesson.label) == ["1", "2"]
+}
+
+test "a mistaken row is refused" {
+  (row, message) = each(
+    (",1,2026-12-01,,,,", "the learner is blank"),
+    ("Ann, ,2026-12-01,,,,", "the lesson is blank"),
+    ("Ann,1,,,,,", "expected a date such as 2026-11-30, but found ''"),
+    ("Ann,1,2026-02-30,,,,", "expected a date such as 2026-11-30, but found '2026-02-30'"),
+    ("Ann,1,2027-01-08,,,,", "2027-01-08 is after the day of the move, 2027-01-07"),
+    ("Ann,1,2026-12-01,mirrors,,,", "'mirrors' isn't one of the conditions"),
+    ("Ann,1,2026-12-01,,6,,", "'6' for junctions isn't one of the old grades"),
+    ("Ann,1,2026-12-01,dark,rain,5,,", "expected 7 cells, but there are 8"),
+    ("Ann,1,2026-12-01,\"dark,,,", "{csv.ErrorKind.unclosed_quote.message()}"),
+  )
+  expect mistakes_in(["{headings}Bo,1,2026-12-01,,,,\n\n{row}"]) == ["sheet 1, 4: {message}"]
+}
+
+test "mistaken headings are refused" {
+  (sheet, message) = each(
+    ("", "there are no headings"),
+    ("learner,lesson,date,mirrors", "there's no column called 'conditions'"),
+    ("learner,lesson,date,conditions,mirors", "the column 'mirors' isn't one of the old skills"),
+    ("learner,lesson,date,conditions,mirrors,Mirrors", "there are two columns called 'Mirrors'"),
+  )
+  expect mistakes_in([sheet]) == ["sheet 1, 1: {message}"]
+}
+
+test "every mistaken row of every sheet is reported" {
+  expect mistakes_in([
+    "learner,lesson,date,conditions,\nAnn,1,2026-12-01,,5\nAnn,2,2026-12-02,,",
+    "{headings}ann,2,2026-12-03,,,,",
+  ])
+    == [
+      "sheet 1, 2: '5' is in a column with no heading",
+      "sheet 2, 2: ann already has a lesson 2, in row 3 of sheet 1",
+    ]
+}
