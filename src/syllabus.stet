@@ -12,6 +12,12 @@ pub data Syllabus {
   skills: List<NewSkill>,
 }
 
+pub fn Syllabus.grade_name(self, level: Level) -> Str {
+  require 1 <= level <= @new_grades.size
+
+  @new_grades[level - 1]
+}
+
 // Old skills and conditions are listed together in a need, so no name can be both.
 pub type Term = old_skill(Text) | condition(Text)
 
@@ -38,6 +44,15 @@ pub data NewSkill { name: Text, needs: List<Need> }
 
 // How marks are weighed on the day of the move. `top` is the highest new grade.
 pub data Weighing { today: Date, stale_after_days: Size, expired_after_days: Size, top: Level }
+
+pub fn Syllabus.weighing(self, today: Date) -> Weighing {
+  Weighing {
+    today,
+    stale_after_days: @stale_after_days,
+    expired_after_days: @expired_after_days,
+    top: @new_grades.size,
+  }
+}
 
 pub type Age = fresh | stale | expired
 

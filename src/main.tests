@@ -1,0 +1,66 @@
+// These tests run the real main on a simulated machine.
+import server/scenarios { CommandResult, run_command, write_file }
+import ./fixtures { headings, rules }
+
+const lessons = "{headings}Ann,1,2026-12-01,,,4,\nAnn,2,2026-12-08,dark;rain,5,,\n"
+const command = "rules cards --as-of 2027-01-07"
+
+fn with_tool(scene: fn()) {
+  scenarios.run(main, autostart: false, files: [("rules", rules), ("cards", lessons)], scene)
+}
+
+fn refused(exit_code: u8, messages: [Text]) -> CommandResult {
+  CommandResult { exit_code, stderr: messages.map(line => "learner-progress: {line}\n").join("") }
+}
+
+test "a credit is printed with its lessons" with scenarios {
+  stdout = """
+    Progress on the new syllabus, as of 2027-01-07
+
+    Ann
+      Credited
+        Night junctions: Practising
+          lesson 2 (2026-12-08): junctions marked 5, dark
+          lesson 1 (2026-12-01): mirrors marked 4
+
+    """
+  with_tool(() => { expect run_command(command) == CommandResult { stdout } })
+}
+
+test "the day of the move is today unless it's given" with scenarios {
+  with_tool(() => {
+    write_file("cards", headings)
+    stdout = "Progress on the new syllabus, as of {time.date(Clock.now())}\n"
+    expect run_command("rules cards") == CommandResult { stdout }
+  })
+}
+
+test "mistakes are reported with their places, and no records are printed" with scenarios {
+  with_tool(() => {
+    write_file("more", "{headings}Bo,1,2026-12-01,fog,,,\nAnn,2,2026-12-09,,,,\n")
+    expect run_command("{command} more") == refused(1, [
+      "more, row 2: 'fog' isn't one of the conditions",
+      "more, row 3: Ann already has a lesson 2, in row 3 of cards",
+    ])
+
+    write_file("rules", "\nskill: Parking")
+    expect run_command(command) == refused(1, ["rules, line 2: there's no setting called 'skill'"])
+    write_file("rules", "")
+    expect run_command(command) == refused(1, ["rules: there's no 'new grades' line"])
+  })
+}
+
+test "a wrong command line or an unreadable file exits with 2" with scenarios {
+  with_tool(() => {
+    expect run_command("{command} x") == refused(2, ["\"x\": no such file or folder"])
+    expect run_command("rules").exit_code == 2
+    expect run_command("rules cards --as-of 2027-02-30").exit_code == 2
+  })
+}
+
+test "a name can't send commands to the terminal" with scenarios {
+  with_tool(() => {
+    write_file("cards", "{headings}A\u{1b}[2Jnn,1,2026-12-01,,,,")
+    expect run_command(command).stdout.contains("\nA\u{fffd}[2Jnn\n")
+  })
+}

@@ -1,0 +1,59 @@
+// A learner's record on the new syllabus.
+import time { Date }
+import ./credit { credit }
+import ./history { Learner, Lesson }
+import ./syllabus { Need, NewSkill, Syllabus }
+
+pub data Records { as_of: Date, learners: List<Progress> }
+pub data Progress { learner: Text, credited: List<Credited> }
+
+// `evidence` has one item for each of the skill's needs.
+pub data Credited { skill: Text, grade: Text, evidence: List<Evidence> }
+
+// A lesson, with those of its conditions and marks that the need asked for.
+pub data Evidence { lesson: Text, date: Date, conditions: List<Text>, marks: List<OldMark> }
+pub data OldMark { skill: Text, grade: Text }
+
+pub fn carry_over(learners: [Learner], syllabus: Syllabus, today: Date) -> Records {
+  Records { as_of: today, learners: learners.map(learner => progress(learner, syllabus, today)) }
+}
+
+fn progress(learner: Learner, syllabus: Syllabus, today: Date) -> Progress {
+  credited = syllabus.skills.filter_map(skill => record(learner.lessons, skill, syllabus, today))
+  Progress { learner: learner.name, credited }
+}
+
+fn record(lessons: [Lesson], skill: NewSkill, syllabus: Syllabus, today: Date) -> Credited? {
+  // The record names the grade and the lessons that `credit` chose.
+  spec decision = credit(lessons, skill, syllabus.weighing(today))
+  claim (result is none) == (decision is none)
+  claim if result is some(written) and decision is some(given) {
+    written.skill == skill.name
+      and written.grade == syllabus.new_grades[given.level - 1]
+      and written.evidence.size == given.supports.size
+      and every at, found in given.supports {
+        written.evidence[at].lesson == lessons[found.lesson].label
+          and written.evidence[at].date == lessons[found.lesson].date
+      }
+  }
+
+  given = try credit(lessons, skill, syllabus.weighing(today))
+  Credited {
+    skill: skill.name,
+    grade: syllabus.grade_name(given.level),
+    evidence: List.filled_by(
+      skill.needs.size,
+      at => evidence(lessons[given.supports[at].lesson], skill.needs[at]),
+    ),
+  }
+}
+
+fn evidence(lesson: Lesson, need: Need) -> Evidence {
+  marks = lesson.marks.filter(mark => need.skills.has(mark.skill))
+  Evidence {
+    lesson: lesson.label,
+    date: lesson.date,
+    conditions: need.conditions,
+    marks: marks.map(mark => OldMark { skill: mark.skill, grade: mark.grade.name }),
+  }
+}
