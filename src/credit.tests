@@ -1,27 +1,7 @@
-import time { Date }
-import ./history { OldGrade }
-
-const weighing = Weighing {
-  today: Date { year: 2027, month: 1, day: 7 },
-  stale_after_days: 100,
-  expired_after_days: 200,
-  top: 3,
-}
+import ./fixtures { lesson, weighing }
 
 const junctions = Need { skills: ["junctions"], conditions: [] }
 const night_junctions = Need { skills: ["junctions"], conditions: ["dark"] }
-
-fn lesson(days_ago: Int, marks: [(Str, Level)], conditions: [Text] = []) -> Lesson {
-  Lesson {
-    label: "{days_ago}",
-    date: weighing.today.plus_days(-days_ago) else panic("that's a recent date"),
-    conditions,
-    marks: marks.map(((skill, level)) => Mark {
-      skill,
-      grade: OldGrade { name: "{level}", rank: level, level },
-    }),
-  }
-}
 
 test "a mark loses a grade when it's stale, and all when it has expired" {
   (days_ago, level) = each((0, 3), (100, 3), (101, 2), (200, 2), (201, 0))

@@ -1,5 +1,7 @@
 // A small school that several modules' tests share.
 import time { Date }
+import ./history { Lesson, Level, Mark, OldGrade }
+import ./syllabus { Weighing }
 
 pub const today = Date { year: 2027, month: 1, day: 7 }
 
@@ -20,3 +22,18 @@ pub const rules = """
     one lesson with: junctions, dark
     one lesson with: mirrors
   """
+
+pub const weighing = Weighing { today, stale_after_days: 100, expired_after_days: 200, top: 3 }
+
+// The lesson is named after its age, and each old grade after its level.
+pub fn lesson(days_ago: Int, marks: [(Str, Level)], conditions: [Text] = []) -> Lesson {
+  Lesson {
+    label: "{days_ago}",
+    date: today.plus_days(-days_ago) else panic("that's a recent date"),
+    conditions,
+    marks: marks.map(((skill, level)) => Mark {
+      skill,
+      grade: OldGrade { name: "{level}", rank: level, level },
+    }),
+  }
+}

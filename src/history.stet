@@ -20,3 +20,23 @@ pub fn Lesson.assesses(self, skill: Str) -> Bool { @marks.any(mark => mark.skill
 pub fn Lesson.is_before(self, other: Lesson) -> Bool {
   @date.day_number() < other.date.day_number()
 }
+
+// A mark, with the lesson that it was given in.
+pub data DatedMark { mark: Mark, lesson: Text, date: Date }
+
+// Returns the marks in any of these skills, in the order of the lessons.
+pub fn marks_in(lessons: [Lesson], skills: [Text]) -> List<DatedMark> {
+  var found = List<DatedMark>()
+  for lesson in lessons {
+    for mark in lesson.marks {
+      if skills.has(mark.skill) {
+        found.push(DatedMark { mark, lesson: lesson.label, date: lesson.date })
+      }
+    }
+  }
+
+  found
+}
+
+// Names a lesson for a reader.
+pub fn cite(label: Str, date: Date) -> Text { "lesson {label} ({date})" }

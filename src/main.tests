@@ -27,6 +27,30 @@ test "a credit is printed with its lessons" with scenarios {
   with_tool(() => { expect run_command(command) == CommandResult { stdout } })
 }
 
+test "skills without full credit are to be reassessed, unless there's no evidence" with scenarios {
+  stdout = """
+    Progress on the new syllabus, as of 2027-01-07
+
+    Ann
+      To reassess
+        Night junctions
+          no one lesson has junctions and dark
+      No evidence on the cards
+        Sat nav
+
+    Bo
+      No evidence on the cards
+        Night junctions
+        Sat nav
+
+    """
+  with_tool(() => {
+    write_file("rules", "{rules}\nnew skill: Sat nav")
+    write_file("cards", "{headings}Ann,1,2026-12-01,,5,5,\nBo,1,2026-12-01,dark,,,\n")
+    expect run_command(command) == CommandResult { stdout }
+  })
+}
+
 test "the day of the move is today unless it's given" with scenarios {
   with_tool(() => {
     write_file("cards", headings)

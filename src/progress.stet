@@ -2,10 +2,18 @@
 import time { Date }
 import ./credit { credit }
 import ./history { Learner, Lesson }
+import ./reassess { Reason }
 import ./syllabus { Need, NewSkill, Syllabus }
 
 pub data Records { as_of: Date, learners: List<Progress> }
-pub data Progress { learner: Text, credited: List<Credited> }
+
+// A skill that's credited below what the learner once showed is in `reassess` too.
+pub data Progress {
+  learner: Text,
+  credited: List<Credited> = [],
+  reassess: List<Reassessment> = [],
+  no_evidence: List<Text> = [],
+}
 
 // `evidence` has one item for each of the skill's needs.
 pub data Credited { skill: Text, grade: Text, evidence: List<Evidence> }
@@ -14,13 +22,30 @@ pub data Credited { skill: Text, grade: Text, evidence: List<Evidence> }
 pub data Evidence { lesson: Text, date: Date, conditions: List<Text>, marks: List<OldMark> }
 pub data OldMark { skill: Text, grade: Text }
 
+pub data Reassessment { skill: Text, reasons: List<Reason> }
+
 pub fn carry_over(learners: [Learner], syllabus: Syllabus, today: Date) -> Records {
   Records { as_of: today, learners: learners.map(learner => progress(learner, syllabus, today)) }
 }
 
 fn progress(learner: Learner, syllabus: Syllabus, today: Date) -> Progress {
-  credited = syllabus.skills.filter_map(skill => record(learner.lessons, skill, syllabus, today))
-  Progress { learner: learner.name, credited }
+  lessons = learner.lessons
+  var found = Progress { learner: learner.name }
+  for skill in syllabus.skills {
+    if not lessons.any(lesson => lesson.marks.any(mark => skill.draws_on(mark.skill))) {
+      found.no_evidence.push(skill.name)
+      continue
+    }
+
+    if record(lessons, skill, syllabus, today) is some(credited) { found.credited.push(credited) }
+
+    reasons = reassess.reasons(lessons, skill, syllabus.weighing(today))
+    if not reasons.is_empty() {
+      found.reassess.push(Reassessment { skill: skill.name, reasons })
+    }
+  }
+
+  found
 }
 
 fn record(lessons: [Lesson], skill: NewSkill, syllabus: Syllabus, today: Date) -> Credited? {

@@ -1,12 +1,15 @@
 // The records as a report for instructors to read.
 import printf
-import ./progress { Credited, Evidence, Records }
+import ./history { cite }
+import ./progress { Credited, Evidence, Reassessment, Records }
 
 pub fn text(records: Records) -> Text {
   var lines: List<Text> = ["Progress on the new syllabus, as of {records.as_of}"]
   for progress in records.learners {
     lines.append(["", progress.learner])
     lines.append(section("Credited", progress.credited.flat_map(skill => credited_lines(skill))))
+    lines.append(section("To reassess", progress.reassess.flat_map(skill => reassess_lines(skill))))
+    lines.append(section("No evidence on the cards", progress.no_evidence))
   }
 
   lines.map(line => "{printf.replace_control_chars(line)}\n").join("")
@@ -23,5 +26,9 @@ fn credited_lines(credited: Credited) -> List<Text> {
 
 fn evidence_line(evidence: Evidence) -> Text {
   shown = evidence.marks.map(mark => "{mark.skill} marked {mark.grade}") + evidence.conditions
-  "lesson {evidence.lesson} ({evidence.date}): {shown.join(", ")}"
+  "{cite(evidence.lesson, evidence.date)}: {shown.join(", ")}"
+}
+
+fn reassess_lines(reassessment: Reassessment) -> List<Text> {
+  [reassessment.skill] + reassessment.reasons.map(reason => "  {reason.detail}")
 }

@@ -42,6 +42,10 @@ pub fn Need.is_met_by(self, lesson: Lesson) -> Bool {
 // A skill with no needs has no equivalent on the paper cards, and is never credited.
 pub data NewSkill { name: Text, needs: List<Need> }
 
+pub fn NewSkill.draws_on(self, old_skill: Str) -> Bool {
+  @needs.any(need => need.skills.has(old_skill))
+}
+
 // How marks are weighed on the day of the move. `top` is the highest new grade.
 pub data Weighing { today: Date, stale_after_days: Size, expired_after_days: Size, top: Level }
 

@@ -1,0 +1,55 @@
+import ./fixtures { lesson, weighing }
+
+const night_junctions = NewSkill {
+  name: "Night junctions",
+  needs: [
+    Need { skills: ["junctions"], conditions: ["dark"] },
+    Need { skills: ["mirrors"], conditions: [] },
+  ],
+}
+
+// Adds a fresh mark in mirrors to the lessons.
+fn explain(lessons: [Lesson], mirrors: Level = 3) -> List<Text> {
+  all = lessons + [lesson(0, [("mirrors", mirrors)])]
+  reasons(all, night_junctions, weighing).map(reason => "{reason.kind.name}: {reason.detail}")
+}
+
+fn at_night(days_ago: Int, level: Level) -> Lesson {
+  lesson(days_ago, [("junctions", level)], ["dark"])
+}
+
+test "a learner who has kept or regained their best grade isn't reassessed" {
+  expect explain([at_night(9, 1), at_night(5, 2)]).is_empty()
+  expect explain([at_night(9, 3), at_night(5, 1), at_night(2, 3)]).is_empty()
+}
+
+test "a loss that doesn't change the skill's grade isn't reassessed" {
+  expect explain([at_night(9, 3), at_night(5, 2)], mirrors: 2).is_empty()
+}
+
+test "missing evidence is named" {
+  expect explain([]) == ["never_assessed: there's no mark for junctions"]
+  expect explain([lesson(9, [("junctions", 3)]), lesson(5, [], ["dark"])])
+    == ["never_together: no one lesson has junctions and dark"]
+  expect explain([at_night(1, 0)])
+    == ["too_low: junctions was marked 0 in lesson 1 (2027-01-06), which earns no grade"]
+}
+
+test "a setback is named, in the same conditions or in others" {
+  setback = each(at_night(1, 1), lesson(1, [("junctions", 1)]))
+  expect explain([at_night(2, 3), setback])
+    == ["setback: junctions fell from 3 in lesson 2 (2027-01-05) to 1 in lesson 1 (2027-01-06)"]
+}
+
+test "an old lesson is named" {
+  expect explain([at_night(101, 3)])
+    == ["stale: lesson 101 (2026-09-28), the last with junctions and dark, is over 100 days old"]
+  expect explain([at_night(201, 3)])
+    == ["expired: lesson 201 (2026-06-20), the last with junctions and dark, is over 200 days old"]
+}
+
+test "a setback that has gone stale gives both reasons" {
+  lessons = [at_night(150, 3), at_night(120, 2), lesson(0, [("mirrors", 3)])]
+  expect reasons(lessons, night_junctions, weighing).map(reason => reason.kind)
+    == [:setback, :stale]
+}
