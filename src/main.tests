@@ -27,7 +27,7 @@ test "a credit is printed with its lessons" with scenarios {
   with_tool(() => { expect run_command(command) == CommandResult { stdout } })
 }
 
-test "skills without full credit are to be reassessed, unless there's no evidence" with scenarios {
+test "every skill without credit is accounted for, new or old" with scenarios {
   stdout = """
     Progress on the new syllabus, as of 2027-01-07
 
@@ -35,8 +35,14 @@ test "skills without full credit are to be reassessed, unless there's no evidenc
       To reassess
         Night junctions
           no one lesson has junctions and dark
+          there's no mark for mirrors
       No evidence on the cards
         Sat nav
+      Counts toward nothing
+        junctions: at best 5, in lesson 1 (2026-12-01)
+          only used by what isn't credited: Night junctions
+        reversing: at best 2, in lesson 1 (2026-12-01)
+          no new skill uses it
 
     Bo
       No evidence on the cards
@@ -46,7 +52,7 @@ test "skills without full credit are to be reassessed, unless there's no evidenc
     """
   with_tool(() => {
     write_file("rules", "{rules}\nnew skill: Sat nav")
-    write_file("cards", "{headings}Ann,1,2026-12-01,,5,5,\nBo,1,2026-12-01,dark,,,\n")
+    write_file("cards", "{headings}Ann,1,2026-12-01,,5,,2\nBo,1,2026-12-01,dark,,,\n")
     expect run_command(command) == CommandResult { stdout }
   })
 }

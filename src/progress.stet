@@ -4,6 +4,7 @@ import ./credit { credit }
 import ./history { Learner, Lesson }
 import ./reassess { Reason }
 import ./syllabus { Need, NewSkill, Syllabus }
+import ./unused { Achievement }
 
 pub data Records { as_of: Date, learners: List<Progress> }
 
@@ -13,6 +14,7 @@ pub data Progress {
   credited: List<Credited> = [],
   reassess: List<Reassessment> = [],
   no_evidence: List<Text> = [],
+  unused: List<Achievement> = [],
 }
 
 // `evidence` has one item for each of the skill's needs.
@@ -45,6 +47,8 @@ fn progress(learner: Learner, syllabus: Syllabus, today: Date) -> Progress {
     }
   }
 
+  credited_names = found.credited.map(credited => credited.skill)
+  found.unused = unused.achievements(lessons, syllabus, credited_names)
   found
 }
 

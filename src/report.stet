@@ -2,6 +2,7 @@
 import printf
 import ./history { cite }
 import ./progress { Credited, Evidence, Reassessment, Records }
+import ./unused { Achievement }
 
 pub fn text(records: Records) -> Text {
   var lines: List<Text> = ["Progress on the new syllabus, as of {records.as_of}"]
@@ -10,6 +11,9 @@ pub fn text(records: Records) -> Text {
     lines.append(section("Credited", progress.credited.flat_map(skill => credited_lines(skill))))
     lines.append(section("To reassess", progress.reassess.flat_map(skill => reassess_lines(skill))))
     lines.append(section("No evidence on the cards", progress.no_evidence))
+    lines.append(
+      section("Counts toward nothing", progress.unused.flat_map(item => unused_lines(item)))
+    )
   }
 
   lines.map(line => "{printf.replace_control_chars(line)}\n").join("")
@@ -31,4 +35,14 @@ fn evidence_line(evidence: Evidence) -> Text {
 
 fn reassess_lines(reassessment: Reassessment) -> List<Text> {
   [reassessment.skill] + reassessment.reasons.map(reason => "  {reason.detail}")
+}
+
+fn unused_lines(unused: Achievement) -> List<Text> {
+  why = if unused.wanted_by.is_empty() {
+    "no new skill uses it"
+  } else {
+    "only used by what isn't credited: {unused.wanted_by.join(", ")}"
+  }
+
+  ["{unused.skill}: at best {unused.grade}, in {cite(unused.lesson, unused.date)}", "  {why}"]
 }
