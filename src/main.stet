@@ -12,15 +12,21 @@ import ./report
 
 // Carries driving lesson assessments from paper cards onto a new syllabus.
 data Options {
-  equivalences: cli.File,  // the new skills, and what each needs from the cards
-  cards: Files,            // CSV files with a row for each lesson
-  as_of: Date?,            // the day of the move, as YYYY-MM-DD (default: today)
+  equivalences: cli.File,         // the new skills, and what each needs from the cards
+  cards: Files,                   // CSV files with a row for each lesson
+  as_of: Date?,                   // the day of the move, as YYYY-MM-DD (default: today)
+  format: report.Format = :text,  // a report to read, or records to import
+  out: cli.File?,                 // save to this file in place of printing
 }
 
 type Files = List<cli.File> where it.size > 0
 
 Options is cli.Cli {
-  equivalences as "EQUIVALENCES", cards as "CARDS", as_of as "--as-of DATE"
+  equivalences as "EQUIVALENCES"
+  cards as "CARDS"
+  as_of as "--as-of DATE"
+  format as "--format"
+  out as "-o --out FILE"
 }
 
 // Each holds what to tell the user.
@@ -38,7 +44,22 @@ fn local_date() -> Date {
   here.to_local(Clock.now()).date
 }
 
+fn refuse_to_replace_input(out: cli.File, input: cli.File) {
+  is_input = io.is_same_file(out.path(), input.path()) catch e { fail Failure.cannot_start("{e}") }
+  if is_input {
+    fail Failure.cannot_start("--out would replace the input {input.text()}")
+  }
+}
+
 fn run(options: Options) {
+  // Nothing is written unless the equivalences and the cards were both read without a mistake.
+  claim before io.save_or_print(_, _) { equivalences.parse returned _ and cards.parse returned _ }
+
+  if options.out is some(out) {
+    refuse_to_replace_input(out, options.equivalences)
+    for file in options.cards { refuse_to_replace_input(out, file) }
+  }
+
   today = options.as_of else local_date()
   syllabus = equivalences.parse(read_text(options.equivalences)) catch equivalences.Mistake(found) {
     place = if found.line is some(line) { ", line {line}" } else { "" }
@@ -52,8 +73,10 @@ fn run(options: Options) {
     )
   }
 
-  output = report.text(progress.carry_over(learners, syllabus, today))
-  io.with_stdout(add => add(output)) catch e { fail Failure.write_failed("{e}") }
+  output = report.write(progress.carry_over(learners, syllabus, today), options.format)
+  io.save_or_print(options.out?.path(), add => add(output)) catch e {
+    fail Failure.write_failed("{e}")
+  }
 }
 
 fn complain(exit_code: u8, messages: [Text]) -> u8 {

@@ -1,5 +1,8 @@
 // These tests run the real main on a simulated machine.
-import server/scenarios { CommandResult, run_command, write_file }
+import json
+import server/scenarios {
+  CommandResult, check_all_or_nothing, check_concurrent, read_file, run_command, write_file,
+}
 import ./fixtures { headings, rules }
 
 const lessons = "{headings}Ann,1,2026-12-01,,,4,\nAnn,2,2026-12-08,dark;rain,5,,\n"
@@ -93,4 +96,62 @@ test "a name can't send commands to the terminal" with scenarios {
     write_file("cards", "{headings}A\u{1b}[2Jnn,1,2026-12-01,,,,")
     expect run_command(command).stdout.contains("\nA\u{fffd}[2Jnn\n")
   })
+}
+
+test "the records can be written as JSON" with scenarios {
+  expected = `{"as_of":"2027-01-07","learners":[{"learner":"Ann",`
+    + `"credited":[{"skill":"Night junctions","grade":"Learning","evidence":[`
+    + `{"lesson":"1","date":"2026-08-01","conditions":["dark"],`
+    + `"marks":[{"skill":"junctions","grade":"3"}]},`
+    + `{"lesson":"2","date":"2026-12-01","conditions":[],`
+    + `"marks":[{"skill":"mirrors","grade":"5"}]}]}],`
+    + `"reassess":[{"skill":"Night junctions","reasons":[{"kind":"stale","detail":`
+    + `"lesson 1 (2026-08-01), the last with junctions and dark, is over 100 days old"}]}],`
+    + `"no_evidence":[],`
+    + `"unused":[{"skill":"reversing","grade":"4","lesson":"2","date":"2026-12-01",`
+    + `"wanted_by":[]}]}]}`
+  with_tool(() => {
+    write_file("cards", "{headings}Ann,1,2026-08-01,dark,3,,\nAnn,2,2026-12-01,,,5,4\n")
+    stdout = json.pretty(expected) + "\n"
+    expect run_command("{command} --format json") == CommandResult { stdout }
+  })
+}
+
+test "--out saves what would be printed, and a mistake leaves that file alone" with scenarios {
+  with_tool(() => {
+    printed = run_command(command).stdout
+    expect run_command("{command} --out saved") == CommandResult {}
+    expect read_file("saved") == printed
+
+    write_file("cards", "{lessons}Ann,3,yesterday,,1,,\n")
+    expect run_command("{command} -o saved").exit_code == 1
+    expect read_file("saved") == printed
+  })
+}
+
+test "--out never replaces an input" with scenarios {
+  input = each("rules", "cards")
+  with_tool(() => {
+    expect run_command("{command} --out ./{input}")
+      == refused(2, ["--out would replace the input {input}"])
+    expect read_file("rules") == rules and read_file("cards") == lessons
+  })
+}
+
+test "records that can't be saved exit with 3" with scenarios {
+  with_tool(() => {
+    expect run_command("{command} --out no/saved")
+      == refused(3, ["the records weren't written: \"no/saved\": no such file or folder"])
+  })
+}
+
+test "whatever fails, the saved records are the old ones or the new ones" with scenarios {
+  with_tool(() => {
+    write_file("saved", "earlier records")
+    check_all_or_nothing("{command} --out saved")
+  })
+}
+
+test "two runs that save to one file don't mix their records" with scenarios {
+  with_tool(() => check_concurrent("{command} --out saved", "{command} --out saved --format json"))
 }

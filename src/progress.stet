@@ -1,4 +1,5 @@
 // A learner's record on the new syllabus.
+import json { Json }
 import time { Date }
 import ./credit { credit }
 import ./history { Learner, Lesson }
@@ -7,6 +8,7 @@ import ./syllabus { Need, NewSkill, Syllabus }
 import ./unused { Achievement }
 
 pub data Records { as_of: Date, learners: List<Progress> }
+pub Records is Json
 
 // A skill that's credited below what the learner once showed is in `reassess` too.
 pub data Progress {

@@ -1,10 +1,20 @@
-// The records as a report for instructors to read.
+// The records as a report for instructors, or as JSON for the lesson app.
+import json
 import printf
 import ./history { cite }
 import ./progress { Credited, Evidence, Reassessment, Records }
 import ./unused { Achievement }
 
-pub fn text(records: Records) -> Text {
+pub type Format = text | json
+
+pub fn write(records: Records, format: Format) -> Text {
+  match format {
+    :text => as_text(records)
+    :json => json.pretty(json.encode(records)) + "\n"
+  }
+}
+
+fn as_text(records: Records) -> Text {
   var lines: List<Text> = ["Progress on the new syllabus, as of {records.as_of}"]
   for progress in records.learners {
     lines.append(["", progress.learner])
