@@ -1,0 +1,158 @@
+// Compares the records with a slow model, from the text of the two files on. The model calls
+// nothing of the program's, and tries every grade on every lesson.
+import ./cards { Sheet }
+import ./equivalences
+import ./fixtures { headings, rules, today }
+import ./report
+
+type Who = ann | bo
+type Skill = junctions | mirrors | reversing
+type Condition = dark | rain
+
+// These sit on both sides of the two age limits.
+table When   | days_ago: Int {
+  same_day   | 0
+  recent     | 1
+  last_fresh | 100
+  now_stale  | 101
+  last_stale | 200
+  too_old    | 201
+}
+
+type CardGrade = Int where 1 <= it <= 5
+
+data Row { who: Who, when: When, conditions: [Bool; 2], grades: [CardGrade?; 3] }
+data Wanted { skills: List<Skill>, conditions: List<Condition> }
+
+// The first need has an old skill, as the program requires. A later one may have just conditions.
+data Equivalence { skill: Skill, conditions: [Bool; 2], others: [Extra?; 2] }
+type Extra = alone(Skill) | pair(Skill, Skill, Condition) | any_lesson(Condition)
+
+const level_of_grade = [0, 1, 2, 2, 3]
+const grade_names: List<Text> = ["Learning", "Practising", "Ready"]
+
+fn ticked(boxes: [Bool; 2]) -> List<Condition> { Condition.all.filter(each => boxes[Int(each)]) }
+
+fn Equivalence.needs(self) -> List<Wanted> {
+  others = @others.filter_map(other => other).map(other => match other {
+    :alone(skill) => Wanted { skills: [skill], conditions: [] }
+    :pair(first, second, condition) => Wanted { skills: [first, second], conditions: [condition] }
+    :any_lesson(condition) => Wanted { skills: [], conditions: [condition] }
+  })
+
+  [Wanted { skills: [@skill], conditions: ticked(@conditions) }] + others
+}
+
+fn rules_text(skills: [Equivalence]) -> Text {
+  var text = copy rules.cut_text("new skill").0
+  for at, skill in skills {
+    text.add("new skill: S{at}\n")
+    for need in skill.needs() {
+      names = need.skills.map(old => "{old.name}") + need.conditions.map(each => "{each.name}")
+      text.add("one lesson with: {names.join(", ")}\n")
+    }
+  }
+
+  text
+}
+
+// A lesson's label is its position in `rows`.
+fn card_lines(rows: [Row]) -> List<Text> {
+  List.filled_by(rows.size, at => {
+    row = rows[at]
+    date = today.plus_days(-row.when.days_ago) else panic("that's a recent date")
+    conditions = ticked(row.conditions).map(each => each.name).join(";")
+    grades = row.grades.map(grade => grade.map(given => "{given}") else "")
+    "{row.who.name},{at},{date},{conditions},{grades.join(",")}\n"
+  })
+}
+
+fn run(rules_file: Str, cards_file: Str) -> Records {
+  read = equivalences.parse(rules_file)
+  carry_over(cards.parse([Sheet { name: "cards", text: cards_file }], read, today), read, today)
+}
+
+fn Row.level(self, skill: Skill) -> Int? { level_of_grade[(try @grades[Int(skill)]) - 1] }
+
+fn Row.showed(self, need: Wanted, level: Int) -> Bool {
+  need.conditions.all(condition => @conditions[Int(condition)])
+    and need.skills.all(skill => @level(skill) is some(shown) and shown >= level)
+}
+
+fn Row.keeps(self, shown: Int, level: Int) -> Bool {
+  days = @when.days_ago
+  (days <= 100 and shown >= level) or (days <= 200 and shown > level)
+}
+
+fn Row.justifies(self, own: [Row], need: Wanted, level: Int) -> Bool {
+  since = own.filter(row => row.when.days_ago <= @when.days_ago)
+  @showed(need, level) and @keeps(3, level) and since.all(row => {
+    need.skills.filter_map(skill => row.level(skill)).all(shown => row.keeps(shown, level))
+  })
+}
+
+// Returns the highest level for which every need has a lesson, or 0.
+fn highest(own: [Row], skill: Equivalence, accepts: fn(Row, Wanted, Int) -> Bool) -> Int {
+  for level in reverse 1..4 {
+    if skill.needs().all(need => own.any(row => accepts(row, need, level))) { return level }
+  }
+
+  0
+}
+
+fn expect_as_modeled(found: Progress, rows: [Row], skills: [Equivalence]) {
+  own = rows.filter(row => row.who.name == found.learner)
+  marked = Skill.all.filter(skill => own.any(row => row.level(skill) is not none))
+
+  var counted = List<Skill>()
+  for at, skill in skills {
+    name = "S{at}"
+    level = highest(own, skill, (row, need, tried) => row.justifies(own, need, tried))
+    peak = highest(own, skill, (row, need, tried) => row.showed(need, tried))
+    drawn_on = skill.needs().flat_map(need => need.skills)
+    is_started = drawn_on.any(old => marked.has(old))
+
+    expect found.no_evidence.has(name) == not is_started
+    expect found.reassess.any(item => item.skill == name)
+      == (is_started and (level == 0 or level < peak))
+    expect found.credited.count(item => item.skill == name) == min(level, 1)
+
+    credited = found.credited.first_where(item => item.skill == name) else continue
+    counted.extend(drawn_on)
+    expect credited.grade == grade_names[level - 1]
+    expect credited.evidence.size == skill.needs().size
+    for index, need in skill.needs() {
+      row = rows[credited.evidence[index].lesson.to_int() else panic("labels are numbers")]
+      expect row.who.name == found.learner and row.justifies(own, need, level)
+    }
+  }
+
+  expect found.unused.map(item => item.skill)
+    == marked.filter(old => not counted.has(old)).map(old => "{old.name}")
+}
+
+test "the records match the model" (rows: List<Row>, skills: [Equivalence; 3]) {
+  records = run(rules_text(skills), headings + card_lines(rows).join(""))
+  expect records.learners.map(found => found.learner)
+    == Who.all.filter(who => rows.any(row => row.who == who)).map(who => "{who.name}")
+  for found in records.learners { expect_as_modeled(found, rows, skills) }
+}
+
+test "the order of the rows doesn't matter" (rows: List<Row>, skills: [Equivalence; 3]) {
+  lines = card_lines(rows)
+  expect run(rules_text(skills), headings + lines.join(""))
+    == run(rules_text(skills), headings + lines.reversed().join(""))
+}
+
+test "a damaged file is read or refused, without a panic" (in_cards: Bool, at: u16, byte: u8?) {
+  var files = [
+    copy rules.bytes,
+    concat([headings, "Ann,1,2026-08-01,\"dark, rain\",5,4,\nAnn,2,2026-12-01,,3,,1\n"]),
+  ]
+  edit damaged = files[if in_cards { 1 } else { 0 }]
+  index = Int(at) % damaged.size
+  if byte is some(new) { damaged[index] = new } else { damaged.truncate(index) }
+
+  records = run(files[0].utf8_lossy(), files[1].utf8_lossy()) catch _ { return }
+  expect report.write(records, :text).starts_with("Progress")
+}
