@@ -156,3 +156,12 @@ test "a damaged file is read or refused, without a panic" (in_cards: Bool, at: u
   records = run(files[0].utf8_lossy(), files[1].utf8_lossy()) catch _ { return }
   expect report.write(records, :text).starts_with("Progress")
 }
+
+test "a lesson that's only needed for its conditions ages from the top grade" {
+  (date, grade) = each(("2026-09-29", "Ready"), ("2026-09-28", "Practising"))
+  records = run(
+    "{rules}\none lesson with: rain",
+    "{headings}Ann,1,{date},rain,,,\nAnn,2,2027-01-07,dark,5,5,\n",
+  )
+  expect records.learners[0].credited[0].grade == grade
+}
