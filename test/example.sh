@@ -1,0 +1,19 @@
+#!/bin/sh
+# Runs the README's example through the built program.
+set -e
+example=$(dirname "$0")/../example
+
+"$PROGRAM" "$example/equivalences.txt" "$example/cards.csv" --as-of 2027-01-07 > report.txt
+diff "$example/report.txt" report.txt
+
+"$PROGRAM" "$example/equivalences.txt" "$example/cards.csv" --as-of 2027-01-07 \
+  --format json --out progress.json
+test "$(grep -c '"grade": "Practising"' progress.json)" = 3
+
+# Without --as-of, the date is the local one. These two zones are never on the same day.
+head -n 1 "$example/cards.csv" > empty.csv
+for zone in EAST-14 WEST+12; do
+  before=$(TZ=$zone date +%F)
+  TZ=$zone "$PROGRAM" "$example/equivalences.txt" empty.csv > today.txt
+  grep -q -e "$before" -e "$(TZ=$zone date +%F)" today.txt
+done

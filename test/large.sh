@@ -1,0 +1,38 @@
+#!/bin/sh
+# Carries 2,000 learners with 100 lessons each onto 40 skills, and then one learner with 20,000.
+set -e
+
+awk 'BEGIN {
+  print "new grades: Learning, Ready\nold grade: 1 = Learning\nold grade: 2 = Ready"
+  print "conditions: dark\nstale after: 400 days\nexpired after: 800 days"
+  for (i = 0; i < 40; i++) print "old skills: old " i
+  for (i = 0; i < 40; i++) {
+    print "new skill: New " i
+    print "one lesson with: old " i ", dark\none lesson with: old " (i + 1) % 40
+  }
+}' > rules.txt
+
+# Each lesson marks a fifth of the skills. The last five are by day, and are all setbacks.
+cards() {
+  awk -v learners="$1" -v lessons="$2" 'BEGIN {
+    printf "learner,lesson,date,conditions"
+    for (i = 0; i < 40; i++) printf ",old %d", i
+    print ""
+    for (n = 0; n < lessons; n++) for (who = 0; who < learners; who++) {
+      is_late = n >= lessons - 5
+      row = sprintf("L%d,%d,2026-%02d-%02d,", who, n, is_late ? 12 : 1 + n % 11, 1 + n % 28)
+      row = row (is_late ? "" : "dark")
+      for (i = 0; i < 40; i++) row = row "," (i % 5 != n % 5 ? "" : is_late ? 1 : 2)
+      print row
+    }
+  }'
+}
+
+cards 2000 100 > school.csv
+"$PROGRAM" rules.txt school.csv --as-of 2027-01-07 --format json --out school.json
+test "$(grep -c '"grade": "Learning"' school.json)" = 80000
+test "$(grep -c '"kind": "setback"' school.json)" = 160000
+
+cards 1 20000 > one.csv
+"$PROGRAM" rules.txt one.csv --as-of 2027-01-07 > one.txt
+test "$(grep -c ': Learning$' one.txt)" = 40
