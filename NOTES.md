@@ -20,3 +20,23 @@
 6. Nothing vanishes. Each old skill that a learner was marked in either supports a credit or is
    listed as counting toward nothing, and each grade lost to age or a setback is listed to reassess.
 7. A mistake in the input is never guessed at or skipped: it's reported, and nothing is written.
+
+## Other rules that a user would notice
+- Names match whatever their capitals and spacing. A learner is shown as first spelled.
+- Skills, conditions and new grades that are declared in a list can't contain a comma or a semicolon.
+- An old skill and a condition can't share a name, or have that of one of the cards' own columns.
+- A better old grade can't be worth a lower new one.
+- A stale mark at the lowest new grade is worth nothing.
+- Lessons on one day have no order, so the lowest of that day's marks counts.
+- A need may have only conditions. Its lesson counts as the top grade, and ages like a mark. A skill
+  whose needs name no old skill at all is refused.
+- A new skill with no needs is never credited. It's listed as having no evidence on the cards, as is
+  one in whose old skills the learner has no mark.
+- A mark that's worth nothing is still listed as an old achievement.
+- A lesson dated after the day of the move is a mistake. So is a lesson number that a learner has
+  twice, even in different files, since that may be two learners with one name.
+- The equivalences are read up to their first mistake. Every mistaken row of the cards is reported,
+  though bad headings or broken quoting end the reading of that file.
+- The cards' cells may be separated by commas, semicolons, tabs or bars. Blank rows are skipped.
+- Learners are listed by name, and skills in the order that they're declared.
+- `--out` replaces its file whole or not at all, and refuses to replace an input.

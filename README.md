@@ -1,3 +1,66 @@
 # Learner Progress, New Syllabus
 
-Carries driving lesson assessments from paper cards onto a differently divided syllabus.
+Carries driving lesson assessments from paper cards onto a differently divided syllabus. For each
+learner it writes the new skills that are credited, with the lessons that justify them, the skills
+to reassess and why, and the old achievements that count toward nothing.
+
+    stet build
+    tmp/main example/equivalences.txt example/cards.csv --as-of 2027-01-07
+    tmp/main example/equivalences.txt example/cards.csv --format json --out tmp/progress.json
+
+The first run prints [example/report.txt](example/report.txt). The second saves the records as JSON,
+for the lesson app. You can name several files of cards, such as one from each instructor.
+`--as-of` is the day from which ages are counted, and is today unless you give it.
+
+The exit code is 0 if the records were written, 1 for a mistake in the cards or the equivalences,
+2 for a wrong command line or a file that can't be read, and 3 if the records couldn't be written.
+
+## The equivalences
+This is a text file, like [example/equivalences.txt](example/equivalences.txt). Declare each name
+before you use it.
+
+| Line | Meaning |
+|-|-|
+| `new grades: Learning, Practising, Test ready` | The app's grades, lowest first. |
+| `old grade: 2 = Learning` | A grade on the cards, and the new grade or `nothing` that it's worth. Write one line for each, lowest first. |
+| `old skills: junctions, mirrors` | The skills on the cards. |
+| `conditions: after dark, rain` | The conditions that a lesson can have. |
+| `stale after: 180 days` | An older mark is worth one new grade less. |
+| `expired after: 540 days` | An older mark is worth nothing. |
+| `new skill: Night junctions` | Begins a new skill, which is credited only if all of its needs are met. |
+| `one lesson with: junctions, after dark` | A need: old skills and conditions that must all be in **one** lesson. Needs on separate lines may be met by different lessons. |
+| `# …` | A comment. |
+
+## The cards
+These are CSV files in UTF-8, like [example/cards.csv](example/cards.csv), with a row for each
+lesson. The columns are `learner`, `lesson` (its number or name), `date` (YYYY-MM-DD), `conditions`
+(separated by `;`), and any of the old skills, where a cell has a grade or is blank. Columns called
+`instructor` and `notes` are ignored. Learners who share a name need something to tell them apart,
+such as a pupil number.
+
+## How a grade is found
+1. Each need takes the latest lesson that has all of its skills and conditions.
+2. The need is worth the least of its skills' marks from that day on, in any conditions, after each
+   mark has been lowered for its age. So a later setback pulls it down, and only another lesson that
+   meets the need brings it back up.
+3. The new skill gets the grade of its weakest need.
+
+A skill is to be reassessed if the learner has a mark in one of its old skills, and it's either not
+credited or credited below what they once showed. An old skill counts toward nothing if no credited
+skill draws on it.
+
+## What's proved, and what's tested
+Proved, for any one learner's lessons and any new skill, once they've been read:
+- A credit names a lesson for each need, and that one lesson has all of the need's skills and
+  conditions.
+- The grade is no higher than any mark in those skills is now worth, in that lesson or later. It's
+  never above the learner's latest mark in one of them, and never rests on an expired lesson.
+- No higher grade could be justified, and credit is withheld only if no grade could.
+- The skill's record has that grade and those lessons.
+
+It's also proved that records are written only after both kinds of file were read without a failure.
+
+Only tested: reading the files and finding their mistakes, sorting lessons by learner, gathering the
+skills' records, the lists of what to reassess and what counts toward nothing, and the text and JSON
+that are written. The tests compare the records with a slow model on generated histories, cut the
+power while saving, and run 200,000 lessons, which take a few seconds.
