@@ -155,3 +155,200 @@ test "whatever fails, the saved records are the old ones or the new ones" with s
 test "two runs that save to one file don't mix their records" with scenarios {
   with_tool(() => check_concurrent("{command} --out saved", "{command} --out saved --format json"))
 }
+
+const intensive_school = """
+  new grades: Learning, Practising, Test ready
+  old grade: 1 = nothing
+  old grade: 2 = Learning
+  old grade: 3 = Practising
+  old grade: 4 = Practising
+  old grade: 5 = Test ready
+  old skills: junctions, parking
+  conditions: after dark
+  stale after: 180 days
+  expired after: 540 days
+  """
+
+const by_day = "new skill: Junctions\none lesson with: junctions"
+const by_night = "new skill: Night junctions\none lesson with: junctions, after dark"
+
+// `sheets` has the rows of each file of cards, and `learners` is the report below its title.
+fn expect_report(skill: Str, sheets: [List<Text>], learners: Str) {
+  with_tool(() => {
+    write_file("rules", "{intensive_school}\n{skill}")
+    var line = "rules --as-of 2027-01-07"
+    for at, rows in sheets {
+      write_file("cards{at}", "learner,lesson,date,conditions,junctions,parking\n{rows.join("\n")}")
+      line.add(" cards{at}")
+    }
+
+    stdout = "Progress on the new syllabus, as of 2027-01-07\n\n{learners}\n"
+    expect run_command(line) == CommandResult { stdout }
+  })
+}
+
+test "a learner who improves within a day gets the better grade" with scenarios {
+  learners = """
+    Ann
+      Credited
+        Junctions: Test ready
+          lesson 2 (2026-12-01): junctions marked 5
+    """
+  expect_report(by_day, [["Ann,1,2026-12-01,,2,", "Ann,2,2026-12-01,,5,"]], learners)
+}
+
+test "lesson 9 comes before lesson 10, whatever the order of the files" with scenarios {
+  tenth: List<Text> = ["Ann,10,2026-12-01,,2,", "Bo,10,2026-12-01,,5,"]
+  ninth: List<Text> = ["Ann,9,2026-12-01,,5,", "Bo,9,2026-12-01,,1,"]
+  learners = """
+    Ann
+      Credited
+        Junctions: Learning
+          lesson 10 (2026-12-01): junctions marked 2
+      To reassess
+        Junctions
+          junctions fell from 5 in lesson 9 (2026-12-01) to 2 in lesson 10 (2026-12-01)
+
+    Bo
+      Credited
+        Junctions: Test ready
+          lesson 10 (2026-12-01): junctions marked 5
+    """
+  expect_report(by_day, each([tenth, ninth], [ninth, tenth]), learners)
+}
+
+test "a lower mark on the same day counts after the supporting lesson, not before" with scenarios {
+  rows: List<Text> = [
+    "Ann,1,2026-12-01,,1,",
+    "Ann,2,2026-12-01,after dark,5,",
+    "Bo,1,2026-12-01,after dark,5,",
+    "Bo,2,2026-12-01,,3,",
+    "Bo,3,2026-12-01,,5,",
+  ]
+  learners = """
+    Ann
+      Credited
+        Night junctions: Test ready
+          lesson 2 (2026-12-01): junctions marked 5, after dark
+
+    Bo
+      Credited
+        Night junctions: Practising
+          lesson 1 (2026-12-01): junctions marked 5, after dark
+      To reassess
+        Night junctions
+          junctions fell from 5 in lesson 1 (2026-12-01) to 3 in lesson 2 (2026-12-01)
+    """
+  expect_report(by_night, [rows], learners)
+}
+
+test "a mark isn't said to fall between named lessons on one day" with scenarios {
+  rows: List<Text> = [
+    "Ann,am,2026-12-01,,2,",
+    "Ann,pm,2026-12-01,,5,",
+    "Bo,first,2026-11-30,,5,",
+    "Bo,am,2026-12-01,,2,",
+    "Bo,pm,2026-12-01,,3,",
+  ]
+  learners = """
+    Ann
+      Credited
+        Junctions: Learning
+          lesson pm (2026-12-01): junctions marked 5
+      To reassess
+        Junctions
+          junctions was marked both 5 in lesson pm (2026-12-01) and 2 in lesson am (2026-12-01), and their order isn't known
+
+    Bo
+      Credited
+        Junctions: Learning
+          lesson pm (2026-12-01): junctions marked 3
+      To reassess
+        Junctions
+          junctions fell from 5 in lesson first (2026-11-30) to 2 in lesson am (2026-12-01)
+    """
+  expect_report(by_day, [rows], learners)
+}
+
+test "a named lesson or a repeated number leaves just its own day with no order" with scenarios {
+  rows: List<Text> = [
+    "Ann,1,2026-12-01,,2,",
+    "Ann,2,2026-12-01,,5,",
+    "Ann,mock test,2026-12-01,,,",
+    "Bo,07,2026-12-01,,2,",
+    "Bo,7,2026-12-01,,5,",
+    "Cy,taster,2026-11-30,,1,",
+    "Cy,1,2026-12-01,,2,",
+    "Cy,2,2026-12-01,,5,",
+  ]
+  learners = """
+    Ann
+      Credited
+        Junctions: Learning
+          lesson 2 (2026-12-01): junctions marked 5
+      To reassess
+        Junctions
+          junctions was marked both 5 in lesson 2 (2026-12-01) and 2 in lesson 1 (2026-12-01), and their order isn't known
+
+    Bo
+      Credited
+        Junctions: Learning
+          lesson 7 (2026-12-01): junctions marked 5
+      To reassess
+        Junctions
+          junctions was marked both 5 in lesson 7 (2026-12-01) and 2 in lesson 07 (2026-12-01), and their order isn't known
+
+    Cy
+      Credited
+        Junctions: Test ready
+          lesson 2 (2026-12-01): junctions marked 5
+    """
+  expect_report(by_day, [rows], learners)
+}
+
+test "dates come before numbers, and alone decide age" with scenarios {
+  rows: List<Text> = [
+    "Ann,8,2026-12-01,,5,",
+    "Ann,3,2026-12-02,,2,",
+    "Bo,1,2026-05-01,,2,",
+    "Bo,2,2026-05-01,,5,",
+  ]
+  learners = """
+    Ann
+      Credited
+        Junctions: Learning
+          lesson 3 (2026-12-02): junctions marked 2
+      To reassess
+        Junctions
+          junctions fell from 5 in lesson 8 (2026-12-01) to 2 in lesson 3 (2026-12-02)
+
+    Bo
+      Credited
+        Junctions: Practising
+          lesson 2 (2026-05-01): junctions marked 5
+      To reassess
+        Junctions
+          lesson 2 (2026-05-01), the last with junctions, is over 180 days old
+    """
+  expect_report(by_day, [rows], learners)
+}
+
+test "a day's lessons stay apart, and its last best mark is the one that's shown" with scenarios {
+  rows: List<Text> = [
+    "Ann,8,2026-12-01,,5,4",
+    "Ann,9,2026-12-01,,5,4",
+    "Ann,10,2026-12-01,after dark,,4",
+  ]
+  learners = """
+    Ann
+      To reassess
+        Night junctions
+          no one lesson has junctions and after dark
+      Counts toward nothing
+        junctions: at best 5, in lesson 9 (2026-12-01)
+          only used by what isn't credited: Night junctions
+        parking: at best 4, in lesson 10 (2026-12-01)
+          no new skill uses it
+    """
+  expect_report(by_night, [rows], learners)
+}
