@@ -21,7 +21,22 @@ table When   | days_ago: Int {
 
 type CardGrade = Int where 1 <= it <= 5
 
-data Row { who: Who, when: When, conditions: [Bool; 2], grades: [CardGrade?; 3] }
+// What a lesson is called. A huge number is too large for an Int.
+type Small = Int where 0 <= it <= 12
+type Name = number(Small) | padded(Small) | huge(Small) | signed(Small) | word
+
+data Drawn { who: Who, when: When, name: Name, conditions: [Bool; 2], grades: [CardGrade?; 3] }
+
+// `number` is none unless the label is digits alone.
+data Row {
+  who: Who,
+  when: When,
+  label: Text,
+  number: i128?,
+  conditions: [Bool; 2],
+  grades: [CardGrade?; 3],
+}
+
 data Wanted { skills: List<Skill>, conditions: List<Condition> }
 
 // The first need has an old skill, as the program requires. A later one may have just conditions.
@@ -56,14 +71,39 @@ fn rules_text(skills: [Equivalence]) -> Text {
   text
 }
 
-// A lesson's label is its position in `rows`.
+fn Name.spelling(self) -> (Text, i128?) {
+  match self {
+    :number(n) => ("{n}", i128(n))
+    :padded(n) => ("0{n}", i128(n))
+    :huge(n) => ("1{n.zero_pad(20)}", 100_000_000_000_000_000_000 + i128(n))
+    :signed(n) => ("+{n}", none)
+    :word => ("am", none)
+  }
+}
+
+// A learner can't have a label twice, so a repeated one gets zeros in front.
+fn labeled(drawn: [Drawn]) -> List<Row> {
+  var rows = List<Row>()
+  for item in drawn {
+    Drawn { who, when, name, conditions, grades } = item
+    (spelled, number) = name.spelling()
+    var label = copy spelled
+    while rows.any(row => row.who == who and row.label == label) { label.insert(0, "0") }
+    rows.push(Row { who, when, label, number, conditions, grades })
+  }
+
+  rows
+}
+
+fn Row.date(self) -> Date {
+  today.plus_days(-@when.days_ago) else panic("that's a recent date")
+}
+
 fn card_lines(rows: [Row]) -> List<Text> {
-  List.filled_by(rows.size, at => {
-    row = rows[at]
-    date = today.plus_days(-row.when.days_ago) else panic("that's a recent date")
+  rows.map(row => {
     conditions = ticked(row.conditions).map(each => each.name).join(";")
     grades = row.grades.map(grade => grade.map(given => "{given}") else "")
-    "{row.who.name},{at},{date},{conditions},{grades.join(",")}\n"
+    "{row.who.name},{row.label},{row.date()},{conditions},{grades.join(",")}\n"
   })
 }
 
@@ -73,6 +113,22 @@ fn run(rules_file: Str, cards_file: Str) -> Records {
 }
 
 fn Row.level(self, skill: Skill) -> Int? { level_of_grade[(try @grades[Int(skill)]) - 1] }
+
+// Whether the cards show that this lesson came first. `own` has all of the learner's lessons.
+fn Row.precedes(self, other: Row, own: [Row]) -> Bool {
+  if @when != other.when { return @when.days_ago > other.when.days_ago }
+  day = own.filter(row => row.when == @when)
+  day.all(row => row.number is not none and day.count(each => each.number == row.number) == 1)
+    and @number is some(first)
+    and other.number is some(second)
+    and first < second
+}
+
+// Returns the lessons that none of the others is known to follow. Where there are several, a credit
+// names the last by spelling, and an unused achievement names the first.
+fn latest(rows: [Row], own: [Row]) -> List<Row> {
+  rows.filter(row => not rows.any(other => row.precedes(other, own)))
+}
 
 fn Row.showed(self, need: Wanted, level: Int) -> Bool {
   need.conditions.all(condition => @conditions[Int(condition)])
@@ -85,7 +141,7 @@ fn Row.keeps(self, shown: Int, level: Int) -> Bool {
 }
 
 fn Row.justifies(self, own: [Row], need: Wanted, level: Int) -> Bool {
-  since = own.filter(row => row.when.days_ago <= @when.days_ago)
+  since = own.filter(row => not row.precedes(self, own))
   @showed(need, level) and @keeps(3, level) and since.all(row => {
     need.skills.filter_map(skill => row.level(skill)).all(shown => row.keeps(shown, level))
   })
@@ -98,6 +154,30 @@ fn highest(own: [Row], skill: Equivalence, accepts: fn(Row, Wanted, Int) -> Bool
   }
 
   0
+}
+
+// Returns all that could truly be said of a higher and a lower mark in one skill.
+fn true_setbacks(own: [Row]) -> List<Text> {
+  var found = List<Text>()
+  for skill in Skill.all {
+    for high in own {
+      for low in own {
+        (some(more), some(less)) = (high.grades[Int(skill)], low.grades[Int(skill)]) else continue
+        if more <= less or low.precedes(high, own) { continue }
+        higher = "{more} in lesson {high.label} ({high.date()})"
+        lower = "{less} in lesson {low.label} ({low.date()})"
+        found.push(
+          if high.precedes(low, own) {
+            "{skill.name} fell from {higher} to {lower}"
+          } else {
+            "{skill.name} was marked both {higher} and {lower}, and their order isn't known"
+          }
+        )
+      }
+    }
+  }
+
+  found
 }
 
 fn expect_as_modeled(found: Progress, rows: [Row], skills: [Equivalence]) {
@@ -122,24 +202,45 @@ fn expect_as_modeled(found: Progress, rows: [Row], skills: [Equivalence]) {
     expect credited.grade == grade_names[level - 1]
     expect credited.evidence.size == skill.needs().size
     for index, need in skill.needs() {
-      row = rows[credited.evidence[index].lesson.to_int() else panic("labels are numbers")]
-      expect row.who.name == found.learner and row.justifies(own, need, level)
+      last = latest(own.filter(row => row.showed(need, 0)), own)
+      row = last.max_by(each => each.label) else panic("a credited need is met by a lesson")
+      expect credited.evidence[index].lesson == row.label and row.justifies(own, need, level)
     }
   }
 
-  expect found.unused.map(item => item.skill)
-    == marked.filter(old => not counted.has(old)).map(old => "{old.name}")
+  setbacks = true_setbacks(own)
+  for reason in found.reassess.flat_map(item => item.reasons) {
+    expect setbacks.has(reason.detail) == (reason.kind is :setback)
+  }
+
+  unused = marked.filter(old => not counted.has(old))
+  expect found.unused.map(item => item.skill) == unused.map(old => "{old.name}")
+  for at, old in unused {
+    best = own.filter_map(row => row.grades[Int(old)]).max()
+    last = latest(own.filter(row => row.grades[Int(old)] == best), own)
+    expect found.unused[at].lesson == last.map(row => row.label).min()
+  }
 }
 
-test "the records match the model" (rows: List<Row>, skills: [Equivalence; 3]) {
+fn expect_all_as_modeled(rows: [Row], skills: [Equivalence]) {
   records = run(rules_text(skills), headings + card_lines(rows).join(""))
   expect records.learners.map(found => found.learner)
     == Who.all.filter(who => rows.any(row => row.who == who)).map(who => "{who.name}")
   for found in records.learners { expect_as_modeled(found, rows, skills) }
 }
 
-test "the order of the rows doesn't matter" (rows: List<Row>, skills: [Equivalence; 3]) {
-  lines = card_lines(rows)
+test "the records match the model" (drawn: List<Drawn>, skills: [Equivalence; 3]) {
+  expect_all_as_modeled(labeled(drawn), skills)
+}
+
+// Lessons that are spread over two learners and six days seldom make a long day.
+test "an intensive course matches the model" (drawn: [Drawn; 4], skills: [Equivalence; 3]) {
+  one_day = drawn.map(item => Drawn { ..item, who: :ann, when: drawn[0].when })
+  expect_all_as_modeled(labeled(one_day.first_items(each(2, 3, 4))), skills)
+}
+
+test "the order of the rows doesn't matter" (drawn: List<Drawn>, skills: [Equivalence; 3]) {
+  lines = card_lines(labeled(drawn))
   expect run(rules_text(skills), headings + lines.join(""))
     == run(rules_text(skills), headings + lines.reversed().join(""))
 }
