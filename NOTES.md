@@ -14,12 +14,14 @@
 1. A learner is credited with a skill only if their own lessons supply everything that it needs, and
    the record names those lessons.
 2. A skill that's assembled from several old ones is never graded above the weakest of them.
-3. What has to happen together is never pieced together from different lessons.
-4. An earlier success never hides a later setback, and an expired lesson never earns a credit.
+3. What has to happen together is never pieced together from different lessons, even on one day.
+4. An earlier success never hides a later setback, and an expired lesson never earns a credit. A
+   lower mark is never passed over unless it's known to have come before the supporting lesson.
 5. A learner gets the highest grade that their history does support.
 6. Nothing vanishes. Each old skill that a learner was marked in either supports a credit or is
    listed as counting toward nothing, and each grade lost to age or a setback is listed to reassess.
 7. A mistake in the input is never guessed at or skipped: it's reported, and nothing is written.
+8. A reason says that a mark fell only if the lower mark is known to have come after the higher one.
 
 ## Other rules that a user would notice
 - Names match whatever their capitals and spacing. A learner is shown as first spelled.
@@ -27,7 +29,9 @@
 - An old skill and a condition can't share a name, or have that of one of the cards' own columns.
 - A better old grade can't be worth a lower new one.
 - A stale mark at the lowest new grade is worth nothing.
-- Lessons on one day have no order, so the lowest of that day's marks counts.
+- A lesson's number is in the digits 0 to 9, and can be of any length. `+2` and `2.5` are names.
+- On a day with no order, ties go by the lessons' spelling: a credit names the last that meets the
+  need, and "Counts toward nothing" names the first with the best mark.
 - A need may have only conditions. Its lesson counts as the top grade, and ages like a mark. A skill
   whose needs name no old skill at all is refused.
 - A new skill with no needs is never credited. It's listed as having no evidence on the cards, as is

@@ -38,11 +38,25 @@ lesson. The columns are `learner`, `lesson` (its number or name), `date` (YYYY-M
 `instructor` and `notes` are ignored. Learners who share a name need something to tell them apart,
 such as a pupil number.
 
+## The order of lessons
+Dates come first, and alone decide age. If all of a learner's lessons on one day have different whole
+numbers, written in digits alone, they happened in that order: 9 before 10, whatever the order of the
+rows or files. "Latest" and "later" follow that order in the grade, the supporting lesson, the reasons
+and the lesson named under "Counts toward nothing".
+
+**Any other day has no order,** such as one with a named lesson, even an unmarked one, or with both 7
+and 07. If a lesson on that day supports a need, all of the day's marks count, so the lowest decides.
+A reason that compares two of them is still a `setback` in the JSON, but doesn't say that a mark fell:
+
+    junctions was marked both 5 in lesson pm (2026-12-01) and 2 in lesson am (2026-12-01), and their order isn't known
+
+To have an improvement within such a day count, give each of its lessons its own number.
+
 ## How a grade is found
 1. Each need takes the latest lesson that has all of its skills and conditions.
-2. The need is worth the least of its skills' marks from that day on, in any conditions, after each
-   mark has been lowered for its age. So a later setback pulls it down, and only another lesson that
-   meets the need brings it back up.
+2. The need is worth the least of its skills' marks, in any conditions, after each mark has been
+   lowered for its age. Only marks that are known to have come before that lesson are left out. So a
+   later setback pulls it down, and only another lesson that meets the need brings it back up.
 3. The new skill gets the grade of its weakest need.
 
 A skill is to be reassessed if the learner has a mark in one of its old skills, and it's either not
@@ -50,17 +64,19 @@ credited or credited below what they once showed. An old skill counts toward not
 skill draws on it.
 
 ## What's proved, and what's tested
-Proved, for any one learner's lessons and any new skill, once they've been read:
+Proved, for any one learner's lessons and any new skill, once they've been read and put in order:
 - A credit names a lesson for each need, and that one lesson has all of the need's skills and
   conditions.
-- The grade is no higher than any mark in those skills is now worth, in that lesson or later. It's
-  never above the learner's latest mark in one of them, and never rests on an expired lesson.
+- The grade is no higher than any mark in those skills is now worth, unless that mark is known to
+  have come before that lesson. It's never above the learner's latest mark in one of them, and never
+  rests on an expired lesson.
 - No higher grade could be justified, and credit is withheld only if no grade could.
 - The skill's record has that grade and those lessons.
 
 It's also proved that records are written only after both kinds of file were read without a failure.
 
-Only tested: reading the files and finding their mistakes, sorting lessons by learner, gathering the
-skills' records, the lists of what to reassess and what counts toward nothing, and the text and JSON
-that are written. The tests compare the records with a slow model on generated histories, cut the
-power while saving, and run 200,000 lessons, which take a few seconds.
+Only tested: reading the files and finding their mistakes, sorting lessons by learner, finding the
+order of a day's lessons from their numbers, gathering the skills' records, the lists of what to
+reassess and what counts toward nothing, whether a reason says that a mark fell, and the text and
+JSON that are written. The tests compare the records with a slow model on generated histories, cut
+the power while saving, and run 200,000 lessons, which take a few seconds.

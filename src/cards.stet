@@ -2,7 +2,7 @@
 // skill.
 import csv
 import time { Date }
-import ./history { Learner, Lesson, Mark }
+import ./history { Learner, Lesson, Mark, put_in_order }
 import ./names
 import ./syllabus { Heading, Syllabus }
 
@@ -29,7 +29,7 @@ type Register {
   mistakes: List<Mistake> = [],
 }
 
-// Returns the learners by name, and each one's lessons by date. A row that's left out could be a
+// Returns the learners by name, and each one's lessons in order. A row that's left out could be a
 // setback, so any mistake fails the whole call, which lists every row that has one.
 pub fn parse(sheets: [Sheet], syllabus: Syllabus, today: Date) -> List<Learner> {
   var register = Register {}
@@ -41,9 +41,7 @@ pub fn parse(sheets: [Sheet], syllabus: Syllabus, today: Date) -> List<Learner> 
   var sorted = List<Learner>()
   for _, learner in take learners { sorted.push(learner) }
   sorted.sort_by(learner => names.key(learner.name))
-  for edit learner in sorted {
-    learner.lessons.sort_by(lesson => (lesson.date, lesson.label[..]))
-  }
+  for edit learner in sorted { put_in_order(edit learner.lessons) }
 
   sorted
 }

@@ -16,8 +16,14 @@ spec fn shows_together(lesson: Lesson, need: Need) -> Bool {
   }) and (every condition in need.conditions { lesson.conditions.has(condition) })
 }
 
-// No mark in the need's skills, from that lesson's day on, is now worth less than `level`. Nor is
-// the lesson too old for it.
+// `first` was on an earlier day, or had an earlier turn on the same day.
+spec fn precedes(first: Lesson, second: Lesson) -> Bool {
+  first.date.day_number() < second.date.day_number()
+    or (first.date.day_number() == second.date.day_number() and first.turn < second.turn)
+}
+
+// No mark in the need's skills is now worth less than `level`, unless it's known to have come
+// before that lesson. Nor is the lesson too old for it.
 spec fn still_stands(
   lessons: [Lesson],
   lesson: Lesson,
@@ -27,7 +33,7 @@ spec fn still_stands(
 ) -> Bool {
   level <= weighing.worth(weighing.top, lesson.date) and every later in lessons {
     every mark in later.marks {
-      if later.date.day_number() >= lesson.date.day_number() and need.skills.has(mark.skill) {
+      if not precedes(later, lesson) and need.skills.has(mark.skill) {
         level <= weighing.worth(mark.grade.level, later.date)
       }
     }
@@ -89,7 +95,7 @@ pub proof fn latest_mark_is_never_overruled(
   require skill.needs.has(need), need.skills.has(mark.skill)
   require lessons.has(latest), latest.marks.has(mark)
   require every lesson in lessons {
-    not (latest.is_before(lesson) and lesson.assesses(mark.skill))
+    not (precedes(latest, lesson) and lesson.assesses(mark.skill))
   }
 
   claim if credit(lessons, skill, weighing) is some(given) { given.level <= mark.grade.level }
@@ -107,7 +113,7 @@ pub proof fn expired_lesson_earns_nothing(lessons: [Lesson], skill: NewSkill, we
 // Returns the lesson that best supports a need, or none if no lesson meets it.
 //
 // That's the latest one which meets it: any setback that follows it also follows the earlier ones,
-// and they're older.
+// and they're no newer.
 pub fn support(lessons: [Lesson], need: Need, weighing: Weighing) -> Support? {
   claim (result is none) == every lesson in lessons { not shows_together(lesson, need) }
   claim if result is some(found) {
@@ -126,7 +132,7 @@ pub fn support(lessons: [Lesson], need: Need, weighing: Weighing) -> Support? {
   Support { lesson, level: standing_level(lessons, lessons[lesson], need, weighing) }
 }
 
-// Of several on the same day, this returns the last in the list.
+// Of several whose order isn't known, this returns the last in the list.
 fn latest_meeting(lessons: [Lesson], need: Need) -> Size? {
   claim if result is some(found) {
     found < lessons.size and shows_together(lessons[found], need)
@@ -134,7 +140,7 @@ fn latest_meeting(lessons: [Lesson], need: Need) -> Size? {
 
   claim every lesson in lessons {
     if shows_together(lesson, need) {
-      result is some(found) and lesson.date.day_number() <= lessons[found].date.day_number()
+      result is some(found) and not precedes(lessons[found], lesson)
     }
   }
 
@@ -147,7 +153,7 @@ fn latest_meeting(lessons: [Lesson], need: Need) -> Size? {
   latest
 }
 
-// The cards don't say in which order a day's lessons came, so all of that day's marks count.
+// If the lesson's day has no order, all of that day's marks count.
 fn standing_level(lessons: [Lesson], lesson: Lesson, need: Need, weighing: Weighing) -> Level {
   claim still_stands(lessons, lesson, need, weighing, result)
   claim not still_stands(lessons, lesson, need, weighing, result + 1)

@@ -71,7 +71,7 @@ fn why_lower(
   weighing: Weighing,
 ) -> List<Reason> {
   lesson = lessons[best.lesson]
-  since = marks_in(lessons, need.skills).filter(dated => dated.date >= lesson.date)
+  since = marks_in(lessons, need.skills).filter(dated => not dated.lesson.is_before(lesson))
   lowest = since.min_by(dated => dated.mark.grade.level)
 
   var found = List<Reason>()
@@ -89,17 +89,23 @@ fn why_lower(
 
 fn why_marked_down(lessons: [Lesson], need: Need, low: DatedMark, top: Level) -> Reason {
   skill = low.mark.skill
-  after = "{low.mark.grade.name} in {cite(low.lesson, low.date)}"
+  lower = "{low.mark.grade.name} in {cite(low.lesson.label, low.lesson.date)}"
   peak = peak_lesson(lessons, need, top) else panic("a need that has support is met by a lesson")
   if shown_level(peak, need, top) <= low.mark.grade.level {
-    return Reason { kind: :too_low, detail: "{skill} was marked {after}, which earns no grade" }
+    return Reason { kind: :too_low, detail: "{skill} was marked {lower}, which earns no grade" }
   }
 
   high = peak.marks.first_where(mark => mark.skill == skill)
     else panic("a lesson that meets a need has a mark in each of its skills")
 
-  before = "{high.grade.name} in {cite(peak.label, peak.date)}"
-  Reason { kind: :setback, detail: "{skill} fell from {before} to {after}" }
+  higher = "{high.grade.name} in {cite(peak.label, peak.date)}"
+  detail = if peak.is_before(low.lesson) {
+    "{skill} fell from {higher} to {lower}"
+  } else {
+    "{skill} was marked both {higher} and {lower}, and their order isn't known"
+  }
+
+  Reason { kind: :setback, detail }
 }
 
 fn why_aged(lesson: Lesson, need: Need, weighing: Weighing) -> Reason {

@@ -53,3 +53,18 @@ test "a setback that has gone stale gives both reasons" {
   expect reasons(lessons, night_junctions, weighing).map(reason => reason.kind)
     == [:setback, :stale]
 }
+
+test "two marks whose order isn't known are a setback, but aren't said to have fallen" {
+  high = Lesson { ..at_night(1, 3), label: "pm" }
+  low = Lesson { ..at_night(1, 1), label: "am" }
+  expect explain(each([high, low], [low, high])) == [
+    "setback: junctions was marked both 3 in lesson pm (2027-01-06) and 1 in lesson am (2027-01-06), and their order isn't known",
+  ]
+}
+
+test "a fall is counted from the last lesson at the best level" {
+  levels: List<Level> = [1, 3, 3, 1]
+  day = List.filled_by(4, turn => Lesson { ..at_night(1, levels[turn]), label: "{turn + 1}", turn })
+  expect explain(day)
+    == ["setback: junctions fell from 3 in lesson 3 (2027-01-06) to 1 in lesson 4 (2027-01-06)"]
+}

@@ -16,9 +16,10 @@ pub fn achievements(lessons: [Lesson], syllabus: Syllabus, credited: [Text]) -> 
     if wanted_by.any(name => credited.has(name)) { continue }
 
     marks = marks_in(lessons, [skill])
-    best = marks.max_by(dated => (dated.mark.grade.rank, dated.date)) else continue
+    best = marks.max_by(dated => (dated.mark.grade.rank, dated.lesson.when())) else continue
     grade = best.mark.grade.name
-    found.push(Achievement { skill, grade, lesson: best.lesson, date: best.date, wanted_by })
+    Lesson { label, date, .. } = best.lesson
+    found.push(Achievement { skill, grade, lesson: label, date, wanted_by })
   }
 
   found
