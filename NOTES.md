@@ -1,14 +1,7 @@
 # Notes
 
 ## Open questions about the spec
-- **Does a setback in other conditions count?** The spec doesn't say. Here it does: a poor junction
-  mark by day lowers night junctions, and a poor one at night lowers plain junctions. That errs
-  toward reassessing a learner.
-- **How much does age weigh?** The spec gives no figures, so the school supplies two: the age past
-  which a mark is worth one grade less, and the age past which it's worth nothing.
-- **Must "junction work and a lesson after dark" be one lesson?** Instructors can ask for either.
-  The example asks for one lesson.
-- **What does the lesson app import?** The spec names no format, so the records are plain JSON.
+None.
 
 ## Rules that must always hold
 1. A learner is credited with a skill only if their own lessons supply everything that it needs, and
@@ -28,6 +21,7 @@
 - Skills, conditions and new grades that are declared in a list can't contain a comma or a semicolon.
 - An old skill and a condition can't share a name, or have that of one of the cards' own columns.
 - A better old grade can't be worth a lower new one.
+- The school has to supply both ages, `stale after` and `expired after`. Neither has a default.
 - A stale mark at the lowest new grade is worth nothing.
 - A lesson's number is in the digits 0 to 9, and can be of any length. `+2` and `2.5` are names.
 - On a day with no order, ties go by the lessons' spelling: a credit names the last that meets the

@@ -8,8 +8,8 @@ to reassess and why, and the old achievements that count toward nothing.
     tmp/main example/equivalences.txt example/cards.csv --as-of 2027-01-07
     tmp/main example/equivalences.txt example/cards.csv --format json --out tmp/progress.json
 
-The first run prints [example/report.txt](example/report.txt). The second saves the records as JSON,
-for the lesson app. You can name several files of cards, such as one from each instructor.
+The first run prints [example/report.txt](example/report.txt). The second saves the records as plain
+JSON, for the lesson app. You can name several files of cards, such as one from each instructor.
 `--as-of` is the day from which ages are counted, and is today unless you give it.
 
 The exit code is 0 if the records were written, 1 for a mistake in the cards or the equivalences,
