@@ -1,5 +1,6 @@
 #!/bin/sh
-# Carries 2,000 learners with 100 lessons each onto 40 skills, and then one learner with 20,000.
+# Carries 2,000 learners with 100 lessons each onto 40 skills, and then one learner with 20,000,
+# first over a year and then in one day.
 set -e
 
 awk 'BEGIN {
@@ -36,3 +37,8 @@ test "$(grep -c '"kind": "setback"' school.json)" = 160000
 cards 1 20000 > one.csv
 "$PROGRAM" rules.txt one.csv --as-of 2027-01-07 > one.txt
 test "$(grep -c ': Learning$' one.txt)" = 40
+
+# Only their numbers now say that the setbacks came last. By spelling, lesson 9999 would be.
+sed 's/2026-..-../2026-12-01/' one.csv > day.csv
+"$PROGRAM" rules.txt day.csv --as-of 2027-01-07 > day.txt
+test "$(grep -c 'fell from 2 in lesson 1999[0-4] .* to 1 in lesson 1999[5-9] ' day.txt)" = 80
