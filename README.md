@@ -39,14 +39,15 @@ lesson. The columns are `learner`, `lesson` (its number or name), `date` (YYYY-M
 such as a pupil number.
 
 ## The order of lessons
-Dates come first, and alone decide age. If all of a learner's lessons on one day have different whole
-numbers, written in digits alone, they happened in that order: 9 before 10, whatever the order of the
-rows or files. "Latest" and "later" follow that order in the grade, the supporting lesson, the reasons
-and the lesson named under "Counts toward nothing".
+Dates come first, and alone decide age. If all of a learner's lessons on one day have different
+whole numbers, written in digits alone, they happened in that order: 9 before 10, whatever the order
+of the rows or files. "Latest" and "later" follow that order in the grade, the supporting lesson,
+the reasons and the lesson named under "Counts toward nothing".
 
-**Any other day has no order,** such as one with a named lesson, even an unmarked one, or with both 7
-and 07. If a lesson on that day supports a need, all of the day's marks count, so the lowest decides.
-A reason that compares two of them is still a `setback` in the JSON, but doesn't say that a mark fell:
+**Any other day has no order,** such as one with a named lesson, even an unmarked one, or with both
+7 and 07. If a lesson on that day supports a need, all of that day's marks in the need's skills
+count, even the lowest. A reason that compares two of them is still a `setback` in the JSON, but
+doesn't say that a mark fell:
 
     junctions was marked both 5 in lesson pm (2026-12-01) and 2 in lesson am (2026-12-01), and their order isn't known
 
