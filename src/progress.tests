@@ -9,32 +9,86 @@ type Who = ann | bo
 type Skill = junctions | mirrors | reversing
 type Condition = dark | rain
 
-// These sit on both sides of the two age limits.
-table When   | days_ago: Int {
-  same_day   | 0
-  recent     | 1
-  last_fresh | 100
-  now_stale  | 101
-  last_stale | 200
-  too_old    | 201
+// A school's scales and ages. `worth` has the level of each old grade, and both scales go lowest
+// first. Neither is in the order of its spelling, apart from the usual school's.
+data School {
+  new_grades: List<Text>,
+  old_grades: List<Text>,
+  worth: List<Int>,
+  stale_after: Int,
+  expired_after: Int,
 }
 
-type CardGrade = Int where 1 <= it <= 5
+// The school of the other tests.
+const usual_school = School {
+  new_grades: ["Learning", "Practising", "Ready"],
+  old_grades: ["1", "2", "3", "4", "5"],
+  worth: [0, 1, 2, 2, 3],
+  stale_after: 100,
+  expired_after: 200,
+}
+
+// A scale can have one grade, skip a level, stop short of the top or have none that's worth
+// nothing. The two ages can be 0, or the same.
+type OneToFive = Int where 1 <= it <= 5
+type ZeroToFive = Int where 0 <= it <= 5
+
+table Span | days: Int {
+  months   | 100
+  zero     | 0
+  a_day    | 1
+  years    | 1000
+}
+
+data DrawnSchool {
+  new_grades: OneToFive,
+  old_grades: OneToFive,
+  worth: [ZeroToFive; 5],
+  fresh_for: Span,
+  stale_for: Span,
+}
+
+fn DrawnSchool.school(self) -> School {
+  new_names: List<Text> = ["Shown", "Guided", "Prompted", "Alone", "Reflective"]
+  old_names: List<Text> = ["9", "10", "C", "B+", "A"]
+  School {
+    new_grades: new_names[..@new_grades],
+    old_grades: old_names[..@old_grades],
+    worth: @worth[..@old_grades].map(level => Int(level) % (@new_grades + 1)).sorted(),
+    stale_after: @fresh_for.days,
+    expired_after: @fresh_for.days + @stale_for.days,
+  }
+}
+
+// These sit on both sides of the two age limits.
+type When = same_day | recent | last_fresh | now_stale | last_stale | too_old
+
+table days_ago(when: When, school: School) -> Int {
+  :same_day   | _ => 0
+  :recent     | _ => 1
+  :last_fresh | _ => school.stale_after
+  :now_stale  | _ => school.stale_after + 1
+  :last_stale | _ => school.expired_after
+  :too_old    | _ => school.expired_after + 1
+}
 
 // What a lesson is called. A huge number is too large for an Int.
 type Small = Int where 0 <= it <= 12
 type Name = number(Small) | padded(Small) | huge(Small) | signed(Small) | word
 
-data Drawn { who: Who, when: When, name: Name, conditions: [Bool; 2], grades: [CardGrade?; 3] }
+data Drawn { who: Who, when: When, name: Name, conditions: [Bool; 2], grades: [OneToFive?; 3] }
+
+// A mark on the cards. `rank` is its position among the old grades.
+data Given { name: Text, rank: Int, level: Int }
 
 // `number` is none unless the label is digits alone.
 data Row {
   who: Who,
-  when: When,
+  days_ago: Int,
   label: Text,
   number: i128?,
   conditions: [Bool; 2],
-  grades: [CardGrade?; 3],
+  grades: List<Given?>,
 }
 
 data Wanted { skills: List<Skill>, conditions: List<Condition> }
@@ -42,9 +96,6 @@ data Wanted { skills: List<Skill>, conditions: List<Condition> }
 // The first need has an old skill, as the program requires. A later one may have just conditions.
 data Equivalence { skill: Skill, conditions: [Bool; 2], others: [Extra?; 2] }
 type Extra = alone(Skill) | pair(Skill, Skill, Condition) | any_lesson(Condition)
-
-const level_of_grade = [0, 1, 2, 2, 3]
-const grade_names: List<Text> = ["Learning", "Practising", "Ready"]
 
 fn ticked(boxes: [Bool; 2]) -> List<Condition> { Condition.all.filter(each => boxes[Int(each)]) }
 
@@ -58,8 +109,14 @@ fn Equivalence.needs(self) -> List<Wanted> {
   [Wanted { skills: [@skill], conditions: ticked(@conditions) }] + others
 }
 
-fn rules_text(skills: [Equivalence]) -> Text {
-  var text = copy rules.cut_text("new skill").0
+fn rules_text(school: School, skills: [Equivalence]) -> Text {
+  var text = "new grades: {school.new_grades.join(", ")}\n"
+  for rank, name in school.old_grades {
+    text.add("old grade: {name} = {school.new_grades.get(school.worth[rank] - 1) else "nothing"}\n")
+  }
+
+  text.add("old skills: junctions, mirrors, reversing\nconditions: dark, rain\n")
+  text.add("stale after: {school.stale_after} days\nexpired after: {school.expired_after} days\n")
   for at, skill in skills {
     text.add("new skill: S{at}\n")
     for need in skill.needs() {
@@ -81,28 +138,40 @@ fn Name.spelling(self) -> (Text, i128?) {
   }
 }
 
+fn School.given(self, drawn: OneToFive) -> Given {
+  rank = (drawn - 1) % @old_grades.size
+  Given { name: @old_grades[rank], rank, level: @worth[rank] }
+}
+
 // A learner can't have a label twice, so a repeated one gets zeros in front.
-fn labeled(drawn: [Drawn]) -> List<Row> {
+fn labeled(drawn: [Drawn], school: School) -> List<Row> {
   var rows = List<Row>()
   for item in drawn {
     Drawn { who, when, name, conditions, grades } = item
     (spelled, number) = name.spelling()
     var label = copy spelled
     while rows.any(row => row.who == who and row.label == label) { label.insert(0, "0") }
-    rows.push(Row { who, when, label, number, conditions, grades })
+    rows.push(Row {
+      who,
+      days_ago: days_ago(when, school),
+      label,
+      number,
+      conditions,
+      grades: grades.map(grade => grade.map(each => school.given(each))),
+    })
   }
 
   rows
 }
 
 fn Row.date(self) -> Date {
-  today.plus_days(-@when.days_ago) else panic("that's a recent date")
+  today.plus_days(-@days_ago) else panic("that's a recent date")
 }
 
 fn card_lines(rows: [Row]) -> List<Text> {
   rows.map(row => {
     conditions = ticked(row.conditions).map(each => each.name).join(";")
-    grades = row.grades.map(grade => grade.map(given => "{given}") else "")
+    grades = row.grades.map(grade => grade?.name else "")
     "{row.who.name},{row.label},{row.date()},{conditions},{grades.join(",")}\n"
   })
 }
@@ -112,12 +181,12 @@ fn run(rules_file: Str, cards_file: Str) -> Records {
   carry_over(cards.parse([Sheet { name: "cards", text: cards_file }], read, today), read, today)
 }
 
-fn Row.level(self, skill: Skill) -> Int? { level_of_grade[(try @grades[Int(skill)]) - 1] }
+fn Row.level(self, skill: Skill) -> Int? { @grades[Int(skill)]?.level }
 
 // Whether the cards show that this lesson came first. `own` has all of the learner's lessons.
 fn Row.precedes(self, other: Row, own: [Row]) -> Bool {
-  if @when != other.when { return @when.days_ago > other.when.days_ago }
-  day = own.filter(row => row.when == @when)
+  if @days_ago != other.days_ago { return @days_ago > other.days_ago }
+  day = own.filter(row => row.days_ago == @days_ago)
   day.all(row => row.number is not none and day.count(each => each.number == row.number) == 1)
     and @number is some(first)
     and other.number is some(second)
@@ -135,21 +204,26 @@ fn Row.showed(self, need: Wanted, level: Int) -> Bool {
     and need.skills.all(skill => @level(skill) is some(shown) and shown >= level)
 }
 
-fn Row.keeps(self, shown: Int, level: Int) -> Bool {
-  days = @when.days_ago
-  (days <= 100 and shown >= level) or (days <= 200 and shown > level)
+fn Row.keeps(self, shown: Int, level: Int, school: School) -> Bool {
+  (@days_ago <= school.stale_after and shown >= level)
+    or (@days_ago <= school.expired_after and shown > level)
 }
 
-fn Row.justifies(self, own: [Row], need: Wanted, level: Int) -> Bool {
+fn Row.justifies(self, own: [Row], need: Wanted, level: Int, school: School) -> Bool {
   since = own.filter(row => not row.precedes(self, own))
-  @showed(need, level) and @keeps(3, level) and since.all(row => {
-    need.skills.filter_map(skill => row.level(skill)).all(shown => row.keeps(shown, level))
+  @showed(need, level) and @keeps(school.new_grades.size, level, school) and since.all(row => {
+    need.skills.filter_map(skill => row.level(skill)).all(shown => row.keeps(shown, level, school))
   })
 }
 
 // Returns the highest level for which every need has a lesson, or 0.
-fn highest(own: [Row], skill: Equivalence, accepts: fn(Row, Wanted, Int) -> Bool) -> Int {
-  for level in reverse 1..4 {
+fn highest(
+  own: [Row],
+  skill: Equivalence,
+  school: School,
+  accepts: fn(Row, Wanted, Int) -> Bool,
+) -> Int {
+  for level in reverse 1..school.new_grades.size + 1 {
     if skill.needs().all(need => own.any(row => accepts(row, need, level))) { return level }
   }
 
@@ -163,9 +237,9 @@ fn true_setbacks(own: [Row]) -> List<Text> {
     for high in own {
       for low in own {
         (some(more), some(less)) = (high.grades[Int(skill)], low.grades[Int(skill)]) else continue
-        if more <= less or low.precedes(high, own) { continue }
-        higher = "{more} in lesson {high.label} ({high.date()})"
-        lower = "{less} in lesson {low.label} ({low.date()})"
+        if more.level <= less.level or low.precedes(high, own) { continue }
+        higher = "{more.name} in lesson {high.label} ({high.date()})"
+        lower = "{less.name} in lesson {low.label} ({low.date()})"
         found.push(
           if high.precedes(low, own) {
             "{skill.name} fell from {higher} to {lower}"
@@ -180,15 +254,16 @@ fn true_setbacks(own: [Row]) -> List<Text> {
   found
 }
 
-fn expect_as_modeled(found: Progress, rows: [Row], skills: [Equivalence]) {
+fn expect_as_modeled(found: Progress, rows: [Row], school: School, skills: [Equivalence]) {
   own = rows.filter(row => row.who.name == found.learner)
   marked = Skill.all.filter(skill => own.any(row => row.level(skill) is not none))
 
   var counted = List<Skill>()
   for at, skill in skills {
     name = "S{at}"
-    level = highest(own, skill, (row, need, tried) => row.justifies(own, need, tried))
-    peak = highest(own, skill, (row, need, tried) => row.showed(need, tried))
+    level =
+      highest(own, skill, school, (row, need, tried) => row.justifies(own, need, tried, school))
+    peak = highest(own, skill, school, (row, need, tried) => row.showed(need, tried))
     drawn_on = skill.needs().flat_map(need => need.skills)
     is_started = drawn_on.any(old => marked.has(old))
 
@@ -199,12 +274,13 @@ fn expect_as_modeled(found: Progress, rows: [Row], skills: [Equivalence]) {
 
     credited = found.credited.first_where(item => item.skill == name) else continue
     counted.extend(drawn_on)
-    expect credited.grade == grade_names[level - 1]
+    expect credited.grade == school.new_grades[level - 1]
     expect credited.evidence.size == skill.needs().size
     for index, need in skill.needs() {
       last = latest(own.filter(row => row.showed(need, 0)), own)
       row = last.max_by(each => each.label) else panic("a credited need is met by a lesson")
-      expect credited.evidence[index].lesson == row.label and row.justifies(own, need, level)
+      expect credited.evidence[index].lesson == row.label
+        and row.justifies(own, need, level, school)
     }
   }
 
@@ -216,33 +292,43 @@ fn expect_as_modeled(found: Progress, rows: [Row], skills: [Equivalence]) {
   unused = marked.filter(old => not counted.has(old))
   expect found.unused.map(item => item.skill) == unused.map(old => "{old.name}")
   for at, old in unused {
-    best = own.filter_map(row => row.grades[Int(old)]).max()
-    last = latest(own.filter(row => row.grades[Int(old)] == best), own)
+    best = own.filter_map(row => row.grades[Int(old)]?.rank).max()
+    last = latest(own.filter(row => row.grades[Int(old)]?.rank == best), own)
     expect found.unused[at].lesson == last.map(row => row.label).min()
   }
 }
 
-fn expect_all_as_modeled(rows: [Row], skills: [Equivalence]) {
-  records = run(rules_text(skills), headings + card_lines(rows).join(""))
+fn expect_all_as_modeled(drawn: [Drawn], school: School, skills: [Equivalence]) {
+  rows = labeled(drawn, school)
+  records = run(rules_text(school, skills), headings + card_lines(rows).join(""))
   expect records.learners.map(found => found.learner)
     == Who.all.filter(who => rows.any(row => row.who == who)).map(who => "{who.name}")
-  for found in records.learners { expect_as_modeled(found, rows, skills) }
+  for found in records.learners { expect_as_modeled(found, rows, school, skills) }
 }
 
 test "the records match the model" (drawn: List<Drawn>, skills: [Equivalence; 3]) {
-  expect_all_as_modeled(labeled(drawn), skills)
+  expect_all_as_modeled(drawn, usual_school, skills)
+}
+
+test "any school's records match the model" (
+  drawn: [Drawn; 7],
+  school: DrawnSchool,
+  skills: [Equivalence; 3],
+) {
+  expect_all_as_modeled(drawn, school.school(), skills)
 }
 
 // Lessons that are spread over two learners and six days seldom make a long day.
 test "an intensive course matches the model" (drawn: [Drawn; 4], skills: [Equivalence; 3]) {
   one_day = drawn.map(item => Drawn { ..item, who: :ann, when: drawn[0].when })
-  expect_all_as_modeled(labeled(one_day.first_items(each(2, 3, 4))), skills)
+  expect_all_as_modeled(one_day.first_items(each(2, 3, 4)), usual_school, skills)
 }
 
 test "the order of the rows doesn't matter" (drawn: List<Drawn>, skills: [Equivalence; 3]) {
-  lines = card_lines(labeled(drawn))
-  expect run(rules_text(skills), headings + lines.join(""))
-    == run(rules_text(skills), headings + lines.reversed().join(""))
+  lines = card_lines(labeled(drawn, usual_school))
+  rules_file = rules_text(usual_school, skills)
+  expect run(rules_file, headings + lines.join(""))
+    == run(rules_file, headings + lines.reversed().join(""))
 }
 
 test "a damaged file is read or refused, without a panic" (in_cards: Bool, at: u16, byte: u8?) {
