@@ -3,6 +3,7 @@
 import ./cards { Sheet }
 import ./equivalences
 import ./fixtures { headings, rules, today }
+import ./reassess { Kind }
 import ./report
 
 type Who = ann | bo
@@ -230,72 +231,181 @@ fn highest(
   0
 }
 
-// Returns all that could truly be said of a higher and a lower mark in one skill.
-fn true_setbacks(own: [Row]) -> List<Text> {
-  var found = List<Text>()
-  for skill in Skill.all {
-    for high in own {
-      for low in own {
-        (some(more), some(less)) = (high.grades[Int(skill)], low.grades[Int(skill)]) else continue
-        if more.level <= less.level or low.precedes(high, own) { continue }
-        higher = "{more.name} in lesson {high.label} ({high.date()})"
-        lower = "{less.name} in lesson {low.label} ({low.date()})"
-        found.push(
-          if high.precedes(low, own) {
-            "{skill.name} fell from {higher} to {lower}"
-          } else {
+fn Row.cited(self) -> Text { "lesson {@label} ({@date()})" }
+
+// Returns the lesson that supports a need, or none if no lesson meets it.
+fn supporting(own: [Row], need: Wanted) -> Row? {
+  meeting = latest(own.filter(row => row.showed(need, 0)), own)
+  meeting.max_by(row => row.label)
+}
+
+fn Row.as_evidence(self, need: Wanted) -> Evidence {
+  asked_for = Skill.all.filter(skill => need.skills.has(skill))
+  Evidence {
+    lesson: @label,
+    date: @date(),
+    conditions: need.conditions.map(each => "{each.name}"),
+    marks: asked_for.map(skill => OldMark {
+      skill: skill.name,
+      grade: @grades[Int(skill)]?.name else panic("the lesson meets the need"),
+    }),
+  }
+}
+
+fn Wanted.listed(self) -> Text {
+  var listed = List<Text>()
+  for skill in @skills { listed.push_unique(skill.name) }
+  for condition in @conditions { listed.push(condition.name) }
+  listed.join(" and ")
+}
+
+// Something that keeps a need from a grade. Where lessons or marks tie, there are several true ways
+// to say it, and any one will do.
+data Cause { kind: Kind, wordings: List<Text> }
+
+fn Cause.is_told_by(self, reason: Reason) -> Bool {
+  reason.kind == @kind and @wordings.has(reason.detail)
+}
+
+fn missing_evidence(own: [Row], need: Wanted) -> Cause {
+  var unmarked = List<Text>()
+  for skill in need.skills {
+    if own.all(row => row.level(skill) is none) { unmarked.push_unique(skill.name) }
+  }
+
+  if unmarked.is_empty() {
+    Cause { kind: :never_together, wordings: ["no one lesson has {need.listed()}"] }
+  } else {
+    Cause { kind: :never_assessed, wordings: ["there's no mark for {unmarked.join(" or ")}"] }
+  }
+}
+
+// Sets each of the lowest marks that count against the last lessons that met the need at its best.
+fn low_mark(own: [Row], counting: [Row], need: Wanted, lowest: Int, school: School) -> Cause {
+  var best = school.new_grades.size
+  while not own.any(row => row.showed(need, best)) { best -= 1 }
+  peaks = latest(own.filter(row => row.showed(need, best)), own)
+
+  var wordings = List<Text>()
+  for skill in need.skills {
+    for low in counting.filter(row => row.level(skill) == lowest) {
+      lower = "{low.grades[Int(skill)]?.name else "?"} in {low.cited()}"
+      if best == 0 {
+        wordings.push("{skill.name} was marked {lower}, which earns no grade")
+        continue
+      }
+
+      for high in peaks {
+        higher = "{high.grades[Int(skill)]?.name else "?"} in {high.cited()}"
+        if high.precedes(low, own) {
+          wordings.push("{skill.name} fell from {higher} to {lower}")
+        } else if not low.precedes(high, own) {
+          wordings.push(
             "{skill.name} was marked both {higher} and {lower}, and their order isn't known"
-          }
-        )
+          )
+        }
       }
     }
   }
 
+  Cause { kind: if best == 0 { :too_low } else { :setback }, wordings }
+}
+
+fn old_age(row: Row, need: Wanted, school: School) -> Cause {
+  is_expired = row.days_ago > school.expired_after
+  limit = if is_expired { school.expired_after } else { school.stale_after }
+  days = if limit == 1 { "1 day" } else { "{limit.with_commas()} days" }
+  wording = "{row.cited()}, the last with {need.listed()}, is over {days} old"
+  Cause {
+    kind: if is_expired { :expired } else { :stale },
+    wordings: if row.days_ago > limit { [wording] } else { [] },
+  }
+}
+
+// Returns all that keeps a need from the grade `goal`.
+fn causes(own: [Row], need: Wanted, goal: Int, school: School) -> List<Cause> {
+  if own.any(row => row.justifies(own, need, goal, school)) { return [] }
+  last = supporting(own, need) else return [missing_evidence(own, need)]
+  counting = own.filter(row => not row.precedes(last, own))
+  levels = counting.flat_map(row => need.skills.filter_map(skill => row.level(skill)))
+  lowest = levels.min() else school.new_grades.size
+
+  var found = List<Cause>()
+  if lowest < goal { found.push(low_mark(own, counting, need, lowest, school)) }
+  if lowest > 0 and not last.justifies(own, need, lowest, school) {
+    found.push(old_age(last, need, school))
+  }
+
   found
+}
+
+// Each reason is true, none is missing, and none is given twice.
+fn expect_reasons(reasons: [Reason], due: [Cause]) {
+  for reason in reasons {
+    expect due.any(cause => cause.is_told_by(reason))
+    expect reasons.count(other => other == reason) == 1
+  }
+
+  for cause in due { expect reasons.any(reason => cause.is_told_by(reason)) }
+}
+
+fn Equivalence.drawn_on(self) -> List<Skill> { @needs().flat_map(need => need.skills) }
+
+// Returns a learner's best mark in an old skill, or none if they have no mark in it.
+fn achievement(own: [Row], old: Skill, skills: [Equivalence]) -> Achievement? {
+  best = try own.filter_map(row => row.grades[Int(old)]?.rank).max()
+  last = latest(own.filter(row => row.grades[Int(old)]?.rank == best), own)
+  row = try last.min_by(each => each.label)
+
+  var wanted_by = List<Text>()
+  for at, skill in skills {
+    if skill.drawn_on().has(old) { wanted_by.push("S{at}") }
+  }
+
+  grade = try row.grades[Int(old)]?.name
+  Achievement { skill: old.name, grade, lesson: row.label, date: row.date(), wanted_by }
 }
 
 fn expect_as_modeled(found: Progress, rows: [Row], school: School, skills: [Equivalence]) {
   own = rows.filter(row => row.who.name == found.learner)
   marked = Skill.all.filter(skill => own.any(row => row.level(skill) is not none))
 
-  var counted = List<Skill>()
+  var expected = Progress { learner: found.learner }, counted = List<Skill>()
   for at, skill in skills {
     name = "S{at}"
+    if not skill.drawn_on().any(old => marked.has(old)) {
+      expected.no_evidence.push(name)
+      continue
+    }
+
     level =
       highest(own, skill, school, (row, need, tried) => row.justifies(own, need, tried, school))
     peak = highest(own, skill, school, (row, need, tried) => row.showed(need, tried))
-    drawn_on = skill.needs().flat_map(need => need.skills)
-    is_started = drawn_on.any(old => marked.has(old))
-
-    expect found.no_evidence.has(name) == not is_started
-    expect found.reassess.any(item => item.skill == name)
-      == (is_started and (level == 0 or level < peak))
-    expect found.credited.count(item => item.skill == name) == min(level, 1)
-
-    credited = found.credited.first_where(item => item.skill == name) else continue
-    counted.extend(drawn_on)
-    expect credited.grade == school.new_grades[level - 1]
-    expect credited.evidence.size == skill.needs().size
-    for index, need in skill.needs() {
-      last = latest(own.filter(row => row.showed(need, 0)), own)
-      row = last.max_by(each => each.label) else panic("a credited need is met by a lesson")
-      expect credited.evidence[index].lesson == row.label
-        and row.justifies(own, need, level, school)
+    if level == 0 or level < peak {
+      reasons = found.reassess.first_where(item => item.skill == name)?.reasons else []
+      expect not reasons.is_empty()
+      expect_reasons(
+        reasons,
+        skill.needs().flat_map(need => causes(own, need, max(peak, 1), school)),
+      )
+      expected.reassess.push(Reassessment { skill: name, reasons })
     }
+
+    if level == 0 { continue }
+    counted.extend(skill.drawn_on())
+    var evidence = List<Evidence>()
+    for need in skill.needs() {
+      row = supporting(own, need) else panic("a credited need is met by a lesson")
+      expect row.justifies(own, need, level, school)
+      evidence.push(row.as_evidence(need))
+    }
+
+    expected.credited.push(Credited { skill: name, grade: school.new_grades[level - 1], evidence })
   }
 
-  setbacks = true_setbacks(own)
-  for reason in found.reassess.flat_map(item => item.reasons) {
-    expect setbacks.has(reason.detail) == (reason.kind is :setback)
-  }
-
-  unused = marked.filter(old => not counted.has(old))
-  expect found.unused.map(item => item.skill) == unused.map(old => "{old.name}")
-  for at, old in unused {
-    best = own.filter_map(row => row.grades[Int(old)]?.rank).max()
-    last = latest(own.filter(row => row.grades[Int(old)]?.rank == best), own)
-    expect found.unused[at].lesson == last.map(row => row.label).min()
-  }
+  uncounted = Skill.all.filter(old => not counted.has(old))
+  expected.unused = uncounted.filter_map(old => achievement(own, old, skills))
+  expect found == expected
 }
 
 fn expect_all_as_modeled(drawn: [Drawn], school: School, skills: [Equivalence]) {
