@@ -2,7 +2,7 @@
 // skill.
 import csv
 import time { Date }
-import ./history { Learner, Lesson, Mark, put_in_order }
+import ./history { Learner, Lesson, Mark, has_no_turns, put_in_order, turns_follow_numbers }
 import ./names
 import ./syllabus { Heading, Syllabus }
 
@@ -28,10 +28,15 @@ type Register {
   places: Map<(Text, Text), Place> = Map(),
   mistakes: List<Mistake> = [],
 }
+  claim every _, learner in @learners { has_no_turns(learner.lessons) }
 
 // Returns the learners by name, and each one's lessons in order. A row that's left out could be a
 // setback, so any mistake fails the whole call, which lists every row that has one.
 pub fn parse(sheets: [Sheet], syllabus: Syllabus, today: Date) -> List<Learner> {
+  claim if succeeds {
+    every learner in result { turns_follow_numbers(learner.lessons) }
+  }
+
   var register = Register {}
   for sheet in sheets { register.read_sheet(sheet, syllabus, today) }
 
@@ -41,6 +46,7 @@ pub fn parse(sheets: [Sheet], syllabus: Syllabus, today: Date) -> List<Learner> 
   var sorted = List<Learner>()
   for _, learner in take learners { sorted.push(learner) }
   sorted.sort_by(learner => names.key(learner.name))
+  prove every learner in sorted { has_no_turns(learner.lessons) }
   for edit learner in sorted { put_in_order(edit learner.lessons) }
 
   sorted
@@ -69,6 +75,8 @@ fn Register.read_sheet(edit self, sheet: Sheet, syllabus: Syllabus, today: Date)
 }
 
 fn Register.add(edit self, take row: Row, place: Place) {
+  proved require row.lesson.turn == 0
+
   Row { learner, lesson } = take row
   learner_key = names.key(learner)
   lesson_key = (learner_key, names.key(lesson.label))
@@ -112,6 +120,8 @@ fn column_called(key: Str, syllabus: Syllabus) -> Column? {
 }
 
 fn read_row(cells: [Text], columns: [Column], syllabus: Syllabus, today: Date) -> Row {
+  claim if succeeds { result.lesson.turn == 0 }
+
   if cells.size != columns.size {
     fail Refusal { message: "expected {columns.size} cells, but there are {cells.size}" }
   }

@@ -1,6 +1,6 @@
 // Decides which grade a learner's lessons support.
 import time
-import ./history { Lesson, Level, Mark }
+import ./history { Lesson, Level, Mark, precedes }
 import ./syllabus { Need, NewSkill, Weighing }
 
 // `lesson` is a position in the learner's lessons.
@@ -14,12 +14,6 @@ spec fn shows_together(lesson: Lesson, need: Need) -> Bool {
   (every skill in need.skills {
     any mark in lesson.marks { mark.skill == skill }
   }) and (every condition in need.conditions { lesson.conditions.has(condition) })
-}
-
-// `first` was on an earlier day, or had an earlier turn on the same day.
-spec fn precedes(first: Lesson, second: Lesson) -> Bool {
-  first.date.day_number() < second.date.day_number()
-    or (first.date.day_number() == second.date.day_number() and first.turn < second.turn)
 }
 
 // No mark in the need's skills is now worth less than `level`, unless it's known to have come

@@ -1,6 +1,8 @@
 // What the paper cards say about one learner.
 import time { Date }
 
+part proofs/history
+
 // A position on the new syllabus's scale. The lowest grade is 1, and 0 is no credit.
 pub type Level = Size
 
@@ -30,25 +32,131 @@ pub fn Lesson.when(self) -> (Int, Size) { (@date.day_number(), @turn) }
 // Whether this lesson is known to have come first. It can be false both ways round.
 pub fn Lesson.is_before(self, other: Lesson) -> Bool { @when() < other.when() }
 
+// `first` was on an earlier day, or had an earlier turn on the same day.
+pub spec fn precedes(first: Lesson, second: Lesson) -> Bool {
+  first.date.day_number() < second.date.day_number()
+    or (first.date.day_number() == second.date.day_number() and first.turn < second.turn)
+}
+
+spec fn is_number(label: [u8]) -> Bool {
+  every byte in label { '0' <= byte <= '9' }
+}
+
+spec fn number(label: [u8]) -> Int { value_of_digits(label, 10) }
+
+pub spec fn same_day(first: Lesson, second: Lesson) -> Bool {
+  first.date.day_number() == second.date.day_number()
+}
+
+// All of the lessons on this one's day have different numbers.
+spec fn day_has_order(lessons: [Lesson], lesson: Lesson) -> Bool {
+  every at, one in lessons {
+    if same_day(one, lesson) {
+      is_number(one.label) and every other in lessons[..at] {
+        if same_day(other, lesson) { number(other.label) != number(one.label) }
+      }
+    }
+  }
+}
+
+// Within a day, one lesson has an earlier turn than another exactly if the numbers say so.
+pub spec fn turns_follow_numbers(lessons: [Lesson]) -> Bool {
+  every first in lessons {
+    every second in lessons {
+      if same_day(first, second) {
+        (first.turn < second.turn)
+          == (day_has_order(lessons, first) and number(first.label) < number(second.label))
+      }
+    }
+  }
+}
+
+pub spec fn has_no_turns(lessons: [Lesson]) -> Bool {
+  every lesson in lessons { lesson.turn == 0 }
+}
+
+// The lessons as they are on the cards, which give no turns.
+pub spec fn as_written(lessons: [Lesson]) -> [Lesson] {
+  lessons.map(lesson => Lesson { ..lesson, turn: 0 })
+}
+
 // Sorts all of one learner's lessons, and gives them their turns. Those on a day that has no order
 // are listed by label, so that the order of the rows never matters.
 pub fn put_in_order(edit lessons: [Lesson]) {
+  proved require has_no_turns(lessons)
+
+  // No lesson is lost or repeated, and nothing but its turn is changed.
+  claim is_permutation(as_written(lessons), old lessons)
+  claim turns_follow_numbers(lessons)
+
   lessons.sort_by(lesson => (lesson.date, lesson.label[..]))
+  spec sorted = lessons
 
   var start = 0
-  for size in lessons.chunks_by(lesson => lesson.date).map(day => day.size) {
-    order_day(edit lessons[start..start + size])
-    start += size
+  while start < lessons.size {
+    invariant identical(lessons[start..], sorted[start..])
+    invariant is_permutation(as_written(lessons[..start]), sorted[..start])
+    invariant start == lessons.size
+      or every done in lessons[..start] { done.date.day_number() < sorted[start].date.day_number() }
+
+    date = lessons[start].date.day_number()
+    next_day = lessons[start..].find_where(lesson => lesson.date.day_number() != date)
+    end = if next_day is some(offset) { start + offset } else { lessons.size }
+    spec before = lessons
+    order_day(edit lessons[start..end])
+
+    prove identical(sorted[..end], sorted[..start] + before[start..end])
+    proof add_day(before[..start], lessons[start..end])
+    proof add_written(before[..start], lessons[start..end], sorted[..start], before[start..end])
+    start = end
   }
 }
 
 // A day has an order only if all of its lessons have different numbers.
 fn order_day(edit day: [Lesson]) {
-  if not day.all(lesson => lesson.label.bytes.all(byte => byte.is_digit())) { return }
-  if Set.of(day.map(lesson => number_key(lesson.label))).size < day.size { return }
+  proved require every lesson in day { lesson.turn == 0 and same_day(lesson, day[0]) }
+  claim is_permutation(as_written(day), old day)
+  claim every lesson in day { same_day(lesson, (old day)[0]) }
+  claim turns_follow_numbers(day)
 
+  prove identical(as_written(day), day)
+  if not day.all(lesson => lesson.label.bytes.all(byte => byte.is_digit())) {
+    prove every lesson in day { not day_has_order(day, lesson) }
+    return
+  }
+
+  prove every lesson in day { is_number(lesson.label) }
+  prove every a in day {
+    every b in day {
+      (number_key(a.label) < number_key(b.label)) == (number(a.label) < number(b.label))
+        and (number_key(a.label) == number_key(b.label)) == (number(a.label) == number(b.label))
+    }
+  } by {
+    keys_compare_as_numbers(a.label, b.label)
+  }
+
+  if Set.of(day.map(lesson => number_key(lesson.label))).size < day.size {
+    prove not day.all_distinct(lesson => number(lesson.label))
+    prove every lesson in day { not day_has_order(day, lesson) }
+    return
+  }
+
+  prove day.all_distinct(lesson => number(lesson.label))
   day.sort_by(lesson => number_key(lesson.label))
+  spec sorted = day
+  proof permutation_distinct(day, old day, lesson => number(lesson.label))
+  prove every lesson in day {
+    is_number(lesson.label) and lesson.turn == 0 and same_day(lesson, (old day)[0])
+  }
+
+  prove every i in 0..day.size {
+    every j in 0..i { number(day[j].label) < number(day[i].label) }
+  }
+
   for turn, edit lesson in day { lesson.turn = turn }
+  prove every i, lesson in day { identical(lesson, Lesson { ..sorted[i], turn: i }) }
+  prove identical(as_written(day), sorted)
+  prove every lesson in day { day_has_order(day, lesson) }
 }
 
 // Returns a key that compares as the number does, even if that's too large for an Int.
