@@ -10,7 +10,7 @@ pub data Support { lesson: Size, level: Level }
 pub data Credit { level: Level, supports: List<Support> }
 
 // This one lesson has a mark for each of the need's skills, and each of its conditions.
-spec fn shows_together(lesson: Lesson, need: Need) -> Bool {
+pub spec fn shows_together(lesson: Lesson, need: Need) -> Bool {
   (every skill in need.skills {
     any mark in lesson.marks { mark.skill == skill }
   }) and (every condition in need.conditions { lesson.conditions.has(condition) })
@@ -34,7 +34,7 @@ spec fn still_stands(
   }
 }
 
-spec fn justifies(
+pub spec fn justifies(
   lessons: [Lesson],
   lesson: Lesson,
   need: Need,
@@ -42,6 +42,13 @@ spec fn justifies(
   level: Int,
 ) -> Bool {
   shows_together(lesson, need) and still_stands(lessons, lesson, need, weighing, level)
+}
+
+// Each of the skill's needs has a lesson that justifies this level.
+pub spec fn earns(lessons: [Lesson], skill: NewSkill, weighing: Weighing, level: Int) -> Bool {
+  every need in skill.needs {
+    any lesson in lessons { justifies(lessons, lesson, need, weighing, level) }
+  }
 }
 
 // Returns the highest grade that the lessons support, or none if they support no grade.

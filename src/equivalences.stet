@@ -24,6 +24,8 @@ type Draft {
 
 // Stops at the first mistake, since later lines depend on the names that earlier ones declare.
 pub fn parse(text: Str) -> Syllabus {
+  claim if succeeds { result.is_sound() }
+
   var draft = Draft {}
   for index, line in text.trim_prefix("\u{feff}").lines() {
     draft.read_line(names.tidy(line)) catch refusal {

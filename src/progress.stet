@@ -29,10 +29,14 @@ pub data OldMark { skill: Text, grade: Text }
 pub data Reassessment { skill: Text, reasons: List<Reason> }
 
 pub fn carry_over(learners: [Learner], syllabus: Syllabus, today: Date) -> Records {
+  proved require syllabus.is_sound()
+
   Records { as_of: today, learners: learners.map(learner => progress(learner, syllabus, today)) }
 }
 
 fn progress(learner: Learner, syllabus: Syllabus, today: Date) -> Progress {
+  proved require syllabus.is_sound()
+
   lessons = learner.lessons
   var found = Progress { learner: learner.name }
   for skill in syllabus.skills {

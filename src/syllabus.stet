@@ -12,6 +12,9 @@ pub data Syllabus {
   skills: List<NewSkill>,
 }
 
+// What the records rely on, and `equivalences.parse` makes sure of.
+pub spec fn Syllabus.is_sound(self) -> Bool { @new_grades.size >= 1 }
+
 pub fn Syllabus.grade_name(self, level: Level) -> Str {
   require 1 <= level <= @new_grades.size
 
