@@ -16,6 +16,12 @@ pub spec fn shows_together(lesson: Lesson, need: Need) -> Bool {
   }) and (every condition in need.conditions { lesson.conditions.has(condition) })
 }
 
+// This lesson meets the need, and none that does is known to be later.
+pub spec fn is_last_to_meet(lessons: [Lesson], last: Lesson, need: Need) -> Bool {
+  shows_together(last, need)
+    and every other in lessons { not (shows_together(other, need) and precedes(last, other)) }
+}
+
 // No mark in the need's skills is now worth less than `level`, unless it's known to have come
 // before that lesson. Nor is the lesson too old for it.
 spec fn still_stands(
@@ -119,6 +125,7 @@ pub fn support(lessons: [Lesson], need: Need, weighing: Weighing) -> Support? {
   claim (result is none) == every lesson in lessons { not shows_together(lesson, need) }
   claim if result is some(found) {
     found.lesson < lessons.size
+      and is_last_to_meet(lessons, lessons[found.lesson], need)
       and justifies(lessons, lessons[found.lesson], need, weighing, found.level)
   }
 

@@ -170,6 +170,20 @@ pub data DatedMark { mark: Mark, lesson: read Lesson }
 
 // Returns the marks in any of these skills, in the order of the lessons.
 pub fn marks_in(lessons: [Lesson], skills: [Text]) -> List<DatedMark> {
+  claim every dated in result {
+    lessons.has(dated.lesson)
+      and dated.lesson.marks.has(dated.mark)
+      and skills.has(dated.mark.skill)
+  }
+
+  claim every lesson in lessons {
+    every mark in lesson.marks {
+      if skills.has(mark.skill) {
+        any dated in result { dated.mark == mark and dated.lesson == lesson }
+      }
+    }
+  }
+
   var found = List<DatedMark>()
   for lesson in lessons {
     for mark in lesson.marks {

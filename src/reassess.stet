@@ -1,6 +1,7 @@
 // Explains why a skill has no credit, or less than the learner once showed.
-import ./credit { Support, earns, justifies, shows_together, support }
-import ./history { DatedMark, Lesson, Level, cite, marks_in }
+import time { Date }
+import ./credit { Support, earns, is_last_to_meet, justifies, shows_together, support }
+import ./history { DatedMark, Lesson, Level, Mark, cite, marks_in, precedes }
 import ./syllabus { Need, NewSkill, Weighing }
 
 pub type Kind = never_assessed | never_together | too_low | setback | stale | expired
@@ -23,23 +24,100 @@ pub spec fn falls_short(lessons: [Lesson], skill: NewSkill, weighing: Weighing) 
   }
 }
 
+// The wordings are written out again here, so that a slip in the code's can't change these.
+spec fn quoted(mark: Mark, lesson: Lesson) -> [u8] {
+  "{mark.grade.name} in lesson {lesson.label} ({lesson.date})".bytes
+}
+
+// `detail` compares a higher mark with a lower one in the same skill. It says that the mark fell if
+// the lower one is known to have come after, and that the order isn't known if it isn't.
+spec fn compares(detail: [u8], high: Mark, first: Lesson, low: Mark, second: Lesson) -> Bool {
+  high.skill == low.skill
+    and low.grade.level < high.grade.level
+    and not precedes(second, first)
+    and detail
+      == if precedes(first, second) {
+        low.skill.bytes
+          + " fell from ".bytes
+          + quoted(high, first)
+          + " to ".bytes
+          + quoted(low, second)
+      } else {
+        low.skill.bytes
+          + " was marked both ".bytes
+          + quoted(high, first)
+          + " and ".bytes
+          + quoted(low, second)
+          + ", and their order isn't known".bytes
+      }
+}
+
+spec fn is_true_setback(detail: [u8], lessons: [Lesson], need: Need) -> Bool {
+  any first in lessons {
+    any high in first.marks {
+      need.skills.has(high.skill) and any second in lessons {
+        any low in second.marks { compares(detail, high, first, low, second) }
+      }
+    }
+  }
+}
+
+spec fn is_true_low_mark(detail: [u8], lessons: [Lesson], need: Need) -> Bool {
+  any lesson in lessons {
+    any mark in lesson.marks {
+      need.skills.has(mark.skill)
+        and mark.grade.level == 0
+        and detail
+          == mark.skill.bytes
+            + " was marked ".bytes
+            + quoted(mark, lesson)
+            + ", which earns no grade".bytes
+    }
+  }
+}
+
+// A lesson that meets the need is this old, and none that meets it is known to be later.
+spec fn was_last_met(
+  lessons: [Lesson],
+  need: Need,
+  today: Date,
+  over_days: Int,
+  up_to_days: Int?,
+) -> Bool {
+  any last in lessons {
+    days = today.day_number() - last.date.day_number()
+    is_last_to_meet(lessons, last, need) and over_days < days <= (up_to_days else days)
+  }
+}
+
+// What the reason says of this need is so.
+pub spec fn is_true(reason: Reason, lessons: [Lesson], need: Need, weighing: Weighing) -> Bool {
+  match reason.kind {
+    :never_assessed => any skill in need.skills {
+      every lesson in lessons {
+        every mark in lesson.marks { mark.skill != skill }
+      }
+    }
+    :never_together => every lesson in lessons { not shows_together(lesson, need) }
+    :too_low => is_true_low_mark(reason.detail, lessons, need)
+    :setback => is_true_setback(reason.detail, lessons, need)
+    :stale => was_last_met(
+      lessons, need, weighing.today, weighing.stale_after_days, weighing.expired_after_days,
+    )
+    :expired => was_last_met(lessons, need, weighing.today, weighing.expired_after_days, none)
+  }
+}
+
 // Returns nothing if the skill is credited at the best grade that the learner ever showed.
 pub fn reasons(lessons: [Lesson], skill: NewSkill, weighing: Weighing) -> List<Reason> {
   proved require weighing.top >= 1
   claim result.is_empty() == not falls_short(lessons, skill, weighing)
+  claim every reason in result {
+    any need in skill.needs { is_true(reason, lessons, need, weighing) }
+  }
 
   peaks = skill.needs.map(need => peak_level(lessons, need, weighing.top))
   target = max(peaks.min() else return [], 1)
-  prove 1 <= target <= weighing.top
-  prove target == 1 or every need in skill.needs {
-    any lesson in lessons { showed(lesson, need, target) }
-  }
-
-  prove any need in skill.needs {
-    every lesson in lessons {
-      not (target < weighing.top and showed(lesson, need, target + 1))
-    }
-  }
 
   prove falls_short(lessons, skill, weighing) == not earns(lessons, skill, weighing, target)
 
@@ -54,9 +132,6 @@ pub fn reasons(lessons: [Lesson], skill: NewSkill, weighing: Weighing) -> List<R
       some(best) if best.level < target => why_lower(lessons, need, best, target, weighing)
       some(_) => []
     }
-
-    prove found.is_empty()
-      == any lesson in lessons { justifies(lessons, lesson, need, weighing, target) }
 
     // Two needs can share a lesson or a setback.
     for reason in found { all.push_unique(reason) }
@@ -126,6 +201,9 @@ fn peak_level(lessons: [Lesson], need: Need, top: Level) -> Level {
 }
 
 fn why_unmet(lessons: [Lesson], need: Need) -> Reason {
+  proved require every lesson in lessons { not shows_together(lesson, need) }
+  claim every weighing: Weighing { is_true(result, lessons, need, weighing) }
+
   unassessed = need.skills.filter(skill => not lessons.any(lesson => lesson.assesses(skill)))
   if not unassessed.is_empty() {
     return Reason { kind: :never_assessed, detail: "there's no mark for {unassessed.join(" or ")}" }
@@ -143,7 +221,11 @@ fn why_lower(
   weighing: Weighing,
 ) -> List<Reason> {
   proved require best.level < target <= weighing.top
+  proved require best.lesson < lessons.size and is_last_to_meet(lessons, lessons[best.lesson], need)
+  proved require target == 1 or any lesson in lessons { showed(lesson, need, target) }
+  proved require not justifies(lessons, lessons[best.lesson], need, weighing, best.level + 1)
   claim not result.is_empty()
+  claim every reason in result { is_true(reason, lessons, need, weighing) }
 
   lesson = lessons[best.lesson]
   since = marks_in(lessons, need.skills).filter(dated => not dated.lesson.is_before(lesson))
@@ -163,6 +245,19 @@ fn why_lower(
 }
 
 fn why_marked_down(lessons: [Lesson], need: Need, low: DatedMark, top: Level) -> Reason {
+  proved require lessons.has(low.lesson)
+    and low.lesson.marks.has(low.mark)
+    and need.skills.has(low.mark.skill)
+  proved require every lesson in lessons {
+    not (shows_together(lesson, need) and precedes(low.lesson, lesson))
+  }
+
+  proved require low.mark.grade.level < top
+  proved require low.mark.grade.level == 0
+    or any lesson in lessons { showed(lesson, need, low.mark.grade.level + 1) }
+  claim (result.kind is :too_low and is_true_low_mark(result.detail, lessons, need))
+    or (result.kind is :setback and is_true_setback(result.detail, lessons, need))
+
   skill = low.mark.skill
   lower = "{low.mark.grade.name} in {cite(low.lesson.label, low.lesson.date)}"
   peak = peak_lesson(lessons, need, top) else panic("a need that has support is met by a lesson")
@@ -180,6 +275,7 @@ fn why_marked_down(lessons: [Lesson], need: Need, low: DatedMark, top: Level) ->
     "{skill} was marked both {higher} and {lower}, and their order isn't known"
   }
 
+  prove compares(detail, high, peak, low.mark, low.lesson)
   Reason { kind: :setback, detail }
 }
 
