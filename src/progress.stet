@@ -1,10 +1,10 @@
 // A learner's record on the new syllabus.
 import json { Json }
 import time { Date }
-import ./credit { credit }
+import ./credit { credit, earns, justifies, shows_together }
 import ./history { Learner, Lesson }
 import ./reassess { Reason }
-import ./syllabus { Need, NewSkill, Syllabus }
+import ./syllabus { Need, NewSkill, Syllabus, Weighing }
 import ./unused { Achievement }
 
 pub data Records { as_of: Date, learners: List<Progress> }
@@ -58,7 +58,57 @@ fn progress(learner: Learner, syllabus: Syllabus, today: Date) -> Progress {
   found
 }
 
+// The evidence has this lesson's name and date, the need's conditions, and just the marks that the
+// lesson has in the need's skills.
+spec fn quotes(evidence: Evidence, lesson: Lesson, need: Need) -> Bool {
+  asked_for = lesson.marks.filter(mark => need.skills.has(mark.skill))
+  evidence.lesson == lesson.label
+    and evidence.date == lesson.date
+    and evidence.conditions == need.conditions
+    and (every condition in evidence.conditions { lesson.conditions.has(condition) })
+    and evidence.marks.size == asked_for.size
+    and every at, mark in asked_for {
+      evidence.marks[at].skill == mark.skill and evidence.marks[at].grade == mark.grade.name
+    }
+}
+
+// For each need, the record quotes a lesson that justifies this level.
+spec fn has_evidence(
+  credited: Credited,
+  lessons: [Lesson],
+  skill: NewSkill,
+  weighing: Weighing,
+  level: Int,
+) -> Bool {
+  credited.evidence.size == skill.needs.size > 0 and every at, need in skill.needs {
+    any lesson in lessons {
+      quotes(credited.evidence[at], lesson, need)
+        and justifies(lessons, lesson, need, weighing, level)
+    }
+  }
+}
+
+// The record has the highest grade that the lessons earn, and the evidence for it.
+spec fn is_true_credit(
+  credited: Credited,
+  lessons: [Lesson],
+  skill: NewSkill,
+  syllabus: Syllabus,
+  today: Date,
+) -> Bool {
+  weighing = syllabus.weighing(today)
+  credited.skill == skill.name and any at, grade in syllabus.new_grades {
+    credited.grade == grade
+      and has_evidence(credited, lessons, skill, weighing, at + 1)
+      and not earns(lessons, skill, weighing, at + 2)
+  }
+}
+
 fn record(lessons: [Lesson], skill: NewSkill, syllabus: Syllabus, today: Date) -> Credited? {
+  claim (result is not none)
+    == (skill.needs.size > 0 and earns(lessons, skill, syllabus.weighing(today), 1))
+  claim if result is some(written) { is_true_credit(written, lessons, skill, syllabus, today) }
+
   // The record names the grade and the lessons that `credit` chose.
   spec decision = credit(lessons, skill, syllabus.weighing(today))
   claim (result is none) == (decision is none)
@@ -84,6 +134,8 @@ fn record(lessons: [Lesson], skill: NewSkill, syllabus: Syllabus, today: Date) -
 }
 
 fn evidence(lesson: Lesson, need: Need) -> Evidence {
+  claim if shows_together(lesson, need) { quotes(result, lesson, need) }
+
   marks = lesson.marks.filter(mark => need.skills.has(mark.skill))
   Evidence {
     lesson: lesson.label,

@@ -53,6 +53,11 @@ pub fn NewSkill.draws_on(self, old_skill: Str) -> Bool {
 pub data Weighing { today: Date, stale_after_days: Size, expired_after_days: Size, top: Level }
 
 pub fn Syllabus.weighing(self, today: Date) -> Weighing {
+  // The claims about credit call this too, so they wouldn't notice a slip in it.
+  claim result.today == today and result.top == @new_grades.size
+  claim result.stale_after_days == @stale_after_days
+    and result.expired_after_days == @expired_after_days
+
   Weighing {
     today,
     stale_after_days: @stale_after_days,
