@@ -26,6 +26,12 @@ pub data Learner { name: Text, lessons: List<Lesson> }
 
 pub fn Lesson.assesses(self, skill: Str) -> Bool { @marks.any(mark => mark.skill == skill) }
 
+pub spec fn was_marked(lessons: [Lesson], skill: [u8]) -> Bool {
+  any lesson in lessons {
+    any mark in lesson.marks { mark.skill == skill }
+  }
+}
+
 // Later lessons have greater values, and those whose order isn't known have equal ones.
 pub fn Lesson.when(self) -> (Int, Size) { (@date.day_number(), @turn) }
 

@@ -1,14 +1,54 @@
 // Finds the old achievements that count toward nothing.
 import time { Date }
-import ./history { Lesson, marks_in }
+import ./history { Lesson, marks_in, precedes, was_marked }
 import ./syllabus { Syllabus }
 
 // A learner's best mark in an old skill. `wanted_by` has the new skills that draw on it, none of
 // which is credited.
 pub data Achievement { skill: Text, grade: Text, lesson: Text, date: Date, wanted_by: List<Text> }
 
+// One of these new skills has a need for the old one.
+pub spec fn is_counted(skill: [u8], syllabus: Syllabus, credited: [Text]) -> Bool {
+  any new in syllabus.skills {
+    credited.has(new.name) and any need in new.needs {
+      any wanted in need.skills { wanted == skill }
+    }
+  }
+}
+
+// It quotes a lesson's mark. No mark in that skill is better, or as good and known to be later.
+pub spec fn is_best_mark(found: Achievement, lessons: [Lesson]) -> Bool {
+  any lesson in lessons {
+    lesson.label == found.lesson and lesson.date == found.date and any best in lesson.marks {
+      best.skill == found.skill and best.grade.name == found.grade and every other in lessons {
+        every mark in other.marks {
+          if mark.skill == found.skill {
+            mark.grade.rank < best.grade.rank
+              or (mark.grade.rank == best.grade.rank and not precedes(lesson, other))
+          }
+        }
+      }
+    }
+  }
+}
+
 // `credited` has the names of the new skills that the learner is credited with.
 pub fn achievements(lessons: [Lesson], syllabus: Syllabus, credited: [Text]) -> List<Achievement> {
+  claim every item in result {
+    is_best_mark(item, lessons) and not is_counted(item.skill, syllabus, credited)
+  }
+
+  claim every item in result {
+    item.wanted_by == syllabus.skills.filter(new => new.draws_on(item.skill)).map(new => new.name)
+  }
+
+  // No old skill is left out.
+  claim every _, term in syllabus.terms {
+    if term is :old_skill(skill) and was_marked(lessons, skill) {
+      is_counted(skill, syllabus, credited) or any item in result { item.skill == skill }
+    }
+  }
+
   var found = List<Achievement>()
   for _, term in syllabus.terms {
     :old_skill(skill) = term else continue
