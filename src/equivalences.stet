@@ -21,6 +21,7 @@ type Draft {
   expired_after_days: Size? = none,
   skills: List<NewSkill> = [],
 }
+  claim @skills.all_distinct(skill => skill.name)
 
 // Stops at the first mistake, since later lines depend on the names that earlier ones declare.
 pub fn parse(text: Str) -> Syllabus {

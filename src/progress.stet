@@ -2,10 +2,12 @@
 import json { Json }
 import time { Date }
 import ./credit { credit, earns, justifies, shows_together }
-import ./history { Learner, Lesson }
-import ./reassess { Reason }
+import ./history { Learner, Lesson, was_marked }
+import ./reassess { Reason, falls_short, is_true }
 import ./syllabus { Need, NewSkill, Syllabus, Weighing }
-import ./unused { Achievement }
+import ./unused { Achievement, is_best_mark, is_counted }
+
+part proofs/progress
 
 pub data Records { as_of: Date, learners: List<Progress> }
 pub Records is Json
@@ -28,18 +30,106 @@ pub data OldMark { skill: Text, grade: Text }
 
 pub data Reassessment { skill: Text, reasons: List<Reason> }
 
+// The learner has a mark in an old skill that this one draws on.
+spec fn is_started(lessons: [Lesson], skill: NewSkill) -> Bool {
+  any need in skill.needs {
+    any wanted in need.skills { was_marked(lessons, wanted) }
+  }
+}
+
+// Rules 1 to 5. Each skill that the lessons earn is credited once, and no other is.
+spec fn has_due_credits(
+  credited: [Credited],
+  lessons: [Lesson],
+  skills: [NewSkill],
+  syllabus: Syllabus,
+  today: Date,
+) -> Bool {
+  due = skills.filter(
+    skill => skill.needs.size > 0 and earns(lessons, skill, syllabus.weighing(today), 1)
+  )
+  credited.size == due.size and every at, skill in due {
+    is_true_credit(credited[at], lessons, skill, syllabus, today)
+  }
+}
+
+spec fn explains(
+  item: Reassessment,
+  lessons: [Lesson],
+  skill: NewSkill,
+  weighing: Weighing,
+) -> Bool {
+  item.skill == skill.name and item.reasons.size > 0 and every reason in item.reasons {
+    any need in skill.needs { is_true(reason, lessons, need, weighing) }
+  }
+}
+
+// Rules 6 and 8. Each skill that was started and falls short is listed once, with true reasons.
+spec fn has_due_reassessments(
+  listed: [Reassessment],
+  lessons: [Lesson],
+  skills: [NewSkill],
+  weighing: Weighing,
+) -> Bool {
+  due = skills.filter(skill => is_started(lessons, skill) and falls_short(lessons, skill, weighing))
+  listed.size == due.size
+    and every at, skill in due { explains(listed[at], lessons, skill, weighing) }
+}
+
+spec fn is_quoted(old_skill: [u8], credited: [Credited]) -> Bool {
+  any item in credited {
+    any evidence in item.evidence {
+      any mark in evidence.marks { mark.skill == old_skill }
+    }
+  }
+}
+
+// Rule 6. Each old skill with a mark is in a credit's evidence, or else counts toward nothing.
+spec fn nothing_vanishes(found: Progress, lessons: [Lesson], syllabus: Syllabus) -> Bool {
+  (every item in found.unused {
+    is_best_mark(item, lessons) and not is_quoted(item.skill, found.credited)
+  })
+    and every _, term in syllabus.terms {
+      if term is :old_skill(skill) and was_marked(lessons, skill) {
+        is_quoted(skill, found.credited) or any item in found.unused { item.skill == skill }
+      }
+    }
+}
+
+// All that's claimed of one learner's record, which only speaks of that learner's lessons.
+spec fn is_record_of(found: Progress, learner: Learner, syllabus: Syllabus, today: Date) -> Bool {
+  lessons = learner.lessons
+  found.learner == learner.name
+    and has_due_credits(found.credited, lessons, syllabus.skills, syllabus, today)
+    and has_due_reassessments(found.reassess, lessons, syllabus.skills, syllabus.weighing(today))
+    and found.no_evidence
+      == syllabus.skills.filter(skill => not is_started(lessons, skill)).map(skill => skill.name)
+    and nothing_vanishes(found, lessons, syllabus)
+}
+
 pub fn carry_over(learners: [Learner], syllabus: Syllabus, today: Date) -> Records {
   proved require syllabus.is_sound()
+  claim result.as_of == today and result.learners.size == learners.size
+  claim every at, learner in learners {
+    is_record_of(result.learners[at], learner, syllabus, today)
+  }
 
   Records { as_of: today, learners: learners.map(learner => progress(learner, syllabus, today)) }
 }
 
 fn progress(learner: Learner, syllabus: Syllabus, today: Date) -> Progress {
   proved require syllabus.is_sound()
+  claim is_record_of(result, learner, syllabus, today)
 
   lessons = learner.lessons
   var found = Progress { learner: learner.name }
   for skill in syllabus.skills {
+    prove is_started(lessons, skill)
+      == lessons.any(lesson => lesson.marks.any(mark => skill.draws_on(mark.skill)))
+    prove if skill.needs.size > 0 and earns(lessons, skill, syllabus.weighing(today), 1) {
+      is_started(lessons, skill)
+    }
+
     if not lessons.any(lesson => lesson.marks.any(mark => skill.draws_on(mark.skill))) {
       found.no_evidence.push(skill.name)
       continue
@@ -54,6 +144,7 @@ fn progress(learner: Learner, syllabus: Syllabus, today: Date) -> Progress {
   }
 
   credited_names = found.credited.map(credited => credited.skill)
+  proof counted_skills_are_quoted(found.credited, credited_names, lessons, syllabus, today)
   found.unused = unused.achievements(lessons, syllabus, credited_names)
   found
 }

@@ -13,7 +13,11 @@ pub data Syllabus {
 }
 
 // What the records rely on, and `equivalences.parse` makes sure of.
-pub spec fn Syllabus.is_sound(self) -> Bool { @new_grades.size >= 1 }
+pub spec fn Syllabus.is_sound(self) -> Bool {
+  @new_grades.size >= 1 and @skills.all_distinct(skill => skill.name) and every skill in @skills {
+    skill.needs.size == 0 or any need in skill.needs { need.skills.size > 0 }
+  }
+}
 
 pub fn Syllabus.grade_name(self, level: Level) -> Str {
   require 1 <= level <= @new_grades.size
