@@ -30,6 +30,11 @@ type Register {
 }
   claim every _, learner in @learners { has_no_turns(learner.lessons) }
 
+// Something was wrong with the quoting, the headings or a row.
+spec fn was_refused() -> Bool {
+  next_row failed _ or read_columns failed _ or read_row failed _ or Register.add failed _
+}
+
 // Returns the learners by name, and each one's lessons in order. A row that's left out could be a
 // setback, so any mistake fails the whole call, which lists every row that has one.
 pub fn parse(sheets: [Sheet], syllabus: Syllabus, today: Date) -> List<Learner> {
@@ -37,8 +42,15 @@ pub fn parse(sheets: [Sheet], syllabus: Syllabus, today: Date) -> List<Learner> 
     every learner in result { turns_follow_numbers(learner.lessons) }
   }
 
+  // No mistake is passed over.
+  claim if succeeds { not was_refused() }
+
   var register = Register {}
-  for sheet in sheets { register.read_sheet(sheet, syllabus, today) }
+  for sheet in sheets {
+    invariant if was_refused() { register.mistakes.size > 0 }
+
+    register.read_sheet(sheet, syllabus, today)
+  }
 
   Register { learners, mistakes, .. } = take register
   if not mistakes.is_empty() { fail Mistakes { all: mistakes } }
@@ -53,25 +65,30 @@ pub fn parse(sheets: [Sheet], syllabus: Syllabus, today: Date) -> List<Learner> 
 }
 
 fn Register.read_sheet(edit self, sheet: Sheet, syllabus: Syllabus, today: Date) {
+  claim @mistakes.size >= old @mistakes.size
+  claim if was_refused() { @mistakes.size > 0 }
+
   var reader = csv.reader(sheet.text, csv.guess_separator(sheet.text))
   {
-    if not reader.next() { fail Refusal { message: "there are no headings" } }
+    if not next_row(edit reader) { fail Refusal { message: "there are no headings" } }
     columns = read_columns(reader.row, syllabus)
-    while reader.next() {
+    while next_row(edit reader) {
+      invariant if was_refused() { @mistakes.size > 0 }
+
       if reader.row.all(cell => cell.is_blank()) { continue }
       place = Place { sheet: sheet.name, row: reader.row_number }
       @add(read_row(reader.row, columns, syllabus, today), place) catch refusal {
         @mistakes.push(Mistake { place, message: refusal.message })
       }
     }
-  } catch e {
-    message = match e {
-      Refusal(refusal) => refusal.message
-      csv.ParseError(error) => "{error.kind.message()}"
-    }
-
-    @mistakes.push(Mistake { place: Place { sheet: sheet.name, row: reader.row_number }, message })
+  } catch refusal {
+    place = Place { sheet: sheet.name, row: reader.row_number }
+    @mistakes.push(Mistake { place, message: refusal.message })
   }
+}
+
+fn next_row(edit reader: csv.Reader) -> Bool {
+  reader.next() catch error { fail Refusal { message: "{error.kind.message()}" } }
 }
 
 fn Register.add(edit self, take row: Row, place: Place) {
