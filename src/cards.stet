@@ -2,7 +2,9 @@
 // skill.
 import csv
 import time { Date }
-import ./history { Learner, Lesson, Mark, has_no_turns, put_in_order, turns_follow_numbers }
+import ./history {
+  Learner, Lesson, Mark, as_written, has_no_turns, put_in_order, turns_follow_numbers,
+}
 import ./names
 import ./syllabus { Heading, Syllabus }
 
@@ -30,9 +32,40 @@ type Register {
 }
   claim every _, learner in @learners { has_no_turns(learner.lessons) }
 
+// This isn't a claim of Register, since every proof after it would then assume that `key` returns.
+spec fn is_keyed_by_name(learners: Map<Text, Learner>) -> Bool {
+  every key, learner in learners { key == names.key(learner.name) }
+}
+
 // Something was wrong with the quoting, the headings or a row.
 spec fn was_refused() -> Bool {
   next_row failed _ or read_columns failed _ or read_row failed _ or Register.add failed _
+}
+
+// Each row that has been read so far is among its learner's lessons.
+spec fn has_every_row(learners: Map<Text, Learner>) -> Bool {
+  every read_row(_, _, _, _) returned row {
+    learners.get(names.key(row.learner)) is some(learner) and learner.lessons.has(row.lesson)
+  }
+}
+
+spec fn is_filed(learners: Map<Text, Learner>, key: Text, lesson: Lesson) -> Bool {
+  learners.get(key) is some(learner) and learner.lessons.has(lesson)
+}
+
+// Since `earlier`, no lesson was lost, and each that was added came from a row that names its
+// learner.
+spec fn only_gained_rows(learners: Map<Text, Learner>, earlier: Map<Text, Learner>) -> Bool {
+  (every key, learner in earlier {
+    every lesson in learner.lessons { is_filed(learners, key, lesson) }
+  })
+    and every key, learner in learners {
+      every lesson in learner.lessons {
+        is_filed(earlier, key, lesson) or any read_row(_, _, _, _) returned row {
+          row.lesson == lesson and names.key(row.learner) == key
+        }
+      }
+    }
 }
 
 // Returns the learners by name, and each one's lessons in order. A row that's left out could be a
@@ -42,12 +75,43 @@ pub fn parse(sheets: [Sheet], syllabus: Syllabus, today: Date) -> List<Learner> 
     every learner in result { turns_follow_numbers(learner.lessons) }
   }
 
+  // Each row's lesson reaches the learner whom it names, and no learner gets any other.
+  claim if succeeds {
+    every read_row(_, _, _, _) returned row {
+      any learner in result {
+        names.key(learner.name) == names.key(row.learner)
+          and as_written(learner.lessons).has(row.lesson)
+      }
+    }
+  }
+
+  claim if succeeds {
+    every learner in result {
+      every lesson in as_written(learner.lessons) {
+        any read_row(_, _, _, _) returned row {
+          row.lesson == lesson and names.key(row.learner) == names.key(learner.name)
+        }
+      }
+    }
+  }
+
+  // Nobody's lessons are split between two learners.
+  claim if succeeds {
+    every at, learner in result {
+      every other in result[..at] { names.key(other.name) != names.key(learner.name) }
+    }
+  }
+
   // No mistake is passed over.
   claim if succeeds { not was_refused() }
 
   var register = Register {}
+  spec none_yet = register.learners
   for sheet in sheets {
     invariant if was_refused() { register.mistakes.size > 0 }
+    invariant register.mistakes.size > 0 or has_every_row(register.learners)
+    invariant only_gained_rows(register.learners, none_yet)
+    invariant is_keyed_by_name(register.learners)
 
     register.read_sheet(sheet, syllabus, today)
   }
@@ -55,18 +119,46 @@ pub fn parse(sheets: [Sheet], syllabus: Syllabus, today: Date) -> List<Learner> 
   Register { learners, mistakes, .. } = take register
   if not mistakes.is_empty() { fail Mistakes { all: mistakes } }
 
+  in_order(learners)
+}
+
+fn in_order(take learners: Map<Text, Learner>) -> List<Learner> {
+  proved require every _, learner in learners { has_no_turns(learner.lessons) }
+  claim every learner in result { turns_follow_numbers(learner.lessons) }
+
+  // Each learner keeps just their own lessons.
+  claim result.size == (old learners).size
+  claim every _, filed in old learners {
+    any learner in result { is_ordered_copy(learner, filed) }
+  }
+
+  claim every learner in result {
+    any _, filed in old learners { is_ordered_copy(learner, filed) }
+  }
+
+  claim if (old learners).values().all_distinct(learner => learner.name) {
+    result.all_distinct(learner => learner.name)
+  }
+
   var sorted = List<Learner>()
   for _, learner in take learners { sorted.push(learner) }
+  prove sorted == (old learners).values()
   sorted.sort_by(learner => names.key(learner.name))
-  prove every learner in sorted { has_no_turns(learner.lessons) }
   for edit learner in sorted { put_in_order(edit learner.lessons) }
 
   sorted
 }
 
+spec fn is_ordered_copy(learner: Learner, filed: Learner) -> Bool {
+  learner.name == filed.name and is_permutation(as_written(learner.lessons), filed.lessons)
+}
+
 fn Register.read_sheet(edit self, sheet: Sheet, syllabus: Syllabus, today: Date) {
   claim @mistakes.size >= old @mistakes.size
   claim if was_refused() { @mistakes.size > 0 }
+  claim @mistakes.size > 0 or has_every_row(@learners)
+  claim only_gained_rows(@learners, old @learners)
+  claim if is_keyed_by_name(old @learners) { is_keyed_by_name(@learners) }
 
   var reader = csv.reader(sheet.text, csv.guess_separator(sheet.text))
   {
@@ -74,6 +166,9 @@ fn Register.read_sheet(edit self, sheet: Sheet, syllabus: Syllabus, today: Date)
     columns = read_columns(reader.row, syllabus)
     while next_row(edit reader) {
       invariant if was_refused() { @mistakes.size > 0 }
+      invariant @mistakes.size > 0 or has_every_row(@learners)
+      invariant only_gained_rows(@learners, old @learners)
+      invariant if is_keyed_by_name(old @learners) { is_keyed_by_name(@learners) }
 
       if reader.row.all(cell => cell.is_blank()) { continue }
       place = Place { sheet: sheet.name, row: reader.row_number }
@@ -93,6 +188,19 @@ fn next_row(edit reader: csv.Reader) -> Bool {
 
 fn Register.add(edit self, take row: Row, place: Place) {
   proved require row.lesson.turn == 0
+
+  // The lesson goes to the learner whom the row names, and to nobody else.
+  spec own_key = names.key((old row).learner)
+  claim if succeeds {
+    @learners.get(own_key)?.lessons
+      == ((old @learners).get(own_key)?.lessons else []) + [(old row).lesson]
+  }
+
+  claim every other: Text {
+    other == own_key or @learners.get(other) == (old @learners).get(other)
+  }
+
+  claim if is_keyed_by_name(old @learners) { is_keyed_by_name(@learners) }
 
   Row { learner, lesson } = take row
   learner_key = names.key(learner)
