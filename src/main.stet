@@ -54,6 +54,25 @@ fn refuse_to_replace_input(out: cli.File, input: cli.File) {
 fn run(options: Options) {
   // Nothing is written unless the equivalences and the cards were both read without a mistake.
   claim before io.save_or_print(_, _) { equivalences.parse returned _ and cards.parse returned _ }
+  claim never uses files except [files.read, io.save_or_print]
+
+  // The report is of all the learners who were read, by the syllabus and the day that they were
+  // checked against.
+  claim before progress.carry_over(carried, rules, day) {
+    (last equivalences.parse returned declared and identical(declared, rules))
+      and (last cards.parse(_, checked_by, checked_on) returned read_in
+        and identical(read_in, carried)
+        and identical(checked_by, rules)
+        and checked_on == day)
+      and day == (options.as_of else day)
+  }
+
+  claim before report.write(written, format) {
+    format == options.format
+      and (last progress.carry_over returned records and identical(records, written))
+  }
+
+  claim before cards.parse(given, _, _) { given.size == options.cards.size }
 
   if options.out is some(out) {
     refuse_to_replace_input(out, options.equivalences)

@@ -2,7 +2,7 @@
 import json { Json }
 import time { Date }
 import ./credit { credit, earns, justifies, shows_together }
-import ./history { Learner, Lesson, was_marked }
+import ./history { Learner, Lesson, turns_follow_numbers, was_marked }
 import ./reassess { Reason, falls_short, is_true }
 import ./syllabus { Need, NewSkill, Syllabus, Weighing }
 import ./unused { Achievement, is_best_mark, is_counted }
@@ -109,6 +109,10 @@ spec fn is_record_of(found: Progress, learner: Learner, syllabus: Syllabus, toda
 
 pub fn carry_over(learners: [Learner], syllabus: Syllabus, today: Date) -> Records {
   proved require syllabus.is_sound()
+
+  // The claims take the lessons' turns for what's known of their order.
+  proved require every learner in learners { turns_follow_numbers(learner.lessons) }
+
   claim result.as_of == today and result.learners.size == learners.size
   claim every at, learner in learners {
     is_record_of(result.learners[at], learner, syllabus, today)

@@ -8,6 +8,8 @@ import ./unused { Achievement }
 pub type Format = text | json
 
 pub fn write(records: Records, format: Format) -> Text {
+  claim if format is :json { json.means(result, records) }
+
   match format {
     :text => as_text(records)
     :json => json.pretty(json.encode(records)) + "\n"
