@@ -113,6 +113,7 @@ pub fn carry_over(learners: [Learner], syllabus: Syllabus, today: Date) -> Recor
   // The claims take the lessons' turns for what's known of their order.
   proved require every learner in learners { turns_follow_numbers(learner.lessons) }
 
+  claim never panics
   claim result.as_of == today and result.learners.size == learners.size
   claim every at, learner in learners {
     is_record_of(result.learners[at], learner, syllabus, today)
