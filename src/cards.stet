@@ -160,7 +160,7 @@ fn Register.read_sheet(edit self, sheet: Sheet, syllabus: Syllabus, today: Date)
   claim only_gained_rows(@learners, old @learners)
   claim if is_keyed_by_name(old @learners) { is_keyed_by_name(@learners) }
 
-  var reader = csv.reader(sheet.text, csv.guess_separator(sheet.text))
+  var reader = csv.reader(sheet.text, separator_of(sheet.text))
   {
     if not next_row(edit reader) { fail Refusal { message: "there are no headings" } }
     columns = read_columns(reader.row, syllabus)
@@ -180,6 +180,22 @@ fn Register.read_sheet(edit self, sheet: Sheet, syllabus: Syllabus, today: Date)
     place = Place { sheet: sheet.name, row: reader.row_number }
     @mistakes.push(Mistake { place, message: refusal.message })
   }
+}
+
+// A tab comes last, since it can also be spacing around a heading.
+const separators: List<csv.Separator> = [',', ';', '|', '\t']
+
+// The headings decide, since the rows can mislead, as a note of several lines with commas does.
+// Without a `learner` column the file is refused anyway, and a guess only improves the message.
+fn separator_of(text: Str) -> csv.Separator {
+  separators.first_where(separator => has_learner_heading(text, separator))
+    else csv.guess_separator(text)
+}
+
+fn has_learner_heading(text: Str, separator: csv.Separator) -> Bool {
+  var reader = csv.reader(text, separator)
+  has_row = reader.next() catch _ { false }
+  has_row and reader.row.any(cell => Heading.from_name(names.key(cell)) is some(:learner))
 }
 
 fn next_row(edit reader: csv.Reader) -> Bool {

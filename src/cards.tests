@@ -40,6 +40,24 @@ test "a learner's lessons are gathered from every sheet, however the name is typ
   expect learners[0].lessons.map(lesson => lesson.label) == ["1", "2"]
 }
 
+test "a note of several lines doesn't change which separator is used" {
+  (separator, other) = each((";", ","), (",", ";"), ("\t", ","), ("|", ";"), (",", "\t"))
+  top = "learner,lesson,date,conditions,notes\nAnn,1,2026-12-01,dark,".replace(",", separator)
+  note = "Calm{other} steady\nMirrors{other} good\nSignals{other} late\nGears{other} fine"
+  expect read(["{top}\"{note}\"\n"]) == read(["{headings}Ann,1,2026-12-01,dark,,,"])
+}
+
+test "rows with too many cells are reported, and not the headings above them" {
+  conditions = `"dark;rain"`
+  rows = [
+    "Ann,1,2026-12-01,{conditions},,,",
+    "Ann,2,2026-12-01,{conditions},,,3,4",
+    "Ann,3,2026-12-01,{conditions},,,3,4",
+  ]
+  expect mistakes_in([headings + rows.join("\n")])
+    == [3, 4].map(row => "sheet 1, {row}: expected 7 cells, but there are 8")
+}
+
 test "a mistaken row is refused" {
   (row, message) = each(
     (",1,2026-12-01,,,,", "the learner is blank"),
@@ -58,6 +76,10 @@ test "a mistaken row is refused" {
 test "mistaken headings are refused" {
   (sheet, message) = each(
     ("", "there are no headings"),
+    (
+      "pupil;lesson;date;conditions\nAnn;1;2026-12-01;",
+      "the column 'pupil' isn't one of the old skills",
+    ),
     ("learner,lesson,date,mirrors", "there's no column called 'conditions'"),
     ("learner,lesson,date,conditions,mirors", "the column 'mirors' isn't one of the old skills"),
     ("learner,lesson,date,conditions,mirrors,Mirrors", "there are two columns called 'Mirrors'"),
