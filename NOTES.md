@@ -26,6 +26,9 @@ None.
 - A lesson's number is in the digits 0 to 9, and can be of any length. `+2` and `2.5` are names.
 - On a day with no order, ties go by the lessons' spelling: a credit names the last that meets the
   need, and "Counts toward nothing" names the first with the best mark.
+- On such a day, a stale or expired reason calls the lesson that supports the need "the last" with it.
+- A lesson's marks are quoted in the order of their columns. Of equally low marks, a reason names
+  the earliest lesson's, and then the one in the first column.
 - A need may have only conditions. Its lesson counts as the top grade, and ages like a mark. A skill
   whose needs name no old skill at all is refused.
 - A new skill with no needs is never credited. It's listed as having no evidence on the cards, as is

@@ -441,6 +441,119 @@ test "the order of the rows doesn't matter" (drawn: List<Drawn>, skills: [Equiva
     == run(rules_file, headings + lines.reversed().join(""))
 }
 
+table Separator | text: Str {
+  comma         | ","
+  semicolon     | ";"
+  tab           | "\t"
+  bar           | "|"
+}
+
+// How one instructor types up their cards. `first_column` rotates the columns, and only 5 changes
+// the order of the old skills.
+data Typing { separator: Separator, first_column: ZeroToFive, has_capitals: Bool, has_gaps: Bool }
+
+fn Typing.line(self, plain: Str) -> Text {
+  cells = plain.trim_end().split(',').map(cell => "{cell}")
+  rotated = cells[@first_column..] + cells[..@first_column]
+  typed = rotated.map(cell => if @has_gaps { " {cell}  " } else { cell })
+  quoted = typed.map(cell => if cell.contains(";") { "\"{cell}\"" } else { cell })
+  quoted.join(@separator.text) + "\n"
+}
+
+// Deals the lines out to two files in turn, so line `at` is in row `at / 2 + 2` of file `at % 2`.
+fn typed_up(lines: [Text], typings: [Typing; 2]) -> List<Sheet> {
+  List.filled_by(2, file => {
+    typing = typings[file]
+    var text = typing.line(if typing.has_capitals { headings.upper_ascii() } else { headings })
+    for at in file..lines.size by 2 {
+      line = lines[at]
+      shouted = line.replace("ann,", "ANN,").replace("dark", "Dark").replace(",B+", ",b+")
+      text.add(typing.line(if typing.has_capitals { shouted } else { line }))
+    }
+
+    Sheet { name: "{file}", text }
+  })
+}
+
+test "how the cards are typed up and divided doesn't matter" (
+  drawn: [Drawn; 7],
+  drawn_school: DrawnSchool,
+  skills: [Equivalence; 3],
+  typings: [Typing; 2],
+) {
+  school = drawn_school.school()
+  lines = card_lines(labeled(drawn, school))
+  rules_file = rules_text(school, skills)
+  read = equivalences.parse(rules_file)
+
+  var records = carry_over(cards.parse(typed_up(lines, typings), read, today), read, today)
+  for edit found in records.learners { found.learner = found.learner.lower_ascii() }
+  plain = run(rules_file, headings + lines.join(""))
+  if typings.all(typing => typing.first_column <= 4) { expect records == plain }
+  expect apart_from_column_order(records) == apart_from_column_order(plain)
+}
+
+// The order of the old skills' columns is that of a lesson's marks, and so decides which of two
+// equally low ones a reason names.
+fn apart_from_column_order(take records: Records) -> Records {
+  for edit found in records.learners {
+    for edit credited in found.credited {
+      for edit evidence in credited.evidence { evidence.marks.sort_by(mark => mark.skill) }
+    }
+
+    for edit item in found.reassess {
+      item.reasons = Kind.all
+        .filter(kind => item.reasons.any(reason => reason.kind == kind))
+        .map(kind => Reason { kind, detail: "" })
+    }
+  }
+
+  records
+}
+
+// A wrong value for one cell of a row.
+table Slip           | column: Size | cell: Str {
+  no_learner         | 0            | ""
+  no_lesson          | 1            | ""
+  no_date            | 2            | ""
+  impossible_date    | 2            | "2026-02-29"
+  ambiguous_date     | 2            | "1/2/2026"
+  future_date        | 2            | "2027-01-08"
+  unknown_condition  | 3            | "dark;fog"
+  skill_as_condition | 3            | "mirrors"
+  unknown_grade      | 4            | "0"
+  two_grades         | 5            | "3;4"
+  new_grade          | 6            | "Ready"
+  extra_cell         | 6            | "3,4"
+}
+
+test "every mistaken row is reported, and no other" (
+  drawn: [(Drawn, Slip?); 6],
+  typings: [Typing; 2],
+) {
+  var lines = card_lines(labeled(drawn.map(each => each.0), usual_school))
+  var expected = List<(Text, Int)>()
+  for at, each in drawn {
+    slip = each.1 else continue
+    var cells = lines[at].trim_end().split(',').map(cell => "{cell}")
+    cells[slip.column] = slip.cell
+    lines[at] = cells.join(",")
+    expected.push(("{at % 2}", at / 2 + 2))
+  }
+
+  var reported = List<(Text, Int)>()
+  _ = cards.parse(
+    typed_up(lines, typings),
+    equivalences.parse(rules),
+    today,
+  ) catch cards.Mistakes(mistakes) {
+    reported = mistakes.all.map(found => (found.place.sheet, found.place.row))
+    []
+  }
+
+  expect reported == expected.sorted()
+}
+
 test "a damaged file is read or refused, without a panic" (in_cards: Bool, at: u16, byte: u8?) {
   var files = [
     copy rules.bytes,
