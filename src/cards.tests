@@ -40,6 +40,21 @@ test "a learner's lessons are gathered from every sheet, however the name is typ
   expect learners[0].lessons.map(lesson => lesson.label) == ["1", "2"]
 }
 
+test "learners are listed by name, whatever its capitals" {
+  learners = read(["{headings}Cy,1,2026-12-01,,,,\nbo,1,2026-12-01,,,,\nAnn,1,2026-12-01,,,,"])
+  expect learners.map(learner => learner.name) == ["Ann", "bo", "Cy"]
+}
+
+test "the instructor, empty columns and a repeated condition add nothing" {
+  sheet = "learner,lesson,date,conditions,instructor,,\nAnn,1,2026-12-01,dark;Dark,Mr Hall,,"
+  expect read([sheet]) == read(["{headings}Ann,1,2026-12-01,dark,,,"])
+}
+
+test "a lesson's name can't be repeated in other capitals" {
+  expect mistakes_in(["{headings}Ann,mock test,2026-12-01,,,,\nAnn,Mock  Test,2026-12-02,,,,"])
+    == ["sheet 1, 3: Ann already has a lesson Mock Test, in row 2 of sheet 1"]
+}
+
 test "a note of several lines doesn't change which separator is used" {
   (separator, other) = each((";", ","), (",", ";"), ("\t", ","), ("|", ";"), (",", "\t"))
   top = "learner,lesson,date,conditions,notes\nAnn,1,2026-12-01,dark,".replace(",", separator)

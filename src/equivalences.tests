@@ -22,6 +22,17 @@ test "capitals, spacing, comments and a Windows editor change nothing" {
   expect parse("\u{feff}# A comment\n\n{retyped}".replace("\n", "\r\n")) == parse(rules)
 }
 
+test "a name that's repeated in a need counts once" {
+  expect parse(rules.replace("with: junctions, dark", "with: junctions, dark, Dark, junctions"))
+    == parse(rules)
+}
+
+test "an old grade can have '=' in its name, and an age can be one day" {
+  read = parse("{rules.replace("100 days", "1 day")}\nold grade: >=6 = Ready")
+  expect read.old_grades.get(">=6") == OldGrade { name: ">=6", rank: 5, level: 3 }
+  expect read.stale_after_days == 1
+}
+
 test "a mistaken line is refused with its number" {
   (line, message) = each(
     ("junctions", "expected a setting, a colon and a value"),

@@ -130,11 +130,13 @@ test "--out saves what would be printed, and a mistake leaves that file alone" w
 }
 
 test "--out never replaces an input" with scenarios {
-  input = each("rules", "cards")
+  input = each("rules", "cards", "more")
   with_tool(() => {
-    expect run_command("{command} --out ./{input}")
+    write_file("more", headings)
+    expect run_command("{command} more --out ./{input}")
       == refused(2, ["--out would replace the input {input}"])
     expect read_file("rules") == rules and read_file("cards") == lessons
+    expect read_file("more") == headings
   })
 }
 

@@ -17,3 +17,10 @@ for zone in EAST-14 WEST+12; do
   TZ=$zone "$PROGRAM" "$example/equivalences.txt" empty.csv > today.txt
   grep -q -e "$before" -e "$(TZ=$zone date +%F)" today.txt
 done
+
+# An unknown zone is never guessed at.
+code=0
+TZ=Nowhere/Land "$PROGRAM" "$example/equivalences.txt" empty.csv > today.txt 2> error.txt || code=$?
+test $code = 2
+test ! -s today.txt
+grep -q 'the time zone is unknown' error.txt
