@@ -118,51 +118,29 @@ pub fn put_in_order(edit lessons: [Lesson]) {
   }
 }
 
+// One day's lessons, before they've been given turns.
+spec fn is_one_day(day: [Lesson]) -> Bool {
+  every lesson in day { lesson.turn == 0 and same_day(lesson, day[0]) }
+}
+
 // A day has an order only if all of its lessons have different numbers.
 fn order_day(edit day: [Lesson]) {
-  proved require every lesson in day { lesson.turn == 0 and same_day(lesson, day[0]) }
+  proved require is_one_day(day)
   claim is_permutation(as_written(day), old day)
   claim every lesson in day { same_day(lesson, (old day)[0]) }
   claim turns_follow_numbers(day)
 
-  prove identical(as_written(day), day)
-  if not day.all(lesson => lesson.label.bytes.all(byte => byte.is_digit())) {
-    prove every lesson in day { not day_has_order(day, lesson) }
-    return
-  }
+  proof unordered_day(day)
+  if not day.all(lesson => lesson.label.bytes.all(byte => byte.is_digit())) { return }
+  proof day_keys_compare_as_numbers(day)
+  if Set.of(day.map(lesson => number_key(lesson.label))).size < day.size { return }
 
-  prove every lesson in day { is_number(lesson.label) }
-  prove every a in day {
-    every b in day {
-      (number_key(a.label) < number_key(b.label)) == (number(a.label) < number(b.label))
-        and (number_key(a.label) == number_key(b.label)) == (number(a.label) == number(b.label))
-    }
-  } by {
-    keys_compare_as_numbers(a.label, b.label)
-  }
-
-  if Set.of(day.map(lesson => number_key(lesson.label))).size < day.size {
-    prove not day.all_distinct(lesson => number(lesson.label))
-    prove every lesson in day { not day_has_order(day, lesson) }
-    return
-  }
-
-  prove day.all_distinct(lesson => number(lesson.label))
+  prove is_numbered(day)
   day.sort_by(lesson => number_key(lesson.label))
   spec sorted = day
-  proof permutation_distinct(day, old day, lesson => number(lesson.label))
-  prove every lesson in day {
-    is_number(lesson.label) and lesson.turn == 0 and same_day(lesson, (old day)[0])
-  }
-
-  prove every i in 0..day.size {
-    every j in 0..i { number(day[j].label) < number(day[i].label) }
-  }
-
+  proof sorted_day(sorted, old day)
   for turn, edit lesson in day { lesson.turn = turn }
-  prove every i, lesson in day { identical(lesson, Lesson { ..sorted[i], turn: i }) }
-  prove identical(as_written(day), sorted)
-  prove every lesson in day { day_has_order(day, lesson) }
+  proof ordered_day(day, sorted)
 }
 
 // Returns a key that compares as the number does, even if that's too large for an Int.

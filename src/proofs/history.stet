@@ -55,6 +55,52 @@ proof fn same_size_compares_as_text(a: [u8], b: [u8]) {
   }
 }
 
+spec fn is_numbered(day: [Lesson]) -> Bool {
+  (every lesson in day { is_number(lesson.label) })
+    and day.all_distinct(lesson => number(lesson.label))
+}
+
+spec fn numbers_rise(day: [Lesson]) -> Bool {
+  every i, lesson in day {
+    is_number(lesson.label) and every j in 0..i { number(day[j].label) < number(lesson.label) }
+  }
+}
+
+proof fn day_keys_compare_as_numbers(day: [Lesson]) {
+  require every lesson in day { is_number(lesson.label) }
+  claim every a in day {
+    every b in day {
+      (number_key(a.label) < number_key(b.label)) == (number(a.label) < number(b.label))
+        and (number_key(a.label) == number_key(b.label)) == (number(a.label) == number(b.label))
+    }
+  } by {
+    keys_compare_as_numbers(a.label, b.label)
+  }
+}
+
+proof fn unordered_day(day: [Lesson]) {
+  require is_one_day(day)
+  claim identical(as_written(day), day)
+  claim is_numbered(day) or turns_follow_numbers(day)
+}
+
+proof fn sorted_day(sorted: [Lesson], day: [Lesson]) {
+  require is_one_day(day), is_numbered(day), is_permutation(sorted, day)
+  require every i in 0..sorted.size {
+    every j in 0..i { number(sorted[j].label) <= number(sorted[i].label) }
+  }
+
+  claim numbers_rise(sorted)
+  claim every lesson in sorted { lesson.turn == 0 and same_day(lesson, day[0]) }
+}
+
+proof fn ordered_day(day: [Lesson], sorted: [Lesson]) {
+  require is_one_day(sorted), numbers_rise(sorted), day.size == sorted.size
+  require every turn, lesson in day { identical(lesson, Lesson { ..sorted[turn], turn }) }
+  claim identical(as_written(day), sorted)
+  claim turns_follow_numbers(day)
+}
+
 proof fn add_day(done: [Lesson], day: [Lesson]) {
   require turns_follow_numbers(done), turns_follow_numbers(day)
   require every first in done {
