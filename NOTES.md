@@ -1,7 +1,9 @@
 # Notes
 
 ## Open questions about the spec
-None.
+- On a day with no order, a stale or expired reason calls the supporting lesson "the last with" its
+  skills, though another on that day may have been. The date and the grade are right either way.
+  Should it say "one of the last", in the spirit of rule 8? For now the wording is unchanged.
 
 ## Rules that must always hold
 1. A learner is credited with a skill only if their own lessons supply everything that it needs, and
@@ -26,7 +28,6 @@ None.
 - A lesson's number is in the digits 0 to 9, and can be of any length. `+2` and `2.5` are names.
 - On a day with no order, ties go by the lessons' spelling: a credit names the last that meets the
   need, and "Counts toward nothing" names the first with the best mark.
-- On such a day, a stale or expired reason calls the lesson that supports the need "the last" with it.
 - A lesson's marks are quoted in the order of their columns. Of equally low marks, a reason names
   the earliest lesson's, and then the one in the first column.
 - A need may have only conditions. Its lesson counts as the top grade, and ages like a mark. A skill

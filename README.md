@@ -65,19 +65,44 @@ credited or credited below what they once showed. An old skill counts toward not
 skill draws on it.
 
 ## What's proved, and what's tested
-Proved, for any one learner's lessons and any new skill, once they've been read and put in order:
+The proofs start from the rows of the cards and the equivalences **once their cells and lines have
+been read,** and end at the records and their JSON. They take the `csv`, `json` and `unicode`
+libraries as right, and suppose that memory doesn't run out.
+
+Proved of the cards:
+- Each row's lesson reaches the learner whom it names, and no learner gets any other lesson.
+- Putting lessons in order loses none and changes none. Within a day, one is known to come before
+  another exactly if all that day's lessons have different numbers and its number is lower.
+- If a mistake is found in a row, the headings or the quoting, the cards are refused. Records are
+  written only after both kinds of file were accepted. Finding the mistakes is only tested.
+
+Proved of each learner's record, which is made from their own lessons alone:
 - A credit names a lesson for each need, and that one lesson has all of the need's skills and
-  conditions.
+  conditions. The date, marks and conditions that it quotes are that lesson's.
 - The grade is no higher than any mark in those skills is now worth, unless that mark is known to
   have come before that lesson. It's never above the learner's latest mark in one of them, and never
   rests on an expired lesson.
-- No higher grade could be justified, and credit is withheld only if no grade could.
-- The skill's record has that grade and those lessons.
+- No higher grade could be justified, and a skill that has needs goes without credit only if no
+  grade could.
+- Each of the declared old skills that the learner has a mark in is either quoted by a credit or
+  listed as counting toward nothing, with its best mark, and never both.
+- A skill is listed to reassess exactly if the learner has a mark in one of its old skills, and it
+  earns no grade or less than they once showed. It then has at least one reason. If they have no
+  such mark, it's listed as having no evidence.
+- A setback quotes two of the learner's marks in one skill. It says that the mark fell if the lower
+  one is known to have come after, and otherwise that their order isn't known. A mark that's said to
+  earn no grade does earn none. A reason of any other kind is given only if the evidence is indeed
+  missing, stale or expired, but its wording is only tested.
+- Working out the records never panics, and the JSON stands for exactly those records.
 
-It's also proved that records are written only after both kinds of file were read without a failure.
+Only tested:
+- Reading the files: that every row is read, what its cells and the equivalences' lines mean, which
+  spellings are one name, and that valid files are accepted.
+- That the reasons are the ones that cost the learner their grade, and that none is left out.
+- Which lesson or mark is named where several would do, the order of the learners, and the new
+  skills that an unused achievement is said to be wanted by.
+- The text report, the exit codes, and that what's printed or saved is the report or the JSON.
 
-Only tested: reading the files and finding their mistakes, sorting lessons by learner, finding the
-order of a day's lessons from their numbers, gathering the skills' records, the lists of what to
-reassess and what counts toward nothing, whether a reason says that a mark fell, and the text and
-JSON that are written. The tests compare the records with a slow model on generated histories, cut
-the power while saving, and run 200,000 lessons, which take a few seconds.
+The tests compare every field and reason of the records with a slow model, on generated histories,
+scales of grades and ages. They also type the same cards up in different ways, plant mistakes in
+them, cut the power while saving, and run 200,000 lessons, which take a few seconds.
