@@ -112,3 +112,18 @@ test "every mistaken row of every sheet is reported" {
       "sheet 2, 2: ann already has a lesson 2, in row 3 of sheet 1",
     ]
 }
+
+const joined_rows = "a quote joins this row to the next, so write out any ditto marks"
+
+test "two ditto marks don't make one lesson out of two rows" {
+  sheet = each(
+    // This gave the night lesson the mark from the one by day.
+    "conditions,learner,lesson,date,instructor,junctions\n,Ann,1,2026-11-01,Mr Hall,2\n"
+      + "dark,Ann,2,2026-12-01,\",\n,Ann,3,2026-12-05,\",5\n",
+    // These lost a setback.
+    "learner,lesson,date,conditions,junctions,notes\nAnn,1,2026-11-01,dark,5,Good\n"
+      + "Ann,2,2026-12-01,dark,5,\"\nAnn,3,2026-12-05,,1,\"\n",
+    "{headings}Ann,1,2026-11-01,dark,5,,\n\",2,2026-12-01,,1,,\n\",3,2026-12-05,,1,,\n",
+  )
+  expect mistakes_in([sheet]) == ["sheet 1, 3: {joined_rows}"]
+}
