@@ -127,3 +127,74 @@ test "two ditto marks don't make one lesson out of two rows" {
   )
   expect mistakes_in([sheet]) == ["sheet 1, 3: {joined_rows}"]
 }
+
+// A sheet that has every kind of column, in one of the orders that turning them round gives.
+type Shift = Int where 0 <= it < 7
+type SeparatorAt = Int where 0 <= it < 4
+data Layout { first_column: Shift, separator_at: SeparatorAt }
+
+const all_headings: List<Text> = [
+  "learner", "lesson", "date", "conditions", "instructor", "junctions", "notes",
+]
+
+fn Layout.separator(self) -> Str { [",", ";", "|", "\t"][@separator_at] }
+
+fn Layout.sheet(self, rows: [List<Text>]) -> Text {
+  lines = ([all_headings] + rows).map(cells => cells[@first_column..] + cells[..@first_column])
+  lines.map(cells => "{cells.join(@separator())}\n").join("")
+}
+
+// No two of these lessons have the same date or mark.
+fn four_rows() -> List<List<Text>> {
+  List.filled_by(4, at => [
+    "Ann",
+    "{at + 1}",
+    "2026-12-0{at + 1}",
+    if at % 2 == 0 { "dark" } else { "" },
+    "Mr Hall",
+    "{5 - at}",
+    "Good",
+  ])
+}
+
+type Stray = ditto | opening | closing
+
+table Stray.typed(self, cell: Str) -> Text {
+  :ditto   | _ => "\""
+  :opening | _ => "\"{cell}"
+  :closing | _ => "{cell}\""
+}
+
+test "stray quotes never lose a lesson, or mix two" (
+  layout: Layout,
+  columns: [Shift; 3],
+  strays: [Stray?; 4],
+) {
+  var rows = four_rows()
+  for column in columns.first_items(each(1, 2, 3)) {
+    for at, stray in strays {
+      if stray is some(slip) { rows[at][column] = slip.typed(four_rows()[at][column]) }
+    }
+  }
+
+  found = read([layout.sheet(rows)]) catch Mistakes(_) { return }
+  expect found == read([layout.sheet(four_rows())])
+}
+
+type Scrap = word | separator | line_break | quote
+
+test "a note that's quoted changes nothing, even if it has a date" (
+  layout: Layout,
+  scraps: List<Scrap>,
+) {
+  note = scraps.map(scrap => match scrap {
+    :word => "Calm"
+    :separator => layout.separator()
+    :line_break => "\n"
+    :quote => "\"\""
+  })
+
+  var rows = four_rows()
+  rows[1][6] = "\"Test booked{layout.separator()}2027-02-01\n{note.join("")}\n2027-02-01\""
+  expect read([layout.sheet(rows)]) == read([layout.sheet(four_rows())])
+}
