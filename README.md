@@ -38,6 +38,9 @@ lesson. The columns are `learner`, `lesson` (its number or name), `date` (YYYY-M
 `instructor` and `notes` are ignored. Learners who share a name need something to tell them apart,
 such as a pupil number.
 
+Write out ditto marks. CSV takes two `"` in a column for the quotes around one cell, so a row is
+refused if two of its lines each have a date and at least as many cells as the row.
+
 ## The order of lessons
 Dates come first, and alone decide age. If all of a learner's lessons on one day have different
 whole numbers, written in digits alone, they happened in that order: 9 before 10, whatever the order

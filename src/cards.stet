@@ -160,11 +160,12 @@ fn Register.read_sheet(edit self, sheet: Sheet, syllabus: Syllabus, today: Date)
   claim only_gained_rows(@learners, old @learners)
   claim if is_keyed_by_name(old @learners) { is_keyed_by_name(@learners) }
 
-  var reader = csv.reader(sheet.text, separator_of(sheet.text))
+  separator = separator_of(sheet.text)
+  var reader = csv.reader(sheet.text, separator)
   {
-    if not next_row(edit reader) { fail Refusal { message: "there are no headings" } }
+    if not next_row(edit reader, separator) { fail Refusal { message: "there are no headings" } }
     columns = read_columns(reader.row, syllabus)
-    while next_row(edit reader) {
+    while next_row(edit reader, separator) {
       invariant if was_refused() { @mistakes.size > 0 }
       invariant @mistakes.size > 0 or has_every_row(@learners)
       invariant only_gained_rows(@learners, old @learners)
@@ -198,8 +199,26 @@ fn has_learner_heading(text: Str, separator: csv.Separator) -> Bool {
   has_row and reader.row.any(cell => Heading.from_name(names.key(cell)) is some(:learner))
 }
 
-fn next_row(edit reader: csv.Reader) -> Bool {
-  reader.next() catch error { fail Refusal { message: "{error.kind.message()}" } }
+fn next_row(edit reader: csv.Reader, separator: csv.Separator) -> Bool {
+  has_row = reader.next() catch error { fail Refusal { message: "{error.kind.message()}" } }
+  if has_row and holds_several_rows(reader.row, separator) {
+    fail Refusal { message: "a quote joins this row to the next, so write out any ditto marks" }
+  }
+
+  has_row
+}
+
+// Two stray quotes in a column are valid CSV, for one cell that holds all that lies between them. A
+// note can have several lines too, but they aren't as wide as the sheet with a date in each.
+fn holds_several_rows(cells: [Text], separator: csv.Separator) -> Bool {
+  if not cells.any(cell => cell.has('\n')) { return false }
+  unquoted = cells.join("{Char(separator)}")
+  whole_rows = unquoted.lines().count(line => {
+    pieces = line.split(separator).list()
+    pieces.size >= cells.size and pieces.any(piece => Date.read(names.tidy(piece)) is not none)
+  })
+
+  whole_rows > 1
 }
 
 fn Register.add(edit self, take row: Row, place: Place) {
