@@ -198,3 +198,8 @@ test "a note that's quoted changes nothing, even if it has a date" (
   rows[1][6] = "\"Test booked{layout.separator()}2027-02-01\n{note.join("")}\n2027-02-01\""
   expect read([layout.sheet(rows)]) == read([layout.sheet(four_rows())])
 }
+
+test "a ditto mark from a spreadsheet isn't a learner" {
+  expect mistakes_in(["{headings}Ann,1,2026-11-01,dark,5,,\n\"\"\"\",2,2026-12-01,dark,1,,"])
+    == ["sheet 1, 3: expected the learner's name, but found '\"'"]
+}
