@@ -203,3 +203,26 @@ test "a ditto mark from a spreadsheet isn't a learner" {
   expect mistakes_in(["{headings}Ann,1,2026-11-01,dark,5,,\n\"\"\"\",2,2026-12-01,dark,1,,"])
     == ["sheet 1, 3: expected the learner's name, but found '\"'"]
 }
+
+table Filler       | text: Str {
+  quote            | "\"\""
+  apostrophe       | "'"
+  curly_quote      | "\u{201d}"
+  ditto            | "\u{3003}"
+  comma            | ","
+  dash             | "-"
+  question_mark    | "?"
+  arrow            | "\u{2193}"
+  space            | " "
+  zero_width_space | "\u{200b}"
+}
+
+test "a learner is accepted exactly if there's a name or a number" (
+  before: [Filler?; 2],
+  after: [Filler?; 2],
+) {
+  name = each("", "Ann", "17", "\u{674e}")
+  around = [before, after].map(side => side.filter_map(filler => filler?.text).join(""))
+  sheet = "{headings}\"{around[0]}{name}{around[1]}\",1,2026-12-01,,5,,"
+  expect mistakes_in([sheet]).is_empty() == not name.is_empty()
+}
