@@ -20,6 +20,7 @@
 
 ## Other rules that a user would notice
 - Names match whatever their capitals and spacing. A learner is shown as first spelled.
+- A learner's name needs a letter or a digit, so a dash or a ditto mark is a mistake.
 - Skills, conditions and new grades that are declared in a list can't contain a comma or a semicolon.
 - An old skill and a condition can't share a name, or have that of one of the cards' own columns.
 - A better old grade can't be worth a lower new one.

@@ -302,6 +302,10 @@ fn read_row(cells: [Text], columns: [Column], syllabus: Syllabus, today: Date) -
   }
 
   if learner.is_empty() { fail Refusal { message: "the learner is blank" } }
+  if not names.has_letter_or_digit(learner) {
+    fail Refusal { message: "expected the learner's name, but found '{learner}'" }
+  }
+
   if label.is_empty() { fail Refusal { message: "the lesson is blank" } }
   Row { learner, lesson: Lesson { label, date: read_date(date, today), conditions, marks } }
 }

@@ -9,6 +9,11 @@ pub fn tidy(name: Str) -> Text { unicode.words(name).join(" ") }
 // Two spellings are the same name if they have the same key.
 pub fn key(name: Str) -> Text { unicode.name_key(tidy(name)) }
 
+// A dash or a ditto mark has neither.
+pub fn has_letter_or_digit(name: Str) -> Bool {
+  name.chars.any(char => unicode.is_letter(char) or unicode.is_digit(char))
+}
+
 pub fn split(list: Str) -> List<Text> {
   list.split_in(separators).map(name => tidy(name)).filter(name => not name.is_empty())
 }
