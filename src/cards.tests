@@ -226,3 +226,20 @@ test "a learner is accepted exactly if there's a name or a number" (
   sheet = "{headings}\"{around[0]}{name}{around[1]}\",1,2026-12-01,,5,,"
   expect mistakes_in([sheet]).is_empty() == not name.is_empty()
 }
+
+test "a name that reads the same is one learner, whatever it was typed on" {
+  (first, second) = each(
+    ("Ann", "Ann\u{200b}"),
+    ("Ann", "\u{feff}Ann"),
+    ("Ann O'Neil", "Ann O\u{2019}Neil"),
+    ("Ann Lee-Hart", "Ann Lee\u{2011}Hart"),
+    ("\u{130}pek I\u{15f}\u{131}k", "ipek I\u{15e}IK"),
+  )
+  learners = read(["{headings}{first},1,2026-12-01,dark,5,,\n{second},2,2026-12-05,,1,,"])
+  expect learners.map(learner => (learner.name, learner.lessons.size)) == [("{first}", 2)]
+}
+
+test "a number with a direction mark after it still orders its day" {
+  learners = read(["{headings}Ann,9\u{200e},2026-12-01,,2,,\nAnn,10,2026-12-01,,5,,"])
+  expect learners[0].lessons.map(lesson => lesson.turn) == [0, 1]
+}
