@@ -243,3 +243,10 @@ test "a number with a direction mark after it still orders its day" {
   learners = read(["{headings}Ann,9\u{200e},2026-12-01,,2,,\nAnn,10,2026-12-01,,5,,"])
   expect learners[0].lessons.map(lesson => lesson.turn) == [0, 1]
 }
+
+test "an invisible character in any cell changes no lesson" (layout: Layout, column: Shift) {
+  invisible = each("\u{ad}", "\u{200b}", "\u{200d}", "\u{200e}", "\u{feff}")
+  var rows = four_rows()
+  rows[1][column].add(invisible)
+  expect read([layout.sheet(rows)]) == read([layout.sheet(four_rows())])
+}
