@@ -19,7 +19,9 @@
 8. A reason says that a mark fell only if the lower mark is known to have come after the higher one.
 
 ## Other rules that a user would notice
-- Names match whatever their capitals and spacing. A learner is shown as first spelled.
+- Names match whatever their capitals, their invisible characters, the style of their apostrophes and
+  hyphens, and the amount of space around their words. Accents count, but the dot of an i doesn't,
+  since Turkish capitals differ in it. A learner is shown as first spelled.
 - A learner's name needs a letter or a digit, so a dash or a ditto mark is a mistake.
 - Skills, conditions and new grades that are declared in a list can't contain a comma or a semicolon.
 - An old skill and a condition can't share a name, or have that of one of the cards' own columns.

@@ -95,7 +95,7 @@ pub fn parse(sheets: [Sheet], syllabus: Syllabus, today: Date) -> List<Learner> 
     }
   }
 
-  // Nobody's lessons are split between two learners.
+  // No two learners have names that `names.key` takes for one.
   claim if succeeds {
     every at, learner in result {
       every other in result[..at] { names.key(other.name) != names.key(learner.name) }
@@ -215,7 +215,7 @@ fn holds_several_rows(cells: [Text], separator: csv.Separator) -> Bool {
   unquoted = cells.join("{Char(separator)}")
   whole_rows = unquoted.lines().count(line => {
     pieces = line.split(separator).list()
-    pieces.size >= cells.size and pieces.any(piece => Date.read(names.tidy(piece)) is not none)
+    pieces.size >= cells.size and pieces.any(piece => Date.read(names.visible(piece)) is not none)
   })
 
   whole_rows > 1
@@ -288,10 +288,10 @@ fn read_row(cells: [Text], columns: [Column], syllabus: Syllabus, today: Date) -
 
   var learner = "", label = "", date = "", conditions = List<Text>(), marks = List<Mark>()
   for at, column in columns {
-    cell = names.tidy(cells[at])
+    cell = names.visible(cells[at])
     if cell.is_empty() { continue }
     match column {
-      :heading(:learner) => learner = cell
+      :heading(:learner) => learner = names.tidy(cells[at])
       :heading(:lesson) => label = cell
       :heading(:date) => date = cell
       :heading(:conditions) => conditions = read_conditions(cell, syllabus)
