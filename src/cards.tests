@@ -250,3 +250,8 @@ test "an invisible character in any cell changes no lesson" (layout: Layout, col
   rows[1][column].add(invisible)
   expect read([layout.sheet(rows)]) == read([layout.sheet(four_rows())])
 }
+
+test "a spreadsheet can have an empty row above its headings" {
+  sheet = "{headings}Ann,1,2026-12-01,dark,5,,"
+  expect mistakes_in([",,,,,,\n{sheet}"]).is_empty()
+}
