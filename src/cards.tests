@@ -255,3 +255,19 @@ test "a spreadsheet can have an empty row above its headings" {
   sheet = "{headings}Ann,1,2026-12-01,dark,5,,"
   expect mistakes_in([",,,,,,\n{sheet}"]).is_empty()
 }
+
+test "blank rows change nothing, wherever they are" (layout: Layout, widths: [Shift?; 6]) {
+  blank_cell = each("", " ", "\u{200b}")
+  plain = layout.sheet(four_rows())
+  var sheet = ""
+  for at, width in widths {
+    if width is some(more) {
+      sheet.add("{(blank_cell + layout.separator()).repeat(more)}\n")
+    }
+
+    if plain.lines().get(at) is some(line) { sheet.add("{line}\n") }
+  }
+
+  expect mistakes_in([sheet]).is_empty()
+  expect read([sheet]) == read([plain])
+}
