@@ -171,7 +171,6 @@ fn Register.read_sheet(edit self, sheet: Sheet, syllabus: Syllabus, today: Date)
       invariant only_gained_rows(@learners, old @learners)
       invariant if is_keyed_by_name(old @learners) { is_keyed_by_name(@learners) }
 
-      if reader.row.all(cell => cell.is_blank()) { continue }
       place = Place { sheet: sheet.name, row: reader.row_number }
       @add(read_row(reader.row, columns, syllabus, today), place) catch refusal {
         @mistakes.push(Mistake { place, message: refusal.message })
@@ -195,12 +194,23 @@ fn separator_of(text: Str) -> csv.Separator {
 
 fn has_learner_heading(text: Str, separator: csv.Separator) -> Bool {
   var reader = csv.reader(text, separator)
-  has_row = reader.next() catch _ { false }
+  has_row = next_filled_row(edit reader) catch _ { false }
   has_row and reader.row.any(cell => Heading.from_name(names.key(cell)) is some(:learner))
 }
 
+fn next_filled_row(edit reader: csv.Reader) -> Bool {
+  while reader.next() {
+    if reader.row.any(cell => not names.visible(cell).is_empty()) { return true }
+  }
+
+  false
+}
+
 fn next_row(edit reader: csv.Reader, separator: csv.Separator) -> Bool {
-  has_row = reader.next() catch error { fail Refusal { message: "{error.kind.message()}" } }
+  has_row = next_filled_row(edit reader) catch error {
+    fail Refusal { message: "{error.kind.message()}" }
+  }
+
   if has_row and holds_several_rows(reader.row, separator) {
     fail Refusal { message: "a quote joins this row to the next, so write out any ditto marks" }
   }
