@@ -84,3 +84,10 @@ expect parse(rules.replace("new skill:", "#")) fails Mistake {
   line: 12,
   message: "this has to follow a 'new skill' line",
 }
+
+test "a need that follows a comment and a soft line break isn't skipped" {
+  expect parse("{rules}\n# It has to be wet too.\u{2028}one lesson with: rain") fails Mistake {
+    line: 14,
+    message: "there's a line break inside this line, so type it again",
+  }
+}
