@@ -91,3 +91,20 @@ test "a need that follows a comment and a soft line break isn't skipped" {
     message: "there's a line break inside this line, so type it again",
   }
 }
+
+test "no line is lost, however the one before it ends" {
+  line_break = each("\r", "\u{b}", "\u{c}", "\u{85}", "\u{2028}", "\u{2029}")
+  lines = rules.lines().flat_map(line => ["# A comment", line])
+  at = each(1..lines.size)
+  (above, below) = (lines[..at].join("\n"), lines[at..].join("\n"))
+
+  // At the end of a line, it hides nothing.
+  expect parse("{above}{line_break}\n{below}") == parse(rules)
+
+  read = parse("{above}{line_break}{below}") catch mistake {
+    expect mistake.line == at
+    return
+  }
+
+  expect read == parse(rules)
+}
