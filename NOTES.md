@@ -42,6 +42,7 @@
   twice, even in different files, since that may be two learners with one name.
 - The equivalences are read up to their first mistake. Every mistaken row of the cards is reported,
   though bad headings or broken quoting end the reading of that file.
+- A line of the equivalences ends in LF or CR LF. Any other line break inside one is a mistake.
 - The cards' cells may be separated by commas, semicolons, tabs or bars, and a file's headings show
   which. Blank rows are skipped.
 - Learners are listed by name, and skills in the order that they're declared.

@@ -1,4 +1,5 @@
 // Reads the instructors' equivalences, in which each line is a setting, a colon and a value.
+import unicode
 import ./history { Level, OldGrade }
 import ./names
 import ./syllabus { Heading, Need, NewSkill, Syllabus, Term }
@@ -29,7 +30,7 @@ pub fn parse(text: Str) -> Syllabus {
 
   var draft = Draft {}
   for index, line in text.trim_prefix("\u{feff}").lines() {
-    draft.read_line(names.tidy(line)) catch refusal {
+    draft.read_line(line) catch refusal {
       fail Mistake { line: index + 1, message: refusal.message }
     }
   }
@@ -37,7 +38,17 @@ pub fn parse(text: Str) -> Syllabus {
   finish(draft) catch refusal { fail Mistake { line: none, message: refusal.message } }
 }
 
-fn Draft.read_line(edit self, line: Str) {
+// These don't end a line here, but an editor may show two, and a comment would hide the second.
+fn is_line_break(char: Char) -> Bool {
+  char is '\r' | '\u{b}' | '\u{c}' | '\u{85}' | '\u{2028}' | '\u{2029}'
+}
+
+fn Draft.read_line(edit self, typed: Str) {
+  if unicode.trim(typed).chars.any(is_line_break) {
+    fail Refusal { message: "there's a line break inside this line, so type it again" }
+  }
+
+  line = names.tidy(typed)
   if line.is_empty() or line.starts_with("#") { return }
   (setting, some(rest)) = line.cut(':')
     else fail Refusal { message: "expected a setting, a colon and a value" }

@@ -85,11 +85,11 @@ expect parse(rules.replace("new skill:", "#")) fails Mistake {
   message: "this has to follow a 'new skill' line",
 }
 
+const hidden_break = "there's a line break inside this line, so type it again"
+
 test "a need that follows a comment and a soft line break isn't skipped" {
-  expect parse("{rules}\n# It has to be wet too.\u{2028}one lesson with: rain") fails Mistake {
-    line: 14,
-    message: "there's a line break inside this line, so type it again",
-  }
+  text = "{rules}\n# It has to be wet too.\u{2028}one lesson with: rain"
+  expect parse(text) fails Mistake { line: 14, message: hidden_break }
 }
 
 test "no line is lost, however the one before it ends" {
@@ -100,11 +100,5 @@ test "no line is lost, however the one before it ends" {
 
   // At the end of a line, it hides nothing.
   expect parse("{above}{line_break}\n{below}") == parse(rules)
-
-  read = parse("{above}{line_break}{below}") catch mistake {
-    expect mistake.line == at
-    return
-  }
-
-  expect read == parse(rules)
+  expect parse("{above}{line_break}{below}") fails Mistake { line: at, message: hidden_break }
 }
