@@ -128,6 +128,16 @@ test "two ditto marks don't make one lesson out of two rows" {
   expect mistakes_in([sheet]) == ["sheet 1, 3: {joined_rows}"]
 }
 
+test "joined rows are refused even if one's date is a ditto mark or is mistyped" {
+  sheet = each(
+    "junctions,conditions,date,learner,notes,lesson,instructor\n5,dark,2026-12-01,Ann,,1,\n"
+      + "4,,2026-12-02,\",,2,\n3,,\",Ann,\",\",\n",
+    "learner,lesson,date,conditions,junctions,notes\nAnn,1,2026-11-01,dark,5,Good\n"
+      + "Ann,2,2026-12-01,dark,5,\"\nAnn,3,5/12/26,,1,\"\n",
+  )
+  expect mistakes_in([sheet]) == ["sheet 1, 3: {joined_rows}"]
+}
+
 // A sheet that has every kind of column, in one of the orders that turning them round gives.
 type Shift = Int where 0 <= it < 7
 type SeparatorAt = Int where 0 <= it < 4
@@ -169,8 +179,10 @@ test "stray quotes never lose a lesson, or mix two" (
   layout: Layout,
   columns: [Shift; 3],
   strays: [Stray?; 4],
+  has_wrong_date: Bool,
 ) {
   var rows = four_rows()
+  if has_wrong_date { rows[2][2] = "3 December" }
   for column in columns.first_items(each(1, 2, 3)) {
     for at, stray in strays {
       if stray is some(slip) { rows[at][column] = slip.typed(four_rows()[at][column]) }
