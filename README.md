@@ -38,8 +38,9 @@ lesson. The columns are `learner`, `lesson` (its number or name), `date` (YYYY-M
 `instructor` and `notes` are ignored. Learners who share a name need something to tell them apart,
 such as a pupil number.
 
-Write out ditto marks. CSV takes two `"` in a column for the quotes around one cell, so a row is
-refused if two of its lines each have a date and at least as many cells as the row.
+Write out ditto marks. CSV takes two `"` in a column for the quotes around one cell, which would
+swallow the rows between them. So a row of several lines is refused if, without its quotes, every
+line has as many cells as the row, or two lines have a date and at least that many.
 
 ## The order of lessons
 Dates come first, and alone decide age. If all of a learner's lessons on one day have different

@@ -218,17 +218,18 @@ fn next_row(edit reader: csv.Reader, separator: csv.Separator) -> Bool {
   has_row
 }
 
-// Two stray quotes in a column are valid CSV, for one cell that holds all that lies between them. A
-// note can have several lines too, but they aren't as wide as the sheet with a date in each.
+// Two stray quotes are valid CSV, for one cell that holds all that lies between them. A note can
+// have several lines too, but without its quotes they don't look like rows.
 fn holds_several_rows(cells: [Text], separator: csv.Separator) -> Bool {
   if not cells.any(cell => cell.has('\n')) { return false }
   unquoted = cells.join("{Char(separator)}")
-  whole_rows = unquoted.lines().count(line => {
-    pieces = line.split(separator).list()
-    pieces.size >= cells.size and pieces.any(piece => Date.read(names.visible(piece)) is not none)
-  })
+  lines =
+    unquoted.lines().filter(line => not line.is_blank()).map(line => line.split(separator).list())
+  if lines.size > 1 and lines.all(line => line.size == cells.size) { return true }
 
-  whole_rows > 1
+  // A row comes out wider if it has a separator in quotes, as between two conditions.
+  wide = lines.filter(line => line.size >= cells.size)
+  wide.count(line => line.any(cell => Date.read(names.visible(cell)) is not none)) > 1
 }
 
 fn Register.add(edit self, take row: Row, place: Place) {

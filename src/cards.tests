@@ -122,6 +122,8 @@ test "two ditto marks don't make one lesson out of two rows" {
       + "dark,Ann,2,2026-12-01,\",\n,Ann,3,2026-12-05,\",5\n",
     // These lost a setback.
     "learner,lesson,date,conditions,junctions,notes\nAnn,1,2026-11-01,dark,5,Good\n"
+      + "Ann,2,2026-12-01,\"dark,rain\",5,\"\nAnn,3,2026-12-05,,1,\"\n",
+    "learner,lesson,date,conditions,junctions,notes\nAnn,1,2026-11-01,dark,5,Good\n"
       + "Ann,2,2026-12-01,dark,5,\"\nAnn,3,2026-12-05,,1,\"\n",
     "{headings}Ann,1,2026-11-01,dark,5,,\n\",2,2026-12-01,,1,,\n\",3,2026-12-05,,1,,\n",
   )
