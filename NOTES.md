@@ -1,9 +1,22 @@
 # Notes
 
 ## Open questions about the spec
+- A misspelled name makes a second learner, with no warning. If "McDonald" has the good mark and
+  "Mc Donald" the setback, the first keeps the top grade. Should the school supply a list of its
+  learners, and any other name be refused? For now, check the report for similar names.
+- A mistyped year can hide a setback, since dates come before numbers: lesson 12 dated 2025 is taken
+  to precede lesson 11 dated 2026. Should numbers that run against the dates get a warning? For now
+  they don't.
+- A learner can't have a lesson's name or number twice, even on different days, so `am` and `pm`
+  can't be used on each day of a course. Should a repeat be allowed on another date? That would no
+  longer catch most pairs of learners who share a name, so for now it's refused.
 - On a day with no order, a stale or expired reason calls the supporting lesson "the last with" its
-  skills, though another on that day may have been. The date and the grade are right either way.
-  Should it say "one of the last", in the spirit of rule 8? For now the wording is unchanged.
+  skills, though another on that day may have been: of `lunch` and `evening`, it names `lunch`. The
+  date and the grade are right either way. Should it say "one of the last", in the spirit of rule 8?
+  For now the wording is unchanged.
+- A need's age is given as a reason only if it costs more than its lowest mark does. So after a mark
+  that earns no grade, nothing says that the supporting lesson has also expired. Should it? The
+  grade, and the lesson that's needed to regain it, are the same either way.
 
 ## Rules that must always hold
 1. A learner is credited with a skill only if their own lessons supply everything that it needs, and
@@ -19,9 +32,9 @@
 8. A reason says that a mark fell only if the lower mark is known to have come after the higher one.
 
 ## Other rules that a user would notice
-- Names match whatever their capitals, their invisible characters, the style of their apostrophes and
-  hyphens, and the amount of space around their words. Accents count, but the dot of an i doesn't,
-  since Turkish capitals differ in it. A learner is shown as first spelled.
+- Names match whatever their capitals, their invisible characters, the style of their apostrophes
+  and hyphens, and the amount of space around their words. Accents count, but the dot of an i
+  doesn't, since Turkish capitals differ in it. A learner is shown as first spelled.
 - A learner's name needs a letter or a digit, so a dash or a ditto mark is a mistake.
 - Skills, conditions and new grades that are declared in a list can't contain a comma or a semicolon.
 - An old skill and a condition can't share a name, or have that of one of the cards' own columns.
@@ -31,15 +44,16 @@
 - A lesson's number is in the digits 0 to 9, and can be of any length. `+2` and `2.5` are names.
 - On a day with no order, ties go by the lessons' spelling: a credit names the last that meets the
   need, and "Counts toward nothing" names the first with the best mark.
-- A lesson's marks are quoted in the order of their columns. Of equally low marks, a reason names
-  the earliest lesson's, and then the one in the first column.
+- A lesson's marks are quoted in the order of their columns. For each need, a reason names just the
+  lowest mark: of equally low ones, the earliest lesson's, and then the one in the first column.
 - A need may have only conditions. Its lesson counts as the top grade, and ages like a mark. A skill
   whose needs name no old skill at all is refused.
 - A new skill with no needs is never credited. It's listed as having no evidence on the cards, as is
   one in whose old skills the learner has no mark.
 - A mark that's worth nothing is still listed as an old achievement.
-- A lesson dated after the day of the move is a mistake. So is a lesson number that a learner has
-  twice, even in different files, since that may be two learners with one name.
+- A lesson dated after the day of the move is a mistake. So is a lesson's name or number that a
+  learner has twice, even in different files, since that may be two learners with one name. Here 7
+  and 07 count as different.
 - The equivalences are read up to their first mistake. Every mistaken row of the cards is reported,
   though bad headings or broken quoting end the reading of that file.
 - A line of the equivalences ends in LF or CR LF. Any other line break inside one is a mistake.

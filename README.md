@@ -14,6 +14,7 @@ JSON, for the lesson app. You can name several files of cards, such as one from 
 
 The exit code is 0 if the records were written, 1 for a mistake in the cards or the equivalences,
 2 for a wrong command line or a file that can't be read, and 3 if the records couldn't be written.
+A pipe that's closed early, as by `head`, ends the command quietly with 141.
 
 ## The equivalences
 This is a text file, like [example/equivalences.txt](example/equivalences.txt). Declare each name
@@ -74,7 +75,8 @@ been read,** and end at the records and their JSON. They take the `csv`, `json` 
 libraries as right, and suppose that memory doesn't run out.
 
 Proved of the cards:
-- Each row's lesson reaches the learner whom it names, and no learner gets any other lesson.
+- Each row's lesson reaches the learner whom it names, and no learner gets any other lesson. Telling
+  which spellings are one learner is only tested.
 - Putting lessons in order loses none and changes none. Within a day, one is known to come before
   another exactly if all that day's lessons have different numbers and its number is lower.
 - If a mistake is found in a row, the headings or the quoting, the cards are refused. Records are
@@ -102,11 +104,13 @@ Proved of each learner's record, which is made from their own lessons alone:
 Only tested:
 - Reading the files: that every row is read, what its cells and the equivalences' lines mean, which
   spellings are one name, and that valid files are accepted.
-- That the reasons are the ones that cost the learner their grade, and that none is left out.
+- That the reasons are the ones that cost the learner their grade, and that each need which falls
+  short has one.
 - Which lesson or mark is named where several would do, the order of the learners, and the new
   skills that an unused achievement is said to be wanted by.
 - The text report, the exit codes, and that what's printed or saved is the report or the JSON.
 
 The tests compare every field and reason of the records with a slow model, on generated histories,
-scales of grades and ages. They also type the same cards up in different ways, plant mistakes in
-them, cut the power while saving, and run 200,000 lessons, which take a few seconds.
+scales of grades and ages. They also type the same cards up in different ways, plant mistakes and
+stray quotes in them, try names with each of Unicode's capitals and invisible characters, cut the
+power while saving, and run 200,000 lessons, which take a few seconds.
