@@ -354,3 +354,22 @@ test "a day's lessons stay apart, and its last best mark is the one that's shown
     """
   expect_report(by_night, [rows], learners)
 }
+
+const with_list = "{command} --learners learners"
+
+// Runs the scene at a school that only teaches junctions.
+fn with_cards(rows: [Text], scene: fn()) {
+  with_tool(() => {
+    write_file("rules", "{intensive_school}\n{by_day}")
+    write_file("cards", "learner,lesson,date,conditions,junctions,parking\n{rows.join("\n")}")
+    scene()
+  })
+}
+
+test "with a list of learners, a misspelled name can't take a setback away" with scenarios {
+  with_cards(["Jo McDonald,1,2026-12-01,,5,", "Jo Mc Donald,2,2026-12-08,,2,"], () => {
+    write_file("learners", "Jo McDonald\n")
+    expect run_command(with_list)
+      == refused(1, ["cards, row 3: 'Jo Mc Donald' isn't one of the learners"])
+  })
+}
