@@ -373,3 +373,46 @@ test "with a list of learners, a misspelled name can't take a setback away" with
       == refused(1, ["cards, row 3: 'Jo Mc Donald' isn't one of the learners"])
   })
 }
+
+// Some of these are only a slip apart. Each is one learner, in both of its spellings.
+table Person | plain: Str        | retyped: Str {
+  mcdonald   | "Jo McDonald"     | "JO   MCDONALD"
+  mc_donald  | "Jo Mc Donald"    | "jo mc\u{a0}donald"
+  jo         | "Jo"              | "\u{200e}jo"
+  reid_tom   | "Reid, Tom"       | "REID, tom"
+  reid       | "Reid"            | " reid "
+  o_neil     | "Zo\u{eb} O'Neil" | "Zoe\u{308} O\u{2019}Neil"
+  number     | "#17"             | "#17\t"
+}
+
+data Listing { is_retyped: Bool, has_gap: Bool }
+
+// `listings` has an item for each person, which is none if they're left off the list.
+test "a list refuses just the rows for anyone else, and changes no record" (
+  people: [Person; 4],
+  listings: [Listing?; 7],
+  is_from_windows: Bool,
+) with scenarios {
+  var list = "", rows = List<Text>(), mistakes = List<Text>()
+  for person in Person.all {
+    listing = listings[Int(person)] else continue
+    if listing.has_gap { list.add(" \n") }
+    list.add(if listing.is_retyped { person.retyped } else { person.plain })
+    list.add(if is_from_windows { "\r\n" } else { "\n" })
+  }
+
+  for at, person in people {
+    rows.push("\"{person.plain}\",{at + 1},2026-12-0{at + 1},,{5 - at},")
+    if listings[Int(person)] is none {
+      mistakes.push("cards, row {at + 2}: '{person.plain}' isn't one of the learners")
+    }
+  }
+
+  with_cards(rows, () => {
+    write_file("learners", list)
+    without_list = run_command(command)
+    expect without_list.exit_code == 0
+    expect run_command(with_list)
+      == if mistakes.is_empty() { without_list } else { refused(1, mistakes) }
+  })
+}
