@@ -1,9 +1,6 @@
 # Notes
 
 ## Open questions about the spec
-- A misspelled name makes a second learner, with no warning. If "McDonald" has the good mark and
-  "Mc Donald" the setback, the first keeps the top grade. Should the school supply a list of its
-  learners, and any other name be refused? For now, check the report for similar names.
 - A mistyped year can hide a setback, since dates come before numbers: lesson 12 dated 2025 is taken
   to precede lesson 11 dated 2026. Should numbers that run against the dates get a warning? For now
   they don't.
@@ -30,6 +27,8 @@
    listed as counting toward nothing, and each grade lost to age or a setback is listed to reassess.
 7. A mistake in the input is never guessed at or skipped: it's reported, and nothing is written.
 8. A reason says that a mark fell only if the lower mark is known to have come after the higher one.
+9. With a list of learners, a row for anyone else is always refused, and accepted cards give the same
+   records as without the list.
 
 ## Other rules that a user would notice
 - Names match whatever their capitals, their invisible characters, the style of their apostrophes
@@ -54,9 +53,13 @@
 - A lesson dated after the day of the move is a mistake. So is a lesson's name or number that a
   learner has twice, even in different files, since that may be two learners with one name. Here 7
   and 07 count as different.
-- The equivalences are read up to their first mistake. Every mistaken row of the cards is reported,
-  though bad headings or broken quoting end the reading of that file.
-- A line of the equivalences ends in LF or CR LF. Any other line break inside one is a mistake.
+- The equivalences and then the list of learners are read up to their first mistake. Every mistaken
+  row of the cards is reported, though bad headings or broken quoting end the reading of that file.
+- A row is reported for one mistake. A bad cell comes before an unlisted learner, and that comes
+  before a repeated lesson.
+- A line of the equivalences or the list of learners ends in LF or CR LF. Any other line break inside
+  one is a mistake.
+- The list of learners has no comments or quoting, and an empty one refuses every row.
 - The cards' cells may be separated by commas, semicolons, tabs or bars, and a file's headings show
   which. Blank rows are skipped.
 - Learners are listed by name, and skills in the order that they're declared.

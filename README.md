@@ -12,9 +12,9 @@ The first run prints [example/report.txt](example/report.txt). The second saves 
 JSON, for the lesson app. You can name several files of cards, such as one from each instructor.
 `--as-of` is the day from which ages are counted, and is today unless you give it.
 
-The exit code is 0 if the records were written, 1 for a mistake in the cards or the equivalences,
-2 for a wrong command line or a file that can't be read, and 3 if the records couldn't be written.
-A pipe that's closed early, as by `head`, ends the command quietly with 141.
+The exit code is 0 if the records were written, 1 for a mistake in the cards, the equivalences or the
+list of learners, 2 for a wrong command line or a file that can't be read, and 3 if the records
+couldn't be written. A pipe that's closed early, as by `head`, ends the command quietly with 141.
 
 ## The equivalences
 This is a text file, like [example/equivalences.txt](example/equivalences.txt). Declare each name
@@ -42,6 +42,20 @@ such as a pupil number.
 Write out ditto marks. CSV takes two `"` in a column for the quotes around one cell, which would
 swallow the rows between them. So a row of several lines is refused if, without its quotes, every
 line has as many cells as the row, or two lines have a date and at least that many.
+
+## The list of learners
+**Without a list, a misspelled name makes a second learner,** with no complaint. If "Jo McDonald"
+has the good mark and "Jo Mc Donald" the setback, the first keeps the top grade.
+
+To rule that out, give `--learners FILE`, a text file in UTF-8 with one name on each line. A name may
+have a comma, blank lines are skipped, and names match as they do on the cards. Each row for anyone
+else is then a mistake:
+
+    learner-progress: cards.csv, row 3: 'Jo Mc Donald' isn't one of the learners
+
+So is a name that's listed twice, or has no letter or digit. A listed learner with no lessons gets no
+record, and the others are shown as the cards first spell them. The list can't catch a slip that
+turns one listed name into another.
 
 ## The order of lessons
 Dates come first, and alone decide age. If all of a learner's lessons on one day have different

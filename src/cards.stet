@@ -6,6 +6,7 @@ import ./history {
   Learner, Lesson, Mark, as_written, has_no_turns, put_in_order, turns_follow_numbers,
 }
 import ./names
+import ./roster { Roster }
 import ./syllabus { Heading, Syllabus }
 
 // `name` is only used in messages.
@@ -68,9 +69,19 @@ spec fn only_gained_rows(learners: Map<Text, Learner>, earlier: Map<Text, Learne
     }
 }
 
+// Without a roster, anyone can be a learner.
+spec fn is_allowed(roster: Roster?, key: Text) -> Bool {
+  if roster is some(listed) { listed.keys.has(key) }
+}
+
 // Returns the learners by name, and each one's lessons in order. A row that's left out could be a
 // setback, so any mistake fails the whole call, which lists every row that has one.
-pub fn parse(sheets: [Sheet], syllabus: Syllabus, today: Date) -> List<Learner> {
+pub fn parse(
+  sheets: [Sheet],
+  syllabus: Syllabus,
+  today: Date,
+  roster: Roster? = none,
+) -> List<Learner> {
   claim if succeeds {
     every learner in result { turns_follow_numbers(learner.lessons) }
   }
@@ -102,6 +113,11 @@ pub fn parse(sheets: [Sheet], syllabus: Syllabus, today: Date) -> List<Learner> 
     }
   }
 
+  // A row for anyone who isn't on the roster is refused.
+  claim if succeeds {
+    every read_row(_, _, _, _) returned row { is_allowed(roster, names.key(row.learner)) }
+  }
+
   // No mistake is passed over.
   claim if succeeds { not was_refused() }
 
@@ -112,8 +128,9 @@ pub fn parse(sheets: [Sheet], syllabus: Syllabus, today: Date) -> List<Learner> 
     invariant register.mistakes.size > 0 or has_every_row(register.learners)
     invariant only_gained_rows(register.learners, none_yet)
     invariant is_keyed_by_name(register.learners)
+    invariant every key, _ in register.learners { is_allowed(roster, key) }
 
-    register.read_sheet(sheet, syllabus, today)
+    register.read_sheet(sheet, syllabus, today, roster)
   }
 
   Register { learners, mistakes, .. } = take register
@@ -153,12 +170,13 @@ spec fn is_ordered_copy(learner: Learner, filed: Learner) -> Bool {
   learner.name == filed.name and is_permutation(as_written(learner.lessons), filed.lessons)
 }
 
-fn Register.read_sheet(edit self, sheet: Sheet, syllabus: Syllabus, today: Date) {
+fn Register.read_sheet(edit self, sheet: Sheet, syllabus: Syllabus, today: Date, roster: Roster?) {
   claim @mistakes.size >= old @mistakes.size
   claim if was_refused() { @mistakes.size > 0 }
   claim @mistakes.size > 0 or has_every_row(@learners)
   claim only_gained_rows(@learners, old @learners)
   claim if is_keyed_by_name(old @learners) { is_keyed_by_name(@learners) }
+  claim every key, _ in @learners { (old @learners).has(key) or is_allowed(roster, key) }
 
   separator = separator_of(sheet.text)
   var reader = csv.reader(sheet.text, separator)
@@ -170,9 +188,10 @@ fn Register.read_sheet(edit self, sheet: Sheet, syllabus: Syllabus, today: Date)
       invariant @mistakes.size > 0 or has_every_row(@learners)
       invariant only_gained_rows(@learners, old @learners)
       invariant if is_keyed_by_name(old @learners) { is_keyed_by_name(@learners) }
+      invariant every key, _ in @learners { (old @learners).has(key) or is_allowed(roster, key) }
 
       place = Place { sheet: sheet.name, row: reader.row_number }
-      @add(read_row(reader.row, columns, syllabus, today), place) catch refusal {
+      @add(read_row(reader.row, columns, syllabus, today), place, roster) catch refusal {
         @mistakes.push(Mistake { place, message: refusal.message })
       }
     }
@@ -232,7 +251,7 @@ fn holds_several_rows(cells: [Text], separator: csv.Separator) -> Bool {
   wide.count(line => line.any(cell => Date.read(names.visible(cell)) is not none)) > 1
 }
 
-fn Register.add(edit self, take row: Row, place: Place) {
+fn Register.add(edit self, take row: Row, place: Place, roster: Roster?) {
   proved require row.lesson.turn == 0
 
   // The lesson goes to the learner whom the row names, and to nobody else.
@@ -248,8 +267,18 @@ fn Register.add(edit self, take row: Row, place: Place) {
 
   claim if is_keyed_by_name(old @learners) { is_keyed_by_name(@learners) }
 
+  // The roster refuses a row for anyone else, and no other. A refused row changes nothing.
+  claim fails
+    == (not is_allowed(roster, own_key)
+      or (old @places).has((own_key, names.key((old row).lesson.label))))
+  claim if fails { identical(self, old self) }
+
   Row { learner, lesson } = take row
   learner_key = names.key(learner)
+  if roster is some(listed) and not listed.keys.has(learner_key) {
+    fail Refusal { message: "'{learner}' isn't one of the learners" }
+  }
+
   lesson_key = (learner_key, names.key(lesson.label))
   if @places.get(lesson_key) is some(first) {
     fail Refusal {

@@ -1,5 +1,4 @@
 // Reads the instructors' equivalences, in which each line is a setting, a colon and a value.
-import unicode
 import ./history { Level, OldGrade }
 import ./names
 import ./syllabus { Heading, Need, NewSkill, Syllabus, Term }
@@ -38,13 +37,8 @@ pub fn parse(text: Str) -> Syllabus {
   finish(draft) catch refusal { fail Mistake { line: none, message: refusal.message } }
 }
 
-// These don't end a line here, but an editor may show two, and a comment would hide the second.
-fn is_line_break(char: Char) -> Bool {
-  char is '\r' | '\u{b}' | '\u{c}' | '\u{85}' | '\u{2028}' | '\u{2029}'
-}
-
 fn Draft.read_line(edit self, typed: Str) {
-  if unicode.trim(typed).chars.any(is_line_break) {
+  if names.has_line_break(typed) {
     fail Refusal { message: "there's a line break inside this line, so type it again" }
   }
 

@@ -9,11 +9,13 @@ import ./cards { Sheet }
 import ./equivalences
 import ./progress
 import ./report
+import ./roster { Roster }
 
 // Carries driving lesson assessments from paper cards onto a new syllabus.
 data Options {
   equivalences: cli.File,         // the new skills, and what each needs from the cards
   cards: Files,                   // CSV files with a row for each lesson
+  learners: cli.File?,            // refuse any learner who isn't named on a line of this file
   as_of: Date?,                   // the day of the move, as YYYY-MM-DD (default: today)
   format: report.Format = :text,  // a report to read, or records to import
   out: cli.File?,                 // save to this file in place of printing
@@ -24,6 +26,7 @@ type Files = List<cli.File> where it.size > 0
 Options is cli.Cli {
   equivalences as "EQUIVALENCES"
   cards as "CARDS"
+  learners as "--learners FILE"
   as_of as "--as-of DATE"
   format as "--format"
   out as "-o --out FILE"
@@ -34,6 +37,12 @@ type Failure = mistakes(List<Text>) | cannot_start(Text) | write_failed(Text)
 
 fn read_text(file: cli.File) -> Text {
   io.read_text(file.path()) catch e { fail Failure.cannot_start("{e}") }
+}
+
+fn read_roster(file: cli.File) -> Roster {
+  roster.parse(read_text(file)) catch roster.Mistake(found) {
+    fail Failure.mistakes(["{file.text()}, line {found.line}: {found.message}"])
+  }
 }
 
 fn local_date() -> Date {
@@ -74,9 +83,19 @@ fn run(options: Options) {
 
   claim before cards.parse(given, _, _) { given.size == options.cards.size }
 
+  // If there's a list of learners, the cards are checked against it.
+  claim before cards.parse(_, _, _, checked_against) {
+    if checked_against is some(listed) {
+      last roster.parse returned read_in and identical(read_in, listed)
+    } else {
+      options.learners is none
+    }
+  }
+
   if options.out is some(out) {
     refuse_to_replace_input(out, options.equivalences)
     for file in options.cards { refuse_to_replace_input(out, file) }
+    if options.learners is some(file) { refuse_to_replace_input(out, file) }
   }
 
   today = options.as_of else local_date()
@@ -85,8 +104,9 @@ fn run(options: Options) {
     fail Failure.mistakes(["{options.equivalences.text()}{place}: {found.message}"])
   }
 
+  listed = options.learners.map(file => read_roster(file))
   sheets = options.cards.map(file => Sheet { name: file.text(), text: read_text(file) })
-  learners = cards.parse(sheets, syllabus, today) catch mistakes {
+  learners = cards.parse(sheets, syllabus, today, listed) catch mistakes {
     fail Failure.mistakes(
       mistakes.all.map(found => "{found.place.sheet}, row {found.place.row}: {found.message}")
     )

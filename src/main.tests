@@ -416,3 +416,69 @@ test "a list refuses just the rows for anyone else, and changes no record" (
       == if mistakes.is_empty() { without_list } else { refused(1, mistakes) }
   })
 }
+
+test "listed learners are shown as the cards spell them, if they have lessons" with scenarios {
+  rows: List<Text> = [
+    "Jo McDonald,1,2026-12-01,,5,",
+    "jo mcdonald,2,2026-12-08,,2,",
+    "\"Reid, Tom\",1,2026-12-01,,4,",
+  ]
+  stdout = """
+    Progress on the new syllabus, as of 2027-01-07
+
+    Jo McDonald
+      Credited
+        Junctions: Learning
+          lesson 2 (2026-12-08): junctions marked 2
+      To reassess
+        Junctions
+          junctions fell from 5 in lesson 1 (2026-12-01) to 2 in lesson 2 (2026-12-08)
+
+    Reid, Tom
+      Credited
+        Junctions: Practising
+          lesson 1 (2026-12-01): junctions marked 4
+
+    """
+  with_cards(rows, () => {
+    write_file("learners", "Reid, Tom\r\n\r\n  JO   MCDONALD\r\nZoe Hart")
+    expect run_command(with_list) == CommandResult { stdout }
+  })
+}
+
+test "unlisted learners are reported with the other mistakes, and nothing is saved" with scenarios {
+  with_tool(() => {
+    write_file("learners", "Ann")
+    write_file(
+      "more",
+      "{headings}Bo,1,2026-12-01,,,,\nAnn,3,2026-12-09,fog,,,\nbo,1,2026-12-02,,,,",
+    )
+    expect run_command("{with_list} more --out saved") == refused(1, [
+      "more, row 2: 'Bo' isn't one of the learners",
+      "more, row 3: 'fog' isn't one of the conditions",
+      "more, row 4: 'bo' isn't one of the learners",
+    ])
+    expect read_file("saved") is none
+  })
+}
+
+test "a mistake in the list of learners is reported with its line" with scenarios {
+  with_cards(["Ann,1,2026-12-01,,5,"], () => {
+    write_file("learners", "Ann\n\nBo\nann\n")
+    expect run_command(with_list)
+      == refused(1, ["learners, line 4: 'ann' is already listed, on line 1"])
+  })
+}
+
+test "the list of learners has to be readable, and --out never replaces it" with scenarios {
+  with_cards(["Ann,1,2026-12-01,,5,"], () => {
+    expect run_command(with_list) == refused(2, ["\"learners\": no such file or folder"])
+    write_file("learners", [u8(0xff)])
+    expect run_command(with_list).exit_code == 2
+
+    write_file("learners", "Ann\n")
+    expect run_command("{with_list} --out ./learners")
+      == refused(2, ["--out would replace the input learners"])
+    expect read_file("learners") == "Ann\n"
+  })
+}
