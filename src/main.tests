@@ -482,3 +482,23 @@ test "the list of learners has to be readable, and --out never replaces it" with
     expect read_file("learners") == "Ann\n"
   })
 }
+
+fn warned(warnings: [Text]) -> Text {
+  warnings.map(line => "learner-progress: warning: {line}\n").join("")
+}
+
+test "a mistyped year that hides a setback gets a warning" with scenarios {
+  stdout = """
+    Progress on the new syllabus, as of 2027-01-07
+
+    Ann
+      Credited
+        Junctions: Test ready
+          lesson 11 (2026-12-14): junctions marked 5
+
+    """
+  stderr = warned(["Ann's lesson 12 (2026-01-05) is dated before lesson 11 (2026-12-14)"])
+  with_cards(["Ann,11,2026-12-14,,5,", "Ann,12,2026-01-05,,2,"], () => {
+    expect run_command(command) == CommandResult { stdout, stderr }
+  })
+}
