@@ -1,9 +1,6 @@
 # Notes
 
 ## Open questions about the spec
-- A mistyped year can hide a setback, since dates come before numbers: lesson 12 dated 2025 is taken
-  to precede lesson 11 dated 2026. Should numbers that run against the dates get a warning? For now
-  they don't.
 - A learner can't have a lesson's name or number twice, even on different days, so `am` and `pm`
   can't be used on each day of a course. Should a repeat be allowed on another date? That would no
   longer catch most pairs of learners who share a name, so for now it's refused.
@@ -29,6 +26,8 @@
 8. A reason says that a mark fell only if the lower mark is known to have come after the higher one.
 9. With a list of learners, a row for anyone else is always refused, and accepted cards give the same
    records as without the list.
+10. If accepted cards date a learner's lesson before one of theirs with a lower number, there's a
+    warning about that learner, and otherwise there's none.
 
 ## Other rules that a user would notice
 - Names match whatever their capitals, their invisible characters, the style of their apostrophes
@@ -43,6 +42,8 @@
 - A lesson's number is in the digits 0 to 9, and can be of any length. `+2` and `2.5` are names.
 - On a day with no order, ties go by the lessons' spelling: a credit names the last that meets the
   need, and "Counts toward nothing" names the first with the best mark.
+- Warnings are printed before the records, so they're given even if those can't be written. If 7 and
+  07 share a date too, they go by spelling, and 07 is ahead.
 - A lesson's marks are quoted in the order of their columns. For each need, a reason names just the
   lowest mark: of equally low ones, the earliest lesson's, and then the one in the first column.
 - A need may have only conditions. Its lesson counts as the top grade, and ages like a mark. A skill

@@ -72,6 +72,17 @@ doesn't say that a mark fell:
 
 To have an improvement within such a day count, give each of its lessons its own number.
 
+Lessons can be taken out of turn, so dates decide even against the numbers. But a mistyped year looks
+the same, and can hide a setback. So each learner's numbered lessons, from all the files, are taken
+in order of number, and equal numbers by date. Each that's dated before the one just ahead of it gets
+a line on standard error:
+
+    learner-progress: warning: Ann's lesson 12 (2026-01-05) is dated before lesson 11 (2026-12-14)
+
+Warnings go by learner and then by number, and change neither the records nor the exit code. There
+are none if the input is refused. **A wrong date that keeps the order goes unnoticed,** and so does
+one on a named lesson.
+
 ## How a grade is found
 1. Each need takes the latest lesson that has all of its skills and conditions.
 2. The need is worth the least of its skills' marks, in any conditions, after each mark has been

@@ -32,6 +32,8 @@ pub spec fn was_marked(lessons: [Lesson], skill: [u8]) -> Bool {
   }
 }
 
+fn Lesson.has_number(self) -> Bool { @label.bytes.all(byte => byte.is_digit()) }
+
 // Later lessons have greater values, and those whose order isn't known have equal ones.
 pub fn Lesson.when(self) -> (Int, Size) { (@date.day_number(), @turn) }
 
@@ -44,11 +46,11 @@ pub spec fn precedes(first: Lesson, second: Lesson) -> Bool {
     or (first.date.day_number() == second.date.day_number() and first.turn < second.turn)
 }
 
-spec fn is_number(label: [u8]) -> Bool {
+pub spec fn is_number(label: [u8]) -> Bool {
   every byte in label { '0' <= byte <= '9' }
 }
 
-spec fn number(label: [u8]) -> Int { value_of_digits(label, 10) }
+pub spec fn number(label: [u8]) -> Int { value_of_digits(label, 10) }
 
 pub spec fn same_day(first: Lesson, second: Lesson) -> Bool {
   first.date.day_number() == second.date.day_number()
@@ -131,7 +133,7 @@ fn order_day(edit day: [Lesson]) {
   claim turns_follow_numbers(day)
 
   proof unordered_day(day)
-  if not day.all(lesson => lesson.label.bytes.all(byte => byte.is_digit())) { return }
+  if not day.all(lesson => lesson.has_number()) { return }
   proof day_keys_compare_as_numbers(day)
   if Set.of(day.map(lesson => number_key(lesson.label))).size < day.size { return }
 
@@ -141,6 +143,29 @@ fn order_day(edit day: [Lesson]) {
   proof sorted_day(sorted, old day)
   for turn, edit lesson in day { lesson.turn = turn }
   proof ordered_day(day, sorted)
+}
+
+// Leaves out the named lessons. Equal numbers, such as 7 and 07, go by date and then by label.
+pub fn sorted_by_number(lessons: [Lesson]) -> List<read Lesson> {
+  claim every lesson in result { is_number(lesson.label) and lessons.has(lesson) }
+  claim every lesson in lessons {
+    if is_number(lesson.label) { result.has(lesson) }
+  }
+
+  claim every at, lesson in result {
+    every ahead in result[..at] {
+      (number(ahead.label), ahead.date.day_number())
+        <= (number(lesson.label), lesson.date.day_number())
+    }
+  }
+
+  var numbered = List<read Lesson>()
+  for lesson in lessons {
+    if lesson.has_number() { numbered.push(lesson) }
+  }
+
+  numbered.sort_by(lesson => (number_key(lesson.label), lesson.date, lesson.label[..]))
+  numbered
 }
 
 // Returns a key that compares as the number does, even if that's too large for an Int.

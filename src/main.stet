@@ -10,6 +10,7 @@ import ./equivalences
 import ./progress
 import ./report
 import ./roster { Roster }
+import ./warnings
 
 // Carries driving lesson assessments from paper cards onto a new syllabus.
 data Options {
@@ -92,6 +93,14 @@ fn run(options: Options) {
     }
   }
 
+  // The warnings are about the learners who were read, and are looked for before anything is
+  // written.
+  claim before warnings.find(checked) {
+    last cards.parse returned read_in and identical(read_in, checked)
+  }
+
+  claim before io.save_or_print(_, _) { warnings.find returned _ }
+
   if options.out is some(out) {
     refuse_to_replace_input(out, options.equivalences)
     for file in options.cards { refuse_to_replace_input(out, file) }
@@ -112,17 +121,21 @@ fn run(options: Options) {
     )
   }
 
+  // These come first, since a closed pipe ends the command while it prints the records.
+  for warning in warnings.find(learners) { tell("warning: {warning.message()}") }
+
   output = report.write(progress.carry_over(learners, syllabus, today), options.format)
   io.save_or_print(options.out?.path(), add => add(output)) catch e {
     fail Failure.write_failed("{e}")
   }
 }
 
-fn complain(exit_code: u8, messages: [Text]) -> u8 {
-  for message in messages {
-    io.print_error("learner-progress: {printf.replace_control_chars(message)}")
-  }
+fn tell(message: Str) {
+  io.print_error("learner-progress: {printf.replace_control_chars(message)}")
+}
 
+fn complain(exit_code: u8, messages: [Text]) -> u8 {
+  for message in messages { tell(message) }
   exit_code
 }
 

@@ -16,6 +16,10 @@ fn refused(exit_code: u8, messages: [Text]) -> CommandResult {
   CommandResult { exit_code, stderr: messages.map(line => "learner-progress: {line}\n").join("") }
 }
 
+fn warned(warnings: [Text]) -> Text {
+  warnings.map(line => "learner-progress: warning: {line}\n").join("")
+}
+
 test "a credit is printed with its lessons" with scenarios {
   stdout = """
     Progress on the new syllabus, as of 2027-01-07
@@ -175,7 +179,7 @@ const by_day = "new skill: Junctions\none lesson with: junctions"
 const by_night = "new skill: Night junctions\none lesson with: junctions, after dark"
 
 // `sheets` has the rows of each file of cards, and `learners` is the report below its title.
-fn expect_report(skill: Str, sheets: [List<Text>], learners: Str) {
+fn expect_report(skill: Str, sheets: [List<Text>], learners: Str, warnings: [Text] = []) {
   with_tool(() => {
     write_file("rules", "{intensive_school}\n{skill}")
     var line = "rules --as-of 2027-01-07"
@@ -185,7 +189,7 @@ fn expect_report(skill: Str, sheets: [List<Text>], learners: Str) {
     }
 
     stdout = "Progress on the new syllabus, as of 2027-01-07\n\n{learners}\n"
-    expect run_command(line) == CommandResult { stdout }
+    expect run_command(line) == CommandResult { stdout, stderr: warned(warnings) }
   })
 }
 
@@ -332,7 +336,8 @@ test "dates come before numbers, and alone decide age" with scenarios {
         Junctions
           lesson 2 (2026-05-01), the last with junctions, is over 180 days old
     """
-  expect_report(by_day, [rows], learners)
+  warning = "Ann's lesson 8 (2026-12-01) is dated before lesson 3 (2026-12-02)"
+  expect_report(by_day, [rows], learners, [warning])
 }
 
 test "a day's lessons stay apart, and its last best mark is the one that's shown" with scenarios {
@@ -483,10 +488,6 @@ test "the list of learners has to be readable, and --out never replaces it" with
   })
 }
 
-fn warned(warnings: [Text]) -> Text {
-  warnings.map(line => "learner-progress: warning: {line}\n").join("")
-}
-
 test "a mistyped year that hides a setback gets a warning" with scenarios {
   stdout = """
     Progress on the new syllabus, as of 2027-01-07
@@ -500,6 +501,40 @@ test "a mistyped year that hides a setback gets a warning" with scenarios {
   stderr = warned(["Ann's lesson 12 (2026-01-05) is dated before lesson 11 (2026-12-14)"])
   with_cards(["Ann,11,2026-12-14,,5,", "Ann,12,2026-01-05,,2,"], () => {
     expect run_command(command) == CommandResult { stdout, stderr }
+  })
+}
+
+test "numbers are compared across files, and named lessons are left out" with scenarios {
+  sheets: List<List<Text>> = [
+    ["Bo,10,2026-11-02,,,", "Bo,mock,2026-11-09,,3,", "Bo,2,2026-10-05,,2,"],
+    ["BO,9,2026-11-16,,4,", "BO,11,2026-11-23,,5,"],
+  ]
+  learners = """
+    Bo
+      Credited
+        Junctions: Test ready
+          lesson 11 (2026-11-23): junctions marked 5
+    """
+  warning = "Bo's lesson 10 (2026-11-02) is dated before lesson 9 (2026-11-16)"
+  expect_report(by_day, sheets, learners, [warning])
+}
+
+test "a warning is given however the records are written, unless the input is refused"
+    with scenarios {
+  format = each("text", "json")
+  stderr = warned(["A\u{fffd}nn's lesson 2 (2026-01-05) is dated before lesson 1 (2026-12-14)"])
+  with_cards(["A\u{1b}nn,1,2026-12-14,,5,", "A\u{1b}nn,2,2026-01-05,,2,"], () => {
+    printed = run_command("{command} --format {format}")
+    expect printed.exit_code == 0 and printed.stderr == stderr
+    expect run_command("{command} --format {format} --out saved") == CommandResult { stderr }
+    expect read_file("saved") == printed.stdout
+
+    unsaved = run_command("{command} --format {format} --out no/saved")
+    expect unsaved.exit_code == 3 and unsaved.stderr.starts_with(stderr)
+
+    write_file("more", "learner,lesson,date,conditions\nBo,1,2026-12-01,fog")
+    expect run_command("{command} more --format {format}")
+      == refused(1, ["more, row 2: 'fog' isn't one of the conditions"])
   })
 }
 

@@ -30,15 +30,22 @@ cards() {
 }
 
 cards 2000 100 > school.csv
-"$PROGRAM" rules.txt school.csv --as-of 2027-01-07 --format json --out school.json
+awk 'BEGIN { for (who = 0; who < 2000; who++) print "l" who }' > learners.txt
+"$PROGRAM" rules.txt school.csv --as-of 2027-01-07 --learners learners.txt \
+  --format json --out school.json 2> warnings.txt
 test "$(grep -c '"grade": "Learning"' school.json)" = 80000
 test "$(grep -c '"kind": "setback"' school.json)" = 160000
 
+# The dates go back to January at every eleventh lesson.
+test "$(grep -c 'is dated before' warnings.txt)" = 16000
+
 cards 1 20000 > one.csv
-"$PROGRAM" rules.txt one.csv --as-of 2027-01-07 > one.txt
+"$PROGRAM" rules.txt one.csv --as-of 2027-01-07 > one.txt 2> warnings.txt
 test "$(grep -c ': Learning$' one.txt)" = 40
+test "$(grep -c 'is dated before' warnings.txt)" = 1817
 
 # Only their numbers now say that the setbacks came last. By spelling, lesson 9999 would be.
 sed 's/2026-..-../2026-12-01/' one.csv > day.csv
-"$PROGRAM" rules.txt day.csv --as-of 2027-01-07 > day.txt
+"$PROGRAM" rules.txt day.csv --as-of 2027-01-07 > day.txt 2> warnings.txt
 test "$(grep -c 'fell from 2 in lesson 1999[0-4] .* to 1 in lesson 1999[5-9] ' day.txt)" = 80
+test ! -s warnings.txt
