@@ -623,3 +623,57 @@ test "a learner is warned about exactly if their dates run against their numbers
     expect found.stderr == warned(due_warnings(ann) + due_warnings(bo))
   })
 }
+
+test "a lesson is only one of the last if another on its day may have followed" with scenarios {
+  rows: List<Text> = [
+    "Ann,lunch,2026-05-01,,5,",
+    "Ann,evening,2026-05-01,,5,",
+    "Bo,lunch,2026-05-01,,5,",
+    "Bo,evening,2026-05-01,,,",
+    "Cy,1,2026-05-01,,5,",
+    "Cy,2,2026-05-01,,5,",
+  ]
+  learners = """
+    Ann
+      Credited
+        Junctions: Practising
+          lesson lunch (2026-05-01): junctions marked 5
+      To reassess
+        Junctions
+          lesson lunch (2026-05-01), one of the last with junctions, is over 180 days old
+
+    Bo
+      Credited
+        Junctions: Practising
+          lesson lunch (2026-05-01): junctions marked 5
+      To reassess
+        Junctions
+          lesson lunch (2026-05-01), the last with junctions, is over 180 days old
+
+    Cy
+      Credited
+        Junctions: Practising
+          lesson 2 (2026-05-01): junctions marked 5
+      To reassess
+        Junctions
+          lesson 2 (2026-05-01), the last with junctions, is over 180 days old
+    """
+  expect_report(by_day, [rows], learners)
+}
+
+test "in the JSON too, a lesson is the last for one need and one of the last for another"
+    with scenarios {
+  expected = `{"as_of":"2027-01-07","learners":[{"learner":"Di","credited":[],"reassess":[`
+    + `{"skill":"Junctions","reasons":[{"kind":"expired","detail":`
+    + `"lesson 7 (2025-05-01), one of the last with junctions, is over 540 days old"}]},`
+    + `{"skill":"Night junctions","reasons":[{"kind":"expired","detail":`
+    + `"lesson 7 (2025-05-01), the last with junctions and after dark, is over 540 days old"}]}],`
+    + `"no_evidence":[],`
+    + `"unused":[{"skill":"junctions","grade":"5","lesson":"07","date":"2025-05-01",`
+    + `"wanted_by":["Junctions","Night junctions"]}]}]}`
+  with_cards(["Di,7,2025-05-01,after dark,5,", "Di,07,2025-05-01,,5,"], () => {
+    write_file("rules", "{intensive_school}\n{by_day}\n{by_night}")
+    stdout = json.pretty(expected) + "\n"
+    expect run_command("{command} --format json") == CommandResult { stdout }
+  })
+}
