@@ -311,11 +311,13 @@ fn low_mark(own: [Row], counting: [Row], need: Wanted, lowest: Int, school: Scho
   Cause { kind: if best == 0 { :too_low } else { :setback }, wordings }
 }
 
-fn old_age(row: Row, need: Wanted, school: School) -> Cause {
+fn old_age(own: [Row], row: Row, need: Wanted, school: School) -> Cause {
   is_expired = row.days_ago > school.expired_after
   limit = if is_expired { school.expired_after } else { school.stale_after }
   days = if limit == 1 { "1 day" } else { "{limit.with_commas()} days" }
-  wording = "{row.cited()}, the last with {need.listed()}, is over {days} old"
+  others = own.filter(other => other != row and other.showed(need, 0))
+  which = if others.all(other => other.precedes(row, own)) { "the last" } else { "one of the last" }
+  wording = "{row.cited()}, {which} with {need.listed()}, is over {days} old"
   Cause {
     kind: if is_expired { :expired } else { :stale },
     wordings: if row.days_ago > limit { [wording] } else { [] },
@@ -333,7 +335,7 @@ fn causes(own: [Row], need: Wanted, goal: Int, school: School) -> List<Cause> {
   var found = List<Cause>()
   if lowest < goal { found.push(low_mark(own, counting, need, lowest, school)) }
   if lowest > 0 and not last.justifies(own, need, lowest, school) {
-    found.push(old_age(last, need, school))
+    found.push(old_age(own, last, need, school))
   }
 
   found

@@ -76,17 +76,38 @@ spec fn is_true_low_mark(detail: [u8], lessons: [Lesson], need: Need) -> Bool {
   }
 }
 
-// A lesson that meets the need is this old, and none that meets it is known to be later.
+// Every other lesson that meets the need is known to have come before the one at `last`.
+spec fn is_known_last(lessons: [Lesson], last: Int, need: Need) -> Bool {
+  every at, other in lessons {
+    if at != last and shows_together(other, need) {
+      lessons.get(last) is some(lesson) and precedes(other, lesson)
+    }
+  }
+}
+
+// Rule 11. `detail` begins by naming this lesson, and calls it the last exactly if that's known.
+spec fn names_as_last(detail: [u8], lesson: Lesson, is_known: Bool) -> Bool {
+  detail.starts_with(
+    "lesson {lesson.label} ({lesson.date})".bytes
+      + if is_known { ", the last with ".bytes } else { ", one of the last with ".bytes }
+  )
+}
+
+// `detail` names a lesson that meets the need and is this old, and none that meets it is known to
+// be later.
 spec fn was_last_met(
+  detail: [u8],
   lessons: [Lesson],
   need: Need,
   today: Date,
   over_days: Int,
   up_to_days: Int?,
 ) -> Bool {
-  any last in lessons {
+  any at, last in lessons {
     days = today.day_number() - last.date.day_number()
-    is_last_to_meet(lessons, last, need) and over_days < days <= (up_to_days else days)
+    is_last_to_meet(lessons, last, need)
+      and over_days < days <= (up_to_days else days)
+      and names_as_last(detail, last, is_known_last(lessons, at, need))
   }
 }
 
@@ -102,9 +123,11 @@ pub spec fn is_true(reason: Reason, lessons: [Lesson], need: Need, weighing: Wei
     :too_low => is_true_low_mark(reason.detail, lessons, need)
     :setback => is_true_setback(reason.detail, lessons, need)
     :stale => was_last_met(
-      lessons, need, weighing.today, weighing.stale_after_days, weighing.expired_after_days,
+      reason.detail, lessons, need, weighing.today, weighing.stale_after_days,
+      weighing.expired_after_days,
     )
-    :expired => was_last_met(lessons, need, weighing.today, weighing.expired_after_days, none)
+    :expired =>
+      was_last_met(reason.detail, lessons, need, weighing.today, weighing.expired_after_days, none)
   }
 }
 
