@@ -4,10 +4,6 @@
 - A learner can't have a lesson's name or number twice, even on different days, so `am` and `pm`
   can't be used on each day of a course. Should a repeat be allowed on another date? That would no
   longer catch most pairs of learners who share a name, so for now it's refused.
-- On a day with no order, a stale or expired reason calls the supporting lesson "the last with" its
-  skills, though another on that day may have been: of `lunch` and `evening`, it names `lunch`. The
-  date and the grade are right either way. Should it say "one of the last", in the spirit of rule 8?
-  For now the wording is unchanged.
 - A need's age is given as a reason only if it costs more than its lowest mark does. So after a mark
   that earns no grade, nothing says that the supporting lesson has also expired. Should it? The
   grade, and the lesson that's needed to regain it, are the same either way.
@@ -28,6 +24,8 @@
    records as without the list.
 10. If accepted cards date a learner's lesson before one of theirs with a lower number, there's a
     warning about that learner, and otherwise there's none.
+11. A reason calls a lesson "the last" only if every other lesson that meets the need is known to
+    have come before it.
 
 ## Other rules that a user would notice
 - Names match whatever their capitals, their invisible characters, the style of their apostrophes

@@ -70,6 +70,11 @@ doesn't say that a mark fell:
 
     junctions was marked both 5 in lesson pm (2026-12-01) and 2 in lesson am (2026-12-01), and their order isn't known
 
+If another lesson on that day meets the same need, a stale or expired reason says "one of the last"
+in place of "the last":
+
+    lesson lunch (2026-05-01), one of the last with junctions, is over 180 days old
+
 To have an improvement within such a day count, give each of its lessons its own number.
 
 Lessons can be taken out of turn, so dates decide even against the numbers. But a mistyped year looks

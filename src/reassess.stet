@@ -261,7 +261,7 @@ fn why_lower(
 
   // Only age takes a level below all of its marks, and the supporting lesson is the oldest.
   if best.level < (lowest?.mark.grade.level else weighing.top) {
-    found.push(why_aged(lesson, need, weighing))
+    found.push(why_aged(lessons, best.lesson, need, weighing))
   }
 
   found
@@ -302,7 +302,20 @@ fn why_marked_down(lessons: [Lesson], need: Need, low: DatedMark, top: Level) ->
   Reason { kind: :setback, detail }
 }
 
-fn why_aged(lesson: Lesson, need: Need, weighing: Weighing) -> Reason {
+// On a day with no order, another lesson that meets the need may have followed the one at `last`.
+fn may_have_been_followed(lessons: [Lesson], last: Size, need: Need) -> Bool {
+  proved require last < lessons.size
+  claim result == not is_known_last(lessons, last, need)
+
+  for at, other in lessons {
+    if at != last and not other.is_before(lessons[last]) and need.is_met_by(other) { return true }
+  }
+
+  false
+}
+
+fn why_aged(lessons: [Lesson], last: Size, need: Need, weighing: Weighing) -> Reason {
+  lesson = lessons[last]
   (kind, days) = match weighing.age(lesson.date) {
     :fresh => panic("a fresh lesson's marks keep their worth")
     :stale => (Kind.stale, weighing.stale_after_days)
@@ -310,9 +323,10 @@ fn why_aged(lesson: Lesson, need: Need, weighing: Weighing) -> Reason {
   }
 
   wanted = (need.skills + need.conditions).join(" and ")
-  last = cite(lesson.label, lesson.date)
+  cited = cite(lesson.label, lesson.date)
+  which = if may_have_been_followed(lessons, last, need) { "one of the last" } else { "the last" }
   Reason {
     kind,
-    detail: "{last}, the last with {wanted}, is over {days.with_noun("day", "days")} old",
+    detail: "{cited}, {which} with {wanted}, is over {days.with_noun("day", "days")} old",
   }
 }
