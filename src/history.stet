@@ -134,7 +134,7 @@ fn order_day(edit day: [Lesson]) {
 
   proof unordered_day(day)
   if not day.all(lesson => lesson.has_number()) { return }
-  proof day_keys_compare_as_numbers(day)
+  proof keys_compare_throughout(day)
   if Set.of(day.map(lesson => number_key(lesson.label))).size < day.size { return }
 
   prove is_numbered(day)
@@ -165,6 +165,7 @@ pub fn sorted_by_number(lessons: [Lesson]) -> List<read Lesson> {
   }
 
   numbered.sort_by(lesson => (number_key(lesson.label), lesson.date, lesson.label[..]))
+  proof keys_compare_throughout(lessons)
   numbered
 }
 

@@ -47,10 +47,19 @@ fn about(learner: Learner) -> List<Warning> {
   numbered = sorted_by_number(learner.lessons)
   var found = List<Warning>()
   for at in 1..numbered.size {
+    invariant if found.is_empty() {
+      every i in 0..at {
+        every j in 0..i {
+          numbered[j].date.day_number() <= numbered[i].date.day_number()
+        }
+      }
+    }
+
     (ahead, lesson) = (numbered[at - 1], numbered[at])
     if lesson.date < ahead.date { found.push(Warning { learner: learner.name, lesson, ahead }) }
   }
 
+  prove found.is_empty() or is_true_of(found[0], learner)
   found
 }
 

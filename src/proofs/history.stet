@@ -66,12 +66,13 @@ spec fn numbers_rise(day: [Lesson]) -> Bool {
   }
 }
 
-proof fn day_keys_compare_as_numbers(day: [Lesson]) {
-  require every lesson in day { is_number(lesson.label) }
-  claim every a in day {
-    every b in day {
-      (number_key(a.label) < number_key(b.label)) == (number(a.label) < number(b.label))
-        and (number_key(a.label) == number_key(b.label)) == (number(a.label) == number(b.label))
+proof fn keys_compare_throughout(lessons: [Lesson]) {
+  claim every a in lessons {
+    every b in lessons {
+      if is_number(a.label) and is_number(b.label) {
+        (number_key(a.label) < number_key(b.label)) == (number(a.label) < number(b.label))
+          and (number_key(a.label) == number_key(b.label)) == (number(a.label) == number(b.label))
+      }
     }
   } by {
     keys_compare_as_numbers(a.label, b.label)
