@@ -1,12 +1,7 @@
 # Notes
 
 ## Open questions about the spec
-- A learner can't have a lesson's name or number twice, even on different days, so `am` and `pm`
-  can't be used on each day of a course. Should a repeat be allowed on another date? That would no
-  longer catch most pairs of learners who share a name, so for now it's refused.
-- A need's age is given as a reason only if it costs more than its lowest mark does. So after a mark
-  that earns no grade, nothing says that the supporting lesson has also expired. Should it? The
-  grade, and the lesson that's needed to regain it, are the same either way.
+None.
 
 ## Rules that must always hold
 1. A learner is credited with a skill only if their own lessons supply everything that it needs, and
@@ -44,14 +39,15 @@
   07 share a date too, they go by spelling, and 07 is ahead.
 - A lesson's marks are quoted in the order of their columns. For each need, a reason names just the
   lowest mark: of equally low ones, the earliest lesson's, and then the one in the first column.
+- A need's age is given as a reason only if it costs more than its lowest mark does.
 - A need may have only conditions. Its lesson counts as the top grade, and ages like a mark. A skill
   whose needs name no old skill at all is refused.
 - A new skill with no needs is never credited. It's listed as having no evidence on the cards, as is
   one in whose old skills the learner has no mark.
 - A mark that's worth nothing is still listed as an old achievement.
 - A lesson dated after the day of the move is a mistake. So is a lesson's name or number that a
-  learner has twice, even in different files, since that may be two learners with one name. Here 7
-  and 07 count as different.
+  learner has twice, even on different days or in different files, since that may be two learners
+  with one name. Here 7 and 07 count as different.
 - The equivalences and then the list of learners are read up to their first mistake. Every mistaken
   row of the cards is reported, though bad headings or broken quoting end the reading of that file.
 - A row is reported for one mistake. A bad cell comes before an unlisted learner, and that comes
