@@ -15,8 +15,8 @@ None.
    listed as counting toward nothing, and each grade lost to age or a setback is listed to reassess.
 7. A mistake in the input is never guessed at or skipped: it's reported, and nothing is written.
 8. A reason says that a mark fell only if the lower mark is known to have come after the higher one.
-9. With a list of learners, a row for anyone else is always refused, and accepted cards give the same
-   records as without the list.
+9. With a list of learners, a row for anyone else is always refused, and accepted cards give the
+   same records as without the list.
 10. If accepted cards date a learner's lesson before one of theirs with a lower number, there's a
     warning about that learner, and otherwise there's none.
 11. A reason calls a lesson "the last" only if every other lesson that meets the need is known to
@@ -27,7 +27,8 @@ None.
   and hyphens, and the amount of space around their words. Accents count, but the dot of an i
   doesn't, since Turkish capitals differ in it. A learner is shown as first spelled.
 - A learner's name needs a letter or a digit, so a dash or a ditto mark is a mistake.
-- Skills, conditions and new grades that are declared in a list can't contain a comma or a semicolon.
+- Skills, conditions and new grades that are declared in a list can't contain a comma or a
+  semicolon.
 - An old skill and a condition can't share a name, or have that of one of the cards' own columns.
 - A better old grade can't be worth a lower new one.
 - The school has to supply both ages, `stale after` and `expired after`. Neither has a default.
@@ -52,8 +53,8 @@ None.
   row of the cards is reported, though bad headings or broken quoting end the reading of that file.
 - A row is reported for one mistake. A bad cell comes before an unlisted learner, and that comes
   before a repeated lesson.
-- A line of the equivalences or the list of learners ends in LF or CR LF. Any other line break inside
-  one is a mistake.
+- A line of the equivalences or the list of learners ends in LF or CR LF. Any other line break
+  inside one is a mistake.
 - The list of learners has no comments or quoting, and an empty one refuses every row.
 - The cards' cells may be separated by commas, semicolons, tabs or bars, and a file's headings show
   which. Blank rows are skipped.

@@ -12,8 +12,8 @@ The first run prints [example/report.txt](example/report.txt). The second saves 
 JSON, for the lesson app. You can name several files of cards, such as one from each instructor.
 `--as-of` is the day from which ages are counted, and is today unless you give it.
 
-The exit code is 0 if the records were written, 1 for a mistake in the cards, the equivalences or the
-list of learners, 2 for a wrong command line or a file that can't be read, and 3 if the records
+The exit code is 0 if the records were written, 1 for a mistake in the cards, the equivalences or
+the list of learners, 2 for a wrong command line or a file that can't be read, and 3 if the records
 couldn't be written. A pipe that's closed early, as by `head`, ends the command quietly with 141.
 
 ## The equivalences
@@ -47,14 +47,14 @@ line has as many cells as the row, or two lines have a date and at least that ma
 **Without a list, a misspelled name makes a second learner,** with no complaint. If "Jo McDonald"
 has the good mark and "Jo Mc Donald" the setback, the first keeps the top grade.
 
-To rule that out, give `--learners FILE`, a text file in UTF-8 with one name on each line. A name may
-have a comma, blank lines are skipped, and names match as they do on the cards. Each row for anyone
-else is then a mistake:
+To rule that out, give `--learners FILE`, a text file in UTF-8 with one name on each line. A name
+may have a comma, blank lines are skipped, and names match as they do on the cards. Each row for
+anyone else is then a mistake:
 
     learner-progress: cards.csv, row 3: 'Jo Mc Donald' isn't one of the learners
 
-So is a name that's listed twice, or has no letter or digit. A listed learner with no lessons gets no
-record, and the others are shown as the cards first spell them. The list can't catch a slip that
+So is a name that's listed twice, or has no letter or digit. A listed learner with no lessons gets
+no record, and the others are shown as the cards first spell them. The list can't catch a slip that
 turns one listed name into another.
 
 ## The order of lessons
@@ -77,10 +77,10 @@ in place of "the last":
 
 To have an improvement within such a day count, give each of its lessons its own number.
 
-Lessons can be taken out of turn, so dates decide even against the numbers. But a mistyped year looks
-the same, and can hide a setback. So each learner's numbered lessons, from all the files, are taken
-in order of number, and equal numbers by date. Each that's dated before the one just ahead of it gets
-a line on standard error:
+Lessons can be taken out of turn, so dates decide even against the numbers. But a mistyped year
+looks the same, and can hide a setback. So each learner's numbered lessons, from all the files, are
+taken in order of number, and equal numbers by date. Each that's dated before the one just ahead of
+it gets a line on standard error:
 
     learner-progress: warning: Ann's lesson 12 (2026-01-05) is dated before lesson 11 (2026-12-14)
 
@@ -100,17 +100,21 @@ credited or credited below what they once showed. An old skill counts toward not
 skill draws on it.
 
 ## What's proved, and what's tested
-The proofs start from the rows of the cards and the equivalences **once their cells and lines have
-been read,** and end at the records and their JSON. They take the `csv`, `json` and `unicode`
-libraries as right, and suppose that memory doesn't run out.
+The proofs start from the cards, the equivalences and the list of learners **once their cells and
+lines have been read,** and end at the warnings, the records and their JSON. They take the `csv`,
+`json` and `unicode` libraries as right, and suppose that memory doesn't run out.
 
 Proved of the cards:
 - Each row's lesson reaches the learner whom it names, and no learner gets any other lesson. Telling
   which spellings are one learner is only tested.
+- With a list of learners, the cards are accepted only if every row names someone on it. A row
+  that has no other mistake is refused only if its learner isn't listed.
+- A warning is found for a learner exactly if one of their lessons is dated before one with a lower
+  number, and each is about two such lessons of theirs. Printing it is only tested.
 - Putting lessons in order loses none and changes none. Within a day, one is known to come before
   another exactly if all that day's lessons have different numbers and its number is lower.
 - If a mistake is found in a row, the headings or the quoting, the cards are refused. Records are
-  written only after both kinds of file were accepted. Finding the mistakes is only tested.
+  written only after every file was accepted. Finding the mistakes is only tested.
 
 Proved of each learner's record, which is made from their own lessons alone:
 - A credit names a lesson for each need, and that one lesson has all of the need's skills and
@@ -128,12 +132,17 @@ Proved of each learner's record, which is made from their own lessons alone:
 - A setback quotes two of the learner's marks in one skill. It says that the mark fell if the lower
   one is known to have come after, and otherwise that their order isn't known. A mark that's said to
   earn no grade does earn none. A reason of any other kind is given only if the evidence is indeed
-  missing, stale or expired, but its wording is only tested.
+  missing, stale or expired.
+- A stale or expired reason names a lesson of that age which meets the need. It calls it "the last"
+  if every other lesson that meets the need is known to have come before it, and otherwise "one of
+  the last". The rest of its wording, and that of missing evidence, is only tested.
 - Working out the records never panics, and the JSON stands for exactly those records.
 
 Only tested:
-- Reading the files: that every row is read, what its cells and the equivalences' lines mean, which
+- Reading the files: that every row is read, what its cells and the other files' lines mean, which
   spellings are one name, and that valid files are accepted.
+- That accepted cards give the same records with a list of learners as without.
+- Which lessons the warnings name, their order and their wording.
 - That the reasons are the ones that cost the learner their grade, and that each need which falls
   short has one.
 - Which lesson or mark is named where several would do, the order of the learners, and the new
@@ -141,6 +150,7 @@ Only tested:
 - The text report, the exit codes, and that what's printed or saved is the report or the JSON.
 
 The tests compare every field and reason of the records with a slow model, on generated histories,
-scales of grades and ages. They also type the same cards up in different ways, plant mistakes and
-stray quotes in them, try names with each of Unicode's capitals and invisible characters, cut the
-power while saving, and run 200,000 lessons, which take a few seconds.
+scales of grades and ages, and the warnings with another. They also type the same cards up in
+different ways, plant mistakes and stray quotes in them, try names with each of Unicode's capitals
+and invisible characters, cut the power while saving, and run 200,000 lessons, which take a few
+seconds.
