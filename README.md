@@ -107,8 +107,7 @@ lines have been read,** and end at the warnings, the records and their JSON. The
 Proved of the cards:
 - Each row's lesson reaches the learner whom it names, and no learner gets any other lesson. Telling
   which spellings are one learner is only tested.
-- With a list of learners, the cards are accepted only if every row names someone on it. A row
-  that has no other mistake is refused only if its learner isn't listed.
+- With a list of learners, the cards are accepted only if every row names someone on it.
 - A warning is found for a learner exactly if one of their lessons is dated before one with a lower
   number, and each is about two such lessons of theirs. Printing it is only tested.
 - Putting lessons in order loses none and changes none. Within a day, one is known to come before
@@ -141,7 +140,8 @@ Proved of each learner's record, which is made from their own lessons alone:
 Only tested:
 - Reading the files: that every row is read, what its cells and the other files' lines mean, which
   spellings are one name, and that valid files are accepted.
-- That accepted cards give the same records with a list of learners as without.
+- That a list of learners refuses no row for someone who's on it, and that accepted cards give the
+  same records with it as without.
 - Which lessons the warnings name, their order and their wording.
 - That the reasons are the ones that cost the learner their grade, and that each need which falls
   short has one.
