@@ -6,12 +6,14 @@ None.
 ## Rules that must always hold
 1. A learner is credited with a skill only if their own lessons supply everything that it needs, and
    the record names those lessons.
-2. A skill that's assembled from several old ones is never graded above the weakest of them.
+2. A skill that's assembled from several old ones is never graded above the weakest of those in the
+   ways that are used.
 3. What has to happen together is never pieced together from different lessons, even on one day.
-4. An earlier success never hides a later setback, and an expired lesson never earns a credit. A
-   lower mark is never passed over unless it's known to have come before the supporting lesson.
+4. An expired lesson never earns a credit. In a way that's used, an earlier success never hides a
+   later setback, and a lower mark is never passed over unless it's known to have come before the
+   supporting lesson.
 5. A learner gets the highest grade that their history does support.
-6. Nothing vanishes. Each old skill that a learner was marked in either supports a credit or is
+6. Nothing vanishes. Each old skill that a learner was marked in is either quoted by a credit or
    listed as counting toward nothing, and each grade lost to age or a setback is listed to reassess.
 7. A mistake in the input is never guessed at or skipped: it's reported, and nothing is written.
 8. A reason says that a mark fell only if the lower mark is known to have come after the higher one.
@@ -19,8 +21,13 @@ None.
    same records as without the list.
 10. If accepted cards date a learner's lesson before one of theirs with a lower number, there's a
     warning about that learner, and otherwise there's none.
-11. A reason calls a lesson "the last" only if every other lesson that meets the need is known to
+11. A reason calls a lesson "the last" only if every other lesson that meets that way is known to
     have come before it.
+12. A need is worth exactly its best single way. Ways are never mixed, none gives more than its
+    limit, and adding one never lowers a grade.
+13. A good mark in one way never silently hides a lower latest mark in another that may have come
+    after it: if that mark is worth less than the credited grade, the skill is listed to reassess.
+14. Equivalences with no `or` line and no limit give the same output as before those were added.
 
 ## Other rules that a user would notice
 - Names match whatever their capitals, their invisible characters, the style of their apostrophes
@@ -35,14 +42,20 @@ None.
 - A stale mark at the lowest new grade is worth nothing.
 - A lesson's number is in the digits 0 to 9, and can be of any length. `+2` and `2.5` are names.
 - On a day with no order, ties go by the lessons' spelling: a credit names the last that meets the
-  need, and "Counts toward nothing" names the first with the best mark.
+  way, "Counts toward nothing" names the first with the best mark, and an `other_way` reason names
+  the first with the lowest. There the lowest goes by the old grades, even if two are worth the same.
 - Warnings are printed before the records, so they're given even if those can't be written. If 7 and
   07 share a date too, they go by spelling, and 07 is ahead.
-- A lesson's marks are quoted in the order of their columns. For each need, a reason names just the
+- A lesson's marks are quoted in the order of their columns. For each way, a reason names just the
   lowest mark: of equally low ones, the earliest lesson's, and then the one in the first column.
-- A need's age is given as a reason only if it costs more than its lowest mark does.
-- A need may have only conditions. Its lesson counts as the top grade, and ages like a mark. A skill
-  whose needs name no old skill at all is refused.
+- A way's age is given as a reason only if it costs more than its lowest mark does.
+- A limit doesn't change which marks a setback compares: the fall is from the way's best lesson.
+- The `limit` and `other_way` reasons come after all of a skill's other reasons, whichever need
+  those are about.
+- A way may have only conditions. Its lesson counts as the top grade, and ages like a mark. A skill
+  that has no need whose ways all name an old skill is refused, with its name and no line number.
+- Comments and blank lines may stand between a way and its limit. Other settings may stand between a
+  need and its `or` line. The new grades have to be declared above a limit.
 - A new skill with no needs is never credited. It's listed as having no evidence on the cards, as is
   one in whose old skills the learner has no mark.
 - A mark that's worth nothing is still listed as an old achievement.
