@@ -1,7 +1,7 @@
 // Decides which grade a learner's lessons support.
 import time
 import ./history { Lesson, Level, Mark, precedes }
-import ./syllabus { Need, NewSkill, Weighing }
+import ./syllabus { Way, NewSkill, Weighing }
 
 // `lesson` is a position in the learner's lessons.
 pub data Support { lesson: Size, level: Level }
@@ -9,31 +9,31 @@ pub data Support { lesson: Size, level: Level }
 // `supports` has one item for each of the skill's needs, in their order.
 pub data Credit { level: Level, supports: List<Support> }
 
-// This one lesson has a mark for each of the need's skills, and each of its conditions.
-pub spec fn shows_together(lesson: Lesson, need: Need) -> Bool {
-  (every skill in need.skills {
+// This one lesson has a mark for each of the way's skills, and each of its conditions.
+pub spec fn shows_together(lesson: Lesson, way: Way) -> Bool {
+  (every skill in way.skills {
     any mark in lesson.marks { mark.skill == skill }
-  }) and (every condition in need.conditions { lesson.conditions.has(condition) })
+  }) and (every condition in way.conditions { lesson.conditions.has(condition) })
 }
 
-// This lesson meets the need, and none that does is known to be later.
-pub spec fn is_last_to_meet(lessons: [Lesson], last: Lesson, need: Need) -> Bool {
-  shows_together(last, need)
-    and every other in lessons { not (shows_together(other, need) and precedes(last, other)) }
+// This lesson meets the way, and none that does is known to be later.
+pub spec fn is_last_to_meet(lessons: [Lesson], last: Lesson, way: Way) -> Bool {
+  shows_together(last, way)
+    and every other in lessons { not (shows_together(other, way) and precedes(last, other)) }
 }
 
-// No mark in the need's skills is now worth less than `level`, unless it's known to have come
+// No mark in the way's skills is now worth less than `level`, unless it's known to have come
 // before that lesson. Nor is the lesson too old for it.
 spec fn still_stands(
   lessons: [Lesson],
   lesson: Lesson,
-  need: Need,
+  way: Way,
   weighing: Weighing,
   level: Int,
 ) -> Bool {
   level <= weighing.worth(weighing.top, lesson.date) and every later in lessons {
     every mark in later.marks {
-      if not precedes(later, lesson) and need.skills.has(mark.skill) {
+      if not precedes(later, lesson) and way.skills.has(mark.skill) {
         level <= weighing.worth(mark.grade.level, later.date)
       }
     }
@@ -43,11 +43,11 @@ spec fn still_stands(
 pub spec fn justifies(
   lessons: [Lesson],
   lesson: Lesson,
-  need: Need,
+  way: Way,
   weighing: Weighing,
   level: Int,
 ) -> Bool {
-  shows_together(lesson, need) and still_stands(lessons, lesson, need, weighing, level)
+  shows_together(lesson, way) and still_stands(lessons, lesson, way, weighing, level)
 }
 
 // Each of the skill's needs has a lesson that justifies this level.
@@ -95,7 +95,7 @@ pub proof fn latest_mark_is_never_overruled(
   lessons: [Lesson],
   skill: NewSkill,
   weighing: Weighing,
-  need: Need,
+  need: Way,
   latest: Lesson,
   mark: Mark,
 ) {
@@ -117,37 +117,35 @@ pub proof fn expired_lesson_earns_nothing(lessons: [Lesson], skill: NewSkill, we
   }
 }
 
-// Returns the lesson that best supports a need, or none if no lesson meets it.
+// Returns the lesson that best supports a way, or none if no lesson meets it.
 //
 // That's the latest one which meets it: any setback that follows it also follows the earlier ones,
 // and they're no newer.
-pub fn support(lessons: [Lesson], need: Need, weighing: Weighing) -> Support? {
-  claim (result is none) == every lesson in lessons { not shows_together(lesson, need) }
+pub fn support(lessons: [Lesson], way: Way, weighing: Weighing) -> Support? {
+  claim (result is none) == every lesson in lessons { not shows_together(lesson, way) }
   claim if result is some(found) {
     found.lesson < lessons.size
-      and is_last_to_meet(lessons, lessons[found.lesson], need)
-      and justifies(lessons, lessons[found.lesson], need, weighing, found.level)
+      and is_last_to_meet(lessons, lessons[found.lesson], way)
+      and justifies(lessons, lessons[found.lesson], way, weighing, found.level)
   }
 
   // No lesson supports a higher level.
   claim if result is some(found) {
     every lesson in lessons {
-      not justifies(lessons, lesson, need, weighing, found.level + 1)
+      not justifies(lessons, lesson, way, weighing, found.level + 1)
     }
   }
 
-  lesson = try latest_meeting(lessons, need)
-  Support { lesson, level: standing_level(lessons, lessons[lesson], need, weighing) }
+  lesson = try latest_meeting(lessons, way)
+  Support { lesson, level: standing_level(lessons, lessons[lesson], way, weighing) }
 }
 
 // Of several whose order isn't known, this returns the last in the list.
-fn latest_meeting(lessons: [Lesson], need: Need) -> Size? {
-  claim if result is some(found) {
-    found < lessons.size and shows_together(lessons[found], need)
-  }
+fn latest_meeting(lessons: [Lesson], way: Way) -> Size? {
+  claim if result is some(found) { found < lessons.size and shows_together(lessons[found], way) }
 
   claim every lesson in lessons {
-    if shows_together(lesson, need) {
+    if shows_together(lesson, way) {
       result is some(found) and not precedes(lessons[found], lesson)
     }
   }
@@ -155,22 +153,22 @@ fn latest_meeting(lessons: [Lesson], need: Need) -> Size? {
   var latest: Size? = none
   for at, lesson in lessons {
     if latest is some(found) and lesson.is_before(lessons[found]) { continue }
-    if need.is_met_by(lesson) { latest = at }
+    if way.is_met_by(lesson) { latest = at }
   }
 
   latest
 }
 
 // If the lesson's day has no order, all of that day's marks count.
-fn standing_level(lessons: [Lesson], lesson: Lesson, need: Need, weighing: Weighing) -> Level {
-  claim still_stands(lessons, lesson, need, weighing, result)
-  claim not still_stands(lessons, lesson, need, weighing, result + 1)
+fn standing_level(lessons: [Lesson], lesson: Lesson, way: Way, weighing: Weighing) -> Level {
+  claim still_stands(lessons, lesson, way, weighing, result)
+  claim not still_stands(lessons, lesson, way, weighing, result + 1)
 
   var level = weighing.worth(weighing.top, lesson.date)
   for later in lessons {
     if later.is_before(lesson) { continue }
     for mark in later.marks {
-      if need.skills.has(mark.skill) {
+      if way.skills.has(mark.skill) {
         level = min(level, weighing.worth(mark.grade.level, later.date))
       }
     }

@@ -1,7 +1,7 @@
 import ./fixtures { lesson, weighing }
 
-const junctions = Need { skills: ["junctions"], conditions: [] }
-const night_junctions = Need { skills: ["junctions"], conditions: ["dark"] }
+const junctions = Way { skills: ["junctions"], conditions: [] }
+const night_junctions = Way { skills: ["junctions"], conditions: ["dark"] }
 
 test "a mark loses a grade when it's stale, and all when it has expired" {
   (days_ago, level) = each((0, 3), (100, 3), (101, 2), (200, 2), (201, 0))
@@ -10,12 +10,12 @@ test "a mark loses a grade when it's stale, and all when it has expired" {
 
 test "skills and conditions from different lessons aren't pieced together" {
   lessons = [lesson(5, [("junctions", 3)], ["rain"]), lesson(5, [("mirrors", 3)], ["dark"])]
-  need = each(
+  way = each(
     night_junctions,
-    Need { skills: ["junctions", "mirrors"], conditions: [] },
-    Need { skills: [], conditions: ["dark", "rain"] },
+    Way { skills: ["junctions", "mirrors"], conditions: [] },
+    Way { skills: [], conditions: ["dark", "rain"] },
   )
-  expect support(lessons, need, weighing) is none
+  expect support(lessons, way, weighing) is none
 }
 
 test "a setback lowers what came before it, in whichever order the lessons are listed" {
@@ -42,7 +42,7 @@ test "a stale lesson and a fresh setback don't add up" {
 
 const night_driving = NewSkill {
   name: "Night driving",
-  needs: [night_junctions, Need { skills: ["mirrors"], conditions: [] }],
+  needs: [night_junctions, Way { skills: ["mirrors"], conditions: [] }],
 }
 
 test "a skill gets the grade of its weakest need, and names a lesson for each" {

@@ -1,7 +1,7 @@
 // Reads the instructors' equivalences, in which each line is a setting, a colon and a value.
 import ./history { Level, OldGrade }
 import ./names
-import ./syllabus { Heading, Need, NewSkill, Syllabus, Term }
+import ./syllabus { Heading, Way, NewSkill, Syllabus, Term }
 
 // `line` is none if something is missing from the file as a whole.
 pub data Mistake { line: Int?, message: Text }
@@ -125,7 +125,7 @@ fn Draft.add_skill(edit self, name: Str) {
 }
 
 fn Draft.add_need(edit self, value: Str) {
-  var need = Need { skills: [], conditions: [] }
+  var need = Way { skills: [], conditions: [] }
   for name in names_in(value) {
     match @terms.get(names.key(name)) {
       some(:old_skill(skill)) => need.skills.push_unique(skill)

@@ -10,8 +10,8 @@ test "every setting is read" {
     NewSkill {
       name: "Night junctions",
       needs: [
-        Need { skills: ["junctions"], conditions: ["dark"] },
-        Need { skills: ["mirrors"], conditions: [] },
+        Way { skills: ["junctions"], conditions: ["dark"] },
+        Way { skills: ["mirrors"], conditions: [] },
       ],
     },
   ]

@@ -4,7 +4,7 @@ import time { Date }
 import ./credit { credit, earns, justifies, shows_together }
 import ./history { Learner, Lesson, turns_follow_numbers, was_marked }
 import ./reassess { Reason, falls_short, is_true }
-import ./syllabus { Need, NewSkill, Syllabus, Weighing }
+import ./syllabus { Way, NewSkill, Syllabus, Weighing }
 import ./unused { Achievement, is_best_mark, is_counted }
 
 part proofs/progress
@@ -24,7 +24,7 @@ pub data Progress {
 // `evidence` has one item for each of the skill's needs.
 pub data Credited { skill: Text, grade: Text, evidence: List<Evidence> }
 
-// A lesson, with those of its conditions and marks that the need asked for.
+// A lesson, with those of its conditions and marks that the way asked for.
 pub data Evidence { lesson: Text, date: Date, conditions: List<Text>, marks: List<OldMark> }
 pub data OldMark { skill: Text, grade: Text }
 
@@ -154,13 +154,13 @@ fn progress(learner: Learner, syllabus: Syllabus, today: Date) -> Progress {
   found
 }
 
-// The evidence has this lesson's name and date, the need's conditions, and just the marks that the
-// lesson has in the need's skills.
-spec fn quotes(evidence: Evidence, lesson: Lesson, need: Need) -> Bool {
-  asked_for = lesson.marks.filter(mark => need.skills.has(mark.skill))
+// The evidence has this lesson's name and date, the way's conditions, and just the marks that the
+// lesson has in the way's skills.
+spec fn quotes(evidence: Evidence, lesson: Lesson, way: Way) -> Bool {
+  asked_for = lesson.marks.filter(mark => way.skills.has(mark.skill))
   evidence.lesson == lesson.label
     and evidence.date == lesson.date
-    and evidence.conditions == need.conditions
+    and evidence.conditions == way.conditions
     and (every condition in evidence.conditions { lesson.conditions.has(condition) })
     and evidence.marks.size == asked_for.size
     and every at, mark in asked_for {
@@ -229,14 +229,14 @@ fn record(lessons: [Lesson], skill: NewSkill, syllabus: Syllabus, today: Date) -
   }
 }
 
-fn evidence(lesson: Lesson, need: Need) -> Evidence {
-  claim if shows_together(lesson, need) { quotes(result, lesson, need) }
+fn evidence(lesson: Lesson, way: Way) -> Evidence {
+  claim if shows_together(lesson, way) { quotes(result, lesson, way) }
 
-  marks = lesson.marks.filter(mark => need.skills.has(mark.skill))
+  marks = lesson.marks.filter(mark => way.skills.has(mark.skill))
   Evidence {
     lesson: lesson.label,
     date: lesson.date,
-    conditions: need.conditions,
+    conditions: way.conditions,
     marks: marks.map(mark => OldMark { skill: mark.skill, grade: mark.grade.name }),
   }
 }

@@ -2,15 +2,15 @@
 import time { Date }
 import ./credit { Support, earns, is_last_to_meet, justifies, shows_together, support }
 import ./history { DatedMark, Lesson, Level, Mark, cite, marks_in, precedes }
-import ./syllabus { Need, NewSkill, Weighing }
+import ./syllabus { Way, NewSkill, Weighing }
 
 pub type Kind = never_assessed | never_together | too_low | setback | stale | expired
 pub data Reason { kind: Kind, detail: Text }
 
-// On its day, this lesson met the need with no mark below `level`.
-spec fn showed(lesson: Lesson, need: Need, level: Int) -> Bool {
-  shows_together(lesson, need) and every mark in lesson.marks {
-    if need.skills.has(mark.skill) { level <= mark.grade.level }
+// On its day, this lesson met the way with no mark below `level`.
+spec fn showed(lesson: Lesson, way: Way, level: Int) -> Bool {
+  shows_together(lesson, way) and every mark in lesson.marks {
+    if way.skills.has(mark.skill) { level <= mark.grade.level }
   }
 }
 
@@ -52,20 +52,20 @@ spec fn compares(detail: [u8], high: Mark, first: Lesson, low: Mark, second: Les
       }
 }
 
-spec fn is_true_setback(detail: [u8], lessons: [Lesson], need: Need) -> Bool {
+spec fn is_true_setback(detail: [u8], lessons: [Lesson], way: Way) -> Bool {
   any first in lessons {
     any high in first.marks {
-      need.skills.has(high.skill) and any second in lessons {
+      way.skills.has(high.skill) and any second in lessons {
         any low in second.marks { compares(detail, high, first, low, second) }
       }
     }
   }
 }
 
-spec fn is_true_low_mark(detail: [u8], lessons: [Lesson], need: Need) -> Bool {
+spec fn is_true_low_mark(detail: [u8], lessons: [Lesson], way: Way) -> Bool {
   any lesson in lessons {
     any mark in lesson.marks {
-      need.skills.has(mark.skill)
+      way.skills.has(mark.skill)
         and mark.grade.level == 0
         and detail
           == mark.skill.bytes
@@ -76,10 +76,10 @@ spec fn is_true_low_mark(detail: [u8], lessons: [Lesson], need: Need) -> Bool {
   }
 }
 
-// Every other lesson that meets the need is known to have come before the one at `last`.
-spec fn is_known_last(lessons: [Lesson], last: Int, need: Need) -> Bool {
+// Every other lesson that meets the way is known to have come before the one at `last`.
+spec fn is_known_last(lessons: [Lesson], last: Int, way: Way) -> Bool {
   every at, other in lessons {
-    if at != last and shows_together(other, need) {
+    if at != last and shows_together(other, way) {
       lessons.get(last) is some(lesson) and precedes(other, lesson)
     }
   }
@@ -93,41 +93,41 @@ spec fn names_as_last(detail: [u8], lesson: Lesson, is_known: Bool) -> Bool {
   )
 }
 
-// `detail` names a lesson that meets the need and is this old, and none that meets it is known to
+// `detail` names a lesson that meets the way and is this old, and none that meets it is known to
 // be later.
 spec fn was_last_met(
   detail: [u8],
   lessons: [Lesson],
-  need: Need,
+  way: Way,
   today: Date,
   over_days: Int,
   up_to_days: Int?,
 ) -> Bool {
   any at, last in lessons {
     days = today.day_number() - last.date.day_number()
-    is_last_to_meet(lessons, last, need)
+    is_last_to_meet(lessons, last, way)
       and over_days < days <= (up_to_days else days)
-      and names_as_last(detail, last, is_known_last(lessons, at, need))
+      and names_as_last(detail, last, is_known_last(lessons, at, way))
   }
 }
 
-// What the reason says of this need is so.
-pub spec fn is_true(reason: Reason, lessons: [Lesson], need: Need, weighing: Weighing) -> Bool {
+// What the reason says of this way is so.
+pub spec fn is_true(reason: Reason, lessons: [Lesson], way: Way, weighing: Weighing) -> Bool {
   match reason.kind {
-    :never_assessed => any skill in need.skills {
+    :never_assessed => any skill in way.skills {
       every lesson in lessons {
         every mark in lesson.marks { mark.skill != skill }
       }
     }
-    :never_together => every lesson in lessons { not shows_together(lesson, need) }
-    :too_low => is_true_low_mark(reason.detail, lessons, need)
-    :setback => is_true_setback(reason.detail, lessons, need)
+    :never_together => every lesson in lessons { not shows_together(lesson, way) }
+    :too_low => is_true_low_mark(reason.detail, lessons, way)
+    :setback => is_true_setback(reason.detail, lessons, way)
     :stale => was_last_met(
-      reason.detail, lessons, need, weighing.today, weighing.stale_after_days,
+      reason.detail, lessons, way, weighing.today, weighing.stale_after_days,
       weighing.expired_after_days,
     )
     :expired =>
-      was_last_met(reason.detail, lessons, need, weighing.today, weighing.expired_after_days, none)
+      was_last_met(reason.detail, lessons, way, weighing.today, weighing.expired_after_days, none)
   }
 }
 
@@ -164,29 +164,29 @@ pub fn reasons(lessons: [Lesson], skill: NewSkill, weighing: Weighing) -> List<R
 }
 
 // What a lesson showed on its day, before any age or setback.
-fn shown_level(lesson: Lesson, need: Need, top: Level) -> Level {
+fn shown_level(lesson: Lesson, way: Way, top: Level) -> Level {
   claim result <= top
   claim every mark in lesson.marks {
-    if need.skills.has(mark.skill) { result <= mark.grade.level }
+    if way.skills.has(mark.skill) { result <= mark.grade.level }
   }
 
   claim result == top
-    or any mark in lesson.marks { need.skills.has(mark.skill) and result == mark.grade.level }
+    or any mark in lesson.marks { way.skills.has(mark.skill) and result == mark.grade.level }
 
   var level = top
   for mark in lesson.marks {
-    if need.skills.has(mark.skill) { level = min(level, mark.grade.level) }
+    if way.skills.has(mark.skill) { level = min(level, mark.grade.level) }
   }
 
   level
 }
 
-// Returns the last of the lessons that met the need at the highest level.
-fn peak_lesson(lessons: [Lesson], need: Need, top: Level) -> read Lesson? {
-  claim if result is some(best) { lessons.has(best) and shows_together(best, need) }
+// Returns the last of the lessons that met the way at the highest level.
+fn peak_lesson(lessons: [Lesson], way: Way, top: Level) -> read Lesson? {
+  claim if result is some(best) { lessons.has(best) and shows_together(best, way) }
   claim every lesson in lessons {
-    if shows_together(lesson, need) {
-      result is some(best) and shown_level(lesson, need, top) <= shown_level(best, need, top)
+    if shows_together(lesson, way) {
+      result is some(best) and shown_level(lesson, way, top) <= shown_level(best, way, top)
     }
   }
 
@@ -194,102 +194,102 @@ fn peak_lesson(lessons: [Lesson], need: Need, top: Level) -> read Lesson? {
   for at, lesson in lessons {
     invariant if peak is some(found) {
       found < lessons.size
-        and shows_together(lessons[found], need)
-        and level == shown_level(lessons[found], need, top)
+        and shows_together(lessons[found], way)
+        and level == shown_level(lessons[found], way, top)
     } else {
       level == 0
     }
 
     invariant every earlier in lessons[..at] {
-      if shows_together(earlier, need) {
-        peak is not none and shown_level(earlier, need, top) <= level
+      if shows_together(earlier, way) {
+        peak is not none and shown_level(earlier, way, top) <= level
       }
     }
 
-    if need.is_met_by(lesson) and shown_level(lesson, need, top) >= level {
+    if way.is_met_by(lesson) and shown_level(lesson, way, top) >= level {
       peak = at
-      level = shown_level(lesson, need, top)
+      level = shown_level(lesson, way, top)
     }
   }
 
   lessons[try peak]
 }
 
-fn peak_level(lessons: [Lesson], need: Need, top: Level) -> Level {
+fn peak_level(lessons: [Lesson], way: Way, top: Level) -> Level {
   claim result <= top
-  claim result == 0 or any lesson in lessons { showed(lesson, need, result) }
-  claim result == top or every lesson in lessons { not showed(lesson, need, result + 1) }
+  claim result == 0 or any lesson in lessons { showed(lesson, way, result) }
+  claim result == top or every lesson in lessons { not showed(lesson, way, result + 1) }
 
-  shown_level(peak_lesson(lessons, need, top) else return 0, need, top)
+  shown_level(peak_lesson(lessons, way, top) else return 0, way, top)
 }
 
-fn why_unmet(lessons: [Lesson], need: Need) -> Reason {
-  proved require every lesson in lessons { not shows_together(lesson, need) }
-  claim every weighing: Weighing { is_true(result, lessons, need, weighing) }
+fn why_unmet(lessons: [Lesson], way: Way) -> Reason {
+  proved require every lesson in lessons { not shows_together(lesson, way) }
+  claim every weighing: Weighing { is_true(result, lessons, way, weighing) }
 
-  unassessed = need.skills.filter(skill => not lessons.any(lesson => lesson.assesses(skill)))
+  unassessed = way.skills.filter(skill => not lessons.any(lesson => lesson.assesses(skill)))
   if not unassessed.is_empty() {
     return Reason { kind: :never_assessed, detail: "there's no mark for {unassessed.join(" or ")}" }
   }
 
-  wanted = need.skills + need.conditions
+  wanted = way.skills + way.conditions
   Reason { kind: :never_together, detail: "no one lesson has {wanted.join(" and ")}" }
 }
 
 fn why_lower(
   lessons: [Lesson],
-  need: Need,
+  way: Way,
   best: Support,
   target: Level,
   weighing: Weighing,
 ) -> List<Reason> {
   proved require best.level < target <= weighing.top
-  proved require best.lesson < lessons.size and is_last_to_meet(lessons, lessons[best.lesson], need)
-  proved require target == 1 or any lesson in lessons { showed(lesson, need, target) }
-  proved require not justifies(lessons, lessons[best.lesson], need, weighing, best.level + 1)
+  proved require best.lesson < lessons.size and is_last_to_meet(lessons, lessons[best.lesson], way)
+  proved require target == 1 or any lesson in lessons { showed(lesson, way, target) }
+  proved require not justifies(lessons, lessons[best.lesson], way, weighing, best.level + 1)
   claim not result.is_empty()
-  claim every reason in result { is_true(reason, lessons, need, weighing) }
+  claim every reason in result { is_true(reason, lessons, way, weighing) }
 
   lesson = lessons[best.lesson]
-  since = marks_in(lessons, need.skills).filter(dated => not dated.lesson.is_before(lesson))
+  since = marks_in(lessons, way.skills).filter(dated => not dated.lesson.is_before(lesson))
   lowest = since.min_by(dated => dated.mark.grade.level)
 
   var found = List<Reason>()
   if lowest is some(low) and low.mark.grade.level < target {
-    found.push(why_marked_down(lessons, need, low, weighing.top))
+    found.push(why_marked_down(lessons, way, low, weighing.top))
   }
 
   // Only age takes a level below all of its marks, and the supporting lesson is the oldest.
   if best.level < (lowest?.mark.grade.level else weighing.top) {
-    found.push(why_aged(lessons, best.lesson, need, weighing))
+    found.push(why_aged(lessons, best.lesson, way, weighing))
   }
 
   found
 }
 
-fn why_marked_down(lessons: [Lesson], need: Need, low: DatedMark, top: Level) -> Reason {
+fn why_marked_down(lessons: [Lesson], way: Way, low: DatedMark, top: Level) -> Reason {
   proved require lessons.has(low.lesson)
     and low.lesson.marks.has(low.mark)
-    and need.skills.has(low.mark.skill)
+    and way.skills.has(low.mark.skill)
   proved require every lesson in lessons {
-    not (shows_together(lesson, need) and precedes(low.lesson, lesson))
+    not (shows_together(lesson, way) and precedes(low.lesson, lesson))
   }
 
   proved require low.mark.grade.level < top
   proved require low.mark.grade.level == 0
-    or any lesson in lessons { showed(lesson, need, low.mark.grade.level + 1) }
-  claim (result.kind is :too_low and is_true_low_mark(result.detail, lessons, need))
-    or (result.kind is :setback and is_true_setback(result.detail, lessons, need))
+    or any lesson in lessons { showed(lesson, way, low.mark.grade.level + 1) }
+  claim (result.kind is :too_low and is_true_low_mark(result.detail, lessons, way))
+    or (result.kind is :setback and is_true_setback(result.detail, lessons, way))
 
   skill = low.mark.skill
   lower = "{low.mark.grade.name} in {cite(low.lesson.label, low.lesson.date)}"
-  peak = peak_lesson(lessons, need, top) else panic("a need that has support is met by a lesson")
-  if shown_level(peak, need, top) <= low.mark.grade.level {
+  peak = peak_lesson(lessons, way, top) else panic("a way that has support is met by a lesson")
+  if shown_level(peak, way, top) <= low.mark.grade.level {
     return Reason { kind: :too_low, detail: "{skill} was marked {lower}, which earns no grade" }
   }
 
   high = peak.marks.first_where(mark => mark.skill == skill)
-    else panic("a lesson that meets a need has a mark in each of its skills")
+    else panic("a lesson that meets a way has a mark in each of its skills")
 
   higher = "{high.grade.name} in {cite(peak.label, peak.date)}"
   detail = if peak.is_before(low.lesson) {
@@ -302,19 +302,19 @@ fn why_marked_down(lessons: [Lesson], need: Need, low: DatedMark, top: Level) ->
   Reason { kind: :setback, detail }
 }
 
-// On a day with no order, another lesson that meets the need may have followed the one at `last`.
-fn may_have_been_followed(lessons: [Lesson], last: Size, need: Need) -> Bool {
+// On a day with no order, another lesson that meets the way may have followed the one at `last`.
+fn may_have_been_followed(lessons: [Lesson], last: Size, way: Way) -> Bool {
   proved require last < lessons.size
-  claim result == not is_known_last(lessons, last, need)
+  claim result == not is_known_last(lessons, last, way)
 
   for at, other in lessons {
-    if at != last and not other.is_before(lessons[last]) and need.is_met_by(other) { return true }
+    if at != last and not other.is_before(lessons[last]) and way.is_met_by(other) { return true }
   }
 
   false
 }
 
-fn why_aged(lessons: [Lesson], last: Size, need: Need, weighing: Weighing) -> Reason {
+fn why_aged(lessons: [Lesson], last: Size, way: Way, weighing: Weighing) -> Reason {
   lesson = lessons[last]
   (kind, days) = match weighing.age(lesson.date) {
     :fresh => panic("a fresh lesson's marks keep their worth")
@@ -322,9 +322,9 @@ fn why_aged(lessons: [Lesson], last: Size, need: Need, weighing: Weighing) -> Re
     :expired => (Kind.expired, weighing.expired_after_days)
   }
 
-  wanted = (need.skills + need.conditions).join(" and ")
+  wanted = (way.skills + way.conditions).join(" and ")
   cited = cite(lesson.label, lesson.date)
-  which = if may_have_been_followed(lessons, last, need) { "one of the last" } else { "the last" }
+  which = if may_have_been_followed(lessons, last, way) { "one of the last" } else { "the last" }
   Reason {
     kind,
     detail: "{cited}, {which} with {wanted}, is over {days.with_noun("day", "days")} old",

@@ -3,8 +3,8 @@ import ./fixtures { lesson, weighing }
 const night_junctions = NewSkill {
   name: "Night junctions",
   needs: [
-    Need { skills: ["junctions"], conditions: ["dark"] },
-    Need { skills: ["mirrors"], conditions: [] },
+    Way { skills: ["junctions"], conditions: ["dark"] },
+    Way { skills: ["mirrors"], conditions: [] },
   ],
 }
 

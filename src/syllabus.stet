@@ -38,16 +38,16 @@ pub table Heading | is_required: Bool {
   notes           | false
 }
 
-// Old skills and conditions that all have to be found in one lesson.
-pub data Need { skills: List<Text>, conditions: List<Text> }
+// A way to meet a need: old skills and conditions that all have to be found in one lesson.
+pub data Way { skills: List<Text>, conditions: List<Text> }
 
-pub fn Need.is_met_by(self, lesson: Lesson) -> Bool {
+pub fn Way.is_met_by(self, lesson: Lesson) -> Bool {
   @skills.all(skill => lesson.assesses(skill))
     and @conditions.all(condition => lesson.conditions.has(condition))
 }
 
 // A skill with no needs has no equivalent on the paper cards, and is never credited.
-pub data NewSkill { name: Text, needs: List<Need> }
+pub data NewSkill { name: Text, needs: List<Way> }
 
 pub fn NewSkill.draws_on(self, old_skill: Str) -> Bool {
   @needs.any(need => need.skills.has(old_skill))
