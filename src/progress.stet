@@ -5,9 +5,7 @@ import ./credit { credit, earns, justifies, shows_together }
 import ./history { Learner, Lesson, turns_follow_numbers, was_marked }
 import ./reassess { Reason, falls_short, is_true }
 import ./syllabus { Way, NewSkill, Syllabus, Weighing }
-import ./unused { Achievement, is_best_mark, is_counted }
-
-part proofs/progress
+import ./unused { Achievement, is_best_mark }
 
 pub data Records { as_of: Date, learners: List<Progress> }
 pub Records is Json
@@ -148,10 +146,14 @@ fn progress(learner: Learner, syllabus: Syllabus, today: Date) -> Progress {
     }
   }
 
-  credited_names = found.credited.map(credited => credited.skill)
-  proof counted_skills_are_quoted(found.credited, credited_names, lessons, syllabus, today)
-  found.unused = unused.achievements(lessons, syllabus, credited_names)
+  found.unused = unused.achievements(lessons, syllabus, quoted_skills(found.credited))
   found
+}
+
+fn quoted_skills(credited: [Credited]) -> List<Text> {
+  claim every old_skill: Text { result.has(old_skill) == is_quoted(old_skill, credited) }
+
+  credited.flat_map(item => item.evidence.flat_map(shown => shown.marks.map(mark => mark.skill)))
 }
 
 // The evidence has this lesson's name and date, the way's conditions, and just the marks that the

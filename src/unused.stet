@@ -3,18 +3,8 @@ import time { Date }
 import ./history { Lesson, marks_in, precedes, was_marked }
 import ./syllabus { Syllabus }
 
-// A learner's best mark in an old skill. `wanted_by` has the new skills that draw on it, none of
-// which is credited.
+// A learner's best mark in an old skill. `wanted_by` has the new skills that draw on it.
 pub data Achievement { skill: Text, grade: Text, lesson: Text, date: Date, wanted_by: List<Text> }
-
-// One of these new skills has a need for the old one.
-pub spec fn is_counted(skill: [u8], syllabus: Syllabus, credited: [Text]) -> Bool {
-  any new in syllabus.skills {
-    credited.has(new.name) and any need in new.needs {
-      any wanted in need.skills { wanted == skill }
-    }
-  }
-}
 
 // It quotes a lesson's mark. No mark in that skill is better, or as good and known to be later.
 pub spec fn is_best_mark(found: Achievement, lessons: [Lesson]) -> Bool {
@@ -32,11 +22,9 @@ pub spec fn is_best_mark(found: Achievement, lessons: [Lesson]) -> Bool {
   }
 }
 
-// `credited` has the names of the new skills that the learner is credited with.
-pub fn achievements(lessons: [Lesson], syllabus: Syllabus, credited: [Text]) -> List<Achievement> {
-  claim every item in result {
-    is_best_mark(item, lessons) and not is_counted(item.skill, syllabus, credited)
-  }
+// `quoted` has the old skills that the learner's credits quote.
+pub fn achievements(lessons: [Lesson], syllabus: Syllabus, quoted: [Text]) -> List<Achievement> {
+  claim every item in result { is_best_mark(item, lessons) and not quoted.has(item.skill) }
 
   claim every item in result {
     item.wanted_by == syllabus.skills.filter(new => new.draws_on(item.skill)).map(new => new.name)
@@ -45,20 +33,20 @@ pub fn achievements(lessons: [Lesson], syllabus: Syllabus, credited: [Text]) -> 
   // No old skill is left out.
   claim every _, term in syllabus.terms {
     if term is :old_skill(skill) and was_marked(lessons, skill) {
-      is_counted(skill, syllabus, credited) or any item in result { item.skill == skill }
+      quoted.has(skill) or any item in result { item.skill == skill }
     }
   }
 
   var found = List<Achievement>()
   for _, term in syllabus.terms {
     :old_skill(skill) = term else continue
-    wanted_by = syllabus.skills.filter(new => new.draws_on(skill)).map(new => new.name)
-    if wanted_by.any(name => credited.has(name)) { continue }
+    if quoted.has(skill) { continue }
 
     marks = marks_in(lessons, [skill])
     best = marks.max_by(dated => (dated.mark.grade.rank, dated.lesson.when())) else continue
     grade = best.mark.grade.name
     Lesson { label, date, .. } = best.lesson
+    wanted_by = syllabus.skills.filter(new => new.draws_on(skill)).map(new => new.name)
     found.push(Achievement { skill, grade, lesson: label, date, wanted_by })
   }
 

@@ -1,16 +1,15 @@
 import ./equivalences
 import ./fixtures { lesson, rules, today }
 
-fn unused_skills(lessons: [Lesson], credited: [Text]) -> List<Text> {
-  syllabus = equivalences.parse("{rules}\nnew skill: Observation\none lesson with: mirrors")
-  achievements(lessons, syllabus, credited).map(found => found.skill)
+fn unused_skills(lessons: [Lesson], quoted: [Text]) -> List<Text> {
+  achievements(lessons, equivalences.parse(rules), quoted).map(found => found.skill)
 }
 
-test "an old skill counts if any new skill that draws on it is credited" {
+test "an old skill counts if a credit quotes it" {
   lessons = [lesson(1, [("junctions", 3), ("mirrors", 3), ("reversing", 3)])]
   expect unused_skills(lessons, []) == ["junctions", "mirrors", "reversing"]
-  expect unused_skills(lessons, ["Observation"]) == ["junctions", "reversing"]
-  expect unused_skills(lessons, ["Night junctions"]) == ["reversing"]
+  expect unused_skills(lessons, ["mirrors"]) == ["junctions", "reversing"]
+  expect unused_skills(lessons, ["junctions", "mirrors"]) == ["reversing"]
 }
 
 test "a skill that was never marked isn't an achievement" {
