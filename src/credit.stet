@@ -1,13 +1,16 @@
 // Decides which grade a learner's lessons support.
 import time
 import ./history { Lesson, Level, Mark, precedes }
-import ./syllabus { Way, NewSkill, Weighing }
+import ./syllabus { Need, NewSkill, Way, Weighing }
 
 // `lesson` is a position in the learner's lessons.
 pub data Support { lesson: Size, level: Level }
 
-// `supports` has one item for each of the skill's needs, in their order.
-pub data Credit { level: Level, supports: List<Support> }
+// The way that a need uses, as a position in its ways, with that way's lesson and worth.
+pub data Choice { way: Size, lesson: Size, level: Level }
+
+// `choices` has one item for each of the skill's needs, in their order.
+pub data Credit { level: Level, choices: List<Choice> }
 
 // This one lesson has a mark for each of the way's skills, and each of its conditions.
 pub spec fn shows_together(lesson: Lesson, way: Way) -> Bool {
@@ -50,71 +53,105 @@ pub spec fn justifies(
   shows_together(lesson, way) and still_stands(lessons, lesson, way, weighing, level)
 }
 
-// Each of the skill's needs has a lesson that justifies this level.
-pub spec fn earns(lessons: [Lesson], skill: NewSkill, weighing: Weighing, level: Int) -> Bool {
-  every need in skill.needs {
-    any lesson in lessons { justifies(lessons, lesson, need, weighing, level) }
+// One lesson justifies this level by one of the need's ways.
+pub spec fn reaches(lessons: [Lesson], need: Need, weighing: Weighing, level: Int) -> Bool {
+  any way in need.ways {
+    any lesson in lessons { justifies(lessons, lesson, way, weighing, level) }
   }
+}
+
+pub spec fn earns(lessons: [Lesson], skill: NewSkill, weighing: Weighing, level: Int) -> Bool {
+  every need in skill.needs { reaches(lessons, need, weighing, level) }
+}
+
+// The chosen way's latest lesson justifies the chosen level.
+pub spec fn is_supported(
+  choice: Choice,
+  lessons: [Lesson],
+  need: Need,
+  weighing: Weighing,
+) -> Bool {
+  choice.way < need.ways.size
+    and choice.lesson < lessons.size
+    and is_last_to_meet(lessons, lessons[choice.lesson], need.ways[choice.way])
+    and justifies(lessons, lessons[choice.lesson], need.ways[choice.way], weighing, choice.level)
 }
 
 // Returns the highest grade that the lessons support, or none if they support no grade.
 pub fn credit(lessons: [Lesson], skill: NewSkill, weighing: Weighing) -> Credit? {
-  // Each need is given a lesson that justifies the whole grade.
+  // Each need is given a way and a lesson that justify the whole grade.
   claim if result is some(given) {
     given.level >= 1
-      and given.supports.size == skill.needs.size > 0
-      and every at, found in given.supports {
-        found.lesson < lessons.size
-          and justifies(lessons, lessons[found.lesson], skill.needs[at], weighing, given.level)
+      and given.choices.size == skill.needs.size > 0
+      and every at, choice in given.choices {
+        is_supported(choice, lessons, skill.needs[at], weighing) and given.level <= choice.level
       }
   }
 
-  // For some need, no lesson would justify the next grade up.
-  claim skill.needs.is_empty() or any need in skill.needs {
-    every lesson in lessons {
-      not justifies(lessons, lesson, need, weighing, (result?.level else 0) + 1)
-    }
-  }
+  // For some need, no way would justify the next grade up.
+  claim skill.needs.is_empty() or not earns(lessons, skill, weighing, (result?.level else 0) + 1)
 
-  var supports = List<Support>()
+  var choices = List<Choice>()
   for done, need in skill.needs {
-    invariant supports.size == done
-    invariant every at, found in supports { support(lessons, skill.needs[at], weighing) == found }
+    invariant choices.size == done
+    invariant every at, choice in choices { choose(lessons, skill.needs[at], weighing) == choice }
 
-    supports.push(try support(lessons, need, weighing))
+    choices.push(try choose(lessons, need, weighing))
   }
 
-  level = (try supports.min_by(found => found.level)).level
+  level = (try choices.min_by(choice => choice.level)).level
   if level == 0 { return none }
-  Credit { level, supports }
+  Credit { level, choices }
 }
 
-// Nobody is sent out with a grade that their latest mark in one of its old skills contradicts,
-// whatever the conditions of that lesson were.
+// Nobody is sent out with a grade that their latest mark contradicts in an old skill of a way
+// that's used, whatever the conditions of that lesson were.
 pub proof fn latest_mark_is_never_overruled(
   lessons: [Lesson],
   skill: NewSkill,
   weighing: Weighing,
-  need: Way,
   latest: Lesson,
   mark: Mark,
 ) {
-  require skill.needs.has(need), need.skills.has(mark.skill)
   require lessons.has(latest), latest.marks.has(mark)
   require every lesson in lessons {
     not (precedes(latest, lesson) and lesson.assesses(mark.skill))
   }
 
-  claim if credit(lessons, skill, weighing) is some(given) { given.level <= mark.grade.level }
+  claim if credit(lessons, skill, weighing) is some(given) {
+    every at, choice in given.choices {
+      if skill.needs[at].ways[choice.way].skills.has(mark.skill) { given.level <= mark.grade.level }
+    }
+  }
 }
 
 // Nobody is credited on the strength of a lesson that has expired.
 pub proof fn expired_lesson_earns_nothing(lessons: [Lesson], skill: NewSkill, weighing: Weighing) {
   claim if credit(lessons, skill, weighing) is some(given) {
-    every found in given.supports {
-      time.days_between(lessons[found.lesson].date, weighing.today) <= weighing.expired_after_days
+    every choice in given.choices {
+      time.days_between(lessons[choice.lesson].date, weighing.today) <= weighing.expired_after_days
     }
   }
+}
+
+// Returns the way that's worth most, or none if no lesson meets any. A tie goes to the way whose
+// lesson is known to be later, and then to the first written.
+pub fn choose(lessons: [Lesson], need: Need, weighing: Weighing) -> Choice? {
+  claim if result is some(choice) { is_supported(choice, lessons, need, weighing) }
+  claim not reaches(lessons, need, weighing, (result?.level else 0) + 1)
+
+  var best: Choice? = none
+  for at, way in need.ways {
+    Support { lesson, level } = support(lessons, way, weighing) else continue
+    if best is some(rival)
+        and (level, lessons[lesson].when()) <= (rival.level, lessons[rival.lesson].when()) {
+      continue
+    }
+
+    best = Choice { way: at, lesson, level }
+  }
+
+  best
 }
 
 // Returns the lesson that best supports a way, or none if no lesson meets it.

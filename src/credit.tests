@@ -1,6 +1,7 @@
 import ./fixtures { lesson, weighing }
 
 const junctions = Way { skills: ["junctions"], conditions: [] }
+const mirrors_alone = Way { skills: ["mirrors"], conditions: [] }
 const night_junctions = Way { skills: ["junctions"], conditions: ["dark"] }
 
 test "a mark loses a grade when it's stale, and all when it has expired" {
@@ -42,14 +43,14 @@ test "a stale lesson and a fresh setback don't add up" {
 
 const night_driving = NewSkill {
   name: "Night driving",
-  needs: [night_junctions, Way { skills: ["mirrors"], conditions: [] }],
+  needs: [Need { ways: [night_junctions] }, Need { ways: [mirrors_alone] }],
 }
 
 test "a skill gets the grade of its weakest need, and names a lesson for each" {
   lessons = [lesson(9, [("mirrors", 2)]), lesson(5, [("junctions", 3)], ["dark"])]
   expect credit(lessons, night_driving, weighing) == Credit {
     level: 2,
-    supports: [Support { lesson: 1, level: 3 }, Support { lesson: 0, level: 2 }],
+    choices: [Choice { way: 0, lesson: 1, level: 3 }, Choice { way: 0, lesson: 0, level: 2 }],
   }
 }
 
@@ -62,4 +63,26 @@ test "one need that's missing, expired or marked too low leaves a skill without 
 test "a skill with no equivalent is never credited" {
   sat_nav = NewSkill { name: "Sat nav", needs: [] }
   expect credit([lesson(1, [("junctions", 3)])], sat_nav, weighing) is none
+}
+
+const either = Need { ways: [junctions, mirrors_alone] }
+
+test "a need uses the way that's worth most, after its own age and setbacks" {
+  recent = lesson(9, [("mirrors", 2)])
+  expect choose([lesson(50, [("junctions", 3)]), recent], either, weighing)?.way == 0
+  expect choose([lesson(201, [("junctions", 3)]), recent], either, weighing)?.way == 1
+
+  fallen = [lesson(50, [("junctions", 3)]), recent, lesson(1, [("junctions", 1)])]
+  expect choose(fallen, either, weighing) == Choice { way: 1, lesson: 1, level: 2 }
+}
+
+test "a tie goes to the way whose lesson is known to be later, and then to the first written" {
+  (days_ago, turn, way) = each((4, 0, 1), (5, 1, 1), (5, 0, 0), (6, 0, 0))
+  lessons = [lesson(5, [("junctions", 2)]), Lesson { ..lesson(days_ago, [("mirrors", 2)]), turn }]
+  expect choose(lessons, either, weighing) == Choice { way, lesson: way, level: 2 }
+}
+
+test "ways aren't mixed, even in one lesson" {
+  need = Need { ways: [night_junctions, Way { skills: ["mirrors"], conditions: ["rain"] }] }
+  expect choose([lesson(1, [("junctions", 3)], ["rain"])], need, weighing) is none
 }

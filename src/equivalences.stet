@@ -1,7 +1,7 @@
 // Reads the instructors' equivalences, in which each line is a setting, a colon and a value.
 import ./history { Level, OldGrade }
 import ./names
-import ./syllabus { Heading, Way, NewSkill, Syllabus, Term }
+import ./syllabus { Heading, Need, NewSkill, Syllabus, Term, Way }
 
 // `line` is none if something is missing from the file as a whole.
 pub data Mistake { line: Int?, message: Text }
@@ -57,6 +57,7 @@ fn Draft.read_line(edit self, typed: Str) {
     "expired after" => set_days(edit @expired_after_days, value)
     "new skill" => @add_skill(value)
     "one lesson with" => @add_need(value)
+    "or one lesson with" => @add_way(value)
     else => fail Refusal { message: "there's no setting called '{setting}'" }
   }
 }
@@ -124,18 +125,31 @@ fn Draft.add_skill(edit self, name: Str) {
   @skills.push(NewSkill { name, needs: [] })
 }
 
-fn Draft.add_need(edit self, value: Str) {
-  var need = Way { skills: [], conditions: [] }
+fn Draft.read_way(self, value: Str) -> Way {
+  var way = Way { skills: [], conditions: [] }
   for name in names_in(value) {
     match @terms.get(names.key(name)) {
-      some(:old_skill(skill)) => need.skills.push_unique(skill)
-      some(:condition(condition)) => need.conditions.push_unique(condition)
+      some(:old_skill(skill)) => way.skills.push_unique(skill)
+      some(:condition(condition)) => way.conditions.push_unique(condition)
       none => fail Refusal { message: "'{name}' isn't one of the old skills or conditions above" }
     }
   }
 
+  way
+}
+
+fn Draft.add_need(edit self, value: Str) {
+  way = @read_way(value)
   edit skill = @skills.last() else fail Refusal { message: "this has to follow a 'new skill' line" }
-  skill.needs.push(need)
+  skill.needs.push(Need { ways: [way] })
+}
+
+fn Draft.add_way(edit self, value: Str) {
+  way = @read_way(value)
+  no_need = Refusal { message: "this has to follow a 'one lesson with' line in the same skill" }
+  edit skill = @skills.last() else fail no_need
+  edit need = skill.needs.last() else fail no_need
+  need.ways.push(way)
 }
 
 fn finish(take draft: Draft) -> Syllabus {
@@ -150,9 +164,10 @@ fn finish(take draft: Draft) -> Syllabus {
     fail Refusal { message: "'stale after' is longer than 'expired after'" }
   }
 
-  // Conditions have no grade, so such a skill would get the top one without ever being marked.
+  // Conditions have no grade, so such a skill could get the top one without ever being marked.
   for skill in skills {
-    if not skill.needs.is_empty() and skill.needs.all(need => need.skills.is_empty()) {
+    is_marked = skill.needs.any(need => need.ways.all(way => not way.skills.is_empty()))
+    if not skill.needs.is_empty() and not is_marked {
       fail Refusal { message: "'{skill.name}' needs an old skill to take its grade from" }
     }
   }

@@ -10,8 +10,8 @@ test "every setting is read" {
     NewSkill {
       name: "Night junctions",
       needs: [
-        Way { skills: ["junctions"], conditions: ["dark"] },
-        Way { skills: ["mirrors"], conditions: [] },
+        Need { ways: [Way { skills: ["junctions"], conditions: ["dark"] }] },
+        Need { ways: [Way { skills: ["mirrors"], conditions: [] }] },
       ],
     },
   ]
@@ -49,6 +49,8 @@ test "a mistaken line is refused with its number" {
     ("new skill:", "expected the skill's name"),
     ("one lesson with: ,", "expected at least one name"),
     ("one lesson with: mirrors, fog", "'fog' isn't one of the old skills or conditions above"),
+    ("or one lesson with:", "expected at least one name"),
+    ("or one lesson with: fog", "'fog' isn't one of the old skills or conditions above"),
   )
   expect parse("{rules}\n{line}") fails Mistake { line: 14, message }
 }
@@ -76,6 +78,10 @@ test "a file that's incomplete or contradicts itself is refused" {
       "{rules}\nnew skill: Night\none lesson with: dark",
       "'Night' needs an old skill to take its grade from",
     ),
+    (
+      "{rules}\nnew skill: Night\none lesson with: mirrors\nor one lesson with: dark",
+      "'Night' needs an old skill to take its grade from",
+    ),
   )
   expect parse(text) fails Mistake { line: none, message }
 }
@@ -83,6 +89,20 @@ test "a file that's incomplete or contradicts itself is refused" {
 expect parse(rules.replace("new skill:", "#")) fails Mistake {
   line: 12,
   message: "this has to follow a 'new skill' line",
+}
+
+test "an 'or' line adds a way to the need above it, even after other settings" {
+  read = parse("{rules}\nconditions: fog\nOr  one lesson with: fog\nor one lesson with: reversing")
+  expect read.skills[0].needs.map(need => need.ways.map(way => way.spelled_out()))
+    == [["junctions and dark"], ["mirrors", "fog", "reversing"]]
+}
+
+test "an 'or' line is refused unless its own skill has a need above it" {
+  (above, line) = each(("{rules.cut_text("new skill").0}", 11), ("{rules}\nnew skill: Bays\n", 15))
+  expect parse("{above}or one lesson with: reversing\none lesson with: mirrors") fails Mistake {
+    line,
+    message: "this has to follow a 'one lesson with' line in the same skill",
+  }
 }
 
 const hidden_break = "there's a line break inside this line, so type it again"

@@ -4,7 +4,7 @@ import time { Date }
 import ./credit { credit, earns, justifies, shows_together }
 import ./history { Learner, Lesson, turns_follow_numbers, was_marked }
 import ./reassess { Reason, falls_short, is_true }
-import ./syllabus { Way, NewSkill, Syllabus, Weighing }
+import ./syllabus { NewSkill, Syllabus, Way, Weighing }
 import ./unused { Achievement, is_best_mark }
 
 pub data Records { as_of: Date, learners: List<Progress> }
@@ -31,7 +31,9 @@ pub data Reassessment { skill: Text, reasons: List<Reason> }
 // The learner has a mark in an old skill that this one draws on.
 spec fn is_started(lessons: [Lesson], skill: NewSkill) -> Bool {
   any need in skill.needs {
-    any wanted in need.skills { was_marked(lessons, wanted) }
+    any way in need.ways {
+      any wanted in way.skills { was_marked(lessons, wanted) }
+    }
   }
 }
 
@@ -58,7 +60,9 @@ spec fn explains(
   weighing: Weighing,
 ) -> Bool {
   item.skill == skill.name and item.reasons.size > 0 and every reason in item.reasons {
-    any need in skill.needs { is_true(reason, lessons, need, weighing) }
+    any need in skill.needs {
+      any way in need.ways { is_true(reason, lessons, way, weighing) }
+    }
   }
 }
 
@@ -170,7 +174,7 @@ spec fn quotes(evidence: Evidence, lesson: Lesson, way: Way) -> Bool {
     }
 }
 
-// For each need, the record quotes a lesson that justifies this level.
+// For each need, the record quotes a lesson that justifies this level by one way.
 spec fn has_evidence(
   credited: Credited,
   lessons: [Lesson],
@@ -179,9 +183,11 @@ spec fn has_evidence(
   level: Int,
 ) -> Bool {
   credited.evidence.size == skill.needs.size > 0 and every at, need in skill.needs {
-    any lesson in lessons {
-      quotes(credited.evidence[at], lesson, need)
-        and justifies(lessons, lesson, need, weighing, level)
+    any way in need.ways {
+      any lesson in lessons {
+        quotes(credited.evidence[at], lesson, way)
+          and justifies(lessons, lesson, way, weighing, level)
+      }
     }
   }
 }
@@ -213,8 +219,8 @@ fn record(lessons: [Lesson], skill: NewSkill, syllabus: Syllabus, today: Date) -
   claim if result is some(written) and decision is some(given) {
     written.skill == skill.name
       and written.grade == syllabus.new_grades[given.level - 1]
-      and written.evidence.size == given.supports.size
-      and every at, found in given.supports {
+      and written.evidence.size == given.choices.size
+      and every at, found in given.choices {
         written.evidence[at].lesson == lessons[found.lesson].label
           and written.evidence[at].date == lessons[found.lesson].date
       }
@@ -224,10 +230,10 @@ fn record(lessons: [Lesson], skill: NewSkill, syllabus: Syllabus, today: Date) -
   Credited {
     skill: skill.name,
     grade: syllabus.grade_name(given.level),
-    evidence: List.filled_by(
-      skill.needs.size,
-      at => evidence(lessons[given.supports[at].lesson], skill.needs[at]),
-    ),
+    evidence: List.filled_by(skill.needs.size, at => {
+      choice = given.choices[at]
+      evidence(lessons[choice.lesson], skill.needs[at].ways[choice.way])
+    }),
   }
 }
 

@@ -94,21 +94,39 @@ data Row {
 
 data Wanted { skills: List<Skill>, conditions: List<Condition> }
 
-// The first need has an old skill, as the program requires. A later one may have just conditions.
-data Equivalence { skill: Skill, conditions: [Bool; 2], others: [Extra?; 2] }
+// `alternatives` has the further ways of each need. The first need's ways all have an old skill, as
+// the program requires. A later one's may have just conditions.
+data Equivalence {
+  skill: Skill,
+  conditions: [Bool; 2],
+  others: [Extra?; 2],
+  alternatives: [[Extra?; 2]; 3],
+}
+
 type Extra = alone(Skill) | pair(Skill, Skill, Condition) | any_lesson(Condition)
 
 fn ticked(boxes: [Bool; 2]) -> List<Condition> { Condition.all.filter(each => boxes[Int(each)]) }
 
-fn Equivalence.needs(self) -> List<Wanted> {
-  others = @others.filter_map(other => other).map(other => match other {
+fn Extra.wanted(self) -> Wanted {
+  match self {
     :alone(skill) => Wanted { skills: [skill], conditions: [] }
     :pair(first, second, condition) => Wanted { skills: [first, second], conditions: [condition] }
     :any_lesson(condition) => Wanted { skills: [], conditions: [condition] }
-  })
-
-  [Wanted { skills: [@skill], conditions: ticked(@conditions) }] + others
+  }
 }
+
+// Returns the ways of each need.
+fn Equivalence.needs(self) -> List<List<Wanted>> {
+  firsts = [Wanted { skills: [@skill], conditions: ticked(@conditions) }]
+    + @others.filter_map(other => other?.wanted())
+  List.filled_by(firsts.size, at => {
+    further = @alternatives[at].filter_map(other => other?.wanted())
+    [firsts[at]] + further.filter(way => at > 0 or not way.skills.is_empty())
+  })
+}
+
+// The same skill with one way for each need.
+fn Equivalence.plain(self) -> Equivalence { Equivalence { ..self, alternatives: [[none; 2]; 3] } }
 
 fn rules_text(school: School, skills: [Equivalence]) -> Text {
   var text = "new grades: {school.new_grades.join(", ")}\n"
@@ -120,9 +138,12 @@ fn rules_text(school: School, skills: [Equivalence]) -> Text {
   text.add("stale after: {school.stale_after} days\nexpired after: {school.expired_after} days\n")
   for at, skill in skills {
     text.add("new skill: S{at}\n")
-    for need in skill.needs() {
-      names = need.skills.map(old => "{old.name}") + need.conditions.map(each => "{each.name}")
-      text.add("one lesson with: {names.join(", ")}\n")
+    for ways in skill.needs() {
+      for place, way in ways {
+        names = way.skills.map(old => "{old.name}") + way.conditions.map(each => "{each.name}")
+        if place > 0 { text.add("or ") }
+        text.add("one lesson with: {names.join(", ")}\n")
+      }
     }
   }
 
@@ -200,9 +221,9 @@ fn latest(rows: [Row], own: [Row]) -> List<Row> {
   rows.filter(row => not rows.any(other => row.precedes(other, own)))
 }
 
-fn Row.showed(self, need: Wanted, level: Int) -> Bool {
-  need.conditions.all(condition => @conditions[Int(condition)])
-    and need.skills.all(skill => @level(skill) is some(shown) and shown >= level)
+fn Row.showed(self, way: Wanted, level: Int) -> Bool {
+  way.conditions.all(condition => @conditions[Int(condition)])
+    and way.skills.all(skill => @level(skill) is some(shown) and shown >= level)
 }
 
 fn Row.keeps(self, shown: Int, level: Int, school: School) -> Bool {
@@ -210,44 +231,62 @@ fn Row.keeps(self, shown: Int, level: Int, school: School) -> Bool {
     or (@days_ago <= school.expired_after and shown > level)
 }
 
-fn Row.justifies(self, own: [Row], need: Wanted, level: Int, school: School) -> Bool {
+fn Row.justifies(self, own: [Row], way: Wanted, level: Int, school: School) -> Bool {
   since = own.filter(row => not row.precedes(self, own))
-  @showed(need, level) and @keeps(school.new_grades.size, level, school) and since.all(row => {
-    need.skills.filter_map(skill => row.level(skill)).all(shown => row.keeps(shown, level, school))
+  @showed(way, level) and @keeps(school.new_grades.size, level, school) and since.all(row => {
+    way.skills.filter_map(skill => row.level(skill)).all(shown => row.keeps(shown, level, school))
   })
 }
 
-// Returns the highest level for which every need has a lesson, or 0.
+// Returns the highest level for which every need has a way and a lesson, or 0.
 fn highest(
   own: [Row],
-  skill: Equivalence,
+  needs: [List<Wanted>],
   school: School,
   accepts: fn(Row, Wanted, Int) -> Bool,
 ) -> Int {
   for level in reverse 1..school.new_grades.size + 1 {
-    if skill.needs().all(need => own.any(row => accepts(row, need, level))) { return level }
+    if needs.all(ways => ways.any(way => own.any(row => accepts(row, way, level)))) { return level }
   }
 
   0
 }
 
+fn level_now(own: [Row], needs: [List<Wanted>], school: School) -> Int {
+  highest(own, needs, school, (row, way, tried) => row.justifies(own, way, tried, school))
+}
+
+fn level_once(own: [Row], needs: [List<Wanted>], school: School) -> Int {
+  highest(own, needs, school, (row, way, tried) => row.showed(way, tried))
+}
+
 fn Row.cited(self) -> Text { "lesson {@label} ({@date()})" }
 
-// Returns the lesson that supports a need, or none if no lesson meets it.
-fn supporting(own: [Row], need: Wanted) -> Row? {
-  meeting = latest(own.filter(row => row.showed(need, 0)), own)
+// Returns the lesson that supports a way, or none if no lesson meets it.
+fn supporting(own: [Row], way: Wanted) -> Row? {
+  meeting = latest(own.filter(row => row.showed(way, 0)), own)
   meeting.max_by(row => row.label)
 }
 
-fn Row.as_evidence(self, need: Wanted) -> Evidence {
-  asked_for = Skill.all.filter(skill => need.skills.has(skill))
+// Returns the way that a credited need uses, with its lesson.
+fn used_way(own: [Row], ways: [Wanted], school: School) -> (Wanted, Row) {
+  most = level_now(own, [ways], school)
+  tied = ways
+    .filter(way => level_now(own, [[way]], school) == most)
+    .map(way => (way, supporting(own, way) else panic("a way with a grade is met by a lesson")))
+  tied.first_where(each => not tied.any(other => each.1.precedes(other.1, own)))
+    else panic("one of them is among the latest")
+}
+
+fn Row.as_evidence(self, way: Wanted) -> Evidence {
+  asked_for = Skill.all.filter(skill => way.skills.has(skill))
   Evidence {
     lesson: @label,
     date: @date(),
-    conditions: need.conditions.map(each => "{each.name}"),
+    conditions: way.conditions.map(each => "{each.name}"),
     marks: asked_for.map(skill => OldMark {
       skill: skill.name,
-      grade: @grades[Int(skill)]?.name else panic("the lesson meets the need"),
+      grade: @grades[Int(skill)]?.name else panic("the lesson meets the way"),
     }),
   }
 }
@@ -259,7 +298,7 @@ fn Wanted.listed(self) -> Text {
   listed.join(" and ")
 }
 
-// Something that keeps a need from a grade. Where lessons or marks tie, there are several true ways
+// Something that keeps a way from a grade. Where lessons or marks tie, there are several true ways
 // to say it, and any one will do.
 data Cause { kind: Kind, wordings: List<Text> }
 
@@ -267,27 +306,27 @@ fn Cause.is_told_by(self, reason: Reason) -> Bool {
   reason.kind == @kind and @wordings.has(reason.detail)
 }
 
-fn missing_evidence(own: [Row], need: Wanted) -> Cause {
+fn missing_evidence(own: [Row], way: Wanted) -> Cause {
   var unmarked = List<Text>()
-  for skill in need.skills {
+  for skill in way.skills {
     if own.all(row => row.level(skill) is none) { unmarked.push_unique(skill.name) }
   }
 
   if unmarked.is_empty() {
-    Cause { kind: :never_together, wordings: ["no one lesson has {need.listed()}"] }
+    Cause { kind: :never_together, wordings: ["no one lesson has {way.listed()}"] }
   } else {
     Cause { kind: :never_assessed, wordings: ["there's no mark for {unmarked.join(" or ")}"] }
   }
 }
 
-// Sets each of the lowest marks that count against the last lessons that met the need at its best.
-fn low_mark(own: [Row], counting: [Row], need: Wanted, lowest: Int, school: School) -> Cause {
+// Sets each of the lowest marks that count against the last lessons that met the way at its best.
+fn low_mark(own: [Row], counting: [Row], way: Wanted, lowest: Int, school: School) -> Cause {
   var best = school.new_grades.size
-  while not own.any(row => row.showed(need, best)) { best -= 1 }
-  peaks = latest(own.filter(row => row.showed(need, best)), own)
+  while not own.any(row => row.showed(way, best)) { best -= 1 }
+  peaks = latest(own.filter(row => row.showed(way, best)), own)
 
   var wordings = List<Text>()
-  for skill in need.skills {
+  for skill in way.skills {
     for low in counting.filter(row => row.level(skill) == lowest) {
       lower = "{low.grades[Int(skill)]?.name else "?"} in {low.cited()}"
       if best == 0 {
@@ -311,47 +350,60 @@ fn low_mark(own: [Row], counting: [Row], need: Wanted, lowest: Int, school: Scho
   Cause { kind: if best == 0 { :too_low } else { :setback }, wordings }
 }
 
-fn old_age(own: [Row], row: Row, need: Wanted, school: School) -> Cause {
+fn old_age(own: [Row], row: Row, way: Wanted, school: School) -> Cause {
   is_expired = row.days_ago > school.expired_after
   limit = if is_expired { school.expired_after } else { school.stale_after }
   days = if limit == 1 { "1 day" } else { "{limit.with_commas()} days" }
-  others = own.filter(other => other != row and other.showed(need, 0))
+  others = own.filter(other => other != row and other.showed(way, 0))
   which = if others.all(other => other.precedes(row, own)) { "the last" } else { "one of the last" }
-  wording = "{row.cited()}, {which} with {need.listed()}, is over {days} old"
+  wording = "{row.cited()}, {which} with {way.listed()}, is over {days} old"
   Cause {
     kind: if is_expired { :expired } else { :stale },
     wordings: if row.days_ago > limit { [wording] } else { [] },
   }
 }
 
-// Returns all that keeps a need from the grade `goal`.
-fn causes(own: [Row], need: Wanted, goal: Int, school: School) -> List<Cause> {
-  if own.any(row => row.justifies(own, need, goal, school)) { return [] }
-  last = supporting(own, need) else return [missing_evidence(own, need)]
+// Returns all that keeps a way from the grade `goal`.
+fn causes(own: [Row], way: Wanted, goal: Int, school: School) -> List<Cause> {
+  if own.any(row => row.justifies(own, way, goal, school)) { return [] }
+  last = supporting(own, way) else return [missing_evidence(own, way)]
   counting = own.filter(row => not row.precedes(last, own))
-  levels = counting.flat_map(row => need.skills.filter_map(skill => row.level(skill)))
+  levels = counting.flat_map(row => way.skills.filter_map(skill => row.level(skill)))
   lowest = levels.min() else school.new_grades.size
 
   var found = List<Cause>()
-  if lowest < goal { found.push(low_mark(own, counting, need, lowest, school)) }
-  if lowest > 0 and not last.justifies(own, need, lowest, school) {
-    found.push(old_age(own, last, need, school))
+  if lowest < goal { found.push(low_mark(own, counting, way, lowest, school)) }
+  if lowest > 0 and not last.justifies(own, way, lowest, school) {
+    found.push(old_age(own, last, way, school))
   }
 
   found
 }
 
-// Each reason is true, none is missing, and none is given twice.
-fn expect_reasons(reasons: [Reason], due: [Cause]) {
-  for reason in reasons {
-    expect due.any(cause => cause.is_told_by(reason))
-    expect reasons.count(other => other == reason) == 1
-  }
-
-  for cause in due { expect reasons.any(reason => cause.is_told_by(reason)) }
+// Returns all that keeps a need from the grade `goal`.
+fn need_causes(own: [Row], ways: [Wanted], goal: Int, school: School) -> List<Cause> {
+  if level_now(own, [ways], school) >= goal { return [] }
+  never_earned = level_once(own, [ways], school) == 0
+  told = ways.filter(way => never_earned or level_once(own, [[way]], school) >= goal)
+  told.flat_map(way => causes(own, way, goal, school))
 }
 
-fn Equivalence.drawn_on(self) -> List<Skill> { @needs().flat_map(need => need.skills) }
+// Each reason is true and in its place, none is missing, and none is given twice.
+fn expect_reasons(reasons: [Reason], due: [Cause]) {
+  for reason in reasons { expect reasons.count(other => other == reason) == 1 }
+
+  var told = 0
+  for cause in due {
+    if reasons.get(told) is some(next) and cause.is_told_by(next) { told += 1 }
+    expect reasons[..told].any(reason => cause.is_told_by(reason))
+  }
+
+  expect told == reasons.size
+}
+
+fn Equivalence.drawn_on(self) -> List<Skill> {
+  @needs().flat_map(ways => ways.flat_map(way => way.skills))
+}
 
 // Returns a learner's best mark in an old skill, or none if they have no mark in it.
 fn achievement(own: [Row], old: Skill, skills: [Equivalence]) -> Achievement? {
@@ -380,26 +432,25 @@ fn expect_as_modeled(found: Progress, rows: [Row], school: School, skills: [Equi
       continue
     }
 
-    level =
-      highest(own, skill, school, (row, need, tried) => row.justifies(own, need, tried, school))
-    peak = highest(own, skill, school, (row, need, tried) => row.showed(need, tried))
+    level = level_now(own, skill.needs(), school)
+    peak = level_once(own, skill.needs(), school)
     if level == 0 or level < peak {
       reasons = found.reassess.first_where(item => item.skill == name)?.reasons else []
       expect not reasons.is_empty()
       expect_reasons(
         reasons,
-        skill.needs().flat_map(need => causes(own, need, max(peak, 1), school)),
+        skill.needs().flat_map(ways => need_causes(own, ways, max(peak, 1), school)),
       )
       expected.reassess.push(Reassessment { skill: name, reasons })
     }
 
     if level == 0 { continue }
-    counted.extend(skill.drawn_on())
     var evidence = List<Evidence>()
-    for need in skill.needs() {
-      row = supporting(own, need) else panic("a credited need is met by a lesson")
-      expect row.justifies(own, need, level, school)
-      evidence.push(row.as_evidence(need))
+    for ways in skill.needs() {
+      (way, row) = used_way(own, ways, school)
+      expect row.justifies(own, way, level, school)
+      evidence.push(row.as_evidence(way))
+      counted.extend(way.skills)
     }
 
     expected.credited.push(Credited { skill: name, grade: school.new_grades[level - 1], evidence })
@@ -412,10 +463,12 @@ fn expect_as_modeled(found: Progress, rows: [Row], school: School, skills: [Equi
 
 fn expect_all_as_modeled(drawn: [Drawn], school: School, skills: [Equivalence]) {
   rows = labeled(drawn, school)
-  records = run(rules_text(school, skills), headings + card_lines(rows).join(""))
-  expect records.learners.map(found => found.learner)
-    == Who.all.filter(who => rows.any(row => row.who == who)).map(who => "{who.name}")
-  for found in records.learners { expect_as_modeled(found, rows, school, skills) }
+  for tried in [skills.map(skill => skill.plain()), copy skills] {
+    records = run(rules_text(school, tried), headings + card_lines(rows).join(""))
+    expect records.learners.map(found => found.learner)
+      == Who.all.filter(who => rows.any(row => row.who == who)).map(who => "{who.name}")
+    for found in records.learners { expect_as_modeled(found, rows, school, tried) }
+  }
 }
 
 test "the records match the model" (drawn: List<Drawn>, skills: [Equivalence; 3]) {

@@ -1,8 +1,10 @@
 // Explains why a skill has no credit, or less than the learner once showed.
 import time { Date }
-import ./credit { Support, earns, is_last_to_meet, justifies, shows_together, support }
+import ./credit {
+  Support, choose, earns, is_last_to_meet, justifies, reaches, shows_together, support,
+}
 import ./history { DatedMark, Lesson, Level, Mark, cite, marks_in, precedes }
-import ./syllabus { Way, NewSkill, Weighing }
+import ./syllabus { Need, NewSkill, Way, Weighing }
 
 pub type Kind = never_assessed | never_together | too_low | setback | stale | expired
 pub data Reason { kind: Kind, detail: Text }
@@ -14,13 +16,17 @@ spec fn showed(lesson: Lesson, way: Way, level: Int) -> Bool {
   }
 }
 
+spec fn once_showed(lessons: [Lesson], need: Need, level: Int) -> Bool {
+  any way in need.ways {
+    any lesson in lessons { showed(lesson, way, level) }
+  }
+}
+
 // The lessons earn no grade, or don't earn one that each need was once shown at.
 pub spec fn falls_short(lessons: [Lesson], skill: NewSkill, weighing: Weighing) -> Bool {
   any level in 1..=weighing.top {
     not earns(lessons, skill, weighing, level)
-      and (level == 1 or every need in skill.needs {
-        any lesson in lessons { showed(lesson, need, level) }
-      })
+      and (level == 1 or every need in skill.needs { once_showed(lessons, need, level) })
   }
 }
 
@@ -136,31 +142,52 @@ pub fn reasons(lessons: [Lesson], skill: NewSkill, weighing: Weighing) -> List<R
   proved require weighing.top >= 1
   claim result.is_empty() == not falls_short(lessons, skill, weighing)
   claim every reason in result {
-    any need in skill.needs { is_true(reason, lessons, need, weighing) }
+    any need in skill.needs {
+      any way in need.ways { is_true(reason, lessons, way, weighing) }
+    }
   }
 
-  peaks = skill.needs.map(need => peak_level(lessons, need, weighing.top))
+  peaks = skill.needs.map(need => need_peak(lessons, need, weighing.top))
   target = max(peaks.min() else return [], 1)
 
   prove falls_short(lessons, skill, weighing) == not earns(lessons, skill, weighing, target)
 
   var all = List<Reason>()
   for done, need in skill.needs {
-    invariant all.is_empty() == every earlier in skill.needs[..done] {
-      any lesson in lessons { justifies(lessons, lesson, earlier, weighing, target) }
-    }
+    invariant all.is_empty()
+      == every earlier in skill.needs[..done] { reaches(lessons, earlier, weighing, target) }
 
-    found = match support(lessons, need, weighing) {
-      none => [why_unmet(lessons, need)]
-      some(best) if best.level < target => why_lower(lessons, need, best, target, weighing)
-      some(_) => []
-    }
+    if choose(lessons, need, weighing) is some(choice) and choice.level >= target { continue }
 
-    // Two needs can share a lesson or a setback.
-    for reason in found { all.push_unique(reason) }
+    // Two ways can share a lesson or a setback.
+    for reason in why_short(lessons, need, target, weighing) { all.push_unique(reason) }
   }
 
   all
+}
+
+// Explains each way that once showed the target, or every way if none ever earned a grade.
+fn why_short(lessons: [Lesson], need: Need, target: Level, weighing: Weighing) -> List<Reason> {
+  proved require 1 <= target <= weighing.top and not reaches(lessons, need, weighing, target)
+  proved require target == 1 or once_showed(lessons, need, target)
+  claim not result.is_empty()
+  claim every reason in result {
+    any way in need.ways { is_true(reason, lessons, way, weighing) }
+  }
+
+  peaks = need.ways.map(way => peak_level(lessons, way, weighing.top))
+  was_graded = peaks.any(peak => peak > 0)
+
+  var found = List<Reason>()
+  for at, way in need.ways {
+    if was_graded and peaks[at] < target { continue }
+    match support(lessons, way, weighing) {
+      none => found.push(why_unmet(lessons, way))
+      some(best) => found.append(why_lower(lessons, way, best, target, weighing))
+    }
+  }
+
+  found
 }
 
 // What a lesson showed on its day, before any age or setback.
@@ -223,6 +250,15 @@ fn peak_level(lessons: [Lesson], way: Way, top: Level) -> Level {
   shown_level(peak_lesson(lessons, way, top) else return 0, way, top)
 }
 
+// The best that any of the need's ways once showed.
+fn need_peak(lessons: [Lesson], need: Need, top: Level) -> Level {
+  claim result <= top
+  claim result == 0 or once_showed(lessons, need, result)
+  claim result == top or not once_showed(lessons, need, result + 1)
+
+  need.ways.map(way => peak_level(lessons, way, top)).max() else panic("a need has a way")
+}
+
 fn why_unmet(lessons: [Lesson], way: Way) -> Reason {
   proved require every lesson in lessons { not shows_together(lesson, way) }
   claim every weighing: Weighing { is_true(result, lessons, way, weighing) }
@@ -232,8 +268,7 @@ fn why_unmet(lessons: [Lesson], way: Way) -> Reason {
     return Reason { kind: :never_assessed, detail: "there's no mark for {unassessed.join(" or ")}" }
   }
 
-  wanted = way.skills + way.conditions
-  Reason { kind: :never_together, detail: "no one lesson has {wanted.join(" and ")}" }
+  Reason { kind: :never_together, detail: "no one lesson has {way.spelled_out()}" }
 }
 
 fn why_lower(
@@ -322,7 +357,7 @@ fn why_aged(lessons: [Lesson], last: Size, way: Way, weighing: Weighing) -> Reas
     :expired => (Kind.expired, weighing.expired_after_days)
   }
 
-  wanted = (way.skills + way.conditions).join(" and ")
+  wanted = way.spelled_out()
   cited = cite(lesson.label, lesson.date)
   which = if may_have_been_followed(lessons, last, way) { "one of the last" } else { "the last" }
   Reason {

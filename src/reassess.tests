@@ -3,8 +3,8 @@ import ./fixtures { lesson, weighing }
 const night_junctions = NewSkill {
   name: "Night junctions",
   needs: [
-    Way { skills: ["junctions"], conditions: ["dark"] },
-    Way { skills: ["mirrors"], conditions: [] },
+    Need { ways: [Way { skills: ["junctions"], conditions: ["dark"] }] },
+    Need { ways: [Way { skills: ["mirrors"], conditions: [] }] },
   ],
 }
 

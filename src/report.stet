@@ -24,7 +24,10 @@ fn as_text(records: Records) -> Text {
     lines.append(section("To reassess", progress.reassess.flat_map(skill => reassess_lines(skill))))
     lines.append(section("No evidence on the cards", progress.no_evidence))
     lines.append(
-      section("Counts toward nothing", progress.unused.flat_map(item => unused_lines(item)))
+      section(
+        "Counts toward nothing",
+        progress.unused.flat_map(item => unused_lines(item, progress.credited)),
+      )
     )
   }
 
@@ -49,9 +52,12 @@ fn reassess_lines(reassessment: Reassessment) -> List<Text> {
   [reassessment.skill] + reassessment.reasons.map(reason => "  {reason.detail}")
 }
 
-fn unused_lines(unused: Achievement) -> List<Text> {
+fn unused_lines(unused: Achievement, credited: [Credited]) -> List<Text> {
+  met_otherwise = unused.wanted_by.filter(name => credited.any(item => item.skill == name))
   why = if unused.wanted_by.is_empty() {
     "no new skill uses it"
+  } else if not met_otherwise.is_empty() {
+    "another way was used for: {met_otherwise.join(", ")}"
   } else {
     "only used by what isn't credited: {unused.wanted_by.join(", ")}"
   }

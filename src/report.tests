@@ -1,6 +1,6 @@
 import ./cards { Sheet }
 import ./equivalences
-import ./fixtures { rules, today }
+import ./fixtures { headings, rules, today }
 import ./progress { carry_over }
 
 // Every list in this report has at least two items, so none can be cut short unnoticed.
@@ -54,4 +54,22 @@ test "the text has all of a record, in its order" {
           only used by what isn't credited: Bays
 
     """
+}
+
+test "an unquoted old skill lists just the credited skills that name it" {
+  syllabus = equivalences.parse("""
+    {rules}
+    new skill: Observation
+      one lesson with: mirrors
+      or one lesson with: junctions
+    new skill: Turning
+      one lesson with: junctions
+      or one lesson with: mirrors
+    """)
+  text = "{headings}Ann,1,2026-12-01,,3,5,"
+  learners = cards.parse([Sheet { name: "cards", text }], syllabus, today)
+  records = carry_over(learners, syllabus, today)
+  expect records.learners[0].unused[0].wanted_by == ["Night junctions", "Observation", "Turning"]
+  expect write(records, :text)
+    .ends_with("(2026-12-01)\n      another way was used for: Observation, Turning\n")
 }

@@ -15,7 +15,9 @@ pub data Syllabus {
 // What the records rely on, and `equivalences.parse` makes sure of.
 pub spec fn Syllabus.is_sound(self) -> Bool {
   @new_grades.size >= 1 and @skills.all_distinct(skill => skill.name) and every skill in @skills {
-    skill.needs.size == 0 or any need in skill.needs { need.skills.size > 0 }
+    skill.needs.size == 0 or any need in skill.needs {
+      every way in need.ways { way.skills.size > 0 }
+    }
   }
 }
 
@@ -25,7 +27,7 @@ pub fn Syllabus.grade_name(self, level: Level) -> Str {
   @new_grades[level - 1]
 }
 
-// Old skills and conditions are listed together in a need, so no name can be both.
+// Old skills and conditions are listed together in a way, so no name can be both.
 pub type Term = old_skill(Text) | condition(Text)
 
 // The columns of the cards that aren't old skills.
@@ -46,11 +48,17 @@ pub fn Way.is_met_by(self, lesson: Lesson) -> Bool {
     and @conditions.all(condition => lesson.conditions.has(condition))
 }
 
+// Names a way for a reader.
+pub fn Way.spelled_out(self) -> Text { (@skills + @conditions).join(" and ") }
+
+// Any one of the ways will do. They're in written order.
+pub data Need { ways: List<Way> } where ways.size > 0
+
 // A skill with no needs has no equivalent on the paper cards, and is never credited.
-pub data NewSkill { name: Text, needs: List<Way> }
+pub data NewSkill { name: Text, needs: List<Need> }
 
 pub fn NewSkill.draws_on(self, old_skill: Str) -> Bool {
-  @needs.any(need => need.skills.has(old_skill))
+  @needs.any(need => need.ways.any(way => way.skills.has(old_skill)))
 }
 
 // How marks are weighed on the day of the move. `top` is the highest new grade.
