@@ -53,10 +53,10 @@ pub spec fn justifies(
   shows_together(lesson, way) and still_stands(lessons, lesson, way, weighing, level)
 }
 
-// One lesson justifies this level by one of the need's ways.
+// One lesson justifies this level by one of the need's ways, within that way's limit.
 pub spec fn reaches(lessons: [Lesson], need: Need, weighing: Weighing, level: Int) -> Bool {
   any way in need.ways {
-    any lesson in lessons { justifies(lessons, lesson, way, weighing, level) }
+    way.allows(level) and any lesson in lessons { justifies(lessons, lesson, way, weighing, level) }
   }
 }
 
@@ -64,7 +64,7 @@ pub spec fn earns(lessons: [Lesson], skill: NewSkill, weighing: Weighing, level:
   every need in skill.needs { reaches(lessons, need, weighing, level) }
 }
 
-// The chosen way's latest lesson justifies the chosen level.
+// The chosen way's latest lesson justifies the chosen level, which is within the way's limit.
 pub spec fn is_supported(
   choice: Choice,
   lessons: [Lesson],
@@ -72,6 +72,7 @@ pub spec fn is_supported(
   weighing: Weighing,
 ) -> Bool {
   choice.way < need.ways.size
+    and need.ways[choice.way].allows(choice.level)
     and choice.lesson < lessons.size
     and is_last_to_meet(lessons, lessons[choice.lesson], need.ways[choice.way])
     and justifies(lessons, lessons[choice.lesson], need.ways[choice.way], weighing, choice.level)
@@ -142,7 +143,8 @@ pub fn choose(lessons: [Lesson], need: Need, weighing: Weighing) -> Choice? {
 
   var best: Choice? = none
   for at, way in need.ways {
-    Support { lesson, level } = support(lessons, way, weighing) else continue
+    alone = support(lessons, way, weighing) else continue
+    (lesson, level) = (alone.lesson, way.held_to_limit(alone.level))
     if best is some(rival)
         and (level, lessons[lesson].when()) <= (rival.level, lessons[rival.lesson].when()) {
       continue
@@ -154,7 +156,7 @@ pub fn choose(lessons: [Lesson], need: Need, weighing: Weighing) -> Choice? {
   best
 }
 
-// Returns the lesson that best supports a way, or none if no lesson meets it.
+// Returns the lesson that best supports a way, before any limit, or none if no lesson meets it.
 //
 // That's the latest one which meets it: any setback that follows it also follows the earlier ones,
 // and they're no newer.

@@ -86,3 +86,13 @@ test "ways aren't mixed, even in one lesson" {
   need = Need { ways: [night_junctions, Way { skills: ["mirrors"], conditions: ["rain"] }] }
   expect choose([lesson(1, [("junctions", 3)], ["rain"])], need, weighing) is none
 }
+
+test "a way is held to its limit after it has aged, and before it's compared" {
+  limited = Way { ..junctions, limit: 2 }
+  (days_ago, mark, level) = each((9, 3, 2), (9, 1, 1), (101, 3, 2), (101, 2, 1))
+  alone = [lesson(days_ago, [("junctions", mark)])]
+  expect choose(alone, Need { ways: [limited] }, weighing)?.level == level
+
+  lessons = [lesson(9, [("junctions", 3)]), lesson(5, [("mirrors", 2)])]
+  expect choose(lessons, Need { ways: [limited, mirrors_alone] }, weighing)?.way == 1
+}

@@ -1,7 +1,7 @@
 // Reads the instructors' equivalences, in which each line is a setting, a colon and a value.
 import ./history { Level, OldGrade }
 import ./names
-import ./syllabus { Heading, Need, NewSkill, Syllabus, Term, Way }
+import ./syllabus { Heading, Limit, Need, NewSkill, Syllabus, Term, Way }
 
 // `line` is none if something is missing from the file as a whole.
 pub data Mistake { line: Int?, message: Text }
@@ -20,6 +20,7 @@ type Draft {
   stale_after_days: Size? = none,
   expired_after_days: Size? = none,
   skills: List<NewSkill> = [],
+  last_setting: Text = "",
 }
   claim @skills.all_distinct(skill => skill.name)
 
@@ -48,7 +49,8 @@ fn Draft.read_line(edit self, typed: Str) {
     else fail Refusal { message: "expected a setting, a colon and a value" }
 
   value = rest.trim()
-  match names.key(setting)[..] {
+  key = names.key(setting)
+  match key[..] {
     "new grades" => @set_new_grades(value)
     "old grade" => @add_old_grade(value)
     "old skills" => for name in names_in(value) { @declare(name, :old_skill(name)) }
@@ -58,8 +60,11 @@ fn Draft.read_line(edit self, typed: Str) {
     "new skill" => @add_skill(value)
     "one lesson with" => @add_need(value)
     "or one lesson with" => @add_way(value)
+    "worth at most" => @set_limit(value)
     else => fail Refusal { message: "there's no setting called '{setting}'" }
   }
+
+  @last_setting = key
 }
 
 fn names_in(value: Str) -> List<Text> {
@@ -91,9 +96,7 @@ fn Draft.add_old_grade(edit self, value: Str) {
   }
 
   if @old_grades.has(names.key(name)) { fail taken(name) }
-  level = @level_called(new_name)
-    else fail Refusal { message: "'{new_name}' isn't one of the new grades above" }
-
+  level = @level_called(new_name) else fail unknown_grade(new_name)
   if @old_grades.any((_, lower) => lower.level > level) {
     fail Refusal { message: "old grades go lowest first, but '{name}' is worth less than the last" }
   }
@@ -152,8 +155,29 @@ fn Draft.add_way(edit self, value: Str) {
   need.ways.push(way)
 }
 
+fn Draft.set_limit(edit self, name: Str) {
+  if @last_setting[..] is not "one lesson with" | "or one lesson with" {
+    fail Refusal { message: "this has to come straight after the way that it limits" }
+  }
+
+  level = @level_called(name) else fail unknown_grade(name)
+  limit = Limit.of(level) else fail unknown_grade(name)
+  edit skill = @skills.last() else panic("the last setting gave a skill a way")
+  edit need = skill.needs.last() else panic("the last setting gave a need a way")
+  need.ways[need.ways.size - 1].limit = limit
+}
+
 fn finish(take draft: Draft) -> Syllabus {
-  Draft { new_grades, old_grades, terms, stale_after_days, expired_after_days, skills } = take draft
+  Draft {
+    new_grades,
+    old_grades,
+    terms,
+    stale_after_days,
+    expired_after_days,
+    skills,
+    last_setting: _,
+  } = take draft
+
   if new_grades.is_empty() { fail missing("new grades") }
   if old_grades.is_empty() { fail missing("old grade") }
   if skills.is_empty() { fail missing("new skill") }
@@ -183,5 +207,9 @@ fn finish(take draft: Draft) -> Syllabus {
 }
 
 fn taken(name: Str) -> Refusal { Refusal { message: "the name '{name}' is already in use" } }
+
+fn unknown_grade(name: Str) -> Refusal {
+  Refusal { message: "'{name}' isn't one of the new grades above" }
+}
 
 fn missing(setting: Str) -> Refusal { Refusal { message: "there's no '{setting}' line" } }

@@ -49,6 +49,10 @@ test "a mistaken line is refused with its number" {
     ("new skill:", "expected the skill's name"),
     ("one lesson with: ,", "expected at least one name"),
     ("one lesson with: mirrors, fog", "'fog' isn't one of the old skills or conditions above"),
+    ("worth at most: Expert", "'Expert' isn't one of the new grades above"),
+    ("worth at most: Nothing", "'Nothing' isn't one of the new grades above"),
+    ("worth at most: 2", "'2' isn't one of the new grades above"),
+    ("worth at most:", "'' isn't one of the new grades above"),
     ("or one lesson with:", "expected at least one name"),
     ("or one lesson with: fog", "'fog' isn't one of the old skills or conditions above"),
   )
@@ -103,6 +107,27 @@ test "an 'or' line is refused unless its own skill has a need above it" {
     line,
     message: "this has to follow a 'one lesson with' line in the same skill",
   }
+}
+
+test "a limit belongs to the way just above it, even past a comment" {
+  read = parse("""
+    {rules}
+      # Only part credit.
+
+      Worth at most: PRACTISING
+    or one lesson with: reversing
+    or one lesson with: junctions
+      worth at most: Learning
+    """)
+  expect read.skills[0].needs.map(need => need.ways.map(way => way.limit)) == [[none], [2, none, 1]]
+}
+
+test "a limit is refused unless it's the next setting after a way" {
+  message = "this has to come straight after the way that it limits"
+  between =
+    each("worth at most: Ready", "new skill: Bays", "conditions: fog", "old grade: 6 = Ready")
+  expect parse("{rules}\n{between}\nworth at most: Learning") fails Mistake { line: 15, message }
+  expect parse("worth at most: Learning") fails Mistake { line: 1, message }
 }
 
 const hidden_break = "there's a line break inside this line, so type it again"

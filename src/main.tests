@@ -677,3 +677,146 @@ test "in the JSON too, a lesson is the last for one need and one of the last for
     expect run_command("{command} --format json") == CommandResult { stdout }
   })
 }
+
+const parking = "old skills: bay park, parallel park, turn in the road, mirrors"
+const reversing = """
+  {parking}
+  new skill: Reversing
+    one lesson with: bay park
+    or one lesson with: parallel park
+    or one lesson with: turn in the road
+      worth at most: Learning
+  """
+
+// `skills` declares the old skills as well as the new ones.
+fn with_ways(skills: Str, sheet: Str, scene: fn()) {
+  school = intensive_school.replace("old skills: junctions, parking\n", "")
+  with_tool(() => {
+    write_file("rules", "{school.replace("after dark", "after dark, rain")}\n{skills}")
+    write_file("cards", sheet)
+    scene()
+  })
+}
+
+fn expect_ways_report(skills: Str, sheet: Str, learners: Str) {
+  stdout = "Progress on the new syllabus, as of 2027-01-07\n\n{learners}\n"
+  with_ways(skills, sheet, () => { expect run_command(command) == CommandResult { stdout } })
+}
+
+test "a need uses its best way, and the credit quotes only that" with scenarios {
+  sheet = """
+    learner,lesson,date,conditions,bay park,parallel park,turn in the road,mirrors
+    Ann,1,2026-11-02,,,5,,5
+    Bob,1,2026-11-02,,3,,,3
+    Bob,2,2026-11-09,,,5,,
+    Cy,1,2026-11-02,,,,,5
+    Di,1,2026-11-02,,5,,,5
+    Di,2,2026-11-09,,,5,,
+    Ed,1,2026-11-02,,5,5,,5
+    """
+  learners = """
+    Ann
+      Credited
+        Reversing: Test ready
+          lesson 1 (2026-11-02): parallel park marked 5
+          lesson 1 (2026-11-02): mirrors marked 5
+
+    Bob
+      Credited
+        Reversing: Practising
+          lesson 2 (2026-11-09): parallel park marked 5
+          lesson 1 (2026-11-02): mirrors marked 3
+      Counts toward nothing
+        bay park: at best 3, in lesson 1 (2026-11-02)
+          another way was used for: Reversing
+
+    Cy
+      To reassess
+        Reversing
+          there's no mark for bay park
+          there's no mark for parallel park
+          there's no mark for turn in the road
+      Counts toward nothing
+        mirrors: at best 5, in lesson 1 (2026-11-02)
+          only used by what isn't credited: Reversing
+
+    Di
+      Credited
+        Reversing: Test ready
+          lesson 2 (2026-11-09): parallel park marked 5
+          lesson 1 (2026-11-02): mirrors marked 5
+      Counts toward nothing
+        bay park: at best 5, in lesson 1 (2026-11-02)
+          another way was used for: Reversing
+
+    Ed
+      Credited
+        Reversing: Test ready
+          lesson 1 (2026-11-02): bay park marked 5
+          lesson 1 (2026-11-02): mirrors marked 5
+      Counts toward nothing
+        parallel park: at best 5, in lesson 1 (2026-11-02)
+          another way was used for: Reversing
+    """
+  expect_ways_report("{reversing}\none lesson with: mirrors", sheet, learners)
+}
+
+test "a need that falls short explains the ways that once showed the grade" with scenarios {
+  sheet = """
+    learner,lesson,date,conditions,bay park,parallel park,turn in the road,mirrors
+    Ann,1,2025-06-02,,5,,,
+    Ann,2,2026-11-02,,,3,,
+    Bob,1,2025-06-02,,5,3,,
+    Cy,1,2026-11-02,,1,,,
+    """
+  learners = """
+    Ann
+      Credited
+        Reversing: Practising
+          lesson 2 (2026-11-02): parallel park marked 3
+      To reassess
+        Reversing
+          lesson 1 (2025-06-02), the last with bay park, is over 540 days old
+      Counts toward nothing
+        bay park: at best 5, in lesson 1 (2025-06-02)
+          another way was used for: Reversing
+
+    Bob
+      To reassess
+        Reversing
+          lesson 1 (2025-06-02), the last with bay park, is over 540 days old
+      Counts toward nothing
+        bay park: at best 5, in lesson 1 (2025-06-02)
+          only used by what isn't credited: Reversing
+        parallel park: at best 3, in lesson 1 (2025-06-02)
+          only used by what isn't credited: Reversing
+
+    Cy
+      To reassess
+        Reversing
+          bay park was marked 1 in lesson 1 (2026-11-02), which earns no grade
+          there's no mark for parallel park
+          there's no mark for turn in the road
+      Counts toward nothing
+        bay park: at best 1, in lesson 1 (2026-11-02)
+          only used by what isn't credited: Reversing
+    """
+  expect_ways_report(reversing, sheet, learners)
+}
+
+test "mistakes in the ways are reported, and no records are printed" with scenarios {
+  (lines, message) = each(
+    (
+      "new skill: Observation\nor one lesson with: mirrors",
+      "rules, line 14: this has to follow a 'one lesson with' line in the same skill",
+    ),
+    (
+      "or one lesson with: after dark",
+      "rules: 'Reversing' needs an old skill to take its grade from",
+    ),
+    ("worth at most: nothing", "rules, line 13: 'nothing' isn't one of the new grades above"),
+  )
+  skills = "{parking}\nnew skill: Reversing\none lesson with: bay park\n{lines}"
+  sheet = "learner,lesson,date,conditions,bay park\nAnn,1,2026-11-02,after dark,5"
+  with_ways(skills, sheet, () => { expect run_command(command) == refused(1, [message]) })
+}

@@ -174,7 +174,8 @@ spec fn quotes(evidence: Evidence, lesson: Lesson, way: Way) -> Bool {
     }
 }
 
-// For each need, the record quotes a lesson that justifies this level by one way.
+// For each need, the record quotes a lesson that justifies this level by one way, within its
+// limit.
 spec fn has_evidence(
   credited: Credited,
   lessons: [Lesson],
@@ -184,7 +185,7 @@ spec fn has_evidence(
 ) -> Bool {
   credited.evidence.size == skill.needs.size > 0 and every at, need in skill.needs {
     any way in need.ways {
-      any lesson in lessons {
+      way.allows(level) and any lesson in lessons {
         quotes(credited.evidence[at], lesson, way)
           and justifies(lessons, lesson, way, weighing, level)
       }

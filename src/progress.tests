@@ -92,15 +92,19 @@ data Row {
   grades: List<Given?>,
 }
 
-data Wanted { skills: List<Skill>, conditions: List<Condition> }
+data Wanted { skills: List<Skill>, conditions: List<Condition>, limit: Int? = none }
 
-// `alternatives` has the further ways of each need. The first need's ways all have an old skill, as
-// the program requires. A later one's may have just conditions.
+fn Wanted.allows(self, level: Int) -> Bool { level <= (@limit else level) }
+
+// `alternatives` has the further ways of each need, and `limits` those of all its ways. The first
+// need's ways all have an old skill, as the program requires. A later one's may have just
+// conditions.
 data Equivalence {
   skill: Skill,
   conditions: [Bool; 2],
   others: [Extra?; 2],
   alternatives: [[Extra?; 2]; 3],
+  limits: [[OneToFive?; 3]; 3],
 }
 
 type Extra = alone(Skill) | pair(Skill, Skill, Condition) | any_lesson(Condition)
@@ -116,17 +120,24 @@ fn Extra.wanted(self) -> Wanted {
 }
 
 // Returns the ways of each need.
-fn Equivalence.needs(self) -> List<List<Wanted>> {
+fn Equivalence.needs(self, school: School) -> List<List<Wanted>> {
   firsts = [Wanted { skills: [@skill], conditions: ticked(@conditions) }]
     + @others.filter_map(other => other?.wanted())
   List.filled_by(firsts.size, at => {
     further = @alternatives[at].filter_map(other => other?.wanted())
-    [firsts[at]] + further.filter(way => at > 0 or not way.skills.is_empty())
+    var ways = [firsts[at]] + further.filter(way => at > 0 or not way.skills.is_empty())
+    for place, edit way in ways {
+      way.limit = @limits[at][place].map(drawn => (drawn - 1) % school.new_grades.size + 1)
+    }
+
+    ways
   })
 }
 
-// The same skill with one way for each need.
-fn Equivalence.plain(self) -> Equivalence { Equivalence { ..self, alternatives: [[none; 2]; 3] } }
+// The same skill with one way for each need, and no limits.
+fn Equivalence.plain(self) -> Equivalence {
+  Equivalence { ..self, alternatives: [[none; 2]; 3], limits: [[none; 3]; 3] }
+}
 
 fn rules_text(school: School, skills: [Equivalence]) -> Text {
   var text = "new grades: {school.new_grades.join(", ")}\n"
@@ -138,11 +149,12 @@ fn rules_text(school: School, skills: [Equivalence]) -> Text {
   text.add("stale after: {school.stale_after} days\nexpired after: {school.expired_after} days\n")
   for at, skill in skills {
     text.add("new skill: S{at}\n")
-    for ways in skill.needs() {
+    for ways in skill.needs(school) {
       for place, way in ways {
         names = way.skills.map(old => "{old.name}") + way.conditions.map(each => "{each.name}")
         if place > 0 { text.add("or ") }
         text.add("one lesson with: {names.join(", ")}\n")
+        if way.limit is some(limit) { text.add("worth at most: {school.new_grades[limit - 1]}\n") }
       }
     }
   }
@@ -246,7 +258,10 @@ fn highest(
   accepts: fn(Row, Wanted, Int) -> Bool,
 ) -> Int {
   for level in reverse 1..school.new_grades.size + 1 {
-    if needs.all(ways => ways.any(way => own.any(row => accepts(row, way, level)))) { return level }
+    allowed = needs.map(ways => ways.filter(way => way.allows(level)))
+    if allowed.all(ways => ways.any(way => own.any(row => accepts(row, way, level)))) {
+      return level
+    }
   }
 
   0
@@ -401,19 +416,19 @@ fn expect_reasons(reasons: [Reason], due: [Cause]) {
   expect told == reasons.size
 }
 
-fn Equivalence.drawn_on(self) -> List<Skill> {
-  @needs().flat_map(ways => ways.flat_map(way => way.skills))
+fn Equivalence.drawn_on(self, school: School) -> List<Skill> {
+  @needs(school).flat_map(ways => ways.flat_map(way => way.skills))
 }
 
 // Returns a learner's best mark in an old skill, or none if they have no mark in it.
-fn achievement(own: [Row], old: Skill, skills: [Equivalence]) -> Achievement? {
+fn achievement(own: [Row], old: Skill, school: School, skills: [Equivalence]) -> Achievement? {
   best = try own.filter_map(row => row.grades[Int(old)]?.rank).max()
   last = latest(own.filter(row => row.grades[Int(old)]?.rank == best), own)
   row = try last.min_by(each => each.label)
 
   var wanted_by = List<Text>()
   for at, skill in skills {
-    if skill.drawn_on().has(old) { wanted_by.push("S{at}") }
+    if skill.drawn_on(school).has(old) { wanted_by.push("S{at}") }
   }
 
   grade = try row.grades[Int(old)]?.name
@@ -427,26 +442,26 @@ fn expect_as_modeled(found: Progress, rows: [Row], school: School, skills: [Equi
   var expected = Progress { learner: found.learner }, counted = List<Skill>()
   for at, skill in skills {
     name = "S{at}"
-    if not skill.drawn_on().any(old => marked.has(old)) {
+    if not skill.drawn_on(school).any(old => marked.has(old)) {
       expected.no_evidence.push(name)
       continue
     }
 
-    level = level_now(own, skill.needs(), school)
-    peak = level_once(own, skill.needs(), school)
+    level = level_now(own, skill.needs(school), school)
+    peak = level_once(own, skill.needs(school), school)
     if level == 0 or level < peak {
       reasons = found.reassess.first_where(item => item.skill == name)?.reasons else []
       expect not reasons.is_empty()
       expect_reasons(
         reasons,
-        skill.needs().flat_map(ways => need_causes(own, ways, max(peak, 1), school)),
+        skill.needs(school).flat_map(ways => need_causes(own, ways, max(peak, 1), school)),
       )
       expected.reassess.push(Reassessment { skill: name, reasons })
     }
 
     if level == 0 { continue }
     var evidence = List<Evidence>()
-    for ways in skill.needs() {
+    for ways in skill.needs(school) {
       (way, row) = used_way(own, ways, school)
       expect row.justifies(own, way, level, school)
       evidence.push(row.as_evidence(way))
@@ -457,7 +472,7 @@ fn expect_as_modeled(found: Progress, rows: [Row], school: School, skills: [Equi
   }
 
   uncounted = Skill.all.filter(old => not counted.has(old))
-  expected.unused = uncounted.filter_map(old => achievement(own, old, skills))
+  expected.unused = uncounted.filter_map(old => achievement(own, old, school, skills))
   expect found == expected
 }
 

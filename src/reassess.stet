@@ -18,7 +18,7 @@ spec fn showed(lesson: Lesson, way: Way, level: Int) -> Bool {
 
 spec fn once_showed(lessons: [Lesson], need: Need, level: Int) -> Bool {
   any way in need.ways {
-    any lesson in lessons { showed(lesson, way, level) }
+    way.allows(level) and any lesson in lessons { showed(lesson, way, level) }
   }
 }
 
@@ -242,12 +242,16 @@ fn peak_lesson(lessons: [Lesson], way: Way, top: Level) -> read Lesson? {
   lessons[try peak]
 }
 
+// The best that the way once showed, within its limit.
 fn peak_level(lessons: [Lesson], way: Way, top: Level) -> Level {
   claim result <= top
+  claim way.allows(result)
   claim result == 0 or any lesson in lessons { showed(lesson, way, result) }
-  claim result == top or every lesson in lessons { not showed(lesson, way, result + 1) }
+  claim result == top
+    or not way.allows(result + 1)
+    or every lesson in lessons { not showed(lesson, way, result + 1) }
 
-  shown_level(peak_lesson(lessons, way, top) else return 0, way, top)
+  way.held_to_limit(shown_level(peak_lesson(lessons, way, top) else return 0, way, top))
 }
 
 // The best that any of the need's ways once showed.

@@ -68,3 +68,14 @@ test "a fall is counted from the last lesson at the best level" {
   expect explain(day)
     == ["setback: junctions fell from 3 in lesson 3 (2027-01-06) to 1 in lesson 4 (2027-01-06)"]
 }
+
+test "a limited way is explained only if it once showed the grade within its limit" {
+  ways: List<Way> = [
+    Way { skills: ["reversing"], conditions: [], limit: 1 },
+    night_junctions.needs[0].ways[0],
+  ]
+  skill = NewSkill { name: "Turning", needs: [Need { ways }] }
+  turned = lesson(300, [("reversing", 3)])
+  expect reasons([turned], skill, weighing).map(reason => reason.kind) == [:expired]
+  expect reasons([turned, at_night(101, 3)], skill, weighing).map(reason => reason.kind) == [:stale]
+}

@@ -41,7 +41,14 @@ pub table Heading | is_required: Bool {
 }
 
 // A way to meet a need: old skills and conditions that all have to be found in one lesson.
-pub data Way { skills: List<Text>, conditions: List<Text> }
+pub data Way { skills: List<Text>, conditions: List<Text>, limit: Limit? = none }
+
+// The most that a way can be worth, which is always a grade.
+pub type Limit = Level where it >= 1
+
+pub spec fn Way.allows(self, level: Int) -> Bool { level <= (@limit else level) }
+
+pub fn Way.held_to_limit(self, level: Level) -> Level { min(level, @limit else level) }
 
 pub fn Way.is_met_by(self, lesson: Lesson) -> Bool {
   @skills.all(skill => lesson.assesses(skill))
