@@ -820,3 +820,106 @@ test "mistakes in the ways are reported, and no records are printed" with scenar
   sheet = "learner,lesson,date,conditions,bay park\nAnn,1,2026-11-02,after dark,5"
   with_ways(skills, sheet, () => { expect run_command(command) == refused(1, [message]) })
 }
+
+test "ways aren't mixed, and a limited one gives part credit" with scenarios {
+  skills = """
+    old skills: junctions, roundabouts
+    new skill: Poor visibility
+      one lesson with: junctions, after dark
+      or one lesson with: roundabouts, rain
+    new skill: Night junctions
+      one lesson with: junctions, after dark
+      or one lesson with: junctions
+        worth at most: Learning
+    """
+  sheet = """
+    learner,lesson,date,conditions,junctions,roundabouts
+    Ann,1,2026-11-02,rain,5,
+    Ann,2,2026-11-09,after dark,,5
+    Bob,1,2026-11-02,rain,,4
+    Cy,1,2026-11-02,after dark,5,
+    Cy,2,2026-11-09,,3,
+    """
+  learners = """
+    Ann
+      Credited
+        Night junctions: Learning
+          lesson 1 (2026-11-02): junctions marked 5
+      To reassess
+        Poor visibility
+          no one lesson has junctions and after dark
+          no one lesson has roundabouts and rain
+        Night junctions
+          a lesson with junctions is worth at most Learning
+      Counts toward nothing
+        roundabouts: at best 5, in lesson 2 (2026-11-09)
+          only used by what isn't credited: Poor visibility
+
+    Bob
+      Credited
+        Poor visibility: Practising
+          lesson 1 (2026-11-02): roundabouts marked 4, rain
+      No evidence on the cards
+        Night junctions
+
+    Cy
+      Credited
+        Poor visibility: Practising
+          lesson 1 (2026-11-02): junctions marked 5, after dark
+        Night junctions: Practising
+          lesson 1 (2026-11-02): junctions marked 5, after dark
+      To reassess
+        Poor visibility
+          junctions fell from 5 in lesson 1 (2026-11-02) to 3 in lesson 2 (2026-11-09)
+        Night junctions
+          junctions fell from 5 in lesson 1 (2026-11-02) to 3 in lesson 2 (2026-11-09)
+    """
+  expect_ways_report(skills, sheet, learners)
+}
+
+test "a need's only way can have a limit, which is a reason if it's the grade" with scenarios {
+  skills = """
+    old skills: turn in the road
+    new skill: Turning round
+      one lesson with: turn in the road
+        worth at most: Practising
+    """
+  sheet = """
+    learner,lesson,date,conditions,turn in the road
+    Ann,1,2026-11-02,,5
+    Bob,1,2026-05-04,,5
+    Cy,1,2026-05-04,,4
+    Di,1,2026-11-02,,2
+    """
+  learners = """
+    Ann
+      Credited
+        Turning round: Practising
+          lesson 1 (2026-11-02): turn in the road marked 5
+      To reassess
+        Turning round
+          a lesson with turn in the road is worth at most Practising
+
+    Bob
+      Credited
+        Turning round: Practising
+          lesson 1 (2026-05-04): turn in the road marked 5
+      To reassess
+        Turning round
+          a lesson with turn in the road is worth at most Practising
+
+    Cy
+      Credited
+        Turning round: Learning
+          lesson 1 (2026-05-04): turn in the road marked 4
+      To reassess
+        Turning round
+          lesson 1 (2026-05-04), the last with turn in the road, is over 180 days old
+
+    Di
+      Credited
+        Turning round: Learning
+          lesson 1 (2026-11-02): turn in the road marked 2
+    """
+  expect_ways_report(skills, sheet, learners)
+}

@@ -1,7 +1,8 @@
 // A learner's record on the new syllabus.
 import json { Json }
 import time { Date }
-import ./credit { credit, earns, justifies, shows_together }
+import ./caveats { caveats }
+import ./credit { Credit, credit, earns, justifies, shows_together }
 import ./history { Learner, Lesson, turns_follow_numbers, was_marked }
 import ./reassess { Reason, falls_short, is_true }
 import ./syllabus { NewSkill, Syllabus, Way, Weighing }
@@ -10,7 +11,8 @@ import ./unused { Achievement, is_best_mark }
 pub data Records { as_of: Date, learners: List<Progress> }
 pub Records is Json
 
-// A skill that's credited below what the learner once showed is in `reassess` too.
+// A skill that's credited below what the learner once showed, or with a caveat, is in `reassess`
+// too.
 pub data Progress {
   learner: Text,
   credited: List<Credited> = [],
@@ -142,9 +144,12 @@ fn progress(learner: Learner, syllabus: Syllabus, today: Date) -> Progress {
       continue
     }
 
-    if record(lessons, skill, syllabus, today) is some(credited) { found.credited.push(credited) }
+    var reasons = reassess.reasons(lessons, skill, syllabus.weighing(today))
+    if credit(lessons, skill, syllabus.weighing(today)) is some(given) {
+      found.credited.push(record(lessons, skill, given, syllabus, today))
+      reasons.append(caveats(skill, given, syllabus.new_grades))
+    }
 
-    reasons = reassess.reasons(lessons, skill, syllabus.weighing(today))
     if not reasons.is_empty() {
       found.reassess.push(Reassessment { skill: skill.name, reasons })
     }
@@ -209,25 +214,22 @@ spec fn is_true_credit(
   }
 }
 
-fn record(lessons: [Lesson], skill: NewSkill, syllabus: Syllabus, today: Date) -> Credited? {
-  claim (result is not none)
-    == (skill.needs.size > 0 and earns(lessons, skill, syllabus.weighing(today), 1))
-  claim if result is some(written) { is_true_credit(written, lessons, skill, syllabus, today) }
+fn record(
+  lessons: [Lesson],
+  skill: NewSkill,
+  given: Credit,
+  syllabus: Syllabus,
+  today: Date,
+) -> Credited {
+  proved require credit(lessons, skill, syllabus.weighing(today)) == given
+  claim is_true_credit(result, lessons, skill, syllabus, today)
 
   // The record names the grade and the lessons that `credit` chose.
-  spec decision = credit(lessons, skill, syllabus.weighing(today))
-  claim (result is none) == (decision is none)
-  claim if result is some(written) and decision is some(given) {
-    written.skill == skill.name
-      and written.grade == syllabus.new_grades[given.level - 1]
-      and written.evidence.size == given.choices.size
-      and every at, found in given.choices {
-        written.evidence[at].lesson == lessons[found.lesson].label
-          and written.evidence[at].date == lessons[found.lesson].date
-      }
+  claim result.grade == syllabus.new_grades[given.level - 1]
+  claim result.evidence.size == given.choices.size and every at, choice in given.choices {
+    quotes(result.evidence[at], lessons[choice.lesson], skill.needs[at].ways[choice.way])
   }
 
-  given = try credit(lessons, skill, syllabus.weighing(today))
   Credited {
     skill: skill.name,
     grade: syllabus.grade_name(given.level),

@@ -403,6 +403,18 @@ fn need_causes(own: [Row], ways: [Wanted], goal: Int, school: School) -> List<Ca
   told.flat_map(way => causes(own, way, goal, school))
 }
 
+// Returns what a need has to say about a skill that's credited at `level`.
+fn need_caveats(own: [Row], ways: [Wanted], level: Int, school: School) -> List<Cause> {
+  (used, _) = used_way(own, ways, school)
+  var found = List<Cause>()
+  if used.limit == level and level != school.new_grades.size {
+    wording = "a lesson with {used.listed()} is worth at most {school.new_grades[level - 1]}"
+    found.push(Cause { kind: :limit, wordings: [wording] })
+  }
+
+  found
+}
+
 // Each reason is true and in its place, none is missing, and none is given twice.
 fn expect_reasons(reasons: [Reason], due: [Cause]) {
   for reason in reasons { expect reasons.count(other => other == reason) == 1 }
@@ -447,21 +459,26 @@ fn expect_as_modeled(found: Progress, rows: [Row], school: School, skills: [Equi
       continue
     }
 
-    level = level_now(own, skill.needs(school), school)
-    peak = level_once(own, skill.needs(school), school)
-    if level == 0 or level < peak {
+    needs = skill.needs(school)
+    level = level_now(own, needs, school)
+    peak = level_once(own, needs, school)
+    due_caveats = if level == 0 {
+      List<Cause>()
+    } else {
+      needs.flat_map(ways => need_caveats(own, ways, level, school))
+    }
+
+    if level == 0 or level < peak or not due_caveats.is_empty() {
       reasons = found.reassess.first_where(item => item.skill == name)?.reasons else []
       expect not reasons.is_empty()
-      expect_reasons(
-        reasons,
-        skill.needs(school).flat_map(ways => need_causes(own, ways, max(peak, 1), school)),
-      )
+      shortfalls = needs.flat_map(ways => need_causes(own, ways, max(peak, 1), school))
+      expect_reasons(reasons, shortfalls + due_caveats)
       expected.reassess.push(Reassessment { skill: name, reasons })
     }
 
     if level == 0 { continue }
     var evidence = List<Evidence>()
-    for ways in skill.needs(school) {
+    for ways in needs {
       (way, row) = used_way(own, ways, school)
       expect row.justifies(own, way, level, school)
       evidence.push(row.as_evidence(way))

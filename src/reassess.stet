@@ -6,7 +6,7 @@ import ./credit {
 import ./history { DatedMark, Lesson, Level, Mark, cite, marks_in, precedes }
 import ./syllabus { Need, NewSkill, Way, Weighing }
 
-pub type Kind = never_assessed | never_together | too_low | setback | stale | expired
+pub type Kind = never_assessed | never_together | too_low | setback | stale | expired | limit
 pub data Reason { kind: Kind, detail: Text }
 
 // On its day, this lesson met the way with no mark below `level`.
@@ -117,7 +117,7 @@ spec fn was_last_met(
   }
 }
 
-// What the reason says of this way is so.
+// The reason is for falling short, and what it says of this way is so.
 pub spec fn is_true(reason: Reason, lessons: [Lesson], way: Way, weighing: Weighing) -> Bool {
   match reason.kind {
     :never_assessed => any skill in way.skills {
@@ -134,6 +134,7 @@ pub spec fn is_true(reason: Reason, lessons: [Lesson], way: Way, weighing: Weigh
     )
     :expired =>
       was_last_met(reason.detail, lessons, way, weighing.today, weighing.expired_after_days, none)
+    :limit => false
   }
 }
 
