@@ -923,3 +923,84 @@ test "a need's only way can have a limit, which is a reason if it's the grade" w
     """
   expect_ways_report(skills, sheet, learners)
 }
+
+test "a lower latest mark in another way is a reason, unless it's known to be earlier"
+    with scenarios {
+  sheet = """
+    learner,lesson,date,conditions,bay park,parallel park,turn in the road,mirrors
+    Ann,1,2026-11-02,,5,,,
+    Ann,3,2026-12-14,,,2,,
+    Bob,1,2026-11-02,,,2,,
+    Bob,2,2026-11-09,,5,,,
+    Cy,1,2026-11-02,,5,,,
+    Cy,2,2026-11-09,,,,2,
+    Cy,3,2026-11-16,,,,5,
+    Di,am,2026-11-02,,,2,,
+    Di,pm,2026-11-02,,5,3,,
+    """
+  learners = """
+    Ann
+      Credited
+        Reversing: Test ready
+          lesson 1 (2026-11-02): bay park marked 5
+      To reassess
+        Reversing
+          parallel park was marked 2 in lesson 3 (2026-12-14), but the grade rests on bay park
+      Counts toward nothing
+        parallel park: at best 2, in lesson 3 (2026-12-14)
+          another way was used for: Reversing
+
+    Bob
+      Credited
+        Reversing: Test ready
+          lesson 2 (2026-11-09): bay park marked 5
+      Counts toward nothing
+        parallel park: at best 2, in lesson 1 (2026-11-02)
+          another way was used for: Reversing
+
+    Cy
+      Credited
+        Reversing: Test ready
+          lesson 1 (2026-11-02): bay park marked 5
+      Counts toward nothing
+        turn in the road: at best 5, in lesson 3 (2026-11-16)
+          another way was used for: Reversing
+
+    Di
+      Credited
+        Reversing: Test ready
+          lesson pm (2026-11-02): bay park marked 5
+      To reassess
+        Reversing
+          parallel park was marked 2 in lesson am (2026-11-02), but the grade rests on bay park
+      Counts toward nothing
+        parallel park: at best 3, in lesson pm (2026-11-02)
+          another way was used for: Reversing
+    """
+  expect_ways_report(reversing, sheet, learners)
+}
+
+test "in the JSON, a limit and another way follow the other reasons" with scenarios {
+  sheet = """
+    learner,lesson,date,conditions,bay park,parallel park,turn in the road,mirrors
+    Ann,1,2026-11-02,,5,,,
+    Ann,2,2026-11-09,,,,5,
+    Ann,3,2026-11-16,,1,,,
+    """
+  expected = `{"as_of":"2027-01-07","learners":[{"learner":"Ann",`
+    + `"credited":[{"skill":"Reversing","grade":"Learning","evidence":[`
+    + `{"lesson":"2","date":"2026-11-09","conditions":[],`
+    + `"marks":[{"skill":"turn in the road","grade":"5"}]}]}],`
+    + `"reassess":[{"skill":"Reversing","reasons":[{"kind":"setback","detail":`
+    + `"bay park fell from 5 in lesson 1 (2026-11-02) to 1 in lesson 3 (2026-11-16)"},`
+    + `{"kind":"limit","detail":"a lesson with turn in the road is worth at most Learning"},`
+    + `{"kind":"other_way","detail":`
+    + `"bay park was marked 1 in lesson 3 (2026-11-16), but the grade rests on turn in the road"}]}],`
+    + `"no_evidence":[],`
+    + `"unused":[{"skill":"bay park","grade":"5","lesson":"1","date":"2026-11-02",`
+    + `"wanted_by":["Reversing"]}]}]}`
+  with_ways(reversing, sheet, () => {
+    stdout = json.pretty(expected) + "\n"
+    expect run_command("{command} --format json") == CommandResult { stdout }
+  })
+}

@@ -147,7 +147,7 @@ fn progress(learner: Learner, syllabus: Syllabus, today: Date) -> Progress {
     var reasons = reassess.reasons(lessons, skill, syllabus.weighing(today))
     if credit(lessons, skill, syllabus.weighing(today)) is some(given) {
       found.credited.push(record(lessons, skill, given, syllabus, today))
-      reasons.append(caveats(skill, given, syllabus.new_grades))
+      reasons.append(caveats(lessons, skill, given, syllabus.new_grades))
     }
 
     if not reasons.is_empty() {

@@ -405,11 +405,22 @@ fn need_causes(own: [Row], ways: [Wanted], goal: Int, school: School) -> List<Ca
 
 // Returns what a need has to say about a skill that's credited at `level`.
 fn need_caveats(own: [Row], ways: [Wanted], level: Int, school: School) -> List<Cause> {
-  (used, _) = used_way(own, ways, school)
+  (used, support) = used_way(own, ways, school)
   var found = List<Cause>()
   if used.limit == level and level != school.new_grades.size {
     wording = "a lesson with {used.listed()} is worth at most {school.new_grades[level - 1]}"
     found.push(Cause { kind: :limit, wordings: [wording] })
+  }
+
+  for old in ways.flat_map(way => way.skills).filter(each => not used.skills.has(each)) {
+    last = latest(own.filter(row => row.level(old) is not none), own)
+    row = last.min_by(each => (each.grades[Int(old)]?.rank else 0, each.label)) else continue
+    mark = row.grades[Int(old)] else panic("the lesson has a mark in that skill")
+    if mark.level < level and not row.precedes(support, own) {
+      marked = "{old.name} was marked {mark.name} in {row.cited()}"
+      wording = "{marked}, but the grade rests on {used.listed()}"
+      found.push(Cause { kind: :other_way, wordings: [wording] })
+    }
   }
 
   found

@@ -6,7 +6,16 @@ import ./credit {
 import ./history { DatedMark, Lesson, Level, Mark, cite, marks_in, precedes }
 import ./syllabus { Need, NewSkill, Way, Weighing }
 
-pub type Kind = never_assessed | never_together | too_low | setback | stale | expired | limit
+pub type Kind =
+  | never_assessed
+  | never_together
+  | too_low
+  | setback
+  | stale
+  | expired
+  | limit
+  | other_way
+
 pub data Reason { kind: Kind, detail: Text }
 
 // On its day, this lesson met the way with no mark below `level`.
@@ -134,7 +143,7 @@ pub spec fn is_true(reason: Reason, lessons: [Lesson], way: Way, weighing: Weigh
     )
     :expired =>
       was_last_met(reason.detail, lessons, way, weighing.today, weighing.expired_after_days, none)
-    :limit => false
+    :limit | :other_way => false
   }
 }
 
