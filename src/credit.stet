@@ -137,7 +137,7 @@ pub proof fn expired_lesson_earns_nothing(lessons: [Lesson], skill: NewSkill, we
 
 // Returns the way that's worth most, or none if no lesson meets any. A tie goes to the way whose
 // lesson is known to be later, and then to the first written.
-pub fn choose(lessons: [Lesson], need: Need, weighing: Weighing) -> Choice? {
+fn choose(lessons: [Lesson], need: Need, weighing: Weighing) -> Choice? {
   claim if result is some(choice) { is_supported(choice, lessons, need, weighing) }
   claim not reaches(lessons, need, weighing, (result?.level else 0) + 1)
 

@@ -1,8 +1,6 @@
 // Explains why a skill has no credit, or less than the learner once showed.
 import time { Date }
-import ./credit {
-  Support, choose, earns, is_last_to_meet, justifies, reaches, shows_together, support,
-}
+import ./credit { Support, earns, is_last_to_meet, justifies, reaches, shows_together, support }
 import ./history { DatedMark, Lesson, Level, Mark, cite, marks_in, precedes }
 import ./syllabus { Need, NewSkill, Way, Weighing }
 
@@ -157,8 +155,9 @@ pub fn reasons(lessons: [Lesson], skill: NewSkill, weighing: Weighing) -> List<R
     }
   }
 
-  peaks = skill.needs.map(need => need_peak(lessons, need, weighing.top))
-  target = max(peaks.min() else return [], 1)
+  peaks = skill.needs.map(need => need.ways.map(way => peak_level(lessons, way, weighing.top)))
+  shown = peaks.map(levels => levels.max() else panic("a need has a way"))
+  target = max(shown.min() else return [], 1)
 
   prove falls_short(lessons, skill, weighing) == not earns(lessons, skill, weighing, target)
 
@@ -167,32 +166,40 @@ pub fn reasons(lessons: [Lesson], skill: NewSkill, weighing: Weighing) -> List<R
     invariant all.is_empty()
       == every earlier in skill.needs[..done] { reaches(lessons, earlier, weighing, target) }
 
-    if choose(lessons, need, weighing) is some(choice) and choice.level >= target { continue }
-
     // Two ways can share a lesson or a setback.
-    for reason in why_short(lessons, need, target, weighing) { all.push_unique(reason) }
+    for reason in why_short(lessons, need, peaks[done], target, weighing) {
+      all.push_unique(reason)
+    }
   }
 
   all
 }
 
-// Explains each way that once showed the target, or every way if none ever earned a grade.
-fn why_short(lessons: [Lesson], need: Need, target: Level, weighing: Weighing) -> List<Reason> {
-  proved require 1 <= target <= weighing.top and not reaches(lessons, need, weighing, target)
-  proved require target == 1 or once_showed(lessons, need, target)
-  claim not result.is_empty()
+// Explains each way that once showed the target, or every way if none ever earned a grade. Returns
+// nothing if a way is still worth the target. `peaks` has what each way once showed.
+fn why_short(
+  lessons: [Lesson],
+  need: Need,
+  peaks: [Level],
+  target: Level,
+  weighing: Weighing,
+) -> List<Reason> {
+  proved require 1 <= target <= weighing.top
+  proved require peaks == need.ways.map(way => peak_level(lessons, way, weighing.top))
+  proved require target == 1 or peaks.any(peak => peak >= target)
+  claim result.is_empty() == reaches(lessons, need, weighing, target)
   claim every reason in result {
     any way in need.ways { is_true(reason, lessons, way, weighing) }
   }
 
-  peaks = need.ways.map(way => peak_level(lessons, way, weighing.top))
   was_graded = peaks.any(peak => peak > 0)
-
   var found = List<Reason>()
   for at, way in need.ways {
+    // A way is never worth more than it once showed, so one that's skipped can't meet the target.
     if was_graded and peaks[at] < target { continue }
     match support(lessons, way, weighing) {
       none => found.push(why_unmet(lessons, way))
+      some(best) if best.level >= target => return []
       some(best) => found.append(why_lower(lessons, way, best, target, weighing))
     }
   }
@@ -262,15 +269,6 @@ fn peak_level(lessons: [Lesson], way: Way, top: Level) -> Level {
     or every lesson in lessons { not showed(lesson, way, result + 1) }
 
   way.held_to_limit(shown_level(peak_lesson(lessons, way, top) else return 0, way, top))
-}
-
-// The best that any of the need's ways once showed.
-fn need_peak(lessons: [Lesson], need: Need, top: Level) -> Level {
-  claim result <= top
-  claim result == 0 or once_showed(lessons, need, result)
-  claim result == top or not once_showed(lessons, need, result + 1)
-
-  need.ways.map(way => peak_level(lessons, way, top)).max() else panic("a need has a way")
 }
 
 fn why_unmet(lessons: [Lesson], way: Way) -> Reason {
