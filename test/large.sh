@@ -1,6 +1,6 @@
 #!/bin/sh
 # Carries 2,000 learners with 100 lessons each onto 40 skills, and then one learner with 20,000,
-# first over a year and then in one day.
+# first over a year and then in one day. Last, it carries the 2,000 with three ways to each need.
 set -e
 
 awk 'BEGIN {
@@ -49,3 +49,15 @@ sed 's/2026-..-../2026-12-01/' one.csv > day.csv
 "$PROGRAM" rules.txt day.csv --as-of 2027-01-07 > day.txt 2> warnings.txt
 test "$(grep -c 'fell from 2 in lesson 1999[0-4] .* to 1 in lesson 1999[5-9] ' day.txt)" = 80
 test ! -s warnings.txt
+
+# Every way has fallen to Learning, so the one with the latest lesson is used. Its limit is a reason
+# too, and so is the setback of the way that has no limit.
+awk '!/^one lesson with/ { print }
+/^new skill/ {
+  print "one lesson with: old " $4 ", dark"
+  for (i = 1; i <= 2; i++) print "or one lesson with: old " ($4 + i) % 40 "\nworth at most: Learning"
+}' rules.txt > ways.txt
+"$PROGRAM" ways.txt school.csv --as-of 2027-01-07 --format json --out ways.json 2> warnings.txt
+test "$(grep -c '"grade": "Learning"' ways.json)" = 80000
+test "$(grep -c '"kind": "setback"' ways.json)" = 80000
+test "$(grep -c '"kind": "limit"' ways.json)" = 80000
