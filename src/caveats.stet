@@ -1,48 +1,278 @@
 // Finds the reasons to reassess a credited skill that don't change its grade.
-import ./credit { Choice, Credit }
-import ./history { DatedMark, Lesson, Level, cite, marks_in }
-import ./reassess { Reason }
-import ./syllabus { Need, NewSkill }
+import ./credit { Choice, Credit, credit, latest_mark_is_never_overruled }
+import ./history { DatedMark, Lesson, Level, Mark, cite, marks_in, precedes, was_marked }
+import ./reassess { Reason, quoted }
+import ./syllabus { Need, NewSkill, Way, Weighing }
+
+part proofs/caveats
+
+// The grade is below the top, and is the limit of the way that's used.
+spec fn is_at_limit(used: Way, level: Int, grades: [Text]) -> Bool {
+  1 <= level < grades.size and used.limit is some(limit) and limit == level
+}
+
+// The wordings are written out again here, so that a slip in the code's can't change these.
+spec fn spelling(way: Way) -> [u8] { (way.skills + way.conditions).join(" and ").bytes }
+
+spec fn tells_limit(reason: Reason, used: Way, level: Int, grades: [Text]) -> Bool {
+  is_at_limit(used, level, grades)
+    and reason.kind is :limit
+    and reason.detail
+      == "a lesson with ".bytes
+        + spelling(used)
+        + " is worth at most ".bytes
+        + grades[level - 1].bytes
+}
+
+// No mark in this one's skill is known to be later, and none that may be is worth less.
+spec fn is_latest(mark: Mark, lesson: Lesson, lessons: [Lesson]) -> Bool {
+  every other in lessons {
+    every rival in other.marks {
+      if rival.skill == mark.skill and not precedes(other, lesson) {
+        not precedes(lesson, other) and mark.grade.level <= rival.grade.level
+      }
+    }
+  }
+}
+
+// The way that's used leaves out this old skill. One of its latest marks is worth less than
+// `level`, and may have come after the supporting lesson.
+spec fn is_passed_over(
+  skill: Text,
+  lessons: [Lesson],
+  used: Way,
+  support: Lesson,
+  level: Int,
+) -> Bool {
+  not used.skills.has(skill) and any lesson in lessons {
+    not precedes(lesson, support)
+      and (any mark in lesson.marks { mark.skill == skill and mark.grade.level < level })
+      and every other in lessons {
+        every mark in other.marks { not (mark.skill == skill and precedes(lesson, other)) }
+      }
+  }
+}
+
+// The reason quotes the latest mark in this old skill, and names the way that's used.
+spec fn tells_latest(reason: Reason, skill: Text, lessons: [Lesson], used: Way) -> Bool {
+  reason.kind is :other_way and any lesson in lessons {
+    any mark in lesson.marks {
+      mark.skill == skill
+        and is_latest(mark, lesson, lessons)
+        and reason.detail
+          == skill.bytes
+            + " was marked ".bytes
+            + quoted(mark, lesson)
+            + ", but the grade rests on ".bytes
+            + spelling(used)
+    }
+  }
+}
+
+spec fn is_true_of_need(
+  reason: Reason,
+  lessons: [Lesson],
+  need: Need,
+  choice: Choice,
+  level: Int,
+  grades: [Text],
+) -> Bool {
+  need.ways.get(choice.way) is some(used)
+    and lessons.get(choice.lesson) is some(support)
+    and (tells_limit(reason, used, level, grades) or any way in need.ways {
+      any skill in way.skills {
+        is_passed_over(skill, lessons, used, support, level)
+          and tells_latest(reason, skill, lessons, used)
+      }
+    })
+}
+
+// Rule 13. The reasons tell of a limit that's the grade, and of each old skill that's passed over.
+spec fn covers_need(
+  reasons: [Reason],
+  lessons: [Lesson],
+  need: Need,
+  choice: Choice,
+  level: Int,
+  grades: [Text],
+) -> Bool {
+  need.ways.get(choice.way) is some(used)
+    and lessons.get(choice.lesson) is some(support)
+    and (not is_at_limit(used, level, grades)
+      or any reason in reasons { tells_limit(reason, used, level, grades) })
+    and every way in need.ways {
+      every skill in way.skills {
+        if is_passed_over(skill, lessons, used, support, level) {
+          any reason in reasons { tells_latest(reason, skill, lessons, used) }
+        }
+      }
+    }
+}
+
+pub spec fn is_true_caveat(
+  reason: Reason,
+  lessons: [Lesson],
+  skill: NewSkill,
+  given: Credit,
+  grades: [Text],
+) -> Bool {
+  opaque
+  given.choices.size == skill.needs.size and any at, need in skill.needs {
+    is_true_of_need(reason, lessons, need, given.choices[at], given.level, grades)
+  }
+}
+
+pub spec fn has_every_caveat(
+  reasons: [Reason],
+  lessons: [Lesson],
+  skill: NewSkill,
+  given: Credit,
+  grades: [Text],
+) -> Bool {
+  opaque
+  given.choices.size == skill.needs.size and every at, need in skill.needs {
+    covers_need(reasons, lessons, need, given.choices[at], given.level, grades)
+  }
+}
 
 // `grades` has the names of the new grades, lowest first.
 pub fn caveats(lessons: [Lesson], skill: NewSkill, given: Credit, grades: [Text]) -> List<Reason> {
+  proved require given.choices.size == skill.needs.size and every at, choice in given.choices {
+    choice.way < skill.needs[at].ways.size and choice.lesson < lessons.size
+  }
+
+  claim every reason in result { is_true_caveat(reason, lessons, skill, given, grades) }
+  claim has_every_caveat(result, lessons, skill, given, grades)
+  claim result.is_empty() == has_every_caveat([], lessons, skill, given, grades)
+
   var all = List<Reason>()
-  for at, need in skill.needs {
-    used = need.ways[given.choices[at].way]
-    if given.level < grades.size and used.limit == given.level {
-      detail = "a lesson with {used.spelled_out()} is worth at most {grades[given.level - 1]}"
-      all.push_unique(Reason { kind: :limit, detail })
+  for done, need in skill.needs {
+    invariant every reason in all { is_true_caveat(reason, lessons, skill, given, grades) }
+    invariant every at in 0..done {
+      covers_need(all, lessons, skill.needs[at], given.choices[at], given.level, grades)
     }
 
-    for reason in other_ways(lessons, need, given.choices[at], given.level) {
+    found = need_caveats(lessons, need, given.choices[done], given.level, grades)
+    prove every reason in found { is_true_caveat(reason, lessons, skill, given, grades) } by {
+      unfold is_true_caveat(reason, lessons, skill, given, grades)
+    }
+
+    spec before = all
+    for at, reason in found {
+      invariant every earlier in before { all.has(earlier) }
+      invariant every earlier in found[..at] { all.has(earlier) }
+      invariant every kept in all { before.has(kept) or found.has(kept) }
+
       all.push_unique(reason)
     }
+  }
+
+  prove every reason in all { not has_every_caveat([], lessons, skill, given, grades) } by {
+    true_caveat_is_due(reason, lessons, skill, given, grades)
   }
 
   all
 }
 
-// Names the latest marks that the need's choice passes over, which are worth less than `level`.
-fn other_ways(lessons: [Lesson], need: Need, choice: Choice, level: Level) -> List<Reason> {
-  used = need.ways[choice.way]
-  var found = List<Reason>()
-  for way in need.ways {
-    for skill in way.skills {
-      if used.skills.has(skill) { continue }
-      DatedMark { mark, lesson } = latest_mark(lessons, skill) else continue
-      if mark.grade.level >= level or lesson.is_before(lessons[choice.lesson]) { continue }
+// Nobody is sent out with a grade that their latest mark in any of a need's old skills contradicts,
+// in whichever way, unless that mark came before the need's lesson or a reason quotes it.
+pub proof fn lower_mark_is_never_hidden(
+  lessons: [Lesson],
+  skill: NewSkill,
+  weighing: Weighing,
+  grades: [Text],
+  latest: Lesson,
+  mark: Mark,
+) {
+  require lessons.has(latest), latest.marks.has(mark)
+  require every lesson in lessons {
+    not (precedes(latest, lesson) and lesson.assesses(mark.skill))
+  }
 
-      marked = "{mark.grade.name} in {cite(lesson.label, lesson.date)}"
-      detail = "{skill} was marked {marked}, but the grade rests on {used.spelled_out()}"
-      found.push(Reason { kind: :other_way, detail })
+  claim if credit(lessons, skill, weighing) is some(given) and mark.grade.level < given.level {
+    told = caveats(lessons, skill, given, grades)
+    every at, choice in given.choices {
+      ways = skill.needs[at].ways
+      if any way in ways { way.skills.has(mark.skill) } {
+        precedes(latest, lessons[choice.lesson])
+          or any reason in told { tells_latest(reason, mark.skill, lessons, ways[choice.way]) }
+      }
     }
   }
 
-  found
+  if credit(lessons, skill, weighing) is some(given) and mark.grade.level < given.level {
+    latest_mark_is_never_overruled(lessons, skill, weighing, latest, mark)
+    told = caveats(lessons, skill, given, grades)
+    prove every at, choice in given.choices {
+      covers_need(told, lessons, skill.needs[at], choice, given.level, grades)
+    } by {
+      unfold has_every_caveat(told, lessons, skill, given, grades)
+    }
+
+    prove every at, choice in given.choices {
+      support = lessons[choice.lesson]
+      precedes(latest, support)
+        or is_passed_over(
+          mark.skill,
+          lessons,
+          skill.needs[at].ways[choice.way],
+          support,
+          given.level,
+        )
+    }
+  }
+}
+
+fn need_caveats(
+  lessons: [Lesson],
+  need: Need,
+  choice: Choice,
+  level: Level,
+  grades: [Text],
+) -> List<Reason> {
+  proved require choice.way < need.ways.size and choice.lesson < lessons.size
+  claim every reason in result {
+    is_true_of_need(reason, lessons, need, choice, level, grades)
+  }
+
+  claim covers_need(result, lessons, need, choice, level, grades)
+
+  used = need.ways[choice.way]
+  var found = List<Reason>()
+  if level < grades.size and used.limit == level {
+    detail = "a lesson with {used.spelled_out()} is worth at most {grades[level - 1]}"
+    found.push(Reason { kind: :limit, detail })
+  }
+
+  support = lessons[choice.lesson]
+  found + need.ways.flat_map(
+    way => way.skills.filter_map(skill => other_way(skill, lessons, used, support, level))
+  )
+}
+
+fn other_way(skill: Text, lessons: [Lesson], used: Way, support: Lesson, level: Level) -> Reason? {
+  claim (result is not none) == is_passed_over(skill, lessons, used, support, level)
+  claim if result is some(reason) { tells_latest(reason, skill, lessons, used) }
+
+  if used.skills.has(skill) { return none }
+  DatedMark { mark, lesson } = try latest_mark(lessons, skill)
+  if mark.grade.level >= level or lesson.is_before(support) { return none }
+
+  marked = "{mark.grade.name} in {cite(lesson.label, lesson.date)}"
+  detail = "{skill} was marked {marked}, but the grade rests on {used.spelled_out()}"
+  Reason { kind: :other_way, detail }
 }
 
 // On a day with no order, this is the lowest.
 fn latest_mark(lessons: [Lesson], skill: Text) -> DatedMark? {
+  claim (result is not none) == was_marked(lessons, skill)
+  claim if result is some(found) {
+    lessons.has(found.lesson)
+      and found.lesson.marks.has(found.mark)
+      and found.mark.skill == skill
+      and is_latest(found.mark, found.lesson, lessons)
+  }
+
   marks_in(lessons, [skill])
     .max_by(dated => (dated.lesson.when(), -dated.mark.grade.level, -dated.mark.grade.rank))
 }

@@ -1,7 +1,6 @@
 import ./credit { credit }
 import ./fixtures { lesson, weighing }
-import ./history { Mark, OldGrade }
-import ./syllabus { Way }
+import ./history { OldGrade }
 
 const bay = Way { skills: ["bay"], conditions: [] }
 const parallel = Way { skills: ["parallel"], conditions: [] }

@@ -65,12 +65,7 @@ pub spec fn earns(lessons: [Lesson], skill: NewSkill, weighing: Weighing, level:
 }
 
 // The chosen way's latest lesson justifies the chosen level, which is within the way's limit.
-pub spec fn is_supported(
-  choice: Choice,
-  lessons: [Lesson],
-  need: Need,
-  weighing: Weighing,
-) -> Bool {
+spec fn is_supported(choice: Choice, lessons: [Lesson], need: Need, weighing: Weighing) -> Bool {
   choice.way < need.ways.size
     and need.ways[choice.way].allows(choice.level)
     and choice.lesson < lessons.size
@@ -78,14 +73,34 @@ pub spec fn is_supported(
     and justifies(lessons, lessons[choice.lesson], need.ways[choice.way], weighing, choice.level)
 }
 
+// Rule 12. No way is worth more than the chosen one. None that's worth as much has a lesson that's
+// known to be later, and any that's written above it has one that's known to be earlier.
+pub spec fn is_best_choice(
+  choice: Choice,
+  lessons: [Lesson],
+  need: Need,
+  weighing: Weighing,
+) -> Bool {
+  is_supported(choice, lessons, need, weighing)
+    and not reaches(lessons, need, weighing, choice.level + 1)
+    and every at, way in need.ways {
+      every lesson in lessons {
+        if way.allows(choice.level) and justifies(lessons, lesson, way, weighing, choice.level) {
+          not precedes(lessons[choice.lesson], lesson)
+            and (at >= choice.way or precedes(lesson, lessons[choice.lesson]))
+        }
+      }
+    }
+}
+
 // Returns the highest grade that the lessons support, or none if they support no grade.
 pub fn credit(lessons: [Lesson], skill: NewSkill, weighing: Weighing) -> Credit? {
-  // Each need is given a way and a lesson that justify the whole grade.
+  // Each need is given its best way, and a lesson that justifies the whole grade.
   claim if result is some(given) {
     given.level >= 1
       and given.choices.size == skill.needs.size > 0
       and every at, choice in given.choices {
-        is_supported(choice, lessons, skill.needs[at], weighing) and given.level <= choice.level
+        is_best_choice(choice, lessons, skill.needs[at], weighing) and given.level <= choice.level
       }
   }
 
@@ -135,14 +150,45 @@ pub proof fn expired_lesson_earns_nothing(lessons: [Lesson], skill: NewSkill, we
   }
 }
 
+// Nobody loses a grade because the school adds ways to its needs, wherever it writes them.
+pub proof fn more_ways_never_lower_a_grade(
+  lessons: [Lesson],
+  skill: NewSkill,
+  widened: NewSkill,
+  weighing: Weighing,
+) {
+  require widened.needs.size == skill.needs.size
+  require every at, need in skill.needs {
+    every way in need.ways { widened.needs[at].ways.has(way) }
+  }
+
+  claim (credit(lessons, skill, weighing)?.level else 0)
+    <= (credit(lessons, widened, weighing)?.level else 0)
+}
+
 // Returns the way that's worth most, or none if no lesson meets any. A tie goes to the way whose
 // lesson is known to be later, and then to the first written.
 fn choose(lessons: [Lesson], need: Need, weighing: Weighing) -> Choice? {
-  claim if result is some(choice) { is_supported(choice, lessons, need, weighing) }
-  claim not reaches(lessons, need, weighing, (result?.level else 0) + 1)
+  claim if result is some(choice) { is_best_choice(choice, lessons, need, weighing) }
+  claim if result is none { not reaches(lessons, need, weighing, 0) }
 
   var best: Choice? = none
   for at, way in need.ways {
+    invariant if best is some(choice) {
+      choice.way < at and is_supported(choice, lessons, need, weighing)
+    }
+
+    invariant every place, earlier in need.ways[..at] {
+      if support(lessons, earlier, weighing) is some(found) {
+        level = earlier.held_to_limit(found.level)
+        best is some(choice)
+          and level <= choice.level
+          and (level < choice.level
+            or (not precedes(lessons[choice.lesson], lessons[found.lesson])
+              and (place >= choice.way or precedes(lessons[found.lesson], lessons[choice.lesson]))))
+      }
+    }
+
     alone = support(lessons, way, weighing) else continue
     (lesson, level) = (alone.lesson, way.held_to_limit(alone.level))
     if best is some(rival)

@@ -1,10 +1,10 @@
 // A learner's record on the new syllabus.
 import json { Json }
 import time { Date }
-import ./caveats { caveats }
+import ./caveats { caveats, caveats_stay_covered, has_every_caveat, is_true_caveat }
 import ./credit { Credit, credit, earns, justifies, shows_together }
 import ./history { Learner, Lesson, turns_follow_numbers, was_marked }
-import ./reassess { Reason, falls_short, is_true }
+import ./reassess { Reason, falls_short, is_true_shortfall }
 import ./syllabus { NewSkill, Syllabus, Way, Weighing }
 import ./unused { Achievement, is_best_mark }
 
@@ -55,29 +55,56 @@ spec fn has_due_credits(
   }
 }
 
+// Each reason is true, of a way or of the credit, and none of the credit's caveats is missing.
 spec fn explains(
-  item: Reassessment,
+  reasons: [Reason],
   lessons: [Lesson],
   skill: NewSkill,
-  weighing: Weighing,
+  syllabus: Syllabus,
+  today: Date,
 ) -> Bool {
-  item.skill == skill.name and item.reasons.size > 0 and every reason in item.reasons {
-    any need in skill.needs {
-      any way in need.ways { is_true(reason, lessons, way, weighing) }
+  opaque
+  weighing = syllabus.weighing(today)
+  decision = credit(lessons, skill, weighing)
+  (every reason in reasons {
+    is_true_shortfall(reason, lessons, skill, weighing)
+      or (decision is some(given)
+        and is_true_caveat(reason, lessons, skill, given, syllabus.new_grades))
+  })
+    and (any reason in reasons { is_true_shortfall(reason, lessons, skill, weighing) })
+      == falls_short(lessons, skill, weighing)
+    and if decision is some(given) {
+      has_every_caveat(reasons, lessons, skill, given, syllabus.new_grades)
+    } else {
+      true
     }
-  }
 }
 
-// Rules 6 and 8. Each skill that was started and falls short is listed once, with true reasons.
+// The skill falls short, or its credit has a caveat.
+spec fn is_in_doubt(lessons: [Lesson], skill: NewSkill, syllabus: Syllabus, today: Date) -> Bool {
+  opaque
+  weighing = syllabus.weighing(today)
+  falls_short(lessons, skill, weighing)
+    or (credit(lessons, skill, weighing) is some(given)
+      and not has_every_caveat([], lessons, skill, given, syllabus.new_grades))
+}
+
+// Rules 6, 8 and 13. Each skill that was started and is in doubt is listed once, with true reasons.
 spec fn has_due_reassessments(
   listed: [Reassessment],
   lessons: [Lesson],
   skills: [NewSkill],
-  weighing: Weighing,
+  syllabus: Syllabus,
+  today: Date,
 ) -> Bool {
-  due = skills.filter(skill => is_started(lessons, skill) and falls_short(lessons, skill, weighing))
-  listed.size == due.size
-    and every at, skill in due { explains(listed[at], lessons, skill, weighing) }
+  due = skills.filter(
+    skill => is_started(lessons, skill) and is_in_doubt(lessons, skill, syllabus, today)
+  )
+  listed.size == due.size and every at, skill in due {
+    listed[at].skill == skill.name
+      and listed[at].reasons.size > 0
+      and explains(listed[at].reasons, lessons, skill, syllabus, today)
+  }
 }
 
 spec fn is_quoted(old_skill: [u8], credited: [Credited]) -> Bool {
@@ -105,7 +132,7 @@ spec fn is_record_of(found: Progress, learner: Learner, syllabus: Syllabus, toda
   lessons = learner.lessons
   found.learner == learner.name
     and has_due_credits(found.credited, lessons, syllabus.skills, syllabus, today)
-    and has_due_reassessments(found.reassess, lessons, syllabus.skills, syllabus.weighing(today))
+    and has_due_reassessments(found.reassess, lessons, syllabus.skills, syllabus, today)
     and found.no_evidence
       == syllabus.skills.filter(skill => not is_started(lessons, skill)).map(skill => skill.name)
     and nothing_vanishes(found, lessons, syllabus)
@@ -132,7 +159,16 @@ fn progress(learner: Learner, syllabus: Syllabus, today: Date) -> Progress {
 
   lessons = learner.lessons
   var found = Progress { learner: learner.name }
-  for skill in syllabus.skills {
+  for done, skill in syllabus.skills {
+    invariant has_due_credits(found.credited, lessons, syllabus.skills[..done], syllabus, today)
+    invariant has_due_reassessments(
+      found.reassess,
+      lessons,
+      syllabus.skills[..done],
+      syllabus,
+      today,
+    )
+
     prove is_started(lessons, skill)
       == lessons.any(lesson => lesson.marks.any(mark => skill.draws_on(mark.skill)))
     prove if skill.needs.size > 0 and earns(lessons, skill, syllabus.weighing(today), 1) {
@@ -144,12 +180,14 @@ fn progress(learner: Learner, syllabus: Syllabus, today: Date) -> Progress {
       continue
     }
 
-    var reasons = reassess.reasons(lessons, skill, syllabus.weighing(today))
-    if credit(lessons, skill, syllabus.weighing(today)) is some(given) {
+    decision = credit(lessons, skill, syllabus.weighing(today))
+    prove (decision is not none)
+      == (skill.needs.size > 0 and earns(lessons, skill, syllabus.weighing(today), 1))
+    if decision is some(given) {
       found.credited.push(record(lessons, skill, given, syllabus, today))
-      reasons.append(caveats(lessons, skill, given, syllabus.new_grades))
     }
 
+    reasons = doubts(lessons, skill, decision, syllabus, today)
     if not reasons.is_empty() {
       found.reassess.push(Reassessment { skill: skill.name, reasons })
     }
@@ -157,6 +195,37 @@ fn progress(learner: Learner, syllabus: Syllabus, today: Date) -> Progress {
 
   found.unused = unused.achievements(lessons, syllabus, quoted_skills(found.credited))
   found
+}
+
+// Returns all of the reasons to reassess a skill.
+fn doubts(
+  lessons: [Lesson],
+  skill: NewSkill,
+  decision: Credit?,
+  syllabus: Syllabus,
+  today: Date,
+) -> List<Reason> {
+  proved require syllabus.new_grades.size >= 1
+  proved require decision == credit(lessons, skill, syllabus.weighing(today))
+  claim result.is_empty() == not is_in_doubt(lessons, skill, syllabus, today)
+  claim explains(result, lessons, skill, syllabus, today)
+
+  shortfalls = reassess.reasons(lessons, skill, syllabus.weighing(today))
+  given = decision else return shortfalls
+  found = caveats(lessons, skill, given, syllabus.new_grades)
+  spec all = shortfalls + found
+  proof caveats_stay_covered(found, all, lessons, skill, given, syllabus.new_grades)
+  prove every reason in found { reason.kind is :limit | :other_way }
+  prove every reason in found {
+    not is_true_shortfall(reason, lessons, skill, syllabus.weighing(today))
+  }
+
+  prove every reason in all { shortfalls.has(reason) or found.has(reason) }
+  prove (any reason in all {
+    is_true_shortfall(reason, lessons, skill, syllabus.weighing(today))
+  }) == not shortfalls.is_empty()
+
+  shortfalls + found
 }
 
 fn quoted_skills(credited: [Credited]) -> List<Text> {
@@ -198,6 +267,21 @@ spec fn has_evidence(
   }
 }
 
+// For each need, the record quotes just the way and the lesson that `credit` chose.
+spec fn quotes_choices(
+  credited: Credited,
+  lessons: [Lesson],
+  skill: NewSkill,
+  given: Credit,
+) -> Bool {
+  credited.evidence.size == given.choices.size == skill.needs.size
+    and every at, choice in given.choices {
+      skill.needs[at].ways.get(choice.way) is some(way)
+        and lessons.get(choice.lesson) is some(lesson)
+        and quotes(credited.evidence[at], lesson, way)
+    }
+}
+
 // The record has the highest grade that the lessons earn, and the evidence for it.
 spec fn is_true_credit(
   credited: Credited,
@@ -206,12 +290,16 @@ spec fn is_true_credit(
   syllabus: Syllabus,
   today: Date,
 ) -> Bool {
+  opaque
   weighing = syllabus.weighing(today)
-  credited.skill == skill.name and any at, grade in syllabus.new_grades {
-    credited.grade == grade
-      and has_evidence(credited, lessons, skill, weighing, at + 1)
-      and not earns(lessons, skill, weighing, at + 2)
-  }
+  credited.skill == skill.name
+    and credit(lessons, skill, weighing) is some(given)
+    and quotes_choices(credited, lessons, skill, given)
+    and any at, grade in syllabus.new_grades {
+      credited.grade == grade
+        and has_evidence(credited, lessons, skill, weighing, at + 1)
+        and not earns(lessons, skill, weighing, at + 2)
+    }
 }
 
 fn record(
@@ -223,12 +311,7 @@ fn record(
 ) -> Credited {
   proved require credit(lessons, skill, syllabus.weighing(today)) == given
   claim is_true_credit(result, lessons, skill, syllabus, today)
-
-  // The record names the grade and the lessons that `credit` chose.
   claim result.grade == syllabus.new_grades[given.level - 1]
-  claim result.evidence.size == given.choices.size and every at, choice in given.choices {
-    quotes(result.evidence[at], lessons[choice.lesson], skill.needs[at].ways[choice.way])
-  }
 
   Credited {
     skill: skill.name,

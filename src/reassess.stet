@@ -38,7 +38,7 @@ pub spec fn falls_short(lessons: [Lesson], skill: NewSkill, weighing: Weighing) 
 }
 
 // The wordings are written out again here, so that a slip in the code's can't change these.
-spec fn quoted(mark: Mark, lesson: Lesson) -> [u8] {
+pub spec fn quoted(mark: Mark, lesson: Lesson) -> [u8] {
   "{mark.grade.name} in lesson {lesson.label} ({lesson.date})".bytes
 }
 
@@ -125,7 +125,7 @@ spec fn was_last_met(
 }
 
 // The reason is for falling short, and what it says of this way is so.
-pub spec fn is_true(reason: Reason, lessons: [Lesson], way: Way, weighing: Weighing) -> Bool {
+spec fn is_true(reason: Reason, lessons: [Lesson], way: Way, weighing: Weighing) -> Bool {
   match reason.kind {
     :never_assessed => any skill in way.skills {
       every lesson in lessons {
@@ -145,20 +145,37 @@ pub spec fn is_true(reason: Reason, lessons: [Lesson], way: Way, weighing: Weigh
   }
 }
 
+pub spec fn is_true_shortfall(
+  reason: Reason,
+  lessons: [Lesson],
+  skill: NewSkill,
+  weighing: Weighing,
+) -> Bool {
+  opaque
+  any need in skill.needs {
+    any way in need.ways { is_true(reason, lessons, way, weighing) }
+  }
+}
+
 // Returns nothing if the skill is credited at the best grade that the learner ever showed.
 pub fn reasons(lessons: [Lesson], skill: NewSkill, weighing: Weighing) -> List<Reason> {
   proved require weighing.top >= 1
   claim result.is_empty() == not falls_short(lessons, skill, weighing)
-  claim every reason in result {
-    any need in skill.needs {
-      any way in need.ways { is_true(reason, lessons, way, weighing) }
-    }
-  }
+  claim every reason in result { is_true_shortfall(reason, lessons, skill, weighing) }
 
   peaks = skill.needs.map(need => need.ways.map(way => peak_level(lessons, way, weighing.top)))
   shown = peaks.map(levels => levels.max() else panic("a need has a way"))
   target = max(shown.min() else return [], 1)
 
+  prove every at, need in skill.needs {
+    shown[at] <= weighing.top
+      and (shown[at] == 0 or once_showed(lessons, need, shown[at]))
+      and (shown[at] == weighing.top or not once_showed(lessons, need, shown[at] + 1))
+  }
+
+  prove target == 1 or every need in skill.needs { once_showed(lessons, need, target) }
+  prove target == weighing.top
+    or any need in skill.needs { not once_showed(lessons, need, target + 1) }
   prove falls_short(lessons, skill, weighing) == not earns(lessons, skill, weighing, target)
 
   var all = List<Reason>()
@@ -195,6 +212,12 @@ fn why_short(
   was_graded = peaks.any(peak => peak > 0)
   var found = List<Reason>()
   for at, way in need.ways {
+    invariant found.is_empty() == every earlier in peaks[..at] { was_graded and earlier < target }
+    invariant every earlier in need.ways[..at] {
+      not earlier.allows(target)
+        or every lesson in lessons { not justifies(lessons, lesson, earlier, weighing, target) }
+    }
+
     // A way is never worth more than it once showed, so one that's skipped can't meet the target.
     if was_graded and peaks[at] < target { continue }
     match support(lessons, way, weighing) {
