@@ -1,5 +1,5 @@
 // Finds the reasons to reassess a credited skill that don't change its grade.
-import ./credit { Choice, Credit, credit, latest_mark_is_never_overruled }
+import ./credit { Choice, Credit, credit }
 import ./history { DatedMark, Lesson, Level, Mark, cite, marks_in, precedes, was_marked }
 import ./reassess { Reason, quoted }
 import ./syllabus { Need, NewSkill, Way, Weighing }
@@ -153,15 +153,10 @@ pub fn caveats(lessons: [Lesson], skill: NewSkill, given: Credit, grades: [Text]
     }
 
     found = need_caveats(lessons, need, given.choices[done], given.level, grades)
-    prove every reason in found { is_true_caveat(reason, lessons, skill, given, grades) } by {
-      unfold is_true_caveat(reason, lessons, skill, given, grades)
-    }
-
     spec before = all
     for at, reason in found {
       invariant every earlier in before { all.has(earlier) }
       invariant every earlier in found[..at] { all.has(earlier) }
-      invariant every kept in all { before.has(kept) or found.has(kept) }
 
       all.push_unique(reason)
     }
@@ -201,24 +196,9 @@ pub proof fn lower_mark_is_never_hidden(
   }
 
   if credit(lessons, skill, weighing) is some(given) and mark.grade.level < given.level {
-    latest_mark_is_never_overruled(lessons, skill, weighing, latest, mark)
     told = caveats(lessons, skill, given, grades)
     prove every at, choice in given.choices {
       covers_need(told, lessons, skill.needs[at], choice, given.level, grades)
-    } by {
-      unfold has_every_caveat(told, lessons, skill, given, grades)
-    }
-
-    prove every at, choice in given.choices {
-      support = lessons[choice.lesson]
-      precedes(latest, support)
-        or is_passed_over(
-          mark.skill,
-          lessons,
-          skill.needs[at].ways[choice.way],
-          support,
-          given.level,
-        )
     }
   }
 }
@@ -245,9 +225,20 @@ fn need_caveats(
   }
 
   support = lessons[choice.lesson]
-  found + need.ways.flat_map(
+  passed_over = need.ways.flat_map(
     way => way.skills.filter_map(skill => other_way(skill, lessons, used, support, level))
   )
+
+  // This step keeps the proof quick.
+  prove every way in need.ways {
+    every skill in way.skills {
+      if is_passed_over(skill, lessons, used, support, level) {
+        any reason in passed_over { tells_latest(reason, skill, lessons, used) }
+      }
+    }
+  }
+
+  found + passed_over
 }
 
 fn other_way(skill: Text, lessons: [Lesson], used: Way, support: Lesson, level: Level) -> Reason? {

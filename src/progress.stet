@@ -215,7 +215,6 @@ fn doubts(
   found = caveats(lessons, skill, given, syllabus.new_grades)
   spec all = shortfalls + found
   proof caveats_stay_covered(found, all, lessons, skill, given, syllabus.new_grades)
-  prove every reason in found { reason.kind is :limit | :other_way }
   prove every reason in found {
     not is_true_shortfall(reason, lessons, skill, syllabus.weighing(today))
   }

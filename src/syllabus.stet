@@ -48,7 +48,11 @@ pub type Limit = Level where it >= 1
 
 pub spec fn Way.allows(self, level: Int) -> Bool { level <= (@limit else level) }
 
-pub fn Way.held_to_limit(self, level: Level) -> Level { min(level, @limit else level) }
+pub fn Way.held_to_limit(self, level: Level) -> Level {
+  claim result <= level and @allows(result) and (result == level or not @allows(result + 1))
+
+  min(level, @limit else level)
+}
 
 pub fn Way.is_met_by(self, lesson: Lesson) -> Bool {
   @skills.all(skill => lesson.assesses(skill))
