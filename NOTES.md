@@ -43,7 +43,8 @@ None.
 - A lesson's number is in the digits 0 to 9, and can be of any length. `+2` and `2.5` are names.
 - On a day with no order, ties go by the lessons' spelling: a credit names the last that meets the
   way, "Counts toward nothing" names the first with the best mark, and an `other_way` reason names
-  the first with the lowest. There the lowest goes by the old grades, even if two are worth the same.
+  the first with the lowest. There the lowest goes by the old grades, even if two are worth the
+  same.
 - Warnings are printed before the records, so they're given even if those can't be written. If 7 and
   07 share a date too, they go by spelling, and 07 is ahead.
 - A lesson's marks are quoted in the order of their columns. For each way, a reason names just the

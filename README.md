@@ -30,7 +30,20 @@ before you use it.
 | `expired after: 540 days` | An older mark is worth nothing. |
 | `new skill: Night junctions` | Begins a new skill, which is credited only if all of its needs are met. |
 | `one lesson with: junctions, after dark` | A need: old skills and conditions that must all be in **one** lesson. Needs on separate lines may be met by different lessons. |
+| `or one lesson with: roundabouts, rain` | Another way to meet the need above it, in the same skill. |
+| `worth at most: Learning` | A limit on the way just above it, even a need's only way. It has to be the next setting, and one of the new grades. |
 | `# …` | A comment. |
+
+This skill has two needs, and the first has three ways:
+
+    new skill: Reversing
+      one lesson with: bay park
+      or one lesson with: parallel park
+      or one lesson with: turn in the road
+        worth at most: Learning
+      one lesson with: mirrors
+
+A skill with needs must have one whose ways all name an old skill.
 
 ## The cards
 These are CSV files in UTF-8, like [example/cards.csv](example/cards.csv), with a row for each
@@ -64,13 +77,13 @@ of the rows or files. "Latest" and "later" follow that order in the grade, the s
 the reasons and the lesson named under "Counts toward nothing".
 
 **Any other day has no order,** such as one with a named lesson, even an unmarked one, or with both
-7 and 07. If a lesson on that day supports a need, all of that day's marks in the need's skills
+7 and 07. If a lesson on that day supports a way, all of that day's marks in the way's skills
 count, even the lowest. A reason that compares two of them is still a `setback` in the JSON, but
 doesn't say that a mark fell:
 
     junctions was marked both 5 in lesson pm (2026-12-01) and 2 in lesson am (2026-12-01), and their order isn't known
 
-If another lesson on that day meets the same need, a stale or expired reason says "one of the last"
+If another lesson on that day meets the same way, a stale or expired reason says "one of the last"
 in place of "the last":
 
     lesson lunch (2026-05-01), one of the last with junctions, is over 180 days old
@@ -89,15 +102,34 @@ are none if the input is refused. **A wrong date that keeps the order goes unnot
 one on a named lesson.
 
 ## How a grade is found
-1. Each need takes the latest lesson that has all of its skills and conditions.
-2. The need is worth the least of its skills' marks, in any conditions, after each mark has been
+1. Each way takes the latest lesson that has all of its skills and conditions.
+2. The way is worth the least of its skills' marks, in any conditions, after each mark has been
    lowered for its age. Only marks that are known to have come before that lesson are left out. So a
-   later setback pulls it down, and only another lesson that meets the need brings it back up.
-3. The new skill gets the grade of its weakest need.
+   later setback pulls it down, and only another lesson that meets the way brings it back up. Then
+   it's held to its limit.
+3. Each need uses the way that's worth most, and the credit quotes only that one. A tie goes to the
+   way whose lesson is known to be later, and then to the first written.
+4. The new skill gets the grade of its weakest need.
 
 A skill is to be reassessed if the learner has a mark in one of its old skills, and it's either not
-credited or credited below what they once showed. An old skill counts toward nothing if no credited
-skill draws on it.
+credited or credited below what they once showed. What a need once showed is the best that any of
+its ways did, within its limit. A need that falls short of that grade gives reasons for each way
+that once showed it, or for every way if none ever earned a grade.
+
+A credited skill is also listed for two kinds of reason that don't change its grade. It's `limit` in
+the JSON if the grade is below the top, and is the limit of a way that's used:
+
+    a lesson with turn in the road is worth at most Learning
+
+It's `other_way` for an old skill that a need names only in ways that it doesn't use. That's if the
+learner's latest mark in it (on a day with no order, the lowest) is worth less than the grade before
+any ageing or limit, and isn't known to have come before the need's lesson:
+
+    parallel park was marked 2 in lesson 3 (2026-12-14), but the grade rests on bay park
+
+An old skill counts toward nothing unless a credit quotes it. If credited skills name it, the report
+says "another way was used for" and lists just those. In the JSON, `wanted_by` has every new skill
+that names it.
 
 ## What's proved, and what's tested
 The proofs start from the cards, the equivalences and the list of learners **once their cells and
@@ -116,24 +148,30 @@ Proved of the cards:
   written only after every file was accepted. Finding the mistakes is only tested.
 
 Proved of each learner's record, which is made from their own lessons alone:
-- A credit names a lesson for each need, and that one lesson has all of the need's skills and
-  conditions. The date, marks and conditions that it quotes are that lesson's.
-- The grade is no higher than any mark in those skills is now worth, unless that mark is known to
-  have come before that lesson. It's never above the learner's latest mark in one of them, and never
-  rests on an expired lesson.
-- No higher grade could be justified, and a skill that has needs goes without credit only if no
-  grade could.
+- A credit names a lesson for each need, and that one lesson has all of the skills and conditions of
+  one of the need's ways. The date, marks and conditions that it quotes are that lesson's, and just
+  those that the way asks for.
+- The grade is no higher than that way's limit, or than any mark in its skills is now worth, unless
+  that mark is known to have come before that lesson. It's never above the learner's latest mark in
+  one of them, and never rests on an expired lesson.
+- Each need uses the way that's worth most, with ties settled as above. No higher grade could be
+  justified, and a skill that has needs goes without credit only if no grade could. Adding ways to
+  its needs never lowers a grade.
 - Each of the declared old skills that the learner has a mark in is either quoted by a credit or
   listed as counting toward nothing, with its best mark, and never both.
 - A skill is listed to reassess exactly if the learner has a mark in one of its old skills, and it
-  earns no grade or less than they once showed. It then has at least one reason. If they have no
-  such mark, it's listed as having no evidence.
+  earns no grade, earns less than they once showed, or is due a `limit` or `other_way` reason. In
+  the first two cases it has a reason of another kind. If they have no such mark, it's listed as
+  having no evidence.
+- Each `limit` and `other_way` reason that's due is given, in the words above, and no other is. So
+  if the latest mark in any of a need's old skills is worth less than the grade, either it's known
+  to have come before the need's lesson, or a reason quotes a latest mark in that skill.
 - A setback quotes two of the learner's marks in one skill. It says that the mark fell if the lower
   one is known to have come after, and otherwise that their order isn't known. A mark that's said to
-  earn no grade does earn none. A reason of any other kind is given only if the evidence is indeed
-  missing, stale or expired.
-- A stale or expired reason names a lesson of that age which meets the need. It calls it "the last"
-  if every other lesson that meets the need is known to have come before it, and otherwise "one of
+  earn no grade does earn none. A reason that evidence is missing, stale or expired is given only if
+  that's so of one of the skill's ways.
+- A stale or expired reason names a lesson of that age which meets a way. It calls it "the last"
+  if every other lesson that meets that way is known to have come before it, and otherwise "one of
   the last". The rest of its wording, and that of missing evidence, is only tested.
 - Working out the records never panics, and the JSON stands for exactly those records.
 
@@ -143,14 +181,15 @@ Only tested:
 - That a list of learners refuses no row for someone who's on it, and that accepted cards give the
   same records with it as without.
 - Which lessons the warnings name, their order and their wording.
-- That the reasons are the ones that cost the learner their grade, and that each need which falls
-  short has one.
+- That the reasons are the ones that cost the learner their grade, that each need which falls
+  short has one, which of its ways they're about, their order, and that none is given twice.
+- That equivalences with no `or` line and no limit give the same output as they did before those.
 - Which lesson or mark is named where several would do, the order of the learners, and the new
   skills that an unused achievement is said to be wanted by.
 - The text report, the exit codes, and that what's printed or saved is the report or the JSON.
 
 The tests compare every field and reason of the records with a slow model, on generated histories,
-scales of grades and ages, and the warnings with another. They also type the same cards up in
-different ways, plant mistakes and stray quotes in them, try names with each of Unicode's capitals
-and invisible characters, cut the power while saving, and run 200,000 lessons, which take a few
-seconds.
+ways, limits, scales of grades and ages, and the warnings with another. They also type the same
+cards up in different ways, plant mistakes and stray quotes in them, try names with each of
+Unicode's capitals and invisible characters, cut the power while saving, and run 200,000 lessons,
+which take a few seconds.
