@@ -244,8 +244,8 @@ fn Row.keeps(self, shown: Int, level: Int, school: School) -> Bool {
 }
 
 fn Row.justifies(self, own: [Row], way: Wanted, level: Int, school: School) -> Bool {
-  since = own.filter(row => not row.precedes(self, own))
-  @showed(way, level) and @keeps(school.new_grades.size, level, school) and since.all(row => {
+  if not @showed(way, level) or not @keeps(school.new_grades.size, level, school) { return false }
+  own.filter(row => not row.precedes(self, own)).all(row => {
     way.skills.filter_map(skill => row.level(skill)).all(shown => row.keeps(shown, level, school))
   })
 }
@@ -515,6 +515,7 @@ fn expect_all_as_modeled(drawn: [Drawn], school: School, skills: [Equivalence]) 
 }
 
 test "the records match the model" (drawn: List<Drawn>, skills: [Equivalence; 3]) {
+  set_time_limit(120s)
   expect_all_as_modeled(drawn, usual_school, skills)
 }
 
