@@ -1,7 +1,11 @@
 # Notes
 
 ## Open questions about the spec
-None.
+- With `top grade takes: 2 lessons`, does a top mark from before a setback still count, as in marks
+  of 5, 2 and 5? For now it doesn't, since rule 4 lets no supporting lesson hide a later setback.
+  Nor does a stale one, which is no longer worth the top grade.
+- Should a lower latest mark in another way be a reason if it came between the lessons that a top
+  grade quotes? For now it isn't: as without the setting, it's compared with the latest of them.
 
 ## Rules that must always hold
 1. A learner is credited with a skill only if their own lessons supply everything that it needs, and
@@ -28,6 +32,10 @@ None.
 13. A good mark in one way never silently hides a lower latest mark in another that may have come
     after it: if that mark is worth less than the credited grade, the skill is listed to reassess.
 14. Equivalences with no `or` line and no limit give the same output as before those were added.
+15. Nobody gets the top grade on fewer lessons than `top grade takes` asks for. For each need, that
+    many different lessons each justify it by the same way, and the record quotes them.
+16. That setting never raises a grade. It lowers only the top one, and by one step.
+17. Without that setting, or with 1 lesson, the output is the same as before it was added.
 
 ## Other rules that a user would notice
 - Names match whatever their capitals, their invisible characters, the style of their apostrophes
@@ -57,6 +65,12 @@ None.
   that has no need whose ways all name an old skill is refused, with its name and no line number.
 - Comments and blank lines may stand between a way and its limit. Other settings may stand between a
   need and its `or` line. The new grades have to be declared above a limit.
+- The number in `top grade takes` is in the digits 0 to 9, and can be of any length. Either `lesson`
+  or `lessons` may follow any number. A reason gives it with no commas or leading zeros.
+- Like any other setting, `top grade takes` can't stand between a way and its limit.
+- A way that has too few lessons is held down before it's compared with the need's other ways.
+- A `too_few` reason stands where that way's other reasons would, so before `limit` and `other_way`.
+- On a day with no order, the lessons that a top grade quotes go by spelling, and the last are kept.
 - A new skill with no needs is never credited. It's listed as having no evidence on the cards, as is
   one in whose old skills the learner has no mark.
 - A mark that's worth nothing is still listed as an old achievement.
