@@ -1,7 +1,7 @@
 // Reads the instructors' equivalences, in which each line is a setting, a colon and a value.
 import ./history { Level, OldGrade }
 import ./names
-import ./syllabus { Heading, Limit, Need, NewSkill, Syllabus, Term, Way }
+import ./syllabus { Heading, LessonCount, Limit, Need, NewSkill, Quota, Syllabus, Term, Way }
 
 // `line` is none if something is missing from the file as a whole.
 pub data Mistake { line: Int?, message: Text }
@@ -19,6 +19,7 @@ type Draft {
   terms: Map<Text, Term> = Map(),
   stale_after_days: Size? = none,
   expired_after_days: Size? = none,
+  quota: Quota? = none,
   skills: List<NewSkill> = [],
   last_setting: Text = "",
 }
@@ -57,6 +58,7 @@ fn Draft.read_line(edit self, typed: Str) {
     "conditions" => for name in names_in(value) { @declare(name, :condition(name)) }
     "stale after" => set_days(edit @stale_after_days, value)
     "expired after" => set_days(edit @expired_after_days, value)
+    "top grade takes" => @set_quota(value)
     "new skill" => @add_skill(value)
     "one lesson with" => @add_need(value)
     "or one lesson with" => @add_way(value)
@@ -121,6 +123,19 @@ fn parse_days(value: Str) -> Size? {
   Size.of(try number.to_int())
 }
 
+fn Draft.set_quota(edit self, value: Str) {
+  if @quota is not none { fail Refusal { message: "this was already set" } }
+  @quota = parse_quota(value)
+    else fail Refusal { message: "expected a whole number from 1 up, as in '2 lessons'" }
+}
+
+fn parse_quota(value: Str) -> Quota? {
+  (digits, unit) = value.cut(' ')
+  if names.key(try unit) is not "lesson" | "lessons" { return none }
+  lessons = try LessonCount.of(try digits.bytes.parse_size_clamped())
+  Quota { lessons, digits: digits.trim_start_chars("0") }
+}
+
 fn Draft.add_skill(edit self, name: Str) {
   if name.is_empty() { fail Refusal { message: "expected the skill's name" } }
   key = names.key(name)
@@ -174,6 +189,7 @@ fn finish(take draft: Draft) -> Syllabus {
     terms,
     stale_after_days,
     expired_after_days,
+    quota,
     skills,
     last_setting: _,
   } = take draft
@@ -202,6 +218,7 @@ fn finish(take draft: Draft) -> Syllabus {
     terms,
     stale_after_days: stale,
     expired_after_days: expired,
+    quota: quota else Quota {},
     skills,
   }
 }

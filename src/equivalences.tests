@@ -124,10 +124,65 @@ test "a limit belongs to the way just above it, even past a comment" {
 
 test "a limit is refused unless it's the next setting after a way" {
   message = "this has to come straight after the way that it limits"
-  between =
-    each("worth at most: Ready", "new skill: Bays", "conditions: fog", "old grade: 6 = Ready")
+  between = each(
+    "worth at most: Ready",
+    "new skill: Bays",
+    "conditions: fog",
+    "old grade: 6 = Ready",
+    "top grade takes: 2 lessons",
+  )
   expect parse("{rules}\n{between}\nworth at most: Learning") fails Mistake { line: 15, message }
   expect parse("worth at most: Learning") fails Mistake { line: 1, message }
+}
+
+test "the top grade takes one lesson, unless a line anywhere says otherwise" {
+  expect parse(rules).quota == Quota { lessons: 1, digits: "1" }
+
+  var lines = rules.lines()
+  lines.insert(each(0..lines.size + 1), "top grade takes: 2 lessons")
+  expect parse(lines.join("\n"))
+    == Syllabus { ..parse(rules), quota: Quota { lessons: 2, digits: "2" } }
+}
+
+test "the top grade can take any whole number of lessons from 1 up" {
+  (value, lessons, digits) = each(
+    ("1 lesson", 1, "1"),
+    ("1 lessons", 1, "1"),
+    ("3  Lesson", 3, "3"),
+    ("010 LESSONS", 10, "10"),
+    ("99999999999999999999 lessons", 1 << 56, "99999999999999999999"),
+  )
+  expect parse("{rules}\nTop grade takes: {value}").quota == Quota { lessons, digits }
+}
+
+test "any other number of lessons is refused" {
+  value = each(
+    "0 lessons",
+    "00 lessons",
+    "-1 lessons",
+    "+2 lessons",
+    "2.5 lessons",
+    "1,000 lessons",
+    "two lessons",
+    "2",
+    "2lessons",
+    "2 days",
+    "2 lessons each",
+    "lessons",
+    "",
+  )
+  expect parse("{rules}\ntop grade takes: {value}") fails Mistake {
+    line: 14,
+    message: "expected a whole number from 1 up, as in '2 lessons'",
+  }
+}
+
+test "the top grade's lessons can't be set twice, even to the same number" {
+  line = "top grade takes: {each(1, 2)} lessons"
+  expect parse("{line}\n{rules}\n{line}") fails Mistake {
+    line: 15,
+    message: "this was already set",
+  }
 }
 
 const hidden_break = "there's a line break inside this line, so type it again"

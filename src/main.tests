@@ -1004,3 +1004,10 @@ test "in the JSON, a limit and another way follow the other reasons" with scenar
     expect run_command("{command} --format json") == CommandResult { stdout }
   })
 }
+
+test "a top grade that takes no lessons is reported, and no records are printed" with scenarios {
+  skills = "old skills: junctions\ntop grade takes: 0 lessons\n{by_day}"
+  sheet = "learner,lesson,date,conditions,junctions\nAnn,1,2026-11-02,,5"
+  message = "rules, line 11: expected a whole number from 1 up, as in '2 lessons'"
+  with_ways(skills, sheet, () => { expect run_command(command) == refused(1, [message]) })
+}

@@ -9,8 +9,14 @@ pub data Syllabus {
   terms: Map<Text, Term>,
   stale_after_days: Size,
   expired_after_days: Size,
+  quota: Quota,
   skills: List<NewSkill>,
 }
+
+// How many lessons the top grade takes. A number that's too large for `lessons` is held as the
+// largest that fits, which nobody can reach either, so a reader is shown `digits`.
+pub data Quota { lessons: LessonCount = 1, digits: Text = "1" }
+pub type LessonCount = Size where it >= 1
 
 // What the records rely on, and `equivalences.parse` makes sure of.
 pub spec fn Syllabus.is_sound(self) -> Bool {
