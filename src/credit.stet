@@ -1,6 +1,6 @@
 // Decides which grade a learner's lessons support.
 import time
-import ./history { Lesson, Level, Mark, precedes }
+import ./history { Lesson, Level, Mark, marks_in, precedes }
 import ./syllabus { Need, NewSkill, Way, Weighing }
 
 // `lesson` is a position in the learner's lessons.
@@ -190,7 +190,8 @@ fn choose(lessons: [Lesson], need: Need, weighing: Weighing) -> Choice? {
     }
 
     alone = support(lessons, way, weighing) else continue
-    (lesson, level) = (alone.lesson, way.held_to_limit(alone.level))
+    lesson = alone.lesson
+    level = held_to_quota(lessons, way, weighing, way.held_to_limit(alone.level))
     if best is some(rival)
         and (level, lessons[lesson].when()) <= (rival.level, lessons[rival.lesson].when()) {
       continue
@@ -202,7 +203,32 @@ fn choose(lessons: [Lesson], need: Need, weighing: Weighing) -> Choice? {
   best
 }
 
-// Returns the lesson that best supports a way, before any limit, or none if no lesson meets it.
+// Takes a way down from the top grade if too few lessons count toward that.
+pub fn held_to_quota(lessons: [Lesson], way: Way, weighing: Weighing, level: Level) -> Level {
+  wanted = weighing.lessons_for(level)
+  if wanted > 1 and counting(lessons, way, weighing).size < wanted { level - 1 } else { level }
+}
+
+// Returns the positions of the lessons that would each justify the top grade by this way. None does
+// unless it's known to have come after every mark that's now worth less.
+pub fn counting(lessons: [Lesson], way: Way, weighing: Weighing) -> List<Size> {
+  lower = marks_in(lessons, way.skills)
+    .filter(dated => weighing.worth(dated.mark.grade.level, dated.lesson.date) < weighing.top)
+  last_lower = lower.max_by(dated => dated.lesson.when())
+
+  var found = List<Size>()
+  for at, lesson in lessons {
+    if last_lower is some(low) and not low.lesson.is_before(lesson) { continue }
+    if way.is_met_by(lesson) and weighing.worth(weighing.top, lesson.date) == weighing.top {
+      found.push(at)
+    }
+  }
+
+  found
+}
+
+// Returns the lesson that best supports a way, before any limit or quota, or none if no lesson
+// meets it.
 //
 // That's the latest one which meets it: any setback that follows it also follows the earlier ones,
 // and they're no newer.

@@ -1,4 +1,4 @@
-import ./fixtures { lesson, weighing }
+import ./fixtures { lesson, taking, weighing }
 
 const junctions = Way { skills: ["junctions"], conditions: [] }
 const mirrors_alone = Way { skills: ["mirrors"], conditions: [] }
@@ -95,4 +95,36 @@ test "a way is held to its limit after it has aged, and before it's compared" {
 
   lessons = [lesson(9, [("junctions", 3)]), lesson(5, [("mirrors", 2)])]
   expect choose(lessons, Need { ways: [limited, mirrors_alone] }, weighing)?.way == 1
+}
+
+test "a lesson counts toward the top grade only if it's fresh, and no lower mark may have followed" {
+  (first, between, level) = each(
+    (lesson(100, [("junctions", 3)], ["dark"]), lesson(5, [("mirrors", 1)]), 3),
+    (lesson(101, [("junctions", 3)], ["dark"]), lesson(5, []), 2),
+    (lesson(9, [("junctions", 2)], ["dark"]), lesson(5, []), 2),
+    (lesson(9, [("junctions", 3)]), lesson(5, [], ["dark"]), 2),
+    (lesson(9, [("junctions", 3)], ["dark"]), lesson(5, [("junctions", 2)]), 2),
+    (lesson(9, [("junctions", 3)], ["dark"]), lesson(9, [("junctions", 2)]), 2),
+    (lesson(9, [("junctions", 3)], ["dark"]), lesson(10, [("junctions", 2)]), 3),
+  )
+  lessons = [first, between, lesson(1, [("junctions", 3)], ["dark"])]
+  expect choose(lessons, Need { ways: [night_junctions] }, taking(2))
+    == Choice { way: 0, lesson: 2, level }
+}
+
+test "lessons in different ways don't add up to the top grade" {
+  lessons = [lesson(9, [("junctions", 3)]), lesson(5, [("mirrors", 3)])]
+  expect choose(lessons, either, taking(2))?.level == 2
+}
+
+test "a way is held to the quota before it's compared" {
+  lessons = [lesson(9, [("junctions", 3)]), lesson(5, [("mirrors", 2)])]
+  expect choose(lessons, either, taking(1)) == Choice { way: 0, lesson: 0, level: 3 }
+  expect choose(lessons, either, taking(2)) == Choice { way: 1, lesson: 1, level: 2 }
+}
+
+test "a way that's below the top for its mark, its age or its limit loses no more to the quota" {
+  (days_ago, mark, limit) = each((9, 2, 3), (101, 3, 3), (9, 3, 2))
+  need = Need { ways: [Way { ..junctions, limit }] }
+  expect choose([lesson(days_ago, [("junctions", mark)])], need, taking(2))?.level == 2
 }

@@ -1,7 +1,7 @@
 // A small school that several modules' tests share.
 import time { Date }
 import ./history { Lesson, Level, Mark, OldGrade }
-import ./syllabus { Weighing }
+import ./syllabus { LessonCount, Quota, Weighing }
 
 pub const today = Date { year: 2027, month: 1, day: 7 }
 
@@ -24,6 +24,12 @@ pub const rules = """
   """
 
 pub const weighing = Weighing { today, stale_after_days: 100, expired_after_days: 200, top: 3 }
+pub const grades: List<Text> = ["Learning", "Practising", "Ready"]
+
+// The same school, when its top grade takes this many lessons.
+pub fn taking(lessons: LessonCount) -> Weighing {
+  Weighing { ..weighing, quota: Quota { lessons, digits: "{lessons}" } }
+}
 
 // The lesson is named after its age, and each old grade after its level.
 pub fn lesson(days_ago: Int, marks: [(Str, Level)], conditions: [Text] = []) -> Lesson {

@@ -1011,3 +1011,80 @@ test "a top grade that takes no lessons is reported, and no records are printed"
   message = "rules, line 11: expected a whole number from 1 up, as in '2 lessons'"
   with_ways(skills, sheet, () => { expect run_command(command) == refused(1, [message]) })
 }
+
+test "a need gives too few lessons as a reason only if the top grade was once shown"
+    with scenarios {
+  skills = """
+    old skills: mirrors, signals
+    top grade takes: 3 lessons
+    new skill: Observation
+      one lesson with: mirrors
+      one lesson with: signals
+    """
+  sheet = """
+    learner,lesson,date,conditions,mirrors,signals
+    Ann,1,2026-11-02,,5,
+    Ann,2,2026-11-09,,5,5
+    Ben,1,2026-11-02,,5,3
+    Cai,1,2026-11-02,,5,5
+    Cai,2,2026-11-09,,,2
+    """
+  learners = """
+    Ann
+      Credited
+        Observation: Practising
+          lesson 2 (2026-11-09): mirrors marked 5
+          lesson 2 (2026-11-09): signals marked 5
+      To reassess
+        Observation
+          Test ready takes 3 lessons with mirrors, but only 2 count
+          Test ready takes 3 lessons with signals, but only 1 counts
+
+    Ben
+      Credited
+        Observation: Practising
+          lesson 1 (2026-11-02): mirrors marked 5
+          lesson 1 (2026-11-02): signals marked 3
+
+    Cai
+      Credited
+        Observation: Learning
+          lesson 1 (2026-11-02): mirrors marked 5
+          lesson 2 (2026-11-09): signals marked 2
+      To reassess
+        Observation
+          Test ready takes 3 lessons with mirrors, but only 1 counts
+          signals fell from 5 in lesson 1 (2026-11-02) to 2 in lesson 2 (2026-11-09)
+    """
+  expect_ways_report(skills, sheet, learners)
+}
+
+test "a top grade that takes 1 lesson quotes just the latest" with scenarios {
+  rows: List<Text> = ["Ann,1,2026-11-02,,5,", "Ben,1,2026-11-02,,5,", "Ben,2,2026-11-09,,5,"]
+  learners = """
+    Ann
+      Credited
+        Junctions: Test ready
+          lesson 1 (2026-11-02): junctions marked 5
+
+    Ben
+      Credited
+        Junctions: Test ready
+          lesson 2 (2026-11-09): junctions marked 5
+    """
+  expect_report("top grade takes: 1 lesson\n{by_day}", [rows], learners)
+}
+
+test "a number of lessons that's too large for an Int is still quoted exactly" with scenarios {
+  learners = """
+    Ann
+      Credited
+        Junctions: Practising
+          lesson 1 (2026-11-02): junctions marked 5
+      To reassess
+        Junctions
+          Test ready takes 99999999999999999999 lessons with junctions, but only 1 counts
+    """
+  skill = "top grade takes: 99999999999999999999 lessons\n{by_day}"
+  expect_report(skill, [["Ann,1,2026-11-02,,5,"]], learners)
+}

@@ -210,7 +210,7 @@ fn doubts(
   claim result.is_empty() == not is_in_doubt(lessons, skill, syllabus, today)
   claim explains(result, lessons, skill, syllabus, today)
 
-  shortfalls = reassess.reasons(lessons, skill, syllabus.weighing(today))
+  shortfalls = reassess.reasons(lessons, skill, syllabus.weighing(today), syllabus.new_grades)
   given = decision else return shortfalls
   found = caveats(lessons, skill, given, syllabus.new_grades)
   spec all = shortfalls + found

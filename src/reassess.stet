@@ -1,6 +1,9 @@
 // Explains why a skill has no credit, or less than the learner once showed.
 import time { Date }
-import ./credit { Support, earns, is_last_to_meet, justifies, reaches, shows_together, support }
+import ./credit {
+  Support, counting, earns, held_to_quota, is_last_to_meet, justifies, reaches, shows_together,
+  support,
+}
 import ./history { DatedMark, Lesson, Level, Mark, cite, marks_in, precedes }
 import ./syllabus { Need, NewSkill, Way, Weighing }
 
@@ -11,6 +14,7 @@ pub type Kind =
   | setback
   | stale
   | expired
+  | too_few
   | limit
   | other_way
 
@@ -141,7 +145,7 @@ spec fn is_true(reason: Reason, lessons: [Lesson], way: Way, weighing: Weighing)
     )
     :expired =>
       was_last_met(reason.detail, lessons, way, weighing.today, weighing.expired_after_days, none)
-    :limit | :other_way => false
+    :too_few | :limit | :other_way => false
   }
 }
 
@@ -158,8 +162,14 @@ pub spec fn is_true_shortfall(
 }
 
 // Returns nothing if the skill is credited at the best grade that the learner ever showed.
-pub fn reasons(lessons: [Lesson], skill: NewSkill, weighing: Weighing) -> List<Reason> {
-  proved require weighing.top >= 1
+// `grades` has the names of the new grades, lowest first.
+pub fn reasons(
+  lessons: [Lesson],
+  skill: NewSkill,
+  weighing: Weighing,
+  grades: [Text],
+) -> List<Reason> {
+  proved require grades.size == weighing.top >= 1
   claim result.is_empty() == not falls_short(lessons, skill, weighing)
   claim every reason in result { is_true_shortfall(reason, lessons, skill, weighing) }
 
@@ -184,7 +194,7 @@ pub fn reasons(lessons: [Lesson], skill: NewSkill, weighing: Weighing) -> List<R
       == every earlier in skill.needs[..done] { reaches(lessons, earlier, weighing, target) }
 
     // Two ways can share a lesson or a setback.
-    for reason in why_short(lessons, need, peaks[done], target, weighing) {
+    for reason in why_short(lessons, need, peaks[done], target, weighing, grades) {
       all.push_unique(reason)
     }
   }
@@ -200,8 +210,9 @@ fn why_short(
   peaks: [Level],
   target: Level,
   weighing: Weighing,
+  grades: [Text],
 ) -> List<Reason> {
-  proved require 1 <= target <= weighing.top
+  proved require 1 <= target <= weighing.top == grades.size
   proved require peaks == need.ways.map(way => peak_level(lessons, way, weighing.top))
   proved require target == 1 or peaks.any(peak => peak >= target)
   claim result.is_empty() == reaches(lessons, need, weighing, target)
@@ -222,8 +233,10 @@ fn why_short(
     if was_graded and peaks[at] < target { continue }
     match support(lessons, way, weighing) {
       none => found.push(why_unmet(lessons, way))
-      some(best) if best.level >= target => return []
-      some(best) => found.append(why_lower(lessons, way, best, target, weighing))
+      some(best) if best.level < target =>
+        found.append(why_lower(lessons, way, best, target, weighing))
+      some(_) if held_to_quota(lessons, way, weighing, target) == target => return []
+      some(_) => found.push(why_too_few(lessons, way, weighing, grades[target - 1]))
     }
   }
 
@@ -304,6 +317,13 @@ fn why_unmet(lessons: [Lesson], way: Way) -> Reason {
   }
 
   Reason { kind: :never_together, detail: "no one lesson has {way.spelled_out()}" }
+}
+
+fn why_too_few(lessons: [Lesson], way: Way, weighing: Weighing, top_grade: Str) -> Reason {
+  count = counting(lessons, way, weighing).size
+  wanted = "{weighing.quota.digits} lessons with {way.spelled_out()}"
+  verb = if count == 1 { "counts" } else { "count" }
+  Reason { kind: :too_few, detail: "{top_grade} takes {wanted}, but only {count} {verb}" }
 }
 
 fn why_lower(

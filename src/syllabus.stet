@@ -79,11 +79,17 @@ pub fn NewSkill.draws_on(self, old_skill: Str) -> Bool {
 }
 
 // How marks are weighed on the day of the move. `top` is the highest new grade.
-pub data Weighing { today: Date, stale_after_days: Size, expired_after_days: Size, top: Level }
+pub data Weighing {
+  today: Date,
+  stale_after_days: Size,
+  expired_after_days: Size,
+  top: Level,
+  quota: Quota = Quota {},
+}
 
 pub fn Syllabus.weighing(self, today: Date) -> Weighing {
   // The claims about credit call this too, so they wouldn't notice a slip in it.
-  claim result.today == today and result.top == @new_grades.size
+  claim result.today == today and result.top == @new_grades.size and result.quota == @quota
   claim result.stale_after_days == @stale_after_days
     and result.expired_after_days == @expired_after_days
 
@@ -92,7 +98,13 @@ pub fn Syllabus.weighing(self, today: Date) -> Weighing {
     stale_after_days: @stale_after_days,
     expired_after_days: @expired_after_days,
     top: @new_grades.size,
+    quota: @quota,
   }
+}
+
+// How many lessons each need takes for this level.
+pub fn Weighing.lessons_for(self, level: Level) -> LessonCount {
+  if level > 0 and level == @top { @quota.lessons } else { 1 }
 }
 
 pub type Age = fresh | stale | expired
