@@ -166,6 +166,22 @@ pub proof fn more_ways_never_lower_a_grade(
     <= (credit(lessons, widened, weighing)?.level else 0)
 }
 
+// Returns the positions of the lessons that a credit at `level` quotes for one need, earliest
+// first. Those whose order isn't known keep their order in the list.
+pub fn cited(
+  lessons: [Lesson],
+  need: Need,
+  choice: Choice,
+  weighing: Weighing,
+  level: Level,
+) -> List<Size> {
+  wanted = weighing.lessons_for(level)
+  if wanted == 1 { return [choice.lesson] }
+
+  in_order = counting(lessons, need.ways[choice.way], weighing).sorted_by(at => lessons[at].when())
+  in_order.last_items(wanted)
+}
+
 // Returns the way that's worth most, or none if no lesson meets any. A tie goes to the way whose
 // lesson is known to be later, and then to the first written.
 fn choose(lessons: [Lesson], need: Need, weighing: Weighing) -> Choice? {

@@ -128,3 +128,10 @@ test "a way that's below the top for its mark, its age or its limit loses no mor
   need = Need { ways: [Way { ..junctions, limit }] }
   expect choose([lesson(days_ago, [("junctions", mark)])], need, taking(2))?.level == 2
 }
+
+test "the top grade quotes the latest lessons that count, earliest first, and a lower one just one" {
+  lessons = [3, 9, 1, 5].map(days_ago => lesson(days_ago, [("junctions", 3)]))
+  choice = Choice { way: 0, lesson: 2, level: 3 }
+  expect cited(lessons, either, choice, taking(3), 3) == [3, 0, 2]
+  expect cited(lessons, either, choice, taking(3), 2) == [2]
+}

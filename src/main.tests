@@ -1088,3 +1088,247 @@ test "a number of lessons that's too large for an Int is still quoted exactly" w
   skill = "top grade takes: 99999999999999999999 lessons\n{by_day}"
   expect_report(skill, [["Ann,1,2026-11-02,,5,"]], learners)
 }
+
+test "one lucky lesson doesn't earn the top grade, which quotes the latest that count"
+    with scenarios {
+  skills = """
+    old skills: junctions
+    top grade takes: 2 lessons
+    new skill: Junctions
+      one lesson with: junctions
+    """
+  sheet = """
+    learner,lesson,date,conditions,junctions
+    Ann,1,2026-11-02,,4
+    Ann,2,2026-11-09,,5
+    Ben,1,2026-11-02,,2
+    Ben,2,2026-11-09,,5
+    Ben,3,2026-11-16,,5
+    Ben,4,2026-11-23,,5
+    Cai,10,2026-12-01,,5
+    Cai,9,2026-12-01,,5
+    Dee,1,2026-12-01,,4
+    Eve,1,2026-05-01,,5
+    """
+  learners = """
+    Ann
+      Credited
+        Junctions: Practising
+          lesson 2 (2026-11-09): junctions marked 5
+      To reassess
+        Junctions
+          Test ready takes 2 lessons with junctions, but only 1 counts
+
+    Ben
+      Credited
+        Junctions: Test ready
+          lesson 3 (2026-11-16): junctions marked 5
+          lesson 4 (2026-11-23): junctions marked 5
+
+    Cai
+      Credited
+        Junctions: Test ready
+          lesson 9 (2026-12-01): junctions marked 5
+          lesson 10 (2026-12-01): junctions marked 5
+
+    Dee
+      Credited
+        Junctions: Practising
+          lesson 1 (2026-12-01): junctions marked 4
+
+    Eve
+      Credited
+        Junctions: Practising
+          lesson 1 (2026-05-01): junctions marked 5
+      To reassess
+        Junctions
+          lesson 1 (2026-05-01), the last with junctions, is over 180 days old
+    """
+  expect_ways_report(skills, sheet, learners)
+}
+
+test "each need takes that many lessons, even one with only conditions" with scenarios {
+  skills = """
+    old skills: junctions, mirrors
+    top grade takes: 2 lessons
+    new skill: Night junctions
+      one lesson with: junctions, after dark
+    new skill: Junctions in the wet
+      one lesson with: junctions
+      one lesson with: rain
+    """
+  sheet = """
+    learner,lesson,date,conditions,junctions,mirrors
+    Ann,1,2026-11-02,rain,5,
+    Ann,2,2026-11-09,after dark,5,
+    Ben,1,2026-11-02,after dark,5,
+    Ben,2,2026-11-09,rain,,
+    Ben,3,2026-11-16,after dark; rain,5,
+    """
+  learners = """
+    Ann
+      Credited
+        Night junctions: Practising
+          lesson 2 (2026-11-09): junctions marked 5, after dark
+        Junctions in the wet: Practising
+          lesson 2 (2026-11-09): junctions marked 5
+          lesson 1 (2026-11-02): rain
+      To reassess
+        Night junctions
+          Test ready takes 2 lessons with junctions and after dark, but only 1 counts
+        Junctions in the wet
+          Test ready takes 2 lessons with rain, but only 1 counts
+
+    Ben
+      Credited
+        Night junctions: Test ready
+          lesson 1 (2026-11-02): junctions marked 5, after dark
+          lesson 3 (2026-11-16): junctions marked 5, after dark
+        Junctions in the wet: Test ready
+          lesson 1 (2026-11-02): junctions marked 5
+          lesson 3 (2026-11-16): junctions marked 5
+          lesson 2 (2026-11-09): rain
+          lesson 3 (2026-11-16): rain
+    """
+  expect_ways_report(skills, sheet, learners)
+}
+
+test "a way with enough lessons is used over a later one with too few" with scenarios {
+  skills = """
+    old skills: bay park, parallel park, turn in the road
+    top grade takes: 2 lessons
+    new skill: Reversing
+      one lesson with: bay park
+      or one lesson with: parallel park
+      or one lesson with: turn in the road
+        worth at most: Learning
+    """
+  sheet = """
+    learner,lesson,date,conditions,bay park,parallel park,turn in the road
+    Ann,1,2026-11-02,,5,,
+    Ann,2,2026-11-09,,5,,
+    Ann,3,2026-11-16,,,5,
+    Ben,1,2026-11-02,,,,5
+    """
+  learners = """
+    Ann
+      Credited
+        Reversing: Test ready
+          lesson 1 (2026-11-02): bay park marked 5
+          lesson 2 (2026-11-09): bay park marked 5
+      Counts toward nothing
+        parallel park: at best 5, in lesson 3 (2026-11-16)
+          another way was used for: Reversing
+
+    Ben
+      Credited
+        Reversing: Learning
+          lesson 1 (2026-11-02): turn in the road marked 5
+      To reassess
+        Reversing
+          a lesson with turn in the road is worth at most Learning
+    """
+  expect_ways_report(skills, sheet, learners)
+}
+
+test "with only one new grade, too few lessons earn nothing" with scenarios {
+  school = """
+    new grades: Passed
+    old grade: no = nothing
+    old grade: yes = Passed
+    old skills: junctions
+    conditions: after dark, rain
+    stale after: 180 days
+    expired after: 540 days
+    top grade takes: 2 lessons
+    new skill: Junctions
+      one lesson with: junctions
+    """
+  sheet = """
+    learner,lesson,date,conditions,junctions
+    Ann,1,2026-11-02,,yes
+    Ben,1,2026-11-02,,yes
+    Ben,2,2026-11-09,,yes
+    """
+  stdout = """
+    Progress on the new syllabus, as of 2027-01-07
+
+    Ann
+      To reassess
+        Junctions
+          Passed takes 2 lessons with junctions, but only 1 counts
+      Counts toward nothing
+        junctions: at best yes, in lesson 1 (2026-11-02)
+          only used by what isn't credited: Junctions
+
+    Ben
+      Credited
+        Junctions: Passed
+          lesson 1 (2026-11-02): junctions marked yes
+          lesson 2 (2026-11-09): junctions marked yes
+
+    """
+  with_tool(() => {
+    write_file("rules", school)
+    write_file("cards", sheet)
+    expect run_command(command) == CommandResult { stdout }
+  })
+}
+
+test "in the JSON, each lesson of a top grade is an item of evidence" with scenarios {
+  skills = """
+    old skills: mirrors, signals
+    top grade takes: 2 lessons
+    new skill: Observation
+      one lesson with: mirrors
+      one lesson with: signals
+    new skill: Signalling
+      one lesson with: mirrors, signals
+    """
+  sheet = """
+    learner,lesson,date,conditions,mirrors,signals
+    Ann,1,2026-11-02,,5,
+    Ann,2,2026-11-09,,5,5
+    Ann,3,2026-11-16,,,5
+    """
+  expected = `{"as_of":"2027-01-07","learners":[{"learner":"Ann",`
+    + `"credited":[{"skill":"Observation","grade":"Test ready","evidence":[`
+    + `{"lesson":"1","date":"2026-11-02","conditions":[],"marks":[{"skill":"mirrors","grade":"5"}]},`
+    + `{"lesson":"2","date":"2026-11-09","conditions":[],"marks":[{"skill":"mirrors","grade":"5"}]},`
+    + `{"lesson":"2","date":"2026-11-09","conditions":[],"marks":[{"skill":"signals","grade":"5"}]},`
+    + `{"lesson":"3","date":"2026-11-16","conditions":[],"marks":[{"skill":"signals","grade":"5"}]}`
+    + `]},{"skill":"Signalling","grade":"Practising","evidence":[`
+    + `{"lesson":"2","date":"2026-11-09","conditions":[],`
+    + `"marks":[{"skill":"mirrors","grade":"5"},{"skill":"signals","grade":"5"}]}]}],`
+    + `"reassess":[{"skill":"Signalling","reasons":[{"kind":"too_few","detail":`
+    + `"Test ready takes 2 lessons with mirrors and signals, but only 1 counts"}]}],`
+    + `"no_evidence":[],"unused":[]}]}`
+  with_ways(skills, sheet, () => {
+    stdout = json.pretty(expected) + "\n"
+    expect run_command("{command} --format json") == CommandResult { stdout }
+  })
+}
+
+test "a top mark from before a setback doesn't count, and a day with no order goes by spelling"
+    with scenarios {
+  rows: List<Text> = [
+    "Ann,1,2026-11-02,,5,", "Ann,2,2026-11-09,,2,", "Ann,3,2026-11-16,,5,",
+    "Ben,pm,2026-11-02,,5,", "Ben,am,2026-11-02,,5,", "Ben,lunch,2026-11-02,,5,",
+  ]
+  learners = """
+    Ann
+      Credited
+        Junctions: Practising
+          lesson 3 (2026-11-16): junctions marked 5
+      To reassess
+        Junctions
+          Test ready takes 2 lessons with junctions, but only 1 counts
+
+    Ben
+      Credited
+        Junctions: Test ready
+          lesson lunch (2026-11-02): junctions marked 5
+          lesson pm (2026-11-02): junctions marked 5
+    """
+  expect_report("top grade takes: 2 lessons\n{by_day}", [rows], learners)
+}

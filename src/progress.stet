@@ -2,7 +2,7 @@
 import json { Json }
 import time { Date }
 import ./caveats { caveats, caveats_stay_covered, has_every_caveat, is_true_caveat }
-import ./credit { Credit, credit, earns, justifies, shows_together }
+import ./credit { Credit, cited, credit, earns, justifies, shows_together }
 import ./history { Learner, Lesson, turns_follow_numbers, was_marked }
 import ./reassess { Reason, falls_short, is_true_shortfall }
 import ./syllabus { NewSkill, Syllabus, Way, Weighing }
@@ -21,7 +21,7 @@ pub data Progress {
   unused: List<Achievement> = [],
 }
 
-// `evidence` has one item for each of the skill's needs.
+// `evidence` goes need by need, and has as many items for each as the grade takes lessons.
 pub data Credited { skill: Text, grade: Text, evidence: List<Evidence> }
 
 // A lesson, with those of its conditions and marks that the way asked for.
@@ -312,14 +312,15 @@ fn record(
   claim is_true_credit(result, lessons, skill, syllabus, today)
   claim result.grade == syllabus.new_grades[given.level - 1]
 
-  Credited {
-    skill: skill.name,
-    grade: syllabus.grade_name(given.level),
-    evidence: List.filled_by(skill.needs.size, at => {
-      choice = given.choices[at]
-      evidence(lessons[choice.lesson], skill.needs[at].ways[choice.way])
-    }),
+  weighing = syllabus.weighing(today)
+  var all = List<Evidence>()
+  for done, need in skill.needs {
+    choice = given.choices[done]
+    positions = cited(lessons, need, choice, weighing, given.level)
+    all.append(positions.map(at => evidence(lessons[at], need.ways[choice.way])))
   }
+
+  Credited { skill: skill.name, grade: syllabus.grade_name(given.level), evidence: all }
 }
 
 fn evidence(lesson: Lesson, way: Way) -> Evidence {
