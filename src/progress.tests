@@ -18,6 +18,11 @@ data School {
   worth: List<Int>,
   stale_after: Int,
   expired_after: Int,
+  top_takes: Int? = none,
+}
+
+fn School.takes(self, level: Int) -> Int {
+  if level == @new_grades.size { @top_takes else 1 } else { 1 }
 }
 
 // The school of the other tests.
@@ -159,6 +164,7 @@ fn rules_text(school: School, skills: [Equivalence]) -> Text {
     }
   }
 
+  if school.top_takes is some(lessons) { text.add("top grade takes: {lessons} lessons\n") }
   text
 }
 
@@ -250,29 +256,24 @@ fn Row.justifies(self, own: [Row], way: Wanted, level: Int, school: School) -> B
   })
 }
 
-// Returns the highest level for which every need has a way and a lesson, or 0.
-fn highest(
-  own: [Row],
-  needs: [List<Wanted>],
-  school: School,
-  accepts: fn(Row, Wanted, Int) -> Bool,
-) -> Int {
+// Returns the highest level for which every need has a way that's accepted, or 0.
+fn highest(needs: [List<Wanted>], school: School, accepts: fn(Wanted, Int) -> Bool) -> Int {
   for level in reverse 1..school.new_grades.size + 1 {
     allowed = needs.map(ways => ways.filter(way => way.allows(level)))
-    if allowed.all(ways => ways.any(way => own.any(row => accepts(row, way, level)))) {
-      return level
-    }
+    if allowed.all(ways => ways.any(way => accepts(way, level))) { return level }
   }
 
   0
 }
 
 fn level_now(own: [Row], needs: [List<Wanted>], school: School) -> Int {
-  highest(own, needs, school, (row, way, tried) => row.justifies(own, way, tried, school))
+  highest(needs, school, (way, tried) => {
+    own.count(row => row.justifies(own, way, tried, school)) >= school.takes(tried)
+  })
 }
 
 fn level_once(own: [Row], needs: [List<Wanted>], school: School) -> Int {
-  highest(own, needs, school, (row, way, tried) => row.showed(way, tried))
+  highest(needs, school, (way, tried) => own.any(row => row.showed(way, tried)))
 }
 
 fn Row.cited(self) -> Text { "lesson {@label} ({@date()})" }
@@ -291,6 +292,18 @@ fn used_way(own: [Row], ways: [Wanted], school: School) -> (Wanted, Row) {
     .map(way => (way, supporting(own, way) else panic("a way with a grade is met by a lesson")))
   tied.first_where(each => not tied.any(other => each.1.precedes(other.1, own)))
     else panic("one of them is among the latest")
+}
+
+// Returns the lessons that a credit at `level` quotes for a way, earliest first.
+fn quoted_rows(own: [Row], way: Wanted, level: Int, school: School) -> List<Row> {
+  var left = own.filter(row => row.justifies(own, way, level, school)), quoted = List<Row>()
+  while quoted.size < school.takes(level) {
+    last = copy (latest(left, own).max_by(row => row.label) else panic("enough lessons count"))
+    left.retain(row => row != last)
+    quoted.insert(0, last)
+  }
+
+  quoted
 }
 
 fn Row.as_evidence(self, way: Wanted) -> Evidence {
@@ -378,9 +391,17 @@ fn old_age(own: [Row], row: Row, way: Wanted, school: School) -> Cause {
   }
 }
 
+fn too_few(count: Int, way: Wanted, goal: Int, school: School) -> Cause {
+  rule = "{school.new_grades[goal - 1]} takes {school.takes(goal)} lessons with {way.listed()}"
+  ending = if count > 1 { "only {count} count" } else { "only 1 counts" }
+  Cause { kind: :too_few, wordings: ["{rule}, but {ending}"] }
+}
+
 // Returns all that keeps a way from the grade `goal`.
 fn causes(own: [Row], way: Wanted, goal: Int, school: School) -> List<Cause> {
-  if own.any(row => row.justifies(own, way, goal, school)) { return [] }
+  count = own.count(row => row.justifies(own, way, goal, school))
+  if count >= school.takes(goal) { return [] }
+  if count > 0 { return [too_few(count, way, goal, school)] }
   last = supporting(own, way) else return [missing_evidence(own, way)]
   counting = own.filter(row => not row.precedes(last, own))
   levels = counting.flat_map(row => way.skills.filter_map(skill => row.level(skill)))
@@ -492,7 +513,9 @@ fn expect_as_modeled(found: Progress, rows: [Row], school: School, skills: [Equi
     for ways in needs {
       (way, row) = used_way(own, ways, school)
       expect row.justifies(own, way, level, school)
-      evidence.push(row.as_evidence(way))
+      quoted = quoted_rows(own, way, level, school)
+      expect quoted.last() == row
+      evidence.append(quoted.map(each => each.as_evidence(way)))
       counted.extend(way.skills)
     }
 
@@ -531,6 +554,59 @@ test "any school's records match the model" (
 test "an intensive course matches the model" (drawn: [Drawn; 4], skills: [Equivalence; 3]) {
   one_day = drawn.map(item => Drawn { ..item, who: :ann, when: drawn[0].when })
   expect_all_as_modeled(one_day.first_items(each(2, 3, 4)), usual_school, skills)
+}
+
+// Drawn lessons seldom earn the top grade twice, so these are one learner's, and most of them are
+// recent and have the best mark in each skill.
+data Strong { drawn: Drawn, keeps_age: OneToFive, keeps_marks: [OneToFive; 3] }
+
+fn Strong.lesson(self, school: School) -> Drawn {
+  best = OneToFive.of(school.old_grades.size)
+  var lesson = Drawn { ..@drawn, who: :ann }
+  if @keeps_age < 4 { lesson.when = When.all[Int(lesson.when) % 3] }
+  for at, edit grade in lesson.grades {
+    if @keeps_marks[at] < 5 { grade = best }
+  }
+
+  lesson
+}
+
+test "a top grade that takes several lessons matches the model" (
+  strong: [Strong; 6],
+  drawn_school: DrawnSchool?,
+  skills: [Equivalence; 3],
+) {
+  set_time_limit(120s)
+  school = School { ..(drawn_school?.school() else usual_school), top_takes: each(2, 3) }
+  expect_all_as_modeled(strong.map(item => item.lesson(school)), school, skills)
+}
+
+fn level_of(found: Progress, skill: Str, school: School) -> Int {
+  credited = found.credited.first_where(item => item.skill == skill) else return 0
+  (school.new_grades.find(credited.grade) else panic("a credit has one of the new grades")) + 1
+}
+
+test "the setting only takes the top grade down one step, and that skill is reassessed" (
+  strong: [Strong; 6],
+  drawn_school: DrawnSchool?,
+  skills: [Equivalence; 3],
+  lessons: OneToFive,
+) {
+  school = drawn_school?.school() else usual_school
+  rows = labeled(strong.map(item => item.lesson(school)), school)
+  sheet = headings + card_lines(rows).join("")
+  before = run(rules_text(school, skills), sheet)
+  expect run(rules_text(School { ..school, top_takes: 1 }, skills), sheet) == before
+
+  after = run(rules_text(School { ..school, top_takes: lessons }, skills), sheet).learners[0]
+  for name in ["S0", "S1", "S2"] {
+    (was, now) = (level_of(before.learners[0], name, school), level_of(after, name, school))
+    if now == was { continue }
+    expect was == school.new_grades.size and now == was - 1
+    expect after.reassess.any(
+      item => item.skill == name and item.reasons.any(reason => reason.kind is :too_few)
+    )
+  }
 }
 
 test "the order of the rows doesn't matter" (drawn: List<Drawn>, skills: [Equivalence; 3]) {
