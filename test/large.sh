@@ -1,6 +1,7 @@
 #!/bin/sh
 # Carries 2,000 learners with 100 lessons each onto 40 skills, and then one learner with 20,000,
-# first over a year and then in one day. Last, it carries the 2,000 with three ways to each need.
+# first over a year and then in one day. It also carries the 2,000 with three ways to each need,
+# and both sizes with a top grade that takes several lessons.
 set -e
 
 awk 'BEGIN {
@@ -61,3 +62,19 @@ awk '!/^one lesson with/ { print }
 test "$(grep -c '"grade": "Learning"' ways.json)" = 80000
 test "$(grep -c '"kind": "setback"' ways.json)" = 80000
 test "$(grep -c '"kind": "limit"' ways.json)" = 80000
+
+# Without the setbacks, each way has 19 lessons that count, or 3,999 for the one learner.
+awk -F, 'NR == 1 || $4 == "dark"' school.csv > good.csv
+awk -F, 'NR == 1 || $4 == "dark"' day.csv > good_day.csv
+taking() {
+  { cat rules.txt; echo "top grade takes: $1 lessons"; } > taking.txt
+  "$PROGRAM" taking.txt "$2" --as-of 2027-01-07 > taken.txt 2> warnings.txt
+}
+
+taking 3 good.csv
+test "$(grep -c ': Ready$' taken.txt)" = 80000
+test "$(grep -c ' marked 2' taken.txt)" = 480000
+taking 3999 good_day.csv
+test "$(grep -c ' marked 2' taken.txt)" = 319920
+taking 4000 good_day.csv
+test "$(grep -c 'Ready takes 4000 lessons with .*, but only 3999 count$' taken.txt)" = 80
