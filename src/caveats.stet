@@ -1,7 +1,7 @@
 // Finds the reasons to reassess a credited skill that don't change its grade.
 import ./credit { Choice, Credit, credit }
 import ./history { DatedMark, Lesson, Level, Mark, cite, marks_in, precedes, was_marked }
-import ./reassess { Reason, quoted }
+import ./reassess { Reason, quoted, spelling }
 import ./syllabus { Need, NewSkill, Way, Weighing }
 
 part proofs/caveats
@@ -12,8 +12,6 @@ spec fn is_at_limit(used: Way, level: Int, grades: [Text]) -> Bool {
 }
 
 // The wordings are written out again here, so that a slip in the code's can't change these.
-spec fn spelling(way: Way) -> [u8] { (way.skills + way.conditions).join(" and ").bytes }
-
 spec fn tells_limit(reason: Reason, used: Way, level: Int, grades: [Text]) -> Bool {
   is_at_limit(used, level, grades)
     and reason.kind is :limit

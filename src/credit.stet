@@ -1,7 +1,7 @@
 // Decides which grade a learner's lessons support.
 import time
 import ./history { Lesson, Level, Mark, marks_in, precedes }
-import ./syllabus { Need, NewSkill, Way, Weighing }
+import ./syllabus { Need, NewSkill, Quota, Way, Weighing }
 
 // `lesson` is a position in the learner's lessons.
 pub data Support { lesson: Size, level: Level }
@@ -53,10 +53,23 @@ pub spec fn justifies(
   shows_together(lesson, way) and still_stands(lessons, lesson, way, weighing, level)
 }
 
-// One lesson justifies this level by one of the need's ways, within that way's limit.
+// How many different lessons would each justify the top grade by this way.
+pub spec fn tally(lessons: [Lesson], way: Way, weighing: Weighing) -> Int {
+  opaque
+  lessons.count(lesson => justifies(lessons, lesson, way, weighing, weighing.top))
+}
+
+// Rule 15. The level is within the way's limit. If it takes several lessons, that many count.
+pub spec fn permits(lessons: [Lesson], way: Way, weighing: Weighing, level: Int) -> Bool {
+  way.allows(level)
+    and (weighing.takes(level) == 1 or tally(lessons, way, weighing) >= weighing.takes(level))
+}
+
+// One lesson justifies this level by one of the need's ways, within that way's limit and the quota.
 pub spec fn reaches(lessons: [Lesson], need: Need, weighing: Weighing, level: Int) -> Bool {
   any way in need.ways {
-    way.allows(level) and any lesson in lessons { justifies(lessons, lesson, way, weighing, level) }
+    permits(lessons, way, weighing, level)
+      and any lesson in lessons { justifies(lessons, lesson, way, weighing, level) }
   }
 }
 
@@ -64,10 +77,11 @@ pub spec fn earns(lessons: [Lesson], skill: NewSkill, weighing: Weighing, level:
   every need in skill.needs { reaches(lessons, need, weighing, level) }
 }
 
-// The chosen way's latest lesson justifies the chosen level, which is within the way's limit.
+// The chosen way's latest lesson justifies the chosen level, which is within its limit and the
+// quota.
 spec fn is_supported(choice: Choice, lessons: [Lesson], need: Need, weighing: Weighing) -> Bool {
   choice.way < need.ways.size
-    and need.ways[choice.way].allows(choice.level)
+    and permits(lessons, need.ways[choice.way], weighing, choice.level)
     and choice.lesson < lessons.size
     and is_last_to_meet(lessons, lessons[choice.lesson], need.ways[choice.way])
     and justifies(lessons, lessons[choice.lesson], need.ways[choice.way], weighing, choice.level)
@@ -85,7 +99,8 @@ pub spec fn is_best_choice(
     and not reaches(lessons, need, weighing, choice.level + 1)
     and every at, way in need.ways {
       every lesson in lessons {
-        if way.allows(choice.level) and justifies(lessons, lesson, way, weighing, choice.level) {
+        if permits(lessons, way, weighing, choice.level)
+            and justifies(lessons, lesson, way, weighing, choice.level) {
           not precedes(lessons[choice.lesson], lesson)
             and (at >= choice.way or precedes(lesson, lessons[choice.lesson]))
         }
@@ -166,6 +181,56 @@ pub proof fn more_ways_never_lower_a_grade(
     <= (credit(lessons, widened, weighing)?.level else 0)
 }
 
+// Nobody is booked for a test on too few good lessons. For each need, as many as the school asks
+// for are recent, have all of the way that's used, and have no mark in it below the top.
+pub proof fn top_grade_is_never_luck(lessons: [Lesson], skill: NewSkill, weighing: Weighing) {
+  claim if credit(lessons, skill, weighing) is some(given) and given.level == weighing.top {
+    every at, choice in given.choices {
+      way = skill.needs[at].ways[choice.way]
+      lessons.count(lesson => is_good(lesson, way, weighing)) >= weighing.quota.lessons
+    }
+  }
+}
+
+spec fn is_good(lesson: Lesson, way: Way, weighing: Weighing) -> Bool {
+  shows_together(lesson, way)
+    and weighing.today.day_number() - lesson.date.day_number() <= weighing.stale_after_days
+    and every mark in lesson.marks {
+      if way.skills.has(mark.skill) { mark.grade.level >= weighing.top }
+    }
+}
+
+// Rule 16. Nobody gains by the quota, and all that anyone loses is one step from the top grade.
+pub proof fn quota_costs_only_the_top_step(lessons: [Lesson], skill: NewSkill, weighing: Weighing) {
+  spec with_quota = credit(lessons, skill, weighing)?.level else 0
+  spec without = credit(lessons, skill, Weighing { ..weighing, quota: Quota {} })?.level else 0
+  claim with_quota == without or (without == weighing.top and with_quota == without - 1)
+}
+
+// Rule 15. These are as many different lessons as the level takes, earliest first, and each
+// justifies it. No other that does is known to be later than one of them.
+pub spec fn are_latest_to_justify(
+  positions: [Size],
+  lessons: [Lesson],
+  way: Way,
+  weighing: Weighing,
+  level: Int,
+) -> Bool {
+  positions.size == weighing.takes(level)
+    and positions.all_distinct(at => at)
+    and (every at in positions {
+      at < lessons.size and justifies(lessons, lessons[at], way, weighing, level)
+    })
+    and (every place, at in positions {
+      every ahead in positions[..place] { not precedes(lessons[at], lessons[ahead]) }
+    })
+    and every other, lesson in lessons {
+      if justifies(lessons, lesson, way, weighing, level) and not positions.has(other) {
+        every at in positions { not precedes(lessons[at], lesson) }
+      }
+    }
+}
+
 // Returns the positions of the lessons that a credit at `level` quotes for one need, earliest
 // first. Those whose order isn't known keep their order in the list.
 pub fn cited(
@@ -175,6 +240,10 @@ pub fn cited(
   weighing: Weighing,
   level: Level,
 ) -> List<Size> {
+  proved require is_best_choice(choice, lessons, need, weighing) and level <= choice.level
+  claim are_latest_to_justify(result, lessons, need.ways[choice.way], weighing, level)
+  claim weighing.takes(level) > 1 or result == [choice.lesson]
+
   wanted = weighing.lessons_for(level)
   if wanted == 1 { return [choice.lesson] }
 
@@ -195,19 +264,21 @@ fn choose(lessons: [Lesson], need: Need, weighing: Weighing) -> Choice? {
     }
 
     invariant every place, earlier in need.ways[..at] {
-      if support(lessons, earlier, weighing) is some(found) {
-        level = earlier.held_to_limit(found.level)
-        best is some(choice)
-          and level <= choice.level
-          and (level < choice.level
-            or (not precedes(lessons[choice.lesson], lessons[found.lesson])
-              and (place >= choice.way or precedes(lessons[found.lesson], lessons[choice.lesson]))))
+      every lesson in lessons {
+        every level: Int {
+          if permits(lessons, earlier, weighing, level)
+              and justifies(lessons, lesson, earlier, weighing, level) {
+            best is some(choice)
+              and level <= choice.level
+              and (level < choice.level
+                or (not precedes(lessons[choice.lesson], lesson)
+                  and (place >= choice.way or precedes(lesson, lessons[choice.lesson]))))
+          }
+        }
       }
     }
 
-    alone = support(lessons, way, weighing) else continue
-    lesson = alone.lesson
-    level = held_to_quota(lessons, way, weighing, way.held_to_limit(alone.level))
+    Support { lesson, level } = held_support(lessons, way, weighing) else continue
     if best is some(rival)
         and (level, lessons[lesson].when()) <= (rival.level, lessons[rival.lesson].when()) {
       continue
@@ -219,8 +290,34 @@ fn choose(lessons: [Lesson], need: Need, weighing: Weighing) -> Choice? {
   best
 }
 
+// Returns a way's lesson, and what the way is worth once it's held to its limit and the quota.
+fn held_support(lessons: [Lesson], way: Way, weighing: Weighing) -> Support? {
+  claim (result is none) == every lesson in lessons { not shows_together(lesson, way) }
+  claim if result is some(found) {
+    found.lesson < lessons.size
+      and is_last_to_meet(lessons, lessons[found.lesson], way)
+      and justifies(lessons, lessons[found.lesson], way, weighing, found.level)
+      and permits(lessons, way, weighing, found.level)
+  }
+
+  // The way is worth no higher level.
+  claim if result is some(found) {
+    every level: Int {
+      if level > found.level and permits(lessons, way, weighing, level) {
+        every lesson in lessons { not justifies(lessons, lesson, way, weighing, level) }
+      }
+    }
+  }
+
+  Support { lesson, level } = try support(lessons, way, weighing)
+  Support { lesson, level: held_to_quota(lessons, way, weighing, way.held_to_limit(level)) }
+}
+
 // Takes a way down from the top grade if too few lessons count toward that.
 pub fn held_to_quota(lessons: [Lesson], way: Way, weighing: Weighing, level: Level) -> Level {
+  claim result
+    == if weighing.takes(level) > max(tally(lessons, way, weighing), 1) { level - 1 } else { level }
+
   wanted = weighing.lessons_for(level)
   if wanted > 1 and counting(lessons, way, weighing).size < wanted { level - 1 } else { level }
 }
@@ -228,12 +325,32 @@ pub fn held_to_quota(lessons: [Lesson], way: Way, weighing: Weighing, level: Lev
 // Returns the positions of the lessons that would each justify the top grade by this way. None does
 // unless it's known to have come after every mark that's now worth less.
 pub fn counting(lessons: [Lesson], way: Way, weighing: Weighing) -> List<Size> {
+  claim result.size == tally(lessons, way, weighing) and result.all_distinct(at => at)
+  claim every at in result { at < lessons.size }
+  claim every at, lesson in lessons {
+    result.has(at) == justifies(lessons, lesson, way, weighing, weighing.top)
+  }
+
   lower = marks_in(lessons, way.skills)
     .filter(dated => weighing.worth(dated.mark.grade.level, dated.lesson.date) < weighing.top)
   last_lower = lower.max_by(dated => dated.lesson.when())
 
+  prove every lesson in lessons {
+    justifies(lessons, lesson, way, weighing, weighing.top)
+      == (shows_together(lesson, way)
+        and weighing.worth(weighing.top, lesson.date) == weighing.top
+        and not (last_lower is some(low) and not precedes(low.lesson, lesson)))
+  }
+
   var found = List<Size>()
   for at, lesson in lessons {
+    invariant found.size
+      == lessons[..at].count(each => justifies(lessons, each, way, weighing, weighing.top))
+    invariant found.all_distinct(place => place) and every place in found { place < at }
+    invariant every place in 0..at {
+      found.has(place) == justifies(lessons, lessons[place], way, weighing, weighing.top)
+    }
+
     if last_lower is some(low) and not low.lesson.is_before(lesson) { continue }
     if way.is_met_by(lesson) and weighing.worth(weighing.top, lesson.date) == weighing.top {
       found.push(at)

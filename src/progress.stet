@@ -2,10 +2,10 @@
 import json { Json }
 import time { Date }
 import ./caveats { caveats, caveats_stay_covered, has_every_caveat, is_true_caveat }
-import ./credit { Credit, cited, credit, earns, justifies, shows_together }
-import ./history { Learner, Lesson, turns_follow_numbers, was_marked }
+import ./credit { Choice, Credit, are_latest_to_justify, cited, credit, earns, shows_together }
+import ./history { Learner, Lesson, Level, turns_follow_numbers, was_marked }
 import ./reassess { Reason, falls_short, is_true_shortfall }
-import ./syllabus { NewSkill, Syllabus, Way, Weighing }
+import ./syllabus { Need, NewSkill, Syllabus, Way, Weighing }
 import ./unused { Achievement, is_best_mark }
 
 pub data Records { as_of: Date, learners: List<Progress> }
@@ -67,12 +67,13 @@ spec fn explains(
   weighing = syllabus.weighing(today)
   decision = credit(lessons, skill, weighing)
   (every reason in reasons {
-    is_true_shortfall(reason, lessons, skill, weighing)
+    is_true_shortfall(reason, lessons, skill, weighing, syllabus.new_grades)
       or (decision is some(given)
         and is_true_caveat(reason, lessons, skill, given, syllabus.new_grades))
   })
-    and (any reason in reasons { is_true_shortfall(reason, lessons, skill, weighing) })
-      == falls_short(lessons, skill, weighing)
+    and (any reason in reasons {
+      is_true_shortfall(reason, lessons, skill, weighing, syllabus.new_grades)
+    }) == falls_short(lessons, skill, weighing)
     and if decision is some(given) {
       has_every_caveat(reasons, lessons, skill, given, syllabus.new_grades)
     } else {
@@ -216,12 +217,12 @@ fn doubts(
   spec all = shortfalls + found
   proof caveats_stay_covered(found, all, lessons, skill, given, syllabus.new_grades)
   prove every reason in found {
-    not is_true_shortfall(reason, lessons, skill, syllabus.weighing(today))
+    not is_true_shortfall(reason, lessons, skill, syllabus.weighing(today), syllabus.new_grades)
   }
 
   prove every reason in all { shortfalls.has(reason) or found.has(reason) }
   prove (any reason in all {
-    is_true_shortfall(reason, lessons, skill, syllabus.weighing(today))
+    is_true_shortfall(reason, lessons, skill, syllabus.weighing(today), syllabus.new_grades)
   }) == not shortfalls.is_empty()
 
   shortfalls + found
@@ -247,38 +248,47 @@ spec fn quotes(evidence: Evidence, lesson: Lesson, way: Way) -> Bool {
     }
 }
 
-// For each need, the record quotes a lesson that justifies this level by one way, within its
-// limit.
-spec fn has_evidence(
-  credited: Credited,
-  lessons: [Lesson],
-  skill: NewSkill,
-  weighing: Weighing,
-  level: Int,
-) -> Bool {
-  credited.evidence.size == skill.needs.size > 0 and every at, need in skill.needs {
-    any way in need.ways {
-      way.allows(level) and any lesson in lessons {
-        quotes(credited.evidence[at], lesson, way)
-          and justifies(lessons, lesson, way, weighing, level)
-      }
-    }
+// The items quote the lessons at these positions, one each and in order.
+spec fn quotes_each(items: [Evidence], positions: [Size], lessons: [Lesson], way: Way) -> Bool {
+  items.size == positions.size and every place, at in positions {
+    at < lessons.size and quotes(items[place], lessons[at], way)
   }
 }
 
-// For each need, the record quotes just the way and the lesson that `credit` chose.
-spec fn quotes_choices(
-  credited: Credited,
+// The items quote just the way that was chosen, which is within its limit, and the latest lessons
+// that justify this level by it. If one is enough, it's the one that was chosen.
+spec fn quotes_choice(
+  items: [Evidence],
+  lessons: [Lesson],
+  need: Need,
+  choice: Choice,
+  weighing: Weighing,
+  level: Level,
+) -> Bool {
+  opaque
+  need.ways.get(choice.way) is some(way) and way.allows(level) and any positions: List<Size> {
+    are_latest_to_justify(positions, lessons, way, weighing, level)
+      and (positions.size > 1 or positions == [choice.lesson])
+      and quotes_each(items, positions, lessons, way)
+  }
+}
+
+// The evidence has the items of each of the first `count` needs in turn, and no others.
+spec fn has_evidence(
+  items: [Evidence],
   lessons: [Lesson],
   skill: NewSkill,
   given: Credit,
+  weighing: Weighing,
+  count: Int,
 ) -> Bool {
-  credited.evidence.size == given.choices.size == skill.needs.size
-    and every at, choice in given.choices {
-      skill.needs[at].ways.get(choice.way) is some(way)
-        and lessons.get(choice.lesson) is some(lesson)
-        and quotes(credited.evidence[at], lesson, way)
-    }
+  if count <= 0 { return items.size == 0 }
+  start = items.size - weighing.takes(given.level)
+  start >= 0
+    and skill.needs.get(count - 1) is some(need)
+    and given.choices.get(count - 1) is some(choice)
+    and quotes_choice(items[start..], lessons, need, choice, weighing, given.level)
+    and has_evidence(items[..start], lessons, skill, given, weighing, count - 1)
 }
 
 // The record has the highest grade that the lessons earn, and the evidence for it.
@@ -293,12 +303,10 @@ spec fn is_true_credit(
   weighing = syllabus.weighing(today)
   credited.skill == skill.name
     and credit(lessons, skill, weighing) is some(given)
-    and quotes_choices(credited, lessons, skill, given)
-    and any at, grade in syllabus.new_grades {
-      credited.grade == grade
-        and has_evidence(credited, lessons, skill, weighing, at + 1)
-        and not earns(lessons, skill, weighing, at + 2)
-    }
+    and skill.needs.size > 0
+    and has_evidence(credited.evidence, lessons, skill, given, weighing, skill.needs.size)
+    and syllabus.new_grades.get(given.level - 1) == credited.grade
+    and not earns(lessons, skill, weighing, given.level + 1)
 }
 
 fn record(
@@ -315,9 +323,17 @@ fn record(
   weighing = syllabus.weighing(today)
   var all = List<Evidence>()
   for done, need in skill.needs {
+    invariant has_evidence(all, lessons, skill, given, weighing, done)
+
     choice = given.choices[done]
     positions = cited(lessons, need, choice, weighing, given.level)
-    all.append(positions.map(at => evidence(lessons[at], need.ways[choice.way])))
+    items = positions.map(at => evidence(lessons[at], need.ways[choice.way]))
+    prove quotes_each(items, positions, lessons, need.ways[choice.way])
+    prove quotes_choice(items, lessons, need, choice, weighing, given.level)
+    spec before = all
+    spec added = items
+    all.append(items)
+    prove identical(all[..before.size], before) and identical(all[before.size..], added)
   }
 
   Credited { skill: skill.name, grade: syllabus.grade_name(given.level), evidence: all }

@@ -2,7 +2,7 @@
 import time { Date }
 import ./credit {
   Support, counting, earns, held_to_quota, is_last_to_meet, justifies, reaches, shows_together,
-  support,
+  support, permits, tally,
 }
 import ./history { DatedMark, Lesson, Level, Mark, cite, marks_in, precedes }
 import ./syllabus { Need, NewSkill, Way, Weighing }
@@ -45,6 +45,8 @@ pub spec fn falls_short(lessons: [Lesson], skill: NewSkill, weighing: Weighing) 
 pub spec fn quoted(mark: Mark, lesson: Lesson) -> [u8] {
   "{mark.grade.name} in lesson {lesson.label} ({lesson.date})".bytes
 }
+
+pub spec fn spelling(way: Way) -> [u8] { (way.skills + way.conditions).join(" and ").bytes }
 
 // `detail` compares a higher mark with a lower one in the same skill. It says that the mark fell if
 // the lower one is known to have come after, and that the order isn't known if it isn't.
@@ -128,8 +130,36 @@ spec fn was_last_met(
   }
 }
 
+// The way would be worth the top grade but for the quota, and `detail` says how many lessons count.
+spec fn has_too_few(
+  detail: [u8],
+  lessons: [Lesson],
+  way: Way,
+  weighing: Weighing,
+  grades: [Text],
+) -> Bool {
+  count = tally(lessons, way, weighing)
+  way.allows(weighing.top)
+    and 1 <= count < weighing.quota.lessons
+    and grades.last() is some(top_grade)
+    and detail
+      == top_grade.bytes
+        + " takes ".bytes
+        + weighing.quota.digits.bytes
+        + " lessons with ".bytes
+        + spelling(way)
+        + ", but only {count} ".bytes
+        + if count == 1 { "counts".bytes } else { "count".bytes }
+}
+
 // The reason is for falling short, and what it says of this way is so.
-spec fn is_true(reason: Reason, lessons: [Lesson], way: Way, weighing: Weighing) -> Bool {
+spec fn is_true(
+  reason: Reason,
+  lessons: [Lesson],
+  way: Way,
+  weighing: Weighing,
+  grades: [Text],
+) -> Bool {
   match reason.kind {
     :never_assessed => any skill in way.skills {
       every lesson in lessons {
@@ -145,7 +175,8 @@ spec fn is_true(reason: Reason, lessons: [Lesson], way: Way, weighing: Weighing)
     )
     :expired =>
       was_last_met(reason.detail, lessons, way, weighing.today, weighing.expired_after_days, none)
-    :too_few | :limit | :other_way => false
+    :too_few => has_too_few(reason.detail, lessons, way, weighing, grades)
+    :limit | :other_way => false
   }
 }
 
@@ -154,10 +185,11 @@ pub spec fn is_true_shortfall(
   lessons: [Lesson],
   skill: NewSkill,
   weighing: Weighing,
+  grades: [Text],
 ) -> Bool {
   opaque
   any need in skill.needs {
-    any way in need.ways { is_true(reason, lessons, way, weighing) }
+    any way in need.ways { is_true(reason, lessons, way, weighing, grades) }
   }
 }
 
@@ -171,7 +203,7 @@ pub fn reasons(
 ) -> List<Reason> {
   proved require grades.size == weighing.top >= 1
   claim result.is_empty() == not falls_short(lessons, skill, weighing)
-  claim every reason in result { is_true_shortfall(reason, lessons, skill, weighing) }
+  claim every reason in result { is_true_shortfall(reason, lessons, skill, weighing, grades) }
 
   peaks = skill.needs.map(need => need.ways.map(way => peak_level(lessons, way, weighing.top)))
   shown = peaks.map(levels => levels.max() else panic("a need has a way"))
@@ -217,7 +249,7 @@ fn why_short(
   proved require target == 1 or peaks.any(peak => peak >= target)
   claim result.is_empty() == reaches(lessons, need, weighing, target)
   claim every reason in result {
-    any way in need.ways { is_true(reason, lessons, way, weighing) }
+    any way in need.ways { is_true(reason, lessons, way, weighing, grades) }
   }
 
   was_graded = peaks.any(peak => peak > 0)
@@ -225,7 +257,7 @@ fn why_short(
   for at, way in need.ways {
     invariant found.is_empty() == every earlier in peaks[..at] { was_graded and earlier < target }
     invariant every earlier in need.ways[..at] {
-      not earlier.allows(target)
+      not permits(lessons, earlier, weighing, target)
         or every lesson in lessons { not justifies(lessons, lesson, earlier, weighing, target) }
     }
 
@@ -236,7 +268,7 @@ fn why_short(
       some(best) if best.level < target =>
         found.append(why_lower(lessons, way, best, target, weighing))
       some(_) if held_to_quota(lessons, way, weighing, target) == target => return []
-      some(_) => found.push(why_too_few(lessons, way, weighing, grades[target - 1]))
+      some(_) => found.push(why_too_few(lessons, way, weighing, grades))
     }
   }
 
@@ -309,7 +341,9 @@ fn peak_level(lessons: [Lesson], way: Way, top: Level) -> Level {
 
 fn why_unmet(lessons: [Lesson], way: Way) -> Reason {
   proved require every lesson in lessons { not shows_together(lesson, way) }
-  claim every weighing: Weighing { is_true(result, lessons, way, weighing) }
+  claim every weighing: Weighing {
+    every grades: List<Text> { is_true(result, lessons, way, weighing, grades) }
+  }
 
   unassessed = way.skills.filter(skill => not lessons.any(lesson => lesson.assesses(skill)))
   if not unassessed.is_empty() {
@@ -319,7 +353,12 @@ fn why_unmet(lessons: [Lesson], way: Way) -> Reason {
   Reason { kind: :never_together, detail: "no one lesson has {way.spelled_out()}" }
 }
 
-fn why_too_few(lessons: [Lesson], way: Way, weighing: Weighing, top_grade: Str) -> Reason {
+fn why_too_few(lessons: [Lesson], way: Way, weighing: Weighing, grades: [Text]) -> Reason {
+  proved require grades.size >= 1 and way.allows(weighing.top)
+  proved require 1 <= tally(lessons, way, weighing) < weighing.quota.lessons
+  claim is_true(result, lessons, way, weighing, grades)
+
+  top_grade = grades[grades.size - 1]
   count = counting(lessons, way, weighing).size
   wanted = "{weighing.quota.digits} lessons with {way.spelled_out()}"
   verb = if count == 1 { "counts" } else { "count" }
@@ -338,7 +377,9 @@ fn why_lower(
   proved require target == 1 or any lesson in lessons { showed(lesson, way, target) }
   proved require not justifies(lessons, lessons[best.lesson], way, weighing, best.level + 1)
   claim not result.is_empty()
-  claim every reason in result { is_true(reason, lessons, way, weighing) }
+  claim every grades: List<Text> {
+    every reason in result { is_true(reason, lessons, way, weighing, grades) }
+  }
 
   lesson = lessons[best.lesson]
   since = marks_in(lessons, way.skills).filter(dated => not dated.lesson.is_before(lesson))

@@ -102,6 +102,11 @@ pub fn Syllabus.weighing(self, today: Date) -> Weighing {
   }
 }
 
+// The same as `lessons_for`, written out again so that a slip in that can't change the claims.
+pub spec fn Weighing.takes(self, level: Int) -> Int {
+  if 1 <= level == @top { @quota.lessons } else { 1 }
+}
+
 // How many lessons each need takes for this level.
 pub fn Weighing.lessons_for(self, level: Level) -> LessonCount {
   if level > 0 and level == @top { @quota.lessons } else { 1 }
