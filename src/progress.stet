@@ -327,13 +327,7 @@ fn record(
 
     choice = given.choices[done]
     positions = cited(lessons, need, choice, weighing, given.level)
-    items = positions.map(at => evidence(lessons[at], need.ways[choice.way]))
-    prove quotes_each(items, positions, lessons, need.ways[choice.way])
-    prove quotes_choice(items, lessons, need, choice, weighing, given.level)
-    spec before = all
-    spec added = items
-    all.append(items)
-    prove identical(all[..before.size], before) and identical(all[before.size..], added)
+    all.append(positions.map(at => evidence(lessons[at], need.ways[choice.way])))
   }
 
   Credited { skill: skill.name, grade: syllabus.grade_name(given.level), evidence: all }

@@ -218,6 +218,14 @@ pub fn reasons(
   prove target == 1 or every need in skill.needs { once_showed(lessons, need, target) }
   prove target == weighing.top
     or any need in skill.needs { not once_showed(lessons, need, target + 1) }
+
+  // Below the top, the quota asks for nothing. This step keeps the proof quick.
+  prove every level in 1..target {
+    every need in skill.needs {
+      if reaches(lessons, need, weighing, target) { reaches(lessons, need, weighing, level) }
+    }
+  }
+
   prove falls_short(lessons, skill, weighing) == not earns(lessons, skill, weighing, target)
 
   var all = List<Reason>()
