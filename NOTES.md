@@ -68,7 +68,6 @@
 - The number in `top grade takes` is in the digits 0 to 9, and can be of any length. Either `lesson`
   or `lessons` may follow any number. A reason gives it with no commas or leading zeros.
 - Like any other setting, `top grade takes` can't stand between a way and its limit.
-- A way that has too few lessons is held down before it's compared with the need's other ways.
 - A `too_few` reason stands where that way's other reasons would, so before `limit` and `other_way`.
 - On a day with no order, the lessons that a top grade quotes go by spelling, and the last are kept.
 - A new skill with no needs is never credited. It's listed as having no evidence on the cards, as is

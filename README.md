@@ -28,6 +28,7 @@ before you use it.
 | `conditions: after dark, rain` | The conditions that a lesson can have. |
 | `stale after: 180 days` | An older mark is worth one new grade less. |
 | `expired after: 540 days` | An older mark is worth nothing. |
+| `top grade takes: 2 lessons` | How many lessons have to meet a way at the top grade. It's 1 without this line, which can stand anywhere, once. |
 | `new skill: Night junctions` | Begins a new skill, which is credited only if all of its needs are met. |
 | `one lesson with: junctions, after dark` | A need: old skills and conditions that must all be in **one** lesson. Needs on separate lines may be met by different lessons. |
 | `or one lesson with: roundabouts, rain` | Another way to meet the need above it, in the same skill. |
@@ -107,14 +108,24 @@ one on a named lesson.
    lowered for its age. Only marks that are known to have come before that lesson are left out. So a
    later setback pulls it down, and only another lesson that meets the way brings it back up. Then
    it's held to its limit.
-3. Each need uses the way that's worth most, and the credit quotes only that one. A tie goes to the
+3. A way keeps the top grade only if as many lessons count as `top grade takes` asks for. Otherwise
+   it's worth the grade below, or nothing if there's none. A lesson counts if it would earn the top
+   grade by itself in step 2, so **a stale one doesn't count, and nor does one before a setback.**
+4. Each need uses the way that's worth most, and the credit quotes only that one. A tie goes to the
    way whose lesson is known to be later, and then to the first written.
-4. The new skill gets the grade of its weakest need.
+5. The new skill gets the grade of its weakest need.
+
+A credit at the top grade quotes as many lessons as that takes, need by need. They're the latest
+that count, earliest first, and each is a line of the report and an item of `evidence` in the JSON.
+Any other credit quotes one lesson for each need.
 
 A skill is to be reassessed if the learner has a mark in one of its old skills, and it's either not
 credited or credited below what they once showed. What a need once showed is the best that any of
-its ways did, within its limit. A need that falls short of that grade gives reasons for each way
-that once showed it, or for every way if none ever earned a grade.
+its ways did in one lesson, within its limit. A need that falls short of that grade gives reasons
+for each way that once showed it, or for every way if none ever earned a grade. The reason is
+`too_few` in the JSON if only step 3 holds the way down:
+
+    Test ready takes 2 lessons with junctions and after dark, but only 1 counts
 
 A credited skill is also listed for two kinds of reason that don't change its grade. It's `limit` in
 the JSON if the grade is below the top, and is the limit of a way that's used:
@@ -123,7 +134,7 @@ the JSON if the grade is below the top, and is the limit of a way that's used:
 
 It's `other_way` for an old skill that a need names only in ways that it doesn't use. That's if the
 learner's latest mark in it (on a day with no order, the lowest) is worth less than the grade before
-any ageing or limit, and isn't known to have come before the need's lesson:
+any ageing or limit, and isn't known to have come before the need's latest lesson:
 
     parallel park was marked 2 in lesson 3 (2026-12-14), but the grade rests on bay park
 
@@ -151,6 +162,10 @@ Proved of each learner's record, which is made from their own lessons alone:
 - A credit names a lesson for each need, and that one lesson has all of the skills and conditions of
   one of the need's ways. The date, marks and conditions that it quotes are that lesson's, and just
   those that the way asks for.
+- At the top grade, it names as many different lessons for each need as that grade takes, all for
+  one way. What's said here of a credit's lesson holds of each, and none is stale. They're the
+  latest that count, earliest first.
+- `top grade takes` never raises a grade. It lowers only the top one, and by one step.
 - The grade is no higher than that way's limit, or than any mark in its skills is now worth, unless
   that mark is known to have come before that lesson. It's never above the learner's latest mark in
   one of them, and never rests on an expired lesson.
@@ -165,11 +180,13 @@ Proved of each learner's record, which is made from their own lessons alone:
   having no evidence.
 - Each `limit` and `other_way` reason that's due is given, in the words above, and no other is. So
   if the latest mark in any of a need's old skills is worth less than the grade, either it's known
-  to have come before the need's lesson, or a reason quotes a latest mark in that skill.
+  to have come before the need's latest lesson, or a reason quotes a latest mark in that skill.
 - A setback quotes two of the learner's marks in one skill. It says that the mark fell if the lower
   one is known to have come after, and otherwise that their order isn't known. A mark that's said to
   earn no grade does earn none. A reason that evidence is missing, stale or expired is given only if
   that's so of one of the skill's ways.
+- A `too_few` reason is given only for a way that would otherwise be worth the top grade. It's in
+  the words above, with the true number of lessons that count.
 - A stale or expired reason names a lesson of that age which meets a way. It calls it "the last"
   if every other lesson that meets that way is known to have come before it, and otherwise "one of
   the last". The rest of its wording, and that of missing evidence, is only tested.
@@ -183,13 +200,15 @@ Only tested:
 - Which lessons the warnings name, their order and their wording.
 - That the reasons are the ones that cost the learner their grade, that each need which falls
   short has one, which of its ways they're about, their order, and that none is given twice.
-- That equivalences with no `or` line and no limit give the same output as they did before those.
+- That equivalences with no `or` line and no limit give the same output as they did before those,
+  and so do any whose top grade takes one lesson.
+- That a `too_few` reason repeats the number that `top grade takes` gave.
 - Which lesson or mark is named where several would do, the order of the learners, and the new
   skills that an unused achievement is said to be wanted by.
 - The text report, the exit codes, and that what's printed or saved is the report or the JSON.
 
 The tests compare every field and reason of the records with a slow model, on generated histories,
-ways, limits, scales of grades and ages, and the warnings with another. They also type the same
-cards up in different ways, plant mistakes and stray quotes in them, try names with each of
-Unicode's capitals and invisible characters, cut the power while saving, and run 200,000 lessons,
-which take a few seconds.
+ways, limits, scales of grades, ages and numbers of lessons for the top grade, and the warnings with
+another. They also type the same cards up in different ways, plant mistakes and stray quotes in
+them, try names with each of Unicode's capitals and invisible characters, cut the power while
+saving, and run 200,000 lessons, which take a few seconds.
