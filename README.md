@@ -28,7 +28,7 @@ before you use it.
 | `conditions: after dark, rain` | The conditions that a lesson can have. |
 | `stale after: 180 days` | An older mark is worth one new grade less. |
 | `expired after: 540 days` | An older mark is worth nothing. |
-| `top grade takes: 2 lessons` | How many lessons have to meet a way at the top grade. It's 1 without this line, which can stand anywhere, once. |
+| `top grade takes: 2 lessons` | How many lessons have to meet a way at the top grade. It's 1 without this line, which can be given once, anywhere but between a way and its limit. |
 | `new skill: Night junctions` | Begins a new skill, which is credited only if all of its needs are met. |
 | `one lesson with: junctions, after dark` | A need: old skills and conditions that must all be in **one** lesson. Needs on separate lines may be met by different lessons. |
 | `or one lesson with: roundabouts, rain` | Another way to meet the need above it, in the same skill. |
