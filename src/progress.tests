@@ -266,9 +266,19 @@ fn highest(needs: [List<Wanted>], school: School, accepts: fn(Wanted, Int) -> Bo
   0
 }
 
+// Stops at as many lessons as the level takes, which keeps long histories cheap.
+fn count_justifying(own: [Row], way: Wanted, level: Int, school: School) -> Int {
+  var count = 0
+  for row in own {
+    if count < school.takes(level) and row.justifies(own, way, level, school) { count += 1 }
+  }
+
+  count
+}
+
 fn level_now(own: [Row], needs: [List<Wanted>], school: School) -> Int {
   highest(needs, school, (way, tried) => {
-    own.count(row => row.justifies(own, way, tried, school)) >= school.takes(tried)
+    count_justifying(own, way, tried, school) >= school.takes(tried)
   })
 }
 
@@ -296,6 +306,10 @@ fn used_way(own: [Row], ways: [Wanted], school: School) -> (Wanted, Row) {
 
 // Returns the lessons that a credit at `level` quotes for a way, earliest first.
 fn quoted_rows(own: [Row], way: Wanted, level: Int, school: School) -> List<Row> {
+  if school.takes(level) == 1 {
+    return [supporting(own, way) else panic("a lesson meets the way")]
+  }
+
   var left = own.filter(row => row.justifies(own, way, level, school)), quoted = List<Row>()
   while quoted.size < school.takes(level) {
     last = copy (latest(left, own).max_by(row => row.label) else panic("enough lessons count"))
@@ -399,7 +413,7 @@ fn too_few(count: Int, way: Wanted, goal: Int, school: School) -> Cause {
 
 // Returns all that keeps a way from the grade `goal`.
 fn causes(own: [Row], way: Wanted, goal: Int, school: School) -> List<Cause> {
-  count = own.count(row => row.justifies(own, way, goal, school))
+  count = count_justifying(own, way, goal, school)
   if count >= school.takes(goal) { return [] }
   if count > 0 { return [too_few(count, way, goal, school)] }
   last = supporting(own, way) else return [missing_evidence(own, way)]
