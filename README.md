@@ -147,40 +147,45 @@ The proofs start from the cards, the equivalences and the list of learners **onc
 lines have been read,** and end at the warnings, the records and their JSON. They take the `csv`,
 `json` and `unicode` libraries as right, and suppose that memory doesn't run out.
 
+**Each row that's read is taken for one real lesson, and that isn't proved.** Ditto marks can still
+join two rows unnoticed, which loses a lesson and can give its marks to another learner. A lesson
+that's typed under two names, even 7 and 07, counts twice toward the top grade.
+[REVIEWS.md](REVIEWS.md) has examples.
+
 Proved of the cards:
-- Each row's lesson reaches the learner whom it names, and no learner gets any other lesson. Telling
-  which spellings are one learner is only tested.
+- Each row that's read reaches the learner whom it names, and no learner gets any other lesson.
 - With a list of learners, the cards are accepted only if every row names someone on it.
-- A warning is found for a learner exactly if one of their lessons is dated before one with a lower
-  number, and each is about two such lessons of theirs. Printing it is only tested.
+- A learner has a warning exactly if one of their lessons is dated before one with a lower number.
+  Each warning is about two such lessons of theirs.
 - Putting lessons in order loses none and changes none. Within a day, one is known to come before
   another exactly if all that day's lessons have different numbers and its number is lower.
-- If a mistake is found in a row, the headings or the quoting, the cards are refused. Records are
-  written only after every file was accepted. Finding the mistakes is only tested.
+- If a mistake is found in a row, the headings or the quoting, the cards are refused and no records
+  are written.
 
 Proved of each learner's record, which is made from their own lessons alone:
 - A credit names a lesson for each need, and that one lesson has all of the skills and conditions of
   one of the need's ways. The date, marks and conditions that it quotes are that lesson's, and just
   those that the way asks for.
-- At the top grade, it names as many different lessons for each need as that grade takes, all for
-  one way. What's said here of a credit's lesson holds of each, and none is stale. They're the
-  latest that count, earliest first.
+- A credit at the top grade names as many different lessons for each need as `top grade takes` asks
+  for. Each meets the same way at the top grade, isn't stale, and has had no setback since. They're
+  the latest such lessons, earliest first.
 - `top grade takes` never raises a grade. It lowers only the top one, and by one step.
-- The grade is no higher than that way's limit, or than any mark in its skills is now worth, unless
-  that mark is known to have come before that lesson. It's never above the learner's latest mark in
-  one of them, and never rests on an expired lesson.
-- Each need uses the way that's worth most, with ties settled as above. No higher grade could be
-  justified, and a skill that has needs goes without credit only if no grade could. Adding ways to
-  its needs never lowers a grade.
+- A grade never rests on an expired lesson, and is never above the limit of a way that's used.
+- A grade is no higher than any mark in a used way's skills is now worth, unless that mark is known
+  to have come before the lessons quoted for that way. So the learner's latest mark in each of those
+  skills always counts.
+- A skill that has needs gets the highest grade that the lessons justify, if they justify any. Each
+  need uses the way that's worth most, with ties settled as above. Adding ways never lowers a grade.
 - Each of the declared old skills that the learner has a mark in is either quoted by a credit or
   listed as counting toward nothing, with its best mark, and never both.
 - A skill is listed to reassess exactly if the learner has a mark in one of its old skills, and it
   earns no grade, earns less than they once showed, or is due a `limit` or `other_way` reason. In
-  the first two cases it has a reason of another kind. If they have no such mark, it's listed as
-  having no evidence.
+  the first two cases it has at least one reason that isn't of those two kinds. If they have no such
+  mark, it's listed as having no evidence.
 - Each `limit` and `other_way` reason that's due is given, in the words above, and no other is. So
-  if the latest mark in any of a need's old skills is worth less than the grade, either it's known
-  to have come before the need's latest lesson, or a reason quotes a latest mark in that skill.
+  if a need names an old skill only in ways that aren't used, and the latest mark in it is worth
+  less than the grade, the new skill is listed to reassess. That's unless the mark is known to have
+  come before the last lesson quoted for that need.
 - A setback quotes two of the learner's marks in one skill. It says that the mark fell if the lower
   one is known to have come after, and otherwise that their order isn't known. A mark that's said to
   earn no grade does earn none. A reason that evidence is missing, stale or expired is given only if
@@ -193,15 +198,16 @@ Proved of each learner's record, which is made from their own lessons alone:
 - Working out the records never panics, and the JSON stands for exactly those records.
 
 Only tested:
-- Reading the files: that every row is read, what its cells and the other files' lines mean, which
-  spellings are one name, and that valid files are accepted.
+- Reading the files: that every file and row is read, what the cells and lines mean, which spellings
+  are one name, and that valid files are accepted.
+- Finding the mistakes, such as a lesson that a learner has twice under one name.
 - That a list of learners refuses no row for someone who's on it, and that accepted cards give the
   same records with it as without.
-- Which lessons the warnings name, their order and their wording.
+- That the warnings are printed, which lessons they name, their order and their wording.
 - That the reasons are the ones that cost the learner their grade, that each need which falls
   short has one, which of its ways they're about, their order, and that none is given twice.
-- That equivalences with no `or` line and no limit give the same output as they did before those,
-  and so do any whose top grade takes one lesson.
+- That equivalences which don't use `or`, `worth at most` or a top grade of several lessons give the
+  same output as before that feature was added.
 - That a `too_few` reason repeats the number that `top grade takes` gave.
 - Which lesson or mark is named where several would do, the order of the learners, and the new
   skills that an unused achievement is said to be wanted by.
