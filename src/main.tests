@@ -1332,3 +1332,34 @@ test "a top mark from before a setback doesn't count, and a day with no order go
     """
   expect_report("top grade takes: 2 lessons\n{by_day}", [rows], learners)
 }
+
+const several_lines =
+  "this row runs over several lines, so write out any ditto marks and keep notes on one line"
+
+test "two ditto marks and a note of two lines don't give Ann a mark of Ben's" with scenarios {
+  sheet = """
+    learner,lesson,date,instructor,notes,conditions,junctions
+    Ann,1,2026-11-02,Pat,,after dark,2
+    Ann,2,2026-11-09,",,after dark,2
+    Ben,1,2026-11-09,","Good drive.
+    Book the test.",after dark,5
+    """
+  with_ways("old skills: junctions\n{by_night}", sheet, () => {
+    expect run_command(command) == refused(1, ["cards, row 3: {several_lines}"])
+  })
+}
+
+test "even a properly quoted note of two lines is refused, and later rows are checked"
+    with scenarios {
+  sheet = """
+    learner,lesson,date,instructor,conditions,junctions,notes
+    Ann,1,2026-11-02,Pat,,2,"Calm.
+    Slow to signal."
+    Ann,2,2026-11-09,"
+    Ben,1,2026-11-09,",,5,
+    """
+  with_ways("old skills: junctions\n{by_day}", sheet, () => {
+    expect run_command(command)
+      == refused(1, ["cards, row 2: {several_lines}", "cards, row 3: {several_lines}"])
+  })
+}
