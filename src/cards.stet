@@ -69,6 +69,12 @@ spec fn only_gained_rows(learners: Map<Text, Learner>, earlier: Map<Text, Learne
     }
 }
 
+spec fn is_on_one_line(cells: [Text]) -> Bool {
+  every cell in cells {
+    every char in cell.chars { char != '\n' and char != '\r' }
+  }
+}
+
 // Without a roster, anyone can be a learner.
 spec fn is_allowed(roster: Roster?, key: Text) -> Bool {
   if roster is some(listed) { listed.keys.has(key) }
@@ -291,6 +297,9 @@ fn Register.add(edit self, take row: Row, place: Place, roster: Roster?) {
 }
 
 fn read_columns(headings: [Text], syllabus: Syllabus) -> List<Column> {
+  // No lesson is swallowed by a heading.
+  claim if succeeds { is_on_one_line(headings) }
+
   var columns = List<Column>()
   for heading in headings {
     column = column_called(names.key(heading), syllabus)
@@ -321,6 +330,9 @@ fn column_called(key: Str, syllabus: Syllabus) -> Column? {
 
 fn read_row(cells: [Text], columns: [Column], syllabus: Syllabus, today: Date) -> Row {
   claim if succeeds { result.lesson.turn == 0 }
+
+  // No lesson takes anything from another line.
+  claim if succeeds { is_on_one_line(cells) }
 
   if cells.size != columns.size {
     fail Refusal { message: "expected {columns.size} cells, but there are {cells.size}" }

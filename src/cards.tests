@@ -195,6 +195,39 @@ test "stray quotes never lose a lesson, or mix two" (
   expect found == read([layout.sheet(four_rows())])
 }
 
+// Something that's done to one cell. After `last`, the rest of its row is left off.
+type Quirk = ditto | quoted | two_lines | last
+
+data Quirky { column: Shift, quirk: Quirk }
+
+test "cards that are accepted have the lessons that their lines have one by one" (
+  layout: Layout,
+  ditto_column: Shift,
+  drawn: [(Bool, Quirky?); 4],
+) {
+  var sheet = layout.sheet([])
+  for at, row in four_rows() {
+    (has_ditto, quirky) = drawn[at]
+    var cells = row[layout.first_column..] + row[..layout.first_column]
+    if has_ditto { cells[ditto_column] = "\"" }
+    if quirky is some(Quirky { column, quirk }) {
+      match quirk {
+        :ditto => cells[column] = "\""
+        :quoted => cells[column] = "\"{cells[column]}\""
+        :two_lines => cells[column] = "\"{cells[column]}\n\""
+        :last => cells.truncate(column + 1)
+      }
+    }
+
+    sheet.add("{cells.join(layout.separator())}\n")
+  }
+
+  found = read([sheet]) catch Mistakes(_) { return }
+  one_by_one = sheet.lines()[1..].map(line => "{layout.sheet([])}{line}")
+  expect mistakes_in(one_by_one).is_empty()
+  expect found == read(one_by_one)
+}
+
 type Scrap = word | separator | line_break | quote
 
 test "a note that's quoted changes nothing, even if it has a date" (
