@@ -36,6 +36,7 @@
     many different lessons each justify it by the same way, and the record quotes them.
 16. That setting never raises a grade. It lowers only the top one, and by one step.
 17. Without that setting, or with 1 lesson, the output is the same as before it was added.
+18. In accepted cards, no lesson takes anything from another line.
 
 ## Other rules that a user would notice
 - Names match whatever their capitals, their invisible characters, the style of their apostrophes
@@ -78,12 +79,13 @@
   with one name. Here 7 and 07 count as different.
 - The equivalences and then the list of learners are read up to their first mistake. Every mistaken
   row of the cards is reported, though bad headings or broken quoting end the reading of that file.
-- A row is reported for one mistake. A bad cell comes before an unlisted learner, and that comes
-  before a repeated lesson.
+- A row is reported for one mistake. A line break comes first, then a bad cell, then an unlisted
+  learner, and then a repeated lesson.
 - A line of the equivalences or the list of learners ends in LF or CR LF. Any other line break
-  inside one is a mistake.
+  inside one is a mistake. In a cell of the cards, so is LF, and a break at either end too. The
+  others are CR, a vertical tab, a form feed, U+0085, U+2028 and U+2029.
 - The list of learners has no comments or quoting, and an empty one refuses every row.
 - The cards' cells may be separated by commas, semicolons, tabs or bars, and a file's headings show
-  which. Blank rows are skipped.
+  which. Blank rows are skipped, even if a cell has nothing but a line break.
 - Learners are listed by name, and skills in the order that they're declared.
 - `--out` replaces its file whole or not at all, and refuses to replace an input.

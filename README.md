@@ -53,9 +53,17 @@ lesson. The columns are `learner`, `lesson` (its number or name), `date` (YYYY-M
 `instructor` and `notes` are ignored. Learners who share a name need something to tell them apart,
 such as a pupil number.
 
-Write out ditto marks. CSV takes two `"` in a column for the quotes around one cell, which would
-swallow the rows between them. So a row of several lines is refused if, without its quotes, every
-line has as many cells as the row, or two lines have a date and at least that many.
+Write out ditto marks, and keep notes on one line. CSV takes two `"` in a column for the quotes
+around one cell, which would swallow the rows between them. So a row with a line break in any cell
+is a mistake:
+
+    learner-progress: cards.csv, row 3: this row runs over several lines, so write out any ditto marks and keep notes on one line
+
+**That refuses a properly quoted note or heading of several lines too.** Later rows are still
+checked, unless it was the headings, but any rows that the quotes swallowed aren't until it's
+mended. Rows are numbered as in a spreadsheet, where the joined lines are one row. The rule doesn't
+find ditto marks that join no lines: a curly one, or one that a spreadsheet saved, is ignored under
+`instructor` or `notes`, and is taken for a name under `lesson`.
 
 ## The list of learners
 **Without a list, a misspelled name makes a second learner,** with no complaint. If "Jo McDonald"

@@ -184,12 +184,11 @@ fn Register.read_sheet(edit self, sheet: Sheet, syllabus: Syllabus, today: Date,
   claim if is_keyed_by_name(old @learners) { is_keyed_by_name(@learners) }
   claim every key, _ in @learners { (old @learners).has(key) or is_allowed(roster, key) }
 
-  separator = separator_of(sheet.text)
-  var reader = csv.reader(sheet.text, separator)
+  var reader = csv.reader(sheet.text, separator_of(sheet.text))
   {
-    if not next_row(edit reader, separator) { fail Refusal { message: "there are no headings" } }
+    if not next_row(edit reader) { fail Refusal { message: "there are no headings" } }
     columns = read_columns(reader.row, syllabus)
-    while next_row(edit reader, separator) {
+    while next_row(edit reader) {
       invariant if was_refused() { @mistakes.size > 0 }
       invariant @mistakes.size > 0 or has_every_row(@learners)
       invariant only_gained_rows(@learners, old @learners)
@@ -210,7 +209,7 @@ fn Register.read_sheet(edit self, sheet: Sheet, syllabus: Syllabus, today: Date,
 // A tab comes last, since it can also be spacing around a heading.
 const separators: List<csv.Separator> = [',', ';', '|', '\t']
 
-// The headings decide, since the rows can mislead, as a note of several lines with commas does.
+// The headings decide, since the rows can mislead, as notes with many commas do.
 // Without a `learner` column the file is refused anyway, and a guess only improves the message.
 fn separator_of(text: Str) -> csv.Separator {
   separators.first_where(separator => has_learner_heading(text, separator))
@@ -231,30 +230,18 @@ fn next_filled_row(edit reader: csv.Reader) -> Bool {
   false
 }
 
-fn next_row(edit reader: csv.Reader, separator: csv.Separator) -> Bool {
-  has_row = next_filled_row(edit reader) catch error {
-    fail Refusal { message: "{error.kind.message()}" }
-  }
-
-  if has_row and holds_several_rows(reader.row, separator) {
-    fail Refusal { message: "a quote joins this row to the next, so write out any ditto marks" }
-  }
-
-  has_row
+fn next_row(edit reader: csv.Reader) -> Bool {
+  next_filled_row(edit reader) catch error { fail Refusal { message: "{error.kind.message()}" } }
 }
 
-// Two stray quotes are valid CSV, for one cell that holds all that lies between them. A note can
-// have several lines too, but without its quotes they don't look like rows.
-fn holds_several_rows(cells: [Text], separator: csv.Separator) -> Bool {
-  if not cells.any(cell => cell.has('\n')) { return false }
-  unquoted = cells.join("{Char(separator)}")
-  lines =
-    unquoted.lines().filter(line => not line.is_blank()).map(line => line.split(separator).list())
-  if lines.size > 1 and lines.all(line => line.size == cells.size) { return true }
-
-  // A row comes out wider if it has a separator in quotes, as between two conditions.
-  wide = lines.filter(line => line.size >= cells.size)
-  wide.count(line => line.any(cell => Date.read(names.visible(cell)) is not none)) > 1
+// Two ditto marks are valid CSV, for one cell that holds all the rows between them. Nothing tells
+// that for sure from a note of several lines.
+fn refuse_several_lines(cells: [Text]) {
+  if cells.any(cell => cell.chars.any(char => names.is_line_break(char))) {
+    fail Refusal {
+      message: "this row runs over several lines, so write out any ditto marks and keep notes on one line",
+    }
+  }
 }
 
 fn Register.add(edit self, take row: Row, place: Place, roster: Roster?) {
@@ -300,6 +287,7 @@ fn read_columns(headings: [Text], syllabus: Syllabus) -> List<Column> {
   // No lesson is swallowed by a heading.
   claim if succeeds { is_on_one_line(headings) }
 
+  refuse_several_lines(headings)
   var columns = List<Column>()
   for heading in headings {
     column = column_called(names.key(heading), syllabus)
@@ -334,6 +322,7 @@ fn read_row(cells: [Text], columns: [Column], syllabus: Syllabus, today: Date) -
   // No lesson takes anything from another line.
   claim if succeeds { is_on_one_line(cells) }
 
+  refuse_several_lines(cells)
   if cells.size != columns.size {
     fail Refusal { message: "expected {columns.size} cells, but there are {cells.size}" }
   }

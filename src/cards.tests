@@ -1,5 +1,5 @@
 import ./equivalences
-import ./fixtures { headings, rules, today }
+import ./fixtures { headings, rules, several_lines, today }
 import ./history { OldGrade }
 
 fn read(texts: [Text]) -> List<Learner> {
@@ -55,11 +55,13 @@ test "a lesson's name can't be repeated in other capitals" {
     == ["sheet 1, 3: Ann already has a lesson Mock Test, in row 2 of sheet 1"]
 }
 
-test "a note of several lines doesn't change which separator is used" {
+test "a note doesn't change which separator is used" {
   (separator, other) = each((";", ","), (",", ";"), ("\t", ","), ("|", ";"), (",", "\t"))
   top = "learner,lesson,date,conditions,notes\nAnn,1,2026-12-01,dark,".replace(",", separator)
   note = "Calm{other} steady\nMirrors{other} good\nSignals{other} late\nGears{other} fine"
-  expect read(["{top}\"{note}\"\n"]) == read(["{headings}Ann,1,2026-12-01,dark,,,"])
+  expect mistakes_in(["{top}\"{note}\"\n"]) == ["sheet 1, 2: {several_lines}"]
+  expect read(["{top}\"{note.replace("\n", " ")}\"\n"])
+    == read(["{headings}Ann,1,2026-12-01,dark,,,"])
 }
 
 test "rows with too many cells are reported, and not the headings above them" {
@@ -113,8 +115,6 @@ test "every mistaken row of every sheet is reported" {
     ]
 }
 
-const joined_rows = "a quote joins this row to the next, so write out any ditto marks"
-
 test "two ditto marks don't make one lesson out of two rows" {
   sheet = each(
     // This gave the night lesson the mark from the one by day.
@@ -127,7 +127,7 @@ test "two ditto marks don't make one lesson out of two rows" {
       + "Ann,2,2026-12-01,dark,5,\"\nAnn,3,2026-12-05,,1,\"\n",
     "{headings}Ann,1,2026-11-01,dark,5,,\n\",2,2026-12-01,,1,,\n\",3,2026-12-05,,1,,\n",
   )
-  expect mistakes_in([sheet]) == ["sheet 1, 3: {joined_rows}"]
+  expect mistakes_in([sheet]) == ["sheet 1, 3: {several_lines}"]
 }
 
 test "joined rows are refused even if one's date is a ditto mark or is mistyped" {
@@ -137,7 +137,7 @@ test "joined rows are refused even if one's date is a ditto mark or is mistyped"
     "learner,lesson,date,conditions,junctions,notes\nAnn,1,2026-11-01,dark,5,Good\n"
       + "Ann,2,2026-12-01,dark,5,\"\nAnn,3,5/12/26,,1,\"\n",
   )
-  expect mistakes_in([sheet]) == ["sheet 1, 3: {joined_rows}"]
+  expect mistakes_in([sheet]) == ["sheet 1, 3: {several_lines}"]
 }
 
 // A sheet that has every kind of column, in one of the orders that turning them round gives.
@@ -230,20 +230,51 @@ test "cards that are accepted have the lessons that their lines have one by one"
 
 type Scrap = word | separator | line_break | quote
 
-test "a note that's quoted changes nothing, even if it has a date" (
+test "a note that's quoted changes nothing, unless it has several lines" (
   layout: Layout,
   scraps: List<Scrap>,
 ) {
-  note = scraps.map(scrap => match scrap {
+  pieces = scraps.map(scrap => match scrap {
     :word => "Calm"
     :separator => layout.separator()
     :line_break => "\n"
     :quote => "\"\""
   })
 
+  note = "\"Test booked{layout.separator()}2027-02-01\n{pieces.join("")}\n2027-02-01\""
+
   var rows = four_rows()
-  rows[1][6] = "\"Test booked{layout.separator()}2027-02-01\n{note.join("")}\n2027-02-01\""
+  rows[1][6] = note
+  expect mistakes_in([layout.sheet(rows)]) == ["sheet 1, 3: {several_lines}"]
+
+  rows[1][6] = note.replace("\n", " ")
   expect read([layout.sheet(rows)]) == read([layout.sheet(four_rows())])
+}
+
+test "any line break in any cell is its row's one mistake, and later rows are checked" (
+  layout: Layout,
+  column: Shift,
+) {
+  line_break = each("\n", "\r\n", "\r", "\u{b}", "\u{c}", "\u{85}", "\u{2028}", "\u{2029}")
+  var rows = four_rows()
+  rows[1][5] = "6"
+  cell = rows[1][column]
+  rows[1][column] = each("\"{line_break}{cell}\"", "\"{cell}{line_break}\"")
+  rows[3][3] = "fog"
+  expect mistakes_in([layout.sheet(rows)])
+    == ["sheet 1, 3: {several_lines}", "sheet 1, 5: 'fog' isn't one of the conditions"]
+}
+
+test "a line break in a heading ends the reading of just that sheet" (
+  layout: Layout,
+  column: Shift,
+) {
+  heading = all_headings[column]
+  broken = each("\"{heading}\n\"", "\"{heading[..2]}\n{heading[2..]}\"")
+  row = "Bo,1,2026-12-01,fog,,,"
+  sheet = layout.sheet(four_rows()).replace(heading, broken) + row
+  expect mistakes_in([sheet, headings + row])
+    == ["sheet 1, 1: {several_lines}", "sheet 2, 2: 'fog' isn't one of the conditions"]
 }
 
 test "a ditto mark from a spreadsheet isn't a learner" {
@@ -304,7 +335,7 @@ test "a spreadsheet can have an empty row above its headings" {
 }
 
 test "blank rows change nothing, wherever they are" (layout: Layout, widths: [Shift?; 6]) {
-  blank_cell = each("", " ", "\u{200b}")
+  blank_cell = each("", " ", "\u{200b}", "\"\n\"")
   plain = layout.sheet(four_rows())
   var sheet = ""
   for at, width in widths {

@@ -7,6 +7,9 @@ pub const today = Date { year: 2027, month: 1, day: 7 }
 
 pub const headings = "learner,lesson,date,conditions,junctions,mirrors,reversing\n"
 
+pub const several_lines =
+  "this row runs over several lines, so write out any ditto marks and keep notes on one line"
+
 pub const rules = """
   new grades: Learning, Practising, Ready
   old grade: 1 = nothing

@@ -3,7 +3,7 @@ import json
 import server/scenarios {
   CommandResult, check_all_or_nothing, check_concurrent, read_file, run_command, write_file,
 }
-import ./fixtures { headings, rules }
+import ./fixtures { headings, rules, several_lines }
 
 const lessons = "{headings}Ann,1,2026-12-01,,,4,\nAnn,2,2026-12-08,dark;rain,5,,\n"
 const command = "rules cards --as-of 2027-01-07"
@@ -1332,9 +1332,6 @@ test "a top mark from before a setback doesn't count, and a day with no order go
     """
   expect_report("top grade takes: 2 lessons\n{by_day}", [rows], learners)
 }
-
-const several_lines =
-  "this row runs over several lines, so write out any ditto marks and keep notes on one line"
 
 test "two ditto marks and a note of two lines don't give Ann a mark of Ben's" with scenarios {
   sheet = """
