@@ -1360,3 +1360,43 @@ test "even a properly quoted note of two lines is refused, and later rows are ch
       == refused(1, ["cards, row 2: {several_lines}", "cards, row 3: {several_lines}"])
   })
 }
+
+test "a condition that's declared under a skill doesn't earn Night junctions by day"
+    with scenarios {
+  school = intensive_school.replace("conditions: after dark", "conditions: rain")
+  skill = "new skill: Night junctions\n  one lesson with: junctions\n  conditions: after dark"
+  message = "this belongs above the first new skill, and a need is written with 'one lesson with'"
+  with_cards(["Ann,1,2026-11-02,after dark,2,", "Ann,2,2026-11-09,,5,"], () => {
+    write_file("rules", "{school}\n{skill}")
+    expect run_command(command) == refused(1, ["rules, line 13: {message}"])
+  })
+}
+
+test "the ages can follow a skill, and quoted cells on one line are accepted" with scenarios {
+  ages = "stale after: 180 days\nexpired after: 540 days"
+  sheet = """
+    learner,lesson,date,instructor,notes,conditions,junctions
+    Ann,1,2026-11-02,Pat,"Calm, but ""slow"" to signal",after dark,2
+
+    "Reid, Tom",1,2026-11-09,Pat,"Good drive. Book the test.","after dark, rain",5
+    """
+  stdout = """
+    Progress on the new syllabus, as of 2027-01-07
+
+    Ann
+      Credited
+        Night junctions: Learning
+          lesson 1 (2026-11-02): junctions marked 2, after dark
+
+    Reid, Tom
+      Credited
+        Night junctions: Test ready
+          lesson 1 (2026-11-09): junctions marked 5, after dark
+
+    """
+  with_tool(() => {
+    write_file("rules", "{intensive_school.replace(ages, "conditions: rain")}\n{by_night}\n{ages}")
+    write_file("cards", sheet)
+    expect run_command(command) == CommandResult { stdout }
+  })
+}
