@@ -202,3 +202,34 @@ test "no line is lost, however the one before it ends" {
   expect parse("{above}{line_break}\n{below}") == parse(rules)
   expect parse("{above}{line_break}{below}") fails Mistake { line: at, message: hidden_break }
 }
+
+// The table has every setting that can name an old skill or a condition.
+table Naming | setting: Str {
+  skills     | "old skills"
+  conditions | "conditions"
+  shouted    | "CONDITIONS "
+  need       | "one lesson with"
+  way        | "or one lesson with"
+}
+
+test "a name that's accepted under a new skill is one that the skill asks for" {
+  name = each("fog", "rain", "reversing")
+  var lines = "{rules}\nnew skill: Sat nav".lines()
+  at = each(0..lines.size + 1)
+  skills_above = lines[..at].count(line => line.starts_with("new skill"))
+  naming = each(Naming.all)
+  line = "  {naming.setting}: {name}"
+  lines.insert(at, line)
+
+  read = parse(lines.join("\n")) catch Mistake(mistake) {
+    // A new name can be declared anywhere above the skills.
+    expect skills_above > 0 or name != "fog" or naming is :need | :way
+    expect skills_above == 0 or mistake.line == at + 1
+    return
+  }
+
+  if skills_above > 0 {
+    ways = read.skills[skills_above - 1].needs.flat_map(need => need.ways)
+    expect ways.any(way => way.skills.has(name) or way.conditions.has(name))
+  }
+}
