@@ -65,7 +65,9 @@
 - A way may have only conditions. Its lesson counts as the top grade, and ages like a mark. A skill
   that has no need whose ways all name an old skill is refused, with its name and no line number.
 - Comments and blank lines may stand between a way and its limit. Other settings may stand between a
-  need and its `or` line. The new grades have to be declared above a limit.
+  need and its `or` line, apart from `old skills` and `conditions`. Those are refused for being below
+  a new skill, whatever else is wrong with their names. The new grades have to be declared above a
+  limit.
 - The number in `top grade takes` is in the digits 0 to 9, and can be of any length. Either `lesson`
   or `lessons` may follow any number. A reason gives it with no commas or leading zeros.
 - Like any other setting, `top grade takes` can't stand between a way and its limit.

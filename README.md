@@ -18,7 +18,8 @@ couldn't be written. A pipe that's closed early, as by `head`, ends the command 
 
 ## The equivalences
 This is a text file, like [example/equivalences.txt](example/equivalences.txt). Declare each name
-before you use it.
+before you use it. An `old skills` or `conditions` line below the first `new skill` is a mistake,
+since it would read like a need.
 
 | Line | Meaning |
 |-|-|

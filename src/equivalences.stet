@@ -54,6 +54,10 @@ fn Draft.read_line(edit self, typed: Str) {
   match key[..] {
     "new grades" => @set_new_grades(value)
     "old grade" => @add_old_grade(value)
+    // Under a skill these would read like needs, and yet ask for nothing.
+    "old skills" | "conditions" if not @skills.is_empty() => fail Refusal {
+      message: "this belongs above the first new skill, and a need is written with 'one lesson with'",
+    }
     "old skills" => for name in names_in(value) { @declare(name, :old_skill(name)) }
     "conditions" => for name in names_in(value) { @declare(name, :condition(name)) }
     "stale after" => set_days(edit @stale_after_days, value)

@@ -33,6 +33,9 @@ test "an old grade can have '=' in its name, and an age can be one day" {
   expect read.stale_after_days == 1
 }
 
+const misplaced =
+  "this belongs above the first new skill, and a need is written with 'one lesson with'"
+
 test "a mistaken line is refused with its number" {
   (line, message) = each(
     ("junctions", "expected a setting, a colon and a value"),
@@ -43,8 +46,9 @@ test "a mistaken line is refused with its number" {
     ("old grade: 5 = Ready", "the name '5' is already in use"),
     ("old grade: 6 = Expert", "'Expert' isn't one of the new grades above"),
     ("old grade: 6 = Learning", "old grades go lowest first, but '6' is worth less than the last"),
-    ("old skills: Dark", "the name 'Dark' is already in use"),
-    ("old skills: Date", "the name 'Date' is already in use"),
+    ("old skills: Dark", misplaced),
+    ("conditions: fog", misplaced),
+    ("conditions:", misplaced),
     ("new skill: night Junctions", "the name 'night Junctions' is already in use"),
     ("new skill:", "expected the skill's name"),
     ("one lesson with: ,", "expected at least one name"),
@@ -57,6 +61,14 @@ test "a mistaken line is refused with its number" {
     ("or one lesson with: fog", "'fog' isn't one of the old skills or conditions above"),
   )
   expect parse("{rules}\n{line}") fails Mistake { line: 14, message }
+}
+
+test "an old skill can't have the name of a condition or a column" {
+  name = each("Dark", "Date")
+  expect parse(rules.replace("new skill:", "old skills: {name}\nnew skill:")) fails Mistake {
+    line: 11,
+    message: "the name '{name}' is already in use",
+  }
 }
 
 test "a mistaken first line is refused" {
@@ -96,9 +108,10 @@ expect parse(rules.replace("new skill:", "#")) fails Mistake {
 }
 
 test "an 'or' line adds a way to the need above it, even after other settings" {
-  read = parse("{rules}\nconditions: fog\nOr  one lesson with: fog\nor one lesson with: reversing")
+  ways = "Or  one lesson with: rain\nor one lesson with: reversing"
+  read = parse("{rules}\nold grade: 6 = Ready\n{ways}")
   expect read.skills[0].needs.map(need => need.ways.map(way => way.spelled_out()))
-    == [["junctions and dark"], ["mirrors", "fog", "reversing"]]
+    == [["junctions and dark"], ["mirrors", "rain", "reversing"]]
 }
 
 test "an 'or' line is refused unless its own skill has a need above it" {
@@ -127,7 +140,6 @@ test "a limit is refused unless it's the next setting after a way" {
   between = each(
     "worth at most: Ready",
     "new skill: Bays",
-    "conditions: fog",
     "old grade: 6 = Ready",
     "top grade takes: 2 lessons",
   )
@@ -214,7 +226,8 @@ table Naming | setting: Str {
 
 test "a name that's accepted under a new skill is one that the skill asks for" {
   name = each("fog", "rain", "reversing")
-  var lines = "{rules}\nnew skill: Sat nav".lines()
+  var lines =
+    "{rules}\nnew skill: Looking\none lesson with: mirrors\none lesson with: junctions".lines()
   at = each(0..lines.size + 1)
   skills_above = lines[..at].count(line => line.starts_with("new skill"))
   naming = each(Naming.all)
