@@ -1400,3 +1400,27 @@ test "the ages can follow a skill, and quoted cells on one line are accepted" wi
     expect run_command(command) == CommandResult { stdout }
   })
 }
+
+test "cards aren't replaced when the output's name is forgotten" with scenarios {
+  stdout = """
+    Progress on the new syllabus, as of 2027-01-07
+
+    Ann
+      Credited
+        Junctions: Learning
+          lesson 2 (2026-11-09): junctions marked 2
+      To reassess
+        Junctions
+          junctions fell from 5 in lesson 1 (2026-11-02) to 2 in lesson 2 (2026-11-09)
+
+    """
+  with_cards([], () => {
+    write_file("a.CSV", "learner,lesson,date,conditions,junctions\nAnn,2,2026-11-09,,2\n")
+    write_file("b.csv", "learner,lesson,date,conditions,junctions\nAnn,1,2026-11-02,,5\n")
+    expect run_command("rules --out a.CSV b.csv --as-of 2027-01-07")
+      == refused(2, ["--out won't write a.CSV, which is named like a file of cards"])
+    expect run_command("rules a.CSV b.csv --out a.CSV --as-of 2027-01-07")
+      == refused(2, ["--out would replace the input a.CSV"])
+    expect run_command("rules a.CSV b.csv --as-of 2027-01-07") == CommandResult { stdout }
+  })
+}
