@@ -1424,3 +1424,38 @@ test "cards aren't replaced when the output's name is forgotten" with scenarios 
     expect run_command("rules a.CSV b.csv --as-of 2027-01-07") == CommandResult { stdout }
   })
 }
+
+table Ending | text: Str  | is_of_cards: Bool {
+  csv        | ".csv"     | true
+  tsv        | ".tsv"     | true
+  last       | ".txt.csv" | true
+  earlier    | ".csv.txt" | false
+  longer     | ".csvs"    | false
+  no_dot     | "csv"      | false
+  json       | ".json"    | false
+}
+
+test "--out writes any file but one that's named like cards" (
+  ending: Ending,
+  capitals: [Bool; 8],
+  is_there: Bool,
+) with scenarios {
+  var name = each("", "a", "./Zo\u{eb}")
+  for at in 0..ending.text.size {
+    letter = ending.text[at..at + 1]
+    name.add(if capitals[at] { letter.upper_ascii() } else { letter })
+  }
+
+  with_tool(() => {
+    if is_there { write_file(name, headings) }
+    before = read_file(name)
+    found = run_command("{command} --out {name}")
+    if ending.is_of_cards {
+      expect found == refused(2, ["--out won't write {name}, which is named like a file of cards"])
+      expect read_file(name) == before
+    } else {
+      expect found == CommandResult {}
+      expect read_file(name) == run_command(command).stdout
+    }
+  })
+}
