@@ -90,4 +90,5 @@
 - The cards' cells may be separated by commas, semicolons, tabs or bars, and a file's headings show
   which. Blank rows are skipped, even if a cell has nothing but a line break.
 - Learners are listed by name, and skills in the order that they're declared.
-- `--out` replaces its file whole or not at all, and refuses to replace an input.
+- `--out` replaces its file whole or not at all. An input that's also named like cards is refused as
+  an input.

@@ -12,6 +12,11 @@ The first run prints [example/report.txt](example/report.txt). The second saves 
 JSON, for the lesson app. You can name several files of cards, such as one from each instructor.
 `--as-of` is the day from which ages are counted, and is today unless you give it.
 
+`--out` refuses to replace an input, or to write any name that ends in `.csv` or `.tsv`, in any
+capitals, even if there's no such file. So a forgotten name, as in `--out *.csv`, costs no cards.
+**That goes by the name alone.** Cards that are reached by another ending, as `cards.txt` or through
+a link, are protected only if they're an input, and nothing protects them from the shell's `>`.
+
 The exit code is 0 if the records were written, 1 for a mistake in the cards, the equivalences or
 the list of learners, 2 for a wrong command line or a file that can't be read, and 3 if the records
 couldn't be written. A pipe that's closed early, as by `head`, ends the command quietly with 141.

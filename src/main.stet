@@ -61,6 +61,14 @@ fn refuse_to_replace_input(out: cli.File, input: cli.File) {
   }
 }
 
+// If the output's name is forgotten, `--out *.csv` takes that of the first file of cards.
+fn refuse_name_of_cards(out: cli.File) {
+  name = out.text().lower_ascii()
+  if name.ends_with(".csv") or name.ends_with(".tsv") {
+    fail Failure.cannot_start("--out won't write {out.text()}, which is named like a file of cards")
+  }
+}
+
 fn run(options: Options) {
   // Nothing is written unless the equivalences and the cards were both read without a mistake.
   claim before io.save_or_print(_, _) { equivalences.parse returned _ and cards.parse returned _ }
@@ -105,6 +113,7 @@ fn run(options: Options) {
     refuse_to_replace_input(out, options.equivalences)
     for file in options.cards { refuse_to_replace_input(out, file) }
     if options.learners is some(file) { refuse_to_replace_input(out, file) }
+    refuse_name_of_cards(out)
   }
 
   today = options.as_of else local_date()
