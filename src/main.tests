@@ -1459,3 +1459,48 @@ test "--out writes any file but one that's named like cards" (
     }
   })
 }
+
+test "a lesson that's typed under two names counts once toward the top grade" with scenarios {
+  sheets: List<List<Text>> = [
+    [
+      "Ann,07,2026-11-09,,5,", "Ben,1,2026-11-02,,5,", "Ben,3,2026-11-09,,5,",
+      "Cai,9,2026-12-01,,5,", "Dee,pm,2026-12-01,,5,",
+    ],
+    [
+      "Ann,7,2026-11-09,,5,",
+      "Ben,Lesson 3,2026-11-09,,5,",
+      "Cai,10,2026-12-01,,5,",
+      "Dee,am,2026-12-01,,5,",
+    ],
+  ]
+  learners = """
+    Ann
+      Credited
+        Junctions: Practising
+          lesson 7 (2026-11-09): junctions marked 5
+      To reassess
+        Junctions
+          Test ready takes 2 lessons with junctions, but only 1 counts
+
+    Ben
+      Credited
+        Junctions: Test ready
+          lesson 1 (2026-11-02): junctions marked 5
+          lesson Lesson 3 (2026-11-09): junctions marked 5
+
+    Cai
+      Credited
+        Junctions: Test ready
+          lesson 9 (2026-12-01): junctions marked 5
+          lesson 10 (2026-12-01): junctions marked 5
+
+    Dee
+      Credited
+        Junctions: Practising
+          lesson pm (2026-12-01): junctions marked 5
+      To reassess
+        Junctions
+          Test ready takes 2 lessons with junctions, but only 1 counts
+    """
+  expect_report("top grade takes: 2 lessons\n{by_day}", sheets, learners)
+}
