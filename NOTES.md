@@ -37,6 +37,7 @@
 16. That setting never raises a grade. It lowers only the top one, and by one step.
 17. Without that setting, or with 1 lesson, the output is the same as before it was added.
 18. In accepted cards, no lesson takes anything from another line.
+19. Two lessons on a day with no order never both count toward one way's top grade.
 
 ## Other rules that a user would notice
 - Names match whatever their capitals, their invisible characters, the style of their apostrophes

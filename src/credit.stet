@@ -1,6 +1,6 @@
 // Decides which grade a learner's lessons support.
 import time
-import ./history { Lesson, Level, Mark, marks_in, precedes }
+import ./history { Lesson, Level, Mark, coincide, marks_in, precedes }
 import ./syllabus { Need, NewSkill, Quota, Way, Weighing }
 
 // `lesson` is a position in the learner's lessons.
@@ -207,8 +207,9 @@ pub proof fn quota_costs_only_the_top_step(lessons: [Lesson], skill: NewSkill, w
   claim with_quota == without or (without == weighing.top and with_quota == without - 1)
 }
 
-// Rule 15. These are as many different lessons as the level takes, earliest first, and each
-// justifies it. No other that does is known to be later than one of them.
+// Rules 15 and 19. These are as many lessons as the level takes, each known to follow the one ahead
+// of it, and each justifies it. Any other that does is earlier than them all, or shares a day that
+// has no order with one.
 pub spec fn are_latest_to_justify(
   positions: [Size],
   lessons: [Lesson],
@@ -217,16 +218,16 @@ pub spec fn are_latest_to_justify(
   level: Int,
 ) -> Bool {
   positions.size == weighing.takes(level)
-    and positions.all_distinct(at => at)
     and (every at in positions {
       at < lessons.size and justifies(lessons, lessons[at], way, weighing, level)
     })
     and (every place, at in positions {
-      every ahead in positions[..place] { not precedes(lessons[at], lessons[ahead]) }
+      every ahead in positions[..place] { precedes(lessons[ahead], lessons[at]) }
     })
-    and every other, lesson in lessons {
-      if justifies(lessons, lesson, way, weighing, level) and not positions.has(other) {
-        every at in positions { not precedes(lessons[at], lesson) }
+    and every lesson in lessons {
+      if justifies(lessons, lesson, way, weighing, level) {
+        (every at in positions { precedes(lesson, lessons[at]) })
+          or any at in positions { coincide(lesson, lessons[at]) }
       }
     }
 }

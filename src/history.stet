@@ -46,6 +46,11 @@ pub spec fn precedes(first: Lesson, second: Lesson) -> Bool {
     or (first.date.day_number() == second.date.day_number() and first.turn < second.turn)
 }
 
+// They're one lesson, or share a day that has no order.
+pub spec fn coincide(first: Lesson, second: Lesson) -> Bool {
+  not precedes(first, second) and not precedes(second, first)
+}
+
 pub spec fn is_number(label: [u8]) -> Bool {
   every byte in label { '0' <= byte <= '9' }
 }

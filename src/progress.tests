@@ -266,14 +266,19 @@ fn highest(needs: [List<Wanted>], school: School, accepts: fn(Wanted, Int) -> Bo
   0
 }
 
-// Stops at as many lessons as the level takes, which keeps long histories cheap.
+// A day with no order gives at most one. Stops at as many lessons as the level takes, which keeps
+// long histories cheap.
 fn count_justifying(own: [Row], way: Wanted, level: Int, school: School) -> Int {
-  var count = 0
+  var counted = List<Row>()
   for row in own {
-    if count < school.takes(level) and row.justifies(own, way, level, school) { count += 1 }
+    if counted.size < school.takes(level)
+        and row.justifies(own, way, level, school)
+        and counted.all(other => other.precedes(row, own) or row.precedes(other, own)) {
+      counted.push(row)
+    }
   }
 
-  count
+  counted.size
 }
 
 fn level_now(own: [Row], needs: [List<Wanted>], school: School) -> Int {
@@ -313,7 +318,7 @@ fn quoted_rows(own: [Row], way: Wanted, level: Int, school: School) -> List<Row>
   var left = own.filter(row => row.justifies(own, way, level, school)), quoted = List<Row>()
   while quoted.size < school.takes(level) {
     last = copy (latest(left, own).max_by(row => row.label) else panic("enough lessons count"))
-    left.retain(row => row != last)
+    left.retain(row => row.precedes(last, own))
     quoted.insert(0, last)
   }
 
@@ -620,6 +625,26 @@ test "the setting only takes the top grade down one step, and that skill is reas
     expect after.reassess.any(
       item => item.skill == name and item.reasons.any(reason => reason.kind is :too_few)
     )
+  }
+}
+
+test "typing lessons again under other names never raises a grade" (
+  strong: [(Strong, Bool); 4],
+  skills: [Equivalence; 3],
+) {
+  school = School { ..usual_school, top_takes: each(2, 3) }
+  rows = labeled(strong.map(item => item.0.lesson(school)), school)
+  prefix = each("00000", "Lesson ")
+  var again = List<Row>()
+  for at, row in rows {
+    if strong[at].1 { again.push(Row { ..row, label: prefix + row.label }) }
+  }
+
+  rules_file = rules_text(school, skills)
+  once = run(rules_file, headings + card_lines(rows).join("")).learners[0]
+  twice = run(rules_file, headings + card_lines(rows + again).join("")).learners[0]
+  for name in ["S0", "S1", "S2"] {
+    expect level_of(twice, name, school) <= level_of(once, name, school)
   }
 }
 
