@@ -73,7 +73,6 @@
   or `lessons` may follow any number. A reason gives it with no commas or leading zeros.
 - Like any other setting, `top grade takes` can't stand between a way and its limit.
 - A `too_few` reason stands where that way's other reasons would, so before `limit` and `other_way`.
-- On a day with no order, the lessons that a top grade quotes go by spelling, and the last are kept.
 - A new skill with no needs is never credited. It's listed as having no evidence on the cards, as is
   one in whose old skills the learner has no mark.
 - A mark that's worth nothing is still listed as an old achievement.

@@ -125,6 +125,7 @@ one on a named lesson.
 3. A way keeps the top grade only if as many lessons count as `top grade takes` asks for. Otherwise
    it's worth the grade below, or nothing if there's none. A lesson counts if it would earn the top
    grade by itself in step 2, so **a stale one doesn't count, and nor does one before a setback.**
+   On a day with no order, at most one counts: of those that would, the last by spelling.
 4. Each need uses the way that's worth most, and the credit quotes only that one. A tie goes to the
    way whose lesson is known to be later, and then to the first written.
 5. The new skill gets the grade of its weakest need.
@@ -132,6 +133,11 @@ one on a named lesson.
 A credit at the top grade quotes as many lessons as that takes, need by need. They're the latest
 that count, earliest first, and each is a line of the report and an item of `evidence` in the JSON.
 Any other credit quotes one lesson for each need.
+
+A lesson that's typed twice under one date, as `07` and `7` or as `3` and `Lesson 3`, leaves its day
+with no order, and so counts once. **The cards can't tell that from two real lessons,** so `am` and
+`pm` count once too, until each has its own number. A lesson that's typed again under another date,
+or under another number on a day that keeps its order, still counts twice.
 
 A skill is to be reassessed if the learner has a mark in one of its old skills, and it's either not
 credited or credited below what they once showed. What a need once showed is the best that any of

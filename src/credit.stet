@@ -53,10 +53,12 @@ pub spec fn justifies(
   shows_together(lesson, way) and still_stands(lessons, lesson, way, weighing, level)
 }
 
-// How many different lessons would each justify the top grade by this way.
+// Rule 19. How many lessons would each justify the top grade by this way, if those on a day with
+// no order are taken for one.
 pub spec fn tally(lessons: [Lesson], way: Way, weighing: Weighing) -> Int {
   opaque
-  lessons.count(lesson => justifies(lessons, lesson, way, weighing, weighing.top))
+  justifying = lessons.filter(lesson => justifies(lessons, lesson, way, weighing, weighing.top))
+  Set.of(justifying.map(lesson => (lesson.date.day_number(), lesson.turn))).size
 }
 
 // Rule 15. The level is within the way's limit. If it takes several lessons, that many count.
@@ -233,7 +235,7 @@ pub spec fn are_latest_to_justify(
 }
 
 // Returns the positions of the lessons that a credit at `level` quotes for one need, earliest
-// first. Those whose order isn't known keep their order in the list.
+// first.
 pub fn cited(
   lessons: [Lesson],
   need: Need,
@@ -323,13 +325,22 @@ pub fn held_to_quota(lessons: [Lesson], way: Way, weighing: Weighing, level: Lev
   if wanted > 1 and counting(lessons, way, weighing).size < wanted { level - 1 } else { level }
 }
 
-// Returns the positions of the lessons that would each justify the top grade by this way. None does
+// Returns the positions of the lessons that count toward the top grade by this way. None does
 // unless it's known to have come after every mark that's now worth less.
+//
+// Lessons whose order isn't known may be one that was typed twice, so of those that would count,
+// only the last in the list does.
 pub fn counting(lessons: [Lesson], way: Way, weighing: Weighing) -> List<Size> {
-  claim result.size == tally(lessons, way, weighing) and result.all_distinct(at => at)
-  claim every at in result { at < lessons.size }
-  claim every at, lesson in lessons {
-    result.has(at) == justifies(lessons, lesson, way, weighing, weighing.top)
+  claim result.size == tally(lessons, way, weighing)
+  claim every at in result {
+    at < lessons.size and justifies(lessons, lessons[at], way, weighing, weighing.top)
+  }
+
+  claim result.all_distinct(at => lessons[at].when())
+  claim every lesson in lessons {
+    if justifies(lessons, lesson, way, weighing, weighing.top) {
+      any at in result { coincide(lesson, lessons[at]) }
+    }
   }
 
   lower = marks_in(lessons, way.skills)
@@ -343,22 +354,15 @@ pub fn counting(lessons: [Lesson], way: Way, weighing: Weighing) -> List<Size> {
         and not (last_lower is some(low) and not precedes(low.lesson, lesson)))
   }
 
-  var found = List<Size>()
+  var found = Map<(Int, Size), Size>()
   for at, lesson in lessons {
-    invariant found.size
-      == lessons[..at].count(each => justifies(lessons, each, way, weighing, weighing.top))
-    invariant found.all_distinct(place => place) and every place in found { place < at }
-    invariant every place in 0..at {
-      found.has(place) == justifies(lessons, lessons[place], way, weighing, weighing.top)
-    }
-
     if last_lower is some(low) and not low.lesson.is_before(lesson) { continue }
     if way.is_met_by(lesson) and weighing.worth(weighing.top, lesson.date) == weighing.top {
-      found.push(at)
+      found[lesson.when()] = at
     }
   }
 
-  found
+  found.values()
 }
 
 // Returns the lesson that best supports a way, before any limit or quota, or none if no lesson

@@ -1314,6 +1314,8 @@ test "a top mark from before a setback doesn't count, and a day with no order go
   rows: List<Text> = [
     "Ann,1,2026-11-02,,5,", "Ann,2,2026-11-09,,2,", "Ann,3,2026-11-16,,5,",
     "Ben,pm,2026-11-02,,5,", "Ben,am,2026-11-02,,5,", "Ben,lunch,2026-11-02,,5,",
+    "Cai,noon,2026-11-02,,5,", "Cai,am,2026-11-02,,5,", "Cai,pm,2026-11-02,,,",
+    "Cai,4,2026-11-09,,5,",
   ]
   learners = """
     Ann
@@ -1326,9 +1328,17 @@ test "a top mark from before a setback doesn't count, and a day with no order go
 
     Ben
       Credited
-        Junctions: Test ready
-          lesson lunch (2026-11-02): junctions marked 5
+        Junctions: Practising
           lesson pm (2026-11-02): junctions marked 5
+      To reassess
+        Junctions
+          Test ready takes 2 lessons with junctions, but only 1 counts
+
+    Cai
+      Credited
+        Junctions: Test ready
+          lesson noon (2026-11-02): junctions marked 5
+          lesson 4 (2026-11-09): junctions marked 5
     """
   expect_report("top grade takes: 2 lessons\n{by_day}", [rows], learners)
 }
