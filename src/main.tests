@@ -1514,3 +1514,74 @@ test "a lesson that's typed under two names counts once toward the top grade" wi
     """
   expect_report("top grade takes: 2 lessons\n{by_day}", sheets, learners)
 }
+
+test "a lower latest mark in another way is a reason if it follows any quoted lesson"
+    with scenarios {
+  skills = """
+    old skills: bay park, parallel park
+    top grade takes: 2 lessons
+    new skill: Reversing
+      one lesson with: bay park
+      or one lesson with: parallel park
+    """
+  sheet = """
+    learner,lesson,date,conditions,bay park,parallel park
+    Ann,1,2026-11-02,,5,
+    Ann,2,2026-11-09,,,2
+    Ann,3,2026-11-16,,5,
+    Ben,1,2026-11-02,,5,
+    Ben,2,2026-11-09,,,2
+    Ben,3,2026-11-16,,5,
+    Ben,4,2026-11-23,,5,
+    Cai,1,2026-11-02,,5,
+    Cai,2,2026-11-09,,,2
+    Cai,3,2026-11-16,,,5
+    Cai,4,2026-11-23,,5,
+    Dee,1,2026-11-02,,5,4
+    Dee,2,2026-11-09,,5,
+    """
+  learners = """
+    Ann
+      Credited
+        Reversing: Test ready
+          lesson 1 (2026-11-02): bay park marked 5
+          lesson 3 (2026-11-16): bay park marked 5
+      To reassess
+        Reversing
+          parallel park was marked 2 in lesson 2 (2026-11-09), but the grade rests on bay park
+      Counts toward nothing
+        parallel park: at best 2, in lesson 2 (2026-11-09)
+          another way was used for: Reversing
+
+    Ben
+      Credited
+        Reversing: Test ready
+          lesson 3 (2026-11-16): bay park marked 5
+          lesson 4 (2026-11-23): bay park marked 5
+      Counts toward nothing
+        parallel park: at best 2, in lesson 2 (2026-11-09)
+          another way was used for: Reversing
+
+    Cai
+      Credited
+        Reversing: Test ready
+          lesson 1 (2026-11-02): bay park marked 5
+          lesson 4 (2026-11-23): bay park marked 5
+      Counts toward nothing
+        parallel park: at best 5, in lesson 3 (2026-11-16)
+          another way was used for: Reversing
+
+    Dee
+      Credited
+        Reversing: Test ready
+          lesson 1 (2026-11-02): bay park marked 5
+          lesson 2 (2026-11-09): bay park marked 5
+      To reassess
+        Reversing
+          parallel park was marked 4 in lesson 1 (2026-11-02), but the grade rests on bay park
+      Counts toward nothing
+        parallel park: at best 4, in lesson 1 (2026-11-02)
+          another way was used for: Reversing
+    """
+  expect_ways_report(skills, sheet, learners)
+}
