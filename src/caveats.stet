@@ -1,5 +1,5 @@
 // Finds the reasons to reassess a credited skill that don't change its grade.
-import ./credit { Choice, Credit, credit }
+import ./credit { Choice, Credit, cited, credit }
 import ./history { DatedMark, Lesson, Level, Mark, cite, marks_in, precedes, was_marked }
 import ./reassess { Reason, quoted, spelling }
 import ./syllabus { Need, NewSkill, Way, Weighing }
@@ -168,7 +168,8 @@ pub fn caveats(lessons: [Lesson], skill: NewSkill, given: Credit, grades: [Text]
 }
 
 // Nobody is sent out with a grade that their latest mark in any of a need's old skills contradicts,
-// in whichever way, unless that mark came before the need's lesson or a reason quotes it.
+// in whichever way, unless a reason quotes it, or it came before every lesson that's quoted for
+// the need.
 pub proof fn lower_mark_is_never_hidden(
   lessons: [Lesson],
   skill: NewSkill,
@@ -187,7 +188,9 @@ pub proof fn lower_mark_is_never_hidden(
     every at, choice in given.choices {
       ways = skill.needs[at].ways
       if any way in ways { way.skills.has(mark.skill) } {
-        precedes(latest, lessons[choice.lesson])
+        (every place in cited(lessons, skill.needs[at], choice, weighing, given.level) {
+          precedes(latest, lessons[place])
+        })
           or any reason in told { tells_latest(reason, mark.skill, lessons, ways[choice.way]) }
       }
     }

@@ -445,7 +445,8 @@ fn need_causes(own: [Row], ways: [Wanted], goal: Int, school: School) -> List<Ca
 
 // Returns what a need has to say about a skill that's credited at `level`.
 fn need_caveats(own: [Row], ways: [Wanted], level: Int, school: School) -> List<Cause> {
-  (used, support) = used_way(own, ways, school)
+  used = used_way(own, ways, school).0
+  quoted = quoted_rows(own, used, level, school)
   var found = List<Cause>()
   if used.limit == level and level != school.new_grades.size {
     wording = "a lesson with {used.listed()} is worth at most {school.new_grades[level - 1]}"
@@ -456,7 +457,7 @@ fn need_caveats(own: [Row], ways: [Wanted], level: Int, school: School) -> List<
     last = latest(own.filter(row => row.level(old) is not none), own)
     row = last.min_by(each => (each.grades[Int(old)]?.rank else 0, each.label)) else continue
     mark = row.grades[Int(old)] else panic("the lesson has a mark in that skill")
-    if mark.level < level and not row.precedes(support, own) {
+    if mark.level < level and quoted.any(each => not row.precedes(each, own)) {
       marked = "{old.name} was marked {mark.name} in {row.cited()}"
       wording = "{marked}, but the grade rests on {used.listed()}"
       found.push(Cause { kind: :other_way, wordings: [wording] })
