@@ -1,11 +1,7 @@
 # Notes
 
 ## Open questions about the spec
-- With `top grade takes: 2 lessons`, does a top mark from before a setback still count, as in marks
-  of 5, 2 and 5? For now it doesn't, since rule 4 lets no supporting lesson hide a later setback.
-  Nor does a stale one, which is no longer worth the top grade.
-- Should a lower latest mark in another way be a reason if it came between the lessons that a top
-  grade quotes? For now it isn't: as without the setting, it's compared with the latest of them.
+None.
 
 ## Rules that must always hold
 1. A learner is credited with a skill only if their own lessons supply everything that it needs, and
@@ -29,8 +25,8 @@
     have come before it.
 12. A need is worth exactly its best single way. Ways are never mixed, none gives more than its
     limit, and adding one never lowers a grade.
-13. A good mark in one way never silently hides a lower latest mark in another that may have come
-    after it: if that mark is worth less than the credited grade, the skill is listed to reassess.
+13. A lower latest mark in another way is never hidden if it may have followed any lesson that's
+    quoted for that need: if it's worth less than the credited grade, the skill is listed to reassess.
 14. Equivalences with no `or` line and no limit give the same output as before those were added.
 15. Nobody gets the top grade on fewer lessons than `top grade takes` asks for. For each need, that
     many different lessons each justify it by the same way, and the record quotes them.

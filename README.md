@@ -154,7 +154,7 @@ the JSON if the grade is below the top, and is the limit of a way that's used:
 
 It's `other_way` for an old skill that a need names only in ways that it doesn't use. That's if the
 learner's latest mark in it (on a day with no order, the lowest) is worth less than the grade before
-any ageing or limit, and isn't known to have come before the need's latest lesson:
+any ageing or limit, and isn't known to have come before the earliest lesson quoted for the need:
 
     parallel park was marked 2 in lesson 3 (2026-12-14), but the grade rests on bay park
 
@@ -205,7 +205,7 @@ Proved of each learner's record, which is made from their own lessons alone:
 - Each `limit` and `other_way` reason that's due is given, in the words above, and no other is. So
   if a need names an old skill only in ways that aren't used, and the latest mark in it is worth
   less than the grade, the new skill is listed to reassess. That's unless the mark is known to have
-  come before the last lesson quoted for that need.
+  come before every lesson quoted for that need.
 - A setback quotes two of the learner's marks in one skill. It says that the mark fell if the lower
   one is known to have come after, and otherwise that their order isn't known. A mark that's said to
   earn no grade does earn none. A reason that evidence is missing, stale or expired is given only if

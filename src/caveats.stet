@@ -1,5 +1,5 @@
 // Finds the reasons to reassess a credited skill that don't change its grade.
-import ./credit { Choice, Credit, cited, credit }
+import ./credit { Choice, Credit, credit }
 import ./history { DatedMark, Lesson, Level, Mark, cite, marks_in, precedes, was_marked }
 import ./reassess { Reason, quoted, spelling }
 import ./syllabus { Need, NewSkill, Way, Weighing }
@@ -34,16 +34,16 @@ spec fn is_latest(mark: Mark, lesson: Lesson, lessons: [Lesson]) -> Bool {
 }
 
 // The way that's used leaves out this old skill. One of its latest marks is worth less than
-// `level`, and may have come after the supporting lesson.
+// `level`, and may have come after the earliest lesson that's quoted.
 spec fn is_passed_over(
   skill: Text,
   lessons: [Lesson],
   used: Way,
-  support: Lesson,
+  earliest: Lesson,
   level: Int,
 ) -> Bool {
   not used.skills.has(skill) and any lesson in lessons {
-    not precedes(lesson, support)
+    not precedes(lesson, earliest)
       and (any mark in lesson.marks { mark.skill == skill and mark.grade.level < level })
       and every other in lessons {
         every mark in other.marks { not (mark.skill == skill and precedes(lesson, other)) }
@@ -72,14 +72,16 @@ spec fn is_true_of_need(
   lessons: [Lesson],
   need: Need,
   choice: Choice,
+  positions: [Size],
   level: Int,
   grades: [Text],
 ) -> Bool {
   need.ways.get(choice.way) is some(used)
-    and lessons.get(choice.lesson) is some(support)
+    and positions.first() is some(first)
+    and lessons.get(first) is some(earliest)
     and (tells_limit(reason, used, level, grades) or any way in need.ways {
       any skill in way.skills {
-        is_passed_over(skill, lessons, used, support, level)
+        is_passed_over(skill, lessons, used, earliest, level)
           and tells_latest(reason, skill, lessons, used)
       }
     })
@@ -91,16 +93,18 @@ spec fn covers_need(
   lessons: [Lesson],
   need: Need,
   choice: Choice,
+  positions: [Size],
   level: Int,
   grades: [Text],
 ) -> Bool {
   need.ways.get(choice.way) is some(used)
-    and lessons.get(choice.lesson) is some(support)
+    and positions.first() is some(first)
+    and lessons.get(first) is some(earliest)
     and (not is_at_limit(used, level, grades)
       or any reason in reasons { tells_limit(reason, used, level, grades) })
     and every way in need.ways {
       every skill in way.skills {
-        if is_passed_over(skill, lessons, used, support, level) {
+        if is_passed_over(skill, lessons, used, earliest, level) {
           any reason in reasons { tells_latest(reason, skill, lessons, used) }
         }
       }
@@ -115,8 +119,8 @@ pub spec fn is_true_caveat(
   grades: [Text],
 ) -> Bool {
   opaque
-  given.choices.size == skill.needs.size and any at, need in skill.needs {
-    is_true_of_need(reason, lessons, need, given.choices[at], given.level, grades)
+  given.choices.size == given.quoted.size == skill.needs.size and any at, need in skill.needs {
+    is_true_of_need(reason, lessons, need, given.choices[at], given.quoted[at], given.level, grades)
   }
 }
 
@@ -128,16 +132,19 @@ pub spec fn has_every_caveat(
   grades: [Text],
 ) -> Bool {
   opaque
-  given.choices.size == skill.needs.size and every at, need in skill.needs {
-    covers_need(reasons, lessons, need, given.choices[at], given.level, grades)
+  given.choices.size == given.quoted.size == skill.needs.size and every at, need in skill.needs {
+    covers_need(reasons, lessons, need, given.choices[at], given.quoted[at], given.level, grades)
   }
 }
 
 // `grades` has the names of the new grades, lowest first.
 pub fn caveats(lessons: [Lesson], skill: NewSkill, given: Credit, grades: [Text]) -> List<Reason> {
-  proved require given.choices.size == skill.needs.size and every at, choice in given.choices {
-    choice.way < skill.needs[at].ways.size and choice.lesson < lessons.size
-  }
+  proved require given.choices.size == given.quoted.size == skill.needs.size
+    and every at, choice in given.choices {
+      choice.way < skill.needs[at].ways.size
+        and given.quoted[at].size > 0
+        and given.quoted[at][0] < lessons.size
+    }
 
   claim every reason in result { is_true_caveat(reason, lessons, skill, given, grades) }
   claim has_every_caveat(result, lessons, skill, given, grades)
@@ -147,10 +154,19 @@ pub fn caveats(lessons: [Lesson], skill: NewSkill, given: Credit, grades: [Text]
   for done, need in skill.needs {
     invariant every reason in all { is_true_caveat(reason, lessons, skill, given, grades) }
     invariant every at in 0..done {
-      covers_need(all, lessons, skill.needs[at], given.choices[at], given.level, grades)
+      covers_need(
+        all,
+        lessons,
+        skill.needs[at],
+        given.choices[at],
+        given.quoted[at],
+        given.level,
+        grades,
+      )
     }
 
-    found = need_caveats(lessons, need, given.choices[done], given.level, grades)
+    found =
+      need_caveats(lessons, need, given.choices[done], given.quoted[done], given.level, grades)
     spec before = all
     for at, reason in found {
       invariant every earlier in before { all.has(earlier) }
@@ -188,9 +204,7 @@ pub proof fn lower_mark_is_never_hidden(
     every at, choice in given.choices {
       ways = skill.needs[at].ways
       if any way in ways { way.skills.has(mark.skill) } {
-        (every place in cited(lessons, skill.needs[at], choice, weighing, given.level) {
-          precedes(latest, lessons[place])
-        })
+        (every place in given.quoted[at] { precedes(latest, lessons[place]) })
           or any reason in told { tells_latest(reason, mark.skill, lessons, ways[choice.way]) }
       }
     }
@@ -199,7 +213,7 @@ pub proof fn lower_mark_is_never_hidden(
   if credit(lessons, skill, weighing) is some(given) and mark.grade.level < given.level {
     told = caveats(lessons, skill, given, grades)
     prove every at, choice in given.choices {
-      covers_need(told, lessons, skill.needs[at], choice, given.level, grades)
+      covers_need(told, lessons, skill.needs[at], choice, given.quoted[at], given.level, grades)
     }
   }
 }
@@ -208,15 +222,16 @@ fn need_caveats(
   lessons: [Lesson],
   need: Need,
   choice: Choice,
+  positions: [Size],
   level: Level,
   grades: [Text],
 ) -> List<Reason> {
-  proved require choice.way < need.ways.size and choice.lesson < lessons.size
+  proved require choice.way < need.ways.size and positions.size > 0 and positions[0] < lessons.size
   claim every reason in result {
-    is_true_of_need(reason, lessons, need, choice, level, grades)
+    is_true_of_need(reason, lessons, need, choice, positions, level, grades)
   }
 
-  claim covers_need(result, lessons, need, choice, level, grades)
+  claim covers_need(result, lessons, need, choice, positions, level, grades)
 
   used = need.ways[choice.way]
   var found = List<Reason>()
@@ -225,15 +240,15 @@ fn need_caveats(
     found.push(Reason { kind: :limit, detail })
   }
 
-  support = lessons[choice.lesson]
+  earliest = lessons[positions[0]]
   passed_over = need.ways.flat_map(
-    way => way.skills.filter_map(skill => other_way(skill, lessons, used, support, level))
+    way => way.skills.filter_map(skill => other_way(skill, lessons, used, earliest, level))
   )
 
   // This step keeps the proof quick.
   prove every way in need.ways {
     every skill in way.skills {
-      if is_passed_over(skill, lessons, used, support, level) {
+      if is_passed_over(skill, lessons, used, earliest, level) {
         any reason in passed_over { tells_latest(reason, skill, lessons, used) }
       }
     }
@@ -242,13 +257,13 @@ fn need_caveats(
   found + passed_over
 }
 
-fn other_way(skill: Text, lessons: [Lesson], used: Way, support: Lesson, level: Level) -> Reason? {
-  claim (result is not none) == is_passed_over(skill, lessons, used, support, level)
+fn other_way(skill: Text, lessons: [Lesson], used: Way, earliest: Lesson, level: Level) -> Reason? {
+  claim (result is not none) == is_passed_over(skill, lessons, used, earliest, level)
   claim if result is some(reason) { tells_latest(reason, skill, lessons, used) }
 
   if used.skills.has(skill) { return none }
   DatedMark { mark, lesson } = try latest_mark(lessons, skill)
-  if mark.grade.level >= level or lesson.is_before(support) { return none }
+  if mark.grade.level >= level or lesson.is_before(earliest) { return none }
 
   marked = "{mark.grade.name} in {cite(lesson.label, lesson.date)}"
   detail = "{skill} was marked {marked}, but the grade rests on {used.spelled_out()}"

@@ -9,8 +9,9 @@ pub data Support { lesson: Size, level: Level }
 // The way that a need uses, as a position in its ways, with that way's lesson and worth.
 pub data Choice { way: Size, lesson: Size, level: Level }
 
-// `choices` has one item for each of the skill's needs, in their order.
-pub data Credit { level: Level, choices: List<Choice> }
+// Both lists have one item for each of the skill's needs, in their order. `quoted` has the
+// positions of the lessons that the grade rests on, earliest first.
+pub data Credit { level: Level, choices: List<Choice>, quoted: List<List<Size>> }
 
 // This one lesson has a mark for each of the way's skills, and each of its conditions.
 pub spec fn shows_together(lesson: Lesson, way: Way) -> Bool {
@@ -121,6 +122,12 @@ pub fn credit(lessons: [Lesson], skill: NewSkill, weighing: Weighing) -> Credit?
       }
   }
 
+  claim if result is some(given) {
+    given.quoted.size == skill.needs.size and every at, choice in given.choices {
+      are_due_quotes(given.quoted[at], lessons, skill.needs[at], choice, weighing, given.level)
+    }
+  }
+
   // For some need, no way would justify the next grade up.
   claim skill.needs.is_empty() or not earns(lessons, skill, weighing, (result?.level else 0) + 1)
 
@@ -134,7 +141,11 @@ pub fn credit(lessons: [Lesson], skill: NewSkill, weighing: Weighing) -> Credit?
 
   level = (try choices.min_by(choice => choice.level)).level
   if level == 0 { return none }
-  Credit { level, choices }
+  quoted = List.filled_by(
+    choices.size,
+    at => cited(lessons, skill.needs[at], choices[at], weighing, level),
+  )
+  Credit { level, choices, quoted }
 }
 
 // Nobody is sent out with a grade that their latest mark contradicts in an old skill of a way
@@ -212,7 +223,7 @@ pub proof fn quota_costs_only_the_top_step(lessons: [Lesson], skill: NewSkill, w
 // Rules 15 and 19. These are as many lessons as the level takes, each known to follow the one ahead
 // of it, and each justifies it. Any other that does is earlier than them all, or shares a day that
 // has no order with one.
-pub spec fn are_latest_to_justify(
+spec fn are_latest_to_justify(
   positions: [Size],
   lessons: [Lesson],
   way: Way,
@@ -234,9 +245,25 @@ pub spec fn are_latest_to_justify(
     }
 }
 
+// They're the latest lessons that justify this level by the chosen way. If one is enough, it's the
+// one that was chosen.
+pub spec fn are_due_quotes(
+  positions: [Size],
+  lessons: [Lesson],
+  need: Need,
+  choice: Choice,
+  weighing: Weighing,
+  level: Int,
+) -> Bool {
+  opaque
+  need.ways.get(choice.way) is some(way)
+    and are_latest_to_justify(positions, lessons, way, weighing, level)
+    and (positions.size > 1 or positions == [choice.lesson])
+}
+
 // Returns the positions of the lessons that a credit at `level` quotes for one need, earliest
 // first.
-pub fn cited(
+fn cited(
   lessons: [Lesson],
   need: Need,
   choice: Choice,
@@ -244,8 +271,7 @@ pub fn cited(
   level: Level,
 ) -> List<Size> {
   proved require is_best_choice(choice, lessons, need, weighing) and level <= choice.level
-  claim are_latest_to_justify(result, lessons, need.ways[choice.way], weighing, level)
-  claim weighing.takes(level) > 1 or result == [choice.lesson]
+  claim are_due_quotes(result, lessons, need, choice, weighing, level)
 
   wanted = weighing.lessons_for(level)
   if wanted == 1 { return [choice.lesson] }

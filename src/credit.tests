@@ -51,6 +51,7 @@ test "a skill gets the grade of its weakest need, and names a lesson for each" {
   expect credit(lessons, night_driving, weighing) == Credit {
     level: 2,
     choices: [Choice { way: 0, lesson: 1, level: 3 }, Choice { way: 0, lesson: 0, level: 2 }],
+    quoted: [[1], [0]],
   }
 }
 

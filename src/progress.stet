@@ -2,7 +2,7 @@
 import json { Json }
 import time { Date }
 import ./caveats { caveats, caveats_stay_covered, has_every_caveat, is_true_caveat }
-import ./credit { Choice, Credit, are_latest_to_justify, cited, credit, earns, shows_together }
+import ./credit { Choice, Credit, are_due_quotes, credit, earns, shows_together }
 import ./history { Learner, Lesson, Level, turns_follow_numbers, was_marked }
 import ./reassess { Reason, falls_short, is_true_shortfall }
 import ./syllabus { Need, NewSkill, Syllabus, Way, Weighing }
@@ -255,10 +255,11 @@ spec fn quotes_each(items: [Evidence], positions: [Size], lessons: [Lesson], way
   }
 }
 
-// The items quote just the way that was chosen, which is within its limit, and the latest lessons
-// that justify this level by it. If one is enough, it's the one that was chosen.
+// The items quote just the way that was chosen, which is within its limit, and the lessons at these
+// positions, which are the right ones.
 spec fn quotes_choice(
   items: [Evidence],
+  positions: [Size],
   lessons: [Lesson],
   need: Need,
   choice: Choice,
@@ -266,11 +267,10 @@ spec fn quotes_choice(
   level: Level,
 ) -> Bool {
   opaque
-  need.ways.get(choice.way) is some(way) and way.allows(level) and any positions: List<Size> {
-    are_latest_to_justify(positions, lessons, way, weighing, level)
-      and (positions.size > 1 or positions == [choice.lesson])
-      and quotes_each(items, positions, lessons, way)
-  }
+  need.ways.get(choice.way) is some(way)
+    and way.allows(level)
+    and are_due_quotes(positions, lessons, need, choice, weighing, level)
+    and quotes_each(items, positions, lessons, way)
 }
 
 // The evidence has the items of each of the first `count` needs in turn, and no others.
@@ -287,7 +287,8 @@ spec fn has_evidence(
   start >= 0
     and skill.needs.get(count - 1) is some(need)
     and given.choices.get(count - 1) is some(choice)
-    and quotes_choice(items[start..], lessons, need, choice, weighing, given.level)
+    and given.quoted.get(count - 1) is some(positions)
+    and quotes_choice(items[start..], positions, lessons, need, choice, weighing, given.level)
     and has_evidence(items[..start], lessons, skill, given, weighing, count - 1)
 }
 
@@ -320,14 +321,13 @@ fn record(
   claim is_true_credit(result, lessons, skill, syllabus, today)
   claim result.grade == syllabus.new_grades[given.level - 1]
 
-  weighing = syllabus.weighing(today)
+  spec weighing = syllabus.weighing(today)
   var all = List<Evidence>()
   for done, need in skill.needs {
     invariant has_evidence(all, lessons, skill, given, weighing, done)
 
-    choice = given.choices[done]
-    positions = cited(lessons, need, choice, weighing, given.level)
-    all.append(positions.map(at => evidence(lessons[at], need.ways[choice.way])))
+    way = need.ways[given.choices[done].way]
+    all.append(given.quoted[done].map(at => evidence(lessons[at], way)))
   }
 
   Credited { skill: skill.name, grade: syllabus.grade_name(given.level), evidence: all }
