@@ -1,5 +1,5 @@
 // Finds the reasons to reassess a credited skill that don't change its grade.
-import ./credit { Choice, Credit, credit }
+import ./credit { Choice, Credit, are_due_quotes, credit }
 import ./history { DatedMark, Lesson, Level, Mark, cite, marks_in, precedes, was_marked }
 import ./reassess { Reason, quoted, spelling }
 import ./syllabus { Need, NewSkill, Way, Weighing }
@@ -212,6 +212,19 @@ pub proof fn lower_mark_is_never_hidden(
 
   if credit(lessons, skill, weighing) is some(given) and mark.grade.level < given.level {
     told = caveats(lessons, skill, given, grades)
+    prove every at, choice in given.choices {
+      are_due_quotes(given.quoted[at], lessons, skill.needs[at], choice, weighing, given.level)
+        and every place in given.quoted[at] {
+          not precedes(lessons[place], lessons[given.quoted[at][0]])
+        }
+    }
+
+    prove every at, choice in given.choices {
+      used = skill.needs[at].ways[choice.way]
+      earliest = lessons[given.quoted[at][0]]
+      precedes(latest, earliest) or is_passed_over(mark.skill, lessons, used, earliest, given.level)
+    }
+
     prove every at, choice in given.choices {
       covers_need(told, lessons, skill.needs[at], choice, given.quoted[at], given.level, grades)
     }

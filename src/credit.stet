@@ -3,6 +3,8 @@ import time
 import ./history { Lesson, Level, Mark, coincide, marks_in, precedes }
 import ./syllabus { Need, NewSkill, Quota, Way, Weighing }
 
+part proofs/credit
+
 // `lesson` is a position in the learner's lessons.
 pub data Support { lesson: Size, level: Level }
 
@@ -54,12 +56,21 @@ pub spec fn justifies(
   shows_together(lesson, way) and still_stands(lessons, lesson, way, weighing, level)
 }
 
+spec fn moment(lesson: Lesson) -> (Int, Int) { (lesson.date.day_number(), lesson.turn) }
+
 // Rule 19. How many lessons would each justify the top grade by this way, if those on a day with
 // no order are taken for one.
 pub spec fn tally(lessons: [Lesson], way: Way, weighing: Weighing) -> Int {
   opaque
-  justifying = lessons.filter(lesson => justifies(lessons, lesson, way, weighing, weighing.top))
-  Set.of(justifying.map(lesson => (lesson.date.day_number(), lesson.turn))).size
+
+  claim 0
+    <= result
+    <= lessons.count(lesson => justifies(lessons, lesson, way, weighing, weighing.top))
+  claim (result > 0)
+    == any lesson in lessons { justifies(lessons, lesson, way, weighing, weighing.top) }
+
+  good = lessons.filter(lesson => justifies(lessons, lesson, way, weighing, weighing.top))
+  SpecSet.of(good.map(lesson => moment(lesson))).size()
 }
 
 // Rule 15. The level is within the way's limit. If it takes several lessons, that many count.
@@ -141,10 +152,16 @@ pub fn credit(lessons: [Lesson], skill: NewSkill, weighing: Weighing) -> Credit?
 
   level = (try choices.min_by(choice => choice.level)).level
   if level == 0 { return none }
-  quoted = List.filled_by(
-    choices.size,
-    at => cited(lessons, skill.needs[at], choices[at], weighing, level),
-  )
+
+  var quoted = List<List<Size>>()
+  for done, choice in choices {
+    invariant quoted.size == done and every at, positions in quoted {
+      are_due_quotes(positions, lessons, skill.needs[at], choices[at], weighing, level)
+    }
+
+    quoted.push(cited(lessons, skill.needs[done], choice, weighing, level))
+  }
+
   Credit { level, choices, quoted }
 }
 
@@ -203,6 +220,15 @@ pub proof fn top_grade_is_never_luck(lessons: [Lesson], skill: NewSkill, weighin
       lessons.count(lesson => is_good(lesson, way, weighing)) >= weighing.quota.lessons
     }
   }
+
+  prove every need in skill.needs {
+    every way in need.ways {
+      weighing.top == 0
+        or tally(lessons, way, weighing) <= lessons.count(lesson => is_good(lesson, way, weighing))
+    }
+  } by {
+    only_good_lessons_count(lessons, way, weighing)
+  }
 }
 
 spec fn is_good(lesson: Lesson, way: Way, weighing: Weighing) -> Bool {
@@ -220,9 +246,15 @@ pub proof fn quota_costs_only_the_top_step(lessons: [Lesson], skill: NewSkill, w
   claim with_quota == without or (without == weighing.top and with_quota == without - 1)
 }
 
-// Rules 15 and 19. These are as many lessons as the level takes, each known to follow the one ahead
-// of it, and each justifies it. Any other that does is earlier than them all, or shares a day that
-// has no order with one.
+// Rule 19. Each of these lessons is known to have followed those ahead of it.
+spec fn are_in_known_order(positions: [Size], lessons: [Lesson]) -> Bool {
+  (every at in positions { at < lessons.size }) and every place, at in positions {
+    every ahead in positions[..place] { precedes(lessons[ahead], lessons[at]) }
+  }
+}
+
+// Rule 15. These are as many lessons as the level takes, and each justifies it. Any other that does
+// is earlier than them all, or shares a day that has no order with one.
 spec fn are_latest_to_justify(
   positions: [Size],
   lessons: [Lesson],
@@ -231,12 +263,8 @@ spec fn are_latest_to_justify(
   level: Int,
 ) -> Bool {
   positions.size == weighing.takes(level)
-    and (every at in positions {
-      at < lessons.size and justifies(lessons, lessons[at], way, weighing, level)
-    })
-    and (every place, at in positions {
-      every ahead in positions[..place] { precedes(lessons[ahead], lessons[at]) }
-    })
+    and are_in_known_order(positions, lessons)
+    and (every at in positions { justifies(lessons, lessons[at], way, weighing, level) })
     and every lesson in lessons {
       if justifies(lessons, lesson, way, weighing, level) {
         (every at in positions { precedes(lesson, lessons[at]) })
@@ -276,8 +304,8 @@ fn cited(
   wanted = weighing.lessons_for(level)
   if wanted == 1 { return [choice.lesson] }
 
-  in_order = counting(lessons, need.ways[choice.way], weighing).sorted_by(at => lessons[at].when())
-  in_order.last_items(wanted)
+  counted = counting(lessons, need.ways[choice.way], weighing)
+  counted.last_items(wanted)
 }
 
 // Returns the way that's worth most, or none if no lesson meets any. A tie goes to the way whose
@@ -351,22 +379,74 @@ pub fn held_to_quota(lessons: [Lesson], way: Way, weighing: Weighing, level: Lev
   if wanted > 1 and counting(lessons, way, weighing).size < wanted { level - 1 } else { level }
 }
 
-// Returns the positions of the lessons that count toward the top grade by this way. None does
-// unless it's known to have come after every mark that's now worth less.
-//
-// Lessons whose order isn't known may be one that was typed twice, so of those that would count,
-// only the last in the list does.
+// Returns the positions of the lessons that count toward the top grade by this way, earliest first.
 pub fn counting(lessons: [Lesson], way: Way, weighing: Weighing) -> List<Size> {
   claim result.size == tally(lessons, way, weighing)
-  claim every at in result {
-    at < lessons.size and justifies(lessons, lessons[at], way, weighing, weighing.top)
-  }
-
-  claim result.all_distinct(at => lessons[at].when())
+  claim are_in_known_order(result, lessons)
+  claim every at in result { justifies(lessons, lessons[at], way, weighing, weighing.top) }
   claim every lesson in lessons {
     if justifies(lessons, lesson, way, weighing, weighing.top) {
       any at in result { coincide(lesson, lessons[at]) }
     }
+  }
+
+  found = one_at_a_time(lessons, justifying(lessons, way, weighing))
+  proof one_for_each_moment(found, lessons, way, weighing)
+  found
+}
+
+// A lesson's position, with its `when`.
+data Timed { at: Size, when: (Int, Size) }
+
+// Lessons whose order isn't known may be one that was typed twice. So this keeps just the last of
+// those, and sorts what's left.
+fn one_at_a_time(lessons: [Lesson], positions: [Size]) -> List<Size> {
+  proved require every at in positions { at < lessons.size }
+  claim every at in result { positions.has(at) }
+  claim are_in_known_order(result, lessons)
+  claim every at in positions {
+    any kept in result { coincide(lessons[at], lessons[kept]) }
+  }
+
+  var timed = List<Timed>()
+  for at in positions { timed.push(Timed { at, when: lessons[at].when() }) }
+  timed.sort_by(item => item.when)
+
+  prove every item in timed {
+    positions.has(item.at) and item.when == lessons[item.at].when()
+  }
+
+  prove every at in positions {
+    any item in timed { item.at == at }
+  }
+
+  var found = List<Size>()
+  for done, item in timed {
+    invariant every kept in found {
+      any seen in timed[..done] { seen.at == kept }
+    }
+
+    invariant are_in_known_order(found, lessons)
+    invariant every seen in timed[..done] {
+      any kept in found { coincide(lessons[seen.at], lessons[kept]) }
+    }
+
+    if found.last() is some(last) and lessons[last].when() == item.when {
+      found[found.size - 1] = item.at
+    } else {
+      found.push(item.at)
+    }
+  }
+
+  found
+}
+
+// Returns the positions of the lessons that would each justify the top grade by this way. None does
+// unless it's known to have come after every mark that's now worth less.
+fn justifying(lessons: [Lesson], way: Way, weighing: Weighing) -> List<Size> {
+  claim every at in result { at < lessons.size }
+  claim every at, lesson in lessons {
+    result.has(at) == justifies(lessons, lesson, way, weighing, weighing.top)
   }
 
   lower = marks_in(lessons, way.skills)
@@ -380,15 +460,20 @@ pub fn counting(lessons: [Lesson], way: Way, weighing: Weighing) -> List<Size> {
         and not (last_lower is some(low) and not precedes(low.lesson, lesson)))
   }
 
-  var found = Map<(Int, Size), Size>()
+  var found = List<Size>()
   for at, lesson in lessons {
+    invariant every place in found { place < at }
+    invariant every place in 0..at {
+      found.has(place) == justifies(lessons, lessons[place], way, weighing, weighing.top)
+    }
+
     if last_lower is some(low) and not low.lesson.is_before(lesson) { continue }
     if way.is_met_by(lesson) and weighing.worth(weighing.top, lesson.date) == weighing.top {
-      found[lesson.when()] = at
+      found.push(at)
     }
   }
 
-  found.values()
+  found
 }
 
 // Returns the lesson that best supports a way, before any limit or quota, or none if no lesson
