@@ -1,7 +1,7 @@
 #!/bin/sh
 # Carries 2,000 learners with 100 lessons each onto 40 skills, and then one learner with 20,000,
 # first over a year and then in one day. It also carries the 2,000 with three ways to each need,
-# and both sizes with a top grade that takes several lessons.
+# and both sizes with a top grade that takes several lessons. Last, it has all the rows refused.
 set -e
 
 awk 'BEGIN {
@@ -78,3 +78,16 @@ taking 3999 good_day.csv
 test "$(grep -c ' marked 2' taken.txt)" = 319920
 taking 4000 good_day.csv
 test "$(grep -c 'Ready takes 4000 lessons with .*, but only 3999 count$' taken.txt)" = 80
+
+# One named lesson takes away that day's order, so just one of them counts.
+sed '2s/^L0,0,/L0,mock,/' good_day.csv > named_day.csv
+taking 2 named_day.csv
+test "$(grep -c 'Ready takes 2 lessons with .*, but only 1 counts$' taken.txt)" = 80
+
+# Every row has a cell of two lines, and each is reported.
+sed '2,$s/^\([^,]*\),/"\1\n",/' school.csv > broken.csv
+code=0
+"$PROGRAM" rules.txt broken.csv --as-of 2027-01-07 > broken.txt 2> mistakes.txt || code=$?
+test $code = 1
+test ! -s broken.txt
+test "$(grep -c 'this row runs over several lines' mistakes.txt)" = 200000
