@@ -167,13 +167,13 @@ The proofs start from the cards, the equivalences and the list of learners **onc
 lines have been read,** and end at the warnings, the records and their JSON. They take the `csv`,
 `json` and `unicode` libraries as right, and suppose that memory doesn't run out.
 
-**Each row that's read is taken for one real lesson, and that isn't proved.** Ditto marks can still
-join two rows unnoticed, which loses a lesson and can give its marks to another learner. A lesson
-that's typed under two names, even 7 and 07, counts twice toward the top grade.
-[REVIEWS.md](REVIEWS.md) has examples.
+**That the cards are a true record isn't proved.** A lesson that's typed twice, under another date or
+another number, can still count twice toward the top grade.
 
 Proved of the cards:
 - Each row that's read reaches the learner whom it names, and no learner gets any other lesson.
+- No cell of an accepted row or heading has an LF or a CR, so no lesson takes anything from another
+  line.
 - With a list of learners, the cards are accepted only if every row names someone on it.
 - A learner has a warning exactly if one of their lessons is dated before one with a lower number.
   Each warning is about two such lessons of theirs.
@@ -188,7 +188,7 @@ Proved of each learner's record, which is made from their own lessons alone:
   those that the way asks for.
 - A credit at the top grade names as many different lessons for each need as `top grade takes` asks
   for. Each meets the same way at the top grade, isn't stale, and has had no setback since. They're
-  the latest such lessons, earliest first.
+  the latest such lessons, earliest first, and no two of them share a day that has no order.
 - `top grade takes` never raises a grade. It lowers only the top one, and by one step.
 - A grade never rests on an expired lesson, and is never above the limit of a way that's used.
 - A grade is no higher than any mark in a used way's skills is now worth, unless that mark is known
@@ -211,7 +211,8 @@ Proved of each learner's record, which is made from their own lessons alone:
   earn no grade does earn none. A reason that evidence is missing, stale or expired is given only if
   that's so of one of the skill's ways.
 - A `too_few` reason is given only for a way that would otherwise be worth the top grade. It's in
-  the words above, with the true number of lessons that count.
+  the words above, with the true number of lessons that count, where a day with no order gives one
+  at most.
 - A stale or expired reason names a lesson of that age which meets a way. It calls it "the last"
   if every other lesson that meets that way is known to have come before it, and otherwise "one of
   the last". The rest of its wording, and that of missing evidence, is only tested.
@@ -220,7 +221,9 @@ Proved of each learner's record, which is made from their own lessons alone:
 Only tested:
 - Reading the files: that every file and row is read, what the cells and lines mean, which spellings
   are one name, and that valid files are accepted.
-- Finding the mistakes, such as a lesson that a learner has twice under one name.
+- Finding the mistakes, such as a lesson that a learner has twice under one name, the rarer kinds of
+  line break in a cell, or a condition that's declared under a skill.
+- That `--out` refuses an input, or a name like that of cards.
 - That a list of learners refuses no row for someone who's on it, and that accepted cards give the
   same records with it as without.
 - That the warnings are printed, which lessons they name, their order and their wording.
