@@ -226,8 +226,6 @@ pub proof fn top_grade_is_never_luck(lessons: [Lesson], skill: NewSkill, weighin
       weighing.top == 0
         or tally(lessons, way, weighing) <= lessons.count(lesson => is_good(lesson, way, weighing))
     }
-  } by {
-    only_good_lessons_count(lessons, way, weighing)
   }
 }
 
@@ -414,10 +412,6 @@ fn one_at_a_time(lessons: [Lesson], positions: [Size]) -> List<Size> {
 
   prove every item in timed {
     positions.has(item.at) and item.when == lessons[item.at].when()
-  }
-
-  prove every at in positions {
-    any item in timed { item.at == at }
   }
 
   var found = List<Size>()

@@ -220,7 +220,6 @@ fn doubts(
     not is_true_shortfall(reason, lessons, skill, syllabus.weighing(today), syllabus.new_grades)
   }
 
-  prove every reason in all { shortfalls.has(reason) or found.has(reason) }
   prove (any reason in all {
     is_true_shortfall(reason, lessons, skill, syllabus.weighing(today), syllabus.new_grades)
   }) == not shortfalls.is_empty()

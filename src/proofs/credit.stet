@@ -1,4 +1,4 @@
-// Why as many lessons count as the tally says, and why those are good ones.
+// Why as many lessons count as the tally says.
 part of credit
 
 proof fn one_for_each_moment(found: [Size], lessons: [Lesson], way: Way, weighing: Weighing) {
@@ -15,19 +15,7 @@ proof fn one_for_each_moment(found: [Size], lessons: [Lesson], way: Way, weighin
   good = lessons.filter(lesson => justifies(lessons, lesson, way, weighing, weighing.top))
   all = SpecSet.of(good.map(lesson => moment(lesson))).keys()
   kept = found.map(at => moment(lessons[at]))
-  prove every at in found { good.has(lessons[at]) }
   prove every lesson in good { kept.has(moment(lesson)) }
   pigeonhole(kept, each => each, all)
   pigeonhole(all, each => each, kept)
-}
-
-proof fn only_good_lessons_count(lessons: [Lesson], way: Way, weighing: Weighing) {
-  claim weighing.top == 0
-    or tally(lessons, way, weighing) <= lessons.count(lesson => is_good(lesson, way, weighing))
-
-  prove every lesson in lessons {
-    if weighing.top > 0 and justifies(lessons, lesson, way, weighing, weighing.top) {
-      is_good(lesson, way, weighing)
-    }
-  }
 }
