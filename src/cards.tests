@@ -223,9 +223,18 @@ test "cards that are accepted have the lessons that their lines have one by one"
   }
 
   found = read([sheet]) catch Mistakes(_) { return }
-  one_by_one = sheet.lines()[1..].map(line => "{layout.sheet([])}{line}")
+
+  // Two lines of nothing but a quote make a blank row, which is skipped.
+  filled = sheet.lines()[1..]
+    .filter(line => not line.replace("\"", "").replace(layout.separator(), "").is_empty())
+  one_by_one = filled.map(line => "{layout.sheet([])}{line}")
   expect mistakes_in(one_by_one).is_empty()
   expect found == read(one_by_one)
+}
+
+test "two lines of nothing but a ditto mark are a blank row" {
+  sheet = "{headings}Ann,1,2026-12-01,dark,5,,\n"
+  expect read(["{sheet}\"\n\"\n"]) == read([sheet])
 }
 
 type Scrap = word | separator | line_break | quote
