@@ -26,7 +26,8 @@ None.
 12. A need is worth exactly its best single way. Ways are never mixed, none gives more than its
     limit, and adding one never lowers a grade.
 13. A lower latest mark in another way is never hidden if it may have followed any lesson that's
-    quoted for that need: if it's worth less than the credited grade, the skill is listed to reassess.
+    quoted for that need: if it's worth less than the credited grade, the skill is listed to
+    reassess.
 14. Equivalences with no `or` line and no limit give the same output as before those were added.
 15. Nobody gets the top grade on fewer lessons than `top grade takes` asks for. For each need, that
     many different lessons each justify it by the same way, and the record quotes them.
@@ -62,9 +63,9 @@ None.
 - A way may have only conditions. Its lesson counts as the top grade, and ages like a mark. A skill
   that has no need whose ways all name an old skill is refused, with its name and no line number.
 - Comments and blank lines may stand between a way and its limit. Other settings may stand between a
-  need and its `or` line, apart from `old skills` and `conditions`. Those are refused for being below
-  a new skill, whatever else is wrong with their names. The new grades have to be declared above a
-  limit.
+  need and its `or` line, apart from `old skills` and `conditions`. Those are refused for being
+  below a new skill, whatever else is wrong with their names. The new grades have to be declared
+  above a limit.
 - The number in `top grade takes` is in the digits 0 to 9, and can be of any length. Either `lesson`
   or `lessons` may follow any number. A reason gives it with no commas or leading zeros.
 - Like any other setting, `top grade takes` can't stand between a way and its limit.
