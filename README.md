@@ -50,7 +50,8 @@ This skill has two needs, and the first has three ways:
         worth at most: Learning
       one lesson with: mirrors
 
-A skill with needs must have one whose ways all name an old skill.
+A skill with needs must have one whose ways all name an old skill. A skill with no needs is never
+credited, and is listed as having no evidence on the cards.
 
 ## The cards
 These are CSV files in UTF-8, like [example/cards.csv](example/cards.csv), with a row for each
@@ -229,8 +230,6 @@ Only tested:
 - That the warnings are printed, which lessons they name, their order and their wording.
 - That the reasons are the ones that cost the learner their grade, that each need which falls
   short has one, which of its ways they're about, their order, and that none is given twice.
-- That equivalences which don't use `or`, `worth at most` or a top grade of several lessons give the
-  same output as before that feature was added.
 - That a `too_few` reason repeats the number that `top grade takes` gave.
 - Which lesson or mark is named where several would do, the order of the learners, and the new
   skills that an unused achievement is said to be wanted by.

@@ -87,7 +87,7 @@ spec fn is_true_of_need(
     })
 }
 
-// Rule 13. The reasons tell of a limit that's the grade, and of each old skill that's passed over.
+// Rule 11. The reasons tell of a limit that's the grade, and of each old skill that's passed over.
 spec fn covers_need(
   reasons: [Reason],
   lessons: [Lesson],

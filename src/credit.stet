@@ -58,7 +58,7 @@ pub spec fn justifies(
 
 spec fn moment(lesson: Lesson) -> (Int, Int) { (lesson.date.day_number(), lesson.turn) }
 
-// Rule 19. How many lessons would each justify the top grade by this way, if those on a day with
+// Rule 12. How many lessons would each justify the top grade by this way, if those on a day with
 // no order are taken for one.
 pub spec fn tally(lessons: [Lesson], way: Way, weighing: Weighing) -> Int {
   opaque
@@ -73,7 +73,7 @@ pub spec fn tally(lessons: [Lesson], way: Way, weighing: Weighing) -> Int {
   SpecSet.of(good.map(lesson => moment(lesson))).size()
 }
 
-// Rule 15. The level is within the way's limit. If it takes several lessons, that many count.
+// Rule 12. The level is within the way's limit. If it takes several lessons, that many count.
 pub spec fn permits(lessons: [Lesson], way: Way, weighing: Weighing, level: Int) -> Bool {
   way.allows(level)
     and (weighing.takes(level) == 1 or tally(lessons, way, weighing) >= weighing.takes(level))
@@ -101,7 +101,7 @@ spec fn is_supported(choice: Choice, lessons: [Lesson], need: Need, weighing: We
     and justifies(lessons, lessons[choice.lesson], need.ways[choice.way], weighing, choice.level)
 }
 
-// Rule 12. No way is worth more than the chosen one. None that's worth as much has a lesson that's
+// Rule 3. No way is worth more than the chosen one. None that's worth as much has a lesson that's
 // known to be later, and any that's written above it has one that's known to be earlier.
 pub spec fn is_best_choice(
   choice: Choice,
@@ -237,21 +237,21 @@ spec fn is_good(lesson: Lesson, way: Way, weighing: Weighing) -> Bool {
     }
 }
 
-// Rule 16. Nobody gains by the quota, and all that anyone loses is one step from the top grade.
+// Rule 12. Nobody gains by the quota, and all that anyone loses is one step from the top grade.
 pub proof fn quota_costs_only_the_top_step(lessons: [Lesson], skill: NewSkill, weighing: Weighing) {
   spec with_quota = credit(lessons, skill, weighing)?.level else 0
   spec without = credit(lessons, skill, Weighing { ..weighing, quota: Quota {} })?.level else 0
   claim with_quota == without or (without == weighing.top and with_quota == without - 1)
 }
 
-// Rule 19. Each of these lessons is known to have followed those ahead of it.
+// Rule 12. Each of these lessons is known to have followed those ahead of it.
 spec fn are_in_known_order(positions: [Size], lessons: [Lesson]) -> Bool {
   (every at in positions { at < lessons.size }) and every place, at in positions {
     every ahead in positions[..place] { precedes(lessons[ahead], lessons[at]) }
   }
 }
 
-// Rule 15. These are as many lessons as the level takes, and each justifies it. Any other that does
+// Rule 12. These are as many lessons as the level takes, and each justifies it. Any other that does
 // is earlier than them all, or shares a day that has no order with one.
 spec fn are_latest_to_justify(
   positions: [Size],

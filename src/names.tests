@@ -31,11 +31,18 @@ test "no letter's capital changes a name, in any alphabet" {
   }
 }
 
-test "no style of apostrophe or hyphen changes a name" {
+test "curly apostrophes, other hyphens and an en dash match the plain ones" {
   apostrophe = each("'", "\u{2018}", "\u{2019}", "\u{2bc}")
   hyphen = each("-", "\u{2010}", "\u{2011}", "\u{2013}")
   expect key("Ann O{apostrophe}Neil{hyphen}Hart") == key("Ann O'Neil-Hart")
 }
+
+test "an acute accent, a backtick, an em dash and a minus sign don't match the plain marks" {
+  (plain, other) = each(("'", "\u{b4}"), ("'", "`"), ("-", "\u{2014}"), ("-", "\u{2212}"))
+  expect key("D{other}Arcy") != key("D{plain}Arcy")
+}
+
+test "a sharp s matches ss" { expect key("Anna Wei\u{df}") == key("Anna Weiss") }
 
 test "names that read differently stay apart" {
   spellings: List<Text> = [

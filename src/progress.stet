@@ -90,7 +90,7 @@ spec fn is_in_doubt(lessons: [Lesson], skill: NewSkill, syllabus: Syllabus, toda
       and not has_every_caveat([], lessons, skill, given, syllabus.new_grades))
 }
 
-// Rules 6, 8 and 13. Each skill that was started and is in doubt is listed once, with true reasons.
+// Rules 6, 8 and 11. Each skill that was started and is in doubt is listed once, with true reasons.
 spec fn has_due_reassessments(
   listed: [Reassessment],
   lessons: [Lesson],

@@ -104,7 +104,7 @@ spec fn is_known_last(lessons: [Lesson], last: Int, way: Way) -> Bool {
   }
 }
 
-// Rule 11. `detail` begins by naming this lesson, and calls it the last exactly if that's known.
+// Rule 8. `detail` begins by naming this lesson, and calls it the last exactly if that's known.
 spec fn names_as_last(detail: [u8], lesson: Lesson, is_known: Bool) -> Bool {
   detail.starts_with(
     "lesson {lesson.label} ({lesson.date})".bytes
