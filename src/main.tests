@@ -3,13 +3,83 @@ import json
 import server/scenarios {
   CommandResult, check_all_or_nothing, check_concurrent, read_file, run_command, write_file,
 }
-import ./fixtures { headings, rules, several_lines }
+import ./fixtures { headings, rules, several_lines, today }
 
-const lessons = "{headings}Ann,1,2026-12-01,,,4,\nAnn,2,2026-12-08,dark;rain,5,,\n"
+// The grades and ages of example/equivalences.txt.
+const grade_lines = """
+  new grades: Learning, Practising, Test ready
+  old grade: 1 = nothing
+  old grade: 2 = Learning
+  old grade: 3 = Practising
+  old grade: 4 = Practising
+  old grade: 5 = Test ready
+  """
+const age_lines = "stale after: 180 days\nexpired after: 540 days"
+
+// The first nine lines of a school's equivalences, which leave out just its old and new skills.
+const basics = "{grade_lines}\nconditions: after dark, rain\n{age_lines}"
+
+// Two schools that have one new skill each.
+const by_day = """
+  {basics}
+  old skills: junctions, parking
+  new skill: Junctions
+    one lesson with: junctions
+  """
+const by_night = """
+  {basics}
+  old skills: junctions, parking
+  new skill: Night junctions
+    one lesson with: junctions, after dark
+  """
+
+// Cards for either of those schools.
+fn sheet_of(rows: [Text]) -> Text {
+  "learner,lesson,date,conditions,junctions,parking\n{rows.join("\n")}"
+}
+
 const command = "rules cards --as-of 2027-01-07"
 
-fn with_tool(scene: fn()) {
-  scenarios.run(main, autostart: false, files: [("rules", rules), ("cards", lessons)], scene)
+// Runs the scene on a machine that has the two files which `command` names.
+fn with_inputs(school: Str, sheet: Str, scene: fn()) {
+  scenarios.run(main, autostart: false, files: [("rules", school), ("cards", sheet)], scene)
+}
+
+// Cards for the fixtures' `rules`, which earn one credit.
+const lessons = "{headings}Ann,1,2026-12-01,,,4,\nAnn,2,2026-12-08,dark;rain,5,,\n"
+
+fn with_valid_inputs(scene: fn()) { with_inputs(rules, lessons, scene) }
+
+fn title(day: Date) -> Text { "Progress on the new syllabus, as of {day}\n" }
+
+// `learners` is the report below its title.
+fn report_on(learners: Str) -> Text { "{title(today)}\n{learners}\n" }
+
+// `more` is a second file of cards.
+fn expect_report(school: Str, sheet: Str, learners: Str, more: Str? = none, warnings: [Text] = []) {
+  with_inputs(school, sheet, () => {
+    var line = "{command}"
+    if more is some(text) {
+      write_file("more", text)
+      line.add(" more")
+    }
+
+    expect run_command(line)
+      == CommandResult { stdout: report_on(learners), stderr: warned(warnings) }
+  })
+}
+
+// `records` is the JSON with no spacing.
+fn expect_json(school: Str, sheet: Str, records: Str) {
+  stdout = json.pretty(records) + "\n"
+  with_inputs(school, sheet, () => {
+    expect run_command("{command} --format json") == CommandResult { stdout }
+  })
+}
+
+// The command exits with 1, prints no records and gives just these messages.
+fn expect_mistakes(school: Str, sheet: Str, messages: [Text]) {
+  with_inputs(school, sheet, () => { expect run_command(command) == refused(1, messages) })
 }
 
 fn refused(exit_code: u8, messages: [Text]) -> CommandResult {
@@ -21,23 +91,18 @@ fn warned(warnings: [Text]) -> Text {
 }
 
 test "a credit is printed with its lessons" with scenarios {
-  stdout = """
-    Progress on the new syllabus, as of 2027-01-07
-
+  learners = """
     Ann
       Credited
         Night junctions: Practising
           lesson 2 (2026-12-08): junctions marked 5, dark
           lesson 1 (2026-12-01): mirrors marked 4
-
     """
-  with_tool(() => { expect run_command(command) == CommandResult { stdout } })
+  expect_report(rules, lessons, learners)
 }
 
 test "every skill without credit is accounted for, new or old" with scenarios {
-  stdout = """
-    Progress on the new syllabus, as of 2027-01-07
-
+  learners = """
     Ann
       To reassess
         Night junctions
@@ -55,25 +120,19 @@ test "every skill without credit is accounted for, new or old" with scenarios {
       No evidence on the cards
         Night junctions
         Sat nav
-
     """
-  with_tool(() => {
-    write_file("rules", "{rules}\nnew skill: Sat nav")
-    write_file("cards", "{headings}Ann,1,2026-12-01,,5,,2\nBo,1,2026-12-01,dark,,,\n")
-    expect run_command(command) == CommandResult { stdout }
-  })
+  sheet = "{headings}Ann,1,2026-12-01,,5,,2\nBo,1,2026-12-01,dark,,,\n"
+  expect_report("{rules}\nnew skill: Sat nav", sheet, learners)
 }
 
 test "the day of the move is today unless it's given" with scenarios {
-  with_tool(() => {
-    write_file("cards", headings)
-    stdout = "Progress on the new syllabus, as of {time.date(Clock.now())}\n"
-    expect run_command("rules cards") == CommandResult { stdout }
+  with_inputs(rules, headings, () => {
+    expect run_command("rules cards") == CommandResult { stdout: title(time.date(Clock.now())) }
   })
 }
 
 test "mistakes are reported with their places, and no records are printed" with scenarios {
-  with_tool(() => {
+  with_valid_inputs(() => {
     write_file("more", "{headings}Bo,1,2026-12-01,fog,,,\nAnn,2,2026-12-09,,,,\n")
     expect run_command("{command} more") == refused(1, [
       "more, row 2: 'fog' isn't one of the conditions",
@@ -88,7 +147,7 @@ test "mistakes are reported with their places, and no records are printed" with 
 }
 
 test "a wrong command line or an unreadable file exits with 2" with scenarios {
-  with_tool(() => {
+  with_valid_inputs(() => {
     expect run_command("{command} x") == refused(2, ["\"x\": no such file or folder"])
     expect run_command("rules").exit_code == 2
     expect run_command("rules cards --as-of 2027-02-30").exit_code == 2
@@ -96,8 +155,7 @@ test "a wrong command line or an unreadable file exits with 2" with scenarios {
 }
 
 test "a name can't send commands to the terminal" with scenarios {
-  with_tool(() => {
-    write_file("cards", "{headings}A\u{1b}[2Jnn,1,2026-12-01,,,,")
+  with_inputs(rules, "{headings}A\u{1b}[2Jnn,1,2026-12-01,,,,", () => {
     expect run_command(command).stdout.contains("\nA\u{fffd}[2Jnn\n")
   })
 }
@@ -114,15 +172,11 @@ test "the records can be written as JSON" with scenarios {
     + `"no_evidence":[],`
     + `"unused":[{"skill":"reversing","grade":"4","lesson":"2","date":"2026-12-01",`
     + `"wanted_by":[]}]}]}`
-  with_tool(() => {
-    write_file("cards", "{headings}Ann,1,2026-08-01,dark,3,,\nAnn,2,2026-12-01,,,5,4\n")
-    stdout = json.pretty(expected) + "\n"
-    expect run_command("{command} --format json") == CommandResult { stdout }
-  })
+  expect_json(rules, "{headings}Ann,1,2026-08-01,dark,3,,\nAnn,2,2026-12-01,,,5,4\n", expected)
 }
 
 test "--out saves what would be printed, and a mistake leaves that file alone" with scenarios {
-  with_tool(() => {
+  with_valid_inputs(() => {
     printed = run_command(command).stdout
     expect run_command("{command} --out saved") == CommandResult {}
     expect read_file("saved") == printed
@@ -135,7 +189,7 @@ test "--out saves what would be printed, and a mistake leaves that file alone" w
 
 test "--out never replaces an input" with scenarios {
   input = each("rules", "cards", "more")
-  with_tool(() => {
+  with_valid_inputs(() => {
     write_file("more", headings)
     expect run_command("{command} more --out ./{input}")
       == refused(2, ["--out would replace the input {input}"])
@@ -145,52 +199,23 @@ test "--out never replaces an input" with scenarios {
 }
 
 test "records that can't be saved exit with 3" with scenarios {
-  with_tool(() => {
+  with_valid_inputs(() => {
     expect run_command("{command} --out no/saved")
       == refused(3, ["the records weren't written: \"no/saved\": no such file or folder"])
   })
 }
 
 test "whatever fails, the saved records are the old ones or the new ones" with scenarios {
-  with_tool(() => {
+  with_valid_inputs(() => {
     write_file("saved", "earlier records")
     check_all_or_nothing("{command} --out saved")
   })
 }
 
 test "two runs that save to one file don't mix their records" with scenarios {
-  with_tool(() => check_concurrent("{command} --out saved", "{command} --out saved --format json"))
-}
-
-const intensive_school = """
-  new grades: Learning, Practising, Test ready
-  old grade: 1 = nothing
-  old grade: 2 = Learning
-  old grade: 3 = Practising
-  old grade: 4 = Practising
-  old grade: 5 = Test ready
-  old skills: junctions, parking
-  conditions: after dark
-  stale after: 180 days
-  expired after: 540 days
-  """
-
-const by_day = "new skill: Junctions\none lesson with: junctions"
-const by_night = "new skill: Night junctions\none lesson with: junctions, after dark"
-
-// `sheets` has the rows of each file of cards, and `learners` is the report below its title.
-fn expect_report(skill: Str, sheets: [List<Text>], learners: Str, warnings: [Text] = []) {
-  with_tool(() => {
-    write_file("rules", "{intensive_school}\n{skill}")
-    var line = "rules --as-of 2027-01-07"
-    for at, rows in sheets {
-      write_file("cards{at}", "learner,lesson,date,conditions,junctions,parking\n{rows.join("\n")}")
-      line.add(" cards{at}")
-    }
-
-    stdout = "Progress on the new syllabus, as of 2027-01-07\n\n{learners}\n"
-    expect run_command(line) == CommandResult { stdout, stderr: warned(warnings) }
-  })
+  with_valid_inputs(
+    () => check_concurrent("{command} --out saved", "{command} --out saved --format json")
+  )
 }
 
 test "a learner who improves within a day gets the better grade" with scenarios {
@@ -200,12 +225,12 @@ test "a learner who improves within a day gets the better grade" with scenarios 
         Junctions: Test ready
           lesson 2 (2026-12-01): junctions marked 5
     """
-  expect_report(by_day, [["Ann,1,2026-12-01,,2,", "Ann,2,2026-12-01,,5,"]], learners)
+  expect_report(by_day, sheet_of(["Ann,1,2026-12-01,,2,", "Ann,2,2026-12-01,,5,"]), learners)
 }
 
 test "lesson 9 comes before lesson 10, whatever the order of the files" with scenarios {
-  tenth: List<Text> = ["Ann,10,2026-12-01,,2,", "Bo,10,2026-12-01,,5,"]
-  ninth: List<Text> = ["Ann,9,2026-12-01,,5,", "Bo,9,2026-12-01,,1,"]
+  tenth = sheet_of(["Ann,10,2026-12-01,,2,", "Bo,10,2026-12-01,,5,"])
+  ninth = sheet_of(["Ann,9,2026-12-01,,5,", "Bo,9,2026-12-01,,1,"])
   learners = """
     Ann
       Credited
@@ -220,7 +245,8 @@ test "lesson 9 comes before lesson 10, whatever the order of the files" with sce
         Junctions: Test ready
           lesson 10 (2026-12-01): junctions marked 5
     """
-  expect_report(by_day, each([tenth, ninth], [ninth, tenth]), learners)
+  (sheet, more) = each((tenth, ninth), (ninth, tenth))
+  expect_report(by_day, sheet, learners, more)
 }
 
 test "a lower mark on the same day counts after the supporting lesson, not before" with scenarios {
@@ -245,7 +271,7 @@ test "a lower mark on the same day counts after the supporting lesson, not befor
         Night junctions
           junctions fell from 5 in lesson 1 (2026-12-01) to 3 in lesson 2 (2026-12-01)
     """
-  expect_report(by_night, [rows], learners)
+  expect_report(by_night, sheet_of(rows), learners)
 }
 
 test "a mark isn't said to fall between named lessons on one day" with scenarios {
@@ -273,7 +299,7 @@ test "a mark isn't said to fall between named lessons on one day" with scenarios
         Junctions
           junctions fell from 5 in lesson first (2026-11-30) to 2 in lesson am (2026-12-01)
     """
-  expect_report(by_day, [rows], learners)
+  expect_report(by_day, sheet_of(rows), learners)
 }
 
 test "a named lesson or a repeated number leaves just its own day with no order" with scenarios {
@@ -309,7 +335,7 @@ test "a named lesson or a repeated number leaves just its own day with no order"
         Junctions: Test ready
           lesson 2 (2026-12-01): junctions marked 5
     """
-  expect_report(by_day, [rows], learners)
+  expect_report(by_day, sheet_of(rows), learners)
 }
 
 test "dates come before numbers, and alone decide age" with scenarios {
@@ -337,7 +363,7 @@ test "dates come before numbers, and alone decide age" with scenarios {
           lesson 2 (2026-05-01), the last with junctions, is over 180 days old
     """
   warning = "Ann's lesson 8 (2026-12-01) is dated before lesson 3 (2026-12-02)"
-  expect_report(by_day, [rows], learners, [warning])
+  expect_report(by_day, sheet_of(rows), learners, warnings: [warning])
 }
 
 test "a day's lessons stay apart, and its last best mark is the one that's shown" with scenarios {
@@ -357,26 +383,21 @@ test "a day's lessons stay apart, and its last best mark is the one that's shown
         parking: at best 4, in lesson 10 (2026-12-01)
           no new skill uses it
     """
-  expect_report(by_night, [rows], learners)
+  expect_report(by_night, sheet_of(rows), learners)
 }
 
 const with_list = "{command} --learners learners"
 
-// Runs the scene at a school that only teaches junctions.
-fn with_cards(rows: [Text], scene: fn()) {
-  with_tool(() => {
-    write_file("rules", "{intensive_school}\n{by_day}")
-    write_file("cards", "learner,lesson,date,conditions,junctions,parking\n{rows.join("\n")}")
-    scene()
-  })
-}
-
 test "with a list of learners, a misspelled name can't take a setback away" with scenarios {
-  with_cards(["Jo McDonald,1,2026-12-01,,5,", "Jo Mc Donald,2,2026-12-08,,2,"], () => {
-    write_file("learners", "Jo McDonald\n")
-    expect run_command(with_list)
-      == refused(1, ["cards, row 3: 'Jo Mc Donald' isn't one of the learners"])
-  })
+  with_inputs(
+    by_day,
+    sheet_of(["Jo McDonald,1,2026-12-01,,5,", "Jo Mc Donald,2,2026-12-08,,2,"]),
+    () => {
+      write_file("learners", "Jo McDonald\n")
+      expect run_command(with_list)
+        == refused(1, ["cards, row 3: 'Jo Mc Donald' isn't one of the learners"])
+    },
+  )
 }
 
 // Some of these are only a slip apart. Each is one learner, in both of its spellings.
@@ -413,7 +434,7 @@ test "a list refuses just the rows for anyone else, and changes no record" (
     }
   }
 
-  with_cards(rows, () => {
+  with_inputs(by_day, sheet_of(rows), () => {
     write_file("learners", list)
     without_list = run_command(command)
     expect without_list.exit_code == 0
@@ -428,9 +449,7 @@ test "listed learners are shown as the cards spell them, if they have lessons" w
     "jo mcdonald,2,2026-12-08,,2,",
     "\"Reid, Tom\",1,2026-12-01,,4,",
   ]
-  stdout = """
-    Progress on the new syllabus, as of 2027-01-07
-
+  learners = """
     Jo McDonald
       Credited
         Junctions: Learning
@@ -443,16 +462,15 @@ test "listed learners are shown as the cards spell them, if they have lessons" w
       Credited
         Junctions: Practising
           lesson 1 (2026-12-01): junctions marked 4
-
     """
-  with_cards(rows, () => {
+  with_inputs(by_day, sheet_of(rows), () => {
     write_file("learners", "Reid, Tom\r\n\r\n  JO   MCDONALD\r\nZoe Hart")
-    expect run_command(with_list) == CommandResult { stdout }
+    expect run_command(with_list) == CommandResult { stdout: report_on(learners) }
   })
 }
 
 test "unlisted learners are reported with the other mistakes, and nothing is saved" with scenarios {
-  with_tool(() => {
+  with_valid_inputs(() => {
     write_file("learners", "Ann")
     write_file(
       "more",
@@ -468,7 +486,7 @@ test "unlisted learners are reported with the other mistakes, and nothing is sav
 }
 
 test "a mistake in the list of learners is reported with its line" with scenarios {
-  with_cards(["Ann,1,2026-12-01,,5,"], () => {
+  with_inputs(by_day, sheet_of(["Ann,1,2026-12-01,,5,"]), () => {
     write_file("learners", "Ann\n\nBo\nann\n")
     expect run_command(with_list)
       == refused(1, ["learners, line 4: 'ann' is already listed, on line 1"])
@@ -476,7 +494,7 @@ test "a mistake in the list of learners is reported with its line" with scenario
 }
 
 test "the list of learners has to be readable, and --out never replaces it" with scenarios {
-  with_cards(["Ann,1,2026-12-01,,5,"], () => {
+  with_inputs(by_day, sheet_of(["Ann,1,2026-12-01,,5,"]), () => {
     expect run_command(with_list) == refused(2, ["\"learners\": no such file or folder"])
     write_file("learners", [u8(0xff)])
     expect run_command(with_list).exit_code == 2
@@ -489,26 +507,20 @@ test "the list of learners has to be readable, and --out never replaces it" with
 }
 
 test "a mistyped year that hides a setback gets a warning" with scenarios {
-  stdout = """
-    Progress on the new syllabus, as of 2027-01-07
-
+  learners = """
     Ann
       Credited
         Junctions: Test ready
           lesson 11 (2026-12-14): junctions marked 5
-
     """
-  stderr = warned(["Ann's lesson 12 (2026-01-05) is dated before lesson 11 (2026-12-14)"])
-  with_cards(["Ann,11,2026-12-14,,5,", "Ann,12,2026-01-05,,2,"], () => {
-    expect run_command(command) == CommandResult { stdout, stderr }
-  })
+  warning = "Ann's lesson 12 (2026-01-05) is dated before lesson 11 (2026-12-14)"
+  sheet = sheet_of(["Ann,11,2026-12-14,,5,", "Ann,12,2026-01-05,,2,"])
+  expect_report(by_day, sheet, learners, warnings: [warning])
 }
 
 test "numbers are compared across files, and named lessons are left out" with scenarios {
-  sheets: List<List<Text>> = [
-    ["Bo,10,2026-11-02,,,", "Bo,mock,2026-11-09,,3,", "Bo,2,2026-10-05,,2,"],
-    ["BO,9,2026-11-16,,4,", "BO,11,2026-11-23,,5,"],
-  ]
+  sheet = sheet_of(["Bo,10,2026-11-02,,,", "Bo,mock,2026-11-09,,3,", "Bo,2,2026-10-05,,2,"])
+  more = sheet_of(["BO,9,2026-11-16,,4,", "BO,11,2026-11-23,,5,"])
   learners = """
     Bo
       Credited
@@ -516,26 +528,30 @@ test "numbers are compared across files, and named lessons are left out" with sc
           lesson 11 (2026-11-23): junctions marked 5
     """
   warning = "Bo's lesson 10 (2026-11-02) is dated before lesson 9 (2026-11-16)"
-  expect_report(by_day, sheets, learners, [warning])
+  expect_report(by_day, sheet, learners, more, [warning])
 }
 
 test "a warning is given however the records are written, unless the input is refused"
     with scenarios {
   format = each("text", "json")
   stderr = warned(["A\u{fffd}nn's lesson 2 (2026-01-05) is dated before lesson 1 (2026-12-14)"])
-  with_cards(["A\u{1b}nn,1,2026-12-14,,5,", "A\u{1b}nn,2,2026-01-05,,2,"], () => {
-    printed = run_command("{command} --format {format}")
-    expect printed.exit_code == 0 and printed.stderr == stderr
-    expect run_command("{command} --format {format} --out saved") == CommandResult { stderr }
-    expect read_file("saved") == printed.stdout
+  with_inputs(
+    by_day,
+    sheet_of(["A\u{1b}nn,1,2026-12-14,,5,", "A\u{1b}nn,2,2026-01-05,,2,"]),
+    () => {
+      printed = run_command("{command} --format {format}")
+      expect printed.exit_code == 0 and printed.stderr == stderr
+      expect run_command("{command} --format {format} --out saved") == CommandResult { stderr }
+      expect read_file("saved") == printed.stdout
 
-    unsaved = run_command("{command} --format {format} --out no/saved")
-    expect unsaved.exit_code == 3 and unsaved.stderr.starts_with(stderr)
+      unsaved = run_command("{command} --format {format} --out no/saved")
+      expect unsaved.exit_code == 3 and unsaved.stderr.starts_with(stderr)
 
-    write_file("more", "learner,lesson,date,conditions\nBo,1,2026-12-01,fog")
-    expect run_command("{command} more --format {format}")
-      == refused(1, ["more, row 2: 'fog' isn't one of the conditions"])
-  })
+      write_file("more", "learner,lesson,date,conditions\nBo,1,2026-12-01,fog")
+      expect run_command("{command} more --format {format}")
+        == refused(1, ["more, row 2: 'fog' isn't one of the conditions"])
+    },
+  )
 }
 
 // What a lesson is called. The last of the numbers is too large for an Int.
@@ -613,8 +629,7 @@ test "a learner is warned about exactly if their dates run against their numbers
 
   ann = entries.filter(entry => entry.is_ann)
   bo = entries.filter(entry => not entry.is_ann)
-  with_tool(() => {
-    write_file("cards", sheets[0])
+  with_inputs(rules, sheets[0], () => {
     write_file("more", sheets[1])
     found = run_command("{command} more")
     expect found.exit_code == 0
@@ -658,7 +673,7 @@ test "a lesson is only one of the last if another on its day may have followed" 
         Junctions
           lesson 2 (2026-05-01), the last with junctions, is over 180 days old
     """
-  expect_report(by_day, [rows], learners)
+  expect_report(by_day, sheet_of(rows), learners)
 }
 
 test "in the JSON too, a lesson is the last for one need and one of the last for another"
@@ -671,14 +686,11 @@ test "in the JSON too, a lesson is the last for one need and one of the last for
     + `"no_evidence":[],`
     + `"unused":[{"skill":"junctions","grade":"5","lesson":"07","date":"2025-05-01",`
     + `"wanted_by":["Junctions","Night junctions"]}]}]}`
-  with_cards(["Di,7,2025-05-01,after dark,5,", "Di,07,2025-05-01,,5,"], () => {
-    write_file("rules", "{intensive_school}\n{by_day}\n{by_night}")
-    stdout = json.pretty(expected) + "\n"
-    expect run_command("{command} --format json") == CommandResult { stdout }
-  })
+  school = "{by_day}\nnew skill: Night junctions\none lesson with: junctions, after dark"
+  expect_json(school, sheet_of(["Di,7,2025-05-01,after dark,5,", "Di,07,2025-05-01,,5,"]), expected)
 }
 
-const parking = "old skills: bay park, parallel park, turn in the road, mirrors"
+const parking = "{basics}\nold skills: bay park, parallel park, turn in the road, mirrors"
 const reversing = """
   {parking}
   new skill: Reversing
@@ -687,21 +699,6 @@ const reversing = """
     or one lesson with: turn in the road
       worth at most: Learning
   """
-
-// `skills` declares the old skills as well as the new ones.
-fn with_ways(skills: Str, sheet: Str, scene: fn()) {
-  school = intensive_school.replace("old skills: junctions, parking\n", "")
-  with_tool(() => {
-    write_file("rules", "{school.replace("after dark", "after dark, rain")}\n{skills}")
-    write_file("cards", sheet)
-    scene()
-  })
-}
-
-fn expect_ways_report(skills: Str, sheet: Str, learners: Str) {
-  stdout = "Progress on the new syllabus, as of 2027-01-07\n\n{learners}\n"
-  with_ways(skills, sheet, () => { expect run_command(command) == CommandResult { stdout } })
-}
 
 test "a need uses its best way, and the credit quotes only that" with scenarios {
   sheet = """
@@ -758,7 +755,7 @@ test "a need uses its best way, and the credit quotes only that" with scenarios 
         parallel park: at best 5, in lesson 1 (2026-11-02)
           another way was used for: Reversing
     """
-  expect_ways_report("{reversing}\none lesson with: mirrors", sheet, learners)
+  expect_report("{reversing}\none lesson with: mirrors", sheet, learners)
 }
 
 test "a need that falls short explains the ways that once showed the grade" with scenarios {
@@ -801,7 +798,7 @@ test "a need that falls short explains the ways that once showed the grade" with
         bay park: at best 1, in lesson 1 (2026-11-02)
           only used by what isn't credited: Reversing
     """
-  expect_ways_report(reversing, sheet, learners)
+  expect_report(reversing, sheet, learners)
 }
 
 test "mistakes in the ways are reported, and no records are printed" with scenarios {
@@ -816,13 +813,14 @@ test "mistakes in the ways are reported, and no records are printed" with scenar
     ),
     ("worth at most: nothing", "rules, line 13: 'nothing' isn't one of the new grades above"),
   )
-  skills = "{parking}\nnew skill: Reversing\none lesson with: bay park\n{lines}"
+  school = "{parking}\nnew skill: Reversing\none lesson with: bay park\n{lines}"
   sheet = "learner,lesson,date,conditions,bay park\nAnn,1,2026-11-02,after dark,5"
-  with_ways(skills, sheet, () => { expect run_command(command) == refused(1, [message]) })
+  expect_mistakes(school, sheet, [message])
 }
 
 test "ways aren't mixed, and a limited one gives part credit" with scenarios {
-  skills = """
+  school = """
+    {basics}
     old skills: junctions, roundabouts
     new skill: Poor visibility
       one lesson with: junctions, after dark
@@ -874,11 +872,12 @@ test "ways aren't mixed, and a limited one gives part credit" with scenarios {
         Night junctions
           junctions fell from 5 in lesson 1 (2026-11-02) to 3 in lesson 2 (2026-11-09)
     """
-  expect_ways_report(skills, sheet, learners)
+  expect_report(school, sheet, learners)
 }
 
 test "a need's only way can have a limit, which is a reason if it's the grade" with scenarios {
-  skills = """
+  school = """
+    {basics}
     old skills: turn in the road
     new skill: Turning round
       one lesson with: turn in the road
@@ -921,7 +920,7 @@ test "a need's only way can have a limit, which is a reason if it's the grade" w
         Turning round: Learning
           lesson 1 (2026-11-02): turn in the road marked 2
     """
-  expect_ways_report(skills, sheet, learners)
+  expect_report(school, sheet, learners)
 }
 
 test "a lower latest mark in another way is a reason, unless it's known to be earlier"
@@ -977,7 +976,7 @@ test "a lower latest mark in another way is a reason, unless it's known to be ea
         parallel park: at best 3, in lesson pm (2026-11-02)
           another way was used for: Reversing
     """
-  expect_ways_report(reversing, sheet, learners)
+  expect_report(reversing, sheet, learners)
 }
 
 test "in the JSON, a limit and another way follow the other reasons" with scenarios {
@@ -999,22 +998,20 @@ test "in the JSON, a limit and another way follow the other reasons" with scenar
     + `"no_evidence":[],`
     + `"unused":[{"skill":"bay park","grade":"5","lesson":"1","date":"2026-11-02",`
     + `"wanted_by":["Reversing"]}]}]}`
-  with_ways(reversing, sheet, () => {
-    stdout = json.pretty(expected) + "\n"
-    expect run_command("{command} --format json") == CommandResult { stdout }
-  })
+  expect_json(reversing, sheet, expected)
 }
 
 test "a top grade that takes no lessons is reported, and no records are printed" with scenarios {
-  skills = "old skills: junctions\ntop grade takes: 0 lessons\n{by_day}"
+  school = "{by_day}\ntop grade takes: 0 lessons"
   sheet = "learner,lesson,date,conditions,junctions\nAnn,1,2026-11-02,,5"
-  message = "rules, line 11: expected a whole number from 1 up, as in '2 lessons'"
-  with_ways(skills, sheet, () => { expect run_command(command) == refused(1, [message]) })
+  message = "rules, line 13: expected a whole number from 1 up, as in '2 lessons'"
+  expect_mistakes(school, sheet, [message])
 }
 
 test "a need gives too few lessons as a reason only if the top grade was once shown"
     with scenarios {
-  skills = """
+  school = """
+    {basics}
     old skills: mirrors, signals
     top grade takes: 3 lessons
     new skill: Observation
@@ -1056,7 +1053,7 @@ test "a need gives too few lessons as a reason only if the top grade was once sh
           Test ready takes 3 lessons with mirrors, but only 1 counts
           signals fell from 5 in lesson 1 (2026-11-02) to 2 in lesson 2 (2026-11-09)
     """
-  expect_ways_report(skills, sheet, learners)
+  expect_report(school, sheet, learners)
 }
 
 test "a top grade that takes 1 lesson quotes just the latest" with scenarios {
@@ -1072,7 +1069,7 @@ test "a top grade that takes 1 lesson quotes just the latest" with scenarios {
         Junctions: Test ready
           lesson 2 (2026-11-09): junctions marked 5
     """
-  expect_report("top grade takes: 1 lesson\n{by_day}", [rows], learners)
+  expect_report("top grade takes: 1 lesson\n{by_day}", sheet_of(rows), learners)
 }
 
 test "a number of lessons that's too large for an Int is still quoted exactly" with scenarios {
@@ -1085,13 +1082,14 @@ test "a number of lessons that's too large for an Int is still quoted exactly" w
         Junctions
           Test ready takes 99999999999999999999 lessons with junctions, but only 1 counts
     """
-  skill = "top grade takes: 99999999999999999999 lessons\n{by_day}"
-  expect_report(skill, [["Ann,1,2026-11-02,,5,"]], learners)
+  school = "top grade takes: 99999999999999999999 lessons\n{by_day}"
+  expect_report(school, sheet_of(["Ann,1,2026-11-02,,5,"]), learners)
 }
 
 test "one lucky lesson doesn't earn the top grade, which quotes the latest that count"
     with scenarios {
-  skills = """
+  school = """
+    {basics}
     old skills: junctions
     top grade takes: 2 lessons
     new skill: Junctions
@@ -1144,11 +1142,12 @@ test "one lucky lesson doesn't earn the top grade, which quotes the latest that 
         Junctions
           lesson 1 (2026-05-01), the last with junctions, is over 180 days old
     """
-  expect_ways_report(skills, sheet, learners)
+  expect_report(school, sheet, learners)
 }
 
 test "each need takes that many lessons, even one with only conditions" with scenarios {
-  skills = """
+  school = """
+    {basics}
     old skills: junctions, mirrors
     top grade takes: 2 lessons
     new skill: Night junctions
@@ -1190,11 +1189,12 @@ test "each need takes that many lessons, even one with only conditions" with sce
           lesson 2 (2026-11-09): rain
           lesson 3 (2026-11-16): rain
     """
-  expect_ways_report(skills, sheet, learners)
+  expect_report(school, sheet, learners)
 }
 
 test "a way with enough lessons is used over a later one with too few" with scenarios {
-  skills = """
+  school = """
+    {basics}
     old skills: bay park, parallel park, turn in the road
     top grade takes: 2 lessons
     new skill: Reversing
@@ -1228,7 +1228,7 @@ test "a way with enough lessons is used over a later one with too few" with scen
         Reversing
           a lesson with turn in the road is worth at most Learning
     """
-  expect_ways_report(skills, sheet, learners)
+  expect_report(school, sheet, learners)
 }
 
 test "with only one new grade, too few lessons earn nothing" with scenarios {
@@ -1250,9 +1250,7 @@ test "with only one new grade, too few lessons earn nothing" with scenarios {
     Ben,1,2026-11-02,,yes
     Ben,2,2026-11-09,,yes
     """
-  stdout = """
-    Progress on the new syllabus, as of 2027-01-07
-
+  learners = """
     Ann
       To reassess
         Junctions
@@ -1266,17 +1264,13 @@ test "with only one new grade, too few lessons earn nothing" with scenarios {
         Junctions: Passed
           lesson 1 (2026-11-02): junctions marked yes
           lesson 2 (2026-11-09): junctions marked yes
-
     """
-  with_tool(() => {
-    write_file("rules", school)
-    write_file("cards", sheet)
-    expect run_command(command) == CommandResult { stdout }
-  })
+  expect_report(school, sheet, learners)
 }
 
 test "in the JSON, each lesson of a top grade is an item of evidence" with scenarios {
-  skills = """
+  school = """
+    {basics}
     old skills: mirrors, signals
     top grade takes: 2 lessons
     new skill: Observation
@@ -1303,10 +1297,7 @@ test "in the JSON, each lesson of a top grade is an item of evidence" with scena
     + `"reassess":[{"skill":"Signalling","reasons":[{"kind":"too_few","detail":`
     + `"Test ready takes 2 lessons with mirrors and signals, but only 1 counts"}]}],`
     + `"no_evidence":[],"unused":[]}]}`
-  with_ways(skills, sheet, () => {
-    stdout = json.pretty(expected) + "\n"
-    expect run_command("{command} --format json") == CommandResult { stdout }
-  })
+  expect_json(school, sheet, expected)
 }
 
 test "a top mark from before a setback doesn't count, and a day with no order goes by spelling"
@@ -1340,7 +1331,7 @@ test "a top mark from before a setback doesn't count, and a day with no order go
           lesson noon (2026-11-02): junctions marked 5
           lesson 4 (2026-11-09): junctions marked 5
     """
-  expect_report("top grade takes: 2 lessons\n{by_day}", [rows], learners)
+  expect_report("top grade takes: 2 lessons\n{by_day}", sheet_of(rows), learners)
 }
 
 test "two ditto marks and a note of two lines don't give Ann a mark of Ben's" with scenarios {
@@ -1351,9 +1342,7 @@ test "two ditto marks and a note of two lines don't give Ann a mark of Ben's" wi
     Ben,1,2026-11-09,","Good drive.
     Book the test.",after dark,5
     """
-  with_ways("old skills: junctions\n{by_night}", sheet, () => {
-    expect run_command(command) == refused(1, ["cards, row 3: {several_lines}"])
-  })
+  expect_mistakes(by_night, sheet, ["cards, row 3: {several_lines}"])
 }
 
 test "even a properly quoted note of two lines is refused, and later rows are checked"
@@ -1365,34 +1354,42 @@ test "even a properly quoted note of two lines is refused, and later rows are ch
     Ann,2,2026-11-09,"
     Ben,1,2026-11-09,",,5,
     """
-  with_ways("old skills: junctions\n{by_day}", sheet, () => {
-    expect run_command(command)
-      == refused(1, ["cards, row 2: {several_lines}", "cards, row 3: {several_lines}"])
-  })
+  expect_mistakes(by_day, sheet, ["cards, row 2: {several_lines}", "cards, row 3: {several_lines}"])
 }
 
 test "a condition that's declared under a skill doesn't earn Night junctions by day"
     with scenarios {
-  school = intensive_school.replace("conditions: after dark", "conditions: rain")
-  skill = "new skill: Night junctions\n  one lesson with: junctions\n  conditions: after dark"
+  school = """
+    {grade_lines}
+    old skills: junctions, parking
+    conditions: rain
+    {age_lines}
+    new skill: Night junctions
+      one lesson with: junctions
+      conditions: after dark
+    """
+  sheet = sheet_of(["Ann,1,2026-11-02,after dark,2,", "Ann,2,2026-11-09,,5,"])
   message = "this belongs above the first new skill, and a need is written with 'one lesson with'"
-  with_cards(["Ann,1,2026-11-02,after dark,2,", "Ann,2,2026-11-09,,5,"], () => {
-    write_file("rules", "{school}\n{skill}")
-    expect run_command(command) == refused(1, ["rules, line 13: {message}"])
-  })
+  expect_mistakes(school, sheet, ["rules, line 13: {message}"])
 }
 
 test "the ages can follow a skill, and quoted cells on one line are accepted" with scenarios {
-  ages = "stale after: 180 days\nexpired after: 540 days"
+  school = """
+    {grade_lines}
+    old skills: junctions, parking
+    conditions: after dark
+    conditions: rain
+    new skill: Night junctions
+      one lesson with: junctions, after dark
+    {age_lines}
+    """
   sheet = """
     learner,lesson,date,instructor,notes,conditions,junctions
     Ann,1,2026-11-02,Pat,"Calm, but ""slow"" to signal",after dark,2
 
     "Reid, Tom",1,2026-11-09,Pat,"Good drive. Book the test.","after dark, rain",5
     """
-  stdout = """
-    Progress on the new syllabus, as of 2027-01-07
-
+  learners = """
     Ann
       Credited
         Night junctions: Learning
@@ -1402,19 +1399,12 @@ test "the ages can follow a skill, and quoted cells on one line are accepted" wi
       Credited
         Night junctions: Test ready
           lesson 1 (2026-11-09): junctions marked 5, after dark
-
     """
-  with_tool(() => {
-    write_file("rules", "{intensive_school.replace(ages, "conditions: rain")}\n{by_night}\n{ages}")
-    write_file("cards", sheet)
-    expect run_command(command) == CommandResult { stdout }
-  })
+  expect_report(school, sheet, learners)
 }
 
 test "cards aren't replaced when the output's name is forgotten" with scenarios {
-  stdout = """
-    Progress on the new syllabus, as of 2027-01-07
-
+  learners = """
     Ann
       Credited
         Junctions: Learning
@@ -1422,16 +1412,16 @@ test "cards aren't replaced when the output's name is forgotten" with scenarios 
       To reassess
         Junctions
           junctions fell from 5 in lesson 1 (2026-11-02) to 2 in lesson 2 (2026-11-09)
-
     """
-  with_cards([], () => {
+  with_inputs(by_day, sheet_of([]), () => {
     write_file("a.CSV", "learner,lesson,date,conditions,junctions\nAnn,2,2026-11-09,,2\n")
     write_file("b.csv", "learner,lesson,date,conditions,junctions\nAnn,1,2026-11-02,,5\n")
     expect run_command("rules --out a.CSV b.csv --as-of 2027-01-07")
       == refused(2, ["--out won't write a.CSV, which is named like a file of cards"])
     expect run_command("rules a.CSV b.csv --out a.CSV --as-of 2027-01-07")
       == refused(2, ["--out would replace the input a.CSV"])
-    expect run_command("rules a.CSV b.csv --as-of 2027-01-07") == CommandResult { stdout }
+    expect run_command("rules a.CSV b.csv --as-of 2027-01-07")
+      == CommandResult { stdout: report_on(learners) }
   })
 }
 
@@ -1456,7 +1446,7 @@ test "--out writes any file but one that's named like cards" (
     name.add(if capitals[at] { letter.upper_ascii() } else { letter })
   }
 
-  with_tool(() => {
+  with_valid_inputs(() => {
     if is_there { write_file(name, headings) }
     before = read_file(name)
     found = run_command("{command} --out {name}")
@@ -1471,18 +1461,16 @@ test "--out writes any file but one that's named like cards" (
 }
 
 test "a lesson that's typed under two names counts once toward the top grade" with scenarios {
-  sheets: List<List<Text>> = [
-    [
-      "Ann,07,2026-11-09,,5,", "Ben,1,2026-11-02,,5,", "Ben,3,2026-11-09,,5,",
-      "Cai,9,2026-12-01,,5,", "Dee,pm,2026-12-01,,5,",
-    ],
-    [
-      "Ann,7,2026-11-09,,5,",
-      "Ben,Lesson 3,2026-11-09,,5,",
-      "Cai,10,2026-12-01,,5,",
-      "Dee,am,2026-12-01,,5,",
-    ],
-  ]
+  sheet = sheet_of([
+    "Ann,07,2026-11-09,,5,", "Ben,1,2026-11-02,,5,", "Ben,3,2026-11-09,,5,",
+    "Cai,9,2026-12-01,,5,", "Dee,pm,2026-12-01,,5,",
+  ])
+  more = sheet_of([
+    "Ann,7,2026-11-09,,5,",
+    "Ben,Lesson 3,2026-11-09,,5,",
+    "Cai,10,2026-12-01,,5,",
+    "Dee,am,2026-12-01,,5,",
+  ])
   learners = """
     Ann
       Credited
@@ -1512,12 +1500,13 @@ test "a lesson that's typed under two names counts once toward the top grade" wi
         Junctions
           Test ready takes 2 lessons with junctions, but only 1 counts
     """
-  expect_report("top grade takes: 2 lessons\n{by_day}", sheets, learners)
+  expect_report("top grade takes: 2 lessons\n{by_day}", sheet, learners, more)
 }
 
 test "a lower latest mark in another way is a reason if it follows any quoted lesson"
     with scenarios {
-  skills = """
+  school = """
+    {basics}
     old skills: bay park, parallel park
     top grade takes: 2 lessons
     new skill: Reversing
@@ -1583,5 +1572,5 @@ test "a lower latest mark in another way is a reason if it follows any quoted le
         parallel park: at best 4, in lesson 1 (2026-11-02)
           another way was used for: Reversing
     """
-  expect_ways_report(skills, sheet, learners)
+  expect_report(school, sheet, learners)
 }
