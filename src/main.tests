@@ -1,8 +1,7 @@
-// These tests run the real main on a simulated machine.
+// These tests run the real main on a simulated machine. This file has the helpers for that, and the
+// tests of the command as a whole. Those of each feature are in end_to_end/.
 import json
-import server/scenarios {
-  CommandResult, check_all_or_nothing, check_concurrent, read_file, run_command, write_file,
-}
+import server/scenarios { CommandResult, read_file, run_command, write_file }
 import ./fixtures { headings, rules, several_lines, today }
 
 // The grades and ages of example/equivalences.txt.
@@ -20,7 +19,7 @@ const age_lines = "stale after: 180 days\nexpired after: 540 days"
 const basics = "{grade_lines}\nconditions: after dark, rain\n{age_lines}"
 
 // Two schools that have one new skill each.
-const by_day = """
+pub const by_day = """
   {basics}
   old skills: junctions, parking
   new skill: Junctions
@@ -34,26 +33,26 @@ const by_night = """
   """
 
 // Cards for either of those schools.
-fn sheet_of(rows: [Text]) -> Text {
+pub fn sheet_of(rows: [Text]) -> Text {
   "learner,lesson,date,conditions,junctions,parking\n{rows.join("\n")}"
 }
 
-const command = "rules cards --as-of 2027-01-07"
+pub const command = "rules cards --as-of 2027-01-07"
 
 // Runs the scene on a machine that has the two files which `command` names.
-fn with_inputs(school: Str, sheet: Str, scene: fn()) {
+pub fn with_inputs(school: Str, sheet: Str, scene: fn()) {
   scenarios.run(main, autostart: false, files: [("rules", school), ("cards", sheet)], scene)
 }
 
 // Cards for the fixtures' `rules`, which earn one credit.
-const lessons = "{headings}Ann,1,2026-12-01,,,4,\nAnn,2,2026-12-08,dark;rain,5,,\n"
+pub const lessons = "{headings}Ann,1,2026-12-01,,,4,\nAnn,2,2026-12-08,dark;rain,5,,\n"
 
-fn with_valid_inputs(scene: fn()) { with_inputs(rules, lessons, scene) }
+pub fn with_valid_inputs(scene: fn()) { with_inputs(rules, lessons, scene) }
 
 fn title(day: Date) -> Text { "Progress on the new syllabus, as of {day}\n" }
 
 // `learners` is the report below its title.
-fn report_on(learners: Str) -> Text { "{title(today)}\n{learners}\n" }
+pub fn report_on(learners: Str) -> Text { "{title(today)}\n{learners}\n" }
 
 // `more` is a second file of cards.
 fn expect_report(school: Str, sheet: Str, learners: Str, more: Str? = none, warnings: [Text] = []) {
@@ -82,7 +81,7 @@ fn expect_mistakes(school: Str, sheet: Str, messages: [Text]) {
   with_inputs(school, sheet, () => { expect run_command(command) == refused(1, messages) })
 }
 
-fn refused(exit_code: u8, messages: [Text]) -> CommandResult {
+pub fn refused(exit_code: u8, messages: [Text]) -> CommandResult {
   CommandResult { exit_code, stderr: messages.map(line => "learner-progress: {line}\n").join("") }
 }
 
@@ -173,49 +172,6 @@ test "the records can be written as JSON" with scenarios {
     + `"unused":[{"skill":"reversing","grade":"4","lesson":"2","date":"2026-12-01",`
     + `"wanted_by":[]}]}]}`
   expect_json(rules, "{headings}Ann,1,2026-08-01,dark,3,,\nAnn,2,2026-12-01,,,5,4\n", expected)
-}
-
-test "--out saves what would be printed, and a mistake leaves that file alone" with scenarios {
-  with_valid_inputs(() => {
-    printed = run_command(command).stdout
-    expect run_command("{command} --out saved") == CommandResult {}
-    expect read_file("saved") == printed
-
-    write_file("cards", "{lessons}Ann,3,yesterday,,1,,\n")
-    expect run_command("{command} -o saved").exit_code == 1
-    expect read_file("saved") == printed
-  })
-}
-
-test "--out never replaces an input" with scenarios {
-  input = each("rules", "cards", "more")
-  with_valid_inputs(() => {
-    write_file("more", headings)
-    expect run_command("{command} more --out ./{input}")
-      == refused(2, ["--out would replace the input {input}"])
-    expect read_file("rules") == rules and read_file("cards") == lessons
-    expect read_file("more") == headings
-  })
-}
-
-test "records that can't be saved exit with 3" with scenarios {
-  with_valid_inputs(() => {
-    expect run_command("{command} --out no/saved")
-      == refused(3, ["the records weren't written: \"no/saved\": no such file or folder"])
-  })
-}
-
-test "whatever fails, the saved records are the old ones or the new ones" with scenarios {
-  with_valid_inputs(() => {
-    write_file("saved", "earlier records")
-    check_all_or_nothing("{command} --out saved")
-  })
-}
-
-test "two runs that save to one file don't mix their records" with scenarios {
-  with_valid_inputs(
-    () => check_concurrent("{command} --out saved", "{command} --out saved --format json")
-  )
 }
 
 test "a learner who improves within a day gets the better grade" with scenarios {
@@ -384,126 +340,6 @@ test "a day's lessons stay apart, and its last best mark is the one that's shown
           no new skill uses it
     """
   expect_report(by_night, sheet_of(rows), learners)
-}
-
-const with_list = "{command} --learners learners"
-
-test "with a list of learners, a misspelled name can't take a setback away" with scenarios {
-  with_inputs(
-    by_day,
-    sheet_of(["Jo McDonald,1,2026-12-01,,5,", "Jo Mc Donald,2,2026-12-08,,2,"]),
-    () => {
-      write_file("learners", "Jo McDonald\n")
-      expect run_command(with_list)
-        == refused(1, ["cards, row 3: 'Jo Mc Donald' isn't one of the learners"])
-    },
-  )
-}
-
-// Some of these are only a slip apart. Each is one learner, in both of its spellings.
-table Person | plain: Str        | retyped: Str {
-  mcdonald   | "Jo McDonald"     | "JO   MCDONALD"
-  mc_donald  | "Jo Mc Donald"    | "jo mc\u{a0}donald"
-  jo         | "Jo"              | "\u{200e}jo"
-  reid_tom   | "Reid, Tom"       | "REID, tom"
-  reid       | "Reid"            | " reid "
-  o_neil     | "Zo\u{eb} O'Neil" | "Zoe\u{308} O\u{2019}Neil"
-  number     | "#17"             | "#17\t"
-}
-
-data Listing { is_retyped: Bool, has_gap: Bool }
-
-// `listings` has an item for each person, which is none if they're left off the list.
-test "a list refuses just the rows for anyone else, and changes no record" (
-  people: [Person; 4],
-  listings: [Listing?; 7],
-  is_from_windows: Bool,
-) with scenarios {
-  var list = "", rows = List<Text>(), mistakes = List<Text>()
-  for person in Person.all {
-    listing = listings[Int(person)] else continue
-    if listing.has_gap { list.add(" \n") }
-    list.add(if listing.is_retyped { person.retyped } else { person.plain })
-    list.add(if is_from_windows { "\r\n" } else { "\n" })
-  }
-
-  for at, person in people {
-    rows.push("\"{person.plain}\",{at + 1},2026-12-0{at + 1},,{5 - at},")
-    if listings[Int(person)] is none {
-      mistakes.push("cards, row {at + 2}: '{person.plain}' isn't one of the learners")
-    }
-  }
-
-  with_inputs(by_day, sheet_of(rows), () => {
-    write_file("learners", list)
-    without_list = run_command(command)
-    expect without_list.exit_code == 0
-    expect run_command(with_list)
-      == if mistakes.is_empty() { without_list } else { refused(1, mistakes) }
-  })
-}
-
-test "listed learners are shown as the cards spell them, if they have lessons" with scenarios {
-  rows: List<Text> = [
-    "Jo McDonald,1,2026-12-01,,5,",
-    "jo mcdonald,2,2026-12-08,,2,",
-    "\"Reid, Tom\",1,2026-12-01,,4,",
-  ]
-  learners = """
-    Jo McDonald
-      Credited
-        Junctions: Learning
-          lesson 2 (2026-12-08): junctions marked 2
-      To reassess
-        Junctions
-          junctions fell from 5 in lesson 1 (2026-12-01) to 2 in lesson 2 (2026-12-08)
-
-    Reid, Tom
-      Credited
-        Junctions: Practising
-          lesson 1 (2026-12-01): junctions marked 4
-    """
-  with_inputs(by_day, sheet_of(rows), () => {
-    write_file("learners", "Reid, Tom\r\n\r\n  JO   MCDONALD\r\nZoe Hart")
-    expect run_command(with_list) == CommandResult { stdout: report_on(learners) }
-  })
-}
-
-test "unlisted learners are reported with the other mistakes, and nothing is saved" with scenarios {
-  with_valid_inputs(() => {
-    write_file("learners", "Ann")
-    write_file(
-      "more",
-      "{headings}Bo,1,2026-12-01,,,,\nAnn,3,2026-12-09,fog,,,\nbo,1,2026-12-02,,,,",
-    )
-    expect run_command("{with_list} more --out saved") == refused(1, [
-      "more, row 2: 'Bo' isn't one of the learners",
-      "more, row 3: 'fog' isn't one of the conditions",
-      "more, row 4: 'bo' isn't one of the learners",
-    ])
-    expect read_file("saved") is none
-  })
-}
-
-test "a mistake in the list of learners is reported with its line" with scenarios {
-  with_inputs(by_day, sheet_of(["Ann,1,2026-12-01,,5,"]), () => {
-    write_file("learners", "Ann\n\nBo\nann\n")
-    expect run_command(with_list)
-      == refused(1, ["learners, line 4: 'ann' is already listed, on line 1"])
-  })
-}
-
-test "the list of learners has to be readable, and --out never replaces it" with scenarios {
-  with_inputs(by_day, sheet_of(["Ann,1,2026-12-01,,5,"]), () => {
-    expect run_command(with_list) == refused(2, ["\"learners\": no such file or folder"])
-    write_file("learners", [u8(0xff)])
-    expect run_command(with_list).exit_code == 2
-
-    write_file("learners", "Ann\n")
-    expect run_command("{with_list} --out ./learners")
-      == refused(2, ["--out would replace the input learners"])
-    expect read_file("learners") == "Ann\n"
-  })
 }
 
 test "a mistyped year that hides a setback gets a warning" with scenarios {
@@ -1401,63 +1237,6 @@ test "the ages can follow a skill, and quoted cells on one line are accepted" wi
           lesson 1 (2026-11-09): junctions marked 5, after dark
     """
   expect_report(school, sheet, learners)
-}
-
-test "cards aren't replaced when the output's name is forgotten" with scenarios {
-  learners = """
-    Ann
-      Credited
-        Junctions: Learning
-          lesson 2 (2026-11-09): junctions marked 2
-      To reassess
-        Junctions
-          junctions fell from 5 in lesson 1 (2026-11-02) to 2 in lesson 2 (2026-11-09)
-    """
-  with_inputs(by_day, sheet_of([]), () => {
-    write_file("a.CSV", "learner,lesson,date,conditions,junctions\nAnn,2,2026-11-09,,2\n")
-    write_file("b.csv", "learner,lesson,date,conditions,junctions\nAnn,1,2026-11-02,,5\n")
-    expect run_command("rules --out a.CSV b.csv --as-of 2027-01-07")
-      == refused(2, ["--out won't write a.CSV, which is named like a file of cards"])
-    expect run_command("rules a.CSV b.csv --out a.CSV --as-of 2027-01-07")
-      == refused(2, ["--out would replace the input a.CSV"])
-    expect run_command("rules a.CSV b.csv --as-of 2027-01-07")
-      == CommandResult { stdout: report_on(learners) }
-  })
-}
-
-table Ending | text: Str  | is_of_cards: Bool {
-  csv        | ".csv"     | true
-  tsv        | ".tsv"     | true
-  last       | ".txt.csv" | true
-  earlier    | ".csv.txt" | false
-  longer     | ".csvs"    | false
-  no_dot     | "csv"      | false
-  json       | ".json"    | false
-}
-
-test "--out writes any file but one that's named like cards" (
-  ending: Ending,
-  capitals: [Bool; 8],
-  is_there: Bool,
-) with scenarios {
-  var name = each("", "a", "./Zo\u{eb}")
-  for at in 0..ending.text.size {
-    letter = ending.text[at..at + 1]
-    name.add(if capitals[at] { letter.upper_ascii() } else { letter })
-  }
-
-  with_valid_inputs(() => {
-    if is_there { write_file(name, headings) }
-    before = read_file(name)
-    found = run_command("{command} --out {name}")
-    if ending.is_of_cards {
-      expect found == refused(2, ["--out won't write {name}, which is named like a file of cards"])
-      expect read_file(name) == before
-    } else {
-      expect found == CommandResult {}
-      expect read_file(name) == run_command(command).stdout
-    }
-  })
 }
 
 test "a lesson that's typed under two names counts once toward the top grade" with scenarios {
