@@ -25,7 +25,7 @@ pub const by_day = """
   new skill: Junctions
     one lesson with: junctions
   """
-const by_night = """
+pub const by_night = """
   {basics}
   old skills: junctions, parking
   new skill: Night junctions
@@ -55,7 +55,13 @@ fn title(day: Date) -> Text { "Progress on the new syllabus, as of {day}\n" }
 pub fn report_on(learners: Str) -> Text { "{title(today)}\n{learners}\n" }
 
 // `more` is a second file of cards.
-fn expect_report(school: Str, sheet: Str, learners: Str, more: Str? = none, warnings: [Text] = []) {
+pub fn expect_report(
+  school: Str,
+  sheet: Str,
+  learners: Str,
+  more: Str? = none,
+  warnings: [Text] = [],
+) {
   with_inputs(school, sheet, () => {
     var line = "{command}"
     if more is some(text) {
@@ -69,7 +75,7 @@ fn expect_report(school: Str, sheet: Str, learners: Str, more: Str? = none, warn
 }
 
 // `records` is the JSON with no spacing.
-fn expect_json(school: Str, sheet: Str, records: Str) {
+pub fn expect_json(school: Str, sheet: Str, records: Str) {
   stdout = json.pretty(records) + "\n"
   with_inputs(school, sheet, () => {
     expect run_command("{command} --format json") == CommandResult { stdout }
@@ -85,7 +91,7 @@ pub fn refused(exit_code: u8, messages: [Text]) -> CommandResult {
   CommandResult { exit_code, stderr: messages.map(line => "learner-progress: {line}\n").join("") }
 }
 
-fn warned(warnings: [Text]) -> Text {
+pub fn warned(warnings: [Text]) -> Text {
   warnings.map(line => "learner-progress: warning: {line}\n").join("")
 }
 
@@ -172,358 +178,6 @@ test "the records can be written as JSON" with scenarios {
     + `"unused":[{"skill":"reversing","grade":"4","lesson":"2","date":"2026-12-01",`
     + `"wanted_by":[]}]}]}`
   expect_json(rules, "{headings}Ann,1,2026-08-01,dark,3,,\nAnn,2,2026-12-01,,,5,4\n", expected)
-}
-
-test "a learner who improves within a day gets the better grade" with scenarios {
-  learners = """
-    Ann
-      Credited
-        Junctions: Test ready
-          lesson 2 (2026-12-01): junctions marked 5
-    """
-  expect_report(by_day, sheet_of(["Ann,1,2026-12-01,,2,", "Ann,2,2026-12-01,,5,"]), learners)
-}
-
-test "lesson 9 comes before lesson 10, whatever the order of the files" with scenarios {
-  tenth = sheet_of(["Ann,10,2026-12-01,,2,", "Bo,10,2026-12-01,,5,"])
-  ninth = sheet_of(["Ann,9,2026-12-01,,5,", "Bo,9,2026-12-01,,1,"])
-  learners = """
-    Ann
-      Credited
-        Junctions: Learning
-          lesson 10 (2026-12-01): junctions marked 2
-      To reassess
-        Junctions
-          junctions fell from 5 in lesson 9 (2026-12-01) to 2 in lesson 10 (2026-12-01)
-
-    Bo
-      Credited
-        Junctions: Test ready
-          lesson 10 (2026-12-01): junctions marked 5
-    """
-  (sheet, more) = each((tenth, ninth), (ninth, tenth))
-  expect_report(by_day, sheet, learners, more)
-}
-
-test "a lower mark on the same day counts after the supporting lesson, not before" with scenarios {
-  rows: List<Text> = [
-    "Ann,1,2026-12-01,,1,",
-    "Ann,2,2026-12-01,after dark,5,",
-    "Bo,1,2026-12-01,after dark,5,",
-    "Bo,2,2026-12-01,,3,",
-    "Bo,3,2026-12-01,,5,",
-  ]
-  learners = """
-    Ann
-      Credited
-        Night junctions: Test ready
-          lesson 2 (2026-12-01): junctions marked 5, after dark
-
-    Bo
-      Credited
-        Night junctions: Practising
-          lesson 1 (2026-12-01): junctions marked 5, after dark
-      To reassess
-        Night junctions
-          junctions fell from 5 in lesson 1 (2026-12-01) to 3 in lesson 2 (2026-12-01)
-    """
-  expect_report(by_night, sheet_of(rows), learners)
-}
-
-test "a mark isn't said to fall between named lessons on one day" with scenarios {
-  rows: List<Text> = [
-    "Ann,am,2026-12-01,,2,",
-    "Ann,pm,2026-12-01,,5,",
-    "Bo,first,2026-11-30,,5,",
-    "Bo,am,2026-12-01,,2,",
-    "Bo,pm,2026-12-01,,3,",
-  ]
-  learners = """
-    Ann
-      Credited
-        Junctions: Learning
-          lesson pm (2026-12-01): junctions marked 5
-      To reassess
-        Junctions
-          junctions was marked both 5 in lesson pm (2026-12-01) and 2 in lesson am (2026-12-01), and their order isn't known
-
-    Bo
-      Credited
-        Junctions: Learning
-          lesson pm (2026-12-01): junctions marked 3
-      To reassess
-        Junctions
-          junctions fell from 5 in lesson first (2026-11-30) to 2 in lesson am (2026-12-01)
-    """
-  expect_report(by_day, sheet_of(rows), learners)
-}
-
-test "a named lesson or a repeated number leaves just its own day with no order" with scenarios {
-  rows: List<Text> = [
-    "Ann,1,2026-12-01,,2,",
-    "Ann,2,2026-12-01,,5,",
-    "Ann,mock test,2026-12-01,,,",
-    "Bo,07,2026-12-01,,2,",
-    "Bo,7,2026-12-01,,5,",
-    "Cy,taster,2026-11-30,,1,",
-    "Cy,1,2026-12-01,,2,",
-    "Cy,2,2026-12-01,,5,",
-  ]
-  learners = """
-    Ann
-      Credited
-        Junctions: Learning
-          lesson 2 (2026-12-01): junctions marked 5
-      To reassess
-        Junctions
-          junctions was marked both 5 in lesson 2 (2026-12-01) and 2 in lesson 1 (2026-12-01), and their order isn't known
-
-    Bo
-      Credited
-        Junctions: Learning
-          lesson 7 (2026-12-01): junctions marked 5
-      To reassess
-        Junctions
-          junctions was marked both 5 in lesson 7 (2026-12-01) and 2 in lesson 07 (2026-12-01), and their order isn't known
-
-    Cy
-      Credited
-        Junctions: Test ready
-          lesson 2 (2026-12-01): junctions marked 5
-    """
-  expect_report(by_day, sheet_of(rows), learners)
-}
-
-test "dates come before numbers, and alone decide age" with scenarios {
-  rows: List<Text> = [
-    "Ann,8,2026-12-01,,5,",
-    "Ann,3,2026-12-02,,2,",
-    "Bo,1,2026-05-01,,2,",
-    "Bo,2,2026-05-01,,5,",
-  ]
-  learners = """
-    Ann
-      Credited
-        Junctions: Learning
-          lesson 3 (2026-12-02): junctions marked 2
-      To reassess
-        Junctions
-          junctions fell from 5 in lesson 8 (2026-12-01) to 2 in lesson 3 (2026-12-02)
-
-    Bo
-      Credited
-        Junctions: Practising
-          lesson 2 (2026-05-01): junctions marked 5
-      To reassess
-        Junctions
-          lesson 2 (2026-05-01), the last with junctions, is over 180 days old
-    """
-  warning = "Ann's lesson 8 (2026-12-01) is dated before lesson 3 (2026-12-02)"
-  expect_report(by_day, sheet_of(rows), learners, warnings: [warning])
-}
-
-test "a day's lessons stay apart, and its last best mark is the one that's shown" with scenarios {
-  rows: List<Text> = [
-    "Ann,8,2026-12-01,,5,4",
-    "Ann,9,2026-12-01,,5,4",
-    "Ann,10,2026-12-01,after dark,,4",
-  ]
-  learners = """
-    Ann
-      To reassess
-        Night junctions
-          no one lesson has junctions and after dark
-      Counts toward nothing
-        junctions: at best 5, in lesson 9 (2026-12-01)
-          only used by what isn't credited: Night junctions
-        parking: at best 4, in lesson 10 (2026-12-01)
-          no new skill uses it
-    """
-  expect_report(by_night, sheet_of(rows), learners)
-}
-
-test "a mistyped year that hides a setback gets a warning" with scenarios {
-  learners = """
-    Ann
-      Credited
-        Junctions: Test ready
-          lesson 11 (2026-12-14): junctions marked 5
-    """
-  warning = "Ann's lesson 12 (2026-01-05) is dated before lesson 11 (2026-12-14)"
-  sheet = sheet_of(["Ann,11,2026-12-14,,5,", "Ann,12,2026-01-05,,2,"])
-  expect_report(by_day, sheet, learners, warnings: [warning])
-}
-
-test "numbers are compared across files, and named lessons are left out" with scenarios {
-  sheet = sheet_of(["Bo,10,2026-11-02,,,", "Bo,mock,2026-11-09,,3,", "Bo,2,2026-10-05,,2,"])
-  more = sheet_of(["BO,9,2026-11-16,,4,", "BO,11,2026-11-23,,5,"])
-  learners = """
-    Bo
-      Credited
-        Junctions: Test ready
-          lesson 11 (2026-11-23): junctions marked 5
-    """
-  warning = "Bo's lesson 10 (2026-11-02) is dated before lesson 9 (2026-11-16)"
-  expect_report(by_day, sheet, learners, more, [warning])
-}
-
-test "a warning is given however the records are written, unless the input is refused"
-    with scenarios {
-  format = each("text", "json")
-  stderr = warned(["A\u{fffd}nn's lesson 2 (2026-01-05) is dated before lesson 1 (2026-12-14)"])
-  with_inputs(
-    by_day,
-    sheet_of(["A\u{1b}nn,1,2026-12-14,,5,", "A\u{1b}nn,2,2026-01-05,,2,"]),
-    () => {
-      printed = run_command("{command} --format {format}")
-      expect printed.exit_code == 0 and printed.stderr == stderr
-      expect run_command("{command} --format {format} --out saved") == CommandResult { stderr }
-      expect read_file("saved") == printed.stdout
-
-      unsaved = run_command("{command} --format {format} --out no/saved")
-      expect unsaved.exit_code == 3 and unsaved.stderr.starts_with(stderr)
-
-      write_file("more", "learner,lesson,date,conditions\nBo,1,2026-12-01,fog")
-      expect run_command("{command} more --format {format}")
-        == refused(1, ["more, row 2: 'fog' isn't one of the conditions"])
-    },
-  )
-}
-
-// What a lesson is called. The last of the numbers is too large for an Int.
-table Label    | text: Str               | number: i128? {
-  zero         | "0"                     | 0
-  seven        | "7"                     | 7
-  padded_seven | "07"                    | 7
-  nine         | "009"                   | 9
-  ten          | "10"                    | 10
-  huge         | "100000000000000000000" | 100_000_000_000_000_000_000
-  signed       | "+8"                    | none
-  named        | "mock"                  | none
-}
-
-table Day   | date: Str {
-  last_year | "2025-12-02"
-  first     | "2026-12-01"
-  second    | "2026-12-02"
-}
-
-data Entry { is_ann: Bool, label: Label, day: Day, is_in_second_file: Bool }
-
-fn Entry.learner(self) -> Str {
-  if @is_ann { "ann" } else { "Bo" }
-}
-
-fn Entry.cited(self) -> Text { "lesson {@label.text} ({@day.date})" }
-
-// Whether this lesson is somewhere ahead of the other in order of number.
-fn Entry.is_ahead_of(self, other: Entry) -> Bool {
-  @label.number is some(mine)
-    and other.label.number is some(theirs)
-    and (mine, @day.date, @label.text) < (theirs, other.day.date, other.label.text)
-}
-
-// A slow model of one learner's warnings, which looks at every pair of their lessons.
-fn due_warnings(own: [Entry]) -> List<Text> {
-  var due = List<Text>()
-  for place in 0..own.size {
-    for entry in own.filter(each => own.count(other => other.is_ahead_of(each)) == place) {
-      for ahead in own.filter(each => each.is_ahead_of(entry)) {
-        is_next = not own.any(other => ahead.is_ahead_of(other) and other.is_ahead_of(entry))
-        if is_next and entry.day.date < ahead.day.date {
-          due.push("{entry.learner()}'s {entry.cited()} is dated before {ahead.cited()}")
-        }
-      }
-    }
-  }
-
-  due
-}
-
-fn has_dates_against_numbers(own: [Entry]) -> Bool {
-  own.any(first => own.any(second => {
-    first.label.number is some(low)
-      and second.label.number is some(high)
-      and low < high
-      and second.day.date < first.day.date
-  }))
-}
-
-test "a learner is warned about exactly if their dates run against their numbers" (
-  drawn: [Entry; 9],
-) with scenarios {
-  var entries = List<Entry>(), sheets: [Text; 2] = [headings, headings]
-  for entry in drawn {
-    if entries.any(other => other.is_ann == entry.is_ann and other.label == entry.label) {
-      continue
-    }
-
-    entries.push(entry)
-    edit sheet = sheets[if entry.is_in_second_file { 1 } else { 0 }]
-    sheet.add("{entry.learner()},{entry.label.text},{entry.day.date},,,,\n")
-  }
-
-  ann = entries.filter(entry => entry.is_ann)
-  bo = entries.filter(entry => not entry.is_ann)
-  with_inputs(rules, sheets[0], () => {
-    write_file("more", sheets[1])
-    found = run_command("{command} more")
-    expect found.exit_code == 0
-    expect found.stderr.contains("ann's") == has_dates_against_numbers(ann)
-    expect found.stderr.contains("Bo's") == has_dates_against_numbers(bo)
-    expect found.stderr == warned(due_warnings(ann) + due_warnings(bo))
-  })
-}
-
-test "a lesson is only one of the last if another on its day may have followed" with scenarios {
-  rows: List<Text> = [
-    "Ann,lunch,2026-05-01,,5,",
-    "Ann,evening,2026-05-01,,5,",
-    "Bo,lunch,2026-05-01,,5,",
-    "Bo,evening,2026-05-01,,,",
-    "Cy,1,2026-05-01,,5,",
-    "Cy,2,2026-05-01,,5,",
-  ]
-  learners = """
-    Ann
-      Credited
-        Junctions: Practising
-          lesson lunch (2026-05-01): junctions marked 5
-      To reassess
-        Junctions
-          lesson lunch (2026-05-01), one of the last with junctions, is over 180 days old
-
-    Bo
-      Credited
-        Junctions: Practising
-          lesson lunch (2026-05-01): junctions marked 5
-      To reassess
-        Junctions
-          lesson lunch (2026-05-01), the last with junctions, is over 180 days old
-
-    Cy
-      Credited
-        Junctions: Practising
-          lesson 2 (2026-05-01): junctions marked 5
-      To reassess
-        Junctions
-          lesson 2 (2026-05-01), the last with junctions, is over 180 days old
-    """
-  expect_report(by_day, sheet_of(rows), learners)
-}
-
-test "in the JSON too, a lesson is the last for one need and one of the last for another"
-    with scenarios {
-  expected = `{"as_of":"2027-01-07","learners":[{"learner":"Di","credited":[],"reassess":[`
-    + `{"skill":"Junctions","reasons":[{"kind":"expired","detail":`
-    + `"lesson 7 (2025-05-01), one of the last with junctions, is over 540 days old"}]},`
-    + `{"skill":"Night junctions","reasons":[{"kind":"expired","detail":`
-    + `"lesson 7 (2025-05-01), the last with junctions and after dark, is over 540 days old"}]}],`
-    + `"no_evidence":[],`
-    + `"unused":[{"skill":"junctions","grade":"5","lesson":"07","date":"2025-05-01",`
-    + `"wanted_by":["Junctions","Night junctions"]}]}]}`
-  school = "{by_day}\nnew skill: Night junctions\none lesson with: junctions, after dark"
-  expect_json(school, sheet_of(["Di,7,2025-05-01,after dark,5,", "Di,07,2025-05-01,,5,"]), expected)
 }
 
 const parking = "{basics}\nold skills: bay park, parallel park, turn in the road, mirrors"
