@@ -2,10 +2,10 @@
 // tests of the command as a whole. Those of each feature are in end_to_end/.
 import json
 import server/scenarios { CommandResult, read_file, run_command, write_file }
-import ./fixtures { headings, rules, several_lines, today }
+import ./fixtures { headings, rules, today }
 
 // The grades and ages of example/equivalences.txt.
-const grade_lines = """
+pub const grade_lines = """
   new grades: Learning, Practising, Test ready
   old grade: 1 = nothing
   old grade: 2 = Learning
@@ -13,7 +13,7 @@ const grade_lines = """
   old grade: 4 = Practising
   old grade: 5 = Test ready
   """
-const age_lines = "stale after: 180 days\nexpired after: 540 days"
+pub const age_lines = "stale after: 180 days\nexpired after: 540 days"
 
 // The first nine lines of a school's equivalences, which leave out just its old and new skills.
 pub const basics = "{grade_lines}\nconditions: after dark, rain\n{age_lines}"
@@ -136,21 +136,6 @@ test "the day of the move is today unless it's given" with scenarios {
   })
 }
 
-test "mistakes are reported with their places, and no records are printed" with scenarios {
-  with_valid_inputs(() => {
-    write_file("more", "{headings}Bo,1,2026-12-01,fog,,,\nAnn,2,2026-12-09,,,,\n")
-    expect run_command("{command} more") == refused(1, [
-      "more, row 2: 'fog' isn't one of the conditions",
-      "more, row 3: Ann already has a lesson 2, in row 3 of cards",
-    ])
-
-    write_file("rules", "\nskill: Parking")
-    expect run_command(command) == refused(1, ["rules, line 2: there's no setting called 'skill'"])
-    write_file("rules", "")
-    expect run_command(command) == refused(1, ["rules: there's no 'new grades' line"])
-  })
-}
-
 test "a wrong command line or an unreadable file exits with 2" with scenarios {
   with_valid_inputs(() => {
     expect run_command("{command} x") == refused(2, ["\"x\": no such file or folder"])
@@ -178,73 +163,4 @@ test "the records can be written as JSON" with scenarios {
     + `"unused":[{"skill":"reversing","grade":"4","lesson":"2","date":"2026-12-01",`
     + `"wanted_by":[]}]}]}`
   expect_json(rules, "{headings}Ann,1,2026-08-01,dark,3,,\nAnn,2,2026-12-01,,,5,4\n", expected)
-}
-
-test "two ditto marks and a note of two lines don't give Ann a mark of Ben's" with scenarios {
-  sheet = """
-    learner,lesson,date,instructor,notes,conditions,junctions
-    Ann,1,2026-11-02,Pat,,after dark,2
-    Ann,2,2026-11-09,",,after dark,2
-    Ben,1,2026-11-09,","Good drive.
-    Book the test.",after dark,5
-    """
-  expect_mistakes(by_night, sheet, ["cards, row 3: {several_lines}"])
-}
-
-test "even a properly quoted note of two lines is refused, and later rows are checked"
-    with scenarios {
-  sheet = """
-    learner,lesson,date,instructor,conditions,junctions,notes
-    Ann,1,2026-11-02,Pat,,2,"Calm.
-    Slow to signal."
-    Ann,2,2026-11-09,"
-    Ben,1,2026-11-09,",,5,
-    """
-  expect_mistakes(by_day, sheet, ["cards, row 2: {several_lines}", "cards, row 3: {several_lines}"])
-}
-
-test "a condition that's declared under a skill doesn't earn Night junctions by day"
-    with scenarios {
-  school = """
-    {grade_lines}
-    old skills: junctions, parking
-    conditions: rain
-    {age_lines}
-    new skill: Night junctions
-      one lesson with: junctions
-      conditions: after dark
-    """
-  sheet = sheet_of(["Ann,1,2026-11-02,after dark,2,", "Ann,2,2026-11-09,,5,"])
-  message = "this belongs above the first new skill, and a need is written with 'one lesson with'"
-  expect_mistakes(school, sheet, ["rules, line 13: {message}"])
-}
-
-test "the ages can follow a skill, and quoted cells on one line are accepted" with scenarios {
-  school = """
-    {grade_lines}
-    old skills: junctions, parking
-    conditions: after dark
-    conditions: rain
-    new skill: Night junctions
-      one lesson with: junctions, after dark
-    {age_lines}
-    """
-  sheet = """
-    learner,lesson,date,instructor,notes,conditions,junctions
-    Ann,1,2026-11-02,Pat,"Calm, but ""slow"" to signal",after dark,2
-
-    "Reid, Tom",1,2026-11-09,Pat,"Good drive. Book the test.","after dark, rain",5
-    """
-  learners = """
-    Ann
-      Credited
-        Night junctions: Learning
-          lesson 1 (2026-11-02): junctions marked 2, after dark
-
-    Reid, Tom
-      Credited
-        Night junctions: Test ready
-          lesson 1 (2026-11-09): junctions marked 5, after dark
-    """
-  expect_report(school, sheet, learners)
 }
