@@ -164,3 +164,99 @@ test "the records can be written as JSON" with scenarios {
     + `"wanted_by":[]}]}]}`
   expect_json(rules, "{headings}Ann,1,2026-08-01,dark,3,,\nAnn,2,2026-12-01,,,5,4\n", expected)
 }
+
+test "a mark is stale or expired from the day after that age is reached" with scenarios {
+  sheet = """
+    learner,lesson,date,conditions,junctions
+    Ann,1,2026-07-11,,5
+    Ben,1,2026-07-10,,5
+    Cai,1,2025-07-16,,5
+    Dee,1,2025-07-15,,5
+    Eve,1,2026-07-10,,2
+    Fay,1,2026-05-04,,5
+    Fay,2,2026-06-01,,3
+    """
+  learners = """
+    Ann
+      Credited
+        Junctions: Test ready
+          lesson 1 (2026-07-11): junctions marked 5
+
+    Ben
+      Credited
+        Junctions: Practising
+          lesson 1 (2026-07-10): junctions marked 5
+      To reassess
+        Junctions
+          lesson 1 (2026-07-10), the last with junctions, is over 180 days old
+
+    Cai
+      Credited
+        Junctions: Practising
+          lesson 1 (2025-07-16): junctions marked 5
+      To reassess
+        Junctions
+          lesson 1 (2025-07-16), the last with junctions, is over 180 days old
+
+    Dee
+      To reassess
+        Junctions
+          lesson 1 (2025-07-15), the last with junctions, is over 540 days old
+      Counts toward nothing
+        junctions: at best 5, in lesson 1 (2025-07-15)
+          only used by what isn't credited: Junctions
+
+    Eve
+      To reassess
+        Junctions
+          lesson 1 (2026-07-10), the last with junctions, is over 180 days old
+      Counts toward nothing
+        junctions: at best 2, in lesson 1 (2026-07-10)
+          only used by what isn't credited: Junctions
+
+    Fay
+      Credited
+        Junctions: Learning
+          lesson 2 (2026-06-01): junctions marked 3
+      To reassess
+        Junctions
+          junctions fell from 5 in lesson 1 (2026-05-04) to 3 in lesson 2 (2026-06-01)
+          lesson 2 (2026-06-01), the last with junctions, is over 180 days old
+    """
+  expect_report(by_day, sheet, learners)
+}
+
+test "the JSON names the kind of each reason, and the skills with no evidence" with scenarios {
+  school = """
+    {basics}
+    old skills: junctions, mirrors, signals
+    new skill: Junctions
+      one lesson with: junctions
+    new skill: Night junctions
+      one lesson with: junctions, after dark
+    new skill: Observation
+      one lesson with: mirrors
+      one lesson with: signals
+    new skill: Following a sat nav
+    """
+  sheet = """
+    learner,lesson,date,conditions,junctions,mirrors,signals
+    Ann,1,2026-05-04,,5,,
+    Ann,2,2026-11-02,after dark,,1,
+    """
+  expected = `{"as_of":"2027-01-07","learners":[{"learner":"Ann",`
+    + `"credited":[{"skill":"Junctions","grade":"Practising","evidence":[`
+    + `{"lesson":"1","date":"2026-05-04","conditions":[],`
+    + `"marks":[{"skill":"junctions","grade":"5"}]}]}],`
+    + `"reassess":[{"skill":"Junctions","reasons":[{"kind":"stale","detail":`
+    + `"lesson 1 (2026-05-04), the last with junctions, is over 180 days old"}]},`
+    + `{"skill":"Night junctions","reasons":[{"kind":"never_together","detail":`
+    + `"no one lesson has junctions and after dark"}]},`
+    + `{"skill":"Observation","reasons":[{"kind":"too_low","detail":`
+    + `"mirrors was marked 1 in lesson 2 (2026-11-02), which earns no grade"},`
+    + `{"kind":"never_assessed","detail":"there's no mark for signals"}]}],`
+    + `"no_evidence":["Following a sat nav"],`
+    + `"unused":[{"skill":"mirrors","grade":"1","lesson":"2","date":"2026-11-02",`
+    + `"wanted_by":["Observation"]}]}]}`
+  expect_json(school, sheet, expected)
+}

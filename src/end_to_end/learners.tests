@@ -1,6 +1,6 @@
 // Checking the cards against a list of learners.
 import server/scenarios { CommandResult, read_file, run_command, write_file }
-import ../fixtures { headings }
+import ../fixtures { headings, several_lines }
 import ../main { by_day, command, refused, report_on, sheet_of, with_inputs, with_valid_inputs }
 
 const with_list = "{command} --learners learners"
@@ -117,5 +117,18 @@ test "the list of learners has to be readable, and --out never replaces it" with
     expect run_command("{with_list} --out ./learners")
       == refused(2, ["--out would replace the input learners"])
     expect read_file("learners") == "Ann\n"
+  })
+}
+
+test "a line break is a row's one mistake, even with a bad mark and an unlisted learner"
+    with scenarios {
+  sheet = """
+    learner,lesson,date,conditions,junctions,notes
+    Ann,1,2026-11-02,,5,
+    Ben,1,2026-11-02,,6,Calm\u{2028}
+    """
+  with_inputs(by_day, sheet, () => {
+    write_file("learners", "Ann\n")
+    expect run_command(with_list) == refused(1, ["cards, row 3: {several_lines}"])
   })
 }

@@ -1,6 +1,6 @@
 // The order of lessons, within a day and between days.
 import server/scenarios
-import ../main { by_day, by_night, expect_json, expect_report, sheet_of }
+import ../main { basics, by_day, by_night, expect_json, expect_report, sheet_of }
 
 test "a learner who improves within a day gets the better grade" with scenarios {
   learners = """
@@ -219,4 +219,63 @@ test "in the JSON too, a lesson is the last for one need and one of the last for
     + `"wanted_by":["Junctions","Night junctions"]}]}]}`
   school = "{by_day}\nnew skill: Night junctions\none lesson with: junctions, after dark"
   expect_json(school, sheet_of(["Di,7,2025-05-01,after dark,5,", "Di,07,2025-05-01,,5,"]), expected)
+}
+
+test "where marks tie, the one that's named goes by lesson, spelling and column" with scenarios {
+  school = """
+    {basics}
+    old skills: bay park, parallel park, mirrors, signals
+    new skill: Reversing
+      one lesson with: bay park
+      or one lesson with: parallel park
+    new skill: Observation
+      one lesson with: mirrors, signals
+    """
+  sheet = """
+    learner,lesson,date,conditions,bay park,parallel park,signals,mirrors
+    Ann,pm,2026-11-02,,5,3,,
+    Ann,noon,2026-11-02,,,3,,
+    Ann,lunch,2026-11-02,,,4,,
+    Ann,am,2026-11-02,,5,4,,
+    Ben,1,2026-11-02,,,,5,5
+    Ben,2,2026-11-09,,,,2,2
+    Cai,1,2026-11-02,,,,5,5
+    Cai,2,2026-11-09,,,,,2
+    Cai,3,2026-11-16,,,,2,
+    """
+  learners = """
+    Ann
+      Credited
+        Reversing: Test ready
+          lesson pm (2026-11-02): bay park marked 5
+      To reassess
+        Reversing
+          parallel park was marked 3 in lesson noon (2026-11-02), but the grade rests on bay park
+      No evidence on the cards
+        Observation
+      Counts toward nothing
+        parallel park: at best 4, in lesson am (2026-11-02)
+          another way was used for: Reversing
+
+    Ben
+      Credited
+        Observation: Learning
+          lesson 2 (2026-11-09): signals marked 2, mirrors marked 2
+      To reassess
+        Observation
+          signals fell from 5 in lesson 1 (2026-11-02) to 2 in lesson 2 (2026-11-09)
+      No evidence on the cards
+        Reversing
+
+    Cai
+      Credited
+        Observation: Learning
+          lesson 1 (2026-11-02): signals marked 5, mirrors marked 5
+      To reassess
+        Observation
+          mirrors fell from 5 in lesson 1 (2026-11-02) to 2 in lesson 2 (2026-11-09)
+      No evidence on the cards
+        Reversing
+    """
+  expect_report(school, sheet, learners)
 }

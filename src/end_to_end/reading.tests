@@ -1,9 +1,9 @@
 // Reading the equivalences and the cards, and reporting their mistakes.
-import server/scenarios { run_command, write_file }
+import server/scenarios { CommandResult, run_command, write_file }
 import ../fixtures { headings, several_lines }
 import ../main {
-  age_lines, by_day, by_night, command, expect_mistakes, expect_report, grade_lines, refused,
-  sheet_of, with_valid_inputs,
+  age_lines, basics, by_day, by_night, command, expect_mistakes, expect_report, grade_lines,
+  refused, report_on, sheet_of, with_inputs, with_valid_inputs,
 }
 
 test "mistakes are reported with their places, and no records are printed" with scenarios {
@@ -88,4 +88,59 @@ test "even a properly quoted note of two lines is refused, and later rows are ch
     Ben,1,2026-11-09,",,5,
     """
   expect_mistakes(by_day, sheet, ["cards, row 2: {several_lines}", "cards, row 3: {several_lines}"])
+}
+
+fn from_windows(text: Str) -> Text { "\u{feff}{text.replace("\n", "\r\n")}" }
+
+test "files that were typed in different ways give one record for each learner" with scenarios {
+  school = """
+    {basics}
+    old skills: junctions
+    # The first page ends here.\u{c}
+    new skill: Junctions
+      one lesson with: junctions
+
+    """
+  semicolons = """
+    Date;Learner;Lesson;Junctions;Conditions
+    2026-11-02;Ann O\u{2019}Neil;1;5;
+    2026-11-02;Anna Wei\u{df};1;2;rain, after dark
+
+    """
+  tabs = """
+    learner\tlesson\tdate\tconditions\tjunctions
+    ANN  O'NEIL\t2\t2026-11-09\t\t2
+    Jo\u{2013}Ann Lee\t1\t2026-11-09\t\t3
+    """
+  bars = """
+    learner|lesson|date|conditions|junctions
+    ANNA WEISS|2|2026-11-16||4
+    jo-ann lee|2|2026-11-16||5
+    """
+  learners = """
+    Ann O\u{2019}Neil
+      Credited
+        Junctions: Learning
+          lesson 2 (2026-11-09): junctions marked 2
+      To reassess
+        Junctions
+          junctions fell from 5 in lesson 1 (2026-11-02) to 2 in lesson 2 (2026-11-09)
+
+    Anna Wei\u{df}
+      Credited
+        Junctions: Practising
+          lesson 2 (2026-11-16): junctions marked 4
+
+    Jo\u{2013}Ann Lee
+      Credited
+        Junctions: Test ready
+          lesson 2 (2026-11-16): junctions marked 5
+    """
+  with_inputs(from_windows(school), from_windows(semicolons), () => {
+    write_file("b.tsv", tabs)
+    write_file("c.txt", bars)
+    write_file("learners", "Ann O'Neil\u{2028}\nAnna Weiss\nJo-Ann Lee\n")
+    expect run_command("{command} b.tsv c.txt --learners learners")
+      == CommandResult { stdout: report_on(learners) }
+  })
 }

@@ -377,3 +377,62 @@ test "a top grade that takes no lessons is reported, and no records are printed"
   message = "rules, line 13: expected a whole number from 1 up, as in '2 lessons'"
   expect_mistakes(school, sheet, [message])
 }
+
+test "a need that's written twice quotes its lesson twice, and gives its reason once"
+    with scenarios {
+  school = """
+    {basics}
+    old skills: junctions
+    new skill: Junctions
+      one lesson with: junctions
+      one lesson with: junctions
+    top grade takes: 0099999999999999999999 lesson
+    """
+  sheet = """
+    learner,lesson,date,conditions,junctions
+    Ann,1,2026-11-02,,5
+    Ann,2,2026-11-09,,5
+    """
+  learners = """
+    Ann
+      Credited
+        Junctions: Practising
+          lesson 2 (2026-11-09): junctions marked 5
+          lesson 2 (2026-11-09): junctions marked 5
+      To reassess
+        Junctions
+          Test ready takes 99999999999999999999 lessons with junctions, but only 2 count
+    """
+  expect_report(school, sheet, learners)
+}
+
+test "the top grade's lessons can't be set again below the skills" with scenarios {
+  school = """
+    {basics}
+    old skills: junctions
+    top grade takes: 2 lessons
+    new skill: Junctions
+      one lesson with: junctions
+    top grade takes: 2 lessons
+    """
+  sheet = "learner,lesson,date,conditions,junctions\nAnn,1,2026-11-02,,5"
+  expect_mistakes(school, sheet, ["rules, line 14: this was already set"])
+}
+
+test "the setting can't stand between a way and its limit, though a comment can" with scenarios {
+  school = """
+    {basics}
+    old skills: junctions, mirrors
+    new skill: Junctions
+      one lesson with: junctions
+      # Only part credit.
+
+        worth at most: Practising
+      or one lesson with: mirrors
+    top grade takes: 2 lessons
+        worth at most: Learning
+    """
+  sheet = "learner,lesson,date,conditions,junctions\nAnn,1,2026-11-02,,5"
+  message = "rules, line 18: this has to come straight after the way that it limits"
+  expect_mistakes(school, sheet, [message])
+}
