@@ -5,6 +5,7 @@ import time { Date }
 import ./history {
   Learner, Lesson, Mark, as_written, has_no_turns, put_in_order, turns_follow_numbers,
 }
+import ./line_breaks
 import ./names
 import ./roster { Roster }
 import ./syllabus { Heading, Syllabus }
@@ -237,7 +238,7 @@ fn next_row(edit reader: csv.Reader) -> Bool {
 // Two ditto marks are valid CSV, for one cell that holds all the rows between them. Nothing tells
 // that for sure from a note of several lines.
 fn refuse_several_lines(cells: [Text]) {
-  if cells.any(cell => cell.chars.any(char => names.is_line_break(char))) {
+  if cells.any(cell => line_breaks.is_anywhere_in(cell)) {
     fail Refusal {
       message: "this row runs over several lines, so write out any ditto marks and keep notes on one line",
     }

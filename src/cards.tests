@@ -1,5 +1,5 @@
 import ./equivalences
-import ./fixtures { headings, rules, several_lines, today }
+import ./fixtures { headings, rare_breaks, rules, several_lines, today }
 import ./history { OldGrade }
 
 fn read(texts: [Text]) -> List<Learner> {
@@ -264,7 +264,7 @@ test "any line break in any cell is its row's one mistake, and later rows are ch
   layout: Layout,
   column: Shift,
 ) {
-  line_break = each("\n", "\r\n", "\r", "\u{b}", "\u{c}", "\u{85}", "\u{2028}", "\u{2029}")
+  line_break = each(rare_breaks + ["\n", "\r\n"])
   var rows = four_rows()
   rows[1][5] = "6"
   cell = rows[1][column]

@@ -1,5 +1,6 @@
 // Reads the instructors' equivalences, in which each line is a setting, a colon and a value.
 import ./history { Level, OldGrade }
+import ./line_breaks
 import ./names
 import ./syllabus { Heading, LessonCount, Limit, Need, NewSkill, Quota, Syllabus, Term, Way }
 
@@ -40,9 +41,7 @@ pub fn parse(text: Str) -> Syllabus {
 }
 
 fn Draft.read_line(edit self, typed: Str) {
-  if names.has_line_break(typed) {
-    fail Refusal { message: "there's a line break inside this line, so type it again" }
-  }
+  if line_breaks.mistake_in_line(typed) is some(message) { fail Refusal { message } }
 
   line = names.tidy(typed)
   if line.is_empty() or line.starts_with("#") { return }

@@ -1,4 +1,4 @@
-import ./fixtures { rules }
+import ./fixtures { hidden_break, rare_breaks, rules }
 
 test "every setting is read" {
   read = parse(rules)
@@ -197,15 +197,13 @@ test "the top grade's lessons can't be set twice, even to the same number" {
   }
 }
 
-const hidden_break = "there's a line break inside this line, so type it again"
-
 test "a need that follows a comment and a soft line break isn't skipped" {
   text = "{rules}\n# It has to be wet too.\u{2028}one lesson with: rain"
   expect parse(text) fails Mistake { line: 14, message: hidden_break }
 }
 
 test "no line is lost, however the one before it ends" {
-  line_break = each("\r", "\u{b}", "\u{c}", "\u{85}", "\u{2028}", "\u{2029}")
+  line_break = each(rare_breaks)
   lines = rules.lines().flat_map(line => ["# A comment", line])
   at = each(1..lines.size)
   (above, below) = (lines[..at].join("\n"), lines[at..].join("\n"))

@@ -7,6 +7,12 @@ pub const today = Date { year: 2027, month: 1, day: 7 }
 
 pub const headings = "learner,lesson,date,conditions,junctions,mirrors,reversing\n"
 
+// Every line break but LF and CR LF, which end a line. They're listed again here, so that the tests
+// notice if the program drops one.
+pub const rare_breaks: List<Text> = ["\r", "\u{b}", "\u{c}", "\u{85}", "\u{2028}", "\u{2029}"]
+
+pub const hidden_break = "there's a line break inside this line, so type it again"
+
 pub const several_lines =
   "this row runs over several lines, so write out any ditto marks and keep notes on one line"
 

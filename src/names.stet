@@ -41,16 +41,6 @@ pub fn has_letter_or_digit(name: Str) -> Bool {
   name.chars.any(char => unicode.is_letter(char) or unicode.is_digit(char))
 }
 
-pub fn is_line_break(char: Char) -> Bool {
-  char is '\n' | '\r' | '\u{b}' | '\u{c}' | '\u{85}' | '\u{2028}' | '\u{2029}'
-}
-
-// Only LF ends a line here, but an editor may show two at any break. Read as one, a comment would
-// hide the second, and two names would run together.
-pub fn has_line_break(line: Str) -> Bool {
-  unicode.trim(line).chars.any(char => is_line_break(char))
-}
-
 pub fn split(list: Str) -> List<Text> {
   list.split_in(separators).map(name => tidy(name)).filter(name => not visible(name).is_empty())
 }

@@ -1,4 +1,5 @@
 // Reads the school's list of its learners, which has one name on each line.
+import ./line_breaks
 import ./names
 
 // The keys come from `names.key`.
@@ -11,10 +12,7 @@ pub fn parse(text: Str) -> Roster {
   var first_lines = Map<Text, Int>()
   for index, typed in text.lines() {
     line = index + 1
-    if names.has_line_break(typed) {
-      fail Mistake { line, message: "there's a line break inside this line, so type it again" }
-    }
-
+    if line_breaks.mistake_in_line(typed) is some(message) { fail Mistake { line, message } }
     if names.visible(typed).is_empty() { continue }
     name = names.tidy(typed)
     if not names.has_letter_or_digit(name) {

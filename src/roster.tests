@@ -1,3 +1,5 @@
+import ./fixtures { hidden_break, rare_breaks }
+
 test "each line is one name, whatever its punctuation, and blank lines are skipped" {
   text = "\u{feff}Reid, Tom\r\n\r\n  JO   MCDONALD\r\n \u{200b}\n# 17; Zoe"
   expect parse(text).keys == Set.of(["reid, tom", "jo mcdonald", "# 17; zoe"])
@@ -20,10 +22,7 @@ test "a line with no letter or digit is refused" {
 }
 
 test "two names that an editor shows on two lines are never taken for one" {
-  line_break = each("\r", "\u{b}", "\u{c}", "\u{85}", "\u{2028}", "\u{2029}")
+  line_break = each(rare_breaks)
   expect parse("Bo\nAnn{line_break}\nLee") == parse("Bo\nAnn\nLee")
-  expect parse("Bo\nAnn{line_break}Lee") fails Mistake {
-    line: 2,
-    message: "there's a line break inside this line, so type it again",
-  }
+  expect parse("Bo\nAnn{line_break}Lee") fails Mistake { line: 2, message: hidden_break }
 }
