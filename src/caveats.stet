@@ -7,19 +7,19 @@ import ./syllabus { Need, NewSkill, Way, Weighing }
 part proofs/caveats
 
 // The grade is below the top, and is the limit of the way that's used.
-spec fn is_at_limit(used: Way, level: Int, grades: [Text]) -> Bool {
-  1 <= level < grades.size and used.limit is some(limit) and limit == level
+spec fn is_at_limit(used: Way, level: Int, weighing: Weighing) -> Bool {
+  1 <= level < weighing.top() and used.limit is some(limit) and limit == level
 }
 
 // The wordings are written out again here, so that a slip in the code's can't change these.
-spec fn tells_limit(reason: Reason, used: Way, level: Int, grades: [Text]) -> Bool {
-  is_at_limit(used, level, grades)
+spec fn tells_limit(reason: Reason, used: Way, level: Int, weighing: Weighing) -> Bool {
+  is_at_limit(used, level, weighing)
     and reason.kind is :limit
     and reason.detail
       == "a lesson with ".bytes
         + spelling(used)
         + " is worth at most ".bytes
-        + grades[level - 1].bytes
+        + weighing.grades[level - 1].bytes
 }
 
 // No mark in this one's skill is known to be later, and none that may be is worth less.
@@ -74,12 +74,12 @@ spec fn is_true_of_need(
   choice: Choice,
   positions: [Size],
   level: Int,
-  grades: [Text],
+  weighing: Weighing,
 ) -> Bool {
   need.ways.get(choice.way) is some(used)
     and positions.first() is some(first)
     and lessons.get(first) is some(earliest)
-    and (tells_limit(reason, used, level, grades) or any way in need.ways {
+    and (tells_limit(reason, used, level, weighing) or any way in need.ways {
       any skill in way.skills {
         is_passed_over(skill, lessons, used, earliest, level)
           and tells_latest(reason, skill, lessons, used)
@@ -95,13 +95,13 @@ spec fn covers_need(
   choice: Choice,
   positions: [Size],
   level: Int,
-  grades: [Text],
+  weighing: Weighing,
 ) -> Bool {
   need.ways.get(choice.way) is some(used)
     and positions.first() is some(first)
     and lessons.get(first) is some(earliest)
-    and (not is_at_limit(used, level, grades)
-      or any reason in reasons { tells_limit(reason, used, level, grades) })
+    and (not is_at_limit(used, level, weighing)
+      or any reason in reasons { tells_limit(reason, used, level, weighing) })
     and every way in need.ways {
       every skill in way.skills {
         if is_passed_over(skill, lessons, used, earliest, level) {
@@ -116,11 +116,19 @@ pub spec fn is_true_caveat(
   lessons: [Lesson],
   skill: NewSkill,
   given: Credit,
-  grades: [Text],
+  weighing: Weighing,
 ) -> Bool {
   opaque
   given.choices.size == given.quoted.size == skill.needs.size and any at, need in skill.needs {
-    is_true_of_need(reason, lessons, need, given.choices[at], given.quoted[at], given.level, grades)
+    is_true_of_need(
+      reason,
+      lessons,
+      need,
+      given.choices[at],
+      given.quoted[at],
+      given.level,
+      weighing,
+    )
   }
 }
 
@@ -129,16 +137,20 @@ pub spec fn has_every_caveat(
   lessons: [Lesson],
   skill: NewSkill,
   given: Credit,
-  grades: [Text],
+  weighing: Weighing,
 ) -> Bool {
   opaque
   given.choices.size == given.quoted.size == skill.needs.size and every at, need in skill.needs {
-    covers_need(reasons, lessons, need, given.choices[at], given.quoted[at], given.level, grades)
+    covers_need(reasons, lessons, need, given.choices[at], given.quoted[at], given.level, weighing)
   }
 }
 
-// `grades` has the names of the new grades, lowest first.
-pub fn caveats(lessons: [Lesson], skill: NewSkill, given: Credit, grades: [Text]) -> List<Reason> {
+pub fn caveats(
+  lessons: [Lesson],
+  skill: NewSkill,
+  given: Credit,
+  weighing: Weighing,
+) -> List<Reason> {
   proved require given.choices.size == given.quoted.size == skill.needs.size
     and every at, choice in given.choices {
       choice.way < skill.needs[at].ways.size
@@ -146,13 +158,13 @@ pub fn caveats(lessons: [Lesson], skill: NewSkill, given: Credit, grades: [Text]
         and given.quoted[at][0] < lessons.size
     }
 
-  claim every reason in result { is_true_caveat(reason, lessons, skill, given, grades) }
-  claim has_every_caveat(result, lessons, skill, given, grades)
-  claim result.is_empty() == has_every_caveat([], lessons, skill, given, grades)
+  claim every reason in result { is_true_caveat(reason, lessons, skill, given, weighing) }
+  claim has_every_caveat(result, lessons, skill, given, weighing)
+  claim result.is_empty() == has_every_caveat([], lessons, skill, given, weighing)
 
   var all = List<Reason>()
   for done, need in skill.needs {
-    invariant every reason in all { is_true_caveat(reason, lessons, skill, given, grades) }
+    invariant every reason in all { is_true_caveat(reason, lessons, skill, given, weighing) }
     invariant every at in 0..done {
       covers_need(
         all,
@@ -161,12 +173,12 @@ pub fn caveats(lessons: [Lesson], skill: NewSkill, given: Credit, grades: [Text]
         given.choices[at],
         given.quoted[at],
         given.level,
-        grades,
+        weighing,
       )
     }
 
     found =
-      need_caveats(lessons, need, given.choices[done], given.quoted[done], given.level, grades)
+      need_caveats(lessons, need, given.choices[done], given.quoted[done], given.level, weighing)
     spec before = all
     for at, reason in found {
       invariant every earlier in before { all.has(earlier) }
@@ -176,8 +188,8 @@ pub fn caveats(lessons: [Lesson], skill: NewSkill, given: Credit, grades: [Text]
     }
   }
 
-  prove every reason in all { not has_every_caveat([], lessons, skill, given, grades) } by {
-    true_caveat_is_due(reason, lessons, skill, given, grades)
+  prove every reason in all { not has_every_caveat([], lessons, skill, given, weighing) } by {
+    true_caveat_is_due(reason, lessons, skill, given, weighing)
   }
 
   all
@@ -190,7 +202,6 @@ pub proof fn lower_mark_is_never_hidden(
   lessons: [Lesson],
   skill: NewSkill,
   weighing: Weighing,
-  grades: [Text],
   latest: Lesson,
   mark: Mark,
 ) {
@@ -200,7 +211,7 @@ pub proof fn lower_mark_is_never_hidden(
   }
 
   claim if credit(lessons, skill, weighing) is some(given) and mark.grade.level < given.level {
-    told = caveats(lessons, skill, given, grades)
+    told = caveats(lessons, skill, given, weighing)
     every at, choice in given.choices {
       ways = skill.needs[at].ways
       if any way in ways { way.skills.has(mark.skill) } {
@@ -211,7 +222,7 @@ pub proof fn lower_mark_is_never_hidden(
   }
 
   if credit(lessons, skill, weighing) is some(given) and mark.grade.level < given.level {
-    told = caveats(lessons, skill, given, grades)
+    told = caveats(lessons, skill, given, weighing)
     prove every at, choice in given.choices {
       are_due_quotes(given.quoted[at], lessons, skill.needs[at], choice, weighing, given.level)
         and every place in given.quoted[at] {
@@ -226,7 +237,7 @@ pub proof fn lower_mark_is_never_hidden(
     }
 
     prove every at, choice in given.choices {
-      covers_need(told, lessons, skill.needs[at], choice, given.quoted[at], given.level, grades)
+      covers_need(told, lessons, skill.needs[at], choice, given.quoted[at], given.level, weighing)
     }
   }
 }
@@ -237,19 +248,19 @@ fn need_caveats(
   choice: Choice,
   positions: [Size],
   level: Level,
-  grades: [Text],
+  weighing: Weighing,
 ) -> List<Reason> {
   proved require choice.way < need.ways.size and positions.size > 0 and positions[0] < lessons.size
   claim every reason in result {
-    is_true_of_need(reason, lessons, need, choice, positions, level, grades)
+    is_true_of_need(reason, lessons, need, choice, positions, level, weighing)
   }
 
-  claim covers_need(result, lessons, need, choice, positions, level, grades)
+  claim covers_need(result, lessons, need, choice, positions, level, weighing)
 
   used = need.ways[choice.way]
   var found = List<Reason>()
-  if level < grades.size and used.limit == level {
-    detail = "a lesson with {used.spelled_out()} is worth at most {grades[level - 1]}"
+  if level < weighing.top() and used.limit == level {
+    detail = "a lesson with {used.spelled_out()} is worth at most {weighing.grade_name(level)}"
     found.push(Reason { kind: :limit, detail })
   }
 

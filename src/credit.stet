@@ -37,7 +37,7 @@ spec fn still_stands(
   weighing: Weighing,
   level: Int,
 ) -> Bool {
-  level <= weighing.worth(weighing.top, lesson.date) and every later in lessons {
+  level <= weighing.worth(weighing.top(), lesson.date) and every later in lessons {
     every mark in later.marks {
       if not precedes(later, lesson) and way.skills.has(mark.skill) {
         level <= weighing.worth(mark.grade.level, later.date)
@@ -65,11 +65,11 @@ pub spec fn tally(lessons: [Lesson], way: Way, weighing: Weighing) -> Int {
 
   claim 0
     <= result
-    <= lessons.count(lesson => justifies(lessons, lesson, way, weighing, weighing.top))
+    <= lessons.count(lesson => justifies(lessons, lesson, way, weighing, weighing.top()))
   claim (result > 0)
-    == any lesson in lessons { justifies(lessons, lesson, way, weighing, weighing.top) }
+    == any lesson in lessons { justifies(lessons, lesson, way, weighing, weighing.top()) }
 
-  good = lessons.filter(lesson => justifies(lessons, lesson, way, weighing, weighing.top))
+  good = lessons.filter(lesson => justifies(lessons, lesson, way, weighing, weighing.top()))
   SpecSet.of(good.map(lesson => moment(lesson))).size()
 }
 
@@ -214,7 +214,7 @@ pub proof fn more_ways_never_lower_a_grade(
 // Nobody is booked for a test on too few good lessons. For each need, as many as the school asks
 // for are recent, have all of the way that's used, and have no mark in it below the top.
 pub proof fn top_grade_is_never_luck(lessons: [Lesson], skill: NewSkill, weighing: Weighing) {
-  claim if credit(lessons, skill, weighing) is some(given) and given.level == weighing.top {
+  claim if credit(lessons, skill, weighing) is some(given) and given.level == weighing.top() {
     every at, choice in given.choices {
       way = skill.needs[at].ways[choice.way]
       lessons.count(lesson => is_good(lesson, way, weighing)) >= weighing.quota.lessons
@@ -223,7 +223,7 @@ pub proof fn top_grade_is_never_luck(lessons: [Lesson], skill: NewSkill, weighin
 
   prove every need in skill.needs {
     every way in need.ways {
-      weighing.top == 0
+      weighing.top() == 0
         or tally(lessons, way, weighing) <= lessons.count(lesson => is_good(lesson, way, weighing))
     }
   }
@@ -233,7 +233,7 @@ spec fn is_good(lesson: Lesson, way: Way, weighing: Weighing) -> Bool {
   shows_together(lesson, way)
     and weighing.today.day_number() - lesson.date.day_number() <= weighing.stale_after_days
     and every mark in lesson.marks {
-      if way.skills.has(mark.skill) { mark.grade.level >= weighing.top }
+      if way.skills.has(mark.skill) { mark.grade.level >= weighing.top() }
     }
 }
 
@@ -241,7 +241,7 @@ spec fn is_good(lesson: Lesson, way: Way, weighing: Weighing) -> Bool {
 pub proof fn quota_costs_only_the_top_step(lessons: [Lesson], skill: NewSkill, weighing: Weighing) {
   spec with_quota = credit(lessons, skill, weighing)?.level else 0
   spec without = credit(lessons, skill, Weighing { ..weighing, quota: Quota {} })?.level else 0
-  claim with_quota == without or (without == weighing.top and with_quota == without - 1)
+  claim with_quota == without or (without == weighing.top() and with_quota == without - 1)
 }
 
 // Rule 12. Each of these lessons is known to have followed those ahead of it.
@@ -381,9 +381,12 @@ pub fn held_to_quota(lessons: [Lesson], way: Way, weighing: Weighing, level: Lev
 pub fn counting(lessons: [Lesson], way: Way, weighing: Weighing) -> List<Size> {
   claim result.size == tally(lessons, way, weighing)
   claim are_in_known_order(result, lessons)
-  claim every at in result { justifies(lessons, lessons[at], way, weighing, weighing.top) }
+  claim every at in result {
+    justifies(lessons, lessons[at], way, weighing, weighing.top())
+  }
+
   claim every lesson in lessons {
-    if justifies(lessons, lesson, way, weighing, weighing.top) {
+    if justifies(lessons, lesson, way, weighing, weighing.top()) {
       any at in result { coincide(lesson, lessons[at]) }
     }
   }
@@ -440,17 +443,17 @@ fn one_at_a_time(lessons: [Lesson], positions: [Size]) -> List<Size> {
 fn justifying(lessons: [Lesson], way: Way, weighing: Weighing) -> List<Size> {
   claim every at in result { at < lessons.size }
   claim every at, lesson in lessons {
-    result.has(at) == justifies(lessons, lesson, way, weighing, weighing.top)
+    result.has(at) == justifies(lessons, lesson, way, weighing, weighing.top())
   }
 
   lower = marks_in(lessons, way.skills)
-    .filter(dated => weighing.worth(dated.mark.grade.level, dated.lesson.date) < weighing.top)
+    .filter(dated => weighing.worth(dated.mark.grade.level, dated.lesson.date) < weighing.top())
   last_lower = lower.max_by(dated => dated.lesson.when())
 
   prove every lesson in lessons {
-    justifies(lessons, lesson, way, weighing, weighing.top)
+    justifies(lessons, lesson, way, weighing, weighing.top())
       == (shows_together(lesson, way)
-        and weighing.worth(weighing.top, lesson.date) == weighing.top
+        and weighing.worth(weighing.top(), lesson.date) == weighing.top()
         and not (last_lower is some(low) and not precedes(low.lesson, lesson)))
   }
 
@@ -458,11 +461,11 @@ fn justifying(lessons: [Lesson], way: Way, weighing: Weighing) -> List<Size> {
   for at, lesson in lessons {
     invariant every place in found { place < at }
     invariant every place in 0..at {
-      found.has(place) == justifies(lessons, lessons[place], way, weighing, weighing.top)
+      found.has(place) == justifies(lessons, lessons[place], way, weighing, weighing.top())
     }
 
     if last_lower is some(low) and not low.lesson.is_before(lesson) { continue }
-    if way.is_met_by(lesson) and weighing.worth(weighing.top, lesson.date) == weighing.top {
+    if way.is_met_by(lesson) and weighing.worth(weighing.top(), lesson.date) == weighing.top() {
       found.push(at)
     }
   }
@@ -518,7 +521,7 @@ fn standing_level(lessons: [Lesson], lesson: Lesson, way: Way, weighing: Weighin
   claim still_stands(lessons, lesson, way, weighing, result)
   claim not still_stands(lessons, lesson, way, weighing, result + 1)
 
-  var level = weighing.worth(weighing.top, lesson.date)
+  var level = weighing.worth(weighing.top(), lesson.date)
   for later in lessons {
     if later.is_before(lesson) { continue }
     for mark in later.marks {

@@ -32,8 +32,12 @@ pub const rules = """
     one lesson with: mirrors
   """
 
-pub const weighing = Weighing { today, stale_after_days: 100, expired_after_days: 200, top: 3 }
-pub const grades: List<Text> = ["Learning", "Practising", "Ready"]
+pub const weighing = Weighing {
+  today,
+  stale_after_days: 100,
+  expired_after_days: 200,
+  grades: ["Learning", "Practising", "Ready"],
+}
 
 // The same school, when its top grade takes this many lessons.
 pub fn taking(lessons: LessonCount) -> Weighing {

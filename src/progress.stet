@@ -44,15 +44,11 @@ spec fn has_due_credits(
   credited: [Credited],
   lessons: [Lesson],
   skills: [NewSkill],
-  syllabus: Syllabus,
-  today: Date,
+  weighing: Weighing,
 ) -> Bool {
-  due = skills.filter(
-    skill => skill.needs.size > 0 and earns(lessons, skill, syllabus.weighing(today), 1)
-  )
-  credited.size == due.size and every at, skill in due {
-    is_true_credit(credited[at], lessons, skill, syllabus, today)
-  }
+  due = skills.filter(skill => skill.needs.size > 0 and earns(lessons, skill, weighing, 1))
+  credited.size == due.size
+    and every at, skill in due { is_true_credit(credited[at], lessons, skill, weighing) }
 }
 
 // Each reason is true, of a way or of the credit, and none of the credit's caveats is missing.
@@ -60,34 +56,29 @@ spec fn explains(
   reasons: [Reason],
   lessons: [Lesson],
   skill: NewSkill,
-  syllabus: Syllabus,
-  today: Date,
+  weighing: Weighing,
 ) -> Bool {
   opaque
-  weighing = syllabus.weighing(today)
   decision = credit(lessons, skill, weighing)
   (every reason in reasons {
-    is_true_shortfall(reason, lessons, skill, weighing, syllabus.new_grades)
-      or (decision is some(given)
-        and is_true_caveat(reason, lessons, skill, given, syllabus.new_grades))
+    is_true_shortfall(reason, lessons, skill, weighing)
+      or (decision is some(given) and is_true_caveat(reason, lessons, skill, given, weighing))
   })
-    and (any reason in reasons {
-      is_true_shortfall(reason, lessons, skill, weighing, syllabus.new_grades)
-    }) == falls_short(lessons, skill, weighing)
+    and (any reason in reasons { is_true_shortfall(reason, lessons, skill, weighing) })
+      == falls_short(lessons, skill, weighing)
     and if decision is some(given) {
-      has_every_caveat(reasons, lessons, skill, given, syllabus.new_grades)
+      has_every_caveat(reasons, lessons, skill, given, weighing)
     } else {
       true
     }
 }
 
 // The skill falls short, or its credit has a caveat.
-spec fn is_in_doubt(lessons: [Lesson], skill: NewSkill, syllabus: Syllabus, today: Date) -> Bool {
+spec fn is_in_doubt(lessons: [Lesson], skill: NewSkill, weighing: Weighing) -> Bool {
   opaque
-  weighing = syllabus.weighing(today)
   falls_short(lessons, skill, weighing)
     or (credit(lessons, skill, weighing) is some(given)
-      and not has_every_caveat([], lessons, skill, given, syllabus.new_grades))
+      and not has_every_caveat([], lessons, skill, given, weighing))
 }
 
 // Rules 6, 8 and 11. Each skill that was started and is in doubt is listed once, with true reasons.
@@ -95,16 +86,13 @@ spec fn has_due_reassessments(
   listed: [Reassessment],
   lessons: [Lesson],
   skills: [NewSkill],
-  syllabus: Syllabus,
-  today: Date,
+  weighing: Weighing,
 ) -> Bool {
-  due = skills.filter(
-    skill => is_started(lessons, skill) and is_in_doubt(lessons, skill, syllabus, today)
-  )
+  due = skills.filter(skill => is_started(lessons, skill) and is_in_doubt(lessons, skill, weighing))
   listed.size == due.size and every at, skill in due {
     listed[at].skill == skill.name
       and listed[at].reasons.size > 0
-      and explains(listed[at].reasons, lessons, skill, syllabus, today)
+      and explains(listed[at].reasons, lessons, skill, weighing)
   }
 }
 
@@ -131,9 +119,10 @@ spec fn nothing_vanishes(found: Progress, lessons: [Lesson], syllabus: Syllabus)
 // All that's claimed of one learner's record, which only speaks of that learner's lessons.
 spec fn is_record_of(found: Progress, learner: Learner, syllabus: Syllabus, today: Date) -> Bool {
   lessons = learner.lessons
+  weighing = syllabus.weighing(today)
   found.learner == learner.name
-    and has_due_credits(found.credited, lessons, syllabus.skills, syllabus, today)
-    and has_due_reassessments(found.reassess, lessons, syllabus.skills, syllabus, today)
+    and has_due_credits(found.credited, lessons, syllabus.skills, weighing)
+    and has_due_reassessments(found.reassess, lessons, syllabus.skills, weighing)
     and found.no_evidence
       == syllabus.skills.filter(skill => not is_started(lessons, skill)).map(skill => skill.name)
     and nothing_vanishes(found, lessons, syllabus)
@@ -159,20 +148,15 @@ fn progress(learner: Learner, syllabus: Syllabus, today: Date) -> Progress {
   claim is_record_of(result, learner, syllabus, today)
 
   lessons = learner.lessons
+  weighing = syllabus.weighing(today)
   var found = Progress { learner: learner.name }
   for done, skill in syllabus.skills {
-    invariant has_due_credits(found.credited, lessons, syllabus.skills[..done], syllabus, today)
-    invariant has_due_reassessments(
-      found.reassess,
-      lessons,
-      syllabus.skills[..done],
-      syllabus,
-      today,
-    )
+    invariant has_due_credits(found.credited, lessons, syllabus.skills[..done], weighing)
+    invariant has_due_reassessments(found.reassess, lessons, syllabus.skills[..done], weighing)
 
     prove is_started(lessons, skill)
       == lessons.any(lesson => lesson.marks.any(mark => skill.draws_on(mark.skill)))
-    prove if skill.needs.size > 0 and earns(lessons, skill, syllabus.weighing(today), 1) {
+    prove if skill.needs.size > 0 and earns(lessons, skill, weighing, 1) {
       is_started(lessons, skill)
     }
 
@@ -181,14 +165,11 @@ fn progress(learner: Learner, syllabus: Syllabus, today: Date) -> Progress {
       continue
     }
 
-    decision = credit(lessons, skill, syllabus.weighing(today))
-    prove (decision is not none)
-      == (skill.needs.size > 0 and earns(lessons, skill, syllabus.weighing(today), 1))
-    if decision is some(given) {
-      found.credited.push(record(lessons, skill, given, syllabus, today))
-    }
+    decision = credit(lessons, skill, weighing)
+    prove (decision is not none) == (skill.needs.size > 0 and earns(lessons, skill, weighing, 1))
+    if decision is some(given) { found.credited.push(record(lessons, skill, given, weighing)) }
 
-    reasons = doubts(lessons, skill, decision, syllabus, today)
+    reasons = doubts(lessons, skill, decision, weighing)
     if not reasons.is_empty() {
       found.reassess.push(Reassessment { skill: skill.name, reasons })
     }
@@ -203,26 +184,22 @@ fn doubts(
   lessons: [Lesson],
   skill: NewSkill,
   decision: Credit?,
-  syllabus: Syllabus,
-  today: Date,
+  weighing: Weighing,
 ) -> List<Reason> {
-  proved require syllabus.new_grades.size >= 1
-  proved require decision == credit(lessons, skill, syllabus.weighing(today))
-  claim result.is_empty() == not is_in_doubt(lessons, skill, syllabus, today)
-  claim explains(result, lessons, skill, syllabus, today)
+  proved require weighing.top() >= 1
+  proved require decision == credit(lessons, skill, weighing)
+  claim result.is_empty() == not is_in_doubt(lessons, skill, weighing)
+  claim explains(result, lessons, skill, weighing)
 
-  shortfalls = reassess.reasons(lessons, skill, syllabus.weighing(today), syllabus.new_grades)
+  shortfalls = reassess.reasons(lessons, skill, weighing)
   given = decision else return shortfalls
-  found = caveats(lessons, skill, given, syllabus.new_grades)
+  found = caveats(lessons, skill, given, weighing)
   spec all = shortfalls + found
-  proof caveats_stay_covered(found, all, lessons, skill, given, syllabus.new_grades)
-  prove every reason in found {
-    not is_true_shortfall(reason, lessons, skill, syllabus.weighing(today), syllabus.new_grades)
-  }
+  proof caveats_stay_covered(found, all, lessons, skill, given, weighing)
+  prove every reason in found { not is_true_shortfall(reason, lessons, skill, weighing) }
 
-  prove (any reason in all {
-    is_true_shortfall(reason, lessons, skill, syllabus.weighing(today), syllabus.new_grades)
-  }) == not shortfalls.is_empty()
+  prove (any reason in all { is_true_shortfall(reason, lessons, skill, weighing) })
+    == not shortfalls.is_empty()
 
   shortfalls + found
 }
@@ -296,31 +273,22 @@ spec fn is_true_credit(
   credited: Credited,
   lessons: [Lesson],
   skill: NewSkill,
-  syllabus: Syllabus,
-  today: Date,
+  weighing: Weighing,
 ) -> Bool {
   opaque
-  weighing = syllabus.weighing(today)
   credited.skill == skill.name
     and credit(lessons, skill, weighing) is some(given)
     and skill.needs.size > 0
     and has_evidence(credited.evidence, lessons, skill, given, weighing, skill.needs.size)
-    and syllabus.new_grades.get(given.level - 1) == credited.grade
+    and weighing.grades.get(given.level - 1) == credited.grade
     and not earns(lessons, skill, weighing, given.level + 1)
 }
 
-fn record(
-  lessons: [Lesson],
-  skill: NewSkill,
-  given: Credit,
-  syllabus: Syllabus,
-  today: Date,
-) -> Credited {
-  proved require credit(lessons, skill, syllabus.weighing(today)) == given
-  claim is_true_credit(result, lessons, skill, syllabus, today)
-  claim result.grade == syllabus.new_grades[given.level - 1]
+fn record(lessons: [Lesson], skill: NewSkill, given: Credit, weighing: Weighing) -> Credited {
+  proved require credit(lessons, skill, weighing) == given
+  claim is_true_credit(result, lessons, skill, weighing)
+  claim result.grade == weighing.grades[given.level - 1]
 
-  spec weighing = syllabus.weighing(today)
   var all = List<Evidence>()
   for done, need in skill.needs {
     invariant has_evidence(all, lessons, skill, given, weighing, done)
@@ -329,7 +297,7 @@ fn record(
     all.append(given.quoted[done].map(at => evidence(lessons[at], way)))
   }
 
-  Credited { skill: skill.name, grade: syllabus.grade_name(given.level), evidence: all }
+  Credited { skill: skill.name, grade: weighing.grade_name(given.level), evidence: all }
 }
 
 fn evidence(lesson: Lesson, way: Way) -> Evidence {

@@ -35,7 +35,7 @@ spec fn once_showed(lessons: [Lesson], need: Need, level: Int) -> Bool {
 
 // The lessons earn no grade, or don't earn one that each need was once shown at.
 pub spec fn falls_short(lessons: [Lesson], skill: NewSkill, weighing: Weighing) -> Bool {
-  any level in 1..=weighing.top {
+  any level in 1..=weighing.top() {
     not earns(lessons, skill, weighing, level)
       and (level == 1 or every need in skill.needs { once_showed(lessons, need, level) })
   }
@@ -131,17 +131,11 @@ spec fn was_last_met(
 }
 
 // The way would be worth the top grade but for the quota, and `detail` says how many lessons count.
-spec fn has_too_few(
-  detail: [u8],
-  lessons: [Lesson],
-  way: Way,
-  weighing: Weighing,
-  grades: [Text],
-) -> Bool {
+spec fn has_too_few(detail: [u8], lessons: [Lesson], way: Way, weighing: Weighing) -> Bool {
   count = tally(lessons, way, weighing)
-  way.allows(weighing.top)
+  way.allows(weighing.top())
     and 1 <= count < weighing.quota.lessons
-    and grades.last() is some(top_grade)
+    and weighing.grades.last() is some(top_grade)
     and detail
       == top_grade.bytes
         + " takes ".bytes
@@ -153,13 +147,7 @@ spec fn has_too_few(
 }
 
 // The reason is for falling short, and what it says of this way is so.
-spec fn is_true(
-  reason: Reason,
-  lessons: [Lesson],
-  way: Way,
-  weighing: Weighing,
-  grades: [Text],
-) -> Bool {
+spec fn is_true(reason: Reason, lessons: [Lesson], way: Way, weighing: Weighing) -> Bool {
   match reason.kind {
     :never_assessed => any skill in way.skills {
       every lesson in lessons {
@@ -175,7 +163,7 @@ spec fn is_true(
     )
     :expired =>
       was_last_met(reason.detail, lessons, way, weighing.today, weighing.expired_after_days, none)
-    :too_few => has_too_few(reason.detail, lessons, way, weighing, grades)
+    :too_few => has_too_few(reason.detail, lessons, way, weighing)
     :limit | :other_way => false
   }
 }
@@ -185,38 +173,31 @@ pub spec fn is_true_shortfall(
   lessons: [Lesson],
   skill: NewSkill,
   weighing: Weighing,
-  grades: [Text],
 ) -> Bool {
   opaque
   any need in skill.needs {
-    any way in need.ways { is_true(reason, lessons, way, weighing, grades) }
+    any way in need.ways { is_true(reason, lessons, way, weighing) }
   }
 }
 
 // Returns nothing if the skill is credited at the best grade that the learner ever showed.
-// `grades` has the names of the new grades, lowest first.
-pub fn reasons(
-  lessons: [Lesson],
-  skill: NewSkill,
-  weighing: Weighing,
-  grades: [Text],
-) -> List<Reason> {
-  proved require grades.size == weighing.top >= 1
+pub fn reasons(lessons: [Lesson], skill: NewSkill, weighing: Weighing) -> List<Reason> {
+  proved require weighing.top() >= 1
   claim result.is_empty() == not falls_short(lessons, skill, weighing)
-  claim every reason in result { is_true_shortfall(reason, lessons, skill, weighing, grades) }
+  claim every reason in result { is_true_shortfall(reason, lessons, skill, weighing) }
 
-  peaks = skill.needs.map(need => need.ways.map(way => peak_level(lessons, way, weighing.top)))
+  peaks = skill.needs.map(need => need.ways.map(way => peak_level(lessons, way, weighing.top())))
   shown = peaks.map(levels => levels.max() else panic("a need has a way"))
   target = max(shown.min() else return [], 1)
 
   prove every at, need in skill.needs {
-    shown[at] <= weighing.top
+    shown[at] <= weighing.top()
       and (shown[at] == 0 or once_showed(lessons, need, shown[at]))
-      and (shown[at] == weighing.top or not once_showed(lessons, need, shown[at] + 1))
+      and (shown[at] == weighing.top() or not once_showed(lessons, need, shown[at] + 1))
   }
 
   prove target == 1 or every need in skill.needs { once_showed(lessons, need, target) }
-  prove target == weighing.top
+  prove target == weighing.top()
     or any need in skill.needs { not once_showed(lessons, need, target + 1) }
 
   // Below the top, the quota asks for nothing. This step keeps the proof quick.
@@ -234,7 +215,7 @@ pub fn reasons(
       == every earlier in skill.needs[..done] { reaches(lessons, earlier, weighing, target) }
 
     // Two ways can share a lesson or a setback.
-    for reason in why_short(lessons, need, peaks[done], target, weighing, grades) {
+    for reason in why_short(lessons, need, peaks[done], target, weighing) {
       all.push_unique(reason)
     }
   }
@@ -250,14 +231,13 @@ fn why_short(
   peaks: [Level],
   target: Level,
   weighing: Weighing,
-  grades: [Text],
 ) -> List<Reason> {
-  proved require 1 <= target <= weighing.top == grades.size
-  proved require peaks == need.ways.map(way => peak_level(lessons, way, weighing.top))
+  proved require 1 <= target <= weighing.top()
+  proved require peaks == need.ways.map(way => peak_level(lessons, way, weighing.top()))
   proved require target == 1 or peaks.any(peak => peak >= target)
   claim result.is_empty() == reaches(lessons, need, weighing, target)
   claim every reason in result {
-    any way in need.ways { is_true(reason, lessons, way, weighing, grades) }
+    any way in need.ways { is_true(reason, lessons, way, weighing) }
   }
 
   was_graded = peaks.any(peak => peak > 0)
@@ -276,7 +256,7 @@ fn why_short(
       some(best) if best.level < target =>
         found.append(why_lower(lessons, way, best, target, weighing))
       some(_) if held_to_quota(lessons, way, weighing, target) == target => return []
-      some(_) => found.push(why_too_few(lessons, way, weighing, grades))
+      some(_) => found.push(why_too_few(lessons, way, weighing))
     }
   }
 
@@ -349,9 +329,7 @@ fn peak_level(lessons: [Lesson], way: Way, top: Level) -> Level {
 
 fn why_unmet(lessons: [Lesson], way: Way) -> Reason {
   proved require every lesson in lessons { not shows_together(lesson, way) }
-  claim every weighing: Weighing {
-    every grades: List<Text> { is_true(result, lessons, way, weighing, grades) }
-  }
+  claim every weighing: Weighing { is_true(result, lessons, way, weighing) }
 
   unassessed = way.skills.filter(skill => not lessons.any(lesson => lesson.assesses(skill)))
   if not unassessed.is_empty() {
@@ -361,12 +339,12 @@ fn why_unmet(lessons: [Lesson], way: Way) -> Reason {
   Reason { kind: :never_together, detail: "no one lesson has {way.spelled_out()}" }
 }
 
-fn why_too_few(lessons: [Lesson], way: Way, weighing: Weighing, grades: [Text]) -> Reason {
-  proved require grades.size >= 1 and way.allows(weighing.top)
+fn why_too_few(lessons: [Lesson], way: Way, weighing: Weighing) -> Reason {
+  proved require weighing.top() >= 1 and way.allows(weighing.top())
   proved require 1 <= tally(lessons, way, weighing) < weighing.quota.lessons
-  claim is_true(result, lessons, way, weighing, grades)
+  claim is_true(result, lessons, way, weighing)
 
-  top_grade = grades[grades.size - 1]
+  top_grade = weighing.grade_name(weighing.top())
   count = counting(lessons, way, weighing).size
   wanted = "{weighing.quota.digits} lessons with {way.spelled_out()}"
   verb = if count == 1 { "counts" } else { "count" }
@@ -380,14 +358,12 @@ fn why_lower(
   target: Level,
   weighing: Weighing,
 ) -> List<Reason> {
-  proved require best.level < target <= weighing.top
+  proved require best.level < target <= weighing.top()
   proved require best.lesson < lessons.size and is_last_to_meet(lessons, lessons[best.lesson], way)
   proved require target == 1 or any lesson in lessons { showed(lesson, way, target) }
   proved require not justifies(lessons, lessons[best.lesson], way, weighing, best.level + 1)
   claim not result.is_empty()
-  claim every grades: List<Text> {
-    every reason in result { is_true(reason, lessons, way, weighing, grades) }
-  }
+  claim every reason in result { is_true(reason, lessons, way, weighing) }
 
   lesson = lessons[best.lesson]
   since = marks_in(lessons, way.skills).filter(dated => not dated.lesson.is_before(lesson))
@@ -395,11 +371,11 @@ fn why_lower(
 
   var found = List<Reason>()
   if lowest is some(low) and low.mark.grade.level < target {
-    found.push(why_marked_down(lessons, way, low, weighing.top))
+    found.push(why_marked_down(lessons, way, low, weighing.top()))
   }
 
   // Only age takes a level below all of its marks, and the supporting lesson is the oldest.
-  if best.level < (lowest?.mark.grade.level else weighing.top) {
+  if best.level < (lowest?.mark.grade.level else weighing.top()) {
     found.push(why_aged(lessons, best.lesson, way, weighing))
   }
 

@@ -27,12 +27,6 @@ pub spec fn Syllabus.is_sound(self) -> Bool {
   }
 }
 
-pub fn Syllabus.grade_name(self, level: Level) -> Str {
-  require 1 <= level <= @new_grades.size
-
-  @new_grades[level - 1]
-}
-
 // Old skills and conditions are listed together in a way, so no name can be both.
 pub type Term = old_skill(Text) | condition(Text)
 
@@ -78,18 +72,18 @@ pub fn NewSkill.draws_on(self, old_skill: Str) -> Bool {
   @needs.any(need => need.ways.any(way => way.skills.has(old_skill)))
 }
 
-// How marks are weighed on the day of the move. `top` is the highest new grade.
+// How marks are weighed on the day of the move.
 pub data Weighing {
   today: Date,
   stale_after_days: Size,
   expired_after_days: Size,
-  top: Level,
+  grades: List<Text>,  // The new grades, lowest first.
   quota: Quota = Quota {},
 }
 
 pub fn Syllabus.weighing(self, today: Date) -> Weighing {
   // The claims about credit call this too, so they wouldn't notice a slip in it.
-  claim result.today == today and result.top == @new_grades.size and result.quota == @quota
+  claim result.today == today and result.grades == @new_grades and result.quota == @quota
   claim result.stale_after_days == @stale_after_days
     and result.expired_after_days == @expired_after_days
 
@@ -97,19 +91,32 @@ pub fn Syllabus.weighing(self, today: Date) -> Weighing {
     today,
     stale_after_days: @stale_after_days,
     expired_after_days: @expired_after_days,
-    top: @new_grades.size,
+    grades: @new_grades,
     quota: @quota,
   }
 }
 
+pub fn Weighing.top(self) -> Level {
+  // The claims about credit call this too, so they wouldn't notice a slip in it.
+  claim result == @grades.size
+
+  @grades.size
+}
+
+pub fn Weighing.grade_name(self, level: Level) -> Str {
+  require 1 <= level <= @top()
+
+  @grades[level - 1]
+}
+
 // The same as `lessons_for`, written out again so that a slip in that can't change the claims.
 pub spec fn Weighing.takes(self, level: Int) -> Int {
-  if 1 <= level == @top { @quota.lessons } else { 1 }
+  if 1 <= level == @top() { @quota.lessons } else { 1 }
 }
 
 // How many lessons each need takes for this level.
 pub fn Weighing.lessons_for(self, level: Level) -> LessonCount {
-  if level > 0 and level == @top { @quota.lessons } else { 1 }
+  if level > 0 and level == @top() { @quota.lessons } else { 1 }
 }
 
 pub type Age = fresh | stale | expired

@@ -7,11 +7,11 @@ pub proof fn caveats_stay_covered(
   lessons: [Lesson],
   skill: NewSkill,
   given: Credit,
-  grades: [Text],
+  weighing: Weighing,
 ) {
-  require has_every_caveat(reasons, lessons, skill, given, grades)
+  require has_every_caveat(reasons, lessons, skill, given, weighing)
   require every reason in reasons { more.has(reason) }
-  claim has_every_caveat(more, lessons, skill, given, grades)
+  claim has_every_caveat(more, lessons, skill, given, weighing)
 }
 
 proof fn true_caveat_is_due(
@@ -19,8 +19,8 @@ proof fn true_caveat_is_due(
   lessons: [Lesson],
   skill: NewSkill,
   given: Credit,
-  grades: [Text],
+  weighing: Weighing,
 ) {
-  require is_true_caveat(reason, lessons, skill, given, grades)
-  claim not has_every_caveat([], lessons, skill, given, grades)
+  require is_true_caveat(reason, lessons, skill, given, weighing)
+  claim not has_every_caveat([], lessons, skill, given, weighing)
 }
