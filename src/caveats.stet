@@ -1,8 +1,8 @@
 // Finds the reasons to reassess a credited skill that don't change its grade.
-import ./credit { Choice, Credit, are_due_quotes, credit }
+import ./credit { Basis, Credit, credit, has_due_lessons }
 import ./history { DatedMark, Lesson, Level, Mark, cite, marks_in, precedes, was_marked }
-import ./reassess { Reason, quoted, spelling }
-import ./syllabus { Need, NewSkill, Way, Weighing }
+import ./reassess { Reason, mark_wording, way_wording }
+import ./syllabus { NewSkill, Way, Weighing }
 
 part proofs/caveats
 
@@ -17,7 +17,7 @@ spec fn tells_limit(reason: Reason, used: Way, level: Int, weighing: Weighing) -
     and reason.kind is :limit
     and reason.detail
       == "a lesson with ".bytes
-        + spelling(used)
+        + way_wording(used)
         + " is worth at most ".bytes
         + weighing.grades[level - 1].bytes
 }
@@ -34,16 +34,10 @@ spec fn is_latest(mark: Mark, lesson: Lesson, lessons: [Lesson]) -> Bool {
 }
 
 // The way that's used leaves out this old skill. One of its latest marks is worth less than
-// `level`, and may have come after the earliest lesson that's quoted.
-spec fn is_passed_over(
-  skill: Text,
-  lessons: [Lesson],
-  used: Way,
-  earliest: Lesson,
-  level: Int,
-) -> Bool {
-  not used.skills.has(skill) and any lesson in lessons {
-    not precedes(lesson, earliest)
+// `level`, and may have come after the earliest lesson of the basis.
+spec fn is_passed_over(skill: Text, lessons: [Lesson], basis: Basis, level: Int) -> Bool {
+  not basis.way().skills.has(skill) and any lesson in lessons {
+    not precedes(lesson, basis.lessons[0])
       and (any mark in lesson.marks { mark.skill == skill and mark.grade.level < level })
       and every other in lessons {
         every mark in other.marks { not (mark.skill == skill and precedes(lesson, other)) }
@@ -60,9 +54,9 @@ spec fn tells_latest(reason: Reason, skill: Text, lessons: [Lesson], used: Way) 
         and reason.detail
           == skill.bytes
             + " was marked ".bytes
-            + quoted(mark, lesson)
+            + mark_wording(mark, lesson)
             + ", but the grade rests on ".bytes
-            + spelling(used)
+            + way_wording(used)
     }
   }
 }
@@ -70,41 +64,32 @@ spec fn tells_latest(reason: Reason, skill: Text, lessons: [Lesson], used: Way) 
 spec fn is_true_of_need(
   reason: Reason,
   lessons: [Lesson],
-  need: Need,
-  choice: Choice,
-  positions: [Size],
-  level: Int,
+  basis: Basis,
   weighing: Weighing,
+  level: Int,
 ) -> Bool {
-  need.ways.get(choice.way) is some(used)
-    and positions.first() is some(first)
-    and lessons.get(first) is some(earliest)
-    and (tells_limit(reason, used, level, weighing) or any way in need.ways {
-      any skill in way.skills {
-        is_passed_over(skill, lessons, used, earliest, level)
-          and tells_latest(reason, skill, lessons, used)
-      }
-    })
+  tells_limit(reason, basis.way(), level, weighing) or any way in basis.need.ways {
+    any skill in way.skills {
+      is_passed_over(skill, lessons, basis, level)
+        and tells_latest(reason, skill, lessons, basis.way())
+    }
+  }
 }
 
 // Rule 11. The reasons tell of a limit that's the grade, and of each old skill that's passed over.
 spec fn covers_need(
   reasons: [Reason],
   lessons: [Lesson],
-  need: Need,
-  choice: Choice,
-  positions: [Size],
-  level: Int,
+  basis: Basis,
   weighing: Weighing,
+  level: Int,
 ) -> Bool {
-  need.ways.get(choice.way) is some(used)
-    and positions.first() is some(first)
-    and lessons.get(first) is some(earliest)
-    and (not is_at_limit(used, level, weighing)
+  used = basis.way()
+  (not is_at_limit(used, level, weighing)
       or any reason in reasons { tells_limit(reason, used, level, weighing) })
-    and every way in need.ways {
+    and every way in basis.need.ways {
       every skill in way.skills {
-        if is_passed_over(skill, lessons, used, earliest, level) {
+        if is_passed_over(skill, lessons, basis, level) {
           any reason in reasons { tells_latest(reason, skill, lessons, used) }
         }
       }
@@ -114,71 +99,38 @@ spec fn covers_need(
 pub spec fn is_true_caveat(
   reason: Reason,
   lessons: [Lesson],
-  skill: NewSkill,
   given: Credit,
   weighing: Weighing,
 ) -> Bool {
   opaque
-  given.choices.size == given.quoted.size == skill.needs.size and any at, need in skill.needs {
-    is_true_of_need(
-      reason,
-      lessons,
-      need,
-      given.choices[at],
-      given.quoted[at],
-      given.level,
-      weighing,
-    )
+  any basis in given.bases {
+    is_true_of_need(reason, lessons, basis, weighing, given.level)
   }
 }
 
 pub spec fn has_every_caveat(
   reasons: [Reason],
   lessons: [Lesson],
-  skill: NewSkill,
   given: Credit,
   weighing: Weighing,
 ) -> Bool {
   opaque
-  given.choices.size == given.quoted.size == skill.needs.size and every at, need in skill.needs {
-    covers_need(reasons, lessons, need, given.choices[at], given.quoted[at], given.level, weighing)
-  }
+  every basis in given.bases { covers_need(reasons, lessons, basis, weighing, given.level) }
 }
 
-pub fn caveats(
-  lessons: [Lesson],
-  skill: NewSkill,
-  given: Credit,
-  weighing: Weighing,
-) -> List<Reason> {
-  proved require given.choices.size == given.quoted.size == skill.needs.size
-    and every at, choice in given.choices {
-      choice.way < skill.needs[at].ways.size
-        and given.quoted[at].size > 0
-        and given.quoted[at][0] < lessons.size
-    }
-
-  claim every reason in result { is_true_caveat(reason, lessons, skill, given, weighing) }
-  claim has_every_caveat(result, lessons, skill, given, weighing)
-  claim result.is_empty() == has_every_caveat([], lessons, skill, given, weighing)
+pub fn caveats(lessons: [Lesson], given: Credit, weighing: Weighing) -> List<Reason> {
+  claim every reason in result { is_true_caveat(reason, lessons, given, weighing) }
+  claim has_every_caveat(result, lessons, given, weighing)
+  claim result.is_empty() == has_every_caveat([], lessons, given, weighing)
 
   var all = List<Reason>()
-  for done, need in skill.needs {
-    invariant every reason in all { is_true_caveat(reason, lessons, skill, given, weighing) }
-    invariant every at in 0..done {
-      covers_need(
-        all,
-        lessons,
-        skill.needs[at],
-        given.choices[at],
-        given.quoted[at],
-        given.level,
-        weighing,
-      )
+  for done, basis in given.bases {
+    invariant every reason in all { is_true_caveat(reason, lessons, given, weighing) }
+    invariant every earlier in given.bases[..done] {
+      covers_need(all, lessons, earlier, weighing, given.level)
     }
 
-    found =
-      need_caveats(lessons, need, given.choices[done], given.quoted[done], given.level, weighing)
+    found = need_caveats(lessons, basis, weighing, given.level)
     spec before = all
     for at, reason in found {
       invariant every earlier in before { all.has(earlier) }
@@ -188,8 +140,8 @@ pub fn caveats(
     }
   }
 
-  prove every reason in all { not has_every_caveat([], lessons, skill, given, weighing) } by {
-    true_caveat_is_due(reason, lessons, skill, given, weighing)
+  prove every reason in all { not has_every_caveat([], lessons, given, weighing) } by {
+    true_caveat_is_due(reason, lessons, given, weighing)
   }
 
   all
@@ -211,68 +163,49 @@ pub proof fn lower_mark_is_never_hidden(
   }
 
   claim if credit(lessons, skill, weighing) is some(given) and mark.grade.level < given.level {
-    told = caveats(lessons, skill, given, weighing)
-    every at, choice in given.choices {
-      ways = skill.needs[at].ways
-      if any way in ways { way.skills.has(mark.skill) } {
-        (every place in given.quoted[at] { precedes(latest, lessons[place]) })
-          or any reason in told { tells_latest(reason, mark.skill, lessons, ways[choice.way]) }
+    told = caveats(lessons, given, weighing)
+    every basis in given.bases {
+      if any way in basis.need.ways { way.skills.has(mark.skill) } {
+        (every lesson in basis.lessons { precedes(latest, lesson) })
+          or any reason in told { tells_latest(reason, mark.skill, lessons, basis.way()) }
       }
     }
   }
 
   if credit(lessons, skill, weighing) is some(given) and mark.grade.level < given.level {
-    told = caveats(lessons, skill, given, weighing)
-    prove every at, choice in given.choices {
-      are_due_quotes(given.quoted[at], lessons, skill.needs[at], choice, weighing, given.level)
-        and every place in given.quoted[at] {
-          not precedes(lessons[place], lessons[given.quoted[at][0]])
-        }
+    told = caveats(lessons, given, weighing)
+    prove every basis in given.bases {
+      has_due_lessons(basis, lessons, weighing, given.level)
+        and every lesson in basis.lessons { not precedes(lesson, basis.lessons[0]) }
     }
 
-    prove every at, choice in given.choices {
-      used = skill.needs[at].ways[choice.way]
-      earliest = lessons[given.quoted[at][0]]
-      precedes(latest, earliest) or is_passed_over(mark.skill, lessons, used, earliest, given.level)
+    prove every basis in given.bases {
+      precedes(latest, basis.lessons[0]) or is_passed_over(mark.skill, lessons, basis, given.level)
     }
 
-    prove every at, choice in given.choices {
-      covers_need(told, lessons, skill.needs[at], choice, given.quoted[at], given.level, weighing)
-    }
+    prove every basis in given.bases { covers_need(told, lessons, basis, weighing, given.level) }
   }
 }
 
-fn need_caveats(
-  lessons: [Lesson],
-  need: Need,
-  choice: Choice,
-  positions: [Size],
-  level: Level,
-  weighing: Weighing,
-) -> List<Reason> {
-  proved require choice.way < need.ways.size and positions.size > 0 and positions[0] < lessons.size
-  claim every reason in result {
-    is_true_of_need(reason, lessons, need, choice, positions, level, weighing)
-  }
+fn need_caveats(lessons: [Lesson], basis: Basis, weighing: Weighing, level: Level) -> List<Reason> {
+  claim every reason in result { is_true_of_need(reason, lessons, basis, weighing, level) }
+  claim covers_need(result, lessons, basis, weighing, level)
 
-  claim covers_need(result, lessons, need, choice, positions, level, weighing)
-
-  used = need.ways[choice.way]
+  used = basis.way()
   var found = List<Reason>()
   if level < weighing.top() and used.limit == level {
     detail = "a lesson with {used.spelled_out()} is worth at most {weighing.grade_name(level)}"
     found.push(Reason { kind: :limit, detail })
   }
 
-  earliest = lessons[positions[0]]
-  passed_over = need.ways.flat_map(
-    way => way.skills.filter_map(skill => other_way(skill, lessons, used, earliest, level))
+  passed_over = basis.need.ways.flat_map(
+    way => way.skills.filter_map(skill => other_way(skill, lessons, basis, level))
   )
 
   // This step keeps the proof quick.
-  prove every way in need.ways {
+  prove every way in basis.need.ways {
     every skill in way.skills {
-      if is_passed_over(skill, lessons, used, earliest, level) {
+      if is_passed_over(skill, lessons, basis, level) {
         any reason in passed_over { tells_latest(reason, skill, lessons, used) }
       }
     }
@@ -281,13 +214,14 @@ fn need_caveats(
   found + passed_over
 }
 
-fn other_way(skill: Text, lessons: [Lesson], used: Way, earliest: Lesson, level: Level) -> Reason? {
-  claim (result is not none) == is_passed_over(skill, lessons, used, earliest, level)
-  claim if result is some(reason) { tells_latest(reason, skill, lessons, used) }
+fn other_way(skill: Text, lessons: [Lesson], basis: Basis, level: Level) -> Reason? {
+  claim (result is not none) == is_passed_over(skill, lessons, basis, level)
+  claim if result is some(reason) { tells_latest(reason, skill, lessons, basis.way()) }
 
+  used = basis.way()
   if used.skills.has(skill) { return none }
   DatedMark { mark, lesson } = try latest_mark(lessons, skill)
-  if mark.grade.level >= level or lesson.is_before(earliest) { return none }
+  if mark.grade.level >= level or lesson.is_before(basis.lessons[0]) { return none }
 
   marked = "{mark.grade.name} in {cite(lesson.label, lesson.date)}"
   detail = "{skill} was marked {marked}, but the grade rests on {used.spelled_out()}"

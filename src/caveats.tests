@@ -1,6 +1,7 @@
 import ./credit { credit }
 import ./fixtures { lesson, weighing }
 import ./history { OldGrade }
+import ./syllabus { Need }
 
 const bay = Way { skills: ["bay"], conditions: [] }
 const parallel = Way { skills: ["parallel"], conditions: [] }
@@ -8,7 +9,7 @@ const parallel = Way { skills: ["parallel"], conditions: [] }
 fn explain(lessons: [Lesson], needs: [List<Way>]) -> List<Text> {
   skill = NewSkill { name: "Reversing", needs: needs.map(ways => Need { ways }) }
   given = credit(lessons, skill, weighing) else panic("the skill is credited")
-  caveats(lessons, skill, given, weighing).map(reason => reason.detail)
+  caveats(lessons, given, weighing).map(reason => reason.detail)
 }
 
 test "a limit is no reason at the top grade, or if something else keeps the grade lower" {

@@ -11,9 +11,15 @@ pub data Support { lesson: Size, level: Level }
 // The way that a need uses, as a position in its ways, with that way's lesson and worth.
 pub data Choice { way: Size, lesson: Size, level: Level }
 
-// Both lists have one item for each of the skill's needs, in their order. `quoted` has the
-// positions of the lessons that the grade rests on, earliest first.
-pub data Credit { level: Level, choices: List<Choice>, quoted: List<List<Size>> }
+// What a credit rests on for one need. `lessons` are those that the record names, earliest first.
+pub data Basis { need: read Need, choice: Choice, lessons: List<read Lesson> }
+  where choice.way < need.ways.size and lessons.size > 0
+
+// The way that the need uses.
+pub fn Basis.way(self) -> read Way { @need.ways[@choice.way] }
+
+// There's a basis for each of the skill's needs, in their order.
+pub data Credit { level: Level, bases: List<Basis> }
 
 // This one lesson has a mark for each of the way's skills, and each of its conditions.
 pub spec fn shows_together(lesson: Lesson, way: Way) -> Bool {
@@ -122,20 +128,20 @@ pub spec fn is_best_choice(
     }
 }
 
+// The skill has needs, and the credit has a basis for each in turn.
+pub spec fn covers_each_need(given: Credit, skill: NewSkill) -> Bool {
+  given.bases.size == skill.needs.size > 0
+    and every at, basis in given.bases { basis.need == skill.needs[at] }
+}
+
 // Returns the highest grade that the lessons support, or none if they support no grade.
 pub fn credit(lessons: [Lesson], skill: NewSkill, weighing: Weighing) -> Credit? {
-  // Each need is given its best way, and a lesson that justifies the whole grade.
+  // Each need is given its best way, and lessons that justify the whole grade.
   claim if result is some(given) {
-    given.level >= 1
-      and given.choices.size == skill.needs.size > 0
-      and every at, choice in given.choices {
-        is_best_choice(choice, lessons, skill.needs[at], weighing) and given.level <= choice.level
-      }
-  }
-
-  claim if result is some(given) {
-    given.quoted.size == skill.needs.size and every at, choice in given.choices {
-      are_due_quotes(given.quoted[at], lessons, skill.needs[at], choice, weighing, given.level)
+    given.level >= 1 and covers_each_need(given, skill) and every basis in given.bases {
+      is_best_choice(basis.choice, lessons, basis.need, weighing)
+        and given.level <= basis.choice.level
+        and has_due_lessons(basis, lessons, weighing, given.level)
     }
   }
 
@@ -153,16 +159,18 @@ pub fn credit(lessons: [Lesson], skill: NewSkill, weighing: Weighing) -> Credit?
   level = (try choices.min_by(choice => choice.level)).level
   if level == 0 { return none }
 
-  var quoted = List<List<Size>>()
+  var bases = List<Basis>()
   for done, choice in choices {
-    invariant quoted.size == done and every at, positions in quoted {
-      are_due_quotes(positions, lessons, skill.needs[at], choices[at], weighing, level)
+    invariant bases.size == done and every at, basis in bases {
+      basis.need == skill.needs[at]
+        and basis.choice == choices[at]
+        and has_due_lessons(basis, lessons, weighing, level)
     }
 
-    quoted.push(cited(lessons, skill.needs[done], choice, weighing, level))
+    bases.push(basis_for(lessons, skill.needs[done], choice, weighing, level))
   }
 
-  Credit { level, choices, quoted }
+  Credit { level, bases }
 }
 
 // Nobody is sent out with a grade that their latest mark contradicts in an old skill of a way
@@ -180,8 +188,8 @@ pub proof fn latest_mark_is_never_overruled(
   }
 
   claim if credit(lessons, skill, weighing) is some(given) {
-    every at, choice in given.choices {
-      if skill.needs[at].ways[choice.way].skills.has(mark.skill) { given.level <= mark.grade.level }
+    every basis in given.bases {
+      if basis.way().skills.has(mark.skill) { given.level <= mark.grade.level }
     }
   }
 }
@@ -189,8 +197,9 @@ pub proof fn latest_mark_is_never_overruled(
 // Nobody is credited on the strength of a lesson that has expired.
 pub proof fn expired_lesson_earns_nothing(lessons: [Lesson], skill: NewSkill, weighing: Weighing) {
   claim if credit(lessons, skill, weighing) is some(given) {
-    every choice in given.choices {
-      time.days_between(lessons[choice.lesson].date, weighing.today) <= weighing.expired_after_days
+    every basis in given.bases {
+      time.days_between(lessons[basis.choice.lesson].date, weighing.today)
+        <= weighing.expired_after_days
     }
   }
 }
@@ -215,9 +224,8 @@ pub proof fn more_ways_never_lower_a_grade(
 // for are recent, have all of the way that's used, and have no mark in it below the top.
 pub proof fn top_grade_is_never_luck(lessons: [Lesson], skill: NewSkill, weighing: Weighing) {
   claim if credit(lessons, skill, weighing) is some(given) and given.level == weighing.top() {
-    every at, choice in given.choices {
-      way = skill.needs[at].ways[choice.way]
-      lessons.count(lesson => is_good(lesson, way, weighing)) >= weighing.quota.lessons
+    every basis in given.bases {
+      lessons.count(lesson => is_good(lesson, basis.way(), weighing)) >= weighing.quota.lessons
     }
   }
 
@@ -251,59 +259,67 @@ spec fn are_in_known_order(positions: [Size], lessons: [Lesson]) -> Bool {
   }
 }
 
-// Rule 12. These are as many lessons as the level takes, and each justifies it. Any other that does
-// is earlier than them all, or shares a day that has no order with one.
+// Rule 12. These are as many of the lessons as the level takes. Each justifies it, and is known to
+// have followed those ahead of it. Any other that justifies it is earlier than them all, or shares
+// a day that has no order with one.
 spec fn are_latest_to_justify(
-  positions: [Size],
+  named: [read Lesson],
   lessons: [Lesson],
   way: Way,
   weighing: Weighing,
   level: Int,
 ) -> Bool {
-  positions.size == weighing.takes(level)
-    and are_in_known_order(positions, lessons)
-    and (every at in positions { justifies(lessons, lessons[at], way, weighing, level) })
-    and every lesson in lessons {
-      if justifies(lessons, lesson, way, weighing, level) {
-        (every at in positions { precedes(lesson, lessons[at]) })
-          or any at in positions { coincide(lesson, lessons[at]) }
+  named.size == weighing.takes(level)
+    and (every at, lesson in named {
+      lessons.has(lesson)
+        and justifies(lessons, lesson, way, weighing, level)
+        and every ahead in named[..at] { precedes(ahead, lesson) }
+    })
+    and every other in lessons {
+      if justifies(lessons, other, way, weighing, level) {
+        (every lesson in named { precedes(other, lesson) })
+          or any lesson in named { coincide(other, lesson) }
       }
     }
 }
 
-// They're the latest lessons that justify this level by the chosen way. If one is enough, it's the
+// The basis has the latest lessons that justify this level by its way. If one is enough, it's the
 // one that was chosen.
-pub spec fn are_due_quotes(
-  positions: [Size],
+pub spec fn has_due_lessons(
+  basis: Basis,
   lessons: [Lesson],
-  need: Need,
-  choice: Choice,
   weighing: Weighing,
   level: Int,
 ) -> Bool {
   opaque
-  need.ways.get(choice.way) is some(way)
-    and are_latest_to_justify(positions, lessons, way, weighing, level)
-    and (positions.size > 1 or positions == [choice.lesson])
+  are_latest_to_justify(basis.lessons, lessons, basis.way(), weighing, level)
+    and (basis.lessons.size > 1 or lessons.get(basis.choice.lesson) == basis.lessons[0])
 }
 
-// Returns the positions of the lessons that a credit at `level` quotes for one need, earliest
-// first.
-fn cited(
+// Finds the lessons that a credit at `level` names for one need.
+fn basis_for(
   lessons: [Lesson],
   need: Need,
   choice: Choice,
   weighing: Weighing,
   level: Level,
-) -> List<Size> {
+) -> Basis {
   proved require is_best_choice(choice, lessons, need, weighing) and level <= choice.level
-  claim are_due_quotes(result, lessons, need, choice, weighing, level)
+  claim result.need == need and result.choice == choice
+  claim has_due_lessons(result, lessons, weighing, level)
+
+  // The other claims call `way` too, so they wouldn't notice a slip in it.
+  claim result.way() == need.ways[choice.way]
 
   wanted = weighing.lessons_for(level)
-  if wanted == 1 { return [choice.lesson] }
+  if wanted == 1 {
+    return Basis { need, choice, lessons: [lessons[choice.lesson]] }
+  }
 
   counted = counting(lessons, need.ways[choice.way], weighing)
-  counted.last_items(wanted)
+  var named = List<read Lesson>()
+  for at in counted.last_items(wanted) { named.push(lessons[at]) }
+  Basis { need, choice, lessons: named }
 }
 
 // Returns the way that's worth most, or none if no lesson meets any. A tie goes to the way whose

@@ -48,10 +48,21 @@ const night_driving = NewSkill {
 
 test "a skill gets the grade of its weakest need, and names a lesson for each" {
   lessons = [lesson(9, [("mirrors", 2)]), lesson(5, [("junctions", 3)], ["dark"])]
+  needs = night_driving.needs
   expect credit(lessons, night_driving, weighing) == Credit {
     level: 2,
-    choices: [Choice { way: 0, lesson: 1, level: 3 }, Choice { way: 0, lesson: 0, level: 2 }],
-    quoted: [[1], [0]],
+    bases: [
+      Basis {
+        need: needs[0],
+        choice: Choice { way: 0, lesson: 1, level: 3 },
+        lessons: [lessons[1]],
+      },
+      Basis {
+        need: needs[1],
+        choice: Choice { way: 0, lesson: 0, level: 2 },
+        lessons: [lessons[0]],
+      },
+    ],
   }
 }
 
@@ -133,6 +144,7 @@ test "a way that's below the top for its mark, its age or its limit loses no mor
 test "the top grade quotes the latest lessons that count, earliest first, and a lower one just one" {
   lessons = [3, 9, 1, 5].map(days_ago => lesson(days_ago, [("junctions", 3)]))
   choice = Choice { way: 0, lesson: 2, level: 3 }
-  expect cited(lessons, either, choice, taking(3), 3) == [3, 0, 2]
-  expect cited(lessons, either, choice, taking(3), 2) == [2]
+  expect basis_for(lessons, either, choice, taking(3), 3).lessons.map(each => each.label)
+    == ["5", "3", "1"]
+  expect basis_for(lessons, either, choice, taking(3), 2).lessons.map(each => each.label) == ["1"]
 }

@@ -2,10 +2,10 @@
 import json { Json }
 import time { Date }
 import ./caveats { caveats, caveats_stay_covered, has_every_caveat, is_true_caveat }
-import ./credit { Choice, Credit, are_due_quotes, credit, earns, shows_together }
-import ./history { Learner, Lesson, Level, turns_follow_numbers, was_marked }
+import ./credit { Basis, Credit, covers_each_need, credit, earns, has_due_lessons, shows_together }
+import ./history { Learner, Lesson, turns_follow_numbers, was_marked }
 import ./reassess { Reason, falls_short, is_true_shortfall }
-import ./syllabus { Need, NewSkill, Syllabus, Way, Weighing }
+import ./syllabus { NewSkill, Syllabus, Way, Weighing }
 import ./unused { Achievement, is_best_mark }
 
 pub data Records { as_of: Date, learners: List<Progress> }
@@ -62,12 +62,12 @@ spec fn explains(
   decision = credit(lessons, skill, weighing)
   (every reason in reasons {
     is_true_shortfall(reason, lessons, skill, weighing)
-      or (decision is some(given) and is_true_caveat(reason, lessons, skill, given, weighing))
+      or (decision is some(given) and is_true_caveat(reason, lessons, given, weighing))
   })
     and (any reason in reasons { is_true_shortfall(reason, lessons, skill, weighing) })
       == falls_short(lessons, skill, weighing)
     and if decision is some(given) {
-      has_every_caveat(reasons, lessons, skill, given, weighing)
+      has_every_caveat(reasons, lessons, given, weighing)
     } else {
       true
     }
@@ -78,7 +78,7 @@ spec fn is_in_doubt(lessons: [Lesson], skill: NewSkill, weighing: Weighing) -> B
   opaque
   falls_short(lessons, skill, weighing)
     or (credit(lessons, skill, weighing) is some(given)
-      and not has_every_caveat([], lessons, skill, given, weighing))
+      and not has_every_caveat([], lessons, given, weighing))
 }
 
 // Rules 6, 8 and 11. Each skill that was started and is in doubt is listed once, with true reasons.
@@ -96,7 +96,7 @@ spec fn has_due_reassessments(
   }
 }
 
-spec fn is_quoted(old_skill: [u8], credited: [Credited]) -> Bool {
+spec fn is_in_evidence(old_skill: [u8], credited: [Credited]) -> Bool {
   any item in credited {
     any evidence in item.evidence {
       any mark in evidence.marks { mark.skill == old_skill }
@@ -107,11 +107,11 @@ spec fn is_quoted(old_skill: [u8], credited: [Credited]) -> Bool {
 // Rule 6. Each old skill with a mark is in a credit's evidence, or else counts toward nothing.
 spec fn nothing_vanishes(found: Progress, lessons: [Lesson], syllabus: Syllabus) -> Bool {
   (every item in found.unused {
-    is_best_mark(item, lessons) and not is_quoted(item.skill, found.credited)
+    is_best_mark(item, lessons) and not is_in_evidence(item.skill, found.credited)
   })
     and every _, term in syllabus.terms {
       if term is :old_skill(skill) and was_marked(lessons, skill) {
-        is_quoted(skill, found.credited) or any item in found.unused { item.skill == skill }
+        is_in_evidence(skill, found.credited) or any item in found.unused { item.skill == skill }
       }
     }
 }
@@ -175,7 +175,7 @@ fn progress(learner: Learner, syllabus: Syllabus, today: Date) -> Progress {
     }
   }
 
-  found.unused = unused.achievements(lessons, syllabus, quoted_skills(found.credited))
+  found.unused = unused.achievements(lessons, syllabus, skills_in_evidence(found.credited))
   found
 }
 
@@ -193,9 +193,9 @@ fn doubts(
 
   shortfalls = reassess.reasons(lessons, skill, weighing)
   given = decision else return shortfalls
-  found = caveats(lessons, skill, given, weighing)
+  found = caveats(lessons, given, weighing)
   spec all = shortfalls + found
-  proof caveats_stay_covered(found, all, lessons, skill, given, weighing)
+  proof caveats_stay_covered(found, all, lessons, given, weighing)
   prove every reason in found { not is_true_shortfall(reason, lessons, skill, weighing) }
 
   prove (any reason in all { is_true_shortfall(reason, lessons, skill, weighing) })
@@ -204,8 +204,8 @@ fn doubts(
   shortfalls + found
 }
 
-fn quoted_skills(credited: [Credited]) -> List<Text> {
-  claim every old_skill: Text { result.has(old_skill) == is_quoted(old_skill, credited) }
+fn skills_in_evidence(credited: [Credited]) -> List<Text> {
+  claim every old_skill: Text { result.has(old_skill) == is_in_evidence(old_skill, credited) }
 
   credited.flat_map(item => item.evidence.flat_map(shown => shown.marks.map(mark => mark.skill)))
 }
@@ -224,51 +224,24 @@ spec fn quotes(evidence: Evidence, lesson: Lesson, way: Way) -> Bool {
     }
 }
 
-// The items quote the lessons at these positions, one each and in order.
-spec fn quotes_each(items: [Evidence], positions: [Size], lessons: [Lesson], way: Way) -> Bool {
-  items.size == positions.size and every place, at in positions {
-    at < lessons.size and quotes(items[place], lessons[at], way)
-  }
-}
-
-// The items quote just the way that was chosen, which is within its limit, and the lessons at these
-// positions, which are the right ones.
-spec fn quotes_choice(
-  items: [Evidence],
-  positions: [Size],
-  lessons: [Lesson],
-  need: Need,
-  choice: Choice,
-  weighing: Weighing,
-  level: Level,
-) -> Bool {
+// The items quote the lessons of this basis, one each and in order.
+spec fn quotes_basis(items: [Evidence], basis: Basis) -> Bool {
   opaque
-  need.ways.get(choice.way) is some(way)
-    and way.allows(level)
-    and are_due_quotes(positions, lessons, need, choice, weighing, level)
-    and quotes_each(items, positions, lessons, way)
+  items.size == basis.lessons.size
+    and every at, lesson in basis.lessons { quotes(items[at], lesson, basis.way()) }
 }
 
-// The evidence has the items of each of the first `count` needs in turn, and no others.
-spec fn has_evidence(
-  items: [Evidence],
-  lessons: [Lesson],
-  skill: NewSkill,
-  given: Credit,
-  weighing: Weighing,
-  count: Int,
-) -> Bool {
-  if count <= 0 { return items.size == 0 }
-  start = items.size - weighing.takes(given.level)
+// The evidence has the items of each basis in turn, and no others.
+spec fn has_evidence(items: [Evidence], bases: [Basis]) -> Bool {
+  last = bases.last() else return items.size == 0
+  start = items.size - last.lessons.size
   start >= 0
-    and skill.needs.get(count - 1) is some(need)
-    and given.choices.get(count - 1) is some(choice)
-    and given.quoted.get(count - 1) is some(positions)
-    and quotes_choice(items[start..], positions, lessons, need, choice, weighing, given.level)
-    and has_evidence(items[..start], lessons, skill, given, weighing, count - 1)
+    and quotes_basis(items[start..], last)
+    and has_evidence(items[..start], bases[..bases.size - 1])
 }
 
-// The record has the highest grade that the lessons earn, and the evidence for it.
+// The record has the highest grade that the lessons earn. For each need, it quotes the right
+// lessons by one way, which is within its limit.
 spec fn is_true_credit(
   credited: Credited,
   lessons: [Lesson],
@@ -278,8 +251,11 @@ spec fn is_true_credit(
   opaque
   credited.skill == skill.name
     and credit(lessons, skill, weighing) is some(given)
-    and skill.needs.size > 0
-    and has_evidence(credited.evidence, lessons, skill, given, weighing, skill.needs.size)
+    and covers_each_need(given, skill)
+    and (every basis in given.bases {
+      basis.way().allows(given.level) and has_due_lessons(basis, lessons, weighing, given.level)
+    })
+    and has_evidence(credited.evidence, given.bases)
     and weighing.grades.get(given.level - 1) == credited.grade
     and not earns(lessons, skill, weighing, given.level + 1)
 }
@@ -287,14 +263,12 @@ spec fn is_true_credit(
 fn record(lessons: [Lesson], skill: NewSkill, given: Credit, weighing: Weighing) -> Credited {
   proved require credit(lessons, skill, weighing) == given
   claim is_true_credit(result, lessons, skill, weighing)
-  claim result.grade == weighing.grades[given.level - 1]
 
   var all = List<Evidence>()
-  for done, need in skill.needs {
-    invariant has_evidence(all, lessons, skill, given, weighing, done)
+  for done, basis in given.bases {
+    invariant has_evidence(all, given.bases[..done])
 
-    way = need.ways[given.choices[done].way]
-    all.append(given.quoted[done].map(at => evidence(lessons[at], way)))
+    all.append(basis.lessons.map(lesson => evidence(lesson, basis.way())))
   }
 
   Credited { skill: skill.name, grade: weighing.grade_name(given.level), evidence: all }

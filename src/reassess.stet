@@ -42,11 +42,11 @@ pub spec fn falls_short(lessons: [Lesson], skill: NewSkill, weighing: Weighing) 
 }
 
 // The wordings are written out again here, so that a slip in the code's can't change these.
-pub spec fn quoted(mark: Mark, lesson: Lesson) -> [u8] {
+pub spec fn mark_wording(mark: Mark, lesson: Lesson) -> [u8] {
   "{mark.grade.name} in lesson {lesson.label} ({lesson.date})".bytes
 }
 
-pub spec fn spelling(way: Way) -> [u8] { (way.skills + way.conditions).join(" and ").bytes }
+pub spec fn way_wording(way: Way) -> [u8] { (way.skills + way.conditions).join(" and ").bytes }
 
 // `detail` compares a higher mark with a lower one in the same skill. It says that the mark fell if
 // the lower one is known to have come after, and that the order isn't known if it isn't.
@@ -58,15 +58,15 @@ spec fn compares(detail: [u8], high: Mark, first: Lesson, low: Mark, second: Les
       == if precedes(first, second) {
         low.skill.bytes
           + " fell from ".bytes
-          + quoted(high, first)
+          + mark_wording(high, first)
           + " to ".bytes
-          + quoted(low, second)
+          + mark_wording(low, second)
       } else {
         low.skill.bytes
           + " was marked both ".bytes
-          + quoted(high, first)
+          + mark_wording(high, first)
           + " and ".bytes
-          + quoted(low, second)
+          + mark_wording(low, second)
           + ", and their order isn't known".bytes
       }
 }
@@ -89,7 +89,7 @@ spec fn is_true_low_mark(detail: [u8], lessons: [Lesson], way: Way) -> Bool {
         and detail
           == mark.skill.bytes
             + " was marked ".bytes
-            + quoted(mark, lesson)
+            + mark_wording(mark, lesson)
             + ", which earns no grade".bytes
     }
   }
@@ -141,7 +141,7 @@ spec fn has_too_few(detail: [u8], lessons: [Lesson], way: Way, weighing: Weighin
         + " takes ".bytes
         + weighing.quota.digits.bytes
         + " lessons with ".bytes
-        + spelling(way)
+        + way_wording(way)
         + ", but only {count} ".bytes
         + if count == 1 { "counts".bytes } else { "count".bytes }
 }

@@ -83,7 +83,8 @@ pub data Weighing {
 
 pub fn Syllabus.weighing(self, today: Date) -> Weighing {
   // The claims about credit call this too, so they wouldn't notice a slip in it.
-  claim result.today == today and result.grades == @new_grades and result.quota == @quota
+  claim result.today == today and result.quota == @quota
+  claim result.grades == @new_grades and result.top() == @new_grades.size
   claim result.stale_after_days == @stale_after_days
     and result.expired_after_days == @expired_after_days
 
@@ -96,12 +97,7 @@ pub fn Syllabus.weighing(self, today: Date) -> Weighing {
   }
 }
 
-pub fn Weighing.top(self) -> Level {
-  // The claims about credit call this too, so they wouldn't notice a slip in it.
-  claim result == @grades.size
-
-  @grades.size
-}
+pub fn Weighing.top(self) -> Level { @grades.size }
 
 pub fn Weighing.grade_name(self, level: Level) -> Str {
   require 1 <= level <= @top()

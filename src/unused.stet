@@ -22,9 +22,15 @@ pub spec fn is_best_mark(found: Achievement, lessons: [Lesson]) -> Bool {
   }
 }
 
-// `quoted` has the old skills that the learner's credits quote.
-pub fn achievements(lessons: [Lesson], syllabus: Syllabus, quoted: [Text]) -> List<Achievement> {
-  claim every item in result { is_best_mark(item, lessons) and not quoted.has(item.skill) }
+// `in_evidence` has the old skills that the learner's credits have marks from.
+pub fn achievements(
+  lessons: [Lesson],
+  syllabus: Syllabus,
+  in_evidence: [Text],
+) -> List<Achievement> {
+  claim every item in result {
+    is_best_mark(item, lessons) and not in_evidence.has(item.skill)
+  }
 
   claim every item in result {
     item.wanted_by == syllabus.skills.filter(new => new.draws_on(item.skill)).map(new => new.name)
@@ -33,14 +39,14 @@ pub fn achievements(lessons: [Lesson], syllabus: Syllabus, quoted: [Text]) -> Li
   // No old skill is left out.
   claim every _, term in syllabus.terms {
     if term is :old_skill(skill) and was_marked(lessons, skill) {
-      quoted.has(skill) or any item in result { item.skill == skill }
+      in_evidence.has(skill) or any item in result { item.skill == skill }
     }
   }
 
   var found = List<Achievement>()
   for _, term in syllabus.terms {
     :old_skill(skill) = term else continue
-    if quoted.has(skill) { continue }
+    if in_evidence.has(skill) { continue }
 
     marks = marks_in(lessons, [skill])
     best = marks.max_by(dated => (dated.mark.grade.rank, dated.lesson.when())) else continue

@@ -1,8 +1,8 @@
 import ./equivalences
 import ./fixtures { lesson, rules, today }
 
-fn unused_skills(lessons: [Lesson], quoted: [Text]) -> List<Text> {
-  achievements(lessons, equivalences.parse(rules), quoted).map(found => found.skill)
+fn unused_skills(lessons: [Lesson], in_evidence: [Text]) -> List<Text> {
+  achievements(lessons, equivalences.parse(rules), in_evidence).map(found => found.skill)
 }
 
 test "an old skill counts if a credit quotes it" {
