@@ -228,7 +228,8 @@ fn other_way(skill: Text, lessons: [Lesson], basis: Basis, level: Level) -> Reas
   Reason { kind: :other_way, detail }
 }
 
-// On a day with no order, this is the lowest.
+// On a day with no order, this is the lowest. Of equal ones `max_by` takes the first in the list,
+// which `put_in_order` has made the first by spelling.
 fn latest_mark(lessons: [Lesson], skill: Text) -> DatedMark? {
   claim (result is not none) == was_marked(lessons, skill)
   claim if result is some(found) {

@@ -316,7 +316,7 @@ fn basis_for(
     return Basis { need, choice, lessons: [lessons[choice.lesson]] }
   }
 
-  counted = counting(lessons, need.ways[choice.way], weighing)
+  counted = counted_toward_top(lessons, need.ways[choice.way], weighing)
   var named = List<read Lesson>()
   for at in counted.last_items(wanted) { named.push(lessons[at]) }
   Basis { need, choice, lessons: named }
@@ -349,7 +349,7 @@ fn choose(lessons: [Lesson], need: Need, weighing: Weighing) -> Choice? {
       }
     }
 
-    Support { lesson, level } = held_support(lessons, way, weighing) else continue
+    Support { lesson, level } = capped_support(lessons, way, weighing) else continue
     if best is some(rival)
         and (level, lessons[lesson].when()) <= (rival.level, lessons[rival.lesson].when()) {
       continue
@@ -361,8 +361,8 @@ fn choose(lessons: [Lesson], need: Need, weighing: Weighing) -> Choice? {
   best
 }
 
-// Returns a way's lesson, and what the way is worth once it's held to its limit and the quota.
-fn held_support(lessons: [Lesson], way: Way, weighing: Weighing) -> Support? {
+// Returns a way's lesson, and what the way is worth under its two caps: its limit and the quota.
+fn capped_support(lessons: [Lesson], way: Way, weighing: Weighing) -> Support? {
   claim (result is none) == every lesson in lessons { not shows_together(lesson, way) }
   claim if result is some(found) {
     found.lesson < lessons.size
@@ -380,7 +380,7 @@ fn held_support(lessons: [Lesson], way: Way, weighing: Weighing) -> Support? {
     }
   }
 
-  Support { lesson, level } = try support(lessons, way, weighing)
+  Support { lesson, level } = try uncapped_support(lessons, way, weighing)
   Support { lesson, level: held_to_quota(lessons, way, weighing, way.held_to_limit(level)) }
 }
 
@@ -390,11 +390,16 @@ pub fn held_to_quota(lessons: [Lesson], way: Way, weighing: Weighing, level: Lev
     == if weighing.takes(level) > max(tally(lessons, way, weighing), 1) { level - 1 } else { level }
 
   wanted = weighing.lessons_for(level)
-  if wanted > 1 and counting(lessons, way, weighing).size < wanted { level - 1 } else { level }
+  if wanted > 1 and counted_toward_top(lessons, way, weighing).size < wanted {
+    level - 1
+  } else {
+    level
+  }
 }
 
 // Returns the positions of the lessons that count toward the top grade by this way, earliest first.
-pub fn counting(lessons: [Lesson], way: Way, weighing: Weighing) -> List<Size> {
+// Those are the candidates, with just one from each day that has no order.
+pub fn counted_toward_top(lessons: [Lesson], way: Way, weighing: Weighing) -> List<Size> {
   claim result.size == tally(lessons, way, weighing)
   claim are_in_known_order(result, lessons)
   claim every at in result {
@@ -407,7 +412,7 @@ pub fn counting(lessons: [Lesson], way: Way, weighing: Weighing) -> List<Size> {
     }
   }
 
-  found = one_at_a_time(lessons, justifying(lessons, way, weighing))
+  found = last_of_each_moment(lessons, candidates_for_top(lessons, way, weighing))
   proof one_for_each_moment(found, lessons, way, weighing)
   found
 }
@@ -415,9 +420,10 @@ pub fn counting(lessons: [Lesson], way: Way, weighing: Weighing) -> List<Size> {
 // A lesson's position, with its `when`.
 data Timed { at: Size, when: (Int, Size) }
 
-// Lessons whose order isn't known may be one that was typed twice. So this keeps just the last of
-// those, and sorts what's left.
-fn one_at_a_time(lessons: [Lesson], positions: [Size]) -> List<Size> {
+// Lessons whose order isn't known may be one that was typed twice. So this keeps just one of those,
+// and sorts what's left. It keeps the last by spelling, but only because `put_in_order` listed them
+// that way, `positions` follows that list, and the sort here leaves ties as they are.
+fn last_of_each_moment(lessons: [Lesson], positions: [Size]) -> List<Size> {
   proved require every at in positions { at < lessons.size }
   claim every at in result { positions.has(at) }
   claim are_in_known_order(result, lessons)
@@ -454,9 +460,10 @@ fn one_at_a_time(lessons: [Lesson], positions: [Size]) -> List<Size> {
   found
 }
 
-// Returns the positions of the lessons that would each justify the top grade by this way. None does
-// unless it's known to have come after every mark that's now worth less.
-fn justifying(lessons: [Lesson], way: Way, weighing: Weighing) -> List<Size> {
+// Returns the positions of the lessons that would each justify the top grade by this way, even if
+// they share a day with no order. None does unless it's known to have come after every mark that's
+// now worth less.
+fn candidates_for_top(lessons: [Lesson], way: Way, weighing: Weighing) -> List<Size> {
   claim every at in result { at < lessons.size }
   claim every at, lesson in lessons {
     result.has(at) == justifies(lessons, lesson, way, weighing, weighing.top())
@@ -494,7 +501,7 @@ fn justifying(lessons: [Lesson], way: Way, weighing: Weighing) -> List<Size> {
 //
 // That's the latest one which meets it: any setback that follows it also follows the earlier ones,
 // and they're no newer.
-pub fn support(lessons: [Lesson], way: Way, weighing: Weighing) -> Support? {
+pub fn uncapped_support(lessons: [Lesson], way: Way, weighing: Weighing) -> Support? {
   claim (result is none) == every lesson in lessons { not shows_together(lesson, way) }
   claim if result is some(found) {
     found.lesson < lessons.size
@@ -513,7 +520,8 @@ pub fn support(lessons: [Lesson], way: Way, weighing: Weighing) -> Support? {
   Support { lesson, level: standing_level(lessons, lessons[lesson], way, weighing) }
 }
 
-// Of several whose order isn't known, this returns the last in the list.
+// Of several whose order isn't known, this returns the last in the list, which `put_in_order` has
+// made the last by spelling.
 fn latest_meeting(lessons: [Lesson], way: Way) -> Size? {
   claim if result is some(found) { found < lessons.size and shows_together(lessons[found], way) }
 

@@ -6,7 +6,8 @@ const night_junctions = Way { skills: ["junctions"], conditions: ["dark"] }
 
 test "a mark loses a grade when it's stale, and all when it has expired" {
   (days_ago, level) = each((0, 3), (100, 3), (101, 2), (200, 2), (201, 0))
-  expect support([lesson(days_ago, [("junctions", 3)])], junctions, weighing)?.level == level
+  expect uncapped_support([lesson(days_ago, [("junctions", 3)])], junctions, weighing)?.level
+    == level
 }
 
 test "skills and conditions from different lessons aren't pieced together" {
@@ -16,14 +17,16 @@ test "skills and conditions from different lessons aren't pieced together" {
     Way { skills: ["junctions", "mirrors"], conditions: [] },
     Way { skills: [], conditions: ["dark", "rain"] },
   )
-  expect support(lessons, way, weighing) is none
+  expect uncapped_support(lessons, way, weighing) is none
 }
 
 test "a setback lowers what came before it, in whichever order the lessons are listed" {
   night = lesson(9, [("junctions", 3)], ["dark"])
   setback = lesson(each(5, 9), [("junctions", 1)])
-  expect support([night, setback], night_junctions, weighing) == Support { lesson: 0, level: 1 }
-  expect support([setback, night], night_junctions, weighing) == Support { lesson: 1, level: 1 }
+  expect uncapped_support([night, setback], night_junctions, weighing)
+    == Support { lesson: 0, level: 1 }
+  expect uncapped_support([setback, night], night_junctions, weighing)
+    == Support { lesson: 1, level: 1 }
 }
 
 test "a recovery counts only in the conditions that it was made in" {
@@ -32,13 +35,13 @@ test "a recovery counts only in the conditions that it was made in" {
     lesson(6, [("junctions", 1)]),
     lesson(3, [("junctions", 3)]),
   ]
-  expect support(lessons, junctions, weighing) == Support { lesson: 2, level: 3 }
-  expect support(lessons, night_junctions, weighing) == Support { lesson: 0, level: 1 }
+  expect uncapped_support(lessons, junctions, weighing) == Support { lesson: 2, level: 3 }
+  expect uncapped_support(lessons, night_junctions, weighing) == Support { lesson: 0, level: 1 }
 }
 
 test "a stale lesson and a fresh setback don't add up" {
   lessons = [lesson(150, [("junctions", 3)], ["dark"]), lesson(3, [("junctions", 2)])]
-  expect support(lessons, night_junctions, weighing) == Support { lesson: 0, level: 2 }
+  expect uncapped_support(lessons, night_junctions, weighing) == Support { lesson: 0, level: 2 }
 }
 
 const night_driving = NewSkill {

@@ -95,6 +95,9 @@ pub spec fn as_written(lessons: [Lesson]) -> [Lesson] {
 
 // Sorts all of one learner's lessons, and gives them their turns. Those on a day that has no order
 // are listed by label, so that the order of the rows never matters.
+//
+// NOTES.md says that ties on such a day go by spelling. The code that settles one never compares
+// labels, but takes the first or the last in this list.
 pub fn put_in_order(edit lessons: [Lesson]) {
   proved require has_no_turns(lessons)
 

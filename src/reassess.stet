@@ -1,8 +1,8 @@
 // Explains why a skill has no credit, or less than the learner once showed.
 import time { Date }
 import ./credit {
-  Support, counting, earns, held_to_quota, is_last_to_meet, justifies, reaches, shows_together,
-  support, permits, tally,
+  Support, counted_toward_top, earns, held_to_quota, is_last_to_meet, justifies, reaches,
+  shows_together, uncapped_support, permits, tally,
 }
 import ./history { DatedMark, Lesson, Level, Mark, cite, marks_in, precedes }
 import ./syllabus { Need, NewSkill, Way, Weighing }
@@ -251,7 +251,7 @@ fn why_short(
 
     // A way is never worth more than it once showed, so one that's skipped can't meet the target.
     if was_graded and peaks[at] < target { continue }
-    match support(lessons, way, weighing) {
+    match uncapped_support(lessons, way, weighing) {
       none => found.push(why_unmet(lessons, way))
       some(best) if best.level < target =>
         found.append(why_lower(lessons, way, best, target, weighing))
@@ -281,7 +281,8 @@ fn shown_level(lesson: Lesson, way: Way, top: Level) -> Level {
   level
 }
 
-// Returns the last of the lessons that met the way at the highest level.
+// Returns the last of the lessons that met the way at the highest level, as `put_in_order` listed
+// them.
 fn peak_lesson(lessons: [Lesson], way: Way, top: Level) -> read Lesson? {
   claim if result is some(best) { lessons.has(best) and shows_together(best, way) }
   claim every lesson in lessons {
@@ -345,7 +346,7 @@ fn why_too_few(lessons: [Lesson], way: Way, weighing: Weighing) -> Reason {
   claim is_true(result, lessons, way, weighing)
 
   top_grade = weighing.grade_name(weighing.top())
-  count = counting(lessons, way, weighing).size
+  count = counted_toward_top(lessons, way, weighing).size
   wanted = "{weighing.quota.digits} lessons with {way.spelled_out()}"
   verb = if count == 1 { "counts" } else { "count" }
   Reason { kind: :too_few, detail: "{top_grade} takes {wanted}, but only {count} {verb}" }
@@ -367,6 +368,8 @@ fn why_lower(
 
   lesson = lessons[best.lesson]
   since = marks_in(lessons, way.skills).filter(dated => not dated.lesson.is_before(lesson))
+
+  // Of equally low marks, this is the first in the order that `put_in_order` gave the lessons.
   lowest = since.min_by(dated => dated.mark.grade.level)
 
   var found = List<Reason>()

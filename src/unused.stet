@@ -48,6 +48,8 @@ pub fn achievements(
     :old_skill(skill) = term else continue
     if in_evidence.has(skill) { continue }
 
+    // Of equal marks on a day with no order, `max_by` takes the first in the list, which
+    // `put_in_order` has made the first by spelling.
     marks = marks_in(lessons, [skill])
     best = marks.max_by(dated => (dated.mark.grade.rank, dated.lesson.when())) else continue
     grade = best.mark.grade.name
