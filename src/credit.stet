@@ -1,12 +1,9 @@
 // Decides which grade a learner's lessons support.
 import time
-import ./history { Lesson, Level, Mark, coincide, marks_in, precedes }
+import ./history { Lesson, Level, Mark, coincide, precedes }
+import ./quota { counted_toward_top, held_to_quota, tally }
+import ./support { Support, is_last_to_meet, justifies, shows_together, uncapped_support }
 import ./syllabus { Need, NewSkill, Quota, Way, Weighing }
-
-part proofs/credit
-
-// `lesson` is a position in the learner's lessons.
-pub data Support { lesson: Size, level: Level }
 
 // The way that a need uses, as a position in its ways, with that way's lesson and worth.
 pub data Choice { way: Size, lesson: Size, level: Level }
@@ -20,64 +17,6 @@ pub fn Basis.way(self) -> read Way { @need.ways[@choice.way] }
 
 // There's a basis for each of the skill's needs, in their order.
 pub data Credit { level: Level, bases: List<Basis> }
-
-// This one lesson has a mark for each of the way's skills, and each of its conditions.
-pub spec fn shows_together(lesson: Lesson, way: Way) -> Bool {
-  (every skill in way.skills {
-    any mark in lesson.marks { mark.skill == skill }
-  }) and (every condition in way.conditions { lesson.conditions.has(condition) })
-}
-
-// This lesson meets the way, and none that does is known to be later.
-pub spec fn is_last_to_meet(lessons: [Lesson], last: Lesson, way: Way) -> Bool {
-  shows_together(last, way)
-    and every other in lessons { not (shows_together(other, way) and precedes(last, other)) }
-}
-
-// No mark in the way's skills is now worth less than `level`, unless it's known to have come
-// before that lesson. Nor is the lesson too old for it.
-spec fn still_stands(
-  lessons: [Lesson],
-  lesson: Lesson,
-  way: Way,
-  weighing: Weighing,
-  level: Int,
-) -> Bool {
-  level <= weighing.worth(weighing.top(), lesson.date) and every later in lessons {
-    every mark in later.marks {
-      if not precedes(later, lesson) and way.skills.has(mark.skill) {
-        level <= weighing.worth(mark.grade.level, later.date)
-      }
-    }
-  }
-}
-
-pub spec fn justifies(
-  lessons: [Lesson],
-  lesson: Lesson,
-  way: Way,
-  weighing: Weighing,
-  level: Int,
-) -> Bool {
-  shows_together(lesson, way) and still_stands(lessons, lesson, way, weighing, level)
-}
-
-spec fn moment(lesson: Lesson) -> (Int, Int) { (lesson.date.day_number(), lesson.turn) }
-
-// Rule 12. How many lessons would each justify the top grade by this way, if those on a day with
-// no order are taken for one.
-pub spec fn tally(lessons: [Lesson], way: Way, weighing: Weighing) -> Int {
-  opaque
-
-  claim 0
-    <= result
-    <= lessons.count(lesson => justifies(lessons, lesson, way, weighing, weighing.top()))
-  claim (result > 0)
-    == any lesson in lessons { justifies(lessons, lesson, way, weighing, weighing.top()) }
-
-  good = lessons.filter(lesson => justifies(lessons, lesson, way, weighing, weighing.top()))
-  SpecSet.of(good.map(lesson => moment(lesson))).size()
-}
 
 // Rule 12. The level is within the way's limit. If it takes several lessons, that many count.
 pub spec fn permits(lessons: [Lesson], way: Way, weighing: Weighing, level: Int) -> Bool {
@@ -252,13 +191,6 @@ pub proof fn quota_costs_only_the_top_step(lessons: [Lesson], skill: NewSkill, w
   claim with_quota == without or (without == weighing.top() and with_quota == without - 1)
 }
 
-// Rule 12. Each of these lessons is known to have followed those ahead of it.
-spec fn are_in_known_order(positions: [Size], lessons: [Lesson]) -> Bool {
-  (every at in positions { at < lessons.size }) and every place, at in positions {
-    every ahead in positions[..place] { precedes(lessons[ahead], lessons[at]) }
-  }
-}
-
 // Rule 12. These are as many of the lessons as the level takes. Each justifies it, and is known to
 // have followed those ahead of it. Any other that justifies it is earlier than them all, or shares
 // a day that has no order with one.
@@ -382,178 +314,4 @@ fn capped_support(lessons: [Lesson], way: Way, weighing: Weighing) -> Support? {
 
   Support { lesson, level } = try uncapped_support(lessons, way, weighing)
   Support { lesson, level: held_to_quota(lessons, way, weighing, way.held_to_limit(level)) }
-}
-
-// Takes a way down from the top grade if too few lessons count toward that.
-pub fn held_to_quota(lessons: [Lesson], way: Way, weighing: Weighing, level: Level) -> Level {
-  claim result
-    == if weighing.takes(level) > max(tally(lessons, way, weighing), 1) { level - 1 } else { level }
-
-  wanted = weighing.lessons_for(level)
-  if wanted > 1 and counted_toward_top(lessons, way, weighing).size < wanted {
-    level - 1
-  } else {
-    level
-  }
-}
-
-// Returns the positions of the lessons that count toward the top grade by this way, earliest first.
-// Those are the candidates, with just one from each day that has no order.
-pub fn counted_toward_top(lessons: [Lesson], way: Way, weighing: Weighing) -> List<Size> {
-  claim result.size == tally(lessons, way, weighing)
-  claim are_in_known_order(result, lessons)
-  claim every at in result {
-    justifies(lessons, lessons[at], way, weighing, weighing.top())
-  }
-
-  claim every lesson in lessons {
-    if justifies(lessons, lesson, way, weighing, weighing.top()) {
-      any at in result { coincide(lesson, lessons[at]) }
-    }
-  }
-
-  found = last_of_each_moment(lessons, candidates_for_top(lessons, way, weighing))
-  proof one_for_each_moment(found, lessons, way, weighing)
-  found
-}
-
-// A lesson's position, with its `when`.
-data Timed { at: Size, when: (Int, Size) }
-
-// Lessons whose order isn't known may be one that was typed twice. So this keeps just one of those,
-// and sorts what's left. It keeps the last by spelling, but only because `put_in_order` listed them
-// that way, `positions` follows that list, and the sort here leaves ties as they are.
-fn last_of_each_moment(lessons: [Lesson], positions: [Size]) -> List<Size> {
-  proved require every at in positions { at < lessons.size }
-  claim every at in result { positions.has(at) }
-  claim are_in_known_order(result, lessons)
-  claim every at in positions {
-    any kept in result { coincide(lessons[at], lessons[kept]) }
-  }
-
-  var timed = List<Timed>()
-  for at in positions { timed.push(Timed { at, when: lessons[at].when() }) }
-  timed.sort_by(item => item.when)
-
-  prove every item in timed {
-    positions.has(item.at) and item.when == lessons[item.at].when()
-  }
-
-  var found = List<Size>()
-  for done, item in timed {
-    invariant every kept in found {
-      any seen in timed[..done] { seen.at == kept }
-    }
-
-    invariant are_in_known_order(found, lessons)
-    invariant every seen in timed[..done] {
-      any kept in found { coincide(lessons[seen.at], lessons[kept]) }
-    }
-
-    if found.last() is some(last) and lessons[last].when() == item.when {
-      found[found.size - 1] = item.at
-    } else {
-      found.push(item.at)
-    }
-  }
-
-  found
-}
-
-// Returns the positions of the lessons that would each justify the top grade by this way, even if
-// they share a day with no order. None does unless it's known to have come after every mark that's
-// now worth less.
-fn candidates_for_top(lessons: [Lesson], way: Way, weighing: Weighing) -> List<Size> {
-  claim every at in result { at < lessons.size }
-  claim every at, lesson in lessons {
-    result.has(at) == justifies(lessons, lesson, way, weighing, weighing.top())
-  }
-
-  lower = marks_in(lessons, way.skills)
-    .filter(dated => weighing.worth(dated.mark.grade.level, dated.lesson.date) < weighing.top())
-  last_lower = lower.max_by(dated => dated.lesson.when())
-
-  prove every lesson in lessons {
-    justifies(lessons, lesson, way, weighing, weighing.top())
-      == (shows_together(lesson, way)
-        and weighing.worth(weighing.top(), lesson.date) == weighing.top()
-        and not (last_lower is some(low) and not precedes(low.lesson, lesson)))
-  }
-
-  var found = List<Size>()
-  for at, lesson in lessons {
-    invariant every place in found { place < at }
-    invariant every place in 0..at {
-      found.has(place) == justifies(lessons, lessons[place], way, weighing, weighing.top())
-    }
-
-    if last_lower is some(low) and not low.lesson.is_before(lesson) { continue }
-    if way.is_met_by(lesson) and weighing.worth(weighing.top(), lesson.date) == weighing.top() {
-      found.push(at)
-    }
-  }
-
-  found
-}
-
-// Returns the lesson that best supports a way, before any limit or quota, or none if no lesson
-// meets it.
-//
-// That's the latest one which meets it: any setback that follows it also follows the earlier ones,
-// and they're no newer.
-pub fn uncapped_support(lessons: [Lesson], way: Way, weighing: Weighing) -> Support? {
-  claim (result is none) == every lesson in lessons { not shows_together(lesson, way) }
-  claim if result is some(found) {
-    found.lesson < lessons.size
-      and is_last_to_meet(lessons, lessons[found.lesson], way)
-      and justifies(lessons, lessons[found.lesson], way, weighing, found.level)
-  }
-
-  // No lesson supports a higher level.
-  claim if result is some(found) {
-    every lesson in lessons {
-      not justifies(lessons, lesson, way, weighing, found.level + 1)
-    }
-  }
-
-  lesson = try latest_meeting(lessons, way)
-  Support { lesson, level: standing_level(lessons, lessons[lesson], way, weighing) }
-}
-
-// Of several whose order isn't known, this returns the last in the list, which `put_in_order` has
-// made the last by spelling.
-fn latest_meeting(lessons: [Lesson], way: Way) -> Size? {
-  claim if result is some(found) { found < lessons.size and shows_together(lessons[found], way) }
-
-  claim every lesson in lessons {
-    if shows_together(lesson, way) {
-      result is some(found) and not precedes(lessons[found], lesson)
-    }
-  }
-
-  var latest: Size? = none
-  for at, lesson in lessons {
-    if latest is some(found) and lesson.is_before(lessons[found]) { continue }
-    if way.is_met_by(lesson) { latest = at }
-  }
-
-  latest
-}
-
-// If the lesson's day has no order, all of that day's marks count.
-fn standing_level(lessons: [Lesson], lesson: Lesson, way: Way, weighing: Weighing) -> Level {
-  claim still_stands(lessons, lesson, way, weighing, result)
-  claim not still_stands(lessons, lesson, way, weighing, result + 1)
-
-  var level = weighing.worth(weighing.top(), lesson.date)
-  for later in lessons {
-    if later.is_before(lesson) { continue }
-    for mark in later.marks {
-      if way.skills.has(mark.skill) {
-        level = min(level, weighing.worth(mark.grade.level, later.date))
-      }
-    }
-  }
-
-  level
 }

@@ -1,7 +1,7 @@
 // A small school that several modules' tests share.
 import time { Date }
 import ./history { Lesson, Level, Mark, OldGrade }
-import ./syllabus { LessonCount, Quota, Weighing }
+import ./syllabus { LessonCount, Quota, Way, Weighing }
 
 pub const today = Date { year: 2027, month: 1, day: 7 }
 
@@ -43,6 +43,10 @@ pub const weighing = Weighing {
 pub fn taking(lessons: LessonCount) -> Weighing {
   Weighing { ..weighing, quota: Quota { lessons, digits: "{lessons}" } }
 }
+
+pub const junctions = Way { skills: ["junctions"], conditions: [] }
+pub const mirrors_alone = Way { skills: ["mirrors"], conditions: [] }
+pub const night_junctions = Way { skills: ["junctions"], conditions: ["dark"] }
 
 // The lesson is named after its age, and each old grade after its level.
 pub fn lesson(days_ago: Int, marks: [(Str, Level)], conditions: [Text] = []) -> Lesson {

@@ -2,9 +2,10 @@
 import json { Json }
 import time { Date }
 import ./caveats { caveats, caveats_stay_covered, has_every_caveat, is_true_caveat }
-import ./credit { Basis, Credit, covers_each_need, credit, earns, has_due_lessons, shows_together }
+import ./credit { Basis, Credit, covers_each_need, credit, earns, has_due_lessons }
 import ./history { Learner, Lesson, turns_follow_numbers, was_marked }
 import ./reassess { Reason, falls_short, is_true_shortfall }
+import ./support { shows_together }
 import ./syllabus { NewSkill, Syllabus, Way, Weighing }
 import ./unused { Achievement, is_best_mark }
 

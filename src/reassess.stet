@@ -1,10 +1,9 @@
 // Explains why a skill has no credit, or less than the learner once showed.
 import time { Date }
-import ./credit {
-  Support, counted_toward_top, earns, held_to_quota, is_last_to_meet, justifies, reaches,
-  shows_together, uncapped_support, permits, tally,
-}
+import ./credit { earns, permits, reaches }
 import ./history { DatedMark, Lesson, Level, Mark, cite, marks_in, precedes }
+import ./quota { counted_toward_top, held_to_quota, tally }
+import ./support { Support, is_last_to_meet, justifies, shows_together, uncapped_support }
 import ./syllabus { Need, NewSkill, Way, Weighing }
 
 pub type Kind =

@@ -1,5 +1,5 @@
 // Why as many lessons count as the tally says.
-part of credit
+part of quota
 
 proof fn one_for_each_moment(found: [Size], lessons: [Lesson], way: Way, weighing: Weighing) {
   require are_in_known_order(found, lessons)
