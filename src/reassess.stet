@@ -1,6 +1,7 @@
 // Explains why a skill has no credit, or less than the learner once showed.
 import time { Date }
-import ./credit { earns, permits, reaches }
+import ./choice { permits, reaches }
+import ./credit { earns }
 import ./history { DatedMark, Lesson, Level, Mark, cite, marks_in, precedes }
 import ./quota { counted_toward_top, held_to_quota, tally }
 import ./support { Support, is_last_to_meet, justifies, shows_together, uncapped_support }
