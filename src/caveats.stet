@@ -1,7 +1,7 @@
 // Finds the reasons to reassess a credited skill that don't change its grade.
 import ./credit { Basis, Credit, credit, has_due_lessons }
-import ./history { DatedMark, Lesson, Level, Mark, cite, marks_in, precedes, was_marked }
-import ./reassess { Reason, mark_wording, way_wording }
+import ./history { DatedMark, Lesson, Level, Mark, marks_in, precedes, was_marked }
+import ./reason { Reason, cite_mark, mark_wording, way_wording }
 import ./syllabus { NewSkill, Way, Weighing }
 
 part proofs/caveats
@@ -223,7 +223,7 @@ fn other_way(skill: Text, lessons: [Lesson], basis: Basis, level: Level) -> Reas
   DatedMark { mark, lesson } = try latest_mark(lessons, skill)
   if mark.grade.level >= level or lesson.is_before(basis.lessons[0]) { return none }
 
-  marked = "{mark.grade.name} in {cite(lesson.label, lesson.date)}"
+  marked = cite_mark(mark, lesson)
   detail = "{skill} was marked {marked}, but the grade rests on {used.spelled_out()}"
   Reason { kind: :other_way, detail }
 }

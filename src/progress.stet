@@ -4,7 +4,8 @@ import time { Date }
 import ./caveats { caveats, caveats_stay_covered, has_every_caveat, is_true_caveat }
 import ./credit { Basis, Credit, covers_each_need, credit, earns, has_due_lessons }
 import ./history { Learner, Lesson, turns_follow_numbers, was_marked }
-import ./reassess { Reason, falls_short, is_true_shortfall }
+import ./reason { Reason }
+import ./shortfalls { falls_short, is_true_shortfall, shortfalls }
 import ./support { shows_together }
 import ./syllabus { NewSkill, Syllabus, Way, Weighing }
 import ./unused { Achievement, is_best_mark }
@@ -192,17 +193,17 @@ fn doubts(
   claim result.is_empty() == not is_in_doubt(lessons, skill, weighing)
   claim explains(result, lessons, skill, weighing)
 
-  shortfalls = reassess.reasons(lessons, skill, weighing)
-  given = decision else return shortfalls
+  short = shortfalls(lessons, skill, weighing)
+  given = decision else return short
   found = caveats(lessons, given, weighing)
-  spec all = shortfalls + found
+  spec all = short + found
   proof caveats_stay_covered(found, all, lessons, given, weighing)
   prove every reason in found { not is_true_shortfall(reason, lessons, skill, weighing) }
 
   prove (any reason in all { is_true_shortfall(reason, lessons, skill, weighing) })
-    == not shortfalls.is_empty()
+    == not short.is_empty()
 
-  shortfalls + found
+  short + found
 }
 
 fn skills_in_evidence(credited: [Credited]) -> List<Text> {

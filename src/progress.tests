@@ -3,7 +3,7 @@
 import ./cards { Sheet }
 import ./equivalences
 import ./fixtures { headings, rules, today }
-import ./reassess { Kind }
+import ./reason { Kind }
 import ./report
 
 type Who = ann | bo

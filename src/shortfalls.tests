@@ -11,7 +11,7 @@ const night_junctions = NewSkill {
 // Adds a fresh mark in mirrors to the lessons.
 fn explain(lessons: [Lesson], mirrors: Level = 3) -> List<Text> {
   all = lessons + [lesson(0, [("mirrors", mirrors)])]
-  reasons(all, night_junctions, weighing).map(reason => "{reason.kind.name}: {reason.detail}")
+  shortfalls(all, night_junctions, weighing).map(reason => "{reason.kind.name}: {reason.detail}")
 }
 
 fn at_night(days_ago: Int, level: Level) -> Lesson {
@@ -50,7 +50,7 @@ test "an old lesson is named" {
 
 test "a setback that has gone stale gives both reasons" {
   lessons = [at_night(150, 3), at_night(120, 2), lesson(0, [("mirrors", 3)])]
-  expect reasons(lessons, night_junctions, weighing).map(reason => reason.kind)
+  expect shortfalls(lessons, night_junctions, weighing).map(reason => reason.kind)
     == [:setback, :stale]
 }
 
@@ -76,8 +76,9 @@ test "a limited way is explained only if it once showed the grade within its lim
   ]
   skill = NewSkill { name: "Turning", needs: [Need { ways }] }
   turned = lesson(300, [("reversing", 3)])
-  expect reasons([turned], skill, weighing).map(reason => reason.kind) == [:expired]
-  expect reasons([turned, at_night(101, 3)], skill, weighing).map(reason => reason.kind) == [:stale]
+  expect shortfalls([turned], skill, weighing).map(reason => reason.kind) == [:expired]
+  expect shortfalls([turned, at_night(101, 3)], skill, weighing).map(reason => reason.kind)
+    == [:stale]
 }
 
 const after_dark = NewSkill { name: "After dark", needs: [night_junctions.needs[0]] }
@@ -86,11 +87,11 @@ test "a way that's held down only by the quota says how many lessons count" {
   lessons = [at_night(9, 3), at_night(7, 2), at_night(5, 3), at_night(2, 3)]
   (size, ending) = each((1, "1 counts"), (3, "1 counts"), (4, "2 count"))
   detail = "Ready takes 3 lessons with junctions and dark, but only {ending}"
-  expect reasons(lessons[..size], after_dark, taking(3)) == [Reason { kind: :too_few, detail }]
+  expect shortfalls(lessons[..size], after_dark, taking(3)) == [Reason { kind: :too_few, detail }]
 }
 
 test "a way that's below the top anyway has the reasons that it would have without the quota" {
   lessons: List<Lesson> =
     each([at_night(101, 3)], [at_night(9, 3), at_night(5, 2)], [at_night(9, 2)])
-  expect reasons(lessons, after_dark, taking(2)) == reasons(lessons, after_dark, weighing)
+  expect shortfalls(lessons, after_dark, taking(2)) == shortfalls(lessons, after_dark, weighing)
 }

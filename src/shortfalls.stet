@@ -4,21 +4,9 @@ import ./choice { permits, reaches }
 import ./credit { earns }
 import ./history { DatedMark, Lesson, Level, Mark, cite, marks_in, precedes }
 import ./quota { counted_toward_top, held_to_quota, tally }
+import ./reason { Kind, Reason, cite_mark, mark_wording, way_wording }
 import ./support { Support, is_last_to_meet, justifies, shows_together, uncapped_support }
 import ./syllabus { Need, NewSkill, Way, Weighing }
-
-pub type Kind =
-  | never_assessed
-  | never_together
-  | too_low
-  | setback
-  | stale
-  | expired
-  | too_few
-  | limit
-  | other_way
-
-pub data Reason { kind: Kind, detail: Text }
 
 // On its day, this lesson met the way with no mark below `level`.
 spec fn showed(lesson: Lesson, way: Way, level: Int) -> Bool {
@@ -42,12 +30,7 @@ pub spec fn falls_short(lessons: [Lesson], skill: NewSkill, weighing: Weighing) 
 }
 
 // The wordings are written out again here, so that a slip in the code's can't change these.
-pub spec fn mark_wording(mark: Mark, lesson: Lesson) -> [u8] {
-  "{mark.grade.name} in lesson {lesson.label} ({lesson.date})".bytes
-}
-
-pub spec fn way_wording(way: Way) -> [u8] { (way.skills + way.conditions).join(" and ").bytes }
-
+//
 // `detail` compares a higher mark with a lower one in the same skill. It says that the mark fell if
 // the lower one is known to have come after, and that the order isn't known if it isn't.
 spec fn compares(detail: [u8], high: Mark, first: Lesson, low: Mark, second: Lesson) -> Bool {
@@ -181,7 +164,7 @@ pub spec fn is_true_shortfall(
 }
 
 // Returns nothing if the skill is credited at the best grade that the learner ever showed.
-pub fn reasons(lessons: [Lesson], skill: NewSkill, weighing: Weighing) -> List<Reason> {
+pub fn shortfalls(lessons: [Lesson], skill: NewSkill, weighing: Weighing) -> List<Reason> {
   proved require weighing.top() >= 1
   claim result.is_empty() == not falls_short(lessons, skill, weighing)
   claim every reason in result { is_true_shortfall(reason, lessons, skill, weighing) }
@@ -400,7 +383,7 @@ fn why_marked_down(lessons: [Lesson], way: Way, low: DatedMark, top: Level) -> R
     or (result.kind is :setback and is_true_setback(result.detail, lessons, way))
 
   skill = low.mark.skill
-  lower = "{low.mark.grade.name} in {cite(low.lesson.label, low.lesson.date)}"
+  lower = cite_mark(low.mark, low.lesson)
   peak = peak_lesson(lessons, way, top) else panic("a way that has support is met by a lesson")
   if shown_level(peak, way, top) <= low.mark.grade.level {
     return Reason { kind: :too_low, detail: "{skill} was marked {lower}, which earns no grade" }
@@ -409,7 +392,7 @@ fn why_marked_down(lessons: [Lesson], way: Way, low: DatedMark, top: Level) -> R
   high = peak.marks.first_where(mark => mark.skill == skill)
     else panic("a lesson that meets a way has a mark in each of its skills")
 
-  higher = "{high.grade.name} in {cite(peak.label, peak.date)}"
+  higher = cite_mark(high, peak)
   detail = if peak.is_before(low.lesson) {
     "{skill} fell from {higher} to {lower}"
   } else {
