@@ -1,11 +1,10 @@
 // A learner's record on the new syllabus.
 import json { Json }
 import time { Date }
-import ./caveats { caveats, caveats_stay_covered, has_every_caveat, is_true_caveat }
 import ./credit { Basis, Credit, covers_each_need, credit, earns, has_due_lessons }
 import ./history { Learner, Lesson, turns_follow_numbers, was_marked }
 import ./reason { Reason }
-import ./shortfalls { falls_short, is_true_shortfall, shortfalls }
+import ./reassess { explains, is_in_doubt, reasons_to_reassess }
 import ./support { shows_together }
 import ./syllabus { NewSkill, Syllabus, Way, Weighing }
 import ./unused { Achievement, is_best_mark }
@@ -51,36 +50,6 @@ spec fn has_due_credits(
   due = skills.filter(skill => skill.needs.size > 0 and earns(lessons, skill, weighing, 1))
   credited.size == due.size
     and every at, skill in due { is_true_credit(credited[at], lessons, skill, weighing) }
-}
-
-// Each reason is true, of a way or of the credit, and none of the credit's caveats is missing.
-spec fn explains(
-  reasons: [Reason],
-  lessons: [Lesson],
-  skill: NewSkill,
-  weighing: Weighing,
-) -> Bool {
-  opaque
-  decision = credit(lessons, skill, weighing)
-  (every reason in reasons {
-    is_true_shortfall(reason, lessons, skill, weighing)
-      or (decision is some(given) and is_true_caveat(reason, lessons, given, weighing))
-  })
-    and (any reason in reasons { is_true_shortfall(reason, lessons, skill, weighing) })
-      == falls_short(lessons, skill, weighing)
-    and if decision is some(given) {
-      has_every_caveat(reasons, lessons, given, weighing)
-    } else {
-      true
-    }
-}
-
-// The skill falls short, or its credit has a caveat.
-spec fn is_in_doubt(lessons: [Lesson], skill: NewSkill, weighing: Weighing) -> Bool {
-  opaque
-  falls_short(lessons, skill, weighing)
-    or (credit(lessons, skill, weighing) is some(given)
-      and not has_every_caveat([], lessons, given, weighing))
 }
 
 // Rules 6, 8 and 11. Each skill that was started and is in doubt is listed once, with true reasons.
@@ -171,7 +140,7 @@ fn progress(learner: Learner, syllabus: Syllabus, today: Date) -> Progress {
     prove (decision is not none) == (skill.needs.size > 0 and earns(lessons, skill, weighing, 1))
     if decision is some(given) { found.credited.push(record(lessons, skill, given, weighing)) }
 
-    reasons = doubts(lessons, skill, decision, weighing)
+    reasons = reasons_to_reassess(lessons, skill, decision, weighing)
     if not reasons.is_empty() {
       found.reassess.push(Reassessment { skill: skill.name, reasons })
     }
@@ -179,31 +148,6 @@ fn progress(learner: Learner, syllabus: Syllabus, today: Date) -> Progress {
 
   found.unused = unused.achievements(lessons, syllabus, skills_in_evidence(found.credited))
   found
-}
-
-// Returns all of the reasons to reassess a skill.
-fn doubts(
-  lessons: [Lesson],
-  skill: NewSkill,
-  decision: Credit?,
-  weighing: Weighing,
-) -> List<Reason> {
-  proved require weighing.top() >= 1
-  proved require decision == credit(lessons, skill, weighing)
-  claim result.is_empty() == not is_in_doubt(lessons, skill, weighing)
-  claim explains(result, lessons, skill, weighing)
-
-  short = shortfalls(lessons, skill, weighing)
-  given = decision else return short
-  found = caveats(lessons, given, weighing)
-  spec all = short + found
-  proof caveats_stay_covered(found, all, lessons, given, weighing)
-  prove every reason in found { not is_true_shortfall(reason, lessons, skill, weighing) }
-
-  prove (any reason in all { is_true_shortfall(reason, lessons, skill, weighing) })
-    == not short.is_empty()
-
-  short + found
 }
 
 fn skills_in_evidence(credited: [Credited]) -> List<Text> {
