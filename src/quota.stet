@@ -29,17 +29,21 @@ spec fn are_in_known_order(positions: [Size], lessons: [Lesson]) -> Bool {
   }
 }
 
+// Whether enough lessons count for a way to keep this level. Only the top grade can ask for more
+// than the one lesson that supports the way.
+pub fn meets_quota(lessons: [Lesson], way: Way, weighing: Weighing, level: Level) -> Bool {
+  claim result == (weighing.takes(level) <= max(tally(lessons, way, weighing), 1))
+
+  wanted = weighing.lessons_for(level)
+  wanted == 1 or counted_toward_top(lessons, way, weighing).size >= wanted
+}
+
 // Takes a way down from the top grade if too few lessons count toward that.
 pub fn held_to_quota(lessons: [Lesson], way: Way, weighing: Weighing, level: Level) -> Level {
   claim result
     == if weighing.takes(level) > max(tally(lessons, way, weighing), 1) { level - 1 } else { level }
 
-  wanted = weighing.lessons_for(level)
-  if wanted > 1 and counted_toward_top(lessons, way, weighing).size < wanted {
-    level - 1
-  } else {
-    level
-  }
+  if meets_quota(lessons, way, weighing, level) { level } else { level - 1 }
 }
 
 // Returns the positions of the lessons that count toward the top grade by this way, earliest first.

@@ -3,7 +3,7 @@ import time { Date }
 import ./choice { permits, reaches }
 import ./credit { earns }
 import ./history { DatedMark, Lesson, Level, Mark, cite, marks_in, precedes }
-import ./quota { counted_toward_top, held_to_quota, tally }
+import ./quota { counted_toward_top, meets_quota, tally }
 import ./reason { Kind, Reason, cite_mark, mark_wording, way_wording }
 import ./support { Support, is_last_to_meet, justifies, shows_together, uncapped_support }
 import ./syllabus { Need, NewSkill, Way, Weighing }
@@ -238,7 +238,8 @@ fn why_short(
       none => found.push(why_unmet(lessons, way))
       some(best) if best.level < target =>
         found.append(why_lower(lessons, way, best, target, weighing))
-      some(_) if held_to_quota(lessons, way, weighing, target) == target => return []
+      // The marks are worth the target, and the limit allows it, which leaves just the quota.
+      some(_) if meets_quota(lessons, way, weighing, target) => return []
       some(_) => found.push(why_too_few(lessons, way, weighing))
     }
   }
