@@ -1,6 +1,7 @@
 import ./equivalences
 import ./fixtures { headings, rare_breaks, rules, several_lines, today }
 import ./history { OldGrade }
+import ./layout { Layout, Shift }
 
 fn read(texts: [Text]) -> List<Learner> {
   sheets = List.filled_by(texts.size, at => Sheet { name: "sheet {at + 1}", text: texts[at] })
@@ -140,20 +141,13 @@ test "joined rows are refused even if one's date is a ditto mark or is mistyped"
   expect mistakes_in([sheet]) == ["sheet 1, 3: {several_lines}"]
 }
 
-// A sheet that has every kind of column, in one of the orders that turning them round gives.
-type Shift = Int where 0 <= it < 7
-type SeparatorAt = Int where 0 <= it < 4
-data Layout { first_column: Shift, separator_at: SeparatorAt }
-
+// Every kind of column.
 const all_headings: List<Text> = [
   "learner", "lesson", "date", "conditions", "instructor", "junctions", "notes",
 ]
 
-fn Layout.separator(self) -> Str { [",", ";", "|", "\t"][@separator_at] }
-
-fn Layout.sheet(self, rows: [List<Text>]) -> Text {
-  lines = ([all_headings] + rows).map(cells => cells[@first_column..] + cells[..@first_column])
-  lines.map(cells => "{cells.join(@separator())}\n").join("")
+fn laid_out(layout: Layout, rows: [List<Text>]) -> Text {
+  ([all_headings] + rows).map(cells => layout.line(cells)).join("")
 }
 
 // No two of these lessons have the same date or mark.
@@ -191,8 +185,8 @@ test "stray quotes never lose a lesson, or mix two" (
     }
   }
 
-  found = read([layout.sheet(rows)]) catch Mistakes(_) { return }
-  expect found == read([layout.sheet(four_rows())])
+  found = read([laid_out(layout, rows)]) catch Mistakes(_) { return }
+  expect found == read([laid_out(layout, four_rows())])
 }
 
 // Something that's done to one cell. After `last`, the rest of its row is left off.
@@ -205,10 +199,10 @@ test "cards that are accepted have the lessons that their lines have one by one"
   ditto_column: Shift,
   drawn: [(Bool, Quirky?); 4],
 ) {
-  var sheet = layout.sheet([])
+  var sheet = laid_out(layout, [])
   for at, row in four_rows() {
     (has_ditto, quirky) = drawn[at]
-    var cells = row[layout.first_column..] + row[..layout.first_column]
+    var cells = layout.turned(row)
     if has_ditto { cells[ditto_column] = "\"" }
     if quirky is some(Quirky { column, quirk }) {
       match quirk {
@@ -219,15 +213,15 @@ test "cards that are accepted have the lessons that their lines have one by one"
       }
     }
 
-    sheet.add("{cells.join(layout.separator())}\n")
+    sheet.add("{cells.join(layout.separator.text)}\n")
   }
 
   found = read([sheet]) catch Mistakes(_) { return }
 
   // Two lines of nothing but a quote make a blank row, which is skipped.
   filled = sheet.lines()[1..]
-    .filter(line => not line.replace("\"", "").replace(layout.separator(), "").is_empty())
-  one_by_one = filled.map(line => "{layout.sheet([])}{line}")
+    .filter(line => not line.replace("\"", "").replace(layout.separator.text, "").is_empty())
+  one_by_one = filled.map(line => "{laid_out(layout, [])}{line}")
   expect mistakes_in(one_by_one).is_empty()
   expect found == read(one_by_one)
 }
@@ -245,19 +239,19 @@ test "a note that's quoted changes nothing, unless it has several lines" (
 ) {
   pieces = scraps.map(scrap => match scrap {
     :word => "Calm"
-    :separator => layout.separator()
+    :separator => layout.separator.text
     :line_break => "\n"
     :quote => "\"\""
   })
 
-  note = "\"Test booked{layout.separator()}2027-02-01\n{pieces.join("")}\n2027-02-01\""
+  note = "\"Test booked{layout.separator.text}2027-02-01\n{pieces.join("")}\n2027-02-01\""
 
   var rows = four_rows()
   rows[1][6] = note
-  expect mistakes_in([layout.sheet(rows)]) == ["sheet 1, 3: {several_lines}"]
+  expect mistakes_in([laid_out(layout, rows)]) == ["sheet 1, 3: {several_lines}"]
 
   rows[1][6] = note.replace("\n", " ")
-  expect read([layout.sheet(rows)]) == read([layout.sheet(four_rows())])
+  expect read([laid_out(layout, rows)]) == read([laid_out(layout, four_rows())])
 }
 
 test "any line break in any cell is its row's one mistake, and later rows are checked" (
@@ -270,7 +264,7 @@ test "any line break in any cell is its row's one mistake, and later rows are ch
   cell = rows[1][column]
   rows[1][column] = each("\"{line_break}{cell}\"", "\"{cell}{line_break}\"")
   rows[3][3] = "fog"
-  expect mistakes_in([layout.sheet(rows)])
+  expect mistakes_in([laid_out(layout, rows)])
     == ["sheet 1, 3: {several_lines}", "sheet 1, 5: 'fog' isn't one of the conditions"]
 }
 
@@ -281,7 +275,7 @@ test "a line break in a heading ends the reading of just that sheet" (
   heading = all_headings[column]
   broken = each("\"{heading}\n\"", "\"{heading[..2]}\n{heading[2..]}\"")
   row = "Bo,1,2026-12-01,fog,,,"
-  sheet = layout.sheet(four_rows()).replace(heading, broken) + row
+  sheet = laid_out(layout, four_rows()).replace(heading, broken) + row
   expect mistakes_in([sheet, headings + row])
     == ["sheet 1, 1: {several_lines}", "sheet 2, 2: 'fog' isn't one of the conditions"]
 }
@@ -335,7 +329,7 @@ test "an invisible character in any cell changes no lesson" (layout: Layout, col
   invisible = each("\u{ad}", "\u{200b}", "\u{200d}", "\u{200e}", "\u{feff}")
   var rows = four_rows()
   rows[1][column].add(invisible)
-  expect read([layout.sheet(rows)]) == read([layout.sheet(four_rows())])
+  expect read([laid_out(layout, rows)]) == read([laid_out(layout, four_rows())])
 }
 
 test "a spreadsheet can have an empty row above its headings" {
@@ -345,11 +339,11 @@ test "a spreadsheet can have an empty row above its headings" {
 
 test "blank rows change nothing, wherever they are" (layout: Layout, widths: [Shift?; 6]) {
   blank_cell = each("", " ", "\u{200b}", "\"\n\"")
-  plain = layout.sheet(four_rows())
+  plain = laid_out(layout, four_rows())
   var sheet = ""
   for at, width in widths {
     if width is some(more) {
-      sheet.add("{(blank_cell + layout.separator()).repeat(more)}\n")
+      sheet.add("{(blank_cell + layout.separator.text).repeat(more)}\n")
     }
 
     if plain.lines().get(at) is some(line) { sheet.add("{line}\n") }

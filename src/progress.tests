@@ -3,6 +3,7 @@
 import ./cards { Sheet }
 import ./equivalences
 import ./fixtures { headings, rules, today }
+import ./layout { Layout }
 import ./reason { Kind }
 import ./report
 
@@ -656,23 +657,17 @@ test "the order of the rows doesn't matter" (drawn: List<Drawn>, skills: [Equiva
     == run(rules_file, headings + lines.reversed().join(""))
 }
 
-table Separator | text: Str {
-  comma         | ","
-  semicolon     | ";"
-  tab           | "\t"
-  bar           | "|"
-}
+// How one instructor types up their cards.
+data Typing { layout: Layout, has_capitals: Bool, has_gaps: Bool }
 
-// How one instructor types up their cards. `first_column` rotates the columns, and only 5 changes
-// the order of the old skills.
-data Typing { separator: Separator, first_column: ZeroToFive, has_capitals: Bool, has_gaps: Bool }
+// The old skills' columns begin at 4, so a sheet that's turned any further has them in another
+// order.
+fn Typing.keeps_order_of_skills(self) -> Bool { @layout.first_column <= 4 }
 
 fn Typing.line(self, plain: Str) -> Text {
   cells = plain.trim_end().split(',').map(cell => "{cell}")
-  rotated = cells[@first_column..] + cells[..@first_column]
-  typed = rotated.map(cell => if @has_gaps { " {cell}  " } else { cell })
-  quoted = typed.map(cell => if cell.contains(";") { "\"{cell}\"" } else { cell })
-  quoted.join(@separator.text) + "\n"
+  typed = cells.map(cell => if @has_gaps { " {cell}  " } else { cell })
+  @layout.line(typed.map(cell => if cell.contains(";") { "\"{cell}\"" } else { cell }))
 }
 
 // Deals the lines out to two files in turn, so line `at` is in row `at / 2 + 2` of file `at % 2`.
@@ -704,7 +699,7 @@ test "how the cards are typed up and divided doesn't matter" (
   var records = carry_over(cards.parse(typed_up(lines, typings), read, today), read, today)
   for edit found in records.learners { found.learner = found.learner.lower_ascii() }
   plain = run(rules_file, headings + lines.join(""))
-  if typings.all(typing => typing.first_column <= 4) { expect records == plain }
+  if typings.all(typing => typing.keeps_order_of_skills()) { expect records == plain }
   expect apart_from_column_order(records) == apart_from_column_order(plain)
 }
 
