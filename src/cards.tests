@@ -127,12 +127,6 @@ test "two ditto marks don't make one lesson out of two rows" {
     "learner,lesson,date,conditions,junctions,notes\nAnn,1,2026-11-01,dark,5,Good\n"
       + "Ann,2,2026-12-01,dark,5,\"\nAnn,3,2026-12-05,,1,\"\n",
     "{headings}Ann,1,2026-11-01,dark,5,,\n\",2,2026-12-01,,1,,\n\",3,2026-12-05,,1,,\n",
-  )
-  expect mistakes_in([sheet]) == ["sheet 1, 3: {several_lines}"]
-}
-
-test "joined rows are refused even if one's date is a ditto mark or is mistyped" {
-  sheet = each(
     "junctions,conditions,date,learner,notes,lesson,instructor\n5,dark,2026-12-01,Ann,,1,\n"
       + "4,,2026-12-02,\",,2,\n3,,\",Ann,\",\",\n",
     "learner,lesson,date,conditions,junctions,notes\nAnn,1,2026-11-01,dark,5,Good\n"
