@@ -222,6 +222,10 @@ fn run(rules_file: Str, cards_file: Str) -> Records {
   carry_over(cards.parse([Sheet { name: "cards", text: cards_file }], read, today), read, today)
 }
 
+fn records_of(rows: [Row], school: School, skills: [Equivalence]) -> Records {
+  run(rules_text(school, skills), headings + card_lines(rows).join(""))
+}
+
 fn Row.level(self, skill: Skill) -> Int? { @grades[Int(skill)]?.level }
 
 // Whether the cards show that this lesson came first. `own` has all of the learner's lessons.
@@ -551,7 +555,7 @@ fn expect_as_modeled(found: Progress, rows: [Row], school: School, skills: [Equi
 fn expect_all_as_modeled(drawn: [Drawn], school: School, skills: [Equivalence]) {
   rows = labeled(drawn, school)
   for tried in [skills.map(skill => skill.plain()), copy skills] {
-    records = run(rules_text(school, tried), headings + card_lines(rows).join(""))
+    records = records_of(rows, school, tried)
     expect records.learners.map(found => found.learner)
       == Who.all.filter(who => rows.any(row => row.who == who)).map(who => "{who.name}")
     for found in records.learners { expect_as_modeled(found, rows, school, tried) }
@@ -615,11 +619,10 @@ test "the setting only takes the top grade down one step, and that skill is reas
 ) {
   school = drawn_school?.school() else usual_school
   rows = labeled(strong.map(item => item.lesson(school)), school)
-  sheet = headings + card_lines(rows).join("")
-  before = run(rules_text(school, skills), sheet)
-  expect run(rules_text(School { ..school, top_takes: 1 }, skills), sheet) == before
+  before = records_of(rows, school, skills)
+  expect records_of(rows, School { ..school, top_takes: 1 }, skills) == before
 
-  after = run(rules_text(School { ..school, top_takes: lessons }, skills), sheet).learners[0]
+  after = records_of(rows, School { ..school, top_takes: lessons }, skills).learners[0]
   for name in ["S0", "S1", "S2"] {
     (was, now) = (level_of(before.learners[0], name, school), level_of(after, name, school))
     if now == was { continue }
@@ -642,19 +645,16 @@ test "typing lessons again under other names never raises a grade" (
     if strong[at].1 { again.push(Row { ..row, label: prefix + row.label }) }
   }
 
-  rules_file = rules_text(school, skills)
-  once = run(rules_file, headings + card_lines(rows).join("")).learners[0]
-  twice = run(rules_file, headings + card_lines(rows + again).join("")).learners[0]
+  once = records_of(rows, school, skills).learners[0]
+  twice = records_of(rows + again, school, skills).learners[0]
   for name in ["S0", "S1", "S2"] {
     expect level_of(twice, name, school) <= level_of(once, name, school)
   }
 }
 
 test "the order of the rows doesn't matter" (drawn: List<Drawn>, skills: [Equivalence; 3]) {
-  lines = card_lines(labeled(drawn, usual_school))
-  rules_file = rules_text(usual_school, skills)
-  expect run(rules_file, headings + lines.join(""))
-    == run(rules_file, headings + lines.reversed().join(""))
+  rows = labeled(drawn, usual_school)
+  expect records_of(rows, usual_school, skills) == records_of(rows.reversed(), usual_school, skills)
 }
 
 // How one instructor types up their cards.
@@ -692,13 +692,13 @@ test "how the cards are typed up and divided doesn't matter" (
   typings: [Typing; 2],
 ) {
   school = drawn_school.school()
-  lines = card_lines(labeled(drawn, school))
-  rules_file = rules_text(school, skills)
-  read = equivalences.parse(rules_file)
+  rows = labeled(drawn, school)
+  read = equivalences.parse(rules_text(school, skills))
+  sheets = typed_up(card_lines(rows), typings)
 
-  var records = carry_over(cards.parse(typed_up(lines, typings), read, today), read, today)
+  var records = carry_over(cards.parse(sheets, read, today), read, today)
   for edit found in records.learners { found.learner = found.learner.lower_ascii() }
-  plain = run(rules_file, headings + lines.join(""))
+  plain = records_of(rows, school, skills)
   if typings.all(typing => typing.keeps_order_of_skills()) { expect records == plain }
   expect apart_from_column_order(records) == apart_from_column_order(plain)
 }
