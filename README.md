@@ -1,16 +1,93 @@
 # Learner Progress, New Syllabus
 
-Carries driving lesson assessments from paper cards onto a differently divided syllabus. For each
-learner it writes the new skills that are credited, with the lessons that justify them, the skills
-to reassess and why, and the old achievements that count toward nothing.
+This command is for a driving school that's moving from paper cards to a lesson app with different
+skills and grades. It reads the marks on the cards, and works out which of the new skills each
+learner has already earned. It also says which skills to reassess and why, and which old
+achievements count toward nothing.
 
-    stet build
-    tmp/main example/equivalences.txt example/cards.csv --as-of 2027-01-07
+## A small example
+The command reads two kinds of file. The first has the *equivalences*, in which the instructors say
+what each new skill asks of the cards. This is example/small/equivalences.txt:
+
+```
+new grades: Learning, Practising, Test ready
+old grade: 1 = nothing
+old grade: 2 = Learning
+old grade: 3 = Practising
+old grade: 4 = Practising
+old grade: 5 = Test ready
+old skills: junctions, mirrors, bay park, parallel park
+conditions: after dark, rain
+stale after: 180 days
+expired after: 540 days
+
+new skill: Night junctions
+  one lesson with: junctions, after dark
+
+new skill: Reversing
+  one lesson with: bay park
+  or one lesson with: parallel park
+  one lesson with: mirrors
+```
+
+Each `one lesson with` line is a **need**, and a new skill is credited only if all of its needs are
+met. A **way** is a set of old skills and conditions that meets a need if they're all in one lesson.
+The need's own line is its first way, and each `or` line adds another. So Reversing has two needs.
+The first can be met in two ways, by a bay park or a parallel park, and the second only by mirrors.
+
+The other file has the *cards*, typed up with a row for each lesson. This is
+example/small/cards.csv:
+
+```
+learner,lesson,date,conditions,junctions,mirrors,bay park,parallel park
+Ann,1,2026-11-02,after dark,5,4,,
+Ann,2,2026-11-09,,2,,3,
+Ann,3,2026-11-16,,,,,5
+```
+
+In the project's folder, build the command with `stet build`, and then run it:
+
+```
+tmp/main example/small/equivalences.txt example/small/cards.csv --as-of 2027-01-07
+```
+
+It prints this report:
+
+```
+Progress on the new syllabus, as of 2027-01-07
+
+Ann
+  Credited
+    Night junctions: Learning
+      lesson 1 (2026-11-02): junctions marked 5, after dark
+    Reversing: Practising
+      lesson 3 (2026-11-16): parallel park marked 5
+      lesson 1 (2026-11-02): mirrors marked 4
+  To reassess
+    Night junctions
+      junctions fell from 5 in lesson 1 (2026-11-02) to 2 in lesson 2 (2026-11-09)
+  Counts toward nothing
+    bay park: at best 3, in lesson 2 (2026-11-09)
+      another way was used for: Reversing
+```
+
+Under each credit, the report *quotes* the lessons that support it. Ann's 5 for junctions after dark
+was followed by a 2. That *setback* holds Night junctions down to Learning, and is a reason to
+reassess it. Reversing uses her parallel park, which was better than her bay park, and gets the
+grade of its weaker need, the mirrors.
+
+There's a longer example in [example/](example/), with [its report](example/report.txt).
+
+## Running it
+Name the equivalences first, and then one or more files of cards, such as one from each instructor.
+This saves the records as JSON, for the lesson app:
+
     tmp/main example/equivalences.txt example/cards.csv --format json --out tmp/progress.json
 
-The first run prints [example/report.txt](example/report.txt). The second saves the records as plain
-JSON, for the lesson app. You can name several files of cards, such as one from each instructor.
-`--as-of` is the day from which ages are counted, and is today unless you give it.
+- `--as-of DATE` gives the day from which the lessons' ages are counted. Without it, that's today.
+- `--format json` writes JSON in place of the report.
+- `--out FILE` saves the output in place of printing it.
+- `--learners FILE` checks the cards against [a list of learners](#the-list-of-learners).
 
 `--out` refuses to replace an input, or to write any name that ends in `.csv` or `.tsv`, in any
 capitals, even if there's no such file. So a forgotten name, as in `--out *.csv`, costs no cards.
@@ -22,26 +99,26 @@ the list of learners, 2 for a wrong command line or a file that can't be read, a
 couldn't be written. A pipe that's closed early, as by `head`, ends the command quietly with 141.
 
 ## The equivalences
-This is a text file, like [example/equivalences.txt](example/equivalences.txt). Declare each name
+The equivalences are a text file, like [example/equivalences.txt](example/equivalences.txt). Declare each name
 before you use it. An `old skills` or `conditions` line below the first `new skill` is a mistake,
 since it would read like a need.
 
 | Line | Meaning |
 |-|-|
-| `new grades: Learning, Practising, Test ready` | The app's grades, lowest first. |
-| `old grade: 2 = Learning` | A grade on the cards, and the new grade or `nothing` that it's worth. Write one line for each, lowest first. |
-| `old skills: junctions, mirrors` | The skills on the cards. |
-| `conditions: after dark, rain` | The conditions that a lesson can have. |
+| `new grades: Learning, Practising, Test ready` | These are the app's grades, lowest first. |
+| `old grade: 2 = Learning` | This grade on the cards is worth that new grade, or `nothing`. Write one line for each, lowest first. |
+| `old skills: junctions, mirrors` | These are the skills on the cards. |
+| `conditions: after dark, rain` | A lesson can have these conditions. |
 | `stale after: 180 days` | An older mark is worth one new grade less. |
 | `expired after: 540 days` | An older mark is worth nothing. |
-| `top grade takes: 2 lessons` | How many lessons have to meet a way at the top grade. It's 1 without this line, which can be given once, anywhere but between a way and its limit. |
-| `new skill: Night junctions` | Begins a new skill, which is credited only if all of its needs are met. |
-| `one lesson with: junctions, after dark` | A need: old skills and conditions that must all be in **one** lesson. Needs on separate lines may be met by different lessons. |
-| `or one lesson with: roundabouts, rain` | Another way to meet the need above it, in the same skill. |
-| `worth at most: Learning` | A limit on the way just above it, even a need's only way. It has to be the next setting, and one of the new grades. |
-| `# …` | A comment. |
+| `top grade takes: 2 lessons` | This many lessons have to meet a way at the top grade. It's 1 without this line, which can be given once, anywhere but between a way and its limit. |
+| `new skill: Night junctions` | This begins a new skill, which is credited only if all of its needs are met. |
+| `one lesson with: junctions, after dark` | This is a need, with its first way. The old skills and conditions must all be in **one** lesson. Needs on separate lines may be met by different lessons. |
+| `or one lesson with: roundabouts, rain` | This is another way to meet the need above it, in the same skill. |
+| `worth at most: Learning` | This is a *limit* on the way just above it, even a need's only way. It has to be the next setting, and one of the new grades. |
+| `# …` | A line that begins with `#` is a comment. |
 
-This skill has two needs, and the first has three ways:
+Here the first need has three ways, and the last of those can earn no more than Learning:
 
     new skill: Reversing
       one lesson with: bay park
@@ -53,12 +130,26 @@ This skill has two needs, and the first has three ways:
 A skill with needs must have one whose ways all name an old skill. A skill with no needs is never
 credited, and is listed as having no evidence on the cards.
 
+**The equivalences do just as they're written,** even where you may have meant something else:
+- A way with only conditions is met by a lesson that has no marks.
+- One lesson meets a need that's written twice, so that doesn't ask for two lessons.
+- `top grade takes` does nothing if no old grade is worth the top one.
+- A `#` after a setting is part of it, so `new skill: Junctions # ask Pat` gives a skill that whole
+  name.
+
 ## The cards
-These are CSV files in UTF-8, like [example/cards.csv](example/cards.csv), with a row for each
+The cards are CSV files in UTF-8, like [example/cards.csv](example/cards.csv), with a row for each
 lesson. The columns are `learner`, `lesson` (its number or name), `date` (YYYY-MM-DD), `conditions`
 (separated by `;`), and any of the old skills, where a cell has a grade or is blank. Columns called
 `instructor` and `notes` are ignored. Learners who share a name need something to tell them apart,
 such as a pupil number.
+
+**The cards can't show that a lesson is missing.** If a row or an instructor's file is left out, any
+setback in it is lost, and the higher grade stands. Nor can they show that a file was cut short just
+before its last mark, since that cell then looks blank.
+
+Direction marks, which are invisible and can come with pasted text, don't make a second learner. But
+they stay in a name as it's shown: the report can have `�` in their place, and the JSON keeps them.
 
 Write out ditto marks, and keep notes on one line. CSV takes two `"` in a column for the quotes
 around one cell, which would swallow the rows between them. So a row with a line break in any cell
@@ -74,7 +165,8 @@ find ditto marks that join no lines: a curly one, or one that a spreadsheet save
 
 ## The list of learners
 **Without a list, a misspelled name makes a second learner,** with no complaint. If "Jo McDonald"
-has the good mark and "Jo Mc Donald" the setback, the first keeps the top grade.
+has the good mark and "Jo Mc Donald" the setback, the first keeps the top grade. Anything with a
+letter or a digit passes for a learner, even `ditto` or a spreadsheet's `#N/A`.
 
 To rule that out, give `--learners FILE`, a text file in UTF-8 with one name on each line. A name
 may have a comma, blank lines are skipped, and names match as they do on the cards. Each row for
@@ -168,10 +260,10 @@ The proofs start from the cards, the equivalences and the list of learners **onc
 lines have been read,** and end at the warnings, the records and their JSON. They take the `csv`,
 `json` and `unicode` libraries as right, and suppose that memory doesn't run out.
 
-**That the cards are a true record isn't proved.** A lesson that's typed twice, under another date or
-another number, can still count twice toward the top grade.
+**That the cards are a true record isn't proved.** A lesson that's typed twice, under another date
+or another number, can still count twice toward the top grade.
 
-Proved of the cards:
+These are proved of the cards:
 - Each row that's read reaches the learner whom it names, and no learner gets any other lesson.
 - No cell of an accepted row or heading has an LF or a CR, so no lesson takes anything from another
   line.
@@ -183,7 +275,7 @@ Proved of the cards:
 - If a mistake is found in a row, the headings or the quoting, the cards are refused and no records
   are written.
 
-Proved of each learner's record, which is made from their own lessons alone:
+These are proved of each learner's record, which is made from their own lessons alone:
 - A credit names a lesson for each need, and that one lesson has all of the skills and conditions of
   one of the need's ways. The date, marks and conditions that it quotes are that lesson's, and just
   those that the way asks for.
@@ -219,24 +311,38 @@ Proved of each learner's record, which is made from their own lessons alone:
   the last". The rest of its wording, and that of missing evidence, is only tested.
 - Working out the records never panics, and the JSON stands for exactly those records.
 
-Only tested:
-- Reading the files: that every file and row is read, what the cells and lines mean, which spellings
-  are one name, and that valid files are accepted.
-- Finding the mistakes, such as a lesson that a learner has twice under one name, the rarer kinds of
-  line break in a cell, or a condition that's declared under a skill.
-- That `--out` refuses an input, or a name like that of cards.
-- That a list of learners refuses no row for someone who's on it, and that accepted cards give the
-  same records with it as without.
-- That the warnings are printed, which lessons they name, their order and their wording.
-- That the reasons are the ones that cost the learner their grade, that each need which falls
-  short has one, which of its ways they're about, their order, and that none is given twice.
-- That a `too_few` reason repeats the number that `top grade takes` gave.
-- Which lesson or mark is named where several would do, the order of the learners, and the new
-  skills that an unused achievement is said to be wanted by.
-- The text report, the exit codes, and that what's printed or saved is the report or the JSON.
+These are only tested:
+- Every file and row is read, the cells and lines mean what this page says, the right spellings are
+  taken for one name, and valid files are accepted.
+- The mistakes are found, such as a lesson that a learner has twice under one name, the rarer kinds
+  of line break in a cell, or a condition that's declared under a skill.
+- `--out` refuses an input, or a name like that of cards.
+- A list of learners refuses no row for someone who's on it, and accepted cards give the same
+  records with it as without.
+- The warnings are printed, name the right lessons, and have the order and wording above.
+- The reasons are the ones that cost the learner their grade, and each need that falls short has
+  one. They're about the right ways, they're in order, and none is given twice.
+- A `too_few` reason repeats the number that `top grade takes` gave.
+- The right lesson or mark is named where several would do, the learners are in order, and an unused
+  achievement lists the right new skills as wanting it.
+- The text report and the exit codes are right, and what's printed or saved is the report or the
+  JSON.
 
 The tests compare every field and reason of the records with a slow model, on generated histories,
 ways, limits, scales of grades, ages and numbers of lessons for the top grade, and the warnings with
 another. They also type the same cards up in different ways, plant mistakes and stray quotes in
 them, try names with each of Unicode's capitals and invisible characters, cut the power while
 saving, and run 200,000 lessons, which take a few seconds.
+
+## Where things are
+[NOTES.md](NOTES.md) has the rules that must always hold, and the finer points that this page leaves
+out. The code is in src/:
+- main.stet is the command. It reads its files with equivalences.stet, roster.stet and cards.stet.
+- support.stet finds what a way is worth, and quota.stet counts its lessons toward the top grade.
+  choice.stet picks each need's way, and credit.stet gives the skill its grade.
+- reassess.stet gathers the reasons from shortfalls.stet and caveats.stet.
+- progress.stet puts a learner's record together, and report.stet writes it.
+
+A module's tests are beside it, and those that run the whole command are in main.tests and
+end_to_end/. The slow model is model.tests, and schools.tests generates its inputs. To check a
+change, run `stet prove --thorough` and then `stet test --thorough --scripts`.

@@ -1,7 +1,15 @@
 #!/bin/sh
-# Runs the README's example through the built program.
+# Runs the examples through the built program.
 set -e
-example=$(dirname "$0")/../example
+top=$(cd "$(dirname "$0")/.." && pwd)
+example=$top/example
+
+# The README's four fenced blocks are the small example's two files, its command and its report.
+block() { awk -v wanted="$1" '/^```/ { fences++; next } fences == 2 * wanted - 1' "$top/README.md"; }
+block 1 | diff - "$example/small/equivalences.txt"
+block 2 | diff - "$example/small/cards.csv"
+(cd "$top" && "$PROGRAM" $(block 3 | sed 's|^tmp/main ||')) > small.txt
+block 4 | diff - small.txt
 
 "$PROGRAM" "$example/equivalences.txt" "$example/cards.csv" --as-of 2027-01-07 > report.txt
 diff "$example/report.txt" report.txt
