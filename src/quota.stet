@@ -94,6 +94,7 @@ fn last_of_each_moment(lessons: [Lesson], positions: [Size]) -> List<Size> {
       any seen in timed[..done] { seen.at == kept }
     }
 
+    // No two that are kept share a moment.
     invariant are_in_known_order(found, lessons)
     invariant every seen in timed[..done] {
       any kept in found { coincide(lessons[seen.at], lessons[kept]) }

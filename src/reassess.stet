@@ -52,6 +52,8 @@ pub fn reasons_to_reassess(
   given = decision else return short
   found = caveats(lessons, given, weighing)
   spec all = short + found
+
+  // Putting the shortfalls in front loses no caveat.
   proof caveats_stay_covered(found, all, lessons, given, weighing)
   prove every reason in found { not is_true_shortfall(reason, lessons, skill, weighing) }
 
