@@ -99,9 +99,9 @@ the list of learners, 2 for a wrong command line or a file that can't be read, a
 couldn't be written. A pipe that's closed early, as by `head`, ends the command quietly with 141.
 
 ## The equivalences
-The equivalences are a text file, like [example/equivalences.txt](example/equivalences.txt). Declare each name
-before you use it. An `old skills` or `conditions` line below the first `new skill` is a mistake,
-since it would read like a need.
+The equivalences are a text file, like [example/equivalences.txt](example/equivalences.txt). Declare
+each name before you use it. An `old skills` or `conditions` line below the first `new skill` is a
+mistake, since it would read like a need.
 
 | Line | Meaning |
 |-|-|
